@@ -1,0 +1,31 @@
+// Small views that several screens share.
+import icons { Icon }
+import widgets/dialog
+import widgets/menus
+
+// An input and its label. If what's typed is refused, Stet puts the reason after the label, inside
+// the div.
+pub view Field(label: Str, ...input) {<div><label>{label} <input .../></label></div>}
+
+pub view TitledDialog(title: Str, on.close, children: view(), ...dialog) {
+  <dialog.AlertDialog aria-label={title} on.close={on.close()} ...>
+    <h2>{title}</h2>
+    children()
+  </dialog.AlertDialog>
+}
+
+// The buttons at the end of a dialog's form.
+pub view FormButtons(accept: Str = "Save", is_disabled: Bool = false, on.cancel) {
+  <footer>
+    <button type="button" on.click={on.cancel()}>"Cancel"</button>
+    <button class="primary" disabled={is_disabled}>{accept}</button>
+  </footer>
+}
+
+// The "…" button that holds the rarer things to do with `name`.
+pub view MoreMenu(name: Str, children: view()) {
+  <menus.Menu class="ghost icon small" aria-label="Manage {name}">
+    view label() { <Icon name={icons.ellipsis}/> }
+    children()
+  </menus.Menu>
+}

@@ -1,0 +1,37 @@
+// The center's batches.
+import calls { Edit }
+import server/backend { Staff, Tx, User }
+import ./access
+import ./naming
+import ./state { Batch, Name, State }
+
+pub data BatchSummary { key id: Text, name: Name }
+pub data BatchList { batches: List<BatchSummary>, may_manage: Bool }
+
+export query list(user: User, db: State) -> BatchList {
+  viewer = access.faculty(user)
+  batches = db.batches.all().map(row => BatchSummary { id: row.key(), name: row.value().name })
+  BatchList { batches, may_manage: viewer.may_manage() }
+}
+
+export mutation add(_: Staff, edit db: State, edit tx: Tx, name: Name) -> Text {
+  id = tx.new_id()
+  db.batches.insert(id, Batch { name: naming.distinct(name, other_names(db, id)) })
+  id
+}
+
+export mutation rename(_: Staff, edit db: State, id: Text, name: Edit<Name>) -> Name {
+  new_name = naming.distinct(name.over(find(db, id).name), other_names(db, id))
+  db.batches.put(id, Batch { name: new_name })
+  new_name
+}
+
+export mutation remove(_: Staff, edit db: State, id: Text) { db.batches.remove(id) }
+
+pub fn find(db: State, id: Str) -> Batch {
+  db.batches.get(id) else fail calls.not_found("That batch has been removed.")
+}
+
+fn other_names(db: State, id: Str) -> List<Text> {
+  db.batches.all().to_list().filter(row => row.0 != id).map(row => Text(row.1.name))
+}
