@@ -20,3 +20,8 @@
 .sign-in-again > .row { order: -1 }
 .sign-in-again::backdrop { background: var(--background) }
 fieldset[name=code] { display: contents }
+
+/* The syllabus */
+.chapter-row { display: flex; flex: 1; gap: .5rem; align-items: center; min-width: 0 }
+.chapter-row > :first-child { flex: 1; min-width: 0 }
+.chapter-row small { white-space: nowrap; color: var(--muted-foreground) }

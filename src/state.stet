@@ -12,12 +12,20 @@ pub type UserName = Text
 pub type Name = Text
   where not it.is_blank() and it.char_count() <= 80, "Enter a name of up to 80 characters."
 
+pub type ClassDays = Int where 1 <= it <= 90, "Enter from 1 to 90 class days."
+
 pub data Batch { name: Name }
+
+// `days` is how long a chapter usually takes, which is where each teacher's plan starts from.
+pub data Chapter { id: Text, name: Name, days: ClassDays }
+
+pub data Subject { name: Name, chapters: List<Chapter> = [] }
 
 pub type State {
   // By user id. Others are shown these, and not email addresses.
   pub names: store.Table<Text, UserName> = store.Table(),
-  pub batches: store.Table<Text, Batch> = store.Table(),  // by id
+  pub batches: store.Table<Text, Batch> = store.Table(),     // by id
+  pub subjects: store.Table<Text, Subject> = store.Table(),  // by id
 }
 
 pub State is store.Tables
@@ -40,13 +48,14 @@ pub State is saved_state.Stored {
 
   // This runs after every change. If a rule is broken, nothing is saved.
   fn rules(before: State, after: State, edit tx: saved_state.Tx) {
-    State { names, batches } = after
+    State { names, batches, subjects } = after
     is_head = tx.role >= Role.head.rank()
 
     only_own_name = names.all_changes(before.names, (member_id, _, _) => member_id == tx.user_id)
     tx.guard_rule("only the head can set someone else's name", only_own_name or is_head)
 
     only_by_head = batches.all_changes(before.batches, (_, _, _) => is_head)
+      and subjects.all_changes(before.subjects, (_, _, _) => is_head)
     tx.guard_rule("only the head changes how the center is set up", only_by_head)
   }
 }

@@ -4,6 +4,7 @@
 fn sample_state() -> State {
   var sample = State {}
   for id in ["a", "b"] { sample.batches.insert(id, Batch { name: id }) }
+  sample.subjects.insert("physics", Subject { name: "Physics" })
   sample
 }
 
@@ -26,4 +27,5 @@ test "only the head changes how the center is set up" {
   role = each(Role.student, Role.teacher, Role.head)
   expect is_allowed("ann", role, db => db.batches.put("c", Batch { name: "C" })) == (role is :head)
   expect is_allowed("ann", role, db => db.batches.remove("b")) == (role is :head)
+  expect is_allowed("ann", role, db => db.subjects.remove("physics")) == (role is :head)
 }

@@ -8,6 +8,7 @@ import ./home_screen
 import ./people_screen
 import ./reset_screens
 import ./sign_in { SignInForm }
+import ./syllabus_screen
 
 // This takes a screen's place if there's no such address, or if a query that the screen awaits is
 // refused.

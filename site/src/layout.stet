@@ -39,6 +39,10 @@ pub view Shell(children: view()) in Layout {
             <Icon name={icons.school}/>
             "Batches"
           </a>
+          <a href="/syllabus" aria-current={current("syllabus")}>
+            <Icon name={icons.library}/>
+            "Syllabus"
+          </a>
           if @me.role is :head {
             <a href="/people" aria-current={current("people")}>
               <Icon name={icons.users}/>"People"

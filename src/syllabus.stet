@@ -1,0 +1,128 @@
+// The subjects and their chapters, which are the same for every batch.
+import calls { Edit }
+import server/backend { Staff, Tx, User }
+import ./access
+import ./naming
+import ./state { Chapter, ClassDays, Name, State, Subject }
+
+pub data ChapterDetails { name: Name, days: ClassDays }
+pub data ListedChapter { key id: Text, details: ChapterDetails }
+pub data ListedSubject { key id: Text, name: Name, chapters: List<ListedChapter> }
+pub data Syllabus { subjects: List<ListedSubject>, may_manage: Bool }
+
+// The search for swaps tries every pair of a subject's chapters, so their number needs a limit.
+const max_chapters = 100
+
+export query list(user: User, db: State) -> Syllabus {
+  viewer = access.faculty(user)
+  subjects = db.subjects.all().map(row => listed(row.key(), row.value()))
+  Syllabus { subjects, may_manage: viewer.may_manage() }
+}
+
+fn listed(id: Text, subject: Subject) -> ListedSubject {
+  chapters = subject.chapters.map(it => ListedChapter { id: it.id, details: details_of(it) })
+  ListedSubject { id, name: subject.name, chapters }
+}
+
+fn details_of(chapter: Chapter) -> ChapterDetails {
+  ChapterDetails { name: chapter.name, days: chapter.days }
+}
+
+pub fn find(db: State, id: Str) -> Subject {
+  db.subjects.get(id) else fail calls.not_found("That subject has been removed.")
+}
+
+// ## Subjects
+
+export mutation add_subject(_: Staff, edit db: State, edit tx: Tx, name: Name) -> Text {
+  id = tx.new_id()
+  db.subjects.insert(id, Subject { name: naming.distinct(name, other_subjects(db, id)) })
+  id
+}
+
+export mutation rename_subject(_: Staff, edit db: State, id: Text, name: Edit<Name>) -> Name {
+  saved = find(db, id)
+  new_name = naming.distinct(name.over(saved.name), other_subjects(db, id))
+  db.subjects.put(id, Subject { ..saved, name: new_name })
+  new_name
+}
+
+export mutation remove_subject(_: Staff, edit db: State, id: Text) {
+  if not find(db, id).chapters.is_empty() { fail calls.invalid("Remove its chapters first.") }
+  db.subjects.remove(id)
+}
+
+fn other_subjects(db: State, id: Str) -> List<Text> {
+  db.subjects.all().to_list().filter(row => row.0 != id).map(row => Text(row.1.name))
+}
+
+// ## Chapters
+
+// `names` has one on each line, so that a syllabus can be pasted in.
+export mutation add_chapters(
+  _: Staff,
+  edit db: State,
+  edit tx: Tx,
+  subject_id: Text,
+  names: Text,
+  days: ClassDays,
+) {
+  if names.is_blank() {
+    fail calls.invalid("Enter at least one chapter.", field: "names")
+  }
+
+  var subject = find(db, subject_id)
+  for line in names.lines() {
+    if line.is_blank() { continue }
+    if subject.chapters.size >= max_chapters {
+      fail calls.invalid("A subject can have up to {max_chapters} chapters.", field: "names")
+    }
+
+    id = tx.new_id()
+    name = naming.distinct(line, other_chapters(subject, id), field: "names")
+    subject.chapters.push(Chapter { id, name, days })
+  }
+
+  db.subjects.put(subject_id, subject)
+}
+
+export mutation edit_chapter(
+  _: Staff,
+  edit db: State,
+  subject_id: Text,
+  id: Text,
+  change: Edit<ChapterDetails>,
+) -> ChapterDetails {
+  var subject = find(db, subject_id)
+  at = position_of(subject, id)
+  typed = change.over(details_of(subject.chapters[at]))
+  name = naming.distinct(typed.name, other_chapters(subject, id))
+  chapter = Chapter { id, name, days: typed.days }
+  subject.chapters[at] = chapter
+  db.subjects.put(subject_id, subject)
+  details_of(chapter)
+}
+
+// Puts a chapter just ahead of the one called `before`, or last. No plan changes.
+export mutation move_chapter(_: Staff, edit db: State, subject_id: Text, id: Text, before: Text?) {
+  var subject = find(db, subject_id)
+  chapter = subject.chapters.remove(position_of(subject, id))
+  at = if before is some(next) { position_of(subject, next) } else { subject.chapters.size }
+  subject.chapters.insert(at, chapter)
+  db.subjects.put(subject_id, subject)
+}
+
+export mutation remove_chapter(_: Staff, edit db: State, subject_id: Text, id: Text) {
+  var subject = find(db, subject_id)
+  _ = subject.chapters.remove(position_of(subject, id))
+  db.subjects.put(subject_id, subject)
+}
+
+fn position_of(subject: Subject, id: Str) -> Size {
+  subject.chapters.find_where(chapter => chapter.id == id)
+    else fail calls.not_found("That chapter has been removed from the syllabus.")
+}
+
+fn other_chapters(subject: Subject, id: Str) -> List<Text> {
+  subject.chapters.filter(chapter => chapter.id != id).map(chapter => Text(chapter.name))
+}

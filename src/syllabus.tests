@@ -1,0 +1,65 @@
+import test_tabs { css }
+import server/scenarios
+import ./account { signed_in }
+import ./main { play }
+
+with scenarios
+
+test "the head pastes in a subject's chapters, and then edits, moves and removes them"
+    with test_tabs {
+  play(() => {
+    tab = signed_in("head").open_tab("/syllabus")
+    tab.type("New subject", "Physics")
+    tab.click("Add subject")
+    tab.click("Add chapters to Physics")
+    tab.type("Chapters, one on each line", "Units\n\n  Optics \nWaves")
+    tab.type("Class days for each", "6")
+    tab.click("Add")
+    expect tab.texts(css(".chapter-name")) == ["Units", "Optics", "Waves"]
+
+    tab.click("Manage Optics")
+    tab.click("Edit")
+    tab.type("Name", "Ray Optics")
+    tab.type("Usual class days", "10")
+    tab.click("Save")
+    expect tab.is_visible("3 chapters, 22 class days")
+
+    tab.click("Manage Units")
+    tab.click("Remove")
+    tab.click("Remove chapter")
+    tab.press_in("Move Waves", "space")
+    tab.press("up")
+    tab.press("space")
+    tab.reload()
+    expect tab.texts(css(".chapter-name")) == ["Waves", "Ray Optics"]
+  })
+}
+
+test "a paste with a repeated, overlong or excess chapter adds nothing" {
+  play(() => {
+    head = signed_in("head")
+    physics = head.send(Server.syllabus.add_subject("Physics"))
+    too_many = List.filled_by(101, i => "Chapter {i}").join("\n")
+    (names, reason) = each(
+      (Text("Units\nWaves\nunits"), "There's already one called “units”."),
+      ("Units\n{"x".repeat(81)}", "Enter a name of up to 80 characters."),
+      (too_many, "A subject can have up to 100 chapters."),
+      (Text(" \n"), "Enter at least one chapter."),
+    )
+    expect head.send(Server.syllabus.add_chapters(physics, names, 6)) fails e
+      and e.message == reason
+    expect head.send(Server.syllabus.list()).subjects[0].chapters.is_empty()
+  })
+}
+
+test "only a subject that has no chapters can be removed" {
+  play(() => {
+    head = signed_in("head")
+    physics = head.send(Server.syllabus.add_subject("Physics"))
+    head.send(Server.syllabus.add_chapters(physics, "Units", 6))
+    head.send(Server.syllabus.remove_subject(head.send(Server.syllabus.add_subject("Art"))))
+    expect head.send(Server.syllabus.remove_subject(physics)) fails e
+      and e.message == "Remove its chapters first."
+    expect head.send(Server.syllabus.list()).subjects.map(it => it.id) == [physics]
+  })
+}
