@@ -1,0 +1,66 @@
+// The days on which classes meet, which are all but Sundays and holidays.
+//
+// Class days are numbered in order, so that "six class days later" is a plain addition.
+import time { Date }
+import zone
+
+// India has one time zone, and no summer time.
+const india_offset = 330m
+
+pub fn today_at(now: Moment) -> Date { time.date(now + india_offset) }
+
+// As in "Sun 14 Mar".
+pub fn day_text(day: Date) -> Text { zone.format("%a %-d %b", day.start_of_day()) }
+
+// Catches a mistyped year.
+pub fn is_within_two_years(day: Date, today: Date) -> Bool {
+  time.days_between(today, day).abs() <= 731
+}
+
+// Each holiday is kept as its `weekdays_before`, in order.
+pub type Calendar { holidays: List<Int> }
+
+pub fn Calendar.new(holidays: [Date]) -> Calendar {
+  var numbers = List<Int>()
+  for day in holidays.sorted() {
+    number = weekdays_before(day.day_number())
+    if day.weekday() != 7 and numbers.last() != number { numbers.push(number) }
+  }
+
+  Calendar { holidays: numbers }
+}
+
+// The number of the first class day that's on or after `day`.
+pub fn Calendar.first_from(self, day: Date) -> Int { @class_days_before(day.day_number()) }
+
+// The number of the first class day that's after `day`.
+pub fn Calendar.first_after(self, day: Date) -> Int { @class_days_before(day.day_number() + 1) }
+
+// How many class days there are from `first` to `last`, including both.
+pub fn Calendar.count(self, first: Date, last: Date) -> Int {
+  @first_after(last) - @first_from(first)
+}
+
+// The date of the class day that has this number.
+pub fn Calendar.date_of(self, number: Int) -> Date {
+  var weekdays = number
+  for holiday in @holidays {
+    if holiday <= weekdays { weekdays += 1 }
+  }
+
+  Date.from_day_number(weekdays.floor_div(6) * 7 + weekdays.floor_mod(6) + first_monday)
+}
+
+fn Calendar.class_days_before(self, day_number: Int) -> Int {
+  weekdays = weekdays_before(day_number)
+  weekdays - @holidays.partition_point(holiday => holiday < weekdays)
+}
+
+// The day number of 5 January 1970.
+const first_monday = 4
+
+// Counts the days other than Sundays from `first_monday` up to this day, which isn't included.
+fn weekdays_before(day_number: Int) -> Int {
+  days = day_number - first_monday
+  days.floor_div(7) * 6 + days.floor_mod(7)
+}

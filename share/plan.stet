@@ -1,0 +1,70 @@
+// One teacher's plan for one subject in one batch, and what it takes for a chapter to qualify.
+import time { Date }
+
+// A chapter's place in a plan. Once it's taught, `ends` is the day that it was really finished.
+pub data Slot { key chapter: Text, starts: Date, ends: Date, is_taught: Bool = false }
+  where starts <= ends
+
+// The slots are in teaching order.
+pub data Plan { slots: List<Slot> = [] }
+
+// A chapter that hasn't been marked as taught can't have been finished yesterday, whatever was
+// planned.
+pub fn Slot.expected_end(self, today: Date) -> Date {
+  if @is_taught or today < @ends { @ends } else { today }
+}
+
+pub fn Slot.is_overdue(self, today: Date) -> Bool { not @is_taught and @ends < today }
+pub fn Slot.has_begun(self, today: Date) -> Bool { @is_taught or @starts <= today }
+
+pub fn Plan.slot_of(self, chapter: Str) -> Slot? { @slots.first_where(it => it.chapter == chapter) }
+
+// The first chapter that's still to be finished.
+pub fn Plan.current(self) -> Slot? { @slots.first_where(slot => not slot.is_taught) }
+
+// Each chapter comes once, and doesn't start before the last one has ended. Those that have been
+// taught come first.
+pub fn Plan.is_in_order(self) -> Bool {
+  for at in 1..@slots.size {
+    (previous, slot) = (@slots[at - 1], @slots[at])
+    if slot.starts < previous.ends or (slot.is_taught and not previous.is_taught) { return false }
+  }
+
+  Set.of(@slots.map(slot => slot.chapter)).size == @slots.size
+}
+
+pub fn Plan.finishes_before(self, chapter: Str, test_day: Date, today: Date) -> Bool {
+  @slots.any(slot => slot.chapter == chapter and slot.expected_end(today) < test_day)
+}
+
+// `plans` has a plan for each batch, which is empty if nobody has made one.
+pub fn qualifies(plans: [Plan], chapter: Str, test_day: Date, today: Date) -> Bool {
+  claim result
+    == (plans.size > 0 and every plan in plans {
+      any slot in plan.slots {
+        slot.chapter == chapter and slot.ends < test_day and (slot.is_taught or today < test_day)
+      }
+    })
+
+  // Nobody sits a test on a chapter that their own teacher hasn't marked as taught.
+  claim if result and test_day <= today {
+    every plan in plans {
+      any slot in plan.slots { slot.chapter == chapter and slot.is_taught }
+    }
+  }
+
+  not plans.is_empty() and plans.all(plan => plan.finishes_before(chapter, test_day, today))
+}
+
+// Giving the batches more time never costs a test a chapter.
+pub proof fn postponing_keeps_chapters(
+  plans: [Plan],
+  chapter: Str,
+  day: Date,
+  later_day: Date,
+  today: Date,
+) {
+  claim if day <= later_day and qualifies(plans, chapter, day, today) {
+    qualifies(plans, chapter, later_day, today)
+  }
+}
