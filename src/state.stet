@@ -3,6 +3,7 @@
 import server/members
 import server/saved_state
 import server/store
+import ../share/changes { ClassDays }
 import ./roles { Role }
 
 // A form shows the message that follows each `where`.
@@ -11,8 +12,6 @@ pub type UserName = Text
 
 pub type Name = Text
   where not it.is_blank() and it.char_count() <= 80, "Enter a name of up to 80 characters."
-
-pub type ClassDays = Int where 1 <= it <= 90, "Enter from 1 to 90 class days."
 
 pub data Batch { name: Name }
 

@@ -1,9 +1,10 @@
 // The subjects and their chapters, which are the same for every batch.
 import calls { Edit }
 import server/backend { Staff, Tx, User }
+import ../share/changes { ClassDays }
 import ./access
 import ./naming
-import ./state { Chapter, ClassDays, Name, State, Subject }
+import ./state { Chapter, Name, State, Subject }
 
 pub data ChapterDetails { name: Name, days: ClassDays }
 pub data ListedChapter { key id: Text, details: ChapterDetails }
