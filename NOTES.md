@@ -27,3 +27,9 @@ The brief is silent on these. Each line says what the app does until the owner d
 
 ## Other rules that people will notice
 - Days are Kota's (UTC+5:30), wherever the reader is.
+- Classes meet from Monday to Saturday. A chapter keeps its number of class days when it's moved.
+- A batch is taught one chapter of a subject at a time, though one may start on the day that another ends. Chapters are marked as taught in order, and only the latest can be reopened.
+- When a chapter's last day changes, those that follow straight on from it move too, earlier or later. A gap in the plan takes up a delay.
+- A date that's typed has to be within two years of today. A subject has at most 100 chapters.
+- A teacher who is disabled or made a student loses their courses, and doesn't get them back by being restored. The plans stay, for the next teacher.
+- Removing a batch removes its plans. A chapter can't be removed while it's in a plan, nor a subject while it has chapters.

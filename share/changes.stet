@@ -7,6 +7,9 @@ import ./plan { Plan, Slot }
 
 pub type ClassDays = Int where 1 <= it <= 90, "Enter from 1 to 90 class days."
 
+// The search for swaps tries every pair of a subject's chapters, so their number needs a limit.
+pub const max_chapters = 100
+
 pub data Addition { chapter: Text, days: ClassDays }
 
 pub type Change =
@@ -44,6 +47,10 @@ pub fn length_of(slot: Slot, calendar: Calendar) -> Int {
 type Editor { slots: List<Slot>, calendar: Calendar, today: Date }
 
 fn Editor.add(edit self, chapters: [Addition], from: Date) {
+  if @slots.size + chapters.size > max_chapters {
+    fail calls.invalid("A plan can have up to {max_chapters} chapters.")
+  }
+
   @check_start(@slots.size, from)
   var start = @calendar.first_from(from)
   for Addition { chapter, days } in chapters {

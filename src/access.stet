@@ -1,11 +1,14 @@
 // Who may see and do what. An export that takes `Staff` is for the head alone. Every other one gets
 // its rows from these functions, and doesn't test the user itself.
 import calls
-import server/backend { User }
+import server/backend { Staff, User }
+import server/private_rows { Reader }
+import ../share/plan { Plan }
 import ./roles { Role }
+import ./state { CourseKey, faculty_owner, SavedPlan, State }
 
 // A teacher or the head. Only this module can make one, so a query can't skip the check.
-pub check Faculty { id: Text, is_head: Bool }
+pub check Faculty { id: Text, is_head: Bool, reader: Reader }
 
 pub fn faculty(user: User) -> Faculty {
   claim succeeds == (user.role >= Role.teacher.rank())
@@ -14,8 +17,31 @@ pub fn faculty(user: User) -> Faculty {
     fail calls.forbidden("Only teachers and the academic head can see that.")
   }
 
-  Faculty { id: user.id, is_head: user.role >= Role.head.rank() }
+  reader = private_rows.read_as(faculty_owner)
+  Faculty { id: user.id, is_head: user.role >= Role.head.rank(), reader }
+}
+
+pub fn head(staff: Staff) -> Faculty {
+  Faculty { id: staff.id, is_head: true, reader: private_rows.read_as(faculty_owner) }
 }
 
 // Whether the page should offer what's only for the head.
 pub fn Faculty.may_manage(self) -> Bool { @is_head }
+
+// ## Plans
+
+pub fn Faculty.teaches(self, db: State, key: CourseKey) -> Bool { db.teachers.get(key) == @id }
+
+// Any teacher may read any plan, since they have to fit theirs around the others.
+pub fn Faculty.plan(self, db: State, key: CourseKey) -> SavedPlan {
+  stored = db.plans.get(key) else return SavedPlan { plan: Plan {} }
+  stored.read(@reader) else panic("every plan belongs to the faculty")
+}
+
+pub fn Faculty.plan_to_change(self, db: State, key: CourseKey) -> SavedPlan {
+  if not @teaches(db, key) {
+    fail calls.forbidden("Only its own teacher can change this plan.")
+  }
+
+  @plan(db, key)
+}

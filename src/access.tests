@@ -33,7 +33,7 @@ test "only the head can tell what a member's email address is" with scenarios {
 // What a teacher may use comes after `except`, so that a route that's added later is refused too.
 const only_for_the_head = """
   /_calls/* except /_calls/account/* /_calls/reset/* /_calls/session /_calls/sign_out
-  /_calls/batches/list /_calls/syllabus/list
+  /_calls/batches/list /_calls/syllabus/list /_calls/plans/*
   """
 
 // This is called for each of two students, on one server.
@@ -45,7 +45,7 @@ fn set_up_users(name: Str) -> Customer {
   Customer {
     people: [student],
     staff: [copy head, copy teacher],
-    staff_only: ["/_calls/people/*", "/_calls/batches/*", "/_calls/syllabus/*"],
+    staff_only: ["/_calls/people/*", "/_calls/batches/*", "/_calls/syllabus/*", "/_calls/plans/*"],
     refused: [(signed_out, "/_calls/account/me"), (teacher, only_for_the_head)],
     leavers: [(leaver, head.new_call(Server.people.set_disabled(leaver_id, true)))],
   }

@@ -1,9 +1,11 @@
-// The center's batches.
+// The center's batches, and who teaches each of their subjects.
 import calls { Edit }
 import server/backend { Staff, Tx, User }
 import ./access
 import ./naming
+import ./people
 import ./state { Batch, Name, State }
+import ./syllabus
 
 pub data BatchSummary { key id: Text, name: Name }
 pub data BatchList { batches: List<BatchSummary>, may_manage: Bool }
@@ -26,7 +28,31 @@ export mutation rename(_: Staff, edit db: State, id: Text, name: Edit<Name>) -> 
   new_name
 }
 
-export mutation remove(_: Staff, edit db: State, id: Text) { db.batches.remove(id) }
+export mutation remove(_: Staff, edit db: State, id: Text) {
+  db.batches.remove(id)
+  for subject_id in db.subjects.all().keys() {
+    db.teachers.remove((id, subject_id))
+    db.plans.remove((id, subject_id))
+  }
+}
+
+// The plan stays as it is, for the new teacher to carry on with.
+export mutation assign(
+  _: Staff,
+  edit db: State,
+  edit tx: Tx,
+  batch_id: Text,
+  subject_id: Text,
+  teacher_id: Text?,
+) {
+  _ = (find(db, batch_id), syllabus.find(db, subject_id))
+  id = teacher_id else return db.teachers.remove((batch_id, subject_id))
+  if not (tx.members.get(id) is some(member) and people.can_teach(member)) {
+    fail calls.invalid("That person isn't a teacher here.")
+  }
+
+  db.teachers.put((batch_id, subject_id), id)
+}
 
 pub fn find(db: State, id: Str) -> Batch {
   db.batches.get(id) else fail calls.not_found("That batch has been removed.")

@@ -10,10 +10,16 @@ import server/compression
 import server/config
 import server/earlier_pages
 import server/http
+import server/private_rows
 import server/saved_state
+import ./access
 import ./people
 import ./routes
 import ./state { database }
+
+// Only a teacher or the head, and the rules, can look inside a private row. This doesn't cover a
+// copy that's been made of one.
+claim never uses private_rows.read_as except [access.faculty, access.head, state.State.rules]
 
 fn main() {
   system.private_file_modes()  // so that this machine's other users can't read what it saves

@@ -50,6 +50,28 @@ export query list(staff: Staff) -> List<Person> {
   })
 }
 
+pub data Teacher { key id: Text, name: Text }
+
+// The people who can be given a plan, by name.
+export query teachers(_: Staff) -> List<Teacher> {
+  database.members()
+    .list().items
+    .filter(member => can_teach(member))
+    .map(member => Teacher { id: member.id, name: account.name_of(database.state(), member.id) })
+    .sorted_by(teacher => teacher.name.lower_ascii())
+}
+
+pub fn can_teach(member: members.Member) -> Bool {
+  member.role >= Role.teacher.rank() and not member.disabled
+}
+
+// For someone who can no longer teach, so that no flag waits for a person who can't act on it.
+fn unassign(edit db: State, id: Str) {
+  for (key, teacher_id) in db.teachers.all().to_list() {
+    if teacher_id == id { db.teachers.remove(key) }
+  }
+}
+
 // Adds a member, and mails them a link. Until they've used it, inviting them again sends a new one.
 // Checking the mail settings needs a port, which a transaction can't use. So this returns `After`,
 // and Invitation's `save` is the transaction.
@@ -65,6 +87,7 @@ Invitation is backend.Change {
     member = password_reset.invite(edit tx, @email, members.as_staff(staff), database)
     members.set_role(edit tx, member.id, @role.rank(), members.as_staff(staff), database)
     db.names.put(member.id, @name)
+    if @role is :student { unassign(edit db, member.id) }
   }
 }
 
@@ -72,22 +95,25 @@ Invitation is backend.Change {
 export mutation withdraw(staff: Staff, edit db: State, edit tx: Tx, id: Text) {
   members.withdraw_invitation(edit tx, id, members.as_staff(staff), database)
   db.names.remove(id)
+  unassign(edit db, id)
 }
 
-export mutation set_role(staff: Staff, edit _db: State, edit tx: Tx, id: Text, role: Role) {
+export mutation set_role(staff: Staff, edit db: State, edit tx: Tx, id: Text, role: Role) {
   members.set_role(edit tx, id, role.rank(), members.as_staff(staff), database)
+  if role is :student { unassign(edit db, id) }
 }
 
 // For someone who has left. They're signed out and can't sign in, and their rows stay.
 export mutation set_disabled(
   staff: Staff,
-  edit _db: State,
+  edit db: State,
   edit tx: Tx,
   id: Text,
   is_disabled: Bool,
 ) {
   if is_disabled {
     members.disable(edit tx, id, members.as_staff(staff), database)
+    unassign(edit db, id)
   } else {
     members.enable(edit tx, id, members.as_staff(staff), database)
   }

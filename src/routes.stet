@@ -5,6 +5,7 @@ import ./account
 import ./account_mail
 import ./batches
 import ./people
+import ./plans
 import ./reset
 import ./state { database }
 import ./syllabus
@@ -21,6 +22,7 @@ pub fn add(edit router: backend.Router) {
   account.add_routes(edit router)
   batches.add_routes(edit router)
   people.add_routes(edit router)
+  plans.add_routes(edit router)
   reset.add_routes(edit router)
   syllabus.add_routes(edit router)
   backend.add_sign_out(edit router, database)

@@ -1,9 +1,11 @@
 // What the server saves, and the rules that every change has to follow. Rows are held in memory,
 // and each change is synced to a log on disk before the reply is sent.
 import server/members
+import server/private_rows { Private }
 import server/saved_state
 import server/store
 import ../share/changes { ClassDays }
+import ../share/plan { Plan }
 import ./roles { Role }
 
 // A form shows the message that follows each `where`.
@@ -20,11 +22,21 @@ pub data Chapter { id: Text, name: Name, days: ClassDays }
 
 pub data Subject { name: Name, chapters: List<Chapter> = [] }
 
+// A course is one subject in one batch. Its key is the batch's id and then the subject's.
+pub type CourseKey = (Text, Text)
+
+pub data SavedPlan { plan: Plan }
+
+// The owner of every private row. Teachers and the head share them, and students never see one.
+pub const faculty_owner = "faculty"
+
 pub type State {
   // By user id. Others are shown these, and not email addresses.
   pub names: store.Table<Text, UserName> = store.Table(),
-  pub batches: store.Table<Text, Batch> = store.Table(),     // by id
-  pub subjects: store.Table<Text, Subject> = store.Table(),  // by id
+  pub batches: store.Table<Text, Batch> = store.Table(),       // by id
+  pub subjects: store.Table<Text, Subject> = store.Table(),    // by id
+  pub teachers: store.Table<CourseKey, Text> = store.Table(),  // who teaches each course
+  pub plans: store.Table<CourseKey, Private<SavedPlan>> = store.Table(),
 }
 
 pub State is store.Tables
@@ -47,7 +59,7 @@ pub State is saved_state.Stored {
 
   // This runs after every change. If a rule is broken, nothing is saved.
   fn rules(before: State, after: State, edit tx: saved_state.Tx) {
-    State { names, batches, subjects } = after
+    State { names, batches, subjects, teachers, plans } = after
     is_head = tx.role >= Role.head.rank()
 
     only_own_name = names.all_changes(before.names, (member_id, _, _) => member_id == tx.user_id)
@@ -55,6 +67,23 @@ pub State is saved_state.Stored {
 
     only_by_head = batches.all_changes(before.batches, (_, _, _) => is_head)
       and subjects.all_changes(before.subjects, (_, _, _) => is_head)
+      and teachers.all_changes(before.teachers, (_, _, _) => is_head)
     tx.guard_rule("only the head changes how the center is set up", only_by_head)
+
+    // A plan also goes when its batch does.
+    only_own_plans = plans.all_changes(before.plans, (key, _, new_plan) => {
+      (before.teachers.get(key) == tx.user_id and tx.role >= Role.teacher.rank())
+        or (new_plan is none and not batches.has(key.0))
+    })
+
+    tx.guard_rule("only its teacher changes a plan", only_own_plans)
+
+    reader = private_rows.read_as(faculty_owner)
+    in_order = plans.all_changes(before.plans, (_, _, new_plan) => {
+      stored = new_plan else return true
+      stored.read(reader) is some(saved) and saved.plan.is_in_order()
+    })
+
+    tx.guard_rule("a plan teaches each chapter once, one after another", in_order)
   }
 }

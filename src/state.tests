@@ -1,11 +1,22 @@
 // These tests break each rule in `State.rules` on purpose. The mutations never do, so nothing else
 // would notice if a rule were weakened or removed.
+import ../share/plan { Slot, slot }
 
+// Verma teaches physics to batch a, and Iyer teaches it to batch b. Batch a finishes Units on 6
+// March, and batch b on the 13th.
 fn sample_state() -> State {
   var sample = State {}
   for id in ["a", "b"] { sample.batches.insert(id, Batch { name: id }) }
   sample.subjects.insert("physics", Subject { name: "Physics" })
+  sample.teachers.insert(("a", "physics"), "verma")
+  sample.teachers.insert(("b", "physics"), "iyer")
+  put_plan(edit sample, "a", [slot("units", 1, 6)])
+  put_plan(edit sample, "b", [slot("units", 1, 13)])
   sample
+}
+
+fn put_plan(edit db: State, batch_id: Str, slots: [Slot]) {
+  db.plans.put((batch_id, "physics"), Private(faculty_owner, SavedPlan { plan: Plan { slots } }))
 }
 
 // Returns whether the rules let this person make this edit to the sample.
@@ -28,4 +39,18 @@ test "only the head changes how the center is set up" {
   expect is_allowed("ann", role, db => db.batches.put("c", Batch { name: "C" })) == (role is :head)
   expect is_allowed("ann", role, db => db.batches.remove("b")) == (role is :head)
   expect is_allowed("ann", role, db => db.subjects.remove("physics")) == (role is :head)
+  expect is_allowed("ann", role, db => db.teachers.put(("a", "physics"), "ann")) == (role is :head)
+}
+
+test "only its teacher changes a plan" {
+  slots = [slot("units", 1, 9)]
+  expect is_allowed("verma", :teacher, db => put_plan(edit db, "a", slots))
+  expect not is_allowed("iyer", each(Role.teacher, Role.head), db => put_plan(edit db, "a", slots))
+  expect not is_allowed("verma", :student, db => put_plan(edit db, "a", slots))
+  expect not is_allowed("head", :head, db => db.plans.remove(("a", "physics")))
+}
+
+test "a plan teaches each chapter once, one after another" {
+  overlapping = [slot("units", 1, 9), slot("waves", 8, 12)]
+  expect not is_allowed("verma", :teacher, db => put_plan(edit db, "a", overlapping))
 }

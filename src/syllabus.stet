@@ -1,8 +1,9 @@
 // The subjects and their chapters, which are the same for every batch.
 import calls { Edit }
 import server/backend { Staff, Tx, User }
-import ../share/changes { ClassDays }
+import ../share/changes { ClassDays, max_chapters }
 import ./access
+import ./courses
 import ./naming
 import ./state { Chapter, Name, State, Subject }
 
@@ -11,16 +12,13 @@ pub data ListedChapter { key id: Text, details: ChapterDetails }
 pub data ListedSubject { key id: Text, name: Name, chapters: List<ListedChapter> }
 pub data Syllabus { subjects: List<ListedSubject>, may_manage: Bool }
 
-// The search for swaps tries every pair of a subject's chapters, so their number needs a limit.
-const max_chapters = 100
-
 export query list(user: User, db: State) -> Syllabus {
   viewer = access.faculty(user)
   subjects = db.subjects.all().map(row => listed(row.key(), row.value()))
   Syllabus { subjects, may_manage: viewer.may_manage() }
 }
 
-fn listed(id: Text, subject: Subject) -> ListedSubject {
+pub fn listed(id: Text, subject: Subject) -> ListedSubject {
   chapters = subject.chapters.map(it => ListedChapter { id: it.id, details: details_of(it) })
   ListedSubject { id, name: subject.name, chapters }
 }
@@ -51,6 +49,7 @@ export mutation rename_subject(_: Staff, edit db: State, id: Text, name: Edit<Na
 export mutation remove_subject(_: Staff, edit db: State, id: Text) {
   if not find(db, id).chapters.is_empty() { fail calls.invalid("Remove its chapters first.") }
   db.subjects.remove(id)
+  for batch_id in db.batches.all().keys() { db.teachers.remove((batch_id, id)) }
 }
 
 fn other_subjects(db: State, id: Str) -> List<Text> {
@@ -113,7 +112,16 @@ export mutation move_chapter(_: Staff, edit db: State, subject_id: Text, id: Tex
   db.subjects.put(subject_id, subject)
 }
 
-export mutation remove_chapter(_: Staff, edit db: State, subject_id: Text, id: Text) {
+// Only a plan's teacher may change it, so the head has to wait for them to take the chapter out.
+export mutation remove_chapter(staff: Staff, edit db: State, subject_id: Text, id: Text) {
+  for course in courses.of_subject(db, access.head(staff), subject_id) {
+    if course.plan.slot_of(id) is not none {
+      fail calls.invalid(
+        "It's in the plan for {course.batch}. Its teacher has to take it out first."
+      )
+    }
+  }
+
   var subject = find(db, subject_id)
   _ = subject.chapters.remove(position_of(subject, id))
   db.subjects.put(subject_id, subject)

@@ -1,0 +1,90 @@
+// The small center that most scenes start from. A scene begins on Monday 1 March 2027, and these
+// are the days of March on which its physics is taught:
+//
+//     Arjuna (Verma)   Units 1-6   Vectors 8-10   Optics 11-17   Waves 18-20
+//     Bhima (Iyer)     Units 1-6   Optics 8-13    Vectors 15-17  Waves 18-20
+import calls { CallError, ExportCall, Seen }
+import server/scenarios { TestClient }
+import ../share/calendar { march }
+import ../share/changes { Addition, Change }
+import ../share/plan { Plan }
+import ./account { signed_in }
+import ./batches
+import ./people { invited }
+import ./plans
+import ./syllabus
+
+// A teacher, and the batch to which they teach physics.
+pub data Teaching { client: TestClient, id: Text, batch: Text, subject: Text }
+
+pub data Center {
+  head: TestClient,
+  verma: Teaching,
+  iyer: Teaching,
+  physics: Text,
+  units: Text,
+  vectors: Text,
+  optics: Text,
+  waves: Text,
+}
+
+pub fn unplanned_center() -> Center {
+  head = signed_in("head")
+  physics = head.send(Server.syllabus.add_subject("Physics"))
+  for (name, days) in [("Units", 6), ("Vectors", 3), ("Optics", 6), ("Waves", 3)] {
+    head.send(Server.syllabus.add_chapters(physics, name, days))
+  }
+
+  ids = head.send(Server.syllabus.list()).subjects[0].chapters.map(chapter => chapter.id)
+  verma = new_batch(head, "Arjuna", physics, "Verma")
+  iyer = new_batch(head, "Bhima", physics, "Iyer")
+  Center {
+    head,
+    verma,
+    iyer,
+    physics,
+    units: ids[0],
+    vectors: ids[1],
+    optics: ids[2],
+    waves: ids[3],
+  }
+}
+
+pub fn planned_center() -> Center {
+  center = unplanned_center()
+  center.verma.plan_in_order([
+    (center.units, 6),
+    (center.vectors, 3),
+    (center.optics, 6),
+    (center.waves, 3),
+  ])
+  center.iyer.plan_in_order([
+    (center.units, 6),
+    (center.optics, 6),
+    (center.vectors, 3),
+    (center.waves, 3),
+  ])
+  center
+}
+
+pub fn new_batch(head: TestClient, name: Str, subject: Str, teacher: Str) -> Teaching {
+  batch = head.send(Server.batches.add(name))
+  (client, id) = invited(teacher, :teacher)
+  head.send(Server.batches.assign(batch, subject, id))
+  Teaching { client, id, batch, subject }
+}
+
+pub fn Teaching.plan_in_order(self, chapters: [(Text, Int)]) {
+  @change(:add(chapters.map(((chapter, days)) => Addition { chapter, days }), march(1)))
+}
+
+pub fn Teaching.plan(self) -> Plan {
+  @client.send(Server.plans.page(@batch, @subject)).course.plan
+}
+
+// The call that changes this plan as it is now, for anyone to send.
+pub fn Teaching.changing(self, change: Change) -> ExportCall<()> {
+  Server.plans.change(@batch, @subject, Seen.of(@plan()), change)
+}
+
+pub fn Teaching.change(self, change: Change) { @client.send(@changing(change)) }
