@@ -25,3 +25,12 @@ fieldset[name=code] { display: contents }
 .chapter-row { display: flex; flex: 1; gap: .5rem; align-items: center; min-width: 0 }
 .chapter-row > :first-child { flex: 1; min-width: 0 }
 .chapter-row small { white-space: nowrap; color: var(--muted-foreground) }
+
+/* A course's progress */
+.course { display: grid; gap: .375rem }
+.course a { font-weight: 600 }
+.course .teacher { width: auto }
+.progress { display: flex; height: .375rem; overflow: hidden; border-radius: 1rem; background: var(--muted) }
+.progress .taught { background: var(--primary) }
+.progress .planned { background: color-mix(in oklab, var(--primary) 28%, transparent) }
+.course p { display: flex; flex-wrap: wrap; gap: .25rem .5rem; align-items: center; font-size: .875rem }

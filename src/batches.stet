@@ -1,18 +1,26 @@
 // The center's batches, and who teaches each of their subjects.
 import calls { Edit }
-import server/backend { Staff, Tx, User }
+import server/backend { Now, Staff, Tx, User }
+import ../share/calendar { today_at }
 import ./access
+import ./courses { Progress }
 import ./naming
 import ./people
 import ./state { Batch, Name, State }
 import ./syllabus
 
-pub data BatchSummary { key id: Text, name: Name }
+pub data BatchSummary { key id: Text, name: Name, courses: List<Progress> }
 pub data BatchList { batches: List<BatchSummary>, may_manage: Bool }
 
-export query list(user: User, db: State) -> BatchList {
+export query list(user: User, db: State, now: Now) -> BatchList {
   viewer = access.faculty(user)
-  batches = db.batches.all().map(row => BatchSummary { id: row.key(), name: row.value().name })
+  progress = courses.all_progress(db, viewer, today_at(now))
+  batches = db.batches.all().to_list().map(((id, batch)) => BatchSummary {
+    id,
+    name: batch.name,
+    courses: progress.filter(course => course.batch_id == id),
+  })
+
   BatchList { batches, may_manage: viewer.may_manage() }
 }
 

@@ -1,6 +1,8 @@
 import test_tabs { css }
-import server/scenarios { kill, start }
+import server/scenarios { kill, start, wait }
+import ../share/calendar { march }
 import ./account { joined, signed_in }
+import ./center { planned_center }
 import ./main { play }
 import ./people { invited }
 
@@ -51,5 +53,22 @@ test "a batch is added once, even if the call is sent again after a restart" {
     start([])
     expect same_call.send(Server.batches.add("Arjuna")) == id
     expect head.send(Server.batches.list()).batches.size == 1
+  })
+}
+
+test "each batch shows who teaches it, and how far they've got" with test_tabs {
+  play(() => {
+    center = planned_center()
+    center.iyer.change(:remove(center.waves))
+    wait(24h * 10)
+    center.verma.change(:finish(center.units, march(6)))
+    center.iyer.change(:finish_overdue)
+
+    tab = center.head.open_tab("/batches")
+    expect tab.texts(css(".course p span"))
+      == ["1 of 4 taught", "1 to mark as taught", "1 of 4 taught", "1 not planned"]
+    tab.click("Teacher of Physics in Bhima")
+    tab.click(css("[role=option]", text: "Verma"))
+    expect center.iyer.client.open_tab("/batches").texts(css(".teacher")) == ["Verma", "Verma"]
   })
 }

@@ -1,8 +1,9 @@
 // Gathers what's known about a course, which is one subject in one batch.
+import time { Date }
 import ../share/plan { Plan }
 import ./access { Faculty }
 import ./account
-import ./state { State }
+import ./state { State, Subject }
 
 pub data Course {
   key batch_id: Text,
@@ -23,4 +24,51 @@ pub fn of_subject(db: State, viewer: Faculty, subject_id: Str) -> List<Course> {
     is_mine: viewer.teaches(db, (batch_id, subject_id)),
     plan: viewer.plan(db, (batch_id, subject_id)).plan,
   })
+}
+
+pub data CurrentChapter { name: Text, starts: Date, ends: Date }
+
+// How far a course has got. `overdue` counts the chapters that should be over by now, and haven't
+// been marked as taught.
+pub data Progress {
+  batch_id: Text,
+  batch: Text,
+  subject_id: Text,
+  subject: Text,
+  teacher_id: Text?,
+  teacher: Text?,
+  is_mine: Bool,
+  chapters: Int,
+  planned: Int,
+  taught: Int,
+  overdue: Int,
+  current: CurrentChapter?,
+}
+
+pub fn all_progress(db: State, viewer: Faculty, today: Date) -> List<Progress> {
+  db.subjects.all().to_list().flat_map(((id, subject)) => {
+    of_subject(db, viewer, id).map(course => progress_of(db, course, subject, today))
+  })
+}
+
+fn progress_of(db: State, course: Course, subject: Subject, today: Date) -> Progress {
+  Course { batch_id, batch, subject_id, teacher, is_mine, plan } = course
+  Progress {
+    batch_id,
+    batch,
+    subject_id,
+    subject: subject.name,
+    teacher_id: db.teachers.get((batch_id, subject_id)),
+    teacher,
+    is_mine,
+    chapters: subject.chapters.size,
+    planned: plan.slots.size,
+    taught: plan.slots.count(slot => slot.is_taught),
+    overdue: plan.slots.count(slot => slot.is_overdue(today)),
+    current: plan.current().map(slot => CurrentChapter {
+      name: subject.name_of(slot.chapter),
+      starts: slot.starts,
+      ends: slot.ends,
+    }),
+  }
 }

@@ -22,6 +22,11 @@ pub data Chapter { id: Text, name: Name, days: ClassDays }
 
 pub data Subject { name: Name, chapters: List<Chapter> = [] }
 
+pub fn Subject.name_of(self, chapter_id: Str) -> Text {
+  @chapters.first_where(chapter => chapter.id == chapter_id)?.name
+    else panic("a chapter isn't removed while it's in use")
+}
+
 // A course is one subject in one batch. Its key is the batch's id and then the subject's.
 pub type CourseKey = (Text, Text)
 

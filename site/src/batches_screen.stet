@@ -3,8 +3,11 @@ import editing { Draft }
 import widgets/dialog
 import widgets/menus
 import ../../src/batches { BatchSummary }
+import ../../src/courses { Progress }
+import ../../src/people
 import ./layout { Shell }
 import ./parts { Field, FormButtons, MoreMenu, TitledDialog }
+import ./progress { CourseProgress }
 
 view BatchesScreen() at "/batches" in Shell {
   live list = await Server.batches.list()
@@ -19,6 +22,11 @@ view BatchesScreen() at "/batches" in Shell {
   </header>
   if @list.batches.is_empty() {
     <p class="empty">"No batches yet. The academic head adds them here."</p>
+  }
+  if @list.may_manage and not @list.batches.is_empty() {
+    <p class="muted">
+      "A new batch holds back every chapter until its teachers have made their plans."
+    </p>
   }
   <div class="cards">
     for batch in @list.batches { <BatchCard batch={batch} may_manage={@list.may_manage}/> }
@@ -61,10 +69,50 @@ view BatchCard(batch: BatchSummary, may_manage: Bool) {
         </MoreMenu>
       }
     </div>
+    for course in batch.courses key course.subject_id {
+      <div class="course">
+        <div class="row spread">
+          <a
+            href="/batches/{batch.id}/{course.subject_id}"
+            aria-label="{course.subject} in {batch.name}"
+          >
+            {course.subject}
+          </a>
+          if may_manage {
+            <TeacherPicker course={course}/>
+          } else {
+            <span class="muted teacher">{course.teacher else "No teacher"}</span>
+          }
+        </div>
+        <CourseProgress course={course}/>
+      </div>
+    }
     if @is_renaming {
       <RenameDialog batch={batch} on.close={@is_renaming = false}/>
     }
   </article>
+}
+
+view TeacherPicker(course: Progress) {
+  live teachers = Server.people.teachers()
+
+  action assign(teacher_id: Text?) {
+    queue if running
+
+    await Server.batches.assign(course.batch_id, course.subject_id, teacher_id)
+  }
+
+  <menus.Select class="small teacher" aria-label="Teacher of {course.subject} in {course.batch}">
+    view label() { {course.teacher else "Choose a teacher"} }
+    for teacher in @teachers else [] {
+      <menus.Option selected={course.teacher_id == teacher.id} on.click={assign(teacher.id)}>
+        {teacher.name}
+      </menus.Option>
+    }
+    <menus.Option selected={course.teacher_id is none} on.click={assign(none)}>
+      "Nobody"
+    </menus.Option>
+  </menus.Select>
 }
 
 view RenameDialog(batch: BatchSummary, on.close) {
