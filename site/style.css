@@ -34,3 +34,15 @@ fieldset[name=code] { display: contents }
 .progress .taught { background: var(--primary) }
 .progress .planned { background: color-mix(in oklab, var(--primary) 28%, transparent) }
 .course p { display: flex; flex-wrap: wrap; gap: .25rem .5rem; align-items: center; font-size: .875rem }
+
+/* A plan */
+.slot { display: flex; flex: 1; flex-wrap: wrap; gap: .25rem .5rem; align-items: center; min-width: 0 }
+.slot > :first-child { flex: 1 1 12rem; min-width: 0 }
+.slot b { display: block; font-weight: 600 }
+.slot small { color: var(--muted-foreground) }
+.taught-slots .slot b { font-weight: 400 }
+.pair { display: grid; grid-template-columns: 1fr 1fr; gap: 1rem }
+.preview { display: grid; gap: .5rem; font-size: .875rem }
+.new-dates { display: grid; gap: .125rem; margin: 0; padding: .5rem .75rem; list-style: none; border-radius: var(--radius); background: var(--muted); max-height: 11rem; overflow: auto }
+.new-dates li { display: flex; gap: 1rem; justify-content: space-between; margin: 0 }
+.new-dates li > :last-child { white-space: nowrap }

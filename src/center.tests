@@ -4,6 +4,7 @@
 //     Arjuna (Verma)   Units 1-6   Vectors 8-10   Optics 11-17   Waves 18-20
 //     Bhima (Iyer)     Units 1-6   Optics 8-13    Vectors 15-17  Waves 18-20
 import calls { CallError, ExportCall, Seen }
+import test_tabs { BrowserTab }
 import server/scenarios { TestClient }
 import ../share/calendar { march }
 import ../share/changes { Addition, Change }
@@ -88,3 +89,6 @@ pub fn Teaching.changing(self, change: Change) -> ExportCall<()> {
 }
 
 pub fn Teaching.change(self, change: Change) { @client.send(@changing(change)) }
+
+pub fn Teaching.address(self) -> Text { "/batches/{@batch}/{@subject}" }
+pub fn Teaching.open_plan(self) -> BrowserTab { @client.open_tab(@address()) }

@@ -6,6 +6,7 @@ import ./account_screen
 import ./batches_screen
 import ./home_screen
 import ./people_screen
+import ./plan_screen
 import ./reset_screens
 import ./sign_in { SignInForm }
 import ./syllabus_screen

@@ -7,6 +7,7 @@ import ../../src/syllabus { ListedChapter, ListedSubject }
 import ./layout { Shell }
 import ./parts { MoreMenu }
 import ./syllabus_forms { AddChaptersDialog, ChapterDialog, NewSubjectForm, SubjectDialog }
+import ./words { chapter_count, class_days }
 
 view SyllabusScreen() at "/syllabus" in Shell {
   live list = await Server.syllabus.list()
@@ -38,7 +39,7 @@ view SubjectCard(subject: ListedSubject, may_manage: Bool) {
     <div class="row spread">
       <hgroup>
         <h2>{subject.name}</h2>
-        <p>"{subject.chapters.size.with_noun("chapter", "chapters")}, {class_days(@days)}"</p>
+        <p>"{chapter_count(subject.chapters.size)}, {class_days(@days)}"</p>
       </hgroup>
       if may_manage {
         <MoreMenu name={subject.name}>
@@ -129,5 +130,3 @@ view ChapterMenu(subject: ListedSubject, chapter: ListedChapter) {
     <ChapterDialog subject={subject} chapter={chapter} on.close={@is_editing = false}/>
   }
 }
-
-fn class_days(count: Int) -> Text { count.with_noun("class day", "class days") }

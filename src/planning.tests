@@ -1,0 +1,105 @@
+// Teachers at work on the plan's screen.
+import test_tabs { BrowserTab, css }
+import server/scenarios { becomes_true, wait }
+import ../share/calendar { march }
+import ./center { planned_center, unplanned_center }
+import ./main { play }
+
+with scenarios, test_tabs
+
+fn dates_ahead(tab: BrowserTab) -> List<Text> { tab.texts(css(".slots-ahead small")) }
+fn names_ahead(tab: BrowserTab) -> List<Text> { tab.texts(css(".slots-ahead b")) }
+
+test "a teacher plans the whole syllabus at once, and another copies that batch" {
+  play(() => {
+    center = unplanned_center()
+    tab = center.verma.client.open_tab("/batches")
+    tab.click("Physics in Arjuna")
+    tab.click("Plan all 4")
+    tab.click("Add")
+    expect dates_ahead(tab) == [
+      "Mon 1 Mar – Sat 6 Mar · 6 class days",
+      "Mon 8 Mar – Wed 10 Mar · 3 class days",
+      "Thu 11 Mar – Wed 17 Mar · 6 class days",
+      "Thu 18 Mar – Sat 20 Mar · 3 class days",
+    ]
+
+    center.verma.change(:swap(center.units, center.waves))
+    center.verma.change(:reschedule(center.waves, march(1), march(1)))
+    other = center.iyer.open_plan()
+    other.click("Plan all 4")
+    other.type("Starting on", "2027-03-02")
+    other.type("Order and lengths", "As in Arjuna")
+    other.click("Add")
+    expect names_ahead(other) == ["Waves", "Vectors", "Optics", "Units"]
+    expect dates_ahead(other)[0] == "Tue 2 Mar · 1 class day"
+  })
+}
+
+test "new dates are shown before they're saved, and a mistake can't be saved" {
+  play(() => {
+    tab = planned_center().verma.open_plan()
+    tab.click("Manage Optics")
+    tab.click("Change dates")
+    tab.type("First day", "2027-03-09")
+    expect tab.is_visible("The chapter before it runs until Wed 10 Mar.")
+      and tab.is_disabled("Save")
+    tab.type("First day", "2027-03-11")
+    tab.type("Last day", "2027-03-19")
+    expect tab.texts(css(".new-dates li"))
+      == ["Optics Thu 11 Mar – Fri 19 Mar", "Waves Sat 20 Mar – Tue 23 Mar"]
+    tab.click("Save")
+    expect dates_ahead(tab)[3] == "Sat 20 Mar – Tue 23 Mar · 3 class days"
+  })
+}
+
+test "a chapter that's moved shows on a colleague's screen, where it can't be changed" {
+  play(() => {
+    center = planned_center()
+    (tab, watching) = (center.verma.open_plan(), center.head.open_tab(center.verma.address()))
+    tab.press_in("Move Waves", "space")
+    tab.press("up")
+    tab.press("space")
+    expect becomes_true(15s, () => names_ahead(watching) == ["Units", "Vectors", "Waves", "Optics"])
+    expect dates_ahead(watching)[3] == "Mon 15 Mar – Sat 20 Mar · 6 class days"
+    expect watching.is_visible("Only Verma can change this plan.")
+    expect watching.count(css("main button")) == 0
+  })
+}
+
+test "a teacher catches up on their marking, reopens a chapter, and finishes it late" {
+  play(() => {
+    center = planned_center()
+    wait(24h * 11)
+    tab = center.verma.open_plan()
+    expect tab.texts(css(".slot .badge")) == ["Overdue", "Overdue", "Under way"]
+    tab.click("All taught as planned")
+    tab.click("Mark as taught")
+    expect tab.texts(css(".taught-slots b")) == ["Vectors", "Units"]
+
+    tab.click("Reopen Vectors")
+    tab.click("Reopen it")
+    tab.click("Finish Vectors")
+    expect tab.value("Finished on") == "2027-03-10"
+    tab.type("Finished on", "2027-03-12")
+    tab.click("Mark as taught")
+    expect dates_ahead(tab)[0] == "Sat 13 Mar – Fri 19 Mar · 6 class days"
+  })
+}
+
+test "a chapter is taken out and put back once, even if the replies are lost" {
+  play(() => {
+    tab = planned_center().verma.open_plan()
+    tab.click("Manage Vectors")
+    tab.click("Take out of the plan")
+    tab.set_network(:lost_reply(1))
+    tab.click("Take it out")
+    wait(45s)
+    tab.click("Plan Vectors")
+    tab.set_network(:lost_reply(1))
+    tab.click("Add")
+    wait(45s)
+    expect names_ahead(tab) == ["Units", "Optics", "Waves", "Vectors"]
+    expect dates_ahead(tab)[3] == "Thu 18 Mar – Sat 20 Mar · 3 class days"
+  })
+}
