@@ -5,7 +5,7 @@ import server/backend { Staff, User }
 import server/private_rows { Reader }
 import ../share/plan { Plan }
 import ./roles { Role }
-import ./state { CourseKey, faculty_owner, SavedPlan, State }
+import ./state { CourseKey, SavedExam, faculty_owner, SavedPlan, State }
 
 // A teacher or the head. Only this module can make one, so a query can't skip the check.
 pub check Faculty { id: Text, is_head: Bool, reader: Reader }
@@ -44,4 +44,11 @@ pub fn Faculty.plan_to_change(self, db: State, key: CourseKey) -> SavedPlan {
   }
 
   @plan(db, key)
+}
+
+// ## Exams that haven't been announced
+
+pub fn Faculty.draft(self, db: State, id: Str) -> SavedExam? {
+  stored = try db.drafts.get(id)
+  stored.read(@reader) else panic("every draft belongs to the faculty")
 }

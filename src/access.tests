@@ -34,6 +34,7 @@ test "only the head can tell what a member's email address is" with scenarios {
 const only_for_the_head = """
   /_calls/* except /_calls/account/* /_calls/reset/* /_calls/session /_calls/sign_out
   /_calls/batches/list /_calls/syllabus/list /_calls/plans/*
+  /_calls/exams/list /_calls/exams/page /_calls/exams/qualifying
   """
 
 // This is called for each of two students, on one server.
@@ -45,7 +46,10 @@ fn set_up_users(name: Str) -> Customer {
   Customer {
     people: [student],
     staff: [copy head, copy teacher],
-    staff_only: ["/_calls/people/*", "/_calls/batches/*", "/_calls/syllabus/*", "/_calls/plans/*"],
+    staff_only: [
+      "/_calls/people/*", "/_calls/batches/*", "/_calls/syllabus/*", "/_calls/plans/*",
+      "/_calls/exams/*",
+    ],
     refused: [(signed_out, "/_calls/account/me"), (teacher, only_for_the_head)],
     leavers: [(leaver, head.new_call(Server.people.set_disabled(leaver_id, true)))],
   }

@@ -11,8 +11,11 @@ import ../share/changes { Addition, Change }
 import ../share/plan { Plan }
 import ./account { signed_in }
 import ./batches
+import ./exams
 import ./people { invited }
 import ./plans
+import ./snapshot { ExamDetails }
+import ./state { Name }
 import ./syllabus
 
 // A teacher, and the batch to which they teach physics.
@@ -66,6 +69,11 @@ pub fn planned_center() -> Center {
     (center.waves, 3),
   ])
   center
+}
+
+// Sets a test on this day of March, and returns its id.
+pub fn Center.add_exam(self, name: Name, day: Int) -> Text {
+  @head.send(Server.exams.add(ExamDetails { name, date: march(day) }))
 }
 
 pub fn new_batch(head: TestClient, name: Str, subject: Str, teacher: Str) -> Teaching {

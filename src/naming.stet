@@ -3,13 +3,17 @@ import calls
 import unicode
 import ./state { Name }
 
-// Returns the name without the spaces around it, and refuses one that's among `others`.
-pub fn distinct(name: Str, others: [Text], field: Str = "name") -> Name {
-  trimmed = Name.of(unicode.trim(name))
+pub fn trimmed(name: Str, field: Str = "name") -> Name {
+  Name.of(unicode.trim(name))
     else fail calls.invalid("Enter a name of up to 80 characters.", field: field)
-  if others.any(other => unicode.name_key(other) == unicode.name_key(trimmed)) {
-    fail calls.invalid("There's already one called “{trimmed}”.", field: field)
+}
+
+// Trims the name, and refuses it if it's among `others`.
+pub fn distinct(name: Str, others: [Text], field: Str = "name") -> Name {
+  tidy = trimmed(name, field: field)
+  if others.any(other => unicode.name_key(other) == unicode.name_key(tidy)) {
+    fail calls.invalid("There's already one called “{tidy}”.", field: field)
   }
 
-  trimmed
+  tidy
 }

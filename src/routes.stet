@@ -4,6 +4,7 @@ import server/http
 import ./account
 import ./account_mail
 import ./batches
+import ./exams
 import ./people
 import ./plans
 import ./reset
@@ -21,6 +22,7 @@ pub fn config() -> http.Config {
 pub fn add(edit router: backend.Router) {
   account.add_routes(edit router)
   batches.add_routes(edit router)
+  exams.add_routes(edit router)
   people.add_routes(edit router)
   plans.add_routes(edit router)
   reset.add_routes(edit router)

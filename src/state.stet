@@ -1,5 +1,6 @@
 // What the server saves, and the rules that every change has to follow. Rows are held in memory,
 // and each change is synced to a log on disk before the reply is sent.
+import time { Date }
 import server/members
 import server/private_rows { Private }
 import server/saved_state
@@ -32,6 +33,9 @@ pub type CourseKey = (Text, Text)
 
 pub data SavedPlan { plan: Plan }
 
+// The code calls a common test an exam, since `test` is one of Stet's own words.
+pub data SavedExam { name: Name, date: Date }
+
 // The owner of every private row. Teachers and the head share them, and students never see one.
 pub const faculty_owner = "faculty"
 
@@ -42,6 +46,9 @@ pub type State {
   pub subjects: store.Table<Text, Subject> = store.Table(),    // by id
   pub teachers: store.Table<CourseKey, Text> = store.Table(),  // who teaches each course
   pub plans: store.Table<CourseKey, Private<SavedPlan>> = store.Table(),
+
+  // The exams that haven't been announced, by id.
+  pub drafts: store.Table<Text, Private<SavedExam>> = store.Table(),
 }
 
 pub State is store.Tables
@@ -64,7 +71,7 @@ pub State is saved_state.Stored {
 
   // This runs after every change. If a rule is broken, nothing is saved.
   fn rules(before: State, after: State, edit tx: saved_state.Tx) {
-    State { names, batches, subjects, teachers, plans } = after
+    State { names, batches, subjects, teachers, plans, drafts } = after
     is_head = tx.role >= Role.head.rank()
 
     only_own_name = names.all_changes(before.names, (member_id, _, _) => member_id == tx.user_id)
@@ -74,6 +81,9 @@ pub State is saved_state.Stored {
       and subjects.all_changes(before.subjects, (_, _, _) => is_head)
       and teachers.all_changes(before.teachers, (_, _, _) => is_head)
     tx.guard_rule("only the head changes how the center is set up", only_by_head)
+
+    exams_by_head = drafts.all_changes(before.drafts, (_, _, _) => is_head)
+    tx.guard_rule("only the head sets tests", exams_by_head)
 
     // A plan also goes when its batch does.
     only_own_plans = plans.all_changes(before.plans, (key, _, new_plan) => {

@@ -1,5 +1,6 @@
 // These tests break each rule in `State.rules` on purpose. The mutations never do, so nothing else
 // would notice if a rule were weakened or removed.
+import ../share/calendar { march }
 import ../share/plan { Slot, slot }
 
 // Verma teaches physics to batch a, and Iyer teaches it to batch b. Batch a finishes Units on 6
@@ -53,4 +54,10 @@ test "only its teacher changes a plan" {
 test "a plan teaches each chapter once, one after another" {
   overlapping = [slot("units", 1, 9), slot("waves", 8, 12)]
   expect not is_allowed("verma", :teacher, db => put_plan(edit db, "a", overlapping))
+}
+
+test "only the head sets tests" {
+  role = each(Role.student, Role.teacher, Role.head)
+  draft = Private(faculty_owner, SavedExam { name: "Minor 1", date: march(14) })
+  expect is_allowed("ann", role, db => db.drafts.put("minor", draft)) == (role is :head)
 }

@@ -1,0 +1,71 @@
+// Works out which chapters qualify for an exam, and which batches hold the others back.
+import time { Date }
+import ../share/plan { qualifies }
+import ./courses { Course }
+import ./snapshot { Strand }
+
+// A chapter is `held_back` if some batches finish it in time, and `not_reached` if none does.
+pub type Verdict = qualifies | held_back | not_reached
+
+// When one batch finishes a chapter. `ends` is none if it hasn't been planned.
+pub data Finish { batch_id: Text, ends: Date?, is_taught: Bool, is_overdue: Bool, is_in_time: Bool }
+
+pub data Holder { batch_id: Text, batch: Text, teacher: Text? }
+
+pub data ChapterCoverage {
+  key id: Text,
+  name: Text,
+  verdict: Verdict,
+  holders: List<Holder>,
+  finishes: List<Finish>,
+}
+
+pub data SubjectCoverage { key id: Text, name: Text, chapters: List<ChapterCoverage> }
+
+// Returns the courses that won't have finished the chapter before the test day.
+pub fn holding_back(courses: [Course], chapter: Str, test_day: Date, today: Date) -> List<Course> {
+  claim result == courses.filter(it => not it.plan.finishes_before(chapter, test_day, today))
+
+  courses.filter(course => not course.plan.finishes_before(chapter, test_day, today))
+}
+
+pub fn verdict_on(courses: [Course], chapter: Str, test_day: Date, today: Date) -> Verdict {
+  claim (result is :qualifies) == qualifies(courses.map(it => it.plan), chapter, test_day, today)
+
+  in_time = courses.count(course => course.plan.finishes_before(chapter, test_day, today))
+  if in_time == 0 { :not_reached } else if in_time < courses.size { :held_back } else { :qualifies }
+}
+
+pub fn of_strand(strand: Strand, test_day: Date, today: Date) -> SubjectCoverage {
+  chapters = strand.subject.chapters.map(chapter => ChapterCoverage {
+    id: chapter.id,
+    name: chapter.name,
+    verdict: verdict_on(strand.courses, chapter.id, test_day, today),
+    holders: holding_back(strand.courses, chapter.id, test_day, today).map(course => {
+      Holder { batch_id: course.batch_id, batch: course.batch, teacher: course.teacher }
+    }),
+    finishes: strand.courses.map(course => finish_of(course, chapter.id, test_day, today)),
+  })
+
+  SubjectCoverage { id: strand.id, name: strand.subject.name, chapters }
+}
+
+fn finish_of(course: Course, chapter: Str, test_day: Date, today: Date) -> Finish {
+  slot = course.plan.slot_of(chapter)
+  Finish {
+    batch_id: course.batch_id,
+    ends: slot?.ends,
+    is_taught: slot?.is_taught else false,
+    is_overdue: slot?.is_overdue(today) else false,
+    is_in_time: course.plan.finishes_before(chapter, test_day, today),
+  }
+}
+
+// How many chapters, of all the subjects, have this verdict.
+pub fn count(strands: [Strand], verdict: Verdict, test_day: Date, today: Date) -> Int {
+  strands.sum(strand => {
+    strand.subject.chapters.count(
+      it => verdict_on(strand.courses, it.id, test_day, today) == verdict
+    )
+  })
+}

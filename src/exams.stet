@@ -1,0 +1,105 @@
+// The common tests, as the faculty see them. The head sets their dates.
+import calls { Edit, Seen }
+import time { Date }
+import server/backend { Now, Staff, Tx, User }
+import server/private_rows { Private }
+import ../share/calendar { is_within_two_years, today_at }
+import ./access { Faculty }
+import ./coverage { SubjectCoverage }
+import ./naming
+import ./snapshot { Exam, ExamDetails, find_exam, Snapshot, take_snapshot }
+import ./state { faculty_owner, SavedExam, State }
+
+pub data ExamSummary { exam: Exam, qualifying: Int, held_back: Int }
+
+// The past exams are listed latest first.
+pub data ExamList { upcoming: List<ExamSummary>, past: List<Exam>, today: Date, may_manage: Bool }
+
+export query list(user: User, db: State, now: Now) -> ExamList {
+  viewer = access.faculty(user)
+  center = take_snapshot(db, viewer, now)
+  ExamList {
+    upcoming: center.exams
+      .filter(it => it.is_upcoming(center.today))
+      .map(it => summarize(center, it)),
+    past: center.exams.filter(it => not it.is_upcoming(center.today)).reversed(),
+    today: center.today,
+    may_manage: viewer.may_manage(),
+  }
+}
+
+fn summarize(center: Snapshot, exam: Exam) -> ExamSummary {
+  ExamSummary {
+    exam,
+    qualifying: coverage.count(center.strands, :qualifies, exam.details.date, center.today),
+    held_back: coverage.count(center.strands, :held_back, exam.details.date, center.today),
+  }
+}
+
+pub data BatchName { key id: Text, name: Text }
+
+pub data ExamPage {
+  summary: ExamSummary,
+  batches: List<BatchName>,
+  subjects: List<SubjectCoverage>,
+  today: Date,
+  may_manage: Bool,
+}
+
+export query page(user: User, db: State, now: Now, id: Text) -> ExamPage {
+  viewer = access.faculty(user)
+  (exam, center) = (find_exam(db, viewer, id), take_snapshot(db, viewer, now))
+  ExamPage {
+    summary: summarize(center, exam),
+    batches: db.batches.all().map(row => BatchName { id: row.key(), name: row.value().name }),
+    subjects: center.strands.map(it => coverage.of_strand(it, exam.details.date, center.today)),
+    today: center.today,
+    may_manage: viewer.may_manage(),
+  }
+}
+
+// The ids of the chapters that would qualify for a test on this day, for trying out a date.
+export query qualifying(user: User, db: State, now: Now, day: Date) -> List<Text> {
+  center = take_snapshot(db, access.faculty(user), now)
+  center.strands.flat_map(strand => {
+    strand.subject.chapters
+      .map(chapter => chapter.id)
+      .filter(id => coverage.verdict_on(strand.courses, id, day, center.today) is :qualifies)
+  })
+}
+
+export mutation add(_: Staff, edit db: State, edit tx: Tx, details: ExamDetails) -> Text {
+  id = tx.new_id()
+  db.drafts.insert(id, Private(faculty_owner, checked(details, today_at(tx.now))))
+  id
+}
+
+export mutation edit_draft(
+  staff: Staff,
+  edit db: State,
+  now: Now,
+  id: Text,
+  change: Edit<ExamDetails>,
+) -> ExamDetails {
+  draft = checked(change.over(find_exam(db, access.head(staff), id).details), today_at(now))
+  db.drafts.put(id, Private(faculty_owner, draft))
+  ExamDetails { name: draft.name, date: draft.date }
+}
+
+export mutation delete_draft(staff: Staff, edit db: State, seen: Seen<Exam>) {
+  seen.check_unchanged(find_exam(db, access.head(staff), seen.value.id))
+  db.drafts.remove(seen.value.id)
+}
+
+// Names may repeat, since each year has its own first test.
+pub fn checked(details: ExamDetails, today: Date) -> SavedExam {
+  if details.date < today {
+    fail calls.invalid("That day has already passed.", field: "date")
+  }
+
+  if not is_within_two_years(details.date, today) {
+    fail calls.invalid("Choose a day within two years of today.", field: "date")
+  }
+
+  SavedExam { name: naming.trimmed(details.name), date: details.date }
+}
