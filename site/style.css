@@ -46,3 +46,20 @@ fieldset[name=code] { display: contents }
 .new-dates { display: grid; gap: .125rem; margin: 0; padding: .5rem .75rem; list-style: none; border-radius: var(--radius); background: var(--muted); max-height: 11rem; overflow: auto }
 .new-dates li { display: flex; gap: 1rem; justify-content: space-between; margin: 0 }
 .new-dates li > :last-child { white-space: nowrap }
+
+/* Tests */
+.date-tile { flex: none; width: 3.25rem; overflow: hidden; text-align: center; border: 1px solid var(--border); border-radius: var(--radius); background: var(--card) }
+.date-tile small { display: block; font-size: .6875rem; font-weight: 600; letter-spacing: .06em; text-transform: uppercase; color: var(--primary-foreground); background: var(--primary) }
+.date-tile b { display: block; font: 600 1.375rem/1.6 var(--font-heading) }
+.titled { display: flex; gap: 1rem; align-items: center; min-width: 0 }
+.exam-card { position: relative; display: flex; flex-wrap: wrap; gap: .75rem 1rem; align-items: center; justify-content: space-between }
+.exam-card:hover { border-color: var(--primary) }
+.exam-card h3 a { color: inherit; text-decoration: none }
+.exam-card h3 a::after { content: ""; position: absolute; inset: 0 }
+.figures { --gap: .375rem }
+
+/* The table of chapters and batches */
+.finish { display: inline-flex; gap: .3rem; align-items: center; white-space: nowrap; font-variant-numeric: tabular-nums; color: var(--muted-foreground) }
+.finish svg { width: .875rem; height: .875rem }
+.finish.late { margin-inline: -.4rem; padding: .1rem .4rem; border-radius: .3rem; font-weight: 600; color: var(--warning); background: color-mix(in oklab, var(--warning) 13%, transparent) }
+.legend { --gap: .25rem 1.25rem; font-size: .8125rem }

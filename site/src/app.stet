@@ -4,6 +4,8 @@ import icons { Icon }
 import ./layout { Lobby }
 import ./account_screen
 import ./batches_screen
+import ./exam_screen
+import ./exams_screen
 import ./home_screen
 import ./people_screen
 import ./plan_screen

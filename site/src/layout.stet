@@ -35,6 +35,10 @@ pub view Shell(children: view()) in Layout {
       <a class="brand" href="/"><Icon name={icons.book_open_check}/>"Taught in Every Batch"</a>
       if @me.role is not :student {
         <nav>
+          <a href="/tests" aria-current={current("tests")}>
+            <Icon name={icons.clipboard_list}/>
+            "Tests"
+          </a>
           <a href="/batches" aria-current={current("batches")}>
             <Icon name={icons.school}/>
             "Batches"

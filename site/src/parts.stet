@@ -1,5 +1,7 @@
 // Small views that several screens share.
 import icons { Icon }
+import time { Date }
+import zone
 import widgets/dialog
 import widgets/menus
 
@@ -28,4 +30,12 @@ pub view MoreMenu(name: Str, children: view()) {
     view label() { <Icon name={icons.ellipsis}/> }
     children()
   </menus.Menu>
+}
+
+// A leaf from a desk calendar. The date is always given in words beside it too.
+pub view DateTile(day: Date) {
+  <div class="date-tile" aria-hidden="true">
+    <small>{zone.format("%b", day.start_of_day())}</small>
+    <b>"{day.day}"</b>
+  </div>
 }

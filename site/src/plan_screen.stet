@@ -74,6 +74,7 @@ view SlotsAhead(page: PlanPage, on.request: Request) {
   live slots = @plan.slots.filter(slot => not slot.is_taught)
 
   fn move(change: Change) {
+    // allow(unchecked-edit): A drag is made among the rows as they're drawn at that moment.
     Server.plans.change(@course.batch_id, @course.subject_id, Seen.of(@plan), change)
   }
 

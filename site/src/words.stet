@@ -1,9 +1,23 @@
 // Phrases that several screens use.
 import time { Date }
+import zone
 import ../../share/calendar { day_text }
 
 pub fn class_days(count: Int) -> Text { count.with_noun("class day", "class days") }
 pub fn chapter_count(count: Int) -> Text { count.with_noun("chapter", "chapters") }
+
+// As in "Sunday 14 March 2027".
+pub fn long_day_text(day: Date) -> Text { zone.format("%A %-d %B %Y", day.start_of_day()) }
+
+// As in "Sunday 14 March 2027, in 13 days".
+pub fn when_text(day: Date, today: Date) -> Text {
+  match time.days_between(today, day) {
+    0 => "{long_day_text(day)}, today"
+    1 => "{long_day_text(day)}, tomorrow"
+    days if days > 1 => "{long_day_text(day)}, in {days} days"
+    else => long_day_text(day)
+  }
+}
 
 pub fn span_text(first: Date, last: Date) -> Text {
   if first == last { day_text(first) } else { "{day_text(first)} – {day_text(last)}" }

@@ -1,0 +1,118 @@
+// The table of when each batch finishes each chapter, with a tab for each subject.
+import fields
+import icons { Icon }
+import extra/data_table
+import widgets/tabs
+import ../../share/calendar { day_text }
+import ../../src/coverage { ChapterCoverage, Finish, SubjectCoverage }
+import ../../src/exams { ExamPage }
+
+pub view Coverage(page: ExamPage, edit subject_id: Text) {
+  live chosen = page.subjects.first_where(it => it.id == @subject_id) else page.subjects.first()
+  var shows_all = false
+
+  <section>
+    <h2>"When each batch finishes each chapter"</h2>
+    if @chosen is some(subject) {
+      <tabs.Tabs
+        id="subjects"
+        aria-label="Subjects"
+        items={page.subjects.map(it => it.id)}
+        selected={subject.id}
+        on.select={@subject_id = value}
+      >
+        view label(id) {
+          {page.subjects.first_where(it => it.id == id)?.name else ""}
+        }
+      </tabs.Tabs>
+      <tabs.Panel id="subjects" class="stack">
+        <SubjectTable key={subject.id} page={page} subject={subject} shows_all={@shows_all}/>
+        <div class="row spread">
+          <Legend/>
+          distant = subject.chapters.count(it => it.verdict is :not_reached)
+          if distant > 0 {
+            <label>
+              <input type="checkbox" checked={edit @shows_all}/>
+              "Show the {distant} that no batch reaches"
+            </label>
+          }
+        </div>
+      </tabs.Panel>
+    } else {
+      <p class="empty">"The syllabus has no subjects yet."</p>
+    }
+  </section>
+}
+
+// A row is sorted by `lateness`, so that the chapters which are nearest to qualifying come next.
+data Row { name: Text, lateness: Int, chapter: ChapterCoverage }
+
+Row is fields.Fields
+
+view SubjectTable(page: ExamPage, subject: SubjectCoverage, shows_all: Bool) {
+  live rows = subject.chapters
+    .filter(chapter => shows_all or chapter.verdict is not :not_reached)
+    .map(chapter => Row { name: chapter.name, lateness: chapter.holders.size, chapter })
+  live columns = [data_table.column("name", "Chapter"), data_table.column("lateness", "Verdict")]
+    + page.batches.map(batch => data_table.column(batch.id, batch.name, has_data: false))
+  live table = data_table.table(@rows, row => row.chapter.id, @columns, is_paged: false)
+
+  <data_table.Table
+    table={@table}
+    label="Chapters of {subject.name}"
+    empty="No batch finishes a chapter of {subject.name} before this test."
+    class="pin-first coverage"
+  >
+    view cell(row, field) {
+      match field {
+        "name" => "{row.name}"
+        "lateness" => <Verdict chapter={row.chapter}/>
+        else => if row.chapter.finishes.first_where(it => it.batch_id == field) is some(finish) {
+          <FinishCell finish={finish} subject_id={subject.id}/>
+        }
+      }
+    }
+  </data_table.Table>
+}
+
+view Verdict(chapter: ChapterCoverage) {
+  match chapter.verdict {
+    :qualifies => <span class="status success verdict">"Qualifies"</span>
+    :held_back => <span class="status warning verdict">"Held back by {holders_text(chapter)}"</span>
+    :not_reached => <span class="status verdict">"No batch reaches it"</span>
+  }
+}
+
+// If there are many, the row's own cells say which.
+fn holders_text(chapter: ChapterCoverage) -> Text {
+  match chapter.holders {
+    [only] => "{only.batch} ({only.teacher else "no teacher"})"
+    [first, second] => "{first.batch} and {second.batch}"
+    else => "{chapter.holders.size} batches"
+  }
+}
+
+view FinishCell(finish: Finish, subject_id: Str) {
+  <a
+    class="finish"
+    class.late={not finish.is_in_time}
+    href="/batches/{finish.batch_id}/{subject_id}"
+  >
+    if finish.is_taught {
+      <Icon name={icons.check} aria-label="Taught"/>
+    } else if finish.is_overdue {
+      <Icon name={icons.clock_alert} aria-label="Not marked as taught"/>
+    } else if not finish.is_in_time {
+      <Icon name={icons.x} aria-label="Too late"/>
+    }
+    {finish.ends.map(day => day_text(day)) else "Not planned"}
+  </a>
+}
+
+view Legend() {
+  <p class="row legend">
+    <span class="finish"><Icon name={icons.check}/>"Taught"</span>
+    <span class="finish"><Icon name={icons.clock_alert}/>"Overdue, and not marked as taught"</span>
+    <span class="finish late"><Icon name={icons.x}/>"Too late for this test"</span>
+  </p>
+}

@@ -1,0 +1,67 @@
+// The list of common tests.
+import time { Date }
+import ../../src/exams { ExamSummary }
+import ./exam_forms { NewExamDialog }
+import ./layout { Shell }
+import ./parts { DateTile }
+import ./words { long_day_text, when_text }
+
+view ExamsScreen() at "/tests" in Shell {
+  live list = await Server.exams.list()
+  var is_adding = false
+
+  <title>"Tests"</title>
+  <header>
+    <hgroup>
+      <h1>"Common tests"</h1>
+      <p>"A chapter qualifies only if every batch finishes it before the test day."</p>
+    </hgroup>
+    if @list.may_manage {
+      <button class="primary" on.click={@is_adding = true}>"Set a test"</button>
+    }
+  </header>
+  <ExamCards summaries={@list.upcoming} today={@list.today}/>
+  if not @list.past.is_empty() {
+    <section>
+      <h2>"Past tests"</h2>
+      <ul class="list past">
+        for exam in @list.past {
+          <li>
+            <div>
+              <a href="/tests/{exam.id}">{exam.details.name}</a>
+              <small>{long_day_text(exam.details.date)}</small>
+            </div>
+          </li>
+        }
+      </ul>
+    </section>
+  }
+  if @is_adding { <NewExamDialog on.close={@is_adding = false}/> }
+}
+
+pub view ExamCards(summaries: [ExamSummary], today: Date) {
+  if summaries.is_empty() { <p class="empty">"No tests are coming up."</p> }
+  <div class="stack">
+    for summary in summaries key summary.exam.id { <ExamCard summary={summary} today={today}/> }
+  </div>
+}
+
+view ExamCard(summary: ExamSummary, today: Date) {
+  live exam = summary.exam
+
+  <article class="card exam-card">
+    <div class="titled">
+      <DateTile day={@exam.details.date}/>
+      <hgroup>
+        <h3><a href="/tests/{@exam.id}">{@exam.details.name}</a></h3>
+        <p>{when_text(@exam.details.date, today)}</p>
+      </hgroup>
+    </div>
+    <div class="row figures">
+      <span class="badge success">"{summary.qualifying} ready"</span>
+      if summary.held_back > 0 {
+        <span class="badge warning">"{summary.held_back} held back"</span>
+      }
+    </div>
+  </article>
+}

@@ -1,0 +1,71 @@
+// The head at work on the screens of tests.
+import test_tabs { BrowserTab, css }
+import server/scenarios { becomes_true }
+import ../share/calendar { march }
+import ./center { planned_center }
+import ./main { play }
+import ./syllabus
+
+with scenarios, test_tabs
+
+fn verdicts(tab: BrowserTab) -> List<Text> { tab.texts(css(".verdict")) }
+fn figures(tab: BrowserTab) -> List<Text> { tab.texts(css(".stats dt + dd")) }
+
+test "the head tries a date, sets the test, and sees who holds each chapter back" {
+  play(() => {
+    tab = planned_center().head.open_tab("/tests")
+    tab.click("Set a test")
+    tab.type("Name", "Minor 1")
+    tab.type("Test day", "2027-03-18")
+    expect tab.is_visible("3 chapters would qualify on Thursday 18 March 2027.")
+    tab.type("Test day", "2027-03-14")
+    tab.click("Set test")
+
+    expect tab.is_visible("Sunday 14 March 2027, in 13 days") and figures(tab)[..2] == ["1", "2"]
+    expect verdicts(tab)
+      == ["Qualifies", "Held back by Bhima (Iyer)", "Held back by Arjuna (Verma)"]
+    expect tab.texts(css("td .finish"))
+      == ["Sat 6 Mar", "Sat 6 Mar", "Wed 10 Mar", "Wed 17 Mar", "Wed 17 Mar", "Sat 13 Mar"]
+    expect tab.texts(css("td .finish.late")) == ["Wed 17 Mar", "Wed 17 Mar"]
+    tab.click("Show the 1 that no batch reaches")
+    expect verdicts(tab)[3] == "No batch reaches it"
+
+    tab.click("Tests")
+    expect tab.texts(css(".figures .badge"))[..2] == ["1 ready", "2 held back"]
+  })
+}
+
+test "the table follows a teacher's change, and each subject has its own" {
+  play(() => {
+    center = planned_center()
+    maths = center.head.send(Server.syllabus.add_subject("Maths"))
+    center.head.send(Server.syllabus.add_chapters(maths, "Sets", 4))
+    tab = center.head.open_tab("/tests/{center.add_exam("Minor 1", 14)}")
+    center.verma.change(:reschedule(center.optics, march(11), march(13)))
+    expect becomes_true(15s, () => verdicts(tab).count(it => it == "Qualifies") == 2)
+
+    tab.click("Maths")
+    tab.click("Show the 1 that no batch reaches")
+    expect tab.texts(css("td .finish")) == ["Not planned", "Not planned"]
+  })
+}
+
+test "the head moves a test, though not into the past, and then deletes it" {
+  play(() => {
+    center = planned_center()
+    tab = center.head.open_tab("/tests/{center.add_exam("Minor 1", 14)}")
+    tab.click("Manage Minor 1")
+    tab.click("Change name or date")
+    tab.type("Test day", "2027-02-28")
+    tab.click("Save")
+    expect tab.is_visible("That day has already passed.")
+    tab.type("Test day", "2027-03-21")
+    tab.click("Save")
+    expect figures(tab)[..2] == ["4", "0"]
+
+    tab.click("Manage Minor 1")
+    tab.click("Delete")
+    tab.click("Delete test")
+    expect tab.is_visible("No tests are coming up.")
+  })
+}
