@@ -5,6 +5,7 @@ import ./account
 import ./account_mail
 import ./batches
 import ./exams
+import ./jee
 import ./people
 import ./plans
 import ./reset
@@ -23,6 +24,7 @@ pub fn add(edit router: backend.Router) {
   account.add_routes(edit router)
   batches.add_routes(edit router)
   exams.add_routes(edit router)
+  jee.add_routes(edit router)
   people.add_routes(edit router)
   plans.add_routes(edit router)
   reset.add_routes(edit router)

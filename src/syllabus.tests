@@ -1,6 +1,7 @@
 import test_tabs { css }
 import server/scenarios
 import ./account { signed_in }
+import ./jee
 import ./main { play }
 
 with scenarios
@@ -61,5 +62,16 @@ test "only a subject that has no chapters can be removed" {
     expect head.send(Server.syllabus.remove_subject(physics)) fails e
       and e.message == "Remove its chapters first."
     expect head.send(Server.syllabus.list()).subjects.map(it => it.id) == [physics]
+  })
+}
+
+test "a new center can start from the JEE syllabus, but only once" with test_tabs {
+  play(() => {
+    head = signed_in("head")
+    tab = head.open_tab("/syllabus")
+    tab.click("Start from the Class 11 JEE syllabus")
+    expect tab.texts(css(".card h2")) == ["Physics", "Chemistry", "Mathematics"]
+    expect head.send(Server.jee.load()) fails e
+      and e.message == "The syllabus already has subjects."
   })
 }

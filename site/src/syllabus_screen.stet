@@ -3,6 +3,7 @@ import icons { Icon }
 import extra/sortable { Sortable }
 import widgets/dialog
 import widgets/menus
+import ../../src/jee
 import ../../src/syllabus { ListedChapter, ListedSubject }
 import ./layout { Shell }
 import ./parts { MoreMenu }
@@ -21,7 +22,12 @@ view SyllabusScreen() at "/syllabus" in Shell {
     if @list.may_manage { <NewSubjectForm/> }
   </header>
   if @list.subjects.is_empty() {
-    <p class="empty">"No subjects yet. The academic head adds them here."</p>
+    <div class="empty">
+      <p>"No subjects yet. The academic head adds them here."</p>
+      if @list.may_manage {
+        <button on.click={await Server.jee.load()}>"Start from the Class 11 JEE syllabus"</button>
+      }
+    </div>
   }
   <div class="cards">
     for subject in @list.subjects {
