@@ -33,3 +33,4 @@ The brief is silent on these. Each line says what the app does until the owner d
 - A date that's typed has to be within two years of today. A subject has at most 100 chapters.
 - A teacher who is disabled or made a student loses their courses, and doesn't get them back by being restored. The plans stay, for the next teacher.
 - Removing a batch removes its plans. A chapter can't be removed while it's in a plan, nor a subject while it has chapters.
+- The head chooses which of the qualifying chapters to announce, and has to choose at least one. A list can be announced or changed on the test day itself. A cancellation is final.

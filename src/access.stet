@@ -1,11 +1,12 @@
 // Who may see and do what. An export that takes `Staff` is for the head alone. Every other one gets
 // its rows from these functions, and doesn't test the user itself.
 import calls
+import time { Date }
 import server/backend { Staff, User }
 import server/private_rows { Reader }
 import ../share/plan { Plan }
 import ./roles { Role }
-import ./state { CourseKey, SavedExam, faculty_owner, SavedPlan, State }
+import ./state { CourseKey, SavedExam, faculty_owner, SavedPlan, SavedTopic, State }
 
 // A teacher or the head. Only this module can make one, so a query can't skip the check.
 pub check Faculty { id: Text, is_head: Bool, reader: Reader }
@@ -44,6 +45,10 @@ pub fn Faculty.plan_to_change(self, db: State, key: CourseKey) -> SavedPlan {
   }
 
   @plan(db, key)
+}
+
+pub fn Faculty.is_ready(self, db: State, topic: SavedTopic, test_day: Date, today: Date) -> Bool {
+  db.is_ready(@reader, topic, test_day, today)
 }
 
 // ## Exams that haven't been announced

@@ -48,7 +48,7 @@ fn set_up_users(name: Str) -> Customer {
     staff: [copy head, copy teacher],
     staff_only: [
       "/_calls/people/*", "/_calls/batches/*", "/_calls/syllabus/*", "/_calls/plans/*",
-      "/_calls/exams/*", "/_calls/jee/*",
+      "/_calls/exams/*", "/_calls/jee/*", "/_calls/announcing/*",
     ],
     refused: [(signed_out, "/_calls/account/me"), (teacher, only_for_the_head)],
     leavers: [(leaver, head.new_call(Server.people.set_disabled(leaver_id, true)))],

@@ -10,12 +10,13 @@ import ../share/calendar { march }
 import ../share/changes { Addition, Change }
 import ../share/plan { Plan }
 import ./account { signed_in }
+import ./announcing { Proposal }
 import ./batches
 import ./exams
 import ./people { invited }
 import ./plans
-import ./snapshot { ExamDetails }
-import ./state { Name }
+import ./snapshot { Exam, ExamDetails }
+import ./state { Name, Reason }
 import ./syllabus
 
 // A teacher, and the batch to which they teach physics.
@@ -74,6 +75,28 @@ pub fn planned_center() -> Center {
 // Sets a test on this day of March, and returns its id.
 pub fn Center.add_exam(self, name: Name, day: Int) -> Text {
   @head.send(Server.exams.add(ExamDetails { name, date: march(day) }))
+}
+
+pub fn Center.exam(self, id: Str) -> Exam { @head.send(Server.exams.page(id)).summary.exam }
+
+// The call that announces these chapters for a test as it is now. `day` moves the test.
+pub fn Center.announcing(
+  self,
+  id: Str,
+  chapters: List<Text>,
+  reason: Reason = "",
+  day: Int? = none,
+) -> ExportCall<()> {
+  exam = @exam(id)
+  details = ExamDetails { ..exam.details, date: day.map(it => march(it)) else exam.details.date }
+  Server.announcing.announce(Seen.of(exam), Proposal { details, chapters, reason })
+}
+
+// Sets a test and announces it, and returns its id.
+pub fn Center.announced(self, name: Name, day: Int, chapters: List<Text>) -> Text {
+  id = @add_exam(name, day)
+  @head.send(@announcing(id, chapters))
+  id
 }
 
 pub fn new_batch(head: TestClient, name: Str, subject: Str, teacher: Str) -> Teaching {

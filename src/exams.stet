@@ -12,7 +12,7 @@ import ./state { faculty_owner, SavedExam, State }
 
 pub data ExamSummary { exam: Exam, qualifying: Int, held_back: Int }
 
-// The past exams are listed latest first.
+// The exams that are over or canceled are listed latest first.
 pub data ExamList { upcoming: List<ExamSummary>, past: List<Exam>, today: Date, may_manage: Bool }
 
 export query list(user: User, db: State, now: Now) -> ExamList {
@@ -81,14 +81,23 @@ export mutation edit_draft(
   id: Text,
   change: Edit<ExamDetails>,
 ) -> ExamDetails {
-  draft = checked(change.over(find_exam(db, access.head(staff), id).details), today_at(now))
+  draft = checked(change.over(find_draft(db, access.head(staff), id).details), today_at(now))
   db.drafts.put(id, Private(faculty_owner, draft))
   ExamDetails { name: draft.name, date: draft.date }
 }
 
 export mutation delete_draft(staff: Staff, edit db: State, seen: Seen<Exam>) {
-  seen.check_unchanged(find_exam(db, access.head(staff), seen.value.id))
+  seen.check_unchanged(find_draft(db, access.head(staff), seen.value.id))
   db.drafts.remove(seen.value.id)
+}
+
+fn find_draft(db: State, viewer: Faculty, id: Str) -> Exam {
+  exam = find_exam(db, viewer, id)
+  if exam.status is not :draft {
+    fail calls.invalid("That test has been announced, so students have to be told of any change.")
+  }
+
+  exam
 }
 
 // Names may repeat, since each year has its own first test.

@@ -3,6 +3,7 @@ import server/backend
 import server/http
 import ./account
 import ./account_mail
+import ./announcing
 import ./batches
 import ./exams
 import ./jee
@@ -22,6 +23,7 @@ pub fn config() -> http.Config {
 // A file's add_routes serves its queries and mutations.
 pub fn add(edit router: backend.Router) {
   account.add_routes(edit router)
+  announcing.add_routes(edit router)
   batches.add_routes(edit router)
   exams.add_routes(edit router)
   jee.add_routes(edit router)

@@ -2,11 +2,12 @@
 // and each change is synced to a log on disk before the reply is sent.
 import time { Date }
 import server/members
-import server/private_rows { Private }
+import server/private_rows { Private, Reader }
 import server/saved_state
 import server/store
+import ../share/calendar { today_at }
 import ../share/changes { ClassDays }
-import ../share/plan { Plan }
+import ../share/plan { Plan, qualifies }
 import ./roles { Role }
 
 // A form shows the message that follows each `where`.
@@ -15,6 +16,8 @@ pub type UserName = Text
 
 pub type Name = Text
   where not it.is_blank() and it.char_count() <= 80, "Enter a name of up to 80 characters."
+
+pub type Reason = Text where it.char_count() <= 300, "Keep the reason to 300 characters."
 
 pub data Batch { name: Name }
 
@@ -36,6 +39,19 @@ pub data SavedPlan { plan: Plan }
 // The code calls a common test an exam, since `test` is one of Stet's own words.
 pub data SavedExam { name: Name, date: Date }
 
+// A chapter on an announced list. It keeps the names that students were given, so that editing the
+// syllabus doesn't change the list.
+pub data SavedTopic { subject_id: Text, subject: Text, chapter_id: Text, chapter: Text }
+
+// What students were told about an exam at one time. The first for each exam needs no `reason`.
+pub data Announcement {
+  exam: SavedExam,
+  topics: List<SavedTopic>,
+  is_canceled: Bool,
+  reason: Reason,
+  at: Moment,
+}
+
 // The owner of every private row. Teachers and the head share them, and students never see one.
 pub const faculty_owner = "faculty"
 
@@ -49,6 +65,9 @@ pub type State {
 
   // The exams that haven't been announced, by id.
   pub drafts: store.Table<Text, Private<SavedExam>> = store.Table(),
+
+  // By the exam's id and a number, which counts from 1. The highest is the one that stands.
+  pub announcements: store.Table<(Text, Int), Announcement> = store.Table(),
 }
 
 pub State is store.Tables
@@ -71,7 +90,7 @@ pub State is saved_state.Stored {
 
   // This runs after every change. If a rule is broken, nothing is saved.
   fn rules(before: State, after: State, edit tx: saved_state.Tx) {
-    State { names, batches, subjects, teachers, plans, drafts } = after
+    State { names, batches, subjects, teachers, plans, drafts, announcements } = after
     is_head = tx.role >= Role.head.rank()
 
     only_own_name = names.all_changes(before.names, (member_id, _, _) => member_id == tx.user_id)
@@ -83,7 +102,8 @@ pub State is saved_state.Stored {
     tx.guard_rule("only the head changes how the center is set up", only_by_head)
 
     exams_by_head = drafts.all_changes(before.drafts, (_, _, _) => is_head)
-    tx.guard_rule("only the head sets tests", exams_by_head)
+      and announcements.all_changes(before.announcements, (_, _, _) => is_head)
+    tx.guard_rule("only the head sets and announces tests", exams_by_head)
 
     // A plan also goes when its batch does.
     only_own_plans = plans.all_changes(before.plans, (key, _, new_plan) => {
@@ -100,5 +120,59 @@ pub State is saved_state.Stored {
     })
 
     tx.guard_rule("a plan teaches each chapter once, one after another", in_order)
+
+    is_permanent = announcements.all_old_rows(before.announcements, _ => false)
+    tx.guard_rule("an announcement is never edited or removed", is_permanent)
+
+    says_why = announcements.all_changes(before.announcements, ((_, number), _, added) => {
+      announcement = added else return true
+      number == 1 or not announcement.reason.is_blank()
+    })
+
+    tx.guard_rule("a change to an announcement says why", says_why)
+
+    today = today_at(tx.now)
+    is_in_time = announcements.all_changes(before.announcements, ((id, number), _, added) => {
+      announcement = added else return true
+      announcement.exam.date >= today
+        and (number == 1
+          or (before.announcements.get((id, number - 1)) is some(last) and last.is_open(today)))
+    })
+
+    tx.guard_rule("nothing is announced for a test that's over or canceled", is_in_time)
+
+    is_fair = announcements.all_changes(before.announcements, (_, _, added) => {
+      announcement = added else return true
+      announcement.topics.all(topic => after.is_ready(reader, topic, announcement.exam.date, today))
+    })
+
+    tx.guard_rule("every batch finishes an announced chapter before the test day", is_fair)
   }
+}
+
+pub fn Announcement.is_open(self, today: Date) -> Bool { not @is_canceled and @exam.date >= today }
+
+// Whether every batch finishes this chapter before the test day.
+pub fn State.is_ready(
+  self,
+  reader: Reader,
+  topic: SavedTopic,
+  test_day: Date,
+  today: Date,
+) -> Bool {
+  plans = @batches.all().keys().map(batch_id => {
+    @plans.get((batch_id, topic.subject_id))?.read(reader)?.plan else Plan {}
+  })
+
+  qualifies(plans, topic.chapter_id, test_day, today)
+}
+
+// Returns the announcement that stands for an exam, and its number.
+pub fn State.latest_announcement(self, exam_id: Str) -> (Int, Announcement)? {
+  number = @announcements.count_under(exam_id)
+  (number, try @announcements.get((exam_id, number)))
+}
+
+pub fn State.announced_ids(self) -> List<Text> {
+  @announcements.all().keys().filter(key => key.1 == 1).map(key => key.0)
 }

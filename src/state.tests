@@ -13,17 +13,30 @@ fn sample_state() -> State {
   sample.teachers.insert(("b", "physics"), "iyer")
   put_plan(edit sample, "a", [slot("units", 1, 6)])
   put_plan(edit sample, "b", [slot("units", 1, 13)])
+  sample.announcements.insert(("coming", 1), units_on(14))
+  sample.announcements.insert(("over", 1), Announcement { ..units_on(7), topics: [] })
+  sample.announcements.insert(("off", 1), Announcement { ..units_on(14), is_canceled: true })
   sample
+}
+
+fn units_on(day: Int, reason: Reason = "") -> Announcement {
+  Announcement {
+    exam: SavedExam { name: "Minor 1", date: march(day) },
+    topics: [SavedTopic { subject_id: "physics", subject: "", chapter_id: "units", chapter: "" }],
+    is_canceled: false,
+    reason,
+    at: Moment.epoch(),
+  }
 }
 
 fn put_plan(edit db: State, batch_id: Str, slots: [Slot]) {
   db.plans.put((batch_id, "physics"), Private(faculty_owner, SavedPlan { plan: Plan { slots } }))
 }
 
-// Returns whether the rules let this person make this edit to the sample.
+// Returns whether the rules let this person make this edit to the sample, on 8 March.
 fn is_allowed(user_id: Str, role: Role, make_edit: fn(edit State)) -> Bool {
   before = sample_state()
-  var after = copy before, tx = saved_state.fake_tx(user_id, Moment.epoch(), role.rank())
+  var after = copy before, tx = saved_state.fake_tx(user_id, march(8).start_of_day(), role.rank())
   make_edit(edit after)
   saved_state.run_rules(before, after, edit tx)
   tx.broken_rule is none
@@ -56,8 +69,39 @@ test "a plan teaches each chapter once, one after another" {
   expect not is_allowed("verma", :teacher, db => put_plan(edit db, "a", overlapping))
 }
 
-test "only the head sets tests" {
+test "only the head sets and announces tests" {
   role = each(Role.student, Role.teacher, Role.head)
   draft = Private(faculty_owner, SavedExam { name: "Minor 1", date: march(14) })
   expect is_allowed("ann", role, db => db.drafts.put("minor", draft)) == (role is :head)
+  expect is_allowed("ann", role, db => db.announcements.put(("new", 1), units_on(14)))
+    == (role is :head)
+}
+
+fn may_announce(id: Str, number: Int, announcement: Announcement) -> Bool {
+  is_allowed("head", :head, db => db.announcements.put((id, number), announcement))
+}
+
+test "an announcement is never edited or removed" {
+  expect not may_announce("coming", 1, units_on(21, reason: "Holi"))
+  expect not is_allowed("head", :head, db => db.announcements.remove(("coming", 1)))
+}
+
+test "a change to an announcement says why" {
+  expect may_announce("coming", 2, units_on(21, reason: "Holi"))
+  expect not may_announce("coming", 2, units_on(21, reason: " "))
+}
+
+test "nothing is announced for a test that's over or canceled" {
+  expect not may_announce(each("over", "off", "new"), 2, units_on(21, reason: "Holi"))
+  expect may_announce("new", 1, Announcement { ..units_on(8), topics: [] })
+  expect not may_announce("new", 1, Announcement { ..units_on(7), topics: [] })
+}
+
+test "every batch finishes an announced chapter before the test day" {
+  expect may_announce("new", 1, units_on(14))
+  expect not may_announce("new", 1, units_on(13))
+  expect not is_allowed("head", :head, db => {
+    db.batches.put("c", Batch { name: "Has no plan" })
+    db.announcements.put(("new", 1), units_on(14))
+  })
 }

@@ -1,0 +1,99 @@
+// Telling students what's on a test, and of each later change.
+import calls { Seen }
+import time { Date }
+import server/backend { Staff, Tx }
+import ../share/calendar { today_at }
+import ./access { Faculty }
+import ./courses
+import ./coverage
+import ./exams
+import ./snapshot { Exam, ExamDetails, find_exam }
+import ./state { Announcement, Reason, SavedTopic, State }
+
+// `chapters` has their ids.
+pub data Proposal { details: ExamDetails, chapters: List<Text>, reason: Reason }
+
+// This makes a test's first announcement, and any later one.
+export mutation announce(
+  staff: Staff,
+  edit db: State,
+  edit tx: Tx,
+  seen: Seen<Exam>,
+  proposal: Proposal,
+) {
+  (viewer, today, id) = (access.head(staff), today_at(tx.now), seen.value.id)
+  seen.check_unchanged(find_exam(db, viewer, id))
+  exam = exams.checked(proposal.details, today)
+  topics = topics_for(db, proposal.chapters)
+  if topics.first_where(it => not viewer.is_ready(db, it, exam.date, today)) is some(late) {
+    fail calls.invalid(why_not(db, viewer, late, exam.date, today))
+  }
+
+  announcement = Announcement {
+    exam,
+    topics,
+    is_canceled: false,
+    reason: proposal.reason,
+    at: tx.now,
+  }
+
+  add(edit db, id, announcement, today)
+  db.drafts.remove(id)
+}
+
+export mutation cancel(
+  staff: Staff,
+  edit db: State,
+  edit tx: Tx,
+  seen: Seen<Exam>,
+  reason: Reason,
+) {
+  id = seen.value.id
+  seen.check_unchanged(find_exam(db, access.head(staff), id))
+  (_, last) = db.latest_announcement(id)
+    else fail calls.invalid("That test hasn't been announced, so you can simply delete it.")
+  announcement = Announcement { exam: last.exam, topics: [], is_canceled: true, reason, at: tx.now }
+  add(edit db, id, announcement, today_at(tx.now))
+}
+
+fn add(edit db: State, id: Str, take announcement: Announcement, today: Date) {
+  (number, last) =
+    db.latest_announcement(id) else return db.announcements.insert((id, 1), announcement)
+  if not last.is_open(today) {
+    fail calls.invalid("That test is over, or has been canceled.")
+  }
+
+  if announcement.exam == last.exam and Set.of(announcement.topics) == Set.of(last.topics) {
+    fail calls.invalid("That's what has already been announced.")
+  }
+
+  if announcement.reason.is_blank() {
+    fail calls.invalid("Tell the students why it has changed.", field: "reason")
+  }
+
+  db.announcements.insert((id, number + 1), announcement)
+}
+
+// Returns the chapters in the syllabus's order.
+fn topics_for(db: State, chapter_ids: [Text]) -> List<SavedTopic> {
+  if chapter_ids.is_empty() { fail calls.invalid("Choose at least one chapter.") }
+  wanted = Set.of(chapter_ids)
+  topics = db.subjects.all().to_list().flat_map(((subject_id, subject)) => {
+    subject.chapters.filter(it => wanted.has(it.id)).map(it => {
+      SavedTopic { subject_id, subject: subject.name, chapter_id: it.id, chapter: it.name }
+    })
+  })
+
+  if topics.size < wanted.size {
+    fail calls.invalid("One of those chapters isn't in the syllabus.")
+  }
+
+  topics
+}
+
+fn why_not(db: State, viewer: Faculty, topic: SavedTopic, test_day: Date, today: Date) -> Text {
+  all = courses.of_subject(db, viewer, topic.subject_id)
+  if all.is_empty() { return "No chapter qualifies until there are batches." }
+  batches = coverage.holding_back(all, topic.chapter_id, test_day, today).map(it => it.batch)
+  "{topic.chapter} doesn't qualify. It won't be finished before the test day in {batches.join(", ")}."
+}

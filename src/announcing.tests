@@ -1,0 +1,113 @@
+import calls { Edit }
+import tasks
+import server/scenarios { wait }
+import ../share/calendar { march }
+import ./account { joined }
+import ./center { planned_center }
+import ./main { play }
+import ./people { invited }
+
+with scenarios
+
+test "a chapter that has stopped qualifying since the head looked can't be announced" {
+  play(() => {
+    center = planned_center()
+    id = center.add_exam("Major 1", 21)
+    call = center.announcing(id, [center.units, center.waves])
+    center.iyer.change(:reschedule(center.waves, march(18), march(21)))
+    expect center.head.send(call) fails e
+      and e.message == "Waves doesn't qualify. It won't be finished before the test day in Bhima."
+    expect center.exam(id).status is :draft
+  })
+}
+
+test "only the head announces or cancels a test" {
+  play(() => {
+    center = planned_center()
+    id = center.announced("Major 1", 21, [center.units])
+    call = each(
+      center.announcing(id, [center.waves], reason: "Mine"),
+      Server.announcing.cancel(Seen.of(center.exam(id)), "Mine"),
+    )
+    expect center.verma.client.send(call) fails e and e.kind is :forbidden
+    expect joined("riya").send(call) fails e and e.kind is :forbidden
+    center.head.send(call)
+  })
+}
+
+test "an announced test can't be moved or deleted quietly" {
+  play(() => {
+    center = planned_center()
+    exam = center.exam(center.announced("Major 1", 21, [center.units]))
+    moved = Edit.of(exam.details, ExamDetails { name: "Major 1", date: march(28) })
+    expect center.head.send(Server.exams.edit_draft(exam.id, moved)) fails e
+      and e.message.contains("students have to be told")
+    expect center.head.send(Server.exams.delete_draft(Seen.of(exam))) fails e
+      and e.message.contains("students have to be told")
+  })
+}
+
+test "each mistake in a new announcement is explained" {
+  play(() => {
+    center = planned_center()
+    id = center.announced("Major 1", 21, [center.units, center.waves])
+    (call, reason) = each(
+      (center.announcing(id, [center.units]), "Tell the students why it has changed."),
+      (center.announcing(id, [], reason: "Why"), "Choose at least one chapter."),
+      (center.announcing(id, ["x"], reason: "Why"), "One of those chapters isn't in the syllabus."),
+      (
+        center.announcing(id, [center.waves, center.units, center.waves], reason: "Why"),
+        "That's what has already been announced.",
+      ),
+      (
+        center.announcing(id, [center.units, center.waves], reason: "Why", day: 20),
+        "Waves doesn't qualify. It won't be finished before the test day in Arjuna, Bhima.",
+      ),
+      (
+        Server.announcing.cancel(Seen.of(center.exam(id)), " "),
+        "Tell the students why it has changed.",
+      ),
+    )
+    expect center.head.send(call) fails e and e.message == reason
+    expect center.exam(id).version == 1
+  })
+}
+
+test "a test that's over or canceled can't be announced again" {
+  play(() => {
+    center = planned_center()
+    id = center.announced("Minor 1", 7, [center.units])
+    if each(true, false) {
+      wait(24h * 7)
+    } else {
+      center.head.send(Server.announcing.cancel(Seen.of(center.exam(id)), "Floods"))
+    }
+
+    expect center.head.send(center.announcing(id, [center.units], reason: "Again", day: 21)) fails e
+      and e.message == "That test is over, or has been canceled."
+  })
+}
+
+test "if two heads announce a test at once, only one list goes out" {
+  play(() => {
+    center = planned_center()
+    id = center.add_exam("Major 1", 21)
+    heads = [copy center.head, invited("Sen", :head).0]
+    lists = [center.units, center.waves].map(it => center.announcing(id, [it], reason: "Mine"))
+    replies = tasks.map_index(2, i => heads[i].post_call(lists[i]))
+    expect replies.count(reply => reply.status() == 200) == 1 and center.exam(id).version == 1
+  })
+}
+
+test "a list is announced once, even if the server crashes or its disk fails" {
+  play(() => {
+    center = planned_center()
+    id = center.add_exam("Major 1", 21)
+    call = center.announcing(id, [center.units])
+    same_call = center.head.with_header("idempotency-key", "k1")
+    _ = simulate(() => same_call.post_call(call))
+    same_call.send(call)
+    upcoming = center.head.send(Server.exams.list()).upcoming
+    expect upcoming.map(it => (it.exam.version, it.exam.listed)) == [(1, [center.units])]
+  })
+}
