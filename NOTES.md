@@ -32,5 +32,6 @@ The brief is silent on these. Each line says what the app does until the owner d
 - When a chapter's last day changes, those that follow straight on from it move too, earlier or later. A gap in the plan takes up a delay.
 - A date that's typed has to be within two years of today. A subject has at most 100 chapters.
 - A teacher who is disabled or made a student loses their courses, and doesn't get them back by being restored. The plans stay, for the next teacher.
-- Removing a batch removes its plans. A chapter can't be removed while it's in a plan, nor a subject while it has chapters.
+- Removing a batch removes its plans. A chapter can't be removed while it's in a plan or on the list for a coming test, nor a subject while it has chapters.
 - The head chooses which of the qualifying chapters to announce, and has to choose at least one. A list can be announced or changed on the test day itself. A cancellation is final.
+- A list keeps the names that it was announced with. Renaming a chapter reaches students only with that test's next announcement.

@@ -63,3 +63,15 @@ fieldset[name=code] { display: contents }
 .finish svg { width: .875rem; height: .875rem }
 .finish.late { margin-inline: -.4rem; padding: .1rem .4rem; border-radius: .3rem; font-weight: 600; color: var(--warning); background: color-mix(in oklab, var(--warning) 13%, transparent) }
 .legend { --gap: .25rem 1.25rem; font-size: .8125rem }
+
+/* Announcements */
+.topics { display: grid; gap: 1rem 2rem; grid-template-columns: repeat(auto-fill, minmax(min(15rem, 100%), 1fr)) }
+.topics:empty { display: none }
+.topics h3 { padding-bottom: .375rem; border-bottom: 1px solid var(--border); color: var(--primary-text) }
+.topics ol { margin: .5rem 0 0; padding-inline-start: 1.5rem; list-style: decimal; line-height: 1.75 }
+.topics li::marker { color: var(--muted-foreground); font-size: .8125rem }
+.canceled h2 { text-decoration: line-through }
+.update { --tone: var(--warning); display: flex; gap: .75rem; padding: .75rem 1rem; border-radius: var(--radius); background: color-mix(in oklab, var(--tone) 10%, transparent); overflow-wrap: anywhere }
+.update.cancellation { --tone: var(--destructive) }
+.update > svg { flex: none; width: 1.125rem; height: 1.125rem; margin-top: .125rem; color: var(--tone) }
+.update q { color: var(--muted-foreground) }

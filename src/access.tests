@@ -12,6 +12,7 @@ test "each route keeps users apart" with scenarios {
   access_test.run(play, set_up_users, [
     :shared("/_calls/account/join"),
     :shared("/_calls/reset/*"),
+    :shared("/_calls/notices/board"),
   ])
 }
 
@@ -34,7 +35,7 @@ test "only the head can tell what a member's email address is" with scenarios {
 const only_for_the_head = """
   /_calls/* except /_calls/account/* /_calls/reset/* /_calls/session /_calls/sign_out
   /_calls/batches/list /_calls/syllabus/list /_calls/plans/*
-  /_calls/exams/list /_calls/exams/page /_calls/exams/qualifying
+  /_calls/exams/list /_calls/exams/page /_calls/exams/qualifying /_calls/notices/board
   """
 
 // This is called for each of two students, on one server.

@@ -7,6 +7,7 @@ import ./announcing
 import ./batches
 import ./exams
 import ./jee
+import ./notices
 import ./people
 import ./plans
 import ./reset
@@ -27,6 +28,7 @@ pub fn add(edit router: backend.Router) {
   batches.add_routes(edit router)
   exams.add_routes(edit router)
   jee.add_routes(edit router)
+  notices.add_routes(edit router)
   people.add_routes(edit router)
   plans.add_routes(edit router)
   reset.add_routes(edit router)

@@ -1,10 +1,10 @@
 // The subjects and their chapters, which are the same for every batch.
 import calls { Edit }
-import server/backend { Staff, Tx, User }
+import server/backend { Now, Staff, Tx, User }
 import ../share/changes { ClassDays, max_chapters }
 import ./access
-import ./courses
 import ./naming
+import ./snapshot { Snapshot, take_snapshot }
 import ./state { Chapter, Name, State, Subject }
 
 pub data ChapterDetails { name: Name, days: ClassDays }
@@ -112,9 +112,16 @@ export mutation move_chapter(_: Staff, edit db: State, subject_id: Text, id: Tex
   db.subjects.put(subject_id, subject)
 }
 
+export mutation remove_chapter(staff: Staff, edit db: State, now: Now, subject_id: Text, id: Text) {
+  var subject = find(db, subject_id)
+  check_unused(take_snapshot(db, access.head(staff), now), id)
+  _ = subject.chapters.remove(position_of(subject, id))
+  db.subjects.put(subject_id, subject)
+}
+
 // Only a plan's teacher may change it, so the head has to wait for them to take the chapter out.
-export mutation remove_chapter(staff: Staff, edit db: State, subject_id: Text, id: Text) {
-  for course in courses.of_subject(db, access.head(staff), subject_id) {
+fn check_unused(center: Snapshot, id: Str) {
+  for course in center.strands.flat_map(strand => strand.courses) {
     if course.plan.slot_of(id) is not none {
       fail calls.invalid(
         "It's in the plan for {course.batch}. Its teacher has to take it out first."
@@ -122,9 +129,11 @@ export mutation remove_chapter(staff: Staff, edit db: State, subject_id: Text, i
     }
   }
 
-  var subject = find(db, subject_id)
-  _ = subject.chapters.remove(position_of(subject, id))
-  db.subjects.put(subject_id, subject)
+  for exam in center.exams {
+    if exam.is_upcoming(center.today) and exam.listed.has(id) {
+      fail calls.invalid("It's on the list for {exam.details.name}.")
+    }
+  }
 }
 
 fn position_of(subject: Subject, id: Str) -> Size {

@@ -1,9 +1,10 @@
 // The first screen.
-import ../../src/account
+import ../../src/notices
 import ./layout { Shell }
+import ./notice_board { NoticeBoard }
 
 view HomeScreen() at "/" in Shell {
-  live me = await Server.account.me()
+  live board = await Server.notices.board()
 
-  <h1>"Welcome, {@me.name}"</h1>
+  <NoticeBoard board={@board}/>
 }

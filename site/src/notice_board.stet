@@ -1,0 +1,74 @@
+// The announced tests, as students see them.
+import icons { Icon }
+import time { Date }
+import ../../share/calendar { day_text }
+import ../../src/notices { Board, Notice, Update }
+import ./parts { DateTile }
+import ./words { when_text }
+
+pub view NoticeBoard(board: Board) {
+  <hgroup>
+    <h1>"What's on your tests"</h1>
+    <p>"Every batch gets the same list. If one changes, you'll see here what changed and why."</p>
+  </hgroup>
+  if board.upcoming.is_empty() {
+    <p class="empty">"No coming test has been announced yet."</p>
+  }
+  for notice in board.upcoming { <NoticeCard notice={notice} today={board.today}/> }
+  if not board.past.is_empty() {
+    <section>
+      <h2>"Past tests"</h2>
+      for notice in board.past {
+        <details>
+          <summary>"{notice.name}, {day_text(notice.date)}"</summary>
+          <div class="stack"><NoticeBody notice={notice}/></div>
+        </details>
+      }
+    </section>
+  }
+}
+
+view NoticeCard(notice: Notice, today: Date) {
+  <article class="card stack notice" class.canceled={notice.is_canceled}>
+    <div class="titled">
+      <DateTile day={notice.date}/>
+      <hgroup>
+        <h2>{notice.name}</h2>
+        <p>{when_text(notice.date, today)}</p>
+      </hgroup>
+    </div>
+    <NoticeBody notice={notice}/>
+  </article>
+}
+
+// Every change is shown, and above the list, since a student may have missed any of them.
+pub view NoticeBody(notice: Notice) {
+  for update in notice.updates { <UpdateNote update={update}/> }
+  <div class="topics">
+    for listed in notice.subjects key listed.subject {
+      <div>
+        <h3>{listed.subject}</h3>
+        <ol>
+          for chapter in listed.chapters { <li>{chapter}</li> }
+        </ol>
+      </div>
+    }
+  </div>
+  <small class="muted">"First announced on {day_text(notice.announced_on)}"</small>
+}
+
+view UpdateNote(update: Update) {
+  <div class="update" class.cancellation={update.is_cancellation}>
+    <Icon name={icons.megaphone}/>
+    <div>
+      <b>
+        "{if update.is_cancellation { "Canceled" } else { "Changed" }} on {day_text(update.on)}"
+      </b>
+      if update.moved is some((from, to)) { <p>"Moved from {day_text(from)} to {day_text(to)}"</p> }
+      if update.old_name is some(name) { <p>"It used to be called {name}"</p> }
+      if not update.removed.is_empty() { <p>"Removed: {update.removed.join("; ")}"</p> }
+      if not update.added.is_empty() { <p>"Added: {update.added.join("; ")}"</p> }
+      <p><q>{update.reason}</q></p>
+    </div>
+  </div>
+}

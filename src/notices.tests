@@ -1,0 +1,87 @@
+// What a student sees.
+import calls { Edit, Seen }
+import test_tabs { css }
+import server/scenarios { anonymous, becomes_true, wait }
+import ./account { joined }
+import ./announcing
+import ./batches
+import ./center { planned_center }
+import ./main { play }
+import ./syllabus { ChapterDetails }
+
+with scenarios
+
+test "a student sees the announced tests in order of date, and no others" with test_tabs {
+  play(() => {
+    center = planned_center()
+    tab = joined("riya").open_tab("/")
+    _ = center.add_exam("Not yet announced", 28)
+    expect tab.is_visible("No coming test has been announced yet.")
+
+    _ = center.announced("Major 1", 21, [center.waves, center.vectors])
+    _ = center.announced("Minor 1", 7, [center.units])
+    expect becomes_true(15s, () => tab.texts(css(".notice h2")) == ["Minor 1", "Major 1"])
+    expect tab.texts(css(".topics li")) == ["Units", "Vectors", "Waves"]
+
+    wait(24h * 7)
+    tab.reload()
+    expect tab.texts(css(".notice h2")) == ["Major 1"] and tab.is_visible("Minor 1, Sun 7 Mar")
+    expect anonymous().send(Server.notices.board()) fails e and e.kind is :signed_out
+  })
+}
+
+test "a student sees every change, with its day and its reason" with test_tabs {
+  play(() => {
+    center = planned_center()
+    id = center.announced("Major 1", 21, [center.units, center.waves])
+    wait(24h)
+    center.head.send(center.announcing(id, [center.units, center.optics], reason: "A slip"))
+    wait(24h)
+    center.head.send(center.announcing(id, [center.units, center.optics], reason: "Holi", day: 28))
+
+    tab = joined("riya").open_tab("/")
+    expect tab.texts(css(".topics li")) == ["Units", "Optics"]
+    expect tab.texts(css(".update b, .update p")) == [
+      "Changed on Wed 3 Mar", "Moved from Sun 21 Mar to Sun 28 Mar", "Holi",
+      "Changed on Tue 2 Mar", "Removed: Waves (Physics)", "Added: Optics (Physics)", "A slip",
+    ]
+
+    center.head.send(Server.announcing.cancel(Seen.of(center.exam(id)), "Floods"))
+    expect becomes_true(15s, () => tab.is_visible("Canceled on Wed 3 Mar"))
+    expect tab.count(css(".topics li")) == 0
+  })
+}
+
+test "a slip, a new batch and a renamed chapter all leave the students' list as it was" {
+  play(() => {
+    (center, student) = (planned_center(), joined("riya"))
+    id = center.announced("Major 1", 21, [center.waves])
+    before = student.send(Server.notices.board())
+
+    center.iyer.change(:remove(center.waves))
+    batch = center.head.send(Server.batches.add("Nakula"))
+    renaming =
+      Edit.of(ChapterDetails { name: "Waves", days: 3 }, ChapterDetails { name: "Sound", days: 3 })
+    _ = center.head.send(Server.syllabus.edit_chapter(center.physics, center.waves, renaming))
+    expect student.send(Server.notices.board()) == before
+
+    // The new name only reaches them with an announcement, which points it out.
+    for late in [batch, copy center.iyer.batch] { center.head.send(Server.batches.remove(late)) }
+    center.head.send(center.announcing(id, [center.waves], reason: "A better name"))
+    update = student.send(Server.notices.board()).upcoming[0].updates[0]
+    expect (update.removed, update.added) == (["Waves (Physics)"], ["Sound (Physics)"])
+  })
+}
+
+test "a chapter can't leave the syllabus while it's on the list for a coming test" {
+  play(() => {
+    center = planned_center()
+    _ = center.announced("Major 1", 21, [center.waves])
+    for teacher in [copy center.verma, copy center.iyer] { teacher.change(:remove(center.waves)) }
+    removing = Server.syllabus.remove_chapter(center.physics, center.waves)
+    expect center.head.send(removing) fails e and e.message == "It's on the list for Major 1."
+    wait(24h * 21)
+    center.head.send(removing)
+    expect center.head.send(Server.notices.board()).past[0].subjects[0].chapters == ["Waves"]
+  })
+}
