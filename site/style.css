@@ -2,8 +2,6 @@
 
 @palette { color: #3f3fb5; gray: warm }
 
-:root { --font-heading: "Iowan Old Style", Charter, Georgia, serif }
-
 /* Layout that several screens share */
 .cards { display: grid; gap: 1rem; align-items: start; grid-template-columns: repeat(auto-fill, minmax(min(20rem, 100%), 1fr)) }
 .spread { justify-content: space-between }
@@ -59,7 +57,8 @@ fieldset[name=code] { display: contents }
 .figures { --gap: .375rem }
 
 /* The table of chapters and batches */
-.finish { display: inline-flex; gap: .3rem; align-items: center; white-space: nowrap; font-variant-numeric: tabular-nums; color: var(--muted-foreground) }
+.finish { display: inline-flex; gap: .3rem; align-items: center; white-space: nowrap; font-variant-numeric: tabular-nums; color: var(--muted-foreground); text-decoration: none }
+a.finish:hover { text-decoration: underline }
 .finish svg { width: .875rem; height: .875rem }
 .finish.late { margin-inline: -.4rem; padding: .1rem .4rem; border-radius: .3rem; font-weight: 600; color: var(--warning); background: color-mix(in oklab, var(--warning) 13%, transparent) }
 .legend { --gap: .25rem 1.25rem; font-size: .8125rem }
@@ -75,3 +74,7 @@ fieldset[name=code] { display: contents }
 .update.cancellation { --tone: var(--destructive) }
 .update > svg { flex: none; width: 1.125rem; height: 1.125rem; margin-top: .125rem; color: var(--tone) }
 .update q { color: var(--muted-foreground) }
+.candidates { align-content: start }
+.candidates small { display: block }
+.announce { max-width: none }
+.announce .pair { max-width: 36rem }

@@ -1,14 +1,49 @@
 // Telling students what's on a test, and of each later change.
 import calls { Seen }
 import time { Date }
-import server/backend { Staff, Tx }
+import server/backend { Now, Staff, Tx }
 import ../share/calendar { today_at }
 import ./access { Faculty }
 import ./courses
 import ./coverage
 import ./exams
-import ./snapshot { Exam, ExamDetails, find_exam }
-import ./state { Announcement, Reason, SavedTopic, State }
+import ./snapshot { Exam, ExamDetails, find_exam, take_snapshot }
+import ./state { Announcement, SavedTopic, State }
+
+pub type Name = state.Name
+pub type Reason = state.Reason
+
+// `last_tested` names the latest test before this one that the chapter was announced for.
+pub data Candidate { key id: Text, name: Text, qualifies: Bool, last_tested: Text? }
+
+pub data Candidates { key id: Text, name: Text, chapters: List<Candidate> }
+pub data Choices { exam: Exam, subjects: List<Candidates> }
+
+// What the head has to choose from.
+export query choices(staff: Staff, db: State, now: Now, id: Text) -> Choices {
+  viewer = access.head(staff)
+  (exam, center) = (find_exam(db, viewer, id), take_snapshot(db, viewer, now))
+  if exam.status is not :draft and not exam.is_upcoming(center.today) {
+    fail calls.invalid("That test is over, or has been canceled.")
+  }
+
+  day = exam.details.date
+  earlier = center.exams.filter(it => it.details.date < day)
+  subjects = center.strands.map(strand => Candidates {
+    id: strand.id,
+    name: strand.subject.name,
+    chapters: strand.subject.chapters.map(chapter => Candidate {
+      id: chapter.id,
+      name: chapter.name,
+      qualifies: coverage.verdict_on(strand.courses, chapter.id, day, center.today) is :qualifies,
+      last_tested: earlier
+        .last_where(it => it.listed.has(chapter.id))
+        .map(it => Text(it.details.name)),
+    }),
+  })
+
+  Choices { exam, subjects }
+}
 
 // `chapters` has their ids.
 pub data Proposal { details: ExamDetails, chapters: List<Text>, reason: Reason }

@@ -1,6 +1,7 @@
 import calls { Edit }
 import tasks
-import server/scenarios { wait }
+import test_tabs { css }
+import server/scenarios { becomes_true, wait }
 import ../share/calendar { march }
 import ./account { joined }
 import ./center { planned_center }
@@ -109,5 +110,66 @@ test "a list is announced once, even if the server crashes or its disk fails" {
     same_call.send(call)
     upcoming = center.head.send(Server.exams.list()).upcoming
     expect upcoming.map(it => (it.exam.version, it.exam.listed)) == [(1, [center.units])]
+  })
+}
+
+// ## Through the page
+
+test "the head announces the chapters that qualify and weren't tested before" with test_tabs {
+  play(() => {
+    center = planned_center()
+    _ = center.announced("Minor 1", 7, [center.units])
+    id = center.add_exam("Minor 2", 18)
+    tab = center.head.open_tab("/tests/{id}")
+    tab.click("Announce…")
+    expect tab.texts(css(".candidates label")) == ["Units Was on Minor 1", "Vectors", "Optics"]
+    expect tab.is_visible("Announce 3 chapters")
+    tab.click("Tick only those not tested before")
+    tab.click("Announce 2 chapters")
+
+    expect tab.address() == "/tests/{id}" and tab.texts(css(".topics li")) == ["Vectors", "Optics"]
+    expect tab.texts(css(".verdict")) == ["Qualifies", "On the list", "On the list"]
+    expect tab.texts(css(".stats dt + dd"))[..3] == ["2", "3", "0"]
+    expect center.verma.client.open_tab("/tests/{id}").count(css("main header button")) == 0
+  })
+}
+
+test "a late chapter stops a new announcement until it's unticked or the test is moved"
+    with test_tabs {
+  play(() => {
+    center = planned_center()
+    id = center.add_exam("Major 1", 21)
+    tab = center.head.open_tab("/tests/{id}/announce")
+    center.iyer.change(:reschedule(center.waves, march(18), march(23)))
+    expect becomes_true(15s, () => tab.is_visible("Doesn't qualify"))
+    expect tab.is_checked("Waves") and tab.is_disabled("Announce 4 chapters")
+    tab.click("Waves")
+    tab.click("Announce 3 chapters")
+
+    tab.click("Announce a change…")
+    tab.type("Test day", "2027-03-28")
+    tab.click("Waves")
+    tab.click("Units")
+    expect tab.texts(css(".differences p"))
+      == ["Moving from Sun 21 Mar to Sun 28 Mar", "Removing Units", "Adding Waves"]
+    tab.type("Why it's changing", "The hall is booked")
+    tab.click("Announce 3 chapters")
+    expect center.exam(id).listed == [center.vectors, center.optics, center.waves]
+    expect tab.is_visible("Moved from Sun 21 Mar to Sun 28 Mar")
+  })
+}
+
+test "the head cancels a test, with a reason" with test_tabs {
+  play(() => {
+    center = planned_center()
+    tab = center.head.open_tab("/tests/{center.announced("Major 1", 21, [center.units])}")
+    tab.click("Manage Major 1")
+    tab.click("Cancel the test")
+    tab.type("Reason", "Floods")
+    tab.click("Tell students it's canceled")
+    expect tab.is_visible("Canceled on Mon 1 Mar") and not tab.is_visible("Announce a change…")
+    tab.click("Tests")
+    expect tab.is_visible("No tests are coming up.")
+      and tab.texts(css(".past .badge")) == ["Canceled"]
   })
 }

@@ -7,6 +7,7 @@ import ../share/calendar { is_within_two_years, today_at }
 import ./access { Faculty }
 import ./coverage { SubjectCoverage }
 import ./naming
+import ./notices { Notice }
 import ./snapshot { Exam, ExamDetails, find_exam, Snapshot, take_snapshot }
 import ./state { faculty_owner, SavedExam, State }
 
@@ -40,6 +41,7 @@ pub data BatchName { key id: Text, name: Text }
 
 pub data ExamPage {
   summary: ExamSummary,
+  notice: Notice?,
   batches: List<BatchName>,
   subjects: List<SubjectCoverage>,
   today: Date,
@@ -51,6 +53,7 @@ export query page(user: User, db: State, now: Now, id: Text) -> ExamPage {
   (exam, center) = (find_exam(db, viewer, id), take_snapshot(db, viewer, now))
   ExamPage {
     summary: summarize(center, exam),
+    notice: notices.find(db, id),
     batches: db.batches.all().map(row => BatchName { id: row.key(), name: row.value().name }),
     subjects: center.strands.map(it => coverage.of_strand(it, exam.details.date, center.today)),
     today: center.today,

@@ -3,6 +3,7 @@ import calls { CallError }
 import icons { Icon }
 import ./layout { Lobby }
 import ./account_screen
+import ./announce_screen
 import ./batches_screen
 import ./exam_screen
 import ./exams_screen

@@ -4,6 +4,7 @@ import icons { Icon }
 import extra/data_table
 import widgets/tabs
 import ../../share/calendar { day_text }
+import ../../share/changes { max_chapters }
 import ../../src/coverage { ChapterCoverage, Finish, SubjectCoverage }
 import ../../src/exams { ExamPage }
 
@@ -29,7 +30,7 @@ pub view Coverage(page: ExamPage, edit subject_id: Text) {
         <SubjectTable key={subject.id} page={page} subject={subject} shows_all={@shows_all}/>
         <div class="row spread">
           <Legend/>
-          distant = subject.chapters.count(it => it.verdict is :not_reached)
+          distant = subject.chapters.count(it => is_distant(it, page.summary.exam.listed))
           if distant > 0 {
             <label>
               <input type="checkbox" checked={edit @shows_all}/>
@@ -44,18 +45,22 @@ pub view Coverage(page: ExamPage, edit subject_id: Text) {
   </section>
 }
 
-// A row is sorted by `lateness`, so that the chapters which are nearest to qualifying come next.
-data Row { name: Text, lateness: Int, chapter: ChapterCoverage }
+data Row { name: Text, verdict: Text, tone: Tone, finishes: List<Finish>, id: Text }
+type Tone = success | warning | muted
 
 Row is fields.Fields
 
 view SubjectTable(page: ExamPage, subject: SubjectCoverage, shows_all: Bool) {
+  live listed = page.summary.exam.listed
   live rows = subject.chapters
-    .filter(chapter => shows_all or chapter.verdict is not :not_reached)
-    .map(chapter => Row { name: chapter.name, lateness: chapter.holders.size, chapter })
-  live columns = [data_table.column("name", "Chapter"), data_table.column("lateness", "Verdict")]
+    .filter(it => shows_all or not is_distant(it, @listed))
+    .map(chapter => row_for(chapter, @listed.has(chapter.id)))
+  live columns = [data_table.column("name", "Chapter"), data_table.column("verdict", "Verdict")]
     + page.batches.map(batch => data_table.column(batch.id, batch.name, has_data: false))
-  live table = data_table.table(@rows, row => row.chapter.id, @columns, is_paged: false)
+
+  // The whole subject is on one page.
+  var query = data_table.Query { page_size: max_chapters }
+  live table = data_table.table(@rows, row => row.id, @columns, @query, on.query: @query = value)
 
   <data_table.Table
     table={@table}
@@ -66,8 +71,8 @@ view SubjectTable(page: ExamPage, subject: SubjectCoverage, shows_all: Bool) {
     view cell(row, field) {
       match field {
         "name" => "{row.name}"
-        "lateness" => <Verdict chapter={row.chapter}/>
-        else => if row.chapter.finishes.first_where(it => it.batch_id == field) is some(finish) {
+        "verdict" => <span class="status verdict {row.tone.name}">{row.verdict}</span>
+        else => if row.finishes.first_where(it => it.batch_id == field) is some(finish) {
           <FinishCell finish={finish} subject_id={subject.id}/>
         }
       }
@@ -75,12 +80,20 @@ view SubjectTable(page: ExamPage, subject: SubjectCoverage, shows_all: Bool) {
   </data_table.Table>
 }
 
-view Verdict(chapter: ChapterCoverage) {
-  match chapter.verdict {
-    :qualifies => <span class="status success verdict">"Qualifies"</span>
-    :held_back => <span class="status warning verdict">"Held back by {holders_text(chapter)}"</span>
-    :not_reached => <span class="status verdict">"No batch reaches it"</span>
+// A chapter that's been announced is always shown, even if every batch is now late with it.
+fn is_distant(chapter: ChapterCoverage, listed: [Text]) -> Bool {
+  chapter.verdict is :not_reached and not listed.has(chapter.id)
+}
+
+fn row_for(chapter: ChapterCoverage, is_listed: Bool) -> Row {
+  (verdict, tone): (Text, Tone) = match chapter.verdict {
+    :qualifies if is_listed => ("On the list", :success)
+    :qualifies => ("Qualifies", :success)
+    :held_back => ("Held back by {holders_text(chapter)}", :warning)
+    :not_reached => ("No batch reaches it", :muted)
   }
+
+  Row { id: chapter.id, name: chapter.name, verdict, tone, finishes: chapter.finishes }
 }
 
 // If there are many, the row's own cells say which.

@@ -3,17 +3,21 @@ import calls
 import router
 import widgets/dialog
 import widgets/menus
+import ../../src/announcing
 import ../../src/exams { ExamPage }
 import ../../src/snapshot { Exam }
 import ./coverage_table { Coverage }
 import ./exam_forms { EditExamDialog }
+import ./exams_screen { StatusBadge }
 import ./layout { Shell }
-import ./parts { DateTile, MoreMenu }
+import ./notice_board { NoticeBody }
+import ./parts { DateTile, Field, MoreMenu, TitledDialog }
 import ./words { when_text }
 
 view ExamScreen(id: Text, edit subject: Text = "") at "/tests/{id}" in Shell {
   live page = await Server.exams.page(id)
   live exam = @page.summary.exam
+  live is_upcoming = @exam.status is not :canceled and @exam.details.date >= @page.today
 
   <title>{@exam.details.name}</title>
   <header>
@@ -24,11 +28,22 @@ view ExamScreen(id: Text, edit subject: Text = "") at "/tests/{id}" in Shell {
         <p>{when_text(@exam.details.date, @page.today)}</p>
       </hgroup>
     </div>
-    if @page.may_manage { <DraftButtons exam={@exam}/> }
+    <div class="row end">
+      <StatusBadge exam={@exam}/>
+      if @page.may_manage and @exam.status is :draft { <DraftButtons exam={@exam}/> }
+      if @page.may_manage and @exam.status is :announced and @is_upcoming {
+        <AnnouncedButtons exam={@exam}/>
+      }
+    </div>
   </header>
-  if @exam.details.date >= @page.today {
+  if @is_upcoming {
     <Figures page={@page}/>
     <Coverage page={@page} subject_id={edit @subject}/>
+  } else if @exam.status is :draft {
+    <p class="empty">"This day has passed, and the test was never announced."</p>
+  }
+  if @page.notice is some(notice) {
+    <section class="stack"><h2>"What students see"</h2> <NoticeBody notice={notice}/></section>
   }
 }
 
@@ -37,6 +52,13 @@ view Figures(page: ExamPage) {
   live total = page.subjects.sum(subject => subject.chapters.size)
 
   <dl class="stats">
+    if @summary.exam.status is :announced {
+      <div>
+        <dt>"On the list"</dt>
+        <dd>"{@summary.exam.listed.size}"</dd>
+        <dd>"announced to students"</dd>
+      </div>
+    }
     <div>
       <dt>"Ready in every batch"</dt>
       <dd>"{@summary.qualifying}"</dd>
@@ -67,13 +89,34 @@ view DraftButtons(exam: Exam) {
     }
   }
 
-  <div class="row">
-    <MoreMenu name={exam.details.name}>
-      <menus.MenuItem on.click={@is_editing = true}>"Change name or date"</menus.MenuItem>
-      <menus.MenuItem on.click={delete()}>"Delete"</menus.MenuItem>
-    </MoreMenu>
-  </div>
+  <a class="button primary" href="/tests/{exam.id}/announce">"Announce…"</a>
+  <MoreMenu name={exam.details.name}>
+    <menus.MenuItem on.click={@is_editing = true}>"Change name or date"</menus.MenuItem>
+    <menus.MenuItem on.click={delete()}>"Delete"</menus.MenuItem>
+  </MoreMenu>
   if @is_editing {
     <EditExamDialog exam={exam} on.close={@is_editing = false}/>
+  }
+}
+
+view AnnouncedButtons(exam: Exam) {
+  live decision = calls.deciding_on(exam)
+  var is_canceling = false
+
+  <a class="button" href="/tests/{exam.id}/announce">"Announce a change…"</a>
+  <MoreMenu name={exam.details.name}>
+    <menus.MenuItem on.click={@is_canceling = true}>"Cancel the test"</menus.MenuItem>
+  </MoreMenu>
+  if @is_canceling {
+    <TitledDialog title="Cancel {exam.details.name}?" on.close={@is_canceling = false}>
+      <form on.submit={await Server.announcing.cancel(@decision.seen, form)}>
+        <p>"Students will see that it's canceled, and why. This can't be undone."</p>
+        <Field label="Reason" name="reason" required autofocus/>
+        <footer>
+          <button type="button" on.click={@is_canceling = false}>"Keep it"</button>
+          <button class="danger">"Tell students it's canceled"</button>
+        </footer>
+      </form>
+    </TitledDialog>
   }
 }

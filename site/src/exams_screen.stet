@@ -1,6 +1,7 @@
 // The list of common tests.
 import time { Date }
 import ../../src/exams { ExamSummary }
+import ../../src/snapshot { Exam }
 import ./exam_forms { NewExamDialog }
 import ./layout { Shell }
 import ./parts { DateTile }
@@ -23,7 +24,7 @@ view ExamsScreen() at "/tests" in Shell {
   <ExamCards summaries={@list.upcoming} today={@list.today}/>
   if not @list.past.is_empty() {
     <section>
-      <h2>"Past tests"</h2>
+      <h2>"Past and canceled tests"</h2>
       <ul class="list past">
         for exam in @list.past {
           <li>
@@ -31,6 +32,7 @@ view ExamsScreen() at "/tests" in Shell {
               <a href="/tests/{exam.id}">{exam.details.name}</a>
               <small>{long_day_text(exam.details.date)}</small>
             </div>
+            <StatusBadge exam={exam}/>
           </li>
         }
       </ul>
@@ -62,6 +64,15 @@ view ExamCard(summary: ExamSummary, today: Date) {
       if summary.held_back > 0 {
         <span class="badge warning">"{summary.held_back} held back"</span>
       }
+      <StatusBadge exam={@exam}/>
     </div>
   </article>
+}
+
+pub view StatusBadge(exam: Exam) {
+  match exam.status {
+    :draft => <span class="badge">"Not announced"</span>
+    :announced => <span class="badge primary">"Announced"</span>
+    :canceled => <span class="badge danger">"Canceled"</span>
+  }
 }

@@ -1,0 +1,153 @@
+// Where the head chooses a test's chapters and announces them, or announces a change.
+import calls
+import router
+import time { Date }
+import widgets/toasts
+import ../../share/calendar { day_text }
+import ../../src/announcing { Candidate, Choices, Name, Proposal, Reason }
+import ../../src/exams
+import ../../src/snapshot { ExamDetails }
+import ./layout { Shell }
+import ./parts { Field }
+import ./words { chapter_count }
+
+view AnnounceScreen(id: Text) at "/tests/{id}/announce" in Shell {
+  live choices = await Server.announcing.choices(id)
+  live exam = @choices.exam
+  live title = if @exam.status is :draft { "Announce" } else { "Announce a change to" }
+
+  <title>"{@title} {@exam.details.name}"</title>
+  <hgroup>
+    <h1>"{@title} {@exam.details.name}"</h1>
+    <p>
+      "Students see this at once. It's kept, along with any later change and the reason for it."
+    </p>
+  </hgroup>
+  <ProposalForm key={id} choices={@choices}/>
+}
+
+view ProposalForm(choices: Choices) {
+  live exam = choices.exam
+  live decision = calls.deciding_on(@exam)
+  live chapters = choices.subjects.flat_map(subject => subject.chapters)
+  var day: Date? = choices.exam.details.date
+
+  // A chapter that stops qualifying stays ticked, so that only the head ever takes one off.
+  var chosen = first_choice(choices)
+  live latest = Server.exams.qualifying(@day else @exam.details.date)
+  live qualifying = calls.keep_previous(@latest)
+  live ready = @qualifying.value else @chapters.filter(it => it.qualifies).map(it => it.id)
+  live late = @chapters.filter(it => @chosen.has(it.id) and not @ready.has(it.id))
+
+  action announce(name: Name, reason: Reason?) {
+    skip if running
+
+    date = @day else return
+    details = ExamDetails { name, date }
+    proposal = Proposal { details, chapters: @chosen, reason: reason else "" }
+    await Server.announcing.announce(@decision.seen, proposal)
+    toasts.show("Students can see it now.", kind: :success)
+    router.push("/tests/{@exam.id}")
+  }
+
+  <form class="announce" data-never-store="" on.submit={announce(form)}>
+    <div class="pair">
+      <Field label="Name" name="name" value={@exam.details.name} required/>
+      <Field label="Test day" type="date" value={edit @day} required/>
+    </div>
+    <div class="row">
+      <button type="button" class="small" on.click={@chosen = @ready}>
+        "Tick all that qualify"
+      </button>
+      <button
+        type="button"
+        class="small"
+        on.click={
+          @chosen =
+            @chapters.filter(it => @ready.has(it.id) and it.last_tested is none).map(it => it.id)
+        }
+      >
+        "Tick only those not tested before"
+      </button>
+    </div>
+    <div class="cards">
+      for subject in choices.subjects {
+        offered = subject.chapters.filter(it => @ready.has(it.id) or @chosen.has(it.id))
+        <fieldset class="card stack candidates">
+          <legend class="sr-only">{subject.name}</legend>
+          <h2 aria-hidden="true">{subject.name}</h2>
+          if offered.is_empty() { <p class="muted">"No chapter qualifies."</p> }
+          for chapter in offered {
+            <Choice chapter={chapter} is_ready={@ready.has(chapter.id)} chosen={edit @chosen}/>
+          }
+        </fieldset>
+      }
+    </div>
+    if @exam.status is not :draft {
+      <Differences choices={choices} chosen={@chosen} day={@day}/>
+      <Field
+        label="Why it's changing"
+        name="reason"
+        placeholder="Students will read this"
+        required
+      />
+    }
+    if not @late.is_empty() {
+      <p class="alert danger">
+        "Not every batch finishes {@late.map(it => it.name).join("; ")} in time. Untick that, or choose a later day."
+      </p>
+    }
+    <footer>
+      <button type="button" on.click={router.push("/tests/{@exam.id}")}>"Cancel"</button>
+      <button class="primary" disabled={@chosen.is_empty() or not @late.is_empty()}>
+        "Announce {chapter_count(@chosen.size)}"
+      </button>
+    </footer>
+  </form>
+}
+
+fn first_choice(choices: Choices) -> List<Text> {
+  if choices.exam.status is not :draft { return choices.exam.listed }
+  choices.subjects.flat_map(it => it.chapters).filter(it => it.qualifies).map(it => it.id)
+}
+
+view Choice(chapter: Candidate, is_ready: Bool, edit chosen: List<Text>) {
+  <label>
+    <input
+      type="checkbox"
+      aria-label={chapter.name}
+      checked={@chosen.has(chapter.id)}
+      on.change={
+        @chosen.retain(id => id != chapter.id)
+        if checked { @chosen.push(chapter.id) }
+      }
+    />
+    <span>
+      "{chapter.name} "
+      if not is_ready {
+        <small class="danger">"Doesn't qualify"</small>
+      } else if chapter.last_tested is some(name) {
+        <small class="muted">"Was on {name}"</small>
+      }
+    </span>
+  </label>
+}
+
+view Differences(choices: Choices, chosen: [Text], day: Date?) {
+  live exam = choices.exam
+  live chapters = choices.subjects.flat_map(subject => subject.chapters)
+  live removed = @chapters.filter(it => @exam.listed.has(it.id) and not chosen.has(it.id))
+  live added = @chapters.filter(it => chosen.has(it.id) and not @exam.listed.has(it.id))
+
+  <div class="differences" role="status">
+    if day is some(new_day) and new_day != @exam.details.date {
+      <p><b>"Moving "</b>"from {day_text(@exam.details.date)} to {day_text(new_day)}"</p>
+    }
+    if not @removed.is_empty() {
+      <p><b>"Removing "</b>{@removed.map(it => it.name).join("; ")}</p>
+    }
+    if not @added.is_empty() {
+      <p><b>"Adding "</b>{@added.map(it => it.name).join("; ")}</p>
+    }
+  </div>
+}
