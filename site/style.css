@@ -78,3 +78,13 @@ a.finish:hover { text-decoration: underline }
 .candidates small { display: block }
 .announce { max-width: none }
 .announce .pair { max-width: 36rem }
+
+/* Flags, and other things to act on */
+.flag-count { min-width: 1.125rem; padding-inline: .3rem; border-radius: 1rem; font-size: .75rem; font-weight: 600; line-height: 1.125rem; text-align: center; color: var(--background); background: var(--destructive) }
+.slips { border-color: color-mix(in oklab, var(--destructive) 45%, transparent); background: color-mix(in oklab, var(--destructive) 4%, var(--card)) }
+.slips h2 { display: flex; gap: .5rem; align-items: center; color: var(--destructive) }
+.finding { flex-wrap: wrap }
+.finding > :first-child { flex: 1 1 18rem }
+.finding b { font-weight: 600 }
+.steps svg { flex: none; color: var(--muted-foreground) }
+.steps .done svg { color: var(--success) }

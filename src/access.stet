@@ -11,10 +11,12 @@ import ./state { CourseKey, SavedExam, faculty_owner, SavedPlan, SavedTopic, Sta
 // A teacher or the head. Only this module can make one, so a query can't skip the check.
 pub check Faculty { id: Text, is_head: Bool, reader: Reader }
 
+pub fn is_faculty(user: User) -> Bool { user.role >= Role.teacher.rank() }
+
 pub fn faculty(user: User) -> Faculty {
   claim succeeds == (user.role >= Role.teacher.rank())
 
-  if user.role < Role.teacher.rank() {
+  if not is_faculty(user) {
     fail calls.forbidden("Only teachers and the academic head can see that.")
   }
 
@@ -28,6 +30,9 @@ pub fn head(staff: Staff) -> Faculty {
 
 // Whether the page should offer what's only for the head.
 pub fn Faculty.may_manage(self) -> Bool { @is_head }
+
+// Whether what needs doing in a course is shown to this person: the head, and its own teacher.
+pub fn Faculty.answers_for(self, is_own_course: Bool) -> Bool { @is_head or is_own_course }
 
 // ## Plans
 

@@ -12,7 +12,7 @@ test "each route keeps users apart" with scenarios {
   access_test.run(play, set_up_users, [
     :shared("/_calls/account/join"),
     :shared("/_calls/reset/*"),
-    :shared("/_calls/notices/board"),
+    :shared("/_calls/home/page"),
   ])
 }
 
@@ -35,7 +35,7 @@ test "only the head can tell what a member's email address is" with scenarios {
 const only_for_the_head = """
   /_calls/* except /_calls/account/* /_calls/reset/* /_calls/session /_calls/sign_out
   /_calls/batches/list /_calls/syllabus/list /_calls/plans/*
-  /_calls/exams/list /_calls/exams/page /_calls/exams/qualifying /_calls/notices/board
+  /_calls/exams/list /_calls/exams/page /_calls/exams/qualifying /_calls/home/page /_calls/slips/count
   """
 
 // This is called for each of two students, on one server.
@@ -49,7 +49,7 @@ fn set_up_users(name: Str) -> Customer {
     staff: [copy head, copy teacher],
     staff_only: [
       "/_calls/people/*", "/_calls/batches/*", "/_calls/syllabus/*", "/_calls/plans/*",
-      "/_calls/exams/*", "/_calls/jee/*", "/_calls/announcing/*",
+      "/_calls/exams/*", "/_calls/jee/*", "/_calls/slips/*", "/_calls/announcing/*",
     ],
     refused: [(signed_out, "/_calls/account/me"), (teacher, only_for_the_head)],
     leavers: [(leaver, head.new_call(Server.people.set_disabled(leaver_id, true)))],

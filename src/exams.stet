@@ -8,10 +8,11 @@ import ./access { Faculty }
 import ./coverage { SubjectCoverage }
 import ./naming
 import ./notices { Notice }
+import ./slips { Slip }
 import ./snapshot { Exam, ExamDetails, find_exam, Snapshot, take_snapshot }
 import ./state { faculty_owner, SavedExam, State }
 
-pub data ExamSummary { exam: Exam, qualifying: Int, held_back: Int }
+pub data ExamSummary { exam: Exam, qualifying: Int, held_back: Int, slipped: Int }
 
 // The exams that are over or canceled are listed latest first.
 pub data ExamList { upcoming: List<ExamSummary>, past: List<Exam>, today: Date, may_manage: Bool }
@@ -29,11 +30,12 @@ export query list(user: User, db: State, now: Now) -> ExamList {
   }
 }
 
-fn summarize(center: Snapshot, exam: Exam) -> ExamSummary {
+pub fn summarize(center: Snapshot, exam: Exam) -> ExamSummary {
   ExamSummary {
     exam,
     qualifying: coverage.count(center.strands, :qualifies, exam.details.date, center.today),
     held_back: coverage.count(center.strands, :held_back, exam.details.date, center.today),
+    slipped: slips.count_chapters(center, exam),
   }
 }
 
@@ -42,6 +44,7 @@ pub data BatchName { key id: Text, name: Text }
 pub data ExamPage {
   summary: ExamSummary,
   notice: Notice?,
+  slips: List<Slip>,
   batches: List<BatchName>,
   subjects: List<SubjectCoverage>,
   today: Date,
@@ -54,6 +57,7 @@ export query page(user: User, db: State, now: Now, id: Text) -> ExamPage {
   ExamPage {
     summary: summarize(center, exam),
     notice: notices.find(db, id),
+    slips: slips.flagged_for(viewer, center).filter(slip => slip.exam_id == id),
     batches: db.batches.all().map(row => BatchName { id: row.key(), name: row.value().name }),
     subjects: center.strands.map(it => coverage.of_strand(it, exam.details.date, center.today)),
     today: center.today,

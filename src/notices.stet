@@ -1,6 +1,5 @@
 // What students see. It's all read from the announcements, so nothing else can change it.
 import time { Date }
-import server/backend { Now, User }
 import ../share/calendar { today_at }
 import ./state { Announcement, SavedTopic, State }
 
@@ -32,7 +31,7 @@ pub data Notice {
 // A canceled test stays in `upcoming` until its day has passed, so that students find out.
 pub data Board { upcoming: List<Notice>, past: List<Notice>, today: Date }
 
-export query board(_: User, db: State, now: Now) -> Board {
+pub fn board(db: State, now: Moment) -> Board {
   today = today_at(now)
   notices = db.announced_ids().filter_map(id => find(db, id)).sorted_by(notice => notice.date)
   Board {

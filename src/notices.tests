@@ -1,15 +1,21 @@
 // What a student sees.
 import calls { Edit, Seen }
 import test_tabs { css }
-import server/scenarios { anonymous, becomes_true, wait }
+import server/scenarios { TestClient, anonymous, becomes_true, wait }
 import ./account { joined }
 import ./announcing
 import ./batches
 import ./center { planned_center }
+import ./home
 import ./main { play }
 import ./syllabus { ChapterDetails }
 
 with scenarios
+
+fn board_for(student: TestClient) -> Board {
+  :board(shown) = student.send(Server.home.page()) else panic("that isn't a student")
+  shown
+}
 
 test "a student sees the announced tests in order of date, and no others" with test_tabs {
   play(() => {
@@ -26,7 +32,7 @@ test "a student sees the announced tests in order of date, and no others" with t
     wait(24h * 7)
     tab.reload()
     expect tab.texts(css(".notice h2")) == ["Major 1"] and tab.is_visible("Minor 1, Sun 7 Mar")
-    expect anonymous().send(Server.notices.board()) fails e and e.kind is :signed_out
+    expect anonymous().send(Server.home.page()) fails e and e.kind is :signed_out
   })
 }
 
@@ -56,19 +62,19 @@ test "a slip, a new batch and a renamed chapter all leave the students' list as 
   play(() => {
     (center, student) = (planned_center(), joined("riya"))
     id = center.announced("Major 1", 21, [center.waves])
-    before = student.send(Server.notices.board())
+    before = board_for(student)
 
     center.iyer.change(:remove(center.waves))
     batch = center.head.send(Server.batches.add("Nakula"))
     renaming =
       Edit.of(ChapterDetails { name: "Waves", days: 3 }, ChapterDetails { name: "Sound", days: 3 })
     _ = center.head.send(Server.syllabus.edit_chapter(center.physics, center.waves, renaming))
-    expect student.send(Server.notices.board()) == before
+    expect board_for(student) == before
 
     // The new name only reaches them with an announcement, which points it out.
     for late in [batch, copy center.iyer.batch] { center.head.send(Server.batches.remove(late)) }
     center.head.send(center.announcing(id, [center.waves], reason: "A better name"))
-    update = student.send(Server.notices.board()).upcoming[0].updates[0]
+    update = board_for(student).upcoming[0].updates[0]
     expect (update.removed, update.added) == (["Waves (Physics)"], ["Sound (Physics)"])
   })
 }
@@ -82,6 +88,6 @@ test "a chapter can't leave the syllabus while it's on the list for a coming tes
     expect center.head.send(removing) fails e and e.message == "It's on the list for Major 1."
     wait(24h * 21)
     center.head.send(removing)
-    expect center.head.send(Server.notices.board()).past[0].subjects[0].chapters == ["Waves"]
+    expect board_for(joined("riya")).past[0].subjects[0].chapters == ["Waves"]
   })
 }

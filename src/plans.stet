@@ -8,11 +8,19 @@ import ../share/changes { Change }
 import ../share/plan { Plan }
 import ./access
 import ./courses { Course }
+import ./slips { Slip }
+import ./snapshot { take_snapshot }
 import ./state { faculty_owner, SavedPlan, State, Subject }
 import ./syllabus { ListedSubject }
 
 // `courses` has the same subject in every batch, including this one.
-pub data PlanPage { course: Course, courses: List<Course>, subject: ListedSubject, today: Date }
+pub data PlanPage {
+  course: Course,
+  courses: List<Course>,
+  subject: ListedSubject,
+  slips: List<Slip>,
+  today: Date,
+}
 
 export query page(user: User, db: State, now: Now, batch_id: Text, subject_id: Text) -> PlanPage {
   viewer = access.faculty(user)
@@ -20,7 +28,9 @@ export query page(user: User, db: State, now: Now, batch_id: Text, subject_id: T
   all = courses.of_subject(db, viewer, subject_id)
   course = all.first_where(it => it.batch_id == batch_id)
     else fail calls.not_found("That batch has been removed.")
-  PlanPage { course, courses: all, subject, today: today_at(now) }
+  flagged = slips.flagged_for(viewer, take_snapshot(db, viewer, now))
+    .filter(it => it.batch_id == batch_id and it.subject_id == subject_id)
+  PlanPage { course, courses: all, subject, slips: flagged, today: today_at(now) }
 }
 
 // `seen` is the plan that the teacher was looking at, since a change means little without it.

@@ -6,11 +6,12 @@ import ./account_mail
 import ./announcing
 import ./batches
 import ./exams
+import ./home
 import ./jee
-import ./notices
 import ./people
 import ./plans
 import ./reset
+import ./slips
 import ./state { database }
 import ./syllabus
 
@@ -27,11 +28,12 @@ pub fn add(edit router: backend.Router) {
   announcing.add_routes(edit router)
   batches.add_routes(edit router)
   exams.add_routes(edit router)
+  home.add_routes(edit router)
   jee.add_routes(edit router)
-  notices.add_routes(edit router)
   people.add_routes(edit router)
   plans.add_routes(edit router)
   reset.add_routes(edit router)
+  slips.add_routes(edit router)
   syllabus.add_routes(edit router)
   backend.add_sign_out(edit router, database)
   router.background(() => account_mail.send_codes(database))

@@ -46,7 +46,7 @@ pub view Coverage(page: ExamPage, edit subject_id: Text) {
 }
 
 data Row { name: Text, verdict: Text, tone: Tone, finishes: List<Finish>, id: Text }
-type Tone = success | warning | muted
+type Tone = success | warning | danger | muted
 
 Row is fields.Fields
 
@@ -89,6 +89,7 @@ fn row_for(chapter: ChapterCoverage, is_listed: Bool) -> Row {
   (verdict, tone): (Text, Tone) = match chapter.verdict {
     :qualifies if is_listed => ("On the list", :success)
     :qualifies => ("Qualifies", :success)
+    _ if is_listed => ("Listed, but late in {holders_text(chapter)}", :danger)
     :held_back => ("Held back by {holders_text(chapter)}", :warning)
     :not_reached => ("No batch reaches it", :muted)
   }

@@ -12,6 +12,7 @@ import ./exams_screen { StatusBadge }
 import ./layout { Shell }
 import ./notice_board { NoticeBody }
 import ./parts { DateTile, Field, MoreMenu, TitledDialog }
+import ./slip_list { SlipList }
 import ./words { when_text }
 
 view ExamScreen(id: Text, edit subject: Text = "") at "/tests/{id}" in Shell {
@@ -38,6 +39,7 @@ view ExamScreen(id: Text, edit subject: Text = "") at "/tests/{id}" in Shell {
   </header>
   if @is_upcoming {
     <Figures page={@page}/>
+    <SlipList slips={@page.slips} may_manage={@page.may_manage}/>
     <Coverage page={@page} subject_id={edit @subject}/>
   } else if @exam.status is :draft {
     <p class="empty">"This day has passed, and the test was never announced."</p>
@@ -56,7 +58,11 @@ view Figures(page: ExamPage) {
       <div>
         <dt>"On the list"</dt>
         <dd>"{@summary.exam.listed.size}"</dd>
-        <dd>"announced to students"</dd>
+        if @summary.slipped > 0 {
+          <dd class="danger">"{@summary.slipped} slipping"</dd>
+        } else {
+          <dd>"all on time"</dd>
+        }
       </div>
     }
     <div>

@@ -64,6 +64,9 @@ view ExamCard(summary: ExamSummary, today: Date) {
       if summary.held_back > 0 {
         <span class="badge warning">"{summary.held_back} held back"</span>
       }
+      if summary.slipped > 0 {
+        <span class="badge danger">"{summary.slipped} slipping"</span>
+      }
       <StatusBadge exam={@exam}/>
     </div>
   </article>

@@ -5,6 +5,7 @@ import router
 import widgets/dialog
 import widgets/toasts
 import ../../src/account
+import ../../src/slips
 import ./sign_in { SignInAgain }
 
 // Goes around every screen.
@@ -35,6 +36,7 @@ pub view Shell(children: view()) in Layout {
       <a class="brand" href="/"><Icon name={icons.book_open_check}/>"Taught in Every Batch"</a>
       if @me.role is not :student {
         <nav>
+          <a href="/" aria-current={current("")}><Icon name={icons.sun}/>"Today" <FlagCount/></a>
           <a href="/tests" aria-current={current("tests")}>
             <Icon name={icons.clipboard_list}/>
             "Tests"
@@ -63,6 +65,14 @@ pub view Shell(children: view()) in Layout {
     </header>
     <main class="flow">children()</main>
   </div>
+}
+
+view FlagCount() {
+  live count = Server.slips.count()
+
+  if @count is some(count) and count > 0 {
+    <span class="flag-count">"{count}" <span class="sr-only">" flagged"</span></span>
+  }
 }
 
 fn current(section: Str) -> Literal? {

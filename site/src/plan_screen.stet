@@ -10,6 +10,7 @@ import ./layout { Shell }
 import ./parts { MoreMenu }
 import ./plan_forms { Request, RequestDialog }
 import ./preview { calendar_of, chapter_name, outcome_of }
+import ./slip_list { SlipList }
 import ./words { chapter_count, class_days, span_text }
 
 view PlanScreen(batch_id: Text, subject_id: Text) at "/batches/{batch_id}/{subject_id}" in Shell {
@@ -22,6 +23,7 @@ view PlanScreen(batch_id: Text, subject_id: Text) at "/batches/{batch_id}/{subje
     <h1>"{@page.subject.name} in {@course.batch}"</h1>
     <p>{ownership(@page)}</p>
   </hgroup>
+  <SlipList slips={@page.slips} may_manage={false} links_to_plan={false}/>
   <div class="columns">
     <section class="wide">
       <h2>"Still to teach"</h2>

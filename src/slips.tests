@@ -1,0 +1,95 @@
+import test_tabs { BrowserTab, css }
+import server/scenarios { TestClient, becomes_true, kill, start, wait }
+import ../share/calendar { march }
+import ./account { joined }
+import ./batches
+import ./center { planned_center }
+import ./exams
+import ./main { play }
+
+with scenarios
+
+fn flags(tab: BrowserTab) -> List<Text> { tab.texts(css(".slips .finding b, .slips .finding p")) }
+fn count_for(person: TestClient) -> Int { person.send(Server.slips.count()) }
+
+test "a slip is flagged for the head and its own teacher, until the batch catches up"
+    with test_tabs {
+  play(() => {
+    center = planned_center()
+    id = center.announced("Major 1", 21, [center.units, center.optics, center.waves])
+    (head, iyer) = (center.head.open_tab("/"), center.iyer.client.open_tab("/"))
+    expect flags(head).is_empty() and head.count(css(".flag-count")) == 0
+
+    center.iyer.change(:reschedule(center.optics, march(8), march(15)))
+    expected: List<Text> = [
+      "Waves in Bhima (Iyer)",
+      "It's on Major 1, Sun 21 Mar, but it finishes on Mon 22 Mar.",
+    ]
+    expect becomes_true(15s, () => flags(head) == expected and flags(iyer) == expected)
+    expect iyer.texts(css(".flag-count")) == ["1 flagged"]
+      and flags(center.iyer.open_plan()) == expected
+    expect head.is_visible("1 slipping") and not iyer.is_visible("Change the list or date")
+
+    verma = center.verma.client.open_tab("/tests/{id}")
+    expect flags(verma).is_empty() and verma.is_visible("Listed, but late in Bhima (Iyer)")
+    expect count_for(center.verma.client) == 0
+    expect count_for(joined("riya")) fails e and e.kind is :forbidden
+
+    center.iyer.change(:reschedule(center.waves, march(19), march(20)))
+    expect becomes_true(15s, () => flags(head).is_empty() and flags(iyer).is_empty())
+  })
+}
+
+test "a flag lasts through a restart, and goes when the head announces a change" {
+  play(() => {
+    center = planned_center()
+    id = center.announced("Major 1", 21, [center.units, center.waves])
+    for teacher in [copy center.verma, copy center.iyer] {
+      teacher.change(:reschedule(center.waves, march(18), march(22)))
+    }
+
+    kill()
+    start([])
+    expect (count_for(center.head), count_for(center.verma.client)) == (2, 1)
+    expect center.head.send(Server.exams.page(id)).summary.slipped == 1
+    center.head.send(
+      each(
+        center.announcing(id, [center.units], reason: "Waves is late"),
+        center.announcing(id, [center.units, center.waves], reason: "Waves is late", day: 23),
+      )
+    )
+    expect count_for(center.head) == 0
+  })
+}
+
+test "a chapter that isn't marked as taught is flagged on the test day, and not afterward"
+    with test_tabs {
+  play(() => {
+    center = planned_center()
+    _ = center.announced("Minor 1", 7, [center.units])
+    wait(24h * 5 + 9h)  // It's half past eleven on Saturday night in Kota.
+    center.verma.change(:finish(center.units, march(6)))
+    tab = center.head.open_tab("/")
+    expect flags(tab).is_empty()
+    wait(1h)
+    expect flags(tab) == [
+      "Units in Bhima (Iyer)",
+      "It's on Minor 1, Sun 7 Mar, but it hasn't been marked as taught.",
+    ]
+    tab.close()
+    wait(24h)
+    expect count_for(center.head) == 0
+  })
+}
+
+test "a new batch raises a flag, which is the head's until it has a teacher" with test_tabs {
+  play(() => {
+    center = planned_center()
+    _ = center.announced("Major 1", 21, [center.waves])
+    batch = center.head.send(Server.batches.add("Nakula"))
+    expect flags(center.head.open_tab("/"))
+      == ["Waves in Nakula (no teacher)", "It's on Major 1, Sun 21 Mar, but it isn't in the plan."]
+    center.head.send(Server.batches.assign(batch, center.physics, center.verma.id))
+    expect count_for(center.verma.client) == 1
+  })
+}
