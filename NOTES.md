@@ -35,3 +35,4 @@ The brief is silent on these. Each line says what the app does until the owner d
 - Removing a batch removes its plans. A chapter can't be removed while it's in a plan or on the list for a coming test, nor a subject while it has chapters.
 - The head chooses which of the qualifying chapters to announce, and has to choose at least one. A list can be announced or changed on the test day itself. A cancellation is final.
 - A list keeps the names that it was announced with. Renaming a chapter reaches students only with that test's next announcement.
+- A teacher may make an announced chapter late, but has to give a reason, which the flag shows to the head. Students don't see it.

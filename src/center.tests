@@ -115,11 +115,14 @@ pub fn Teaching.plan(self) -> Plan {
 }
 
 // The call that changes this plan as it is now, for anyone to send.
-pub fn Teaching.changing(self, change: Change) -> ExportCall<()> {
-  Server.plans.change(@batch, @subject, Seen.of(@plan()), change)
+pub fn Teaching.changing(self, change: Change, reason: Reason = "") -> ExportCall<()> {
+  Server.plans.change(@batch, @subject, Seen.of(@plan()), change, reason)
 }
 
 pub fn Teaching.change(self, change: Change) { @client.send(@changing(change)) }
+
+// Makes a change that leaves an announced chapter late.
+pub fn Teaching.slip(self, change: Change) { @client.send(@changing(change, reason: "I was ill")) }
 
 pub fn Teaching.address(self) -> Text { "/batches/{@batch}/{@subject}" }
 pub fn Teaching.open_plan(self) -> BrowserTab { @client.open_tab(@address()) }

@@ -57,7 +57,7 @@ export query page(user: User, db: State, now: Now, id: Text) -> ExamPage {
   ExamPage {
     summary: summarize(center, exam),
     notice: notices.find(db, id),
-    slips: slips.flagged_for(viewer, center).filter(slip => slip.exam_id == id),
+    slips: slips.flagged_for(db, viewer, center).filter(slip => slip.exam_id == id),
     batches: db.batches.all().map(row => BatchName { id: row.key(), name: row.value().name }),
     subjects: center.strands.map(it => coverage.of_strand(it, exam.details.date, center.today)),
     today: center.today,

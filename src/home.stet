@@ -36,7 +36,7 @@ export query page(user: User, db: State, now: Now) -> Home {
   upcoming = center.exams.filter(exam => exam.is_upcoming(center.today))
   :desk(Desk {
     today: center.today,
-    slips: slips.flagged_for(viewer, center),
+    slips: slips.flagged_for(db, viewer, center),
     next_exams: upcoming[..min(exams_shown, upcoming.size)].map(it => exams.summarize(center, it)),
     my_courses: progress.filter(course => course.is_mine),
     to_chase: progress.filter(it => viewer.may_manage() and not it.is_mine and needs_chasing(it)),

@@ -64,7 +64,7 @@ test "a slip, a new batch and a renamed chapter all leave the students' list as 
     id = center.announced("Major 1", 21, [center.waves])
     before = board_for(student)
 
-    center.iyer.change(:remove(center.waves))
+    center.iyer.slip(:remove(center.waves))
     batch = center.head.send(Server.batches.add("Nakula"))
     renaming =
       Edit.of(ChapterDetails { name: "Waves", days: 3 }, ChapterDetails { name: "Sound", days: 3 })
@@ -83,7 +83,7 @@ test "a chapter can't leave the syllabus while it's on the list for a coming tes
   play(() => {
     center = planned_center()
     _ = center.announced("Major 1", 21, [center.waves])
-    for teacher in [copy center.verma, copy center.iyer] { teacher.change(:remove(center.waves)) }
+    for teacher in [copy center.verma, copy center.iyer] { teacher.slip(:remove(center.waves)) }
     removing = Server.syllabus.remove_chapter(center.physics, center.waves)
     expect center.head.send(removing) fails e and e.message == "It's on the list for Major 1."
     wait(24h * 21)

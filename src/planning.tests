@@ -103,3 +103,43 @@ test "a chapter is taken out and put back once, even if the replies are lost" {
     expect dates_ahead(tab)[3] == "Thu 18 Mar – Sat 20 Mar · 3 class days"
   })
 }
+
+test "a teacher is warned of what a delay costs each test, and the head gets their reason" {
+  play(() => {
+    center = planned_center()
+    _ = center.announced("Minor 1", 18, [center.units, center.vectors])
+    _ = center.add_exam("Major 1", 21)
+    tab = center.iyer.open_plan()
+    tab.click("Manage Units")
+    tab.click("Change dates")
+    tab.type("Last day", "2027-03-08")
+    expect tab.texts(css(".effect")) == [
+      "Announced, and would be late for Minor 1: Vectors",
+      "Would no longer qualify for Major 1: Waves",
+    ]
+    tab.type("Tell the academic head why", "Two days of floods")
+    tab.click("Save")
+    expect tab.texts(css(".stake")) == [
+      "Announced for Minor 1",
+      "Qualifies for Minor 1",
+      "Late for Minor 1",
+      "Only this batch misses Major 1",
+    ]
+    expect center.head.open_tab("/").texts(css(".slips q")) == ["Two days of floods"]
+  })
+}
+
+test "a move that would cost a test a chapter waits to be confirmed" {
+  play(() => {
+    center = planned_center()
+    _ = center.add_exam("Minor 1", 7)
+    tab = center.verma.open_plan()
+    tab.press_in("Move Vectors", "space")
+    tab.press("up")
+    tab.press("space")
+    expect tab.texts(css(".effect")) == ["Would no longer qualify for Minor 1: Units"]
+    expect center.verma.plan().slots[0].chapter == center.units
+    tab.click("Move it")
+    expect names_ahead(tab)[..2] == ["Vectors", "Units"]
+  })
+}

@@ -3,37 +3,47 @@ import calls { Seen }
 import time { Date }
 import server/backend { Now, User }
 import server/private_rows { Private }
-import ../share/calendar { Calendar, today_at }
+import ../share/calendar { Calendar }
 import ../share/changes { Change }
 import ../share/plan { Plan }
+import ../share/stakes { Effect, Stake }
 import ./access
 import ./courses { Course }
 import ./slips { Slip }
 import ./snapshot { take_snapshot }
-import ./state { faculty_owner, SavedPlan, State, Subject }
+import ./state { Excuse, faculty_owner, SavedPlan, State, Subject }
 import ./syllabus { ListedSubject }
+
+pub type Reason = state.Reason
 
 // `courses` has the same subject in every batch, including this one.
 pub data PlanPage {
   course: Course,
   courses: List<Course>,
   subject: ListedSubject,
+  stakes: List<Stake>,
   slips: List<Slip>,
   today: Date,
 }
 
 export query page(user: User, db: State, now: Now, batch_id: Text, subject_id: Text) -> PlanPage {
   viewer = access.faculty(user)
-  subject = syllabus.listed(subject_id, syllabus.find(db, subject_id))
-  all = courses.of_subject(db, viewer, subject_id)
-  course = all.first_where(it => it.batch_id == batch_id)
-    else fail calls.not_found("That batch has been removed.")
-  flagged = slips.flagged_for(viewer, take_snapshot(db, viewer, now))
-    .filter(it => it.batch_id == batch_id and it.subject_id == subject_id)
-  PlanPage { course, courses: all, subject, slips: flagged, today: today_at(now) }
+  center = take_snapshot(db, viewer, now)
+  strand = center.strand(subject_id)
+  PlanPage {
+    course: strand.courses.first_where(it => it.batch_id == batch_id)
+      else fail calls.not_found("That batch has been removed."),
+    courses: strand.courses,
+    subject: syllabus.listed(subject_id, strand.subject),
+    stakes: center.stakes(strand, batch_id),
+    slips: slips.flagged_for(db, viewer, center)
+      .filter(slip => slip.batch_id == batch_id and slip.subject_id == subject_id),
+    today: center.today,
+  }
 }
 
 // `seen` is the plan that the teacher was looking at, since a change means little without it.
+// `reason` is only needed if the change makes an announced chapter late.
 export mutation change(
   user: User,
   edit db: State,
@@ -42,15 +52,42 @@ export mutation change(
   subject_id: Text,
   seen: Seen<Plan>,
   change: Change,
+  reason: Reason = "",
 ) {
+  viewer = access.faculty(user)
   key = (batch_id, subject_id)
-  saved = access.faculty(user).plan_to_change(db, key)
+  saved = viewer.plan_to_change(db, key)
   seen.check_unchanged(saved.plan)
-  plan = changes.apply(saved.plan, change, Calendar([]), today_at(now))
-  check_in_syllabus(plan, syllabus.find(db, subject_id))
-  if plan.slots.is_empty() { return db.plans.remove(key) }
+  center = take_snapshot(db, viewer, now)
+  strand = center.strand(subject_id)
+  plan = changes.apply(saved.plan, change, Calendar([]), center.today)
+  check_in_syllabus(plan, strand.subject)
+  effects = stakes.effects(saved.plan, plan, center.stakes(strand, batch_id), center.today)
+  excuses = excuses_after(saved.excuses, effects, reason, strand.subject)
+  db.plans.put(key, Private(faculty_owner, SavedPlan { plan, excuses }))
+}
 
-  db.plans.put(key, Private(faculty_owner, SavedPlan { plan }))
+// A slip is never refused, since the plan has to say what will really happen. But the teacher has
+// to know of it, and say why.
+fn excuses_after(
+  take excuses: List<Excuse>,
+  effects: [Effect],
+  reason: Reason,
+  subject: Subject,
+) -> List<Excuse> {
+  for Effect { exam_id, exam, chapter, impact } in effects {
+    excuses.retain(it => it.exam_id != exam_id or it.chapter_id != chapter)
+    if impact is not :slips { continue }
+    if reason.is_blank() {
+      fail calls.invalid(
+        "That makes {subject.name_of(chapter)} late for {exam}, so it needs a reason."
+      )
+    }
+
+    excuses.push(Excuse { exam_id, chapter_id: chapter, reason })
+  }
+
+  excuses
 }
 
 fn check_in_syllabus(plan: Plan, subject: Subject) {

@@ -23,18 +23,27 @@ pub data Slip {
   teacher: Text?,
   is_mine: Bool,
   cause: Cause,
+  reason: Text? = none,
 }
 
 // For the badge that's on every screen.
 export query count(user: User, db: State, now: Now) -> Int {
   viewer = access.faculty(user)
-  flagged_for(viewer, take_snapshot(db, viewer, now)).size
+  flagged_for(db, viewer, take_snapshot(db, viewer, now)).size
 }
 
-pub fn flagged_for(viewer: Faculty, center: Snapshot) -> List<Slip> {
+pub fn flagged_for(db: State, viewer: Faculty, center: Snapshot) -> List<Slip> {
   center.exams
     .flat_map(exam => of_exam(center, exam))
     .filter(slip => viewer.answers_for(slip.is_mine))
+    .map(slip => Slip { ..slip, reason: reason_for(db, viewer, slip) })
+}
+
+fn reason_for(db: State, viewer: Faculty, slip: Slip) -> Text? {
+  excuses = viewer.plan(db, (slip.batch_id, slip.subject_id)).excuses
+  excuse =
+    try excuses.first_where(it => it.exam_id == slip.exam_id and it.chapter_id == slip.chapter_id)
+  Text(excuse.reason)
 }
 
 // How many of an exam's chapters have slipped, in one batch or more.

@@ -20,7 +20,7 @@ test "a slip is flagged for the head and its own teacher, until the batch catche
     (head, iyer) = (center.head.open_tab("/"), center.iyer.client.open_tab("/"))
     expect flags(head).is_empty() and head.count(css(".flag-count")) == 0
 
-    center.iyer.change(:reschedule(center.optics, march(8), march(15)))
+    center.iyer.slip(:reschedule(center.optics, march(8), march(15)))
     expected: List<Text> = [
       "Waves in Bhima (Iyer)",
       "It's on Major 1, Sun 21 Mar, but it finishes on Mon 22 Mar.",
@@ -45,7 +45,7 @@ test "a flag lasts through a restart, and goes when the head announces a change"
     center = planned_center()
     id = center.announced("Major 1", 21, [center.units, center.waves])
     for teacher in [copy center.verma, copy center.iyer] {
-      teacher.change(:reschedule(center.waves, march(18), march(22)))
+      teacher.slip(:reschedule(center.waves, march(18), march(22)))
     }
 
     kill()
@@ -91,5 +91,16 @@ test "a new batch raises a flag, which is the head's until it has a teacher" wit
       == ["Waves in Nakula (no teacher)", "It's on Major 1, Sun 21 Mar, but it isn't in the plan."]
     center.head.send(Server.batches.assign(batch, center.physics, center.verma.id))
     expect count_for(center.verma.client) == 1
+  })
+}
+
+test "a teacher whose screen hasn't heard of an announcement can't make it slip unawares" {
+  play(() => {
+    center = planned_center()
+    call = center.iyer.changing(:reschedule(center.waves, march(18), march(22)))
+    _ = center.announced("Major 1", 21, [center.waves])
+    expect center.iyer.client.send(call) fails e
+      and e.message == "That makes Waves late for Major 1, so it needs a reason."
+    expect count_for(center.head) == 0
   })
 }

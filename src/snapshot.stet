@@ -3,6 +3,7 @@
 import calls
 import time { Date }
 import ../share/calendar { today_at }
+import ../share/stakes { Stake }
 import ./access { Faculty }
 import ./courses { Course }
 import ./state { Name, State, Subject }
@@ -52,4 +53,25 @@ pub fn find_exam(db: State, viewer: Faculty, id: Str) -> Exam {
 
 pub fn Exam.is_upcoming(self, today: Date) -> Bool {
   @status is not :canceled and @details.date >= today
+}
+
+// What each coming exam needs from one batch's plan for this subject.
+pub fn Snapshot.stakes(self, strand: Strand, batch_id: Str) -> List<Stake> {
+  chapters = strand.subject.chapters.map(chapter => chapter.id)
+  @exams.filter(exam => exam.is_upcoming(@today)).map(exam => Stake {
+    exam_id: exam.id,
+    exam: exam.details.name,
+    date: exam.details.date,
+    listed: chapters.filter(id => exam.listed.has(id)),
+    ready_elsewhere: chapters.filter(id => {
+      not exam.listed.has(id) and strand.courses.all(course => {
+        course.batch_id == batch_id or course.plan.finishes_before(id, exam.details.date, @today)
+      })
+    }),
+  })
+}
+
+pub fn Snapshot.strand(self, subject_id: Str) -> Strand {
+  @strands.first_where(strand => strand.id == subject_id)
+    else fail calls.not_found("That subject has been removed.")
 }

@@ -34,7 +34,10 @@ pub fn Subject.name_of(self, chapter_id: Str) -> Text {
 // A course is one subject in one batch. Its key is the batch's id and then the subject's.
 pub type CourseKey = (Text, Text)
 
-pub data SavedPlan { plan: Plan }
+// Why a teacher has made an announced chapter late.
+pub data Excuse { exam_id: Text, chapter_id: Text, reason: Reason }
+
+pub data SavedPlan { plan: Plan, excuses: List<Excuse> = [] }
 
 // The code calls a common test an exam, since `test` is one of Stet's own words.
 pub data SavedExam { name: Name, date: Date }
@@ -105,10 +108,10 @@ pub State is saved_state.Stored {
       and announcements.all_changes(before.announcements, (_, _, _) => is_head)
     tx.guard_rule("only the head sets and announces tests", exams_by_head)
 
-    // A plan also goes when its batch does.
+    // A plan also goes when its batch or its subject does.
     only_own_plans = plans.all_changes(before.plans, (key, _, new_plan) => {
       (before.teachers.get(key) == tx.user_id and tx.role >= Role.teacher.rank())
-        or (new_plan is none and not batches.has(key.0))
+        or (new_plan is none and not (batches.has(key.0) and subjects.has(key.1)))
     })
 
     tx.guard_rule("only its teacher changes a plan", only_own_plans)

@@ -49,7 +49,10 @@ export mutation rename_subject(_: Staff, edit db: State, id: Text, name: Edit<Na
 export mutation remove_subject(_: Staff, edit db: State, id: Text) {
   if not find(db, id).chapters.is_empty() { fail calls.invalid("Remove its chapters first.") }
   db.subjects.remove(id)
-  for batch_id in db.batches.all().keys() { db.teachers.remove((batch_id, id)) }
+  for batch_id in db.batches.all().keys() {
+    db.teachers.remove((batch_id, id))
+    db.plans.remove((batch_id, id))
+  }
 }
 
 fn other_subjects(db: State, id: Str) -> List<Text> {

@@ -9,7 +9,7 @@ import ../../src/plans { PlanPage }
 import ./layout { Shell }
 import ./parts { MoreMenu }
 import ./plan_forms { Request, RequestDialog }
-import ./preview { calendar_of, chapter_name, outcome_of }
+import ./preview { calendar_of, chapter_name, effects_of, outcome_of }
 import ./slip_list { SlipList }
 import ./words { chapter_count, class_days, span_text }
 
@@ -75,7 +75,12 @@ view SlotsAhead(page: PlanPage, on.request: Request) {
   live plan = with_moves(page, Server.plans.change.pending.map(call => call.args.change))
   live slots = @plan.slots.filter(slot => not slot.is_taught)
 
-  fn move(change: Change) {
+  fn move(chapter: Str, before: Text?) {
+    change = Change.move(chapter, before)
+    if effects_of(page, @plan, change).any(effect => effect.is_harmful()) {
+      return on.request(:confirm("Move {chapter_name(page, chapter)}?", "Move it", change))
+    }
+
     // allow(unchecked-edit): A drag is made among the rows as they're drawn at that moment.
     Server.plans.change(@course.batch_id, @course.subject_id, Seen.of(@plan), change)
   }
@@ -89,17 +94,20 @@ view SlotsAhead(page: PlanPage, on.request: Request) {
       name={slot => chapter_name(page, slot.chapter)}
       label="Chapters to teach"
       class="slots-ahead"
-      on.move={move(:move(value.id, value.before))}
+      on.move={move(value.id, value.before)}
     >
       view row(slot) {
         <SlotRow page={page} slot={slot}>
+          <NextExam page={page} slot={slot}/>
           <SlotButtons page={page} slot={slot} on.request={on.request(value)}/>
         </SlotRow>
       }
     </Sortable>
   } else {
     <ul class="list slots-ahead">
-      for slot in @slots { <li><SlotRow page={page} slot={slot}/></li> }
+      for slot in @slots {
+        <li><SlotRow page={page} slot={slot}><NextExam page={page} slot={slot}/></SlotRow></li>
+      }
     </ul>
   }
 }
@@ -124,10 +132,29 @@ view SlotRow(page: PlanPage, slot: Slot, children: view()) {
     if slot.is_overdue(page.today) {
       <span class="badge warning">"Overdue"</span>
     } else if slot.has_begun(page.today) and not slot.is_taught {
-      <span class="badge primary">"Under way"</span>
+      <span class="badge">"Under way"</span>
     }
     children()
   </div>
+}
+
+// The first coming test that is counting on this chapter, or that it's holding back.
+view NextExam(page: PlanPage, slot: Slot) {
+  live stake = page.stakes.first_where(
+    it => it.listed.has(slot.chapter) or it.ready_elsewhere.has(slot.chapter)
+  )
+
+  if @stake is some(stake) {
+    is_in_time = slot.expected_end(page.today) < stake.date
+    match (stake.listed.has(slot.chapter), is_in_time) {
+      (true, true) => <span class="badge primary stake">"Announced for {stake.exam}"</span>
+      (true, false) => <span class="badge danger stake">"Late for {stake.exam}"</span>
+      (false, true) => <span class="badge success stake">"Qualifies for {stake.exam}"</span>
+      (false, false) => <span class="badge warning stake">
+        "Only this batch misses {stake.exam}"
+      </span>
+    }
+  }
 }
 
 view SlotButtons(page: PlanPage, slot: Slot, on.request: Request) {

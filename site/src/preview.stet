@@ -3,8 +3,9 @@ import calls
 import ../../share/calendar { Calendar }
 import ../../share/changes { Change }
 import ../../share/plan { Plan }
-import ../../src/plans { PlanPage }
-import ./parts { FormButtons, TitledDialog }
+import ../../share/stakes { Effect, Impact }
+import ../../src/plans { PlanPage, Reason }
+import ./parts { Field, FormButtons, TitledDialog }
 import ./words { span_text }
 
 pub type Outcome = accepted(Plan) | refused(Text)
@@ -15,6 +16,12 @@ pub fn outcome_of(page: PlanPage, plan: Plan, change: Change) -> Outcome {
   :accepted(changes.apply(plan, change, calendar_of(page), page.today) catch error {
     return :refused(error.message)
   })
+}
+
+// A change that's refused has none.
+pub fn effects_of(page: PlanPage, plan: Plan, change: Change) -> List<Effect> {
+  :accepted(changed) = outcome_of(page, plan, change) else return []
+  stakes.effects(plan, changed, page.stakes, page.today)
 }
 
 pub fn chapter_name(page: PlanPage, id: Str) -> Text {
@@ -33,15 +40,19 @@ pub view ChangeDialog(
   live course = page.course
   live decision = calls.deciding_on(@course.plan)
   live outcome = change.map(it => outcome_of(page, @course.plan, it))
+  live effects = change.map(it => effects_of(page, @course.plan, it)) else []
+
+  action save(reason: Reason?) {
+    skip if running
+
+    chosen = change else return
+    seen = @decision.seen
+    await Server.plans.change(@course.batch_id, @course.subject_id, seen, chosen, reason else "")
+    await on.close()
+  }
 
   <TitledDialog title={title} on.close={on.close()}>
-    <form
-      on.submit={
-        chosen = change else return
-        await Server.plans.change(@course.batch_id, @course.subject_id, @decision.seen, chosen)
-        on.close()
-      }
-    >
+    <form on.submit={save(form)}>
       children()
       <div class="preview" aria-live="polite">
         match @outcome {
@@ -49,7 +60,13 @@ pub view ChangeDialog(
           some(:refused(reason)) => <p class="alert danger">{reason}</p>
           none => {}
         }
+        <EffectList page={page} effects={@effects}/>
       </div>
+      <fieldset name="reason">
+        if @effects.any(effect => effect.impact is :slips) {
+          <Field label="Tell the academic head why" name="reason" required/>
+        }
+      </fieldset>
       <FormButtons
         accept={accept}
         is_disabled={@outcome is not some(:accepted(_))}
@@ -77,4 +94,30 @@ view NewDates(page: PlanPage, plan: Plan) {
       }
     </ul>
   }
+}
+
+view EffectList(page: PlanPage, effects: [Effect]) {
+  for stake in page.stakes {
+    for impact in Impact.all {
+      chapters = effects.filter(it => it.exam_id == stake.exam_id and it.impact == impact)
+      if not chapters.is_empty() {
+        <p class="effect status {tone_of(impact)}">
+          "{label_of(impact)} {stake.exam}: {chapters.map(it => chapter_name(page, it.chapter)).join("; ")}"
+        </p>
+      }
+    }
+  }
+}
+
+table label_of(impact: Impact) -> Str {
+  :slips    => "Announced, and would be late for"
+  :recovers => "Back on time for"
+  :lost     => "Would no longer qualify for"
+  :gained   => "Would now qualify for"
+}
+
+table tone_of(impact: Impact) -> Literal {
+  :slips               => "danger"
+  :lost                => "warning"
+  :recovers or :gained => "success"
 }
