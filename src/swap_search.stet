@@ -1,0 +1,133 @@
+// Looks through one plan for two chapters whose swap would add a chapter to a test.
+import time { Date }
+import ../share/calendar { Calendar }
+import ../share/changes
+import ../share/plan { Plan }
+import ../share/stakes { Stake }
+
+// A plan, and what a swap in it has to respect.
+pub data Situation { plan: Plan, stakes: List<Stake>, calendar: Calendar, today: Date }
+
+// `after` is the plan with the two chapters swapped, and `distance` is how far apart they are.
+pub data Trial { put_off: Text, brought_up: Text, distance: Int, after: Plan }
+
+// Returns the least disruptive swap for each chapter that one can add to this test. Each stands
+// alone, so making one may rule out another.
+pub fn best_swaps(situation: Situation, stake: Stake) -> List<Trial> {
+  var ranked = fair_swaps(situation, stake).map(trial => (rank(situation, trial, stake), trial))
+  ranked.sort_by(entry => entry.0)
+
+  var best = List<Trial>(), covered = Set<Text>()
+  for (_, trial) in ranked {
+    added = gains(situation, trial.after, stake)
+    if added.any(chapter => not covered.has(chapter)) { best.push(trial) }
+    for chapter in added { covered.add(chapter) }
+  }
+
+  best
+}
+
+// Fewer losses come first, then more gains, and then chapters that are closer together.
+fn rank(situation: Situation, trial: Trial, stake: Stake) -> (Int, Int, Int) {
+  effects = stakes.effects(situation.plan, trial.after, situation.stakes, situation.today)
+  losses = effects.count(effect => effect.is_harmful())
+  (losses, -gains(situation, trial.after, stake).size, trial.distance)
+}
+
+pub fn fair_swaps(situation: Situation, stake: Stake) -> List<Trial> {
+  spec plan = situation.plan
+  spec today = situation.today
+
+  // Each one brings into time a chapter that the test is waiting on this batch for.
+  claim every trial in result {
+    any chapter in stake.listed + stake.ready_elsewhere {
+      not plan.finishes_before(chapter, stake.date, today)
+        and trial.after.finishes_before(chapter, stake.date, today)
+    }
+  }
+
+  // No promise to students is broken, for this test or any other.
+  claim every trial in result {
+    every other in situation.stakes {
+      every chapter in other.listed {
+        if plan.finishes_before(chapter, other.date, today) {
+          trial.after.finishes_before(chapter, other.date, today)
+        }
+      }
+    }
+  }
+
+  // A test that has nothing announced loses no chapter in return.
+  claim every trial in result {
+    every chapter in stake.ready_elsewhere {
+      if stake.listed.is_empty() and plan.finishes_before(chapter, stake.date, today) {
+        trial.after.finishes_before(chapter, stake.date, today)
+      }
+    }
+  }
+
+  trials(situation, stake).filter(trial => is_fair(situation, trial.after, stake))
+}
+
+// To rescue an announced chapter, it's worth losing one that was left off the list anyway.
+fn is_fair(situation: Situation, after: Plan, stake: Stake) -> Bool {
+  is_rescue = brings_in(situation, after, stake.listed, stake.date)
+  is_addition = brings_in(situation, after, stake.ready_elsewhere, stake.date)
+    and not brings_out(situation, after, stake.ready_elsewhere, stake.date)
+  (is_rescue or is_addition)
+    and not situation.stakes.any(other => brings_out(situation, after, other.listed, other.date))
+}
+
+fn brings_in(situation: Situation, after: Plan, chapters: [Text], day: Date) -> Bool {
+  chapters.any(chapter => {
+    after.finishes_before(chapter, day, situation.today)
+      and not situation.plan.finishes_before(chapter, day, situation.today)
+  })
+}
+
+fn brings_out(situation: Situation, after: Plan, chapters: [Text], day: Date) -> Bool {
+  chapters.any(chapter => {
+    situation.plan.finishes_before(chapter, day, situation.today)
+      and not after.finishes_before(chapter, day, situation.today)
+  })
+}
+
+// The chapters that the test is waiting for, which `after` finishes in time.
+pub fn gains(situation: Situation, after: Plan, stake: Stake) -> List<Text> {
+  awaited(situation, stake).filter(it => after.finishes_before(it, stake.date, situation.today))
+}
+
+fn awaited(situation: Situation, stake: Stake) -> List<Text> {
+  (stake.listed + stake.ready_elsewhere).filter(
+    chapter => not situation.plan.finishes_before(chapter, stake.date, situation.today)
+  )
+}
+
+// A swap can only bring a chapter forward if it's the later of the pair, or lies between them.
+fn trials(situation: Situation, stake: Stake) -> List<Trial> {
+  Situation { plan, calendar, today, .. } = situation
+  wanted = awaited(situation, stake)
+  var found = List<Trial>()
+  for at, earlier in plan.slots {
+    if earlier.has_begun(today) or earlier.starts >= stake.date { continue }
+
+    var spans_wanted = false
+    for step, later in plan.slots[at + 1..] {
+      spans_wanted = spans_wanted or wanted.has(later.chapter)
+      if not spans_wanted { continue }
+
+      after = changes.apply(plan, :swap(earlier.chapter, later.chapter), calendar, today) catch _ {
+        panic("any two chapters that haven't begun can be swapped")
+      }
+
+      found.push(Trial {
+        put_off: earlier.chapter,
+        brought_up: later.chapter,
+        distance: step + 1,
+        after,
+      })
+    }
+  }
+
+  found
+}
