@@ -82,7 +82,10 @@ a.finish:hover { text-decoration: underline }
 /* Flags, and other things to act on */
 .flag-count { min-width: 1.125rem; padding-inline: .3rem; border-radius: 1rem; font-size: .75rem; font-weight: 600; line-height: 1.125rem; text-align: center; color: var(--background); background: var(--destructive) }
 .slips { border-color: color-mix(in oklab, var(--destructive) 45%, transparent); background: color-mix(in oklab, var(--destructive) 4%, var(--card)) }
-.slips h2 { display: flex; gap: .5rem; align-items: center; color: var(--destructive) }
+.slips h2, .swaps h2 { display: flex; gap: .5rem; align-items: center }
+.slips h2 { color: var(--destructive) }
+.swaps h2 { color: var(--primary-text) }
+.swaps i { font-style: normal; padding: .05rem .35rem; border-radius: .3rem; background: var(--muted); -webkit-box-decoration-break: clone; box-decoration-break: clone }
 .finding { flex-wrap: wrap }
 .finding > :first-child { flex: 1 1 18rem }
 .finding b { font-weight: 600 }

@@ -11,6 +11,7 @@ import ./notices { Notice }
 import ./slips { Slip }
 import ./snapshot { Exam, ExamDetails, find_exam, Snapshot, take_snapshot }
 import ./state { faculty_owner, SavedExam, State }
+import ./swaps { Swap }
 
 pub data ExamSummary { exam: Exam, qualifying: Int, held_back: Int, slipped: Int }
 
@@ -45,6 +46,7 @@ pub data ExamPage {
   summary: ExamSummary,
   notice: Notice?,
   slips: List<Slip>,
+  swaps: List<Swap>,
   batches: List<BatchName>,
   subjects: List<SubjectCoverage>,
   today: Date,
@@ -58,6 +60,7 @@ export query page(user: User, db: State, now: Now, id: Text) -> ExamPage {
     summary: summarize(center, exam),
     notice: notices.find(db, id),
     slips: slips.flagged_for(db, viewer, center).filter(slip => slip.exam_id == id),
+    swaps: swaps.find(center, [exam], _ => true),
     batches: db.batches.all().map(row => BatchName { id: row.key(), name: row.value().name }),
     subjects: center.strands.map(it => coverage.of_strand(it, exam.details.date, center.today)),
     today: center.today,

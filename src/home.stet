@@ -6,8 +6,9 @@ import ./courses { Progress }
 import ./exams { ExamSummary }
 import ./notices { Board }
 import ./slips { Slip }
-import ./snapshot { take_snapshot }
+import ./snapshot { Exam, take_snapshot }
 import ./state { State }
+import ./swaps { Swap }
 
 // How far the head has got with setting the center up.
 pub data Setup { has_syllabus: Bool, has_batches: Bool, has_teachers: Bool, has_tests: Bool }
@@ -17,6 +18,7 @@ pub data Setup { has_syllabus: Bool, has_batches: Bool, has_teachers: Bool, has_
 pub data Desk {
   today: Date,
   slips: List<Slip>,
+  swaps: List<Swap>,
   next_exams: List<ExamSummary>,
   my_courses: List<Progress>,
   to_chase: List<Progress>,
@@ -34,14 +36,23 @@ export query page(user: User, db: State, now: Now) -> Home {
   center = take_snapshot(db, viewer, now)
   progress = courses.all_progress(db, viewer, center.today)
   upcoming = center.exams.filter(exam => exam.is_upcoming(center.today))
+  next = upcoming[..min(exams_shown, upcoming.size)]
   :desk(Desk {
     today: center.today,
     slips: slips.flagged_for(db, viewer, center),
-    next_exams: upcoming[..min(exams_shown, upcoming.size)].map(it => exams.summarize(center, it)),
+    swaps: swaps
+      .find(center, next, course => viewer.answers_for(course.is_mine))
+      .filter(swap => is_pressing(swap, next)),
+    next_exams: next.map(it => exams.summarize(center, it)),
     my_courses: progress.filter(course => course.is_mine),
     to_chase: progress.filter(it => viewer.may_manage() and not it.is_mine and needs_chasing(it)),
     setup: if viewer.may_manage() { unfinished_setup(db, center.exams.size) } else { none },
   })
+}
+
+// Once a list has gone out, a swap that would only lengthen it is left to the test's own screen.
+fn is_pressing(swap: Swap, exams: [Exam]) -> Bool {
+  not swap.rescues.is_empty() or exams.any(it => it.id == swap.exam_id and it.status is :draft)
 }
 
 fn needs_chasing(course: Progress) -> Bool {

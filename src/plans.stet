@@ -12,6 +12,7 @@ import ./courses { Course }
 import ./slips { Slip }
 import ./snapshot { take_snapshot }
 import ./state { Excuse, faculty_owner, SavedPlan, State, Subject }
+import ./swaps { Swap }
 import ./syllabus { ListedSubject }
 
 pub type Reason = state.Reason
@@ -23,6 +24,7 @@ pub data PlanPage {
   subject: ListedSubject,
   stakes: List<Stake>,
   slips: List<Slip>,
+  swaps: List<Swap>,
   today: Date,
 }
 
@@ -38,6 +40,11 @@ export query page(user: User, db: State, now: Now, batch_id: Text, subject_id: T
     stakes: center.stakes(strand, batch_id),
     slips: slips.flagged_for(db, viewer, center)
       .filter(slip => slip.batch_id == batch_id and slip.subject_id == subject_id),
+    swaps: swaps.find(
+      center,
+      center.exams,
+      it => it.batch_id == batch_id and it.subject_id == subject_id,
+    ),
     today: center.today,
   }
 }

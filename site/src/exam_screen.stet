@@ -13,6 +13,7 @@ import ./layout { Shell }
 import ./notice_board { NoticeBody }
 import ./parts { DateTile, Field, MoreMenu, TitledDialog }
 import ./slip_list { SlipList }
+import ./swap_list { SwapList }
 import ./words { when_text }
 
 view ExamScreen(id: Text, edit subject: Text = "") at "/tests/{id}" in Shell {
@@ -40,6 +41,7 @@ view ExamScreen(id: Text, edit subject: Text = "") at "/tests/{id}" in Shell {
   if @is_upcoming {
     <Figures page={@page}/>
     <SlipList slips={@page.slips} may_manage={@page.may_manage}/>
+    <SwapList swaps={@page.swaps}/>
     <Coverage page={@page} subject_id={edit @subject}/>
   } else if @exam.status is :draft {
     <p class="empty">"This day has passed, and the test was never announced."</p>
@@ -74,6 +76,13 @@ view Figures(page: ExamPage) {
       <dt>"Held back"</dt>
       <dd>"{@summary.held_back}"</dd>
       <dd>"ready in some batches"</dd>
+    </div>
+    <div>
+      <dt>"One swap away"</dt>
+      <dd>
+        "{Set.of(page.swaps.flat_map(swap => swap.adds.map(name => (swap.subject_id, name)))).size}"
+      </dd>
+      <dd>"could still qualify"</dd>
     </div>
   </dl>
 }

@@ -9,6 +9,7 @@ import ./layout { Shell }
 import ./notice_board { NoticeBoard }
 import ./progress { CourseProgress }
 import ./slip_list { SlipList }
+import ./swap_list { SwapList }
 import ./words { long_day_text }
 
 view HomeScreen() at "/" in Shell {
@@ -25,6 +26,7 @@ view FacultyDesk(desk: Desk, may_manage: Bool) {
   <hgroup><h1>"Today"</h1><p>{long_day_text(desk.today)}</p></hgroup>
   if desk.setup is some(setup) { <SetupSteps setup={setup}/> }
   <SlipList slips={desk.slips} may_manage={may_manage}/>
+  <SwapList swaps={desk.swaps}/>
   if not desk.my_courses.is_empty() {
     <section><h2>"Your courses"</h2> <CourseCards courses={desk.my_courses} desk={desk}/></section>
   } else if not may_manage {

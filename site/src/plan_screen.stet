@@ -6,11 +6,13 @@ import widgets/menus
 import ../../share/changes { Addition, Change, length_of }
 import ../../share/plan { Plan, Slot }
 import ../../src/plans { PlanPage }
+import ../../src/swaps { Swap }
 import ./layout { Shell }
 import ./parts { MoreMenu }
 import ./plan_forms { Request, RequestDialog }
 import ./preview { calendar_of, chapter_name, effects_of, outcome_of }
 import ./slip_list { SlipList }
+import ./swap_list { SwapList }
 import ./words { chapter_count, class_days, span_text }
 
 view PlanScreen(batch_id: Text, subject_id: Text) at "/batches/{batch_id}/{subject_id}" in Shell {
@@ -24,6 +26,13 @@ view PlanScreen(batch_id: Text, subject_id: Text) at "/batches/{batch_id}/{subje
     <p>{ownership(@page)}</p>
   </hgroup>
   <SlipList slips={@page.slips} may_manage={false} links_to_plan={false}/>
+  <SwapList swaps={@page.swaps}>
+    view button(swap) {
+      if @course.is_mine {
+        <button class="small" on.click={@request = swapping(swap)}>"Review the swap"</button>
+      }
+    }
+  </SwapList>
   <div class="columns">
     <section class="wide">
       <h2>"Still to teach"</h2>
@@ -47,6 +56,11 @@ fn ownership(page: PlanPage) -> Text {
 
   teacher = page.course.teacher else return "This course has no teacher yet."
   "Only {teacher} can change this plan."
+}
+
+fn swapping(swap: Swap) -> Request {
+  title = "Swap {swap.put_off.name} with {swap.brought_up.name}?"
+  :confirm(title, "Swap them", :swap(swap.put_off.id, swap.brought_up.id))
 }
 
 view OverdueNotice(page: PlanPage, on.request: Request) {

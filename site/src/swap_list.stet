@@ -1,0 +1,46 @@
+// The swaps that would add a chapter to a test.
+import icons { Icon }
+import ../../src/swaps { Swap }
+
+// `button` draws what can be done about each one. It's a link to the plan unless it's given.
+pub view SwapList(swaps: [Swap], button: view(Swap) = PlanLink) {
+  if not swaps.is_empty() {
+    <section class="card stack swaps">
+      <h2><Icon name={icons.arrow_left_right}/>"One swap away"</h2>
+      <ul class="list">
+        for swap in swaps key (swap.exam_id, swap.batch_id, swap.put_off.id, swap.brought_up.id) {
+          <li class="finding">
+            <div><SwapText swap={swap}/></div>
+            button(swap)
+          </li>
+        }
+      </ul>
+    </section>
+  }
+}
+
+view SwapText(swap: Swap) {
+  live who = if swap.is_mine { "you swap" } else { "{swap.teacher else "its teacher"} swaps" }
+
+  <b>
+    if swap.rescues.is_empty() {
+      "{swap.adds.join(" and ")} would qualify for {swap.exam}"
+    } else {
+      "{swap.rescues.join(" and ")} would be back on time for {swap.exam}"
+    }
+  </b>
+  <p>
+    "if {@who} "
+    <i>{swap.put_off.name}</i>
+    " with "
+    <i>{swap.brought_up.name}</i>
+    " in {swap.batch}."
+  </p>
+  for (chapter, exam) in swap.costs key (chapter, exam) {
+    <p class="warning">"But {chapter} would no longer qualify for {exam}."</p>
+  }
+}
+
+view PlanLink(swap: Swap) {
+  <a class="button small" href="/batches/{swap.batch_id}/{swap.subject_id}">"Open the plan"</a>
+}
