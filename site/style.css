@@ -23,6 +23,8 @@ fieldset[name=code], fieldset[name=reason] { display: contents }
 .chapter-row { display: flex; flex: 1; gap: .5rem; align-items: center; min-width: 0 }
 .chapter-row > :first-child { flex: 1; min-width: 0 }
 .chapter-row small { white-space: nowrap; color: var(--muted-foreground) }
+.chapter-row .builds-on { display: block; white-space: normal; font-size: .75rem }
+.field { display: grid; gap: .375rem }
 
 /* A course's progress */
 .course { display: grid; gap: .375rem }

@@ -22,7 +22,8 @@ pub type Reason = Text where it.char_count() <= 300, "Keep the reason to 300 cha
 pub data Batch { name: Name }
 
 // `days` is how long a chapter usually takes, which is where each teacher's plan starts from.
-pub data Chapter { id: Text, name: Name, days: ClassDays }
+// `builds_on` has the ids of the subject's chapters that have to be taught before it.
+pub data Chapter { id: Text, name: Name, days: ClassDays, builds_on: List<Text> = [] }
 
 pub data Subject { name: Name, chapters: List<Chapter> = [] }
 

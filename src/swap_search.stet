@@ -5,8 +5,15 @@ import ../share/changes
 import ../share/plan { Plan }
 import ../share/stakes { Stake }
 
-// A plan, and what a swap in it has to respect.
-pub data Situation { plan: Plan, stakes: List<Stake>, calendar: Calendar, today: Date }
+// A plan, and what a swap in it has to respect. Each of `prerequisites` is a chapter and then one
+// that builds on it.
+pub data Situation {
+  plan: Plan,
+  stakes: List<Stake>,
+  prerequisites: List<(Text, Text)> = [],
+  calendar: Calendar,
+  today: Date,
+}
 
 // `after` is the plan with the two chapters swapped, and `distance` is how far apart they are.
 pub data Trial { put_off: Text, brought_up: Text, distance: Int, after: Plan }
@@ -66,7 +73,21 @@ pub fn fair_swaps(situation: Situation, stake: Stake) -> List<Trial> {
     }
   }
 
-  trials(situation, stake).filter(trial => is_fair(situation, trial.after, stake))
+  trials(situation, stake).filter(
+    trial => is_fair(situation, trial.after, stake) and is_teachable(situation, trial.after)
+  )
+}
+
+// If the teacher has already chosen to teach a pair the other way round, that's left to them.
+fn is_teachable(situation: Situation, after: Plan) -> Bool {
+  situation.prerequisites.all(((basis, chapter)) => {
+    not comes_before(after, chapter, basis) or comes_before(situation.plan, chapter, basis)
+  })
+}
+
+fn comes_before(plan: Plan, chapter: Str, other: Str) -> Bool {
+  at = plan.slots.find_where(slot => slot.chapter == chapter) else return false
+  plan.slots[at..].any(slot => slot.chapter == other)
 }
 
 // To rescue an announced chapter, it's worth losing one that was left off the list anyway.

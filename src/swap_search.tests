@@ -7,9 +7,13 @@ fn stake_on(day: Int, listed: List<Text>, ready_elsewhere: List<Text>) -> Stake 
 }
 
 // Returns the swaps for the first of the tests. The chapters take 6, 3, 6 and 3 class days.
-fn suggested(stakes: List<Stake>, today: Int = 0) -> List<Text> {
+fn suggested(
+  stakes: List<Stake>,
+  today: Int = 0,
+  prerequisites: List<(Text, Text)> = [],
+) -> List<Text> {
   plan = plan_of([slot("a", 1, 6), slot("b", 8, 10), slot("c", 11, 17), slot("d", 18, 20)])
-  situation = Situation { plan, stakes, calendar: Calendar([]), today: march(today) }
+  situation = Situation { plan, stakes, prerequisites, calendar: Calendar([]), today: march(today) }
   best_swaps(situation, stakes[0]).map(trial => "{trial.put_off}{trial.brought_up}")
 }
 
@@ -44,6 +48,18 @@ test "another test's announced chapters are kept, and its others if there's a ch
 
 test "an announced chapter is rescued at the cost of one that was left off the list" {
   expect suggested([stake_on(14, ["a", "c"], ["b"])]) == ["bc"]
+}
+
+test "no chapter is put ahead of one that it builds on" {
+  wanting_d = [stake_on(14, [], ["d"])]
+  expect suggested(wanting_d) == ["cd"]
+  expect suggested(wanting_d, prerequisites: [("c", "d")]).is_empty()
+  expect suggested(wanting_d, prerequisites: [("d", "c"), ("b", "a")]) == ["cd"]
+
+  // Putting b off would also put it behind c, which is between the two.
+  wanting_d_sooner = [stake_on(11, [], ["a", "d"])]
+  expect suggested(wanting_d_sooner) == ["bd"]
+  expect suggested(wanting_d_sooner, prerequisites: [("b", "c")]).is_empty()
 }
 
 // ## Against trying every swap

@@ -41,6 +41,9 @@ fn in_course(center: Snapshot, exams: [Exam], strand: Strand, course: Course) ->
   situation = Situation {
     plan: course.plan,
     stakes: center.stakes(strand, course.batch_id),
+    prerequisites: strand.subject.chapters.flat_map(
+      it => it.builds_on.map(basis => (basis, it.id))
+    ),
     calendar: Calendar([]),
     today: center.today,
   }

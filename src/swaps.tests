@@ -80,3 +80,19 @@ test "after a list goes out, the first screen only has the swaps that mend a sli
     ]
   })
 }
+
+test "a swap goes once the head says that one chapter builds on the other" {
+  play(() => {
+    center = planned_center()
+    id = center.add_exam("Minor 1", 14)
+    tab = center.head.open_tab("/syllabus")
+    tab.click("Manage Optics")
+    tab.click("Edit")
+    tab.type("Builds on", "vec")
+    tab.click(css("[role=option]", text: "Vectors"))
+    tab.click("Save")
+    expect tab.is_visible("Builds on Vectors")
+    tab.visit("/tests/{id}")
+    expect tab.texts(css(".swaps b")) == ["Vectors would qualify for Minor 1"]
+  })
+}

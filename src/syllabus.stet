@@ -7,7 +7,7 @@ import ./naming
 import ./snapshot { Snapshot, take_snapshot }
 import ./state { Chapter, Name, State, Subject }
 
-pub data ChapterDetails { name: Name, days: ClassDays }
+pub data ChapterDetails { name: Name, days: ClassDays, builds_on: List<Text> = [] }
 pub data ListedChapter { key id: Text, details: ChapterDetails }
 pub data ListedSubject { key id: Text, name: Name, chapters: List<ListedChapter> }
 pub data Syllabus { subjects: List<ListedSubject>, may_manage: Bool }
@@ -24,7 +24,7 @@ pub fn listed(id: Text, subject: Subject) -> ListedSubject {
 }
 
 fn details_of(chapter: Chapter) -> ChapterDetails {
-  ChapterDetails { name: chapter.name, days: chapter.days }
+  ChapterDetails { name: chapter.name, days: chapter.days, builds_on: chapter.builds_on }
 }
 
 pub fn find(db: State, id: Str) -> Subject {
@@ -100,7 +100,8 @@ export mutation edit_chapter(
   at = position_of(subject, id)
   typed = change.over(details_of(subject.chapters[at]))
   name = naming.distinct(typed.name, other_chapters(subject, id))
-  chapter = Chapter { id, name, days: typed.days }
+  builds_on = subject.chapters.map(it => it.id).filter(it => it != id and typed.builds_on.has(it))
+  chapter = Chapter { id, name, days: typed.days, builds_on }
   subject.chapters[at] = chapter
   db.subjects.put(subject_id, subject)
   details_of(chapter)
@@ -119,6 +120,7 @@ export mutation remove_chapter(staff: Staff, edit db: State, now: Now, subject_i
   var subject = find(db, subject_id)
   check_unused(take_snapshot(db, access.head(staff), now), id)
   _ = subject.chapters.remove(position_of(subject, id))
+  for edit chapter in subject.chapters { chapter.builds_on.retain(it => it != id) }
   db.subjects.put(subject_id, subject)
 }
 

@@ -71,6 +71,8 @@ test "a new center can start from the JEE syllabus, but only once" with test_tab
     tab = head.open_tab("/syllabus")
     tab.click("Start from the Class 11 JEE syllabus")
     expect tab.texts(css(".card h2")) == ["Physics", "Chemistry", "Mathematics"]
+    expect tab.count(css(".builds-on")) == 26
+      and tab.texts(css(".builds-on"))[0] == "Builds on Kinematics"
     expect head.send(Server.jee.load()) fails e
       and e.message == "The syllabus already has subjects."
   })

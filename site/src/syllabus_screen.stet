@@ -64,7 +64,9 @@ view SubjectCard(subject: ListedSubject, may_manage: Bool) {
       </button>
     } else {
       <ul class="list">
-        for chapter in subject.chapters { <li><ChapterRow chapter={chapter}/></li> }
+        for chapter in subject.chapters {
+          <li><ChapterRow subject={subject} chapter={chapter}/></li>
+        }
       </ul>
     }
     if @is_renaming {
@@ -91,7 +93,9 @@ view SortableChapters(subject: ListedSubject) {
     on.move={Server.syllabus.move_chapter(subject.id, value.id, value.before)}
   >
     view row(chapter) {
-      <ChapterRow chapter={chapter}><ChapterMenu subject={subject} chapter={chapter}/></ChapterRow>
+      <ChapterRow subject={subject} chapter={chapter}>
+        <ChapterMenu subject={subject} chapter={chapter}/>
+      </ChapterRow>
     }
   </Sortable>
 }
@@ -108,9 +112,17 @@ fn with_pending_moves(
   chapters
 }
 
-view ChapterRow(chapter: ListedChapter, children: view()) {
+view ChapterRow(subject: ListedSubject, chapter: ListedChapter, children: view()) {
+  live bases = subject.chapters.filter(it => chapter.details.builds_on.has(it.id))
+
   <div class="chapter-row">
-    <div><span class="chapter-name">{chapter.details.name}</span></div>
+    <div>
+      <span class="chapter-name">{chapter.details.name}</span> if not @bases.is_empty() {
+        <small class="builds-on">
+          "Builds on {@bases.map(it => Text(it.details.name)).join("; ")}"
+        </small>
+      }
+    </div>
     <small>{chapter.details.days.with_noun("day", "days")}</small>
     children()
   </div>
