@@ -27,7 +27,8 @@ The brief is silent on these. Each line says what the app does until the owner d
 
 ## Other rules that people will notice
 - Days are Kota's (UTC+5:30), wherever the reader is.
-- Classes meet from Monday to Saturday. A chapter keeps its number of class days when it's moved.
+- Classes meet from Monday to Saturday, except on holidays. A chapter keeps its number of class days when it's moved.
+- A new holiday moves no plan, so a chapter that's planned across it has fewer class days. A holiday lasts at most 60 days.
 - A batch is taught one chapter of a subject at a time, though one may start on the day that another ends. Chapters are marked as taught in order, and only the latest can be reopened.
 - When a chapter's last day changes, those that follow straight on from it move too, earlier or later. A gap in the plan takes up a delay.
 - A date that's typed has to be within two years of today. A subject has at most 100 chapters.

@@ -34,7 +34,7 @@ test "only the head can tell what a member's email address is" with scenarios {
 // What a teacher may use comes after `except`, so that a route that's added later is refused too.
 const only_for_the_head = """
   /_calls/* except /_calls/account/* /_calls/reset/* /_calls/session /_calls/sign_out
-  /_calls/batches/list /_calls/syllabus/list /_calls/plans/*
+  /_calls/batches/list /_calls/syllabus/list /_calls/holidays/list /_calls/plans/*
   /_calls/exams/list /_calls/exams/page /_calls/exams/qualifying /_calls/home/page /_calls/slips/count
   """
 
@@ -49,7 +49,8 @@ fn set_up_users(name: Str) -> Customer {
     staff: [copy head, copy teacher],
     staff_only: [
       "/_calls/people/*", "/_calls/batches/*", "/_calls/syllabus/*", "/_calls/plans/*",
-      "/_calls/exams/*", "/_calls/jee/*", "/_calls/slips/*", "/_calls/announcing/*",
+      "/_calls/exams/*", "/_calls/jee/*", "/_calls/holidays/*", "/_calls/slips/*",
+      "/_calls/announcing/*",
     ],
     refused: [(signed_out, "/_calls/account/me"), (teacher, only_for_the_head)],
     leavers: [(leaver, head.new_call(Server.people.set_disabled(leaver_id, true)))],

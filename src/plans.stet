@@ -25,6 +25,7 @@ pub data PlanPage {
   stakes: List<Stake>,
   slips: List<Slip>,
   swaps: List<Swap>,
+  days_off: List<Date>,
   today: Date,
 }
 
@@ -45,6 +46,7 @@ export query page(user: User, db: State, now: Now, batch_id: Text, subject_id: T
       center.exams,
       it => it.batch_id == batch_id and it.subject_id == subject_id,
     ),
+    days_off: center.days_off,
     today: center.today,
   }
 }
@@ -67,7 +69,7 @@ export mutation change(
   seen.check_unchanged(saved.plan)
   center = take_snapshot(db, viewer, now)
   strand = center.strand(subject_id)
-  plan = changes.apply(saved.plan, change, Calendar([]), center.today)
+  plan = changes.apply(saved.plan, change, Calendar(center.days_off), center.today)
   check_in_syllabus(plan, strand.subject)
   effects = stakes.effects(saved.plan, plan, center.stakes(strand, batch_id), center.today)
   excuses = excuses_after(saved.excuses, effects, reason, strand.subject)

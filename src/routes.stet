@@ -6,6 +6,7 @@ import ./account_mail
 import ./announcing
 import ./batches
 import ./exams
+import ./holidays
 import ./home
 import ./jee
 import ./people
@@ -28,6 +29,7 @@ pub fn add(edit router: backend.Router) {
   announcing.add_routes(edit router)
   batches.add_routes(edit router)
   exams.add_routes(edit router)
+  holidays.add_routes(edit router)
   home.add_routes(edit router)
   jee.add_routes(edit router)
   people.add_routes(edit router)

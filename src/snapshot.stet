@@ -6,6 +6,7 @@ import ../share/calendar { today_at }
 import ../share/stakes { Stake }
 import ./access { Faculty }
 import ./courses { Course }
+import ./holidays
 import ./state { Name, State, Subject }
 
 pub data ExamDetails { name: Name, date: Date }
@@ -25,7 +26,7 @@ pub data Exam {
 pub data Strand { id: Text, subject: Subject, courses: List<Course> }
 
 // The exams are in order of date.
-pub data Snapshot { today: Date, strands: List<Strand>, exams: List<Exam> }
+pub data Snapshot { today: Date, days_off: List<Date>, strands: List<Strand>, exams: List<Exam> }
 
 pub fn take_snapshot(db: State, viewer: Faculty, now: Moment) -> Snapshot {
   strands = db.subjects.all().to_list().map(((id, subject)) => {
@@ -33,7 +34,12 @@ pub fn take_snapshot(db: State, viewer: Faculty, now: Moment) -> Snapshot {
   })
 
   exams = (db.announced_ids() + db.drafts.all().keys()).map(id => find_exam(db, viewer, id))
-  Snapshot { today: today_at(now), strands, exams: exams.sorted_by(exam => exam.details.date) }
+  Snapshot {
+    today: today_at(now),
+    days_off: holidays.days_off(db),
+    strands,
+    exams: exams.sorted_by(exam => exam.details.date),
+  }
 }
 
 pub fn find_exam(db: State, viewer: Faculty, id: Str) -> Exam {

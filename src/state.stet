@@ -20,6 +20,7 @@ pub type Name = Text
 pub type Reason = Text where it.char_count() <= 300, "Keep the reason to 300 characters."
 
 pub data Batch { name: Name }
+pub data Holiday { name: Name, first: Date, last: Date } where first <= last
 
 // `days` is how long a chapter usually takes, which is where each teacher's plan starts from.
 // `builds_on` has the ids of the subject's chapters that have to be taught before it.
@@ -64,6 +65,7 @@ pub type State {
   pub names: store.Table<Text, UserName> = store.Table(),
   pub batches: store.Table<Text, Batch> = store.Table(),       // by id
   pub subjects: store.Table<Text, Subject> = store.Table(),    // by id
+  pub holidays: store.Table<Text, Holiday> = store.Table(),    // by id
   pub teachers: store.Table<CourseKey, Text> = store.Table(),  // who teaches each course
   pub plans: store.Table<CourseKey, Private<SavedPlan>> = store.Table(),
 
@@ -94,7 +96,7 @@ pub State is saved_state.Stored {
 
   // This runs after every change. If a rule is broken, nothing is saved.
   fn rules(before: State, after: State, edit tx: saved_state.Tx) {
-    State { names, batches, subjects, teachers, plans, drafts, announcements } = after
+    State { names, batches, subjects, holidays, teachers, plans, drafts, announcements } = after
     is_head = tx.role >= Role.head.rank()
 
     only_own_name = names.all_changes(before.names, (member_id, _, _) => member_id == tx.user_id)
@@ -102,6 +104,7 @@ pub State is saved_state.Stored {
 
     only_by_head = batches.all_changes(before.batches, (_, _, _) => is_head)
       and subjects.all_changes(before.subjects, (_, _, _) => is_head)
+      and holidays.all_changes(before.holidays, (_, _, _) => is_head)
       and teachers.all_changes(before.teachers, (_, _, _) => is_head)
     tx.guard_rule("only the head changes how the center is set up", only_by_head)
 

@@ -54,6 +54,9 @@ test "only the head changes how the center is set up" {
   expect is_allowed("ann", role, db => db.batches.remove("b")) == (role is :head)
   expect is_allowed("ann", role, db => db.subjects.remove("physics")) == (role is :head)
   expect is_allowed("ann", role, db => db.teachers.put(("a", "physics"), "ann")) == (role is :head)
+
+  holi = Holiday { name: "Holi", first: march(22), last: march(23) }
+  expect is_allowed("ann", role, db => db.holidays.put("holi", holi)) == (role is :head)
 }
 
 test "only its teacher changes a plan" {

@@ -44,7 +44,7 @@ fn in_course(center: Snapshot, exams: [Exam], strand: Strand, course: Course) ->
     prerequisites: strand.subject.chapters.flat_map(
       it => it.builds_on.map(basis => (basis, it.id))
     ),
-    calendar: Calendar([]),
+    calendar: Calendar(center.days_off),
     today: center.today,
   }
 

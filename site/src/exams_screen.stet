@@ -1,14 +1,17 @@
 // The list of common tests.
 import time { Date }
 import ../../src/exams { ExamSummary }
+import ../../src/holidays
 import ../../src/snapshot { Exam }
 import ./exam_forms { NewExamDialog }
+import ./holiday_list { HolidayList }
 import ./layout { Shell }
 import ./parts { DateTile }
 import ./words { long_day_text, when_text }
 
 view ExamsScreen() at "/tests" in Shell {
   live list = await Server.exams.list()
+  live days_off = await Server.holidays.list()
   var is_adding = false
 
   <title>"Tests"</title>
@@ -21,24 +24,32 @@ view ExamsScreen() at "/tests" in Shell {
       <button class="primary" on.click={@is_adding = true}>"Set a test"</button>
     }
   </header>
-  <ExamCards summaries={@list.upcoming} today={@list.today}/>
-  if not @list.past.is_empty() {
-    <section>
-      <h2>"Past and canceled tests"</h2>
-      <ul class="list past">
-        for exam in @list.past {
-          <li>
-            <div>
-              <a href="/tests/{exam.id}">{exam.details.name}</a>
-              <small>{long_day_text(exam.details.date)}</small>
-            </div>
-            <StatusBadge exam={exam}/>
-          </li>
-        }
-      </ul>
+  <div class="columns">
+    <section class="wide">
+      <h2>"Coming up"</h2>
+      <ExamCards summaries={@list.upcoming} today={@list.today}/>
     </section>
-  }
+    <HolidayList holidays={@days_off} may_manage={@list.may_manage}/>
+  </div>
+  if not @list.past.is_empty() { <PastExams exams={@list.past}/> }
   if @is_adding { <NewExamDialog on.close={@is_adding = false}/> }
+}
+
+view PastExams(exams: [Exam]) {
+  <section>
+    <h2>"Past and canceled tests"</h2>
+    <ul class="list past">
+      for exam in exams {
+        <li>
+          <div>
+            <a href="/tests/{exam.id}">{exam.details.name}</a>
+            <small>{long_day_text(exam.details.date)}</small>
+          </div>
+          <StatusBadge exam={exam}/>
+        </li>
+      }
+    </ul>
+  </section>
 }
 
 pub view ExamCards(summaries: [ExamSummary], today: Date) {

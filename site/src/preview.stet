@@ -10,7 +10,7 @@ import ./words { span_text }
 
 pub type Outcome = accepted(Plan) | refused(Text)
 
-pub fn calendar_of(_page: PlanPage) -> Calendar { Calendar([]) }
+pub fn calendar_of(page: PlanPage) -> Calendar { Calendar(page.days_off) }
 
 pub fn outcome_of(page: PlanPage, plan: Plan, change: Change) -> Outcome {
   :accepted(changes.apply(plan, change, calendar_of(page), page.today) catch error {

@@ -1,0 +1,55 @@
+// The coming holidays, which the head can add and remove.
+import icons { Icon }
+import ../../src/holidays { ListedHoliday }
+import ./parts { Field, FormButtons, TitledDialog }
+import ./words { span_text }
+
+pub view HolidayList(holidays: [ListedHoliday], may_manage: Bool) {
+  var is_adding = false
+
+  <section>
+    <h2>"Holidays"</h2>
+    <p class="muted">"Plans skip Sundays and these days."</p>
+    <ul class="list holidays">
+      for holiday in holidays {
+        <li>
+          <div>"{holiday.name} " <small>{span_text(holiday.first, holiday.last)}</small></div>
+          if may_manage {
+            <button
+              class="ghost icon small"
+              aria-label="Remove {holiday.name}"
+              on.click={await Server.holidays.remove(holiday.id)}
+            >
+              <Icon name={icons.x}/>
+            </button>
+          }
+        </li>
+      }
+    </ul>
+    if may_manage {
+      <button on.click={@is_adding = true}>"Add a holiday"</button>
+    }
+  </section>
+  if @is_adding { <NewHolidayDialog on.close={@is_adding = false}/> }
+}
+
+view NewHolidayDialog(on.close) {
+  <TitledDialog title="Add a holiday" on.close={on.close()}>
+    <form
+      on.submit={
+        await Server.holidays.add(form)
+        on.close()
+      }
+    >
+      <Field label="Name" name="name" placeholder="Diwali" required autofocus/>
+      <div class="pair">
+        <Field label="First day" name="first" type="date" required/>
+        <Field label="Last day, if it's longer" name="last" type="date"/>
+      </div>
+      <p class="muted">
+        "Chapters that are already planned keep their dates, and so lose these class days. Only their teachers can move them."
+      </p>
+      <FormButtons accept="Add" on.cancel={on.close()}/>
+    </form>
+  </TitledDialog>
+}
