@@ -93,3 +93,18 @@ a.finish:hover { text-decoration: underline }
 .finding b { font-weight: 600 }
 .steps svg { flex: none; color: var(--muted-foreground) }
 .steps .done svg { color: var(--success) }
+
+/* The chart of a subject in every batch */
+.timeline { overflow-x: auto }
+.lanes { position: relative; display: grid; grid-template-columns: 7rem 1fr; gap: .25rem 0; align-items: center; min-width: 52rem; padding-block: 2.5rem 1.5rem }
+.lane-name { overflow: hidden; padding-inline-end: .5rem; text-overflow: ellipsis; white-space: nowrap; text-decoration: none; color: var(--muted-foreground) }
+.lane-name[aria-current] { font-weight: 600; color: var(--foreground) }
+.lane { position: relative; height: 1.875rem }
+.bar { position: absolute; inset-block: 0; justify-content: start; min-width: 0; height: auto; padding-inline: .375rem; overflow: hidden; border-inline-end: 2px solid var(--background); font-size: .75rem }
+.bar > span { overflow: hidden; text-overflow: ellipsis }
+.marks { position: absolute; inset: 0 0 0 7rem; pointer-events: none }
+.mark { position: absolute; inset-block: 0 1.25rem; border-inline-start: 2px solid var(--foreground); font-size: .75rem; line-height: 1.3 }
+.mark > span { position: absolute; padding-inline-start: .375rem; white-space: nowrap; color: var(--muted-foreground); background: var(--background) }
+.mark b { display: block; color: var(--foreground) }
+.mark.today { inset-block: 2.25rem 0; border-inline-start: 1px dashed var(--muted-foreground) }
+.mark.today > span { bottom: 0 }

@@ -143,3 +143,21 @@ test "a move that would cost a test a chapter waits to be confirmed" {
     expect names_ahead(tab)[..2] == ["Vectors", "Units"]
   })
 }
+
+test "the chart puts each batch's chapters, and each test, on their own days" {
+  play(() => {
+    center = planned_center()
+    _ = (center.add_exam("Minor 1", 14), center.add_exam("Off the chart", 103))
+    wait(24h * 12)  // The chart now starts on 3 March.
+    tab = center.verma.open_plan()
+    expect tab.texts(css(".bar"))
+      == ["Units", "Vectors", "Optics", "Waves", "Units", "Optics", "Vectors", "Waves"]
+    (target, style) = each(
+      (css(".bar[data-tip='Optics: Thu 11 Mar – Wed 17 Mar']"), "left: 8%; width: 7%;"),
+      (css(".lane-name[aria-current] + .lane .bar", text: "Units"), "left: 0%; width: 4%;"),
+      (css(".mark.exam"), "left: 11%;"),
+      (css(".mark.today"), "left: 10%;"),
+    )
+    expect tab.attribute(target, "style") == style
+  })
+}

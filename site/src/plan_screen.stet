@@ -13,6 +13,7 @@ import ./plan_forms { Request, RequestDialog }
 import ./preview { calendar_of, chapter_name, effects_of, outcome_of }
 import ./slip_list { SlipList }
 import ./swap_list { SwapList }
+import ./timeline { Timeline }
 import ./words { chapter_count, class_days, span_text }
 
 view PlanScreen(batch_id: Text, subject_id: Text) at "/batches/{batch_id}/{subject_id}" in Shell {
@@ -33,6 +34,7 @@ view PlanScreen(batch_id: Text, subject_id: Text) at "/batches/{batch_id}/{subje
       }
     }
   </SwapList>
+  if @page.courses.any(it => not it.plan.slots.is_empty()) { <Timeline page={@page}/> }
   <div class="columns">
     <section class="wide">
       <h2>"Still to teach"</h2>
