@@ -44,6 +44,7 @@ test "the table follows a teacher's change, and each subject has its own" {
     center.verma.change(:reschedule(center.optics, march(11), march(13)))
     expect becomes_true(15s, () => verdicts(tab).count(it => it == "Qualifies") == 2)
 
+    expect tab.texts(css("[role=tab]")) == ["Physics 1 held back", "Maths"]
     tab.click("Maths")
     tab.click("Show the 1 that no batch reaches")
     expect tab.texts(css("td .finish")) == ["Not planned", "Not planned"]

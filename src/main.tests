@@ -1,5 +1,7 @@
 // Scenes run the real main on a simulated network, disk and clock.
 import server/scenarios
+import ./account { joined }       // so that stet eval has it
+import ./kota { kota, run_over }  // so that stet eval has them
 
 // Starts the server and runs a scene.
 pub fn play(scene: fn()) {

@@ -34,9 +34,11 @@ test "the head invites a teacher, makes them a student, and disables them"
     expect ann.send(Server.account.me()).role is :teacher
     office.click("Manage ann@example.com")
     office.click("Make student")
+    office.click("Change role")
     expect ann.send(Server.account.me()).role is :student
     office.click("Manage ann@example.com")
     office.click("Disable")
+    office.click("Disable account")
     expect ann.send(Server.account.me()) fails e and e.kind is :signed_out
   })
 }

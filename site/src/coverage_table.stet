@@ -23,7 +23,9 @@ pub view Coverage(page: ExamPage, edit subject_id: Text) {
         on.select={@subject_id = value}
       >
         view label(id) {
-          {page.subjects.first_where(it => it.id == id)?.name else ""}
+          if page.subjects.first_where(it => it.id == id) is some(labeled) {
+            <TabLabel subject={labeled}/>
+          }
         }
       </tabs.Tabs>
       <tabs.Panel id="subjects" class="stack">
@@ -43,6 +45,18 @@ pub view Coverage(page: ExamPage, edit subject_id: Text) {
       <p class="empty">"The syllabus has no subjects yet."</p>
     }
   </section>
+}
+
+view TabLabel(subject: SubjectCoverage) {
+  live count = subject.chapters.count(chapter => chapter.verdict is :held_back)
+
+  {subject.name}
+  if @count > 0 {
+    " "
+    <span class="badge warning tab-count">
+      "{@count}" <span class="wide-only">" held back"</span>
+    </span>
+  }
 }
 
 data Row { name: Text, verdict: Text, tone: Tone, finishes: List<Finish>, id: Text }

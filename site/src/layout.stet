@@ -38,7 +38,9 @@ pub view Shell(children: view()) in Layout {
       <a class="brand" href="/"><Icon name={icons.book_open_check}/>"Taught in Every Batch"</a>
       if @me.role is not :student {
         <nav>
-          <a href="/" aria-current={current("")}><Icon name={icons.sun}/>"Today" <FlagCount/></a>
+          <a href="/" aria-current={current("")}>
+            <Icon name={icons.sun}/><span>"Today" <FlagCount/></span>
+          </a>
           <a href="/tests" aria-current={current("tests")}>
             <Icon name={icons.clipboard_list}/>
             "Tests"

@@ -1,5 +1,6 @@
 // The head's list of accounts. For anyone else the query is refused, and they get the error page.
 import extra/data_table { DataTable }
+import widgets/dialog
 import widgets/menus
 import widgets/toasts
 import ../../src/people { Person }
@@ -45,6 +46,12 @@ table title_of(role: Role) -> Str {
   :head    => "Academic head"
 }
 
+table meaning_of(role: Role) -> Str {
+  :student => "They'll see only announcements, and any courses of theirs will need a new teacher."
+  :teacher => "They'll see every plan and test, and can change the plans that you give them."
+  :head    => "They'll be able to do all that you can, including removing you."
+}
+
 view Standing(person: Person) {
   "{title_of(person.role)} "
   if person.is_invited { <span class="badge">"Invited"</span> }
@@ -52,15 +59,37 @@ view Standing(person: Person) {
 }
 
 view PersonMenu(person: Person) {
+  action give_role(role: Role) {
+    skip if running
+
+    question = "Make {person.name} a {role.name}?"
+    if await dialog.confirm(question, detail: meaning_of(role), accept: "Change role") {
+      await Server.people.set_role(person.id, role)
+    }
+  }
+
+  action disable() {
+    skip if running
+
+    detail = "They'll be signed out, and any courses of theirs will need a new teacher."
+    if await dialog.confirm("Disable {person.name}?", detail: detail, accept: "Disable account") {
+      await Server.people.set_disabled(person.id, true)
+    }
+  }
+
   <MoreMenu name={person.email}>
     for role in Role.all.filter(it => it != person.role) key role {
-      <menus.MenuItem on.click={Server.people.set_role(person.id, role)}>
+      <menus.MenuItem on.click={give_role(role)}>
         "Make {title_of(role).lower_ascii()}"
       </menus.MenuItem>
     }
-    <menus.MenuItem on.click={Server.people.set_disabled(person.id, not person.is_disabled)}>
-      if person.is_disabled { "Enable" } else { "Disable" }
-    </menus.MenuItem>
+    if person.is_disabled {
+      <menus.MenuItem on.click={Server.people.set_disabled(person.id, false)}>
+        "Enable"
+      </menus.MenuItem>
+    } else {
+      <menus.MenuItem on.click={disable()}>"Disable"</menus.MenuItem>
+    }
     if person.is_invited {
       <menus.MenuItem on.click={Server.people.withdraw(person.id)}>
         "Withdraw invitation"

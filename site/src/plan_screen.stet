@@ -40,11 +40,9 @@ view PlanScreen(batch_id: Text, subject_id: Text) at "/batches/{batch_id}/{subje
       <h2>"Still to teach"</h2>
       <OverdueNotice page={@page} on.request={@request = value}/>
       <SlotsAhead page={@page} on.request={@request = value}/>
-    </section>
-    <div class="stack">
       <Unplanned page={@page} on.request={@request = value}/>
-      <SlotsTaught page={@page} on.request={@request = value}/>
-    </div>
+    </section>
+    <SlotsTaught page={@page} on.request={@request = value}/>
   </div>
   if @request is some(request) {
     <RequestDialog page={@page} request={request} on.close={@request = none}/>
@@ -102,7 +100,7 @@ view SlotsAhead(page: PlanPage, on.request: Request) {
   }
 
   if @slots.is_empty() {
-    <p class="empty">"Nothing is waiting to be taught."</p>
+    <p class="muted">"Nothing is planned from here on."</p>
   } else if @course.is_mine {
     <Sortable
       items={@slots}
@@ -114,7 +112,6 @@ view SlotsAhead(page: PlanPage, on.request: Request) {
     >
       view row(slot) {
         <SlotRow page={page} slot={slot}>
-          <NextExam page={page} slot={slot}/>
           <SlotButtons page={page} slot={slot} on.request={on.request(value)}/>
         </SlotRow>
       }
@@ -122,7 +119,7 @@ view SlotsAhead(page: PlanPage, on.request: Request) {
   } else {
     <ul class="list slots-ahead">
       for slot in @slots {
-        <li><SlotRow page={page} slot={slot}><NextExam page={page} slot={slot}/></SlotRow></li>
+        <li><SlotRow page={page} slot={slot}/></li>
       }
     </ul>
   }
@@ -139,17 +136,20 @@ fn with_moves(page: PlanPage, pending: [Change]) -> Plan {
 
 view SlotRow(page: PlanPage, slot: Slot, children: view()) {
   <div class="slot">
-    <div>
-      <b>{chapter_name(page, slot.chapter)}</b>
-      <small>
-        "{span_text(slot.starts, slot.ends)} · {class_days(length_of(slot, calendar_of(page)))}"
-      </small>
+    <div class="slot-facts">
+      <div>
+        <b>{chapter_name(page, slot.chapter)}</b>
+        <small>
+          "{span_text(slot.starts, slot.ends)} · {class_days(length_of(slot, calendar_of(page)))}"
+        </small>
+      </div>
+      if slot.is_overdue(page.today) {
+        <span class="badge warning">"Overdue"</span>
+      } else if slot.has_begun(page.today) and not slot.is_taught {
+        <span class="badge">"Under way"</span>
+      }
+      if not slot.is_taught { <NextExam page={page} slot={slot}/> }
     </div>
-    if slot.is_overdue(page.today) {
-      <span class="badge warning">"Overdue"</span>
-    } else if slot.has_begun(page.today) and not slot.is_taught {
-      <span class="badge">"Under way"</span>
-    }
     children()
   </div>
 }
@@ -199,15 +199,17 @@ view Unplanned(page: PlanPage, on.request: Request) {
 
   if not @chapters.is_empty() {
     <section class="card stack">
-      <hgroup>
-        <h2>"Not planned yet"</h2>
-        <p>"No test can have a chapter that isn't in this plan."</p>
-      </hgroup>
-      if page.course.is_mine and @chapters.size > 1 {
-        <button class="primary" on.click={on.request(:add(@chapters))}>
-          "Plan all {@chapters.size}"
-        </button>
-      }
+      <div class="row spread">
+        <hgroup>
+          <h2>"Not planned yet"</h2>
+          <p>"No test can have a chapter that isn't in this plan."</p>
+        </hgroup>
+        if page.course.is_mine and @chapters.size > 1 {
+          <button class="primary" on.click={on.request(:add(@chapters))}>
+            "Plan all {@chapters.size}"
+          </button>
+        }
+      </div>
       <ul class="list unplanned">
         for addition in @chapters key addition.chapter {
           name = chapter_name(page, addition.chapter)
@@ -242,7 +244,7 @@ view SlotsTaught(page: PlanPage, on.request: Request) {
           <SlotRow page={page} slot={slot}>
             if page.course.is_mine and at == 0 {
               <button
-                class="ghost small"
+                class="link small"
                 aria-label="Reopen {name}"
                 on.click={on.request(
                   :confirm("Is {name} unfinished?", "Reopen it", :reopen(slot.chapter))

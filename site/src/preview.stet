@@ -51,7 +51,7 @@ pub view ChangeDialog(
     await on.close()
   }
 
-  <TitledDialog title={title} on.close={on.close()}>
+  <TitledDialog class="change-dialog" title={title} on.close={on.close()}>
     <form on.submit={save(form)}>
       children()
       <div class="preview" aria-live="polite">
@@ -101,7 +101,7 @@ view EffectList(page: PlanPage, effects: [Effect]) {
     for impact in Impact.all {
       chapters = effects.filter(it => it.exam_id == stake.exam_id and it.impact == impact)
       if not chapters.is_empty() {
-        <p class="effect status {tone_of(impact)}">
+        <p class="effect alert {tone_of(impact)}">
           "{label_of(impact)} {stake.exam}: {chapters.map(it => chapter_name(page, it.chapter)).join("; ")}"
         </p>
       }
