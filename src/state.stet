@@ -1,5 +1,8 @@
 // What the server saves, and the rules that every change has to follow. Rows are held in memory,
-// and each change is synced to a log on disk before the reply is sent.
+// and each change is synced to a log on disk before the reply is sent. rules.stet says what each
+// rule tests.
+part rules
+
 import time { Date }
 import server/members
 import server/private_rows { Private, Reader }
@@ -94,66 +97,31 @@ pub State is saved_state.Stored {
   keeps_jobs = true
   staff_role = Role.head.rank()  // The lowest rank for an export that takes `Staff`.
 
-  // This runs after every change. If a rule is broken, nothing is saved.
+  // This runs after every change. If a rule is broken, nothing is saved. Each `proved require` also
+  // has `stet prove` show that no mutation can break its rule.
   fn rules(before: State, after: State, edit tx: saved_state.Tx) {
-    State { names, batches, subjects, holidays, teachers, plans, drafts, announcements } = after
-    is_head = tx.role >= Role.head.rank()
-
-    only_own_name = names.all_changes(before.names, (member_id, _, _) => member_id == tx.user_id)
-    tx.guard_rule("only the head can set someone else's name", only_own_name or is_head)
-
-    only_by_head = batches.all_changes(before.batches, (_, _, _) => is_head)
-      and subjects.all_changes(before.subjects, (_, _, _) => is_head)
-      and holidays.all_changes(before.holidays, (_, _, _) => is_head)
-      and teachers.all_changes(before.teachers, (_, _, _) => is_head)
-    tx.guard_rule("only the head changes how the center is set up", only_by_head)
-
-    exams_by_head = drafts.all_changes(before.drafts, (_, _, _) => is_head)
-      and announcements.all_changes(before.announcements, (_, _, _) => is_head)
-    tx.guard_rule("only the head sets and announces tests", exams_by_head)
-
-    // A plan also goes when its batch or its subject does.
-    only_own_plans = plans.all_changes(before.plans, (key, _, new_plan) => {
-      (before.teachers.get(key) == tx.user_id and tx.role >= Role.teacher.rank())
-        or (new_plan is none and not (batches.has(key.0) and subjects.has(key.1)))
-    })
-
-    tx.guard_rule("only its teacher changes a plan", only_own_plans)
-
+    change = Change { before, after, user_id: tx.user_id, rank: tx.role, today: today_at(tx.now) }
     reader = private_rows.read_as(faculty_owner)
-    in_order = plans.all_changes(before.plans, (_, _, new_plan) => {
-      stored = new_plan else return true
-      stored.read(reader) is some(saved) and saved.plan.is_in_order()
-    })
 
-    tx.guard_rule("a plan teaches each chapter once, one after another", in_order)
+    names = tx.keeps_rule("only the head can set someone else's name", change.sets_own_name())
+    proved require names
+    setup = tx.keeps_rule("only the head changes how the center is set up", change.may_set_up())
+    proved require setup
+    exams = tx.keeps_rule("only the head sets and announces tests", change.may_set_exams())
+    proved require exams
+    plans = tx.keeps_rule("only its teacher changes a plan", change.edits_own_plans())
+    proved require plans
+    tx.guard_rule("a plan teaches each chapter once, one after another", change.keeps_order(reader))
 
-    is_permanent = announcements.all_old_rows(before.announcements, _ => false)
-    tx.guard_rule("an announcement is never edited or removed", is_permanent)
-
-    says_why = announcements.all_changes(before.announcements, ((_, number), _, added) => {
-      announcement = added else return true
-      number == 1 or not announcement.reason.is_blank()
-    })
-
-    tx.guard_rule("a change to an announcement says why", says_why)
-
-    today = today_at(tx.now)
-    is_in_time = announcements.all_changes(before.announcements, ((id, number), _, added) => {
-      announcement = added else return true
-      announcement.exam.date >= today
-        and (number == 1
-          or (before.announcements.get((id, number - 1)) is some(last) and last.is_open(today)))
-    })
-
-    tx.guard_rule("nothing is announced for a test that's over or canceled", is_in_time)
-
-    is_fair = announcements.all_changes(before.announcements, (_, _, added) => {
-      announcement = added else return true
-      announcement.topics.all(topic => after.is_ready(reader, topic, announcement.exam.date, today))
-    })
-
-    tx.guard_rule("every batch finishes an announced chapter before the test day", is_fair)
+    history = tx.keeps_rule("an announcement is never edited or removed", change.keeps_history())
+    proved require history
+    reasons = tx.keeps_rule("a change to an announcement says why", change.says_why())
+    proved require reasons
+    timing = tx.keeps_rule("a test that's over or canceled isn't announced", change.is_in_time())
+    proved require timing
+    fairness =
+      tx.keeps_rule("every batch finishes what's announced in time", change.is_fair(reader))
+    proved require fairness
   }
 }
 
@@ -167,6 +135,17 @@ pub fn State.is_ready(
   test_day: Date,
   today: Date,
 ) -> Bool {
+  // The rule and the mutation both call this, so only this claim would notice a missed batch.
+  claim every batch_id: Text {
+    if result and @batches.row(batch_id) is not none {
+      @plans.row((batch_id, topic.subject_id)) is some(stored)
+        and stored.read(reader) is some(saved)
+        and any slot in saved.plan.slots {
+          slot.chapter == topic.chapter_id and slot.ends < test_day
+        }
+    }
+  }
+
   plans = @batches.all().keys().map(batch_id => {
     @plans.get((batch_id, topic.subject_id))?.read(reader)?.plan else Plan {}
   })

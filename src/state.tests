@@ -94,13 +94,13 @@ test "a change to an announcement says why" {
   expect not may_announce("coming", 2, units_on(21, reason: " "))
 }
 
-test "nothing is announced for a test that's over or canceled" {
+test "a test that's over or canceled isn't announced" {
   expect not may_announce(each("over", "off", "new"), 2, units_on(21, reason: "Holi"))
   expect may_announce("new", 1, Announcement { ..units_on(8), topics: [] })
   expect not may_announce("new", 1, Announcement { ..units_on(7), topics: [] })
 }
 
-test "every batch finishes an announced chapter before the test day" {
+test "every batch finishes what's announced in time" {
   expect may_announce("new", 1, units_on(14))
   expect not may_announce("new", 1, units_on(13))
   expect not is_allowed("head", :head, db => {

@@ -1,0 +1,70 @@
+// What each rule in `State.rules` tests. Each looks only at the rows that have changed.
+part of state
+
+// One transaction, and who made it.
+type Change { before: read State, after: read State, user_id: Text, rank: Int, today: Date }
+
+fn Change.is_by_head(self) -> Bool { @rank >= Role.head.rank() }
+
+fn Change.sets_own_name(self) -> Bool {
+  @after.names.all_changes(@before.names, (id, _, _) => id == @user_id or @is_by_head())
+}
+
+fn Change.may_set_up(self) -> Bool {
+  // Every table is named here, so that a new one won't compile until it has been given a rule.
+  State { batches, subjects, holidays, teachers, names: _, plans: _, drafts: _, announcements: _ } =
+    @after
+  batches.all_changes(@before.batches, (_, _, _) => @is_by_head())
+    and subjects.all_changes(@before.subjects, (_, _, _) => @is_by_head())
+    and holidays.all_changes(@before.holidays, (_, _, _) => @is_by_head())
+    and teachers.all_changes(@before.teachers, (_, _, _) => @is_by_head())
+}
+
+fn Change.may_set_exams(self) -> Bool {
+  @after.drafts.all_changes(@before.drafts, (_, _, _) => @is_by_head())
+    and @after.announcements.all_changes(@before.announcements, (_, _, _) => @is_by_head())
+}
+
+// A plan also goes when its batch or its subject does.
+fn Change.edits_own_plans(self) -> Bool {
+  @after.plans.all_changes(@before.plans, (key, _, new_plan) => {
+    (@before.teachers.get(key) == @user_id and @rank >= Role.teacher.rank())
+      or (new_plan is none and not (@after.batches.has(key.0) and @after.subjects.has(key.1)))
+  })
+}
+
+fn Change.keeps_order(self, reader: Reader) -> Bool {
+  @after.plans.all_changes(@before.plans, (_, _, new_plan) => {
+    stored = new_plan else return true
+    stored.read(reader) is some(saved) and saved.plan.is_in_order()
+  })
+}
+
+fn Change.keeps_history(self) -> Bool {
+  @after.announcements.all_old_rows(@before.announcements, _ => false)
+}
+
+fn Change.says_why(self) -> Bool {
+  @after.announcements.all_changes(@before.announcements, ((_, number), _, added) => {
+    announcement = added else return true
+    number == 1 or not announcement.reason.is_blank()
+  })
+}
+
+fn Change.is_in_time(self) -> Bool {
+  @after.announcements.all_changes(@before.announcements, ((id, number), _, added) => {
+    announcement = added else return true
+    if announcement.exam.date < @today { return false }
+    if number == 1 { return true }
+    @before.announcements.get((id, number - 1)) is some(last)
+      and not last.is_canceled
+      and last.exam.date >= @today
+  })
+}
+
+fn Change.is_fair(self, reader: Reader) -> Bool {
+  @after.announcements.all_changes(@before.announcements, (_, _, added) => {
+    announcement = added else return true
+    announcement.topics.all(topic => @after.is_ready(reader, topic, announcement.exam.date, @today))
+  })
+}
