@@ -33,10 +33,61 @@ export query count(user: User, db: State, now: Now) -> Int {
 }
 
 pub fn flagged_for(db: State, viewer: Faculty, center: Snapshot) -> List<Slip> {
-  center.exams
-    .flat_map(exam => of_exam(center, exam))
-    .filter(slip => viewer.answers_for(slip.is_mine))
-    .map(slip => Slip { ..slip, reason: reason_for(db, viewer, slip) })
+  // No slip is missed, for the head or for the teacher whose batch it is.
+  claim every exam in center.exams {
+    every strand in center.strands {
+      every chapter in strand.subject.chapters {
+        every course in strand.courses {
+          if is_late(exam, chapter, course, center.today) and viewer.answers_for(course.is_mine) {
+            any slip in result { is_about(slip, exam, chapter, course) }
+          }
+        }
+      }
+    }
+  }
+
+  all = center.exams.flat_map(exam => of_exam(center, exam))
+  prove every exam in center.exams {
+    every strand in center.strands { covers(all, exam, strand, center.today) }
+  }
+
+  flagged = all.filter(slip => viewer.answers_for(slip.is_mine))
+  explained = flagged.map(slip => Slip { ..slip, reason: reason_for(db, viewer, slip) })
+  prove every slip in flagged {
+    any other in explained {
+      other.exam_id == slip.exam_id
+        and other.chapter_id == slip.chapter_id
+        and other.batch_id == slip.batch_id
+        and other.is_mine == slip.is_mine
+    }
+  }
+
+  explained
+}
+
+spec fn is_late(exam: Exam, chapter: Chapter, course: Course, today: Date) -> Bool {
+  exam.status is :announced
+    and today <= exam.details.date
+    and exam.listed.has(chapter.id)
+    and not course.plan.finishes_before(chapter.id, exam.details.date, today)
+}
+
+spec fn is_about(slip: Slip, exam: Exam, chapter: Chapter, course: Course) -> Bool {
+  slip.exam_id == exam.id
+    and slip.chapter_id == chapter.id
+    and slip.batch_id == course.batch_id
+    and slip.is_mine == course.is_mine
+}
+
+// Whether `slips` has one for each chapter of this subject and each batch that's late with it.
+spec fn covers(slips: [Slip], exam: Exam, strand: Strand, today: Date) -> Bool {
+  every chapter in strand.subject.chapters {
+    every course in strand.courses {
+      if is_late(exam, chapter, course, today) {
+        any slip in slips { is_about(slip, exam, chapter, course) }
+      }
+    }
+  }
 }
 
 fn reason_for(db: State, viewer: Faculty, slip: Slip) -> Text? {
@@ -52,15 +103,27 @@ pub fn count_chapters(center: Snapshot, exam: Exam) -> Int {
 }
 
 fn of_exam(center: Snapshot, exam: Exam) -> List<Slip> {
+  claim every strand in center.strands { covers(result, exam, strand, center.today) }
+
   if not exam.is_upcoming(center.today) { return [] }
   center.strands.flat_map(strand => of_strand(exam, strand, center.today))
 }
 
 fn of_strand(exam: Exam, strand: Strand, today: Date) -> List<Slip> {
-  strand.subject.chapters.filter(chapter => exam.listed.has(chapter.id)).flat_map(chapter => {
-    holding_back(strand.courses, chapter.id, exam.details.date, today)
-      .map(course => describe(exam, chapter, course))
-  })
+  claim covers(result, exam, strand, today)
+
+  strand.subject.chapters.flat_map(chapter => of_chapter(exam, chapter, strand.courses, today))
+}
+
+fn of_chapter(exam: Exam, chapter: Chapter, courses: [Course], today: Date) -> List<Slip> {
+  claim every course in courses {
+    if is_late(exam, chapter, course, today) {
+      any slip in result { is_about(slip, exam, chapter, course) }
+    }
+  }
+
+  if not exam.listed.has(chapter.id) { return [] }
+  holding_back(courses, chapter.id, exam.details.date, today).map(it => describe(exam, chapter, it))
 }
 
 fn describe(exam: Exam, chapter: Chapter, course: Course) -> Slip {

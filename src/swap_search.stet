@@ -21,27 +21,6 @@ pub data Trial { put_off: Text, brought_up: Text, distance: Int, after: Plan }
 // Returns the least disruptive swap for each chapter that one can add to this test. Each stands
 // alone, so making one may rule out another.
 pub fn best_swaps(situation: Situation, stake: Stake) -> List<Trial> {
-  var ranked = fair_swaps(situation, stake).map(trial => (rank(situation, trial, stake), trial))
-  ranked.sort_by(entry => entry.0)
-
-  var best = List<Trial>(), covered = Set<Text>()
-  for (_, trial) in ranked {
-    added = gains(situation, trial.after, stake)
-    if added.any(chapter => not covered.has(chapter)) { best.push(trial) }
-    for chapter in added { covered.add(chapter) }
-  }
-
-  best
-}
-
-// Fewer losses come first, then more gains, and then chapters that are closer together.
-fn rank(situation: Situation, trial: Trial, stake: Stake) -> (Int, Int, Int) {
-  effects = stakes.effects(situation.plan, trial.after, situation.stakes, situation.today)
-  losses = effects.count(effect => effect.is_harmful())
-  (losses, -gains(situation, trial.after, stake).size, trial.distance)
-}
-
-pub fn fair_swaps(situation: Situation, stake: Stake) -> List<Trial> {
   spec plan = situation.plan
   spec today = situation.today
 
@@ -73,6 +52,27 @@ pub fn fair_swaps(situation: Situation, stake: Stake) -> List<Trial> {
     }
   }
 
+  var ranked = fair_swaps(situation, stake).map(trial => (rank(situation, trial, stake), trial))
+  ranked.sort_by(entry => entry.0)
+
+  var best = List<Trial>(), covered = Set<Text>()
+  for (_, trial) in ranked {
+    added = gains(situation, trial.after, stake)
+    if added.any(chapter => not covered.has(chapter)) { best.push(trial) }
+    for chapter in added { covered.add(chapter) }
+  }
+
+  best
+}
+
+// Fewer losses come first, then more gains, and then chapters that are closer together.
+fn rank(situation: Situation, trial: Trial, stake: Stake) -> (Int, Int, Int) {
+  effects = stakes.effects(situation.plan, trial.after, situation.stakes, situation.today)
+  losses = effects.count(effect => effect.is_harmful())
+  (losses, -gains(situation, trial.after, stake).size, trial.distance)
+}
+
+fn fair_swaps(situation: Situation, stake: Stake) -> List<Trial> {
   trials(situation, stake).filter(
     trial => is_fair(situation, trial.after, stake) and is_teachable(situation, trial.after)
   )

@@ -32,7 +32,7 @@ pub view RequestDialog(page: PlanPage, request: Request, on.close) {
       <ChangeDialog
         page={page}
         title={title}
-        change={change}
+        change={copy change}
         accept={accept}
         on.close={on.close()}
       />
