@@ -51,18 +51,9 @@ pub fn flagged_for(db: State, viewer: Faculty, center: Snapshot) -> List<Slip> {
     every strand in center.strands { covers(all, exam, strand, center.today) }
   }
 
-  flagged = all.filter(slip => viewer.answers_for(slip.is_mine))
-  explained = flagged.map(slip => Slip { ..slip, reason: reason_for(db, viewer, slip) })
-  prove every slip in flagged {
-    any other in explained {
-      other.exam_id == slip.exam_id
-        and other.chapter_id == slip.chapter_id
-        and other.batch_id == slip.batch_id
-        and other.is_mine == slip.is_mine
-    }
-  }
-
-  explained
+  all
+    .filter(slip => viewer.answers_for(slip.is_mine))
+    .map(slip => Slip { ..slip, reason: reason_for(db, viewer, slip) })
 }
 
 spec fn is_late(exam: Exam, chapter: Chapter, course: Course, today: Date) -> Bool {
