@@ -1,9 +1,16 @@
 import server/access_test { Customer }
-import server/scenarios { anonymous }
+import server/scenarios { TestClient, anonymous }
 import server/two_worlds
+import ../share/calendar { march }
+import ../share/changes { Addition }
 import ./account { joined, signed_in }
+import ./center { new_batch, planned_center }
+import ./exams
 import ./main { play }
 import ./people { invited }
+import ./reset
+import ./snapshot { ExamDetails }
+import ./syllabus
 
 // This fails if a user can see or change what's another's, or use what's only for the head. It
 // finds each export by itself.
@@ -31,6 +38,27 @@ test "only the head can tell what a member's email address is" with scenarios {
   })
 }
 
+test "a student can't tell that a test has been set, until it's announced" with scenarios {
+  set_time_limit(5m)
+  two_worlds.run(play, worlds => {
+    (head, riya) = (signed_in("head"), joined("riya"))
+    setting = Server.exams.add(ExamDetails { name: "A surprise", date: march(14) })
+    _ = worlds.secretly(owner: head, outsiders: [riya, anonymous()], () => head.post_call(setting))
+  })
+}
+
+test "a student can't tell that an announced chapter has slipped" with scenarios {
+  set_time_limit(5m)
+  two_worlds.run(play, worlds => {
+    (center, riya) = (planned_center(), joined("riya"))
+    _ = center.announced("Major 1", 21, [center.waves])
+    iyer = center.iyer.client
+    slipping = center.iyer.changing(:remove(center.waves), reason: "I was ill")
+    _ = worlds.secretly(owner: iyer, outsiders: [riya], () => iyer.post_call(slipping))
+    _ = riya.post_call(Server.reset.set_password("a-guess", "another-password"))
+  })
+}
+
 // What a teacher may use comes after `except`, so that a route that's added later is refused too.
 const only_for_the_head = """
   /_calls/* except /_calls/account/* /_calls/reset/* /_calls/session /_calls/sign_out
@@ -42,8 +70,8 @@ const only_for_the_head = """
 fn set_up_users(name: Str) -> Customer {
   (student, signed_out, head) = (joined(name), joined("old-{name}"), signed_in("head"))
   expect signed_out.post("/_calls/sign_out", "").status() == 204
-  (teacher, _) = invited("teacher-{name}", :teacher)
   (leaver, leaver_id) = invited("left-{name}", :head)
+  teacher = busy_teacher(head, name)
   Customer {
     people: [student],
     staff: [copy head, copy teacher],
@@ -55,4 +83,23 @@ fn set_up_users(name: Str) -> Customer {
     refused: [(signed_out, "/_calls/account/me"), (teacher, only_for_the_head)],
     leavers: [(leaver, head.new_call(Server.people.set_disabled(leaver_id, true)))],
   }
+}
+
+// Makes one change of each kind, so that the test has a working request for each.
+fn busy_teacher(head: TestClient, name: Str) -> TestClient {
+  subject = head.send(Server.syllabus.add_subject(state.Name("Subject {name}")))
+  head.send(Server.syllabus.add_chapters(subject, "One\nTwo\nThree", 3))
+  chapters =
+    (head.send(Server.syllabus.list()).subjects.last() else never).chapters.map(it => it.id)
+  head.send(Server.syllabus.move_chapter(subject, chapters[2], chapters[0]))
+  teacher = new_batch(head, "Batch {name}", subject, "teacher-{name}")
+  teacher.change(:add(chapters.map(chapter => Addition { chapter, days: 3 }), march(-6)))
+  teacher.change(:move(chapters[1], none))
+  teacher.change(:swap(chapters[1], chapters[2]))
+  teacher.change(:reschedule(chapters[2], march(1), march(2)))
+  teacher.change(:finish(chapters[0], march(-4)))
+  teacher.change(:reopen(chapters[0]))
+  teacher.change(:finish_overdue)
+  teacher.change(:remove(chapters[2]))
+  teacher.client
 }
