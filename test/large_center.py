@@ -1,0 +1,112 @@
+#!/usr/bin/env python3
+"""Fills the built server with a large center, and checks that its busiest screens stay quick.
+
+There are 20 batches and 12 tests. One subject has the most chapters that are allowed, and each
+batch teaches it in its own order, so that there are many swaps to look for.
+"""
+import datetime
+import http.cookiejar
+import json
+import os
+import random
+import subprocess
+import time
+import urllib.request
+import uuid
+
+URL = os.environ["URL"]
+SECONDS_ALLOWED = 5
+TODAY = datetime.date.today()
+
+browser = urllib.request.build_opener(
+    urllib.request.ProxyHandler({}), urllib.request.HTTPCookieProcessor(http.cookiejar.CookieJar())
+)
+
+
+def call(path, **arguments):
+    headers = {"content-type": "application/json", "origin": URL, "idempotency-key": uuid.uuid4().hex}
+    request = urllib.request.Request(f"{URL}/_calls/{path}", json.dumps(arguments).encode(), headers)
+    with browser.open(request, timeout=60) as reply:
+        return json.load(reply)
+
+
+def day(days_from_now):
+    return (TODAY + datetime.timedelta(days_from_now)).isoformat()
+
+
+def wait_for_server():
+    for _ in range(300):
+        try:
+            return browser.open(f"{URL}/healthz", timeout=5).close()
+        except OSError:
+            time.sleep(0.1)
+    raise SystemExit("the server didn't start")
+
+
+def add_syllabus():
+    for name, count, days in [("Physics", 100, 3), ("Chemistry", 30, 9), ("Maths", 30, 9)]:
+        names = "\n".join(f"{name} {number}" for number in range(count))
+        subject = call("syllabus/add_subject", name=name)
+        call("syllabus/add_chapters", subject_id=subject, names=names, days=days)
+    return call("syllabus/list")["subjects"]
+
+
+def add_plan(batch, subject, teacher, chance):
+    chapters = [
+        {"chapter": chapter["id"], "days": chapter["details"]["days"] + number % 5 - 2}
+        for number, chapter in enumerate(subject["chapters"])
+    ]
+    for _ in range(2):
+        chapters.append(chapters.pop(chance.randrange(len(chapters))))
+    course = {"batch_id": batch, "subject_id": subject["id"]}
+    call("batches/assign", **course, teacher_id=teacher)
+    call("plans/change", **course, seen={"slots": []}, change={"add": [chapters, day(2)]}, reason="")
+
+
+def add_batch(name, subjects, teacher, chance):
+    batch = call("batches/add", name=name)
+    for subject in subjects:
+        add_plan(batch, subject, teacher, chance)
+    return batch
+
+
+def timed(path, **arguments):
+    start = time.monotonic()
+    result = call(path, **arguments)
+    seconds = time.monotonic() - start
+    print(f"{path}: {seconds:.2f} s")
+    assert seconds < SECONDS_ALLOWED, f"{path} is too slow"
+    return result
+
+
+def time_screens(batch, subject, exam):
+    timed("home/page")
+    timed("slips/count")
+    assert len(timed("exams/list")["upcoming"]) == 12
+    assert timed("exams/page", id=exam)["swaps"], "there should be swaps to find"
+    timed("plans/page", batch_id=batch, subject_id=subject)
+
+
+def check():
+    wait_for_server()
+    call("account/sign_in", email="head@example.com", password="a-long-password")
+    head = call("people/teachers")[0]["id"]
+    subjects = add_syllabus()
+    chance = random.Random(1)
+    exams = [call("exams/add", details={"name": "Test", "date": day(25 * n)}) for n in range(1, 13)]
+
+    # A lone batch is the only one to hold back every late chapter, which is the longest search.
+    first = add_batch("Batch 0", subjects, head, chance)
+    time_screens(first, subjects[0]["id"], exams[7])
+    for number in range(1, 20):
+        add_batch(f"Batch {number}", subjects, head, chance)
+    time_screens(first, subjects[0]["id"], exams[7])
+
+
+settings = {"ADMIN_EMAIL": "head@example.com", "ADMIN_PASSWORD": "a-long-password"}
+server = subprocess.Popen([os.environ["PROGRAM"]], env=os.environ | settings, stderr=subprocess.DEVNULL)
+try:
+    check()
+finally:
+    server.terminate()
+    server.wait()
