@@ -25,7 +25,7 @@ pub data Swap {
   costs: List<(Text, Text)>,
 }
 
-// Searches every course that `is_wanted`, for these exams.
+// Searches every course that `is_wanted`, for these exams. The swaps are in the order of the exams.
 pub fn find(center: Snapshot, exams: [Exam], is_wanted: fn(Course) -> Bool) -> List<Swap> {
   var swaps = List<Swap>()
   for strand in center.strands {
@@ -34,7 +34,7 @@ pub fn find(center: Snapshot, exams: [Exam], is_wanted: fn(Course) -> Bool) -> L
     }
   }
 
-  swaps.sorted_by(swap => exams.find_where(exam => exam.id == swap.exam_id) else 0)
+  exams.flat_map(exam => swaps.filter(swap => swap.exam_id == exam.id))
 }
 
 fn in_course(center: Snapshot, exams: [Exam], strand: Strand, course: Course) -> List<Swap> {

@@ -3,6 +3,7 @@ import server/scenarios { becomes_true, wait }
 import ../share/calendar { march }
 import ./center { new_batch, planned_center }
 import ./main { play }
+import ./state
 
 with scenarios, test_tabs
 
@@ -94,5 +95,17 @@ test "a swap goes once the head says that one chapter builds on the other" {
     expect tab.is_visible("Builds on Vectors")
     tab.visit("/tests/{id}")
     expect tab.texts(css(".swaps b")) == ["Vectors would qualify for Minor 1"]
+  })
+}
+
+test "a long list of swaps starts with the nearest tests', and opens on request" {
+  play(() => {
+    center = planned_center()
+    for name in [state.Name("A"), "B"] { _ = center.add_exam(name, 15) }
+    _ = center.add_exam("C", 14)
+    tab = center.head.open_tab("/")
+    expect tab.texts(css(".swaps b")).map(text => text.cut_last(' ').1) == ["C", "C", "A", "A"]
+    tab.click("Show all 6")
+    expect tab.count(css(".swaps b")) == 6
   })
 }
