@@ -8,7 +8,6 @@ import ./center { new_batch, planned_center }
 import ./exams
 import ./main { play }
 import ./people { invited }
-import ./reset
 import ./snapshot { ExamDetails }
 import ./syllabus
 
@@ -55,7 +54,6 @@ test "a student can't tell that an announced chapter has slipped" with scenarios
     iyer = center.iyer.client
     slipping = center.iyer.changing(:remove(center.waves), reason: "I was ill")
     _ = worlds.secretly(owner: iyer, outsiders: [riya], () => iyer.post_call(slipping))
-    _ = riya.post_call(Server.reset.set_password("a-guess", "another-password"))
   })
 }
 
