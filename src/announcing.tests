@@ -119,6 +119,7 @@ test "the head announces the chapters that qualify and weren't tested before" wi
   play(() => {
     center = planned_center()
     _ = center.announced("Minor 1", 7, [center.units])
+    _ = center.announced("A later test", 28, [center.units, center.vectors])
     id = center.add_exam("Minor 2", 18)
     tab = center.head.open_tab("/tests/{id}")
     tab.click("Announce…")
@@ -147,6 +148,7 @@ test "a late chapter stops a new announcement until it's unticked or the test is
     tab.click("Announce 3 chapters")
 
     tab.click("Announce a change…")
+    tab.type("Name", "Major A")
     tab.type("Test day", "2027-03-28")
     tab.click("Waves")
     tab.click("Units")
@@ -156,6 +158,7 @@ test "a late chapter stops a new announcement until it's unticked or the test is
     tab.click("Announce 3 chapters")
     expect center.exam(id).listed == [center.vectors, center.optics, center.waves]
     expect tab.is_visible("Moved from Sun 21 Mar to Sun 28 Mar")
+    expect tab.is_visible("It used to be called Major 1")
   })
 }
 

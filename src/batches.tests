@@ -67,6 +67,8 @@ test "each batch shows who teaches it, and how far they've got" with test_tabs {
     tab = center.head.open_tab("/batches")
     expect tab.texts(css(".course p span"))
       == ["1 of 4 taught", "1 to mark as taught", "1 of 4 taught", "1 not planned"]
+    expect tab.attribute(css(".batch:last-child .taught"), "style") == "width: 25%;"
+    expect tab.attribute(css(".batch:last-child .planned"), "style") == "width: 50%;"
     tab.click("Teacher of Physics in Bhima")
     tab.click(css("[role=option]", text: "Verma"))
     expect center.iyer.client.open_tab("/batches").texts(css(".teacher")) == ["Verma", "Verma"]

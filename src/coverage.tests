@@ -1,8 +1,8 @@
 // The head at work on the screens of tests.
 import test_tabs { BrowserTab, css }
-import server/scenarios { becomes_true }
+import server/scenarios { becomes_true, wait }
 import ../share/calendar { march }
-import ./center { planned_center }
+import ./center { new_batch, planned_center }
 import ./main { play }
 import ./syllabus
 
@@ -68,5 +68,27 @@ test "the head moves a test, though not into the past, and then deletes it" {
     tab.click("Delete")
     tab.click("Delete test")
     expect tab.is_visible("No tests are coming up.")
+  })
+}
+
+test "the table names two batches that are late, and tells taught from overdue" {
+  play(() => {
+    center = planned_center()
+    rao = new_batch(center.head, "Nakula", center.physics, "Rao")
+    rao.plan_in_order([(center.waves, 3), (center.units, 3)])
+    wait(24h * 7)
+    center.verma.change(:finish(center.units, march(6)))
+
+    tab = center.head.open_tab("/tests/{center.add_exam("Minor 1", 14)}")
+    expect verdicts(tab) == [
+      "Qualifies",
+      "Held back by Bhima and Nakula",
+      "Held back by Arjuna and Nakula",
+      "Held back by Arjuna and Bhima",
+    ]
+    expect tab.is_visible("of 4 in the syllabus")
+    expect tab.count(css("td [aria-label='Taught']")) == 1
+    expect tab.count(css("td [aria-label='Not marked as taught']")) == 3
+    expect tab.count(css("td [aria-label='Too late']")) == 6
   })
 }

@@ -1,6 +1,7 @@
 import test_tabs { css }
 import server/scenarios { wait }
 import ./account { signed_in }
+import ./batches
 import ./center { planned_center }
 import ./main { play }
 
@@ -32,5 +33,16 @@ test "a teacher sees their own courses, and the head sees those that are behind"
     expect verma.texts(css(".exam-card h3")) == ["Test 14", "Test 21", "Test 28"]
     expect center.head.open_tab("/").texts(css(".course a, .current"))
       == ["Physics in Bhima", "Units was due on Sat 6 Mar"]
+  })
+}
+
+test "the head is shown a plan that's missing a chapter, and a course that has no teacher" {
+  play(() => {
+    center = planned_center()
+    center.verma.change(:remove(center.waves))
+    center.head.send(Server.batches.assign(center.iyer.batch, center.physics, none))
+    tab = center.head.open_tab("/")
+    expect tab.texts(css(".course a")) == ["Physics in Arjuna", "Physics in Bhima"]
+    expect tab.is_visible("1 not planned") and tab.is_visible("No teacher")
   })
 }

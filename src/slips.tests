@@ -5,6 +5,7 @@ import ./account { joined }
 import ./batches
 import ./center { planned_center }
 import ./exams
+import ./plans
 import ./main { play }
 
 with scenarios
@@ -102,5 +103,23 @@ test "a teacher whose screen hasn't heard of an announcement can't make it slip 
     expect center.iyer.client.send(call) fails e
       and e.message == "That makes Waves late for Major 1, so it needs a reason."
     expect count_for(center.head) == 0
+  })
+}
+
+test "a test's screen and a plan's have only their own flags, with the latest reason" {
+  play(() => {
+    center = planned_center()
+    (late, fine) =
+      (center.announced("A", 21, [center.waves]), center.announced("B", 28, [center.waves]))
+    center.iyer.slip(:reschedule(center.waves, march(18), march(22)))
+    center.iyer.change(:reschedule(center.waves, march(18), march(20)))
+    again = center.iyer.changing(:reschedule(center.waves, march(18), march(23)), reason: "Floods")
+    center.iyer.client.send(again)
+
+    head = center.head
+    expect head.send(Server.exams.page(late)).slips.map(slip => slip.reason) == [some("Floods")]
+    expect head.send(Server.exams.page(fine)).slips.is_empty()
+    expect head.send(Server.plans.page(center.iyer.batch, center.physics)).slips.size == 1
+    expect head.send(Server.plans.page(center.verma.batch, center.physics)).slips.is_empty()
   })
 }

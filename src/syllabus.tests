@@ -77,3 +77,17 @@ test "a new center can start from the JEE syllabus, but only once" with test_tab
       and e.message == "The syllabus already has subjects."
   })
 }
+
+test "a chapter builds only on others of its subject, and only while they're there" {
+  play(() => {
+    head = signed_in("head")
+    physics = head.send(Server.syllabus.add_subject("Physics"))
+    head.send(Server.syllabus.add_chapters(physics, "Units\nWaves", 6))
+    [units, waves] = head.send(Server.syllabus.list()).subjects[0].chapters else panic("two")
+    typed = ChapterDetails { ..waves.details, builds_on: [waves.id, units.id, "made-up"] }
+    editing = Server.syllabus.edit_chapter(physics, waves.id, Edit.of(waves.details, typed))
+    expect head.send(editing).builds_on == [units.id]
+    head.send(Server.syllabus.remove_chapter(physics, units.id))
+    expect head.send(Server.syllabus.list()).subjects[0].chapters[0].details.builds_on.is_empty()
+  })
+}
