@@ -38,5 +38,6 @@ The brief is silent on these. Each line says what the app does until the owner d
 - A list keeps the names that it was announced with. Renaming a chapter reaches students only with that test's next announcement.
 - A teacher may make an announced chapter late, but has to give a reason, which the flag shows to the head. Students don't see it.
 - A swap is suggested if it adds a chapter to a test and costs that test none, or if it puts an announced chapter back on time. If it costs a chapter that hasn't been announced, for any test, it says so. Each suggestion stands alone, so making one may rule out another.
+- The first screen has swaps for the next three tests only, and leaves out those that would just lengthen a list that has gone out. A test's screen and a plan's have them all.
 - If two batches both hold back a chapter that hasn't been announced, no swap is suggested for it, even if they have the same teacher.
 - No suggested swap puts a chapter ahead of one that the syllabus says it builds on. A teacher may still choose that order.
