@@ -1,28 +1,27 @@
 # Notes
 
 ## Open questions
-The brief is silent on these. Each line says what the app does until the owner decides otherwise.
-
-- **What if a chapter's last day has passed, and its teacher hasn't marked it as taught?** It counts as finishing today at the earliest. So on the day of a test, only chapters that are marked as taught qualify. The chapters after it keep their dates until the teacher changes them.
-- **May the head change a teacher's plan?** No. The head can hand the plan to another teacher, or take it over, and everyone sees whose it is.
-- **May the head keep a chapter on a list after it has slipped?** The list stays as it is, and stays flagged. But any new announcement for that test has to drop the chapter, or move the test late enough.
-- **Who is a student?** Anyone who confirms an email address. They see nothing but announcements. To admit only people who are invited, see share/joining.stet.
+None.
 
 ## Rules that always hold
 
 ### Who sees and does what
 - A visitor sees only the sign-in form.
+- Anyone who confirms an email address is a student. They see nothing but announcements.
 - A student sees what has been announced, with every change to it. They never see a plan, a flag, or a test that hasn't been announced.
 - A teacher sees the syllabus, every plan and every test, and changes only the plans that the head has given them.
+- The head can't change a teacher's plan, but can hand it to another teacher or take it over. The faculty see whose it is.
 - Only the academic head changes the syllabus, the batches, the holidays, who teaches what, the tests, the announcements and people's roles. Only the head sees email addresses.
 
 ### Chapters and tests
 - A chapter qualifies for a test only if every batch finishes it before the test day. Finishing on the day is too late.
 - A batch that hasn't planned a chapter holds it back. With no batches, nothing qualifies.
+- A chapter whose last day has passed, and that isn't marked as taught, counts as finishing today at the earliest. So on the day of a test, only chapters that are marked as taught qualify. The chapters after it keep their dates until the teacher changes them.
 - Every chapter on a list qualifies at the moment that the list is announced.
 - An announcement is never edited or removed. A change of chapters, name or date, or a cancellation, is a new announcement that says why, and students see them all.
 - Nothing is announced for a test once its day has passed.
 - When an announced chapter stops qualifying, the list stays as it is. The slip is flagged for the head and for the teacher of each batch that's late, until it's put right or the test is over.
+- The head may leave a slipped chapter on a list, where it stays flagged. But any new announcement for that test has to drop the chapter, or move the test late enough.
 - A suggested swap is two chapters in one plan, neither of which has begun. It never makes an announced chapter late.
 
 ## Other rules that people will notice

@@ -6,13 +6,13 @@ A coaching center's teaching plan. It works out which chapters can fairly go on 
 - **Teachers** order and date the chapters for their own batches, and see what a change would cost each test before they save it.
 - **Students** see the announced lists, with every change and its reason.
 
-If an announced chapter slips, the list stays as it is, and the head and that batch's teacher get a flag. NOTES.md has the rules in full, and the open questions.
+If an announced chapter slips, the list stays as it is, and the head and that batch's teacher get a flag. NOTES.md has the rules in full.
 
 ## Starting it
 
     ADMIN_EMAIL=you@example.com ADMIN_PASSWORD=… stet run --watch
 
-Open http://127.0.0.1:8081 and sign in with those, as the academic head. The first screen leads you through setting up, and offers a Class 11 JEE syllabus to start from. Invitations and students' codes go by mail, which `stet run` prints. It needs Node 22.15 or later. Heads can demote or disable each other.
+Open http://127.0.0.1:8081 and sign in with those, as the academic head. The first screen leads you through setting up, and offers a Class 11 JEE syllabus to start from. Invitations and students' codes go by mail, which `stet run` prints. It needs Node 22.15 or later. Heads can demote or disable each other. To admit only people who are invited, see share/joining.stet.
 
     stet prove --thorough
     stet test --thorough --scripts    # the scripts also need Python 3 and Chromium
