@@ -73,6 +73,63 @@ test "each mistake is explained" {
   expect refusal(plan, change, today: 12) == reason
 }
 
+// ## Reordering in the middle of a chapter
+
+// The chapters take 12, 3 and 6 class days.
+const mid_term = plan_of([slot("units", 1, 13), slot("vectors", 15, 17), slot("optics", 18, 24)])
+
+fn changed_on(
+  today: Int,
+  change: Change,
+  plan: Plan = mid_term,
+  days_off: [Int] = [],
+) -> List<Slot> {
+  apply(plan, change, Calendar(days_off.map(day => march(day))), march(today)).slots
+}
+
+test "when the chapter that's under way is taken out, the next starts today" {
+  expect changed_on(8, :remove("units")) == [slot("vectors", 8, 10), slot("optics", 11, 17)]
+}
+
+test "a chapter that's put ahead of the one under way starts today, and the rest follow in full" {
+  expect changed_on(8, :move("optics", "units"))
+    == [slot("optics", 8, 13), slot("units", 15, 27), slot("vectors", 29, 31)]
+  expect changed_on(8, :move("units", none))
+    == [slot("vectors", 8, 10), slot("optics", 11, 17), slot("units", 18, 31)]
+  expect changed_on(8, :swap("units", "optics"))
+    == [slot("optics", 8, 13), slot("vectors", 15, 17), slot("units", 18, 31)]
+}
+
+test "if there's no class today, it starts on the next class day" {
+  expect changed_on(7, :remove("units"), days_off: [8])
+    == [slot("vectors", 9, 11), slot("optics", 12, 18)]
+}
+
+test "a chapter whose first day is today is still to start" {
+  expect changed_on(15, :remove("units")) == [slot("vectors", 15, 17), slot("optics", 18, 24)]
+}
+
+test "a gap takes up the delay, and one that's a day too short doesn't leave a day shared" {
+  (starts, ends, expected) =
+    each((25, 27, slot("c", 25, 27)), (24, 26, slot("c", 25, 27)), (26, 29, slot("c", 26, 29)))
+  plan = plan_of([slot("a", 1, 13), slot("b", 15, 17), slot("c", starts, ends)])
+  expect changed_on(8, :move("b", "a"), plan: plan)
+    == [slot("b", 8, 10), slot("a", 11, 24), expected]
+}
+
+test "chapters whose first day has passed are reordered among past days" {
+  expect changed_on(22, :move("vectors", "units"))
+    == [slot("vectors", 1, 3), slot("units", 4, 17), slot("optics", 18, 24)]
+  expect changed_on(16, :remove("units")) == [slot("vectors", 1, 3), slot("optics", 16, 22)]
+}
+
+test "a date that's typed may still bring the next chapters onto past days" {
+  followers: List<Slot> = [slot("vectors", 5, 8), slot("optics", 9, 15)]
+  expect changed_on(8, :finish("units", march(4))) == [taught("units", 1, 4)] + followers
+  expect changed_on(8, :reschedule("units", march(1), march(4)))
+    == [slot("units", 1, 4)] + followers
+}
+
 // ## Any run of changes
 
 type Letter = a | b | c | d | e

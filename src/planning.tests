@@ -2,7 +2,10 @@
 import test_tabs { BrowserTab, css }
 import server/scenarios { becomes_true, wait }
 import ../share/calendar { march }
-import ./center { planned_center, unplanned_center }
+import ./account { joined }
+import ./center { Center, planned_center, unplanned_center }
+import ./batches
+import ./exams
 import ./main { play }
 
 with scenarios, test_tabs
@@ -159,5 +162,85 @@ test "the chart puts each batch's chapters, and each test, on their own days" {
       (css(".mark.today"), "left: 10%;"),
     )
     expect tab.attribute(target, "style") == style
+  })
+}
+
+// ## Reordering in the middle of a chapter
+
+// It's Monday 8 March, and the one batch has Units on 1-13, Vectors on 15-17 and Optics on 18-24.
+fn halfway_through_units() -> Center {
+  center = unplanned_center()
+  center.head.send(Server.batches.remove(center.iyer.batch))
+  center.verma.plan_in_order([(center.units, 12), (center.vectors, 3), (center.optics, 6)])
+  wait(24h * 7)
+  center
+}
+
+fn move_optics_to_top(tab: BrowserTab) {
+  tab.press_in("Move Optics", "space")
+  tab.press("up")
+  tab.press("up")
+  tab.press("space")
+}
+
+const optics_first: List<Text> = [
+  "Mon 8 Mar – Sat 13 Mar · 6 class days",
+  "Mon 15 Mar – Sat 27 Mar · 12 class days",
+  "Mon 29 Mar – Wed 31 Mar · 3 class days",
+]
+
+test "taking out the chapter that's under way qualifies only what can still be taught in time" {
+  play(() => {
+    center = halfway_through_units()
+    tab = center.verma.open_plan()
+    tab.click("Manage Units")
+    tab.click("Take out of the plan")
+    expect tab.texts(css(".new-dates li"))
+      == ["Vectors Mon 8 Mar – Wed 10 Mar", "Optics Thu 11 Mar – Wed 17 Mar"]
+    tab.click("Take it out")
+    expect dates_ahead(tab)
+      == ["Mon 8 Mar – Wed 10 Mar · 3 class days", "Thu 11 Mar – Wed 17 Mar · 6 class days"]
+    expect center.head.send(Server.exams.qualifying(march(14))) == [center.vectors]
+  })
+}
+
+test "a chapter that's dragged above the one under way isn't overdue" {
+  play(() => {
+    tab = halfway_through_units().verma.open_plan()
+    move_optics_to_top(tab)
+    expect names_ahead(tab) == ["Optics", "Units", "Vectors"]
+    expect dates_ahead(tab) == optics_first
+    expect tab.texts(css(".slot .badge")) == ["Under way"]
+  })
+}
+
+test "a drag that puts off an announced chapter that's under way needs a reason, and is flagged" {
+  play(() => {
+    center = halfway_through_units()
+    _ = center.announced("Major 1", 21, [center.units])
+    student = joined("riya")
+    board = student.open_tab("/").screen()
+    expect center.verma.change(:move(center.optics, center.units)) fails e
+      and e.message == "That makes Units late for Major 1, so it needs a reason."
+
+    (tab, before) = (center.verma.open_plan(), center.verma.plan())
+    move_optics_to_top(tab)
+    expect tab.texts(css(".new-dates li")) == [
+      "Optics Mon 8 Mar – Sat 13 Mar",
+      "Units Mon 15 Mar – Sat 27 Mar",
+      "Vectors Mon 29 Mar – Wed 31 Mar",
+    ]
+    expect tab.is_visible("Announced, and would be late for Major 1: Units")
+    tab.click("Move it")
+    expect center.verma.plan() == before
+    tab.type("Tell the academic head why", "The lab is free")
+    tab.click("Move it")
+    expect dates_ahead(tab) == optics_first
+
+    for person in [copy center.head, copy center.verma.client] {
+      expect person.open_tab("/").texts(css(".slips .finding b")) == ["Units in Arjuna (Verma)"]
+    }
+
+    expect student.open_tab("/").screen() == board and board.contains("Units")
   })
 }
