@@ -24,6 +24,24 @@ pub type Change =
 
 // Returns the plan as the change leaves it, or fails with the reason for refusing.
 pub fn apply(plan: Plan, change: Change, calendar: Calendar, today: Date) -> Plan {
+  // Only a date that the teacher types can put a chapter that's still to start on a past day.
+  claim if succeeds and plan.is_in_order() and not has_typed_date(change) {
+    every was in plan.slots {
+      every now in result.slots {
+        if now.chapter == was.chapter and was.starts >= today { now.starts >= today }
+      }
+    }
+  }
+
+  // Reordering leaves what's been taught as it is, and every chapter its number of class days.
+  claim if succeeds and plan.is_in_order() and change is :move(_, _) | :swap(_, _) | :remove(_) {
+    every at, was in plan.slots {
+      (not was.is_taught or result.slots.get(at) == was) and every now in result.slots {
+        if now.chapter == was.chapter { length_of(now, calendar) == length_of(was, calendar) }
+      }
+    }
+  }
+
   var editor = Editor { slots: plan.slots, calendar, today }
   match change {
     :add(chapters, from) => editor.add(chapters, from)
@@ -37,6 +55,10 @@ pub fn apply(plan: Plan, change: Change, calendar: Calendar, today: Date) -> Pla
   }
 
   Plan { slots: editor.slots }
+}
+
+spec fn has_typed_date(change: Change) -> Bool {
+  change is :add(_, _) | :reschedule(_, _, _) | :finish(_, _)
 }
 
 // A chapter that falls wholly on days off still needs a day when it's moved.

@@ -170,3 +170,65 @@ test "no change muddles a plan, rewrites what was taught, or resizes another cha
     plan = changed
   }
 }
+
+// ## Any reordering, on any day
+
+// A chapter starts `wait` days after the last one ends, so they may share a day. Either of its
+// dates may be a day off.
+data Span { wait: Int where 0 <= it <= 5, extra_days: Int where 0 <= it <= 7 }
+type Reordering = move(Letter, before: Letter?) | swap(Letter, Letter) | remove(Letter)
+type TaughtCount = Int where 0 <= it <= 2
+
+fn plan_with(spans: [Span], taught_count: Int) -> Plan {
+  var slots = List<Slot>(), day = 0
+  for at, span in spans {
+    day += span.wait
+    planned = slot(Letter.all[at].name, day, day + span.extra_days)
+    slots.push(Slot { ..planned, is_taught: at < taught_count })
+    day += span.extra_days
+  }
+
+  Plan { slots }
+}
+
+// Goes through the days one at a time, so as to share nothing with Calendar.
+fn class_days_in(first: Date, last: Date, holidays: [Date]) -> List<Date> {
+  first.through(last).filter(day => day.weekday() != 7 and not holidays.has(day))
+}
+
+test "a reordering waits for today, and delays no chapter more than it has to" (
+  spans: [Span; 5],
+  taught_count: TaughtCount,
+  reordering: Reordering,
+  days_off: List<Day>,
+) {
+  (plan, holidays) = (plan_with(spans, taught_count), days_off.map(day => march(day)))
+  change: Change = match reordering {
+    :move(chapter, before) => :move(chapter.name, before.map(it => Text(it.name)))
+    :swap(first, second) => :swap(first.name, second.name)
+    :remove(chapter) => :remove(chapter.name)
+  }
+
+  // Once every first day has passed, nothing has to wait.
+  undelayed = apply(plan, change, Calendar(holidays), march(100)) catch _ { return }
+  for today in march(0).through(march(40)) {
+    var expected = List<Slot>(), busy_until: Date? = none
+    for landed in undelayed.slots {
+      was = plan.slot_of(landed.chapter) else panic("a chapter was made up")
+      var earliest = busy_until?.plus_days(1) else landed.starts
+      if was.starts >= today { earliest = max(earliest, today) }
+      if landed.starts >= earliest {
+        expected.push(landed)
+        busy_until = none
+        continue
+      }
+
+      length = max(1, class_days_in(was.starts, was.ends, holidays).size)
+      days = class_days_in(earliest, march(130), holidays)
+      expected.push(Slot { chapter: was.chapter, starts: days[0], ends: days[length - 1] })
+      busy_until = days[length - 1]
+    }
+
+    expect apply(plan, change, Calendar(holidays), today).slots == expected
+  }
+}
