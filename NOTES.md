@@ -24,12 +24,18 @@ None.
 - The head may leave a slipped chapter on a list, where it stays flagged. But any new announcement for that test has to drop the chapter, or move the test late enough.
 - A suggested swap is two chapters in one plan, neither of which has begun. It never makes an announced chapter late.
 
+### Reordering a plan
+- No drag, swap or taking out moves a chapter whose first day is today or later onto a day that has gone.
+- Reordering never changes a chapter that has been taught, or any chapter's number of class days.
+
 ## Other rules that people will notice
 - Days are Kota's (UTC+5:30), wherever the reader is.
-- Classes meet from Monday to Saturday, except on holidays. A chapter keeps its number of class days when it's moved.
+- Classes meet from Monday to Saturday, except on holidays. A chapter keeps its number of class days when it's moved. One that falls wholly on days off counts as having one.
 - A new holiday moves no plan, so a chapter that's planned across it has fewer class days. A holiday lasts at most 60 days.
 - A batch is taught one chapter of a subject at a time, though one may start on the day that another ends. Chapters are marked as taught in order, and only the latest can be reopened.
 - When a chapter's last day changes, those that follow straight on from it move too, earlier or later. A gap in the plan takes up a delay.
+- If reordering would put a chapter that's still to start before today, it starts on the first class day that's today or later. The chapters after it are delayed, each with all of its class days, even one that was under way. Dragging it back doesn't bring back the earlier dates.
+- Chapters whose first day has passed can be reordered among past days, so that a teacher who joins mid-term can record what happened. A date that's typed, to add, change or finish a chapter, can put that chapter and those after it in the past.
 - A date that's typed has to be within two years of today. A subject has at most 100 chapters.
 - A teacher who is disabled or made a student loses their courses, and doesn't get them back by being restored. The plans stay, for the next teacher.
 - Removing a batch removes its plans. A chapter can't be removed while it's in a plan or on the list for a coming test, nor a subject while it has chapters.

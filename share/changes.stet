@@ -153,9 +153,14 @@ fn Editor.place(self, chapter: Str, start: Int, days: Int) -> Slot {
   Slot { chapter, starts: @calendar.date_of(start), ends: @calendar.date_of(start + days - 1) }
 }
 
-// Puts the chapters in a new order. Each keeps its number of class days, and a gap after the third
-// chapter is still after the third.
+// Puts the chapters in a new order. Each keeps its number of class days.
 fn Editor.rearrange(edit self, order: [Slot]) {
+  @lay_out(order)
+  @wait_for_today(order)
+}
+
+// Starts where the plan did. A gap after the third chapter is still after the third.
+fn Editor.lay_out(edit self, order: [Slot]) {
   var shift = 0  // How many more class days the chapters so far take than those that they replace.
   for at, moved in order {
     replaced = copy @slots[at]
@@ -170,6 +175,16 @@ fn Editor.rearrange(edit self, order: [Slot]) {
     days = length_of(moved, @calendar)
     @slots[at] = @place(moved.chapter, start, days)
     shift += days - length_of(replaced, @calendar)
+  }
+}
+
+// A chapter that was still to start can't be taught on days that have gone. So it waits for today,
+// which delays those after it.
+fn Editor.wait_for_today(edit self, order: [Slot]) {
+  for at, moved in order {
+    if @slots[at].starts < @today <= moved.starts {
+      @replace(at, @place(moved.chapter, @calendar.first_from(@today), length_of(moved, @calendar)))
+    }
   }
 }
 

@@ -94,7 +94,7 @@ fn busy_teacher(head: TestClient, name: Str) -> TestClient {
   teacher.change(:add(chapters.map(chapter => Addition { chapter, days: 3 }), march(-6)))
   teacher.change(:move(chapters[1], none))
   teacher.change(:swap(chapters[1], chapters[2]))
-  teacher.change(:reschedule(chapters[2], march(1), march(2)))
+  teacher.change(:reschedule(chapters[2], march(4), march(5)))
   teacher.change(:finish(chapters[0], march(-4)))
   teacher.change(:reopen(chapters[0]))
   teacher.change(:finish_overdue)
