@@ -28,11 +28,12 @@ These are proved of the functions that work things out. Gathering the plans that
 - A chapter is said to qualify exactly when there are batches and each finishes it before the test day. On that day, each has to have marked it as taught. Postponing a test never costs it a chapter.
 - Each announced chapter that a batch is late with gets a flag, for the head and for that batch's teacher. That there are no false flags is only tested.
 - The plan that a suggested swap leads to finishes in time a chapter that the test was waiting for, and makes no announced chapter late for any test. Before a test is announced, it costs that test nothing. Working out that plan's dates, and finding every such swap, are only tested.
+- No drag, swap or taking out puts a chapter whose first day is today or later before today. None changes a chapter that's been taught, or the number of class days of one that stays in the plan. Which days are class days, and that no other chapter drops out, are only tested.
 
 The compiler checks that only src/access.stet and the rules can open a saved plan or a test that hasn't been announced.
 
 ## What's only tested
-- How dates move when a plan changes, around Sundays and holidays. That a plan stays in order is checked at every save.
+- Just which dates a change gives each chapter, around Sundays, holidays and gaps. That a plan stays in order is checked at every save.
 - That students learn nothing of drafts or slips, and that only the head sees email addresses.
 - That a teacher has to give a reason for a slip, and that no swap puts a chapter ahead of one that it builds on.
 - The screens, and what happens with stale screens, lost replies, people acting at once, crashes and restarts.

@@ -19,10 +19,18 @@ pub fn is_within_two_years(day: Date, today: Date) -> Bool {
 
 // Each holiday is kept as its `weekdays_before`, in order.
 pub type Calendar { holidays: List<Int> }
+  claim every i in 0..@holidays.size {
+    every j in 0..i { @holidays[j] < @holidays[i] }
+  }
 
 pub fn Calendar.new(holidays: [Date]) -> Calendar {
   var numbers = List<Int>()
-  for day in holidays.sorted() {
+  days = holidays.sorted()
+  for at, day in days {
+    invariant every number in numbers {
+      every later in days[at..] { number <= weekdays_before(later.day_number()) }
+    }
+
     number = weekdays_before(day.day_number())
     if day.weekday() != 7 and numbers.last() != number { numbers.push(number) }
   }
@@ -43,12 +51,43 @@ pub fn Calendar.count(self, first: Date, last: Date) -> Int {
 
 // The date of the class day that has this number.
 pub fn Calendar.date_of(self, number: Int) -> Date {
+  claim @first_from(result) == number and @first_after(result) == number + 1
+
   var weekdays = number
-  for holiday in @holidays {
+  for at, holiday in @holidays {
+    // It has stepped over the holidays that come before it, and no others.
+    invariant 0 <= weekdays - number <= at
+    invariant every i in 0..weekdays - number { @holidays[i] < weekdays }
+    invariant every i in weekdays - number..at { @holidays[i] > weekdays }
+
     if holiday <= weekdays { weekdays += 1 }
   }
 
   Date.from_day_number(weekdays.floor_div(6) * 7 + weekdays.floor_mod(6) + first_monday)
+}
+
+// Later days have higher numbers.
+pub proof fn numbers_rise(calendar: Calendar, day: Date, later_day: Date) {
+  claim if day < later_day { calendar.first_after(day) <= calendar.first_from(later_day) }
+
+  if day < later_day {
+    few_holidays_between(
+      calendar,
+      weekdays_before(day.day_number() + 1),
+      weekdays_before(later_day.day_number()),
+    )
+  }
+}
+
+// No holiday is kept twice, so a stretch of weekdays has no more holidays than days.
+proof fn few_holidays_between(calendar: Calendar, from: Int, to: Int) {
+  require from <= to
+  decreases to - from
+  claim calendar.holidays.partition_point(it => it < to)
+      - calendar.holidays.partition_point(it => it < from)
+    <= to - from
+
+  if from < to { few_holidays_between(calendar, from, to - 1) }
 }
 
 fn Calendar.class_days_before(self, day_number: Int) -> Int {

@@ -149,20 +149,57 @@ fn Editor.remove(edit self, chapter: Str) {
 
 // ## Working out dates
 
+// Whether it's the same chapter, with as many class days.
+spec fn is_moved_whole(now: Slot, was: Slot, calendar: Calendar) -> Bool {
+  now.chapter == was.chapter and length_of(now, calendar) == length_of(was, calendar)
+}
+
+// Whether the chapters that have been taught come first, without overlapping, and `order` leaves
+// them there.
+spec fn leaves_taught(order: [Slot], slots: [Slot]) -> Bool {
+  every at, slot in slots {
+    if slot.is_taught {
+      order[at] == slot
+        and (at == 0 or (slots[at - 1].is_taught and slots[at - 1].ends <= slot.starts))
+    }
+  }
+}
+
 fn Editor.place(self, chapter: Str, start: Int, days: Int) -> Slot {
+  claim result.chapter == chapter and @calendar.count(result.starts, result.ends) == days
+  claim @calendar.first_after(result.starts) == start + 1
+
   Slot { chapter, starts: @calendar.date_of(start), ends: @calendar.date_of(start + days - 1) }
 }
 
 // Puts the chapters in a new order. Each keeps its number of class days.
 fn Editor.rearrange(edit self, order: [Slot]) {
+  proved require order.size == @slots.size
+
   @lay_out(order)
   @wait_for_today(order)
 }
 
 // Starts where the plan did. A gap after the third chapter is still after the third.
 fn Editor.lay_out(edit self, order: [Slot]) {
+  proved require order.size == @slots.size
+  claim @slots.size == order.size
+  claim every at, moved in order { is_moved_whole(@slots[at], moved, @calendar) }
+  claim if leaves_taught(order, old @slots) {
+    every at, was in old @slots {
+      if was.is_taught { @slots[at] == was }
+    }
+  }
+
   var shift = 0  // How many more class days the chapters so far take than those that they replace.
   for at, moved in order {
+    invariant every i in 0..at { is_moved_whole(@slots[i], order[i], @calendar) }
+    invariant if leaves_taught(order, old @slots)
+        and at < order.size
+        and (old @slots)[at].is_taught {
+      shift == 0
+    }
+
     replaced = copy @slots[at]
     is_clear = at == 0 or @slots[at - 1].ends <= replaced.starts
     if moved == replaced and shift == 0 and is_clear { continue }
@@ -181,9 +218,28 @@ fn Editor.lay_out(edit self, order: [Slot]) {
 // A chapter that was still to start can't be taught on days that have gone. So it waits for today,
 // which delays those after it.
 fn Editor.wait_for_today(edit self, order: [Slot]) {
+  proved require order.size == @slots.size
+  proved require every at, moved in order { is_moved_whole(@slots[at], moved, @calendar) }
+  claim @slots.size == order.size
+  claim every at, moved in order { is_moved_whole(@slots[at], moved, @calendar) }
+  claim every at, moved in order {
+    if moved.starts >= @today { @slots[at].starts >= @today }
+  }
+
+  // Nothing happens to the chapters before the first one that has moved.
+  claim every at in 0..order.size {
+    if every i in 0..=at { (old @slots)[i] == order[i] } { @slots[at] == order[at] }
+  }
+
   for at, moved in order {
+    invariant every i in 0..order.size { is_moved_whole(@slots[i], order[i], @calendar) }
+    invariant every i in 0..at {
+      if order[i].starts >= @today { @slots[i].starts >= @today }
+    }
+
     if @slots[at].starts < @today <= moved.starts {
       @replace(at, @place(moved.chapter, @calendar.first_from(@today), length_of(moved, @calendar)))
+      proof calendar.numbers_rise(@calendar, @slots[at].starts, @today)
     }
   }
 }
@@ -191,9 +247,18 @@ fn Editor.wait_for_today(edit self, order: [Slot]) {
 // Gives a chapter new dates. Those that follow straight on from it move with its last day, earlier
 // or later. A gap in the plan stops that, unless the delay is longer than the gap.
 fn Editor.replace(edit self, at: Size, take slot: Slot) {
+  claim @slots.size == old @slots.size and @slots[at] == old slot
+  claim every i in 0..at { @slots[i] == (old @slots)[i] }
+  claim every i in at + 1..@slots.size { is_moved_whole(@slots[i], (old @slots)[i], @calendar) }
+
   var old_end = @slots[at].ends
   @slots[at] = slot
   for next in at + 1..@slots.size {
+    invariant every i in 0..at { @slots[i] == (old @slots)[i] }
+    invariant every i in at + 1..@slots.size {
+      is_moved_whole(@slots[i], (old @slots)[i], @calendar)
+    }
+
     (new_end, follower) = (@slots[next - 1].ends, copy @slots[next])
     had_gap = @calendar.first_after(old_end) < @calendar.first_from(follower.starts)
     if new_end == old_end or (had_gap and new_end < follower.starts) { return }

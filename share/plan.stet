@@ -25,6 +25,16 @@ pub fn Plan.current(self) -> Slot? { @slots.first_where(slot => not slot.is_taug
 // Each chapter comes once, and doesn't start before the last one has ended. Those that have been
 // taught come first.
 pub fn Plan.is_in_order(self) -> Bool {
+  claim if result {
+    every i in 0..@slots.size {
+      every j in 0..i {
+        @slots[j].chapter != @slots[i].chapter
+          and @slots[j].ends <= @slots[i].starts
+          and (@slots[j].is_taught or not @slots[i].is_taught)
+      }
+    }
+  }
+
   for at in 1..@slots.size {
     (previous, slot) = (@slots[at - 1], @slots[at])
     if slot.starts < previous.ends or (slot.is_taught and not previous.is_taught) { return false }
