@@ -6,6 +6,7 @@ import ./account { joined }
 import ./center { Center, planned_center, unplanned_center }
 import ./batches
 import ./exams
+import ./holidays
 import ./main { play }
 
 with scenarios, test_tabs
@@ -242,5 +243,48 @@ test "a drag that puts off an announced chapter that's under way needs a reason,
     }
 
     expect student.open_tab("/").screen() == board and board.contains("Units")
+  })
+}
+
+// ## When the dates change between looking and saving
+
+const dates_have_changed = "That would now give different dates. Check them, and try again."
+
+test "a change that's looked at before midnight isn't saved with other dates after it" {
+  play(() => {
+    center = halfway_through_units()
+    wait(9h + 29m + 50s)  // It's ten seconds to midnight in Kota.
+    (tab, before) = (center.verma.open_plan(), center.verma.plan())
+    tab.click("Manage Units")
+    tab.click("Take out of the plan")
+    expect tab.texts(css(".new-dates li"))[0] == "Vectors Mon 8 Mar – Wed 10 Mar"
+    tab.set_network(:offline)
+    tab.click("Take it out")
+    wait(12s)
+    tab.set_network(:ok)
+    wait(30s)
+    expect center.verma.plan() == before
+    expect tab.is_visible(dates_have_changed)
+
+    expect tab.texts(css(".new-dates li"))[0] == "Vectors Tue 9 Mar – Thu 11 Mar"
+    tab.click("Take it out")
+    expect dates_ahead(tab)[0] == "Tue 9 Mar – Thu 11 Mar · 3 class days"
+  })
+}
+
+test "a drag that a new holiday overtakes goes back, and can be made again" {
+  play(() => {
+    center = halfway_through_units()
+    (tab, before) = (center.verma.open_plan(), center.verma.plan())
+    tab.set_network(:late_request(3s))
+    move_optics_to_top(tab)
+    center.head.send(Server.holidays.add("A fair", march(25), none))
+    wait(5s)
+    expect center.verma.plan() == before
+    expect tab.screen().contains(dates_have_changed)
+    expect names_ahead(tab) == ["Units", "Vectors", "Optics"]
+
+    move_optics_to_top(tab)
+    expect dates_ahead(tab)[1] == "Mon 15 Mar – Mon 29 Mar · 12 class days"
   })
 }
