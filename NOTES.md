@@ -27,6 +27,7 @@ None.
 ### Reordering a plan
 - No drag, swap or taking out moves a chapter whose first day is today or later onto a day that has gone.
 - Reordering never changes a chapter that has been taught, or any chapter's number of class days.
+- What a teacher sees before saving is what gets saved. If midnight or a new holiday has altered the dates by the time that a change arrives, it's refused, and they can try again.
 
 ## Other rules that people will notice
 - Days are Kota's (UTC+5:30), wherever the reader is.

@@ -36,6 +36,7 @@ The compiler checks that only src/access.stet and the rules can open a saved pla
 - Just which dates a change gives each chapter, around Sundays, holidays and gaps. That a plan stays in order is checked at every save.
 - That students learn nothing of drafts or slips, and that only the head sees email addresses.
 - That a teacher has to give a reason for a slip, and that no swap puts a chapter ahead of one that it builds on.
+- That a change is saved with the dates that its teacher was shown, which the server checks whenever the page saves one.
 - The screens, and what happens with stale screens, lost replies, people acting at once, crashes and restarts.
 - That the busiest screens answer within five seconds, with 20 batches, 160 chapters and 12 tests.
 

@@ -2,6 +2,7 @@
 import test_tabs { BrowserTab, css }
 import server/scenarios { becomes_true, wait }
 import ../share/calendar { march }
+import ../share/plan { slot }
 import ./account { joined }
 import ./center { Center, planned_center, unplanned_center }
 import ./batches
@@ -286,5 +287,22 @@ test "a drag that a new holiday overtakes goes back, and can be made again" {
 
     move_optics_to_top(tab)
     expect dates_ahead(tab)[1] == "Mon 15 Mar – Mon 29 Mar · 12 class days"
+  })
+}
+
+test "a second drag that's made while the first is on its way is saved as it was shown" {
+  play(() => {
+    center = halfway_through_units()
+    tab = center.verma.open_plan()
+    tab.set_network(each(:late_request(3s), :late_reply(3s)))
+    move_optics_to_top(tab)
+    tab.press_in("Move Vectors", "space")
+    tab.press("up")
+    tab.press("space")
+    shown = dates_ahead(tab)
+    wait(10s)
+    expect dates_ahead(tab) == shown
+    expect center.verma.plan().slots
+      == [slot(center.optics, 8, 13), slot(center.vectors, 15, 17), slot(center.units, 18, 31)]
   })
 }

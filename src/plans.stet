@@ -52,7 +52,8 @@ export query page(user: User, db: State, now: Now, batch_id: Text, subject_id: T
 }
 
 // `seen` is the plan that the teacher was looking at, since a change means little without it.
-// `reason` is only needed if the change makes an announced chapter late.
+// `reason` is only needed if the change makes an announced chapter late. `shown` is what they were
+// told that it leads to, which midnight or a new holiday may have altered since.
 export mutation change(
   user: User,
   edit db: State,
@@ -62,6 +63,7 @@ export mutation change(
   seen: Seen<Plan>,
   change: Change,
   reason: Reason = "",
+  shown: Plan? = none,
 ) {
   viewer = access.faculty(user)
   key = (batch_id, subject_id)
@@ -70,6 +72,10 @@ export mutation change(
   center = take_snapshot(db, viewer, now)
   strand = center.strand(subject_id)
   plan = changes.apply(saved.plan, change, Calendar(center.days_off), center.today)
+  if shown is some(expected) and expected != plan {
+    fail calls.invalid("That would now give different dates. Check them, and try again.")
+  }
+
   check_in_syllabus(plan, strand.subject)
   effects = stakes.effects(saved.plan, plan, center.stakes(strand, batch_id), center.today)
   excuses = excuses_after(saved.excuses, effects, reason, strand.subject)

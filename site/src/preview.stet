@@ -10,6 +10,11 @@ import ./words { span_text }
 
 pub type Outcome = accepted(Plan) | refused(Text)
 
+pub fn Outcome.plan(self) -> Plan? {
+  :accepted(plan) = self else return none
+  plan
+}
+
 pub fn calendar_of(page: PlanPage) -> Calendar { Calendar(page.days_off) }
 
 pub fn outcome_of(page: PlanPage, plan: Plan, change: Change) -> Outcome {
@@ -46,8 +51,15 @@ pub view ChangeDialog(
     skip if running
 
     chosen = change else return
-    seen = @decision.seen
-    await Server.plans.change(@course.batch_id, @course.subject_id, seen, chosen, reason else "")
+    (seen, shown) = (@decision.seen, @outcome?.plan())
+    await Server.plans.change(
+      @course.batch_id,
+      @course.subject_id,
+      seen,
+      chosen,
+      reason else "",
+      shown,
+    )
     await on.close()
   }
 

@@ -24,8 +24,10 @@ pub view SlotsAhead(page: PlanPage, on.request: Request) {
       return on.request(:confirm("Move {chapter_name(page, chapter)}?", "Move it", change))
     }
 
+    shown = outcome_of(page, @plan, change).plan()
+
     // allow(unchecked-edit): A drag is made among the rows as they're drawn at that moment.
-    Server.plans.change(@course.batch_id, @course.subject_id, Seen.of(@plan), change)
+    Server.plans.change(@course.batch_id, @course.subject_id, Seen.of(@plan), change, shown: shown)
   }
 
   if @slots.is_empty() {
