@@ -167,6 +167,17 @@ test "the chart puts each batch's chapters, and each test, on their own days" {
   })
 }
 
+test "the box of unplanned chapters stands clear of the last chapter, whoever is looking" {
+  play(() => {
+    center = planned_center()
+    center.verma.change(:remove(center.waves))
+    tab = each(copy center.verma.client, copy center.head).open_tab(center.verma.address())
+    tab.resize(each(1280, 390), 800)
+    list = tab.bounding_box(css(".slots-ahead"))
+    expect tab.bounding_box(css(".card:has(.unplanned)")).y - (list.y + list.height) >= 16.0
+  })
+}
+
 // ## Reordering in the middle of a chapter
 
 // It's Monday 8 March, and the one batch has Units on 1-13, Vectors on 15-17 and Optics on 18-24.
