@@ -45,6 +45,7 @@ fieldset[name=code], fieldset[name=reason] { display: contents }
 .slot b { display: block; font-weight: 600 }
 .slot small { white-space: normal; color: var(--muted-foreground) }
 .taught-slots .slot b { font-weight: 400 }
+.card:has(> .unplanned) { margin-top: 1.5rem }
 .pair { display: grid; grid-template-columns: 1fr 1fr; gap: 1rem }
 .change-dialog { width: 34rem }
 .preview { display: grid; grid-template-columns: minmax(0, 1fr); gap: .5rem; font-size: .875rem }
