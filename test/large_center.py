@@ -87,6 +87,23 @@ def time_screens(batch, subject, exam):
     timed("plans/page", batch_id=batch, subject_id=subject)
 
 
+def time_reordering(batch, subject):
+    """Drags the last chapter above one that's under way, which delays every other."""
+    course = {"batch_id": batch, "subject_id": subject}
+    page = call("plans/page", **course)
+    plan, today = page["course"]["plan"], page["today"]
+    first, last = plan["slots"][0], plan["slots"][-1]
+    begun = {"reschedule": [first["chapter"], day(-7), first["ends"]]}
+    plan_after = {"slots": [first | {"starts": day(-7)}] + plan["slots"][1:]}
+    timed("plans/change", **course, seen=plan, change=begun, reason="", shown=plan_after)
+
+    drag = {"move": [last["chapter"], first["chapter"]]}
+    timed("plans/change", **course, seen=plan_after, change=drag, reason="")
+    slots = call("plans/page", **course)["course"]["plan"]["slots"]
+    assert len(slots) == 100 and slots[0]["chapter"] == last["chapter"]
+    assert slots[0]["starts"] >= today, "a chapter that hadn't begun is in the past"
+
+
 def check():
     wait_for_server()
     call("account/sign_in", email="head@example.com", password="a-long-password")
@@ -101,6 +118,7 @@ def check():
     for number in range(1, 20):
         add_batch(f"Batch {number}", subjects, head, chance)
     time_screens(first, subjects[0]["id"], exams[7])
+    time_reordering(first, subjects[0]["id"])
 
 
 settings = {"ADMIN_EMAIL": "head@example.com", "ADMIN_PASSWORD": "a-long-password"}
