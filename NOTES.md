@@ -7,7 +7,7 @@ None.
 
 ### Who sees and does what
 - A visitor sees only the sign-in form.
-- Anyone who confirms an email address is a student. They see nothing but announcements.
+- Anyone who confirms an email address can join as a student, and then sees nothing but announcements.
 - A student sees what has been announced, with every change to it. They never see a plan, a flag, or a test that hasn't been announced.
 - A teacher sees the syllabus, every plan and every test, and changes only the plans that the head has given them.
 - The head can't change a teacher's plan, but can hand it to another teacher or take it over. The faculty see whose it is.
