@@ -10,7 +10,7 @@ import server/saved_state
 import server/store
 import ../share/calendar { today_at }
 import ../share/changes { ClassDays }
-import ../share/plan { Plan, qualifies }
+import ../share/plan { Plan, qualifies, Slot }
 import ./roles { Role }
 
 // A form shows the message that follows each `where`.
@@ -127,7 +127,14 @@ pub State is saved_state.Stored {
 
 pub fn Announcement.is_open(self, today: Date) -> Bool { not @is_canceled and @exam.date >= today }
 
-// Whether every batch finishes this chapter before the test day.
+// What's saved of a course's plan, for claims. A course that has no plan has no slots.
+pub spec fn State.saved_slots(self, reader: Reader, key: CourseKey) -> [Slot] {
+  stored = @plans.row(key) else return []
+  saved = stored.read(reader) else return []
+  saved.plan.slots
+}
+
+// Whether there are batches, and every one finishes this chapter before the test day.
 pub fn State.is_ready(
   self,
   reader: Reader,
@@ -135,16 +142,15 @@ pub fn State.is_ready(
   test_day: Date,
   today: Date,
 ) -> Bool {
-  // The rule and the mutation both call this, so only this claim would notice a missed batch.
-  claim every batch_id: Text {
-    if result and @batches.row(batch_id) is not none {
-      @plans.row((batch_id, topic.subject_id)) is some(stored)
-        and stored.read(reader) is some(saved)
-        and any slot in saved.plan.slots {
-          slot.chapter == topic.chapter_id and slot.ends < test_day
-        }
-    }
-  }
+  // The rule and the mutation both call this, so only this claim would notice a mistake in it.
+  claim result
+    == (@batches.size() > 0 and every (batch_id, _) in @batches.entries() {
+      any slot in @saved_slots(reader, (batch_id, topic.subject_id)) {
+        slot.chapter == topic.chapter_id
+          and slot.ends < test_day
+          and (slot.is_taught or today < test_day)
+      }
+    })
 
   plans = @batches.all().keys().map(batch_id => {
     @plans.get((batch_id, topic.subject_id))?.read(reader)?.plan else Plan {}

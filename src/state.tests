@@ -1,7 +1,7 @@
 // These tests break each rule in `State.rules` on purpose. The mutations never do, so nothing else
 // would notice if a rule were weakened or removed.
 import ../share/calendar { march }
-import ../share/plan { Slot, slot }
+import ../share/plan { slot, taught }
 
 // Verma teaches physics to batch a, and Iyer teaches it to batch b. Batch a finishes Units on 6
 // March, and batch b on the 13th.
@@ -35,7 +35,10 @@ fn put_plan(edit db: State, batch_id: Str, slots: [Slot]) {
 
 // Returns whether the rules let this person make this edit to the sample, on 8 March.
 fn is_allowed(user_id: Str, role: Role, make_edit: fn(edit State)) -> Bool {
-  before = sample_state()
+  is_allowed_in(sample_state(), user_id, role, make_edit)
+}
+
+fn is_allowed_in(before: State, user_id: Str, role: Role, make_edit: fn(edit State)) -> Bool {
   var after = copy before, tx = saved_state.fake_tx(user_id, march(8).start_of_day(), role.rank())
   make_edit(edit after)
   saved_state.run_rules(before, after, edit tx)
@@ -107,4 +110,19 @@ test "every batch finishes what's announced in time" {
     db.batches.put("c", Batch { name: "Has no plan" })
     db.announcements.put(("new", 1), units_on(14))
   })
+}
+
+test "nothing is announced while there are no batches" {
+  var db = sample_state()
+  for id in ["a", "b"] { db.batches.remove(id) }
+  expect not is_allowed_in(db, "head", :head, it => it.announcements.put(("new", 1), units_on(14)))
+}
+
+test "on the test day, a chapter is announced only if every batch has marked it as taught" {
+  (in_b, is_fair) = each((taught("units", 1, 6), true), (slot("units", 1, 6), false))
+  var db = sample_state()
+  put_plan(edit db, "a", [taught("units", 1, 6)])
+  put_plan(edit db, "b", [in_b])
+  expect is_allowed_in(db, "head", :head, it => it.announcements.put(("new", 1), units_on(8)))
+    == is_fair
 }
