@@ -3,7 +3,7 @@
 import calls
 import time { Date }
 import ./calendar { Calendar, day_text, is_within_two_years }
-import ./plan { Plan, Slot }
+import ./plan { are_in_order, Plan, Slot }
 
 pub type ClassDays = Int where 1 <= it <= 90, "Enter from 1 to 90 class days."
 
@@ -42,6 +42,15 @@ pub fn apply(plan: Plan, change: Change, calendar: Calendar, today: Date) -> Pla
     }
   }
 
+  // No chapter is dropped, repeated or moved, unless that's what was asked for.
+  claim if succeeds {
+    has_asked_order(chapters_of(result.slots), chapters_of(plan.slots), change)
+  }
+
+  claim if succeeds and change is :move(_, _) | :swap(_, _) {
+    is_permutation(chapters_of(result.slots), chapters_of(plan.slots))
+  }
+
   var editor = Editor { slots: plan.slots, calendar, today }
   match change {
     :add(chapters, from) => editor.add(chapters, from)
@@ -57,25 +66,69 @@ pub fn apply(plan: Plan, change: Change, calendar: Calendar, today: Date) -> Pla
   Plan { slots: editor.slots }
 }
 
+pub spec fn chapters_of(slots: [Slot]) -> [Text] { slots.map(slot => slot.chapter) }
+
+// Whether `now` has the chapters of `was` in the order that the change asks for.
+pub spec fn has_asked_order(now: [Text], was: [Text], change: Change) -> Bool {
+  match change {
+    :add(chapters, _) => now == was + chapters.map(it => it.chapter)
+    :move(chapter, before) => is_moved(now, was, chapter, before)
+    :swap(first, second) => is_swapped(now, was, first, second)
+    :remove(chapter) => is_removed(now, was, chapter)
+    else => now == was
+  }
+}
+
+spec fn is_moved(now: [Text], was: [Text], chapter: Text, before: Text?) -> Bool {
+  from = was.find(chapter) else return false
+  place = if before is some(next) { was.find(next) } else { some(was.size) }
+  to = place else return false
+  if to <= from {
+    now == was[..to] + [chapter] + was[to..from] + was[from + 1..]
+  } else {
+    now == was[..from] + was[from + 1..to] + [chapter] + was[to..]
+  }
+}
+
+spec fn is_swapped(now: [Text], was: [Text], first: Text, second: Text) -> Bool {
+  i = was.find(first) else return false
+  j = was.find(second) else return false
+  now.size == was.size and every at, chapter in was {
+    now[at] == if at == i { second } else if at == j { first } else { chapter }
+  }
+}
+
+spec fn is_removed(now: [Text], was: [Text], chapter: Text) -> Bool {
+  was.find(chapter) is some(at) and now == was[..at] + was[at + 1..]
+}
+
 spec fn has_typed_date(change: Change) -> Bool {
   change is :add(_, _) | :reschedule(_, _, _) | :finish(_, _)
 }
 
 // A chapter that falls wholly on days off still needs a day when it's moved.
 pub fn length_of(slot: Slot, calendar: Calendar) -> Int {
+  claim never panics
+
   max(1, calendar.count(slot.starts, slot.ends))
 }
 
 type Editor { slots: List<Slot>, calendar: Calendar, today: Date }
 
 fn Editor.add(edit self, chapters: [Addition], from: Date) {
+  claim if succeeds {
+    chapters_of(@slots) == chapters_of(old @slots) + chapters.map(it => it.chapter)
+  }
+
   if @slots.size + chapters.size > max_chapters {
     fail calls.invalid("A plan can have up to {max_chapters} chapters.")
   }
 
   @check_start(@slots.size, from)
   var start = @calendar.first_from(from)
-  for Addition { chapter, days } in chapters {
+  for at, Addition { chapter, days } in chapters {
+    invariant chapters_of(@slots) == chapters_of(old @slots) + chapters[..at].map(it => it.chapter)
+
     if @slots.any(slot => slot.chapter == chapter) {
       fail calls.invalid("One of those chapters is already in the plan.")
     }
@@ -86,6 +139,15 @@ fn Editor.add(edit self, chapters: [Addition], from: Date) {
 }
 
 fn Editor.move(edit self, chapter: Str, before: Text?) {
+  claim if succeeds {
+    is_moved(chapters_of(@slots), chapters_of(old @slots), chapter, before)
+  }
+
+  claim if succeeds { is_permutation(chapters_of(@slots), chapters_of(old @slots)) }
+  claim if succeeds and are_in_order(old @slots) {
+    is_reordered(@slots, old @slots, @calendar, @today)
+  }
+
   from = @untaught(chapter)
   to = if before is some(next) { @untaught(next) } else { @slots.size }
   var order = copy @slots
@@ -95,12 +157,23 @@ fn Editor.move(edit self, chapter: Str, before: Text?) {
 }
 
 fn Editor.swap(edit self, first: Str, second: Str) {
+  claim if succeeds {
+    is_swapped(chapters_of(@slots), chapters_of(old @slots), first, second)
+  }
+
+  claim if succeeds { is_permutation(chapters_of(@slots), chapters_of(old @slots)) }
+  claim if succeeds and are_in_order(old @slots) {
+    is_reordered(@slots, old @slots, @calendar, @today)
+  }
+
   var order = copy @slots
   order.swap(@untaught(first), @untaught(second))
   @rearrange(order)
 }
 
 fn Editor.reschedule(edit self, chapter: Str, starts: Date, ends: Date) {
+  claim chapters_of(@slots) == chapters_of(old @slots)
+
   at = @untaught(chapter)
   @check_start(at, starts)
   @check_year(ends)
@@ -112,6 +185,8 @@ fn Editor.reschedule(edit self, chapter: Str, starts: Date, ends: Date) {
 }
 
 fn Editor.finish(edit self, chapter: Str, on: Date) {
+  claim chapters_of(@slots) == chapters_of(old @slots)
+
   at = @untaught(chapter)
   if on > @today { fail calls.invalid("That day hasn't come yet.") }
   @check_year(on)
@@ -127,6 +202,8 @@ fn Editor.finish(edit self, chapter: Str, on: Date) {
 }
 
 fn Editor.finish_overdue(edit self) {
+  claim chapters_of(@slots) == chapters_of(old @slots)
+
   for edit slot in @slots {
     if slot.is_overdue(@today) { slot.is_taught = true }
   }
@@ -143,6 +220,14 @@ fn Editor.reopen(edit self, chapter: Str) {
 
 // Moving it to the end first closes the gap that it leaves.
 fn Editor.remove(edit self, chapter: Str) {
+  claim if succeeds {
+    is_removed(chapters_of(@slots), chapters_of(old @slots), chapter)
+  }
+
+  claim if succeeds and are_in_order(old @slots) {
+    is_reordered(@slots, old @slots, @calendar, @today)
+  }
+
   @move(chapter, none)
   _ = @slots.pop()
 }
@@ -154,14 +239,22 @@ spec fn is_moved_whole(now: Slot, was: Slot, calendar: Calendar) -> Bool {
   now.chapter == was.chapter and length_of(now, calendar) == length_of(was, calendar)
 }
 
-// Whether the chapters that have been taught come first, without overlapping, and `order` leaves
-// them there.
-spec fn leaves_taught(order: [Slot], slots: [Slot]) -> Bool {
-  every at, slot in slots {
-    if slot.is_taught {
-      order[at] == slot
-        and (at == 0 or (slots[at - 1].is_taught and slots[at - 1].ends <= slot.starts))
+// What every drag, swap and taking out has in common.
+spec fn is_reordered(slots: [Slot], old_slots: [Slot], calendar: Calendar, today: Date) -> Bool {
+  every at, was in old_slots {
+    (not was.is_taught or slots.get(at) == was) and every now in slots {
+      if now.chapter == was.chapter {
+        length_of(now, calendar) == length_of(was, calendar)
+          and (was.starts < today or now.starts >= today)
+      }
     }
+  }
+}
+
+// Whether `slots` are in order, and `order` leaves those that have been taught where they are.
+spec fn leaves_taught(order: [Slot], slots: [Slot]) -> Bool {
+  are_in_order(slots) and every at, slot in slots {
+    if slot.is_taught { order[at] == slot }
   }
 }
 
@@ -174,10 +267,31 @@ fn Editor.place(self, chapter: Str, start: Int, days: Int) -> Slot {
 
 // Puts the chapters in a new order. Each keeps its number of class days.
 fn Editor.rearrange(edit self, order: [Slot]) {
-  proved require order.size == @slots.size
+  proved require is_permutation(order, @slots)
+  proved require if are_in_order(@slots) { leaves_taught(order, @slots) }
+  claim chapters_of(@slots) == chapters_of(order)
+  claim is_permutation(chapters_of(@slots), chapters_of(old @slots))
+  claim if are_in_order(old @slots) { is_reordered(@slots, old @slots, @calendar, @today) }
+
+  proof permutation_map(order, @slots, slot => slot.chapter)
+  prove every moved in order { @slots.has(moved) }
+  prove if are_in_order(@slots) {
+    every moved in order {
+      every was in @slots {
+        if moved.chapter == was.chapter { moved == was }
+      }
+    }
+  }
 
   @lay_out(order)
   @wait_for_today(order)
+  prove if are_in_order(old @slots) {
+    every at, now in @slots {
+      every was in old @slots {
+        if now.chapter == was.chapter { identical(order[at], was) }
+      }
+    }
+  }
 }
 
 // Starts where the plan did. A gap after the third chapter is still after the third.
@@ -272,6 +386,8 @@ fn Editor.replace(edit self, at: Size, take slot: Slot) {
 // ## Refusals
 
 fn Editor.position(self, chapter: Str) -> Size {
+  claim if succeeds { chapters_of(@slots).find(chapter) == result }
+
   @slots.find_where(slot => slot.chapter == chapter)
     else fail calls.invalid("That chapter isn't in the plan.")
 }

@@ -25,6 +25,7 @@ pub fn Plan.current(self) -> Slot? { @slots.first_where(slot => not slot.is_taug
 // Each chapter comes once, and doesn't start before the last one has ended. Those that have been
 // taught come first.
 pub fn Plan.is_in_order(self) -> Bool {
+  claim result == are_in_order(@slots)
   claim if result {
     every i in 0..@slots.size {
       every j in 0..i {
@@ -41,6 +42,24 @@ pub fn Plan.is_in_order(self) -> Bool {
   }
 
   Set.of(@slots.map(slot => slot.chapter)).size == @slots.size
+}
+
+pub spec fn are_in_order(slots: [Slot]) -> Bool {
+  has_no_repeats(slots) and has_no_overlap(slots) and has_taught_first(slots)
+}
+
+pub spec fn has_no_repeats(slots: [Slot]) -> Bool { slots.all_distinct(slot => slot.chapter) }
+
+pub spec fn has_no_overlap(slots: [Slot]) -> Bool {
+  every at in 1..slots.size { slots[at - 1].ends <= slots[at].starts }
+}
+
+pub spec fn has_taught_first(slots: [Slot]) -> Bool {
+  every at, slot in slots {
+    if slot.is_taught {
+      every i in 0..at { slots[i].is_taught }
+    }
+  }
 }
 
 pub fn Plan.finishes_before(self, chapter: Str, test_day: Date, today: Date) -> Bool {
