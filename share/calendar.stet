@@ -69,7 +69,13 @@ pub fn Calendar.date_of(self, number: Int) -> Date {
 // Later days have higher numbers.
 pub proof fn numbers_rise(calendar: Calendar, day: Date, later_day: Date) {
   claim if day < later_day { calendar.first_after(day) <= calendar.first_from(later_day) }
+  claim calendar.first_from(day) <= calendar.first_after(day)
 
+  few_holidays_between(
+    calendar,
+    weekdays_before(day.day_number()),
+    weekdays_before(day.day_number() + 1),
+  )
   if day < later_day {
     few_holidays_between(
       calendar,

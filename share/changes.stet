@@ -3,7 +3,7 @@
 import calls
 import time { Date }
 import ./calendar { Calendar, day_text, is_within_two_years }
-import ./plan { are_in_order, Plan, Slot }
+import ./plan { are_in_order, has_no_overlap, Plan, Slot }
 
 pub type ClassDays = Int where 1 <= it <= 90, "Enter from 1 to 90 class days."
 
@@ -25,7 +25,7 @@ pub type Change =
 // Returns the plan as the change leaves it, or fails with the reason for refusing.
 pub fn apply(plan: Plan, change: Change, calendar: Calendar, today: Date) -> Plan {
   // Only a date that the teacher types can put a chapter that's still to start on a past day.
-  claim if succeeds and plan.is_in_order() and not has_typed_date(change) {
+  claim if succeeds and are_in_order(plan.slots) and not has_typed_date(change) {
     every was in plan.slots {
       every now in result.slots {
         if now.chapter == was.chapter and was.starts >= today { now.starts >= today }
@@ -34,13 +34,17 @@ pub fn apply(plan: Plan, change: Change, calendar: Calendar, today: Date) -> Pla
   }
 
   // Reordering leaves what's been taught as it is, and every chapter its number of class days.
-  claim if succeeds and plan.is_in_order() and change is :move(_, _) | :swap(_, _) | :remove(_) {
+  claim if succeeds
+      and are_in_order(plan.slots)
+      and change is :move(_, _) | :swap(_, _) | :remove(_) {
     every at, was in plan.slots {
       (not was.is_taught or result.slots.get(at) == was) and every now in result.slots {
         if now.chapter == was.chapter { length_of(now, calendar) == length_of(was, calendar) }
       }
     }
   }
+
+  claim if succeeds and are_in_order(plan.slots) { are_in_order(result.slots) }
 
   // No chapter is dropped, repeated or moved, unless that's what was asked for.
   claim if succeeds {
@@ -116,6 +120,7 @@ pub fn length_of(slot: Slot, calendar: Calendar) -> Int {
 type Editor { slots: List<Slot>, calendar: Calendar, today: Date }
 
 fn Editor.add(edit self, chapters: [Addition], from: Date) {
+  claim if succeeds and are_in_order(old @slots) { are_in_order(@slots) }
   claim if succeeds {
     chapters_of(@slots) == chapters_of(old @slots) + chapters.map(it => it.chapter)
   }
@@ -126,8 +131,11 @@ fn Editor.add(edit self, chapters: [Addition], from: Date) {
 
   @check_start(@slots.size, from)
   var start = @calendar.first_from(from)
+  proof if @slots.last() is some(last) { calendar.numbers_rise(@calendar, last.ends, from) }
   for at, Addition { chapter, days } in chapters {
     invariant chapters_of(@slots) == chapters_of(old @slots) + chapters[..at].map(it => it.chapter)
+    invariant if are_in_order(old @slots) { are_in_order(@slots) }
+    invariant if @slots.last() is some(last) { @calendar.first_from(last.ends) <= start }
 
     if @slots.any(slot => slot.chapter == chapter) {
       fail calls.invalid("One of those chapters is already in the plan.")
@@ -145,7 +153,7 @@ fn Editor.move(edit self, chapter: Str, before: Text?) {
 
   claim if succeeds { is_permutation(chapters_of(@slots), chapters_of(old @slots)) }
   claim if succeeds and are_in_order(old @slots) {
-    is_reordered(@slots, old @slots, @calendar, @today)
+    are_in_order(@slots) and is_reordered(@slots, old @slots, @calendar, @today)
   }
 
   from = @untaught(chapter)
@@ -163,7 +171,7 @@ fn Editor.swap(edit self, first: Str, second: Str) {
 
   claim if succeeds { is_permutation(chapters_of(@slots), chapters_of(old @slots)) }
   claim if succeeds and are_in_order(old @slots) {
-    is_reordered(@slots, old @slots, @calendar, @today)
+    are_in_order(@slots) and is_reordered(@slots, old @slots, @calendar, @today)
   }
 
   var order = copy @slots
@@ -172,6 +180,7 @@ fn Editor.swap(edit self, first: Str, second: Str) {
 }
 
 fn Editor.reschedule(edit self, chapter: Str, starts: Date, ends: Date) {
+  claim if succeeds and are_in_order(old @slots) { are_in_order(@slots) }
   claim chapters_of(@slots) == chapters_of(old @slots)
 
   at = @untaught(chapter)
@@ -185,6 +194,7 @@ fn Editor.reschedule(edit self, chapter: Str, starts: Date, ends: Date) {
 }
 
 fn Editor.finish(edit self, chapter: Str, on: Date) {
+  claim if succeeds and are_in_order(old @slots) { are_in_order(@slots) }
   claim chapters_of(@slots) == chapters_of(old @slots)
 
   at = @untaught(chapter)
@@ -202,6 +212,7 @@ fn Editor.finish(edit self, chapter: Str, on: Date) {
 }
 
 fn Editor.finish_overdue(edit self) {
+  claim if are_in_order(old @slots) { are_in_order(@slots) }
   claim chapters_of(@slots) == chapters_of(old @slots)
 
   for edit slot in @slots {
@@ -210,6 +221,8 @@ fn Editor.finish_overdue(edit self) {
 }
 
 fn Editor.reopen(edit self, chapter: Str) {
+  claim if succeeds and are_in_order(old @slots) { are_in_order(@slots) }
+
   at = @position(chapter)
   if @slots.find_last_where(slot => slot.is_taught) != at {
     fail calls.invalid("Only the last chapter that was taught can be reopened.")
@@ -225,7 +238,7 @@ fn Editor.remove(edit self, chapter: Str) {
   }
 
   claim if succeeds and are_in_order(old @slots) {
-    is_reordered(@slots, old @slots, @calendar, @today)
+    are_in_order(@slots) and is_reordered(@slots, old @slots, @calendar, @today)
   }
 
   @move(chapter, none)
@@ -234,9 +247,11 @@ fn Editor.remove(edit self, chapter: Str) {
 
 // ## Working out dates
 
-// Whether it's the same chapter, with as many class days.
+// Whether it's the same chapter, with as many class days, and hasn't become taught.
 spec fn is_moved_whole(now: Slot, was: Slot, calendar: Calendar) -> Bool {
-  now.chapter == was.chapter and length_of(now, calendar) == length_of(was, calendar)
+  now.chapter == was.chapter
+    and length_of(now, calendar) == length_of(was, calendar)
+    and (was.is_taught or not now.is_taught)
 }
 
 // What every drag, swap and taking out has in common.
@@ -254,13 +269,26 @@ spec fn is_reordered(slots: [Slot], old_slots: [Slot], calendar: Calendar, today
 // Whether `slots` are in order, and `order` leaves those that have been taught where they are.
 spec fn leaves_taught(order: [Slot], slots: [Slot]) -> Bool {
   are_in_order(slots) and every at, slot in slots {
-    if slot.is_taught { order[at] == slot }
+    if slot.is_taught or order[at].is_taught { order[at] == slot }
   }
 }
 
 fn Editor.place(self, chapter: Str, start: Int, days: Int) -> Slot {
   claim result.chapter == chapter and @calendar.count(result.starts, result.ends) == days
   claim @calendar.first_after(result.starts) == start + 1
+  claim @calendar.first_from(result.ends) == start + days - 1 and not result.is_taught
+  claim every day: Date {
+    if @calendar.first_from(day) <= start { day <= result.starts }
+  } by {
+    calendar.numbers_rise(@calendar, result.starts, day)
+  }
+
+  claim every day: Date {
+    if @calendar.first_after(day) <= start { day <= result.starts }
+  } by {
+    calendar.numbers_rise(@calendar, result.starts, day)
+    calendar.numbers_rise(@calendar, day, day)
+  }
 
   Slot { chapter, starts: @calendar.date_of(start), ends: @calendar.date_of(start + days - 1) }
 }
@@ -271,25 +299,47 @@ fn Editor.rearrange(edit self, order: [Slot]) {
   proved require if are_in_order(@slots) { leaves_taught(order, @slots) }
   claim chapters_of(@slots) == chapters_of(order)
   claim is_permutation(chapters_of(@slots), chapters_of(old @slots))
-  claim if are_in_order(old @slots) { is_reordered(@slots, old @slots, @calendar, @today) }
+  claim if are_in_order(old @slots) {
+    are_in_order(@slots) and is_reordered(@slots, old @slots, @calendar, @today)
+  }
 
   proof permutation_map(order, @slots, slot => slot.chapter)
-  prove every moved in order { @slots.has(moved) }
-  prove if are_in_order(@slots) {
-    every moved in order {
-      every was in @slots {
-        if moved.chapter == was.chapter { moved == was }
+  @lay_out(order)
+  prove if are_in_order(old @slots) {
+    every at, was in old @slots {
+      if was.is_taught {
+        every i in 0..=at { @slots[i] == order[i] }
       }
     }
   }
 
-  @lay_out(order)
   @wait_for_today(order)
-  prove if are_in_order(old @slots) {
-    every at, now in @slots {
-      every was in old @slots {
-        if now.chapter == was.chapter { identical(order[at], was) }
-      }
+  proof if are_in_order(old @slots) {
+    new_dates_reorder(@slots, order, old @slots, @calendar, @today)
+  }
+}
+
+// Goes from what's known of each place in the new order to what's known of each chapter.
+proof fn new_dates_reorder(
+  slots: [Slot],
+  order: [Slot],
+  old_slots: [Slot],
+  calendar: Calendar,
+  today: Date,
+) {
+  require is_permutation(order, old_slots), leaves_taught(order, old_slots)
+  require slots.size == order.size, has_no_overlap(slots)
+  require every at, moved in order { is_moved_whole(slots[at], moved, calendar) }
+  require every at, moved in order { moved.starts < today or slots[at].starts >= today }
+  require every at, was in old_slots { not was.is_taught or slots[at] == was }
+  claim are_in_order(slots)
+  claim is_reordered(slots, old_slots, calendar, today)
+
+  permutation_distinct(order, old_slots, slot => slot.chapter)
+  prove every moved in order { old_slots.has(moved) }
+  prove every at, now in slots {
+    every was in old_slots {
+      if now.chapter == was.chapter { identical(order[at], was) }
     }
   }
 }
@@ -299,6 +349,7 @@ fn Editor.lay_out(edit self, order: [Slot]) {
   proved require order.size == @slots.size
   claim @slots.size == order.size
   claim every at, moved in order { is_moved_whole(@slots[at], moved, @calendar) }
+  claim has_no_overlap(@slots)
   claim if leaves_taught(order, old @slots) {
     every at, was in old @slots {
       if was.is_taught { @slots[at] == was }
@@ -308,6 +359,7 @@ fn Editor.lay_out(edit self, order: [Slot]) {
   var shift = 0  // How many more class days the chapters so far take than those that they replace.
   for at, moved in order {
     invariant every i in 0..at { is_moved_whole(@slots[i], order[i], @calendar) }
+    invariant every i in 1..at { @slots[i - 1].ends <= @slots[i].starts }
     invariant if leaves_taught(order, old @slots)
         and at < order.size
         and (old @slots)[at].is_taught {
@@ -340,6 +392,8 @@ fn Editor.wait_for_today(edit self, order: [Slot]) {
     if moved.starts >= @today { @slots[at].starts >= @today }
   }
 
+  claim if has_no_overlap(old @slots) { has_no_overlap(@slots) }
+
   // Nothing happens to the chapters before the first one that has moved.
   claim every at in 0..order.size {
     if every i in 0..=at { (old @slots)[i] == order[i] } { @slots[at] == order[at] }
@@ -347,6 +401,7 @@ fn Editor.wait_for_today(edit self, order: [Slot]) {
 
   for at, moved in order {
     invariant every i in 0..order.size { is_moved_whole(@slots[i], order[i], @calendar) }
+    invariant if has_no_overlap(old @slots) { has_no_overlap(@slots) }
     invariant every i in 0..at {
       if order[i].starts >= @today { @slots[i].starts >= @today }
     }
@@ -364,11 +419,20 @@ fn Editor.replace(edit self, at: Size, take slot: Slot) {
   claim @slots.size == old @slots.size and @slots[at] == old slot
   claim every i in 0..at { @slots[i] == (old @slots)[i] }
   claim every i in at + 1..@slots.size { is_moved_whole(@slots[i], (old @slots)[i], @calendar) }
+  spec fits =
+    has_no_overlap(old @slots) and (at == 0 or (old @slots)[at - 1].ends <= (old slot).starts)
+  claim if fits { has_no_overlap(@slots) }
 
   var old_end = @slots[at].ends
   @slots[at] = slot
   for next in at + 1..@slots.size {
     invariant every i in 0..at { @slots[i] == (old @slots)[i] }
+    invariant every i in next..@slots.size { @slots[i] == (old @slots)[i] }
+    invariant old_end == (old @slots)[next - 1].ends
+    invariant if fits {
+      every i in 1..next { @slots[i - 1].ends <= @slots[i].starts }
+    }
+
     invariant every i in at + 1..@slots.size {
       is_moved_whole(@slots[i], (old @slots)[i], @calendar)
     }

@@ -25,6 +25,7 @@ pub fn Plan.current(self) -> Slot? { @slots.first_where(slot => not slot.is_taug
 // Each chapter comes once, and doesn't start before the last one has ended. Those that have been
 // taught come first.
 pub fn Plan.is_in_order(self) -> Bool {
+  claim never panics
   claim result == are_in_order(@slots)
   claim if result {
     every i in 0..@slots.size {
@@ -39,9 +40,10 @@ pub fn Plan.is_in_order(self) -> Bool {
   for at in 1..@slots.size {
     (previous, slot) = (@slots[at - 1], @slots[at])
     if slot.starts < previous.ends or (slot.is_taught and not previous.is_taught) { return false }
+    if @slots[..at].any(earlier => earlier.chapter == slot.chapter) { return false }
   }
 
-  Set.of(@slots.map(slot => slot.chapter)).size == @slots.size
+  true
 }
 
 pub spec fn are_in_order(slots: [Slot]) -> Bool {

@@ -19,7 +19,12 @@ import ./state { database }
 
 // Only a teacher or the head, and the rules, can look inside a private row. This doesn't cover a
 // copy that's been made of one.
-claim never uses private_rows.read_as except [access.faculty, access.head, state.State.rules]
+claim never uses private_rows.read_as except [
+  access.faculty,
+  access.head,
+  state.State.rules,
+  state.State.invariants,
+]
 
 fn main() {
   system.private_file_modes()  // so that this machine's other users can't read what it saves

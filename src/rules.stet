@@ -33,8 +33,8 @@ fn Change.edits_own_plans(self) -> Bool {
   })
 }
 
-fn Change.keeps_order(self, reader: Reader) -> Bool {
-  @after.plans.all_changes(@before.plans, (_, _, new_plan) => {
+fn keeps_order(before: State, after: State, reader: Reader) -> Bool {
+  after.plans.all_changes(before.plans, (_, _, new_plan) => {
     stored = new_plan else return true
     stored.read(reader) is some(saved) and saved.plan.is_in_order()
   })

@@ -10,7 +10,7 @@ import server/saved_state
 import server/store
 import ../share/calendar { today_at }
 import ../share/changes { ClassDays }
-import ../share/plan { Plan, qualifies, Slot }
+import ../share/plan { are_in_order, Plan, qualifies, Slot }
 import ./roles { Role }
 
 // A form shows the message that follows each `where`.
@@ -111,7 +111,13 @@ pub State is saved_state.Stored {
     proved require exams
     plans = tx.keeps_rule("only its teacher changes a plan", change.edits_own_plans())
     proved require plans
-    tx.guard_rule("a plan teaches each chapter once, one after another", change.keeps_order(reader))
+
+    // This one's proof starts from plans that are in order, which `invariants` sees to.
+    order = keeps_order(before, after, reader)
+    tx.guard_rule("a plan teaches each chapter once, one after another", order)
+    if not tx.skips_proof {
+      proved require if before.has_orderly_plans(reader) { order }
+    }
 
     history = tx.keeps_rule("an announcement is never edited or removed", change.keeps_history())
     proved require history
@@ -123,6 +129,15 @@ pub State is saved_state.Stored {
       tx.keeps_rule("every batch finishes what's announced in time", change.is_fair(reader))
     proved require fairness
   }
+
+  // What's true of all the rows. A start also tests these, on rows that another release saved.
+  fn invariants(before: State, after: State, edit checks: saved_state.Checks) {
+    reader = private_rows.read_as(faculty_owner)
+    checks.guard_rule("every plan is in order", keeps_order(before, after, reader))
+    proved require if before.has_orderly_plans(reader) and checks.have_passed() {
+      after.has_orderly_plans(reader)
+    }
+  }
 }
 
 pub fn Announcement.is_open(self, today: Date) -> Bool { not @is_canceled and @exam.date >= today }
@@ -133,6 +148,12 @@ pub spec fn State.saved_slots(self, reader: Reader, key: CourseKey) -> [Slot] {
   saved = stored.read(reader) else return []
   saved.plan.slots
 }
+
+pub spec fn State.has_orderly_plans(self, reader: Reader) -> Bool {
+  every key: CourseKey { are_in_order(@saved_slots(reader, key)) }
+}
+
+pub proof fn new_state_is_valid(reader: Reader) { claim State {}.has_orderly_plans(reader) }
 
 // Whether there are batches, and every one finishes this chapter before the test day.
 pub fn State.is_ready(
