@@ -4,7 +4,7 @@ import calls
 import time { Date }
 import server/backend { Staff, User }
 import server/private_rows { Reader }
-import ../share/plan { Plan }
+import ../share/plan { Plan, Slot }
 import ./roles { Role }
 import ./state { CourseKey, SavedExam, faculty_owner, SavedPlan, SavedTopic, State }
 
@@ -15,6 +15,9 @@ pub fn is_faculty(user: User) -> Bool { user.role >= Role.teacher.rank() }
 
 pub fn faculty(user: User) -> Faculty {
   claim succeeds == (user.role >= Role.teacher.rank())
+  claim if succeeds {
+    result.id == user.id and result.is_head == (user.role >= Role.head.rank())
+  }
 
   if not is_faculty(user) {
     fail calls.forbidden("Only teachers and the academic head can see that.")
@@ -38,8 +41,14 @@ pub fn Faculty.answers_for(self, is_own_course: Bool) -> Bool { @is_head or is_o
 
 pub fn Faculty.teaches(self, db: State, key: CourseKey) -> Bool { db.teachers.get(key) == @id }
 
+pub spec fn Faculty.saved_slots(self, db: State, key: CourseKey) -> [Slot] {
+  db.saved_slots(@reader, key)
+}
+
 // Any teacher may read any plan, since they have to fit theirs around the others.
 pub fn Faculty.plan(self, db: State, key: CourseKey) -> SavedPlan {
+  claim result.plan.slots == @saved_slots(db, key)
+
   stored = db.plans.get(key) else return SavedPlan { plan: Plan {} }
   stored.read(@reader) else panic("every plan belongs to the faculty")
 }

@@ -14,8 +14,20 @@ pub data Course {
   plan: Plan,
 }
 
+// Whether there's one course for each batch, in order, with its saved plan and its teacher.
+pub spec fn are_as_saved(courses: [Course], db: State, viewer: Faculty, subject_id: Str) -> Bool {
+  courses.size == db.batches.entries().size and every at, course in courses {
+    course.batch_id == db.batches.entries()[at].0
+      and course.subject_id == subject_id
+      and course.plan.slots == viewer.saved_slots(db, (course.batch_id, subject_id))
+      and course.is_mine == viewer.teaches(db, (course.batch_id, subject_id))
+  }
+}
+
 // Has a course for every batch, even one that has no teacher or plan yet.
 pub fn of_subject(db: State, viewer: Faculty, subject_id: Str) -> List<Course> {
+  claim are_as_saved(result, db, viewer, subject_id)
+
   db.batches.all().to_list().map(((batch_id, batch)) => Course {
     batch_id,
     batch: batch.name,

@@ -28,7 +28,37 @@ pub data Strand { id: Text, subject: Subject, courses: List<Course> }
 // The exams are in order of date.
 pub data Snapshot { today: Date, days_off: List<Date>, strands: List<Strand>, exams: List<Exam> }
 
+// Whether it has just what's saved: every subject, with every batch's plan, and every exam.
+pub spec fn Snapshot.is_of(self, db: State, viewer: Faculty) -> Bool {
+  has_every_subject(@strands, db, viewer) and has_every_exam(@exams, db)
+}
+
+pub spec fn has_every_subject(strands: [Strand], db: State, viewer: Faculty) -> Bool {
+  strands.size == db.subjects.entries().size and every at, strand in strands {
+    (strand.id, strand.subject) == db.subjects.entries()[at]
+      and courses.are_as_saved(strand.courses, db, viewer, strand.id)
+  }
+}
+
+pub spec fn has_every_exam(exams: [Exam], db: State) -> Bool {
+  (every exam in exams { exam.is_as_saved(db) }) and every id: Text {
+    (db.is_announced(id) or db.drafts.row(id) is not none) == any exam in exams { exam.id == id }
+  }
+}
+
+// An exam that has been announced has the date and the chapters of its latest announcement.
+pub spec fn Exam.is_as_saved(self, db: State) -> Bool {
+  if @status is :draft { return not db.is_announced(@id) and @listed.is_empty() }
+  latest = db.announcements.row((@id, @version)) else return false
+  db.is_latest(@id, @version)
+    and @details.date == latest.exam.date
+    and (@status is :canceled) == latest.is_canceled
+    and @listed == latest.topics.map(topic => topic.chapter_id)
+}
+
 pub fn take_snapshot(db: State, viewer: Faculty, now: Moment) -> Snapshot {
+  claim if succeeds { result.is_of(db, viewer) and result.today == today_at(now) }
+
   strands = db.subjects.all().to_list().map(((id, subject)) => {
     Strand { id, subject, courses: courses.of_subject(db, viewer, id) }
   })
@@ -43,6 +73,8 @@ pub fn take_snapshot(db: State, viewer: Faculty, now: Moment) -> Snapshot {
 }
 
 pub fn find_exam(db: State, viewer: Faculty, id: Str) -> Exam {
+  claim if succeeds { result.id == id and result.is_as_saved(db) }
+
   if db.latest_announcement(id) is some((version, latest)) {
     return Exam {
       id,

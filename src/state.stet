@@ -180,12 +180,36 @@ pub fn State.is_ready(
   qualifies(plans, topic.chapter_id, test_day, today)
 }
 
+pub spec fn State.is_announced(self, exam_id: Str) -> Bool {
+  any number: Int { @announcements.row((exam_id, number)) is not none }
+}
+
+// Whether this is the announcement that stands for an exam, since none has a higher number.
+pub spec fn State.is_latest(self, exam_id: Str, number: Int) -> Bool {
+  @announcements.row((exam_id, number)) is not none and every later: Int {
+    later <= number or @announcements.row((exam_id, later)) is none
+  }
+}
+
 // Returns the announcement that stands for an exam, and its number.
 pub fn State.latest_announcement(self, exam_id: Str) -> (Int, Announcement)? {
-  number = @announcements.count_under(exam_id)
-  (number, try @announcements.get((exam_id, number)))
+  claim (result is none) == not @is_announced(exam_id)
+  claim if result is some((number, latest)) {
+    @is_latest(exam_id, number) and @announcements.row((exam_id, number)) == latest
+  }
+
+  key = try @announcements.all().under(exam_id).keys().last()
+  (key.1, try @announcements.get(key))
 }
 
 pub fn State.announced_ids(self) -> List<Text> {
-  @announcements.all().keys().filter(key => key.1 == 1).map(key => key.0)
+  claim every id: Text { result.has(id) == @is_announced(id) }
+  claim result.all_distinct(id => id)
+
+  keys = @announcements.all().keys()
+  prove every key in keys {
+    @announcements.row((key.0, key.1)) is not none and @is_announced(key.0)
+  }
+
+  Set.of(keys.map(key => key.0)).into_list()
 }
