@@ -65,7 +65,16 @@ pub spec fn has_taught_first(slots: [Slot]) -> Bool {
 }
 
 pub fn Plan.finishes_before(self, chapter: Str, test_day: Date, today: Date) -> Bool {
+  claim result == is_in_time(@slots, chapter, test_day, today)
+
   @slots.any(slot => slot.chapter == chapter and slot.expected_end(today) < test_day)
+}
+
+// What `finishes_before` has to mean, for claims. On the test day, a chapter has to be marked.
+pub spec fn is_in_time(slots: [Slot], chapter: Str, test_day: Date, today: Date) -> Bool {
+  any slot in slots {
+    slot.chapter == chapter and slot.ends < test_day and (slot.is_taught or today < test_day)
+  }
 }
 
 // `plans` has a plan for each batch, which is empty if nobody has made one.

@@ -10,7 +10,7 @@ import ./naming
 import ./notices { Notice }
 import ./slips { Slip }
 import ./snapshot { Exam, ExamDetails, find_exam, Snapshot, take_snapshot }
-import ./state { faculty_owner, SavedExam, State }
+import ./state { CourseKey, faculty_owner, SavedExam, State }
 import ./swaps { Swap }
 
 pub data ExamSummary { exam: Exam, qualifying: Int, held_back: Int, slipped: Int }
@@ -54,6 +54,12 @@ pub data ExamPage {
 }
 
 export query page(user: User, db: State, now: Now, id: Text) -> ExamPage {
+  claim if succeeds and access.faculty(user) returns viewer {
+    slips.are_all_real(result.slips, db, viewer, today_at(now)) and every key: CourseKey {
+      slips.has_each_slip(result.slips, db, viewer, today_at(now), id, key)
+    }
+  }
+
   viewer = access.faculty(user)
   (exam, center) = (find_exam(db, viewer, id), take_snapshot(db, viewer, now))
   ExamPage {

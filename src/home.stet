@@ -1,13 +1,14 @@
 // What the first screen shows each kind of person.
 import time { Date }
 import server/backend { Now, User }
+import ../share/calendar { today_at }
 import ./access
 import ./courses { Progress }
 import ./exams { ExamSummary }
 import ./notices { Board }
 import ./slips { Slip }
 import ./snapshot { Exam, take_snapshot }
-import ./state { State }
+import ./state { CourseKey, State }
 import ./swaps { Swap }
 
 // How far the head has got with setting the center up.
@@ -30,6 +31,17 @@ pub type Home = board(Board) | desk(Desk)
 const exams_shown = 3
 
 export query page(user: User, db: State, now: Now) -> Home {
+  // The faculty are shown each slip that they answer for, and no other flag.
+  claim if succeeds and access.faculty(user) returns viewer {
+    result is :desk(desk)
+      and slips.are_all_real(desk.slips, db, viewer, today_at(now))
+      and every exam_id: Text {
+        every key: CourseKey {
+          slips.has_each_slip(desk.slips, db, viewer, today_at(now), exam_id, key)
+        }
+      }
+  }
+
   if not access.is_faculty(user) { return :board(notices.board(db, now)) }
 
   viewer = access.faculty(user)

@@ -3,7 +3,7 @@ import calls { Seen }
 import time { Date }
 import server/backend { Now, User }
 import server/private_rows { Private }
-import ../share/calendar { Calendar }
+import ../share/calendar { Calendar, today_at }
 import ../share/changes { Change }
 import ../share/plan { Plan }
 import ../share/stakes { Effect, Stake }
@@ -30,6 +30,12 @@ pub data PlanPage {
 }
 
 export query page(user: User, db: State, now: Now, batch_id: Text, subject_id: Text) -> PlanPage {
+  claim if succeeds and access.faculty(user) returns viewer {
+    slips.are_all_real(result.slips, db, viewer, today_at(now)) and every exam_id: Text {
+      slips.has_each_slip(result.slips, db, viewer, today_at(now), exam_id, (batch_id, subject_id))
+    }
+  }
+
   viewer = access.faculty(user)
   center = take_snapshot(db, viewer, now)
   strand = center.strand(subject_id)

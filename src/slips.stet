@@ -1,12 +1,15 @@
 // Flags each announced chapter that a batch will no longer finish in time. A flag is worked out
 // whenever it's asked for, so it appears whatever the cause, and goes once that's put right.
+part proofs/slips
+
 import time { Date }
 import server/backend { Now, User }
+import ../share/plan
 import ./access { Faculty }
 import ./courses { Course }
 import ./coverage { holding_back }
 import ./snapshot { Exam, Snapshot, Strand, take_snapshot }
-import ./state { Chapter, State }
+import ./state { Chapter, CourseKey, State }
 
 // `unmarked` is a chapter that was planned in time, and wasn't marked as taught by the test day.
 pub type Cause = finishes_on(Date) | unmarked | unplanned
@@ -26,6 +29,56 @@ pub data Slip {
   reason: Text? = none,
 }
 
+// Whether the announcement that stands for a coming test lists a chapter that this course's saved
+// plan doesn't finish in time.
+pub spec fn is_slipping(
+  db: State,
+  viewer: Faculty,
+  today: Date,
+  exam_id: Str,
+  chapter_id: Str,
+  key: CourseKey,
+) -> Bool {
+  db.batches.row(key.0) is not none and db.has_chapter(key.1, chapter_id) and any number: Int {
+    db.is_latest(exam_id, number)
+      and db.announcements.row((exam_id, number)) is some(latest)
+      and not latest.is_canceled
+      and today <= latest.exam.date
+      and (any topic in latest.topics { topic.chapter_id == chapter_id })
+      and not plan.is_in_time(viewer.saved_slots(db, key), chapter_id, latest.exam.date, today)
+  }
+}
+
+// Whether each flag is for a real slip, in a course that this person answers for.
+pub spec fn are_all_real(slips: [Slip], db: State, viewer: Faculty, today: Date) -> Bool {
+  every slip in slips {
+    is_slipping(db, viewer, today, slip.exam_id, slip.chapter_id, (slip.batch_id, slip.subject_id))
+      and viewer.answers_for(viewer.teaches(db, (slip.batch_id, slip.subject_id)))
+  }
+}
+
+// Whether each slip in this course, for this test, has a flag if this person answers for it.
+pub spec fn has_each_slip(
+  slips: [Slip],
+  db: State,
+  viewer: Faculty,
+  today: Date,
+  exam_id: Str,
+  key: CourseKey,
+) -> Bool {
+  every chapter_id: Text {
+    if is_slipping(db, viewer, today, exam_id, chapter_id, key)
+        and viewer.answers_for(viewer.teaches(db, key)) {
+      any slip in slips {
+        slip.exam_id == exam_id
+          and slip.chapter_id == chapter_id
+          and slip.batch_id == key.0
+          and slip.subject_id == key.1
+      }
+    }
+  }
+}
+
 // For the badge that's on every screen.
 export query count(user: User, db: State, now: Now) -> Int {
   viewer = access.faculty(user)
@@ -33,16 +86,11 @@ export query count(user: User, db: State, now: Now) -> Int {
 }
 
 pub fn flagged_for(db: State, viewer: Faculty, center: Snapshot) -> List<Slip> {
-  // No slip is missed, for the head or for the teacher whose batch it is.
-  claim every exam in center.exams {
-    every strand in center.strands {
-      every chapter in strand.subject.chapters {
-        every course in strand.courses {
-          if is_late(exam, chapter, course, center.today) and viewer.answers_for(course.is_mine) {
-            any slip in result { is_about(slip, exam, chapter, course) }
-          }
-        }
-      }
+  proved require center.is_of(db, viewer)
+  claim are_all_real(result, db, viewer, center.today)
+  claim every exam_id: Text {
+    every key: CourseKey {
+      has_each_slip(result, db, viewer, center.today, exam_id, key)
     }
   }
 
@@ -51,22 +99,28 @@ pub fn flagged_for(db: State, viewer: Faculty, center: Snapshot) -> List<Slip> {
     every strand in center.strands { covers(all, exam, strand, center.today) }
   }
 
-  all
+  proof none_is_false(all, center, db, viewer)
+  shown = all
     .filter(slip => viewer.answers_for(slip.is_mine))
     .map(slip => Slip { ..slip, reason: reason_for(db, viewer, slip) })
+  proof none_is_missed(shown, center, db, viewer)
+  shown
 }
 
 spec fn is_late(exam: Exam, chapter: Chapter, course: Course, today: Date) -> Bool {
-  exam.status is :announced
-    and today <= exam.details.date
-    and exam.listed.has(chapter.id)
-    and not course.plan.finishes_before(chapter.id, exam.details.date, today)
+  exam.status is :announced and today <= exam.details.date and misses(exam, chapter, course, today)
+}
+
+spec fn misses(exam: Exam, chapter: Chapter, course: Course, today: Date) -> Bool {
+  exam.listed.has(chapter.id)
+    and not plan.is_in_time(course.plan.slots, chapter.id, exam.details.date, today)
 }
 
 spec fn is_about(slip: Slip, exam: Exam, chapter: Chapter, course: Course) -> Bool {
   slip.exam_id == exam.id
     and slip.chapter_id == chapter.id
     and slip.batch_id == course.batch_id
+    and slip.subject_id == course.subject_id
     and slip.is_mine == course.is_mine
 }
 
@@ -77,6 +131,15 @@ spec fn covers(slips: [Slip], exam: Exam, strand: Strand, today: Date) -> Bool {
       if is_late(exam, chapter, course, today) {
         any slip in slips { is_about(slip, exam, chapter, course) }
       }
+    }
+  }
+}
+
+// Whether this is about one of the subject's chapters, and a batch that's late with it.
+spec fn is_founded(slip: Slip, exam: Exam, strand: Strand, today: Date) -> Bool {
+  any chapter in strand.subject.chapters {
+    any course in strand.courses {
+      is_about(slip, exam, chapter, course) and misses(exam, chapter, course, today)
     }
   }
 }
@@ -95,6 +158,10 @@ pub fn count_chapters(center: Snapshot, exam: Exam) -> Int {
 
 fn of_exam(center: Snapshot, exam: Exam) -> List<Slip> {
   claim every strand in center.strands { covers(result, exam, strand, center.today) }
+  claim every slip in result {
+    exam.is_upcoming(center.today)
+      and any strand in center.strands { is_founded(slip, exam, strand, center.today) }
+  }
 
   if not exam.is_upcoming(center.today) { return [] }
   center.strands.flat_map(strand => of_strand(exam, strand, center.today))
@@ -102,6 +169,7 @@ fn of_exam(center: Snapshot, exam: Exam) -> List<Slip> {
 
 fn of_strand(exam: Exam, strand: Strand, today: Date) -> List<Slip> {
   claim covers(result, exam, strand, today)
+  claim every slip in result { is_founded(slip, exam, strand, today) }
 
   strand.subject.chapters.flat_map(chapter => of_chapter(exam, chapter, strand.courses, today))
 }
@@ -110,6 +178,12 @@ fn of_chapter(exam: Exam, chapter: Chapter, courses: [Course], today: Date) -> L
   claim every course in courses {
     if is_late(exam, chapter, course, today) {
       any slip in result { is_about(slip, exam, chapter, course) }
+    }
+  }
+
+  claim every slip in result {
+    any course in courses {
+      is_about(slip, exam, chapter, course) and misses(exam, chapter, course, today)
     }
   }
 

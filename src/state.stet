@@ -180,6 +180,10 @@ pub fn State.is_ready(
   qualifies(plans, topic.chapter_id, test_day, today)
 }
 
+pub spec fn State.has_chapter(self, subject_id: Str, chapter_id: Str) -> Bool {
+  @subjects.row(subject_id) is some(subject) and any it in subject.chapters { it.id == chapter_id }
+}
+
 pub spec fn State.is_announced(self, exam_id: Str) -> Bool {
   any number: Int { @announcements.row((exam_id, number)) is not none }
 }
