@@ -111,6 +111,12 @@ fn add(edit db: State, id: Str, take announcement: Announcement, today: Date) {
 
 // Returns the chapters in the syllabus's order.
 fn topics_for(db: State, chapter_ids: [Text]) -> List<SavedTopic> {
+  claim if succeeds {
+    every topic in result {
+      chapter_ids.has(topic.chapter_id) and db.has_chapter(topic.subject_id, topic.chapter_id)
+    }
+  }
+
   if chapter_ids.is_empty() { fail calls.invalid("Choose at least one chapter.") }
   wanted = Set.of(chapter_ids)
   topics = db.subjects.all().to_list().flat_map(((subject_id, subject)) => {

@@ -68,3 +68,18 @@ fn Change.is_fair(self, reader: Reader) -> Bool {
     announcement.topics.all(topic => @after.is_ready(reader, topic, announcement.exam.date, @today))
   })
 }
+
+fn Change.keeps_listed(self) -> Bool {
+  are_known = @after.announcements.all_changes(@before.announcements, (_, _, added) => {
+    announcement = added else return true
+    announcement.topics.all(topic => @after.has_chapter(topic.subject_id, topic.chapter_id))
+  })
+
+  are_known and @after.subjects.all_changes(@before.subjects, (_, old_subject, new_subject) => {
+    was = old_subject else return true
+    was.chapters.all(chapter => {
+      (new_subject is some(now) and now.chapters.any(it => it.id == chapter.id))
+        or not @before.is_listed(chapter.id, @today)
+    })
+  })
+}

@@ -128,6 +128,10 @@ pub State is saved_state.Stored {
     fairness =
       tx.keeps_rule("every batch finishes what's announced in time", change.is_fair(reader))
     proved require fairness
+
+    // Flags and swaps go through the syllabus, so they'd miss a listed chapter that wasn't in it.
+    listed = tx.keeps_rule("a coming test's chapters are in the syllabus", change.keeps_listed())
+    proved require listed
   }
 
   // What's true of all the rows. A start also tests these, on rows that another release saved.
@@ -180,8 +184,12 @@ pub fn State.is_ready(
   qualifies(plans, topic.chapter_id, test_day, today)
 }
 
-pub spec fn State.has_chapter(self, subject_id: Str, chapter_id: Str) -> Bool {
-  @subjects.row(subject_id) is some(subject) and any it in subject.chapters { it.id == chapter_id }
+pub fn State.has_chapter(self, subject_id: Str, chapter_id: Str) -> Bool {
+  claim result
+    == (@subjects.row(subject_id) is some(it)
+      and any chapter in it.chapters { chapter.id == chapter_id })
+
+  @subjects.get(subject_id) is some(subject) and subject.chapters.any(it => it.id == chapter_id)
 }
 
 pub spec fn State.is_announced(self, exam_id: Str) -> Bool {
@@ -216,4 +224,25 @@ pub fn State.announced_ids(self) -> List<Text> {
   }
 
   Set.of(keys.map(key => key.0)).into_list()
+}
+
+// Whether the chapter is on the list that stands for a coming test.
+pub fn State.is_listed(self, chapter_id: Str, today: Date) -> Bool {
+  claim result == any id: Text { @lists(id, chapter_id, today) }
+
+  @announced_ids().any(id => {
+    @latest_announcement(id) is some((_, latest))
+      and latest.is_open(today)
+      and latest.topics.any(topic => topic.chapter_id == chapter_id)
+  })
+}
+
+pub spec fn State.lists(self, exam_id: Str, chapter_id: Str, today: Date) -> Bool {
+  any number: Int {
+    @is_latest(exam_id, number)
+      and @announcements.row((exam_id, number)) is some(latest)
+      and not latest.is_canceled
+      and today <= latest.exam.date
+      and any topic in latest.topics { topic.chapter_id == chapter_id }
+  }
 }

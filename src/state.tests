@@ -8,7 +8,8 @@ import ../share/plan { slot, taught }
 fn sample_state() -> State {
   var sample = State {}
   for id in ["a", "b"] { sample.batches.insert(id, Batch { name: id }) }
-  sample.subjects.insert("physics", Subject { name: "Physics" })
+  sample.subjects.insert("physics", physics(["units", "waves"]))
+  sample.subjects.insert("maths", Subject { name: "Maths" })
   sample.teachers.insert(("a", "physics"), "verma")
   sample.teachers.insert(("b", "physics"), "iyer")
   put_plan(edit sample, "a", [slot("units", 1, 6)])
@@ -17,6 +18,10 @@ fn sample_state() -> State {
   sample.announcements.insert(("over", 1), Announcement { ..units_on(7), topics: [] })
   sample.announcements.insert(("off", 1), Announcement { ..units_on(14), is_canceled: true })
   sample
+}
+
+fn physics(ids: [Text]) -> Subject {
+  Subject { name: "Physics", chapters: ids.map(id => Chapter { id, name: "A chapter", days: 3 }) }
 }
 
 fn units_on(day: Int, reason: Reason = "") -> Announcement {
@@ -55,7 +60,9 @@ test "only the head changes how the center is set up" {
   role = each(Role.student, Role.teacher, Role.head)
   expect is_allowed("ann", role, db => db.batches.put("c", Batch { name: "C" })) == (role is :head)
   expect is_allowed("ann", role, db => db.batches.remove("b")) == (role is :head)
-  expect is_allowed("ann", role, db => db.subjects.remove("physics")) == (role is :head)
+  expect is_allowed("ann", role, db => db.subjects.put("physics", physics(["units"])))
+    == (role is :head)
+  expect is_allowed("ann", role, db => db.subjects.remove("maths")) == (role is :head)
   expect is_allowed("ann", role, db => db.teachers.put(("a", "physics"), "ann")) == (role is :head)
 
   holi = Holiday { name: "Holi", first: march(22), last: march(23) }
@@ -125,4 +132,20 @@ test "on the test day, a chapter is announced only if every batch has marked it 
   put_plan(edit db, "b", [in_b])
   expect is_allowed_in(db, "head", :head, it => it.announcements.put(("new", 1), units_on(8)))
     == is_fair
+}
+
+test "a chapter stays in the syllabus while it's on the list for a coming test" {
+  var db = sample_state()
+  expect not is_allowed("head", :head, it => it.subjects.put("physics", physics(["waves"])))
+  expect not is_allowed("head", :head, it => it.subjects.remove("physics"))
+
+  // It's still on this test's first list, and on that of one that's been canceled.
+  db.announcements.put(("coming", 2), Announcement { ..units_on(14, reason: "Late"), topics: [] })
+  expect is_allowed_in(db, "head", :head, it => it.subjects.put("physics", physics(["waves"])))
+}
+
+test "a chapter that isn't in the syllabus isn't announced, though every plan has it" {
+  var db = sample_state()
+  db.subjects.put("physics", physics(["waves"]))
+  expect not is_allowed_in(db, "head", :head, it => it.announcements.put(("new", 1), units_on(14)))
 }

@@ -1,6 +1,6 @@
 // The subjects and their chapters, which are the same for every batch.
 import calls { Edit }
-import server/backend { Now, Staff, Tx, User }
+import server/backend { Staff, Tx, User }
 import ../share/changes { ClassDays, max_chapters }
 import ./access
 import ./naming
@@ -116,9 +116,15 @@ export mutation move_chapter(_: Staff, edit db: State, subject_id: Text, id: Tex
   db.subjects.put(subject_id, subject)
 }
 
-export mutation remove_chapter(staff: Staff, edit db: State, now: Now, subject_id: Text, id: Text) {
+export mutation remove_chapter(
+  staff: Staff,
+  edit db: State,
+  edit tx: Tx,
+  subject_id: Text,
+  id: Text,
+) {
   var subject = find(db, subject_id)
-  check_unused(take_snapshot(db, access.head(staff), now), id)
+  check_unused(take_snapshot(db, access.head(staff), tx.now), id)
   _ = subject.chapters.remove(position_of(subject, id))
   for edit chapter in subject.chapters { chapter.builds_on.retain(it => it != id) }
   db.subjects.put(subject_id, subject)
@@ -126,6 +132,10 @@ export mutation remove_chapter(staff: Staff, edit db: State, now: Now, subject_i
 
 // Only a plan's teacher may change it, so the head has to wait for them to take the chapter out.
 fn check_unused(center: Snapshot, id: Str) {
+  claim if succeeds {
+    every exam in center.exams { not (exam.is_upcoming(center.today) and exam.listed.has(id)) }
+  }
+
   for course in center.strands.flat_map(strand => strand.courses) {
     if course.plan.slot_of(id) is not none {
       fail calls.invalid(
