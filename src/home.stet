@@ -31,6 +31,11 @@ pub type Home = board(Board) | desk(Desk)
 const exams_shown = 3
 
 export query page(user: User, db: State, now: Now) -> Home {
+  // Students are shown the latest announcement for each test, and every change.
+  claim if not access.is_faculty(user) {
+    succeeds and result is :board(board) and board.is_of(db, today_at(now))
+  }
+
   // The faculty are shown each slip that they answer for, and no other flag.
   claim if succeeds and access.faculty(user) returns viewer {
     result is :desk(desk)

@@ -32,8 +32,17 @@ pub data Notice {
 pub data Board { upcoming: List<Notice>, past: List<Notice>, today: Date }
 
 pub fn board(db: State, now: Moment) -> Board {
+  claim result.is_of(db, today_at(now))
+
   today = today_at(now)
-  notices = db.announced_ids().filter_map(id => find(db, id)).sorted_by(notice => notice.date)
+  notices = find_all(db).sorted_by(notice => notice.date)
+  prove every notice in notices { notice.is_of(db) }
+  prove every id: Text {
+    if db.is_announced(id) {
+      any notice in notices { notice.id == id }
+    }
+  }
+
   Board {
     upcoming: notices.filter(notice => notice.date >= today),
     past: notices.filter(notice => notice.date < today).reversed(),
@@ -41,27 +50,80 @@ pub fn board(db: State, now: Moment) -> Board {
   }
 }
 
+fn find_all(db: State) -> List<Notice> {
+  claim every notice in result { notice.is_of(db) }
+  claim every id: Text {
+    if db.is_announced(id) {
+      any notice in result { notice.id == id }
+    }
+  }
+
+  db.announced_ids().map(id => find(db, id) else panic("it has been announced"))
+}
+
 // Returns none if the test hasn't been announced.
 pub fn find(db: State, id: Str) -> Notice? {
-  history = db.announcements.all().under(id).values()
-  latest = try history.last()
-  var updates = List<Update>()
-  for at in reverse 1..history.size { updates.push(compare(history[at - 1], history[at], at + 1)) }
+  claim (result is none) == not db.is_announced(id)
+  claim if result is some(notice) { notice.id == id and notice.is_of(db) }
 
+  history = db.history(id)
+  (_, latest) = try history.last()
+  updates = updates_in(history)
+  prove every i in 1..history.size { history[i - 1].0 < history[i].0 }
+  prove every j, earlier in history {
+    every i, later in history {
+      if later.0 == earlier.0 + 1 { i == j + 1 }
+    }
+  }
+
+  prove db.is_latest(id, history[history.size - 1].0)
   Notice {
     id,
     name: latest.exam.name,
     date: latest.exam.date,
     is_canceled: latest.is_canceled,
     subjects: by_subject(latest.topics),
-    announced_on: today_at(history[0].at),
+    announced_on: today_at(history[0].1.at),
     updates,
   }
 }
 
+fn updates_in(history: [(Int, Announcement)]) -> List<Update> {
+  claim every i in 1..history.size {
+    any update in result {
+      update.number == history[i].0 and update.tells(history[i - 1].1, history[i].1)
+    }
+  }
+
+  var updates = List<Update>()
+  for at in reverse 1..history.size {
+    invariant every i in at..history.size {
+      any update in updates {
+        update.number == history[i].0 and update.tells(history[i - 1].1, history[i].1)
+      }
+    }
+
+    updates.push(compare(history[at - 1].1, history[at].1, history[at].0))
+  }
+
+  updates
+}
+
 fn by_subject(topics: [SavedTopic]) -> List<SubjectTopics> {
+  claim has_just(result, topics)
+
   var chapters = Map<Text, List<Text>>()
-  for topic in topics {
+  for at, topic in topics {
+    invariant every done in topics[..at] {
+      chapters.get(done.subject) is some(names) and names.has(done.chapter)
+    }
+
+    invariant every subject, names in chapters {
+      every name in names {
+        any it in topics { it.subject == subject and it.chapter == name }
+      }
+    }
+
     chapters.get_or_insert(topic.subject, []).push(topic.chapter)
   }
 
@@ -69,6 +131,8 @@ fn by_subject(topics: [SavedTopic]) -> List<SubjectTopics> {
 }
 
 fn compare(before: Announcement, after: Announcement, number: Int) -> Update {
+  claim result.number == number and result.tells(before, after)
+
   (was, now) = (before.exam, after.exam)
   Update {
     number,
@@ -84,6 +148,8 @@ fn compare(before: Announcement, after: Announcement, number: Int) -> Update {
 
 // A chapter that has been renamed counts as a different one, since that's how it looks to students.
 fn missing_from(others: [SavedTopic], topics: [SavedTopic]) -> List<Text> {
+  claim names_just_new(result, others, topics)
+
   topics
     .filter(
       topic => not others.any(
@@ -92,3 +158,88 @@ fn missing_from(others: [SavedTopic], topics: [SavedTopic]) -> List<Text> {
     )
     .map(topic => "{topic.chapter} ({topic.subject})")
 }
+
+// ## What students have to be told
+
+// Whether the board has every announced test, on the right side of today, and nothing else.
+pub spec fn Board.is_of(self, db: State, today: Date) -> Bool {
+  (every notice in @upcoming { notice.is_of(db) and notice.date >= today })
+    and (every notice in @past { notice.is_of(db) and notice.date < today })
+    and every id: Text {
+      if db.is_announced(id) {
+        (any notice in @upcoming { notice.id == id }) or (any notice in @past { notice.id == id })
+      }
+    }
+}
+
+pub spec fn Notice.is_of(self, db: State) -> Bool {
+  opaque
+  db.is_announced(@id) and @shows_latest(db) and @shows_changes(db)
+}
+
+spec fn Notice.shows_latest(self, db: State) -> Bool {
+  every number: Int {
+    if db.is_latest(@id, number) and db.announcements.row((@id, number)) is some(latest) {
+      @name == latest.exam.name
+        and @date == latest.exam.date
+        and @is_canceled == latest.is_canceled
+        and has_just(@subjects, latest.topics)
+    }
+  }
+}
+
+// Whether each topic is listed under its subject, and no other chapter is.
+spec fn has_just(subjects: [SubjectTopics], topics: [SavedTopic]) -> Bool {
+  (every topic in topics {
+    any it in subjects {
+      it.subject == topic.subject and it.chapters.has(topic.chapter)
+    }
+  })
+    and every it in subjects {
+      every chapter in it.chapters {
+        any topic in topics { topic.subject == it.subject and topic.chapter == chapter }
+      }
+    }
+}
+
+// Whether each announcement that follows another has an update.
+spec fn Notice.shows_changes(self, db: State) -> Bool {
+  every number: Int {
+    if db.announcements.row((@id, number)) is some(after)
+        and number > 1
+        and db.announcements.row((@id, number - 1)) is some(before) {
+      any update in @updates { update.number == number and update.tells(before, after) }
+    }
+  }
+}
+
+spec fn Update.tells(self, before: Announcement, after: Announcement) -> Bool {
+  opaque
+  (was, now) = (before.exam, after.exam)
+  @reason == after.reason
+    and @is_cancellation == after.is_canceled
+    and (if was.name == now.name {
+      @old_name is none
+    } else {
+      @old_name is some(name) and name == was.name
+    })
+    and (if was.date == now.date { @moved is none } else { @moved == (was.date, now.date) })
+    and names_just_new(@added, before.topics, after.topics)
+    and (after.is_canceled or names_just_new(@removed, after.topics, before.topics))
+}
+
+// Whether `names` has each of the topics that isn't among the others, and nothing else.
+spec fn names_just_new(names: [Text], others: [SavedTopic], topics: [SavedTopic]) -> Bool {
+  (every topic in topics { is_among(topic, others) or names.has(label(topic)) })
+    and every name in names {
+      any topic in topics { not is_among(topic, others) and name == label(topic) }
+    }
+}
+
+spec fn is_among(topic: SavedTopic, others: [SavedTopic]) -> Bool {
+  any it in others {
+    it.chapter_id == topic.chapter_id and it.chapter == topic.chapter
+  }
+}
+
+spec fn label(topic: SavedTopic) -> [u8] { topic.chapter + " (" + topic.subject + ")" }

@@ -214,6 +214,25 @@ pub fn State.latest_announcement(self, exam_id: Str) -> (Int, Announcement)? {
   (key.1, try @announcements.get(key))
 }
 
+// Returns each of an exam's announcements and its number, oldest first.
+pub fn State.history(self, exam_id: Str) -> List<(Int, Announcement)> {
+  claim every (number, announcement) in result {
+    @announcements.row((exam_id, number)) == announcement
+  }
+
+  claim every number: Int {
+    if @announcements.row((exam_id, number)) is not none {
+      any it in result { it.0 == number }
+    }
+  }
+
+  claim every i in 0..result.size {
+    every j in 0..i { result[j].0 < result[i].0 }
+  }
+
+  @announcements.all().under(exam_id).to_list().map(((key, announcement)) => (key.1, announcement))
+}
+
 pub fn State.announced_ids(self) -> List<Text> {
   claim every id: Text { result.has(id) == @is_announced(id) }
   claim result.all_distinct(id => id)
