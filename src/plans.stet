@@ -1,17 +1,17 @@
 // Reading and changing a teacher's plan.
 import calls { Seen }
 import time { Date }
-import server/backend { Now, User }
+import server/backend { Now, Tx, User }
 import server/private_rows { Private }
 import ../share/calendar { Calendar, today_at }
 import ../share/changes { Change }
-import ../share/plan { Plan }
+import ../share/plan { are_in_order, Plan }
 import ../share/stakes { Effect, Stake }
-import ./access
+import ./access { Faculty }
 import ./courses { Course }
 import ./slips { Slip }
 import ./snapshot { take_snapshot }
-import ./state { Excuse, faculty_owner, SavedPlan, State, Subject }
+import ./state { CourseKey, Excuse, faculty_owner, SavedPlan, State, Subject }
 import ./swaps { Swap }
 import ./syllabus { ListedSubject }
 
@@ -63,7 +63,7 @@ export query page(user: User, db: State, now: Now, batch_id: Text, subject_id: T
 export mutation change(
   user: User,
   edit db: State,
-  now: Now,
+  edit tx: Tx,
   batch_id: Text,
   subject_id: Text,
   seen: Seen<Plan>,
@@ -75,40 +75,69 @@ export mutation change(
   key = (batch_id, subject_id)
   saved = viewer.plan_to_change(db, key)
   seen.check_unchanged(saved.plan)
+  changed = after_change(db, viewer, tx.now, key, saved, change, reason, shown)
+  db.plans.put(key, Private(faculty_owner, changed))
+}
+
+fn after_change(
+  db: State,
+  viewer: Faculty,
+  now: Moment,
+  key: CourseKey,
+  saved: SavedPlan,
+  change: Change,
+  reason: Reason,
+  shown: Plan?,
+) -> SavedPlan {
+  claim if succeeds and shown is some(expected) { result.plan == expected }
+  claim if succeeds and are_in_order(saved.plan.slots) { are_in_order(result.plan.slots) }
+  claim if succeeds { db.explains_slips(key.1, saved.plan, result, today_at(now)) }
+
   center = take_snapshot(db, viewer, now)
-  strand = center.strand(subject_id)
+  strand = center.strand(key.1)
   plan = changes.apply(saved.plan, change, Calendar(center.days_off), center.today)
   if shown is some(expected) and expected != plan {
     fail calls.invalid("That would now give different dates. Check them, and try again.")
   }
 
   check_in_syllabus(plan, strand.subject)
-  effects = stakes.effects(saved.plan, plan, center.stakes(strand, batch_id), center.today)
-  excuses = excuses_after(saved.excuses, effects, reason, strand.subject)
-  db.plans.put(key, Private(faculty_owner, SavedPlan { plan, excuses }))
+  at_stake = center.stakes(strand, key.0)
+  proof snapshot.stakes_have_every_list(at_stake, center, strand, db)
+  effects = stakes.effects(saved.plan, plan, at_stake, center.today)
+  SavedPlan { plan, excuses: excuses_after(saved.excuses, effects, reason, strand.subject) }
 }
 
 // A slip is never refused, since the plan has to say what will really happen. But the teacher has
 // to know of it, and say why.
 fn excuses_after(
-  take excuses: List<Excuse>,
+  excuses: [Excuse],
   effects: [Effect],
   reason: Reason,
   subject: Subject,
 ) -> List<Excuse> {
-  for Effect { exam_id, exam, chapter, impact } in effects {
-    excuses.retain(it => it.exam_id != exam_id or it.chapter_id != chapter)
-    if impact is not :slips { continue }
-    if reason.is_blank() {
-      fail calls.invalid(
-        "That makes {subject.name_of(chapter)} late for {exam}, so it needs a reason."
-      )
+  claim fails == (reason.is_blank() and any effect in effects { effect.impact is :slips })
+  claim if succeeds {
+    every effect in effects {
+      if effect.impact is :slips {
+        any it in result {
+          it.exam_id == effect.exam_id and it.chapter_id == effect.chapter and it.reason == reason
+        }
+      }
     }
-
-    excuses.push(Excuse { exam_id, chapter_id: chapter, reason })
   }
 
-  excuses
+  slipped = effects.filter(effect => effect.impact is :slips)
+  if reason.is_blank() and slipped.first() is some(slip) {
+    fail calls.invalid(
+      "That makes {subject.name_of(slip.chapter)} late for {slip.exam}, so it needs a reason."
+    )
+  }
+
+  excuses.filter(
+    old_one => not effects.any(
+      it => it.exam_id == old_one.exam_id and it.chapter == old_one.chapter_id
+    )
+  ) + slipped.map(slip => Excuse { exam_id: slip.exam_id, chapter_id: slip.chapter, reason })
 }
 
 fn check_in_syllabus(plan: Plan, subject: Subject) {

@@ -40,6 +40,40 @@ fn keeps_order(before: State, after: State, reader: Reader) -> Bool {
   })
 }
 
+fn Change.gives_reasons(self, reader: Reader) -> Bool {
+  coming = @before.coming_lists(@today)
+  @after.plans.all_changes(@before.plans, (key, old_plan, new_plan) => {
+    stored = new_plan else return true
+    changed = stored.read(reader) else return false
+    was = old_plan?.read(reader) else return true
+    has_reasons(@before, coming, key.1, was.plan, changed, @today)
+  })
+}
+
+fn has_reasons(
+  db: State,
+  coming: [(Text, Announcement)],
+  subject_id: Str,
+  was: Plan,
+  changed: SavedPlan,
+  today: Date,
+) -> Bool {
+  claim never panics
+  claim if db.are_coming_lists(coming, today) {
+    result == db.explains_slips(subject_id, was, changed, today)
+  }
+
+  coming.all(((id, latest)) => latest.topics.all(topic => {
+    (chapter, day) = (topic.chapter_id, latest.exam.date)
+    not was.finishes_before(chapter, day, today)
+      or changed.plan.finishes_before(chapter, day, today)
+      or not db.has_chapter(subject_id, chapter)
+      or changed.excuses.any(
+        it => it.exam_id == id and it.chapter_id == chapter and not it.reason.is_blank()
+      )
+  }))
+}
+
 fn Change.keeps_history(self) -> Bool {
   @after.announcements.all_old_rows(@before.announcements, _ => false)
 }

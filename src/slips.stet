@@ -39,13 +39,10 @@ pub spec fn is_slipping(
   chapter_id: Str,
   key: CourseKey,
 ) -> Bool {
-  db.batches.row(key.0) is not none and db.has_chapter(key.1, chapter_id) and any number: Int {
-    db.is_latest(exam_id, number)
-      and db.announcements.row((exam_id, number)) is some(latest)
-      and not latest.is_canceled
-      and today <= latest.exam.date
-      and (any topic in latest.topics { topic.chapter_id == chapter_id })
-      and not plan.is_in_time(viewer.saved_slots(db, key), chapter_id, latest.exam.date, today)
+  db.batches.row(key.0) is not none and db.has_chapter(key.1, chapter_id) and any day: Date {
+    db.lists(exam_id, chapter_id, day)
+      and today <= day
+      and not plan.is_in_time(viewer.saved_slots(db, key), chapter_id, day, today)
   }
 }
 

@@ -93,8 +93,51 @@ pub fn Exam.is_upcoming(self, today: Date) -> Bool {
   @status is not :canceled and @details.date >= today
 }
 
+// Whether each of the subject's chapters that's announced for a coming test is in that test's
+// stake.
+pub spec fn has_every_list(stakes: [Stake], db: State, subject_id: Str, today: Date) -> Bool {
+  every exam_id: Text {
+    every chapter_id: Text {
+      every day: Date {
+        if db.lists(exam_id, chapter_id, day)
+            and today <= day
+            and db.has_chapter(subject_id, chapter_id) {
+          any stake in stakes {
+            stake.exam_id == exam_id and stake.date == day and stake.listed.has(chapter_id)
+          }
+        }
+      }
+    }
+  }
+}
+
+pub proof fn stakes_have_every_list(stakes: [Stake], center: Snapshot, strand: Strand, db: State) {
+  require has_every_exam(center.exams, db), db.subjects.row(strand.id) == strand.subject
+  require every exam in center.exams {
+    if exam.is_upcoming(center.today) {
+      any stake in stakes { is_stake_in(stake, exam, strand) }
+    }
+  }
+
+  claim has_every_list(stakes, db, strand.id, center.today)
+}
+
+pub spec fn is_stake_in(stake: Stake, exam: Exam, strand: Strand) -> Bool {
+  stake.exam_id == exam.id
+    and stake.date == exam.details.date
+    and every chapter in strand.subject.chapters {
+      stake.listed.has(chapter.id) == exam.listed.has(chapter.id)
+    }
+}
+
 // What each coming exam needs from one batch's plan for this subject.
 pub fn Snapshot.stakes(self, strand: Strand, batch_id: Str) -> List<Stake> {
+  claim every exam in @exams {
+    if exam.is_upcoming(@today) {
+      any stake in result { is_stake_in(stake, exam, strand) }
+    }
+  }
+
   chapters = strand.subject.chapters.map(chapter => chapter.id)
   @exams.filter(exam => exam.is_upcoming(@today)).map(exam => Stake {
     exam_id: exam.id,

@@ -11,6 +11,7 @@ import server/store
 import ../share/calendar { today_at }
 import ../share/changes { ClassDays }
 import ../share/plan { are_in_order, Plan, qualifies, Slot }
+import ../share/stakes { is_made_late }
 import ./roles { Role }
 
 // A form shows the message that follows each `where`.
@@ -111,6 +112,9 @@ pub State is saved_state.Stored {
     proved require exams
     plans = tx.keeps_rule("only its teacher changes a plan", change.edits_own_plans())
     proved require plans
+    excuses =
+      tx.keeps_rule("making an announced chapter late takes a reason", change.gives_reasons(reader))
+    proved require excuses
 
     // This one's proof starts from plans that are in order, which `invariants` sees to.
     order = keeps_order(before, after, reader)
@@ -245,9 +249,37 @@ pub fn State.announced_ids(self) -> List<Text> {
   Set.of(keys.map(key => key.0)).into_list()
 }
 
+// Returns the announcement that stands for each coming test, with the test's id.
+pub fn State.coming_lists(self, today: Date) -> List<(Text, Announcement)> {
+  claim @are_coming_lists(result, today)
+
+  @announced_ids()
+    .map(id => (id, @latest_announcement(id)?.1 else panic("it has been announced")))
+    .filter(((_, latest)) => latest.is_open(today))
+}
+
+spec fn State.are_coming_lists(self, lists: [(Text, Announcement)], today: Date) -> Bool {
+  (every (id, latest) in lists {
+    latest.is_open(today) and any number: Int {
+      @is_latest(id, number) and @announcements.row((id, number)) == latest
+    }
+  })
+    and every id: Text {
+      every number: Int {
+        if @is_latest(id, number)
+            and @announcements.row((id, number)) is some(latest)
+            and latest.is_open(today) {
+          any it in lists { it.0 == id and it.1 == latest }
+        }
+      }
+    }
+}
+
 // Whether the chapter is on the list that stands for a coming test.
 pub fn State.is_listed(self, chapter_id: Str, today: Date) -> Bool {
-  claim result == any id: Text { @lists(id, chapter_id, today) }
+  claim result == any id: Text {
+    any day: Date { today <= day and @lists(id, chapter_id, day) }
+  }
 
   @announced_ids().any(id => {
     @latest_announcement(id) is some((_, latest))
@@ -256,12 +288,37 @@ pub fn State.is_listed(self, chapter_id: Str, today: Date) -> Bool {
   })
 }
 
-pub spec fn State.lists(self, exam_id: Str, chapter_id: Str, today: Date) -> Bool {
+// Whether the announcement that stands says that the test is on this day, and has this chapter.
+pub spec fn State.lists(self, exam_id: Str, chapter_id: Str, test_day: Date) -> Bool {
   any number: Int {
     @is_latest(exam_id, number)
       and @announcements.row((exam_id, number)) is some(latest)
       and not latest.is_canceled
-      and today <= latest.exam.date
+      and latest.exam.date == test_day
       and any topic in latest.topics { topic.chapter_id == chapter_id }
+  }
+}
+
+// Whether `changed` has a reason for each of the subject's announced chapters that it makes late.
+pub spec fn State.explains_slips(
+  self,
+  subject_id: Str,
+  was: Plan,
+  changed: SavedPlan,
+  today: Date,
+) -> Bool {
+  every exam_id: Text {
+    every chapter_id: Text {
+      every day: Date {
+        if @lists(exam_id, chapter_id, day)
+            and today <= day
+            and @has_chapter(subject_id, chapter_id)
+            and is_made_late(was.slots, changed.plan.slots, chapter_id, day, today) {
+          any it in changed.excuses {
+            it.exam_id == exam_id and it.chapter_id == chapter_id and not it.reason.is_blank()
+          }
+        }
+      }
+    }
   }
 }

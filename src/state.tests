@@ -34,8 +34,11 @@ fn units_on(day: Int, reason: Reason = "") -> Announcement {
   }
 }
 
-fn put_plan(edit db: State, batch_id: Str, slots: [Slot]) {
-  db.plans.put((batch_id, "physics"), Private(faculty_owner, SavedPlan { plan: Plan { slots } }))
+fn put_plan(edit db: State, batch_id: Str, slots: [Slot], excuses: List<Excuse> = []) {
+  db.plans.put((batch_id, "physics"), Private(faculty_owner, SavedPlan {
+    plan: Plan { slots },
+    excuses,
+  }))
 }
 
 // Returns whether the rules let this person make this edit to the sample, on 8 March.
@@ -80,6 +83,19 @@ test "only its teacher changes a plan" {
 test "a plan teaches each chapter once, one after another" {
   overlapping = [slot("units", 1, 9), slot("waves", 8, 12)]
   expect not is_allowed("verma", :teacher, db => put_plan(edit db, "a", overlapping))
+}
+
+test "making an announced chapter late takes a reason, for that chapter and that test" {
+  (exam_id, chapter_id, reason, is_enough) = each(
+    ("coming", "units", Reason("I was ill"), true),
+    ("coming", "units", " ", false),
+    ("coming", "waves", "I was ill", false),
+    ("off", "units", "I was ill", false),
+  )
+  (late, excuses) = ([slot("units", 1, 14)], [Excuse { exam_id, chapter_id, reason }])
+  expect is_allowed("verma", :teacher, db => put_plan(edit db, "a", late, excuses)) == is_enough
+  expect not is_allowed("verma", :teacher, db => put_plan(edit db, "a", []))
+  expect is_allowed("verma", :teacher, db => put_plan(edit db, "a", [slot("units", 1, 13)]))
 }
 
 test "only the head sets and announces tests" {
