@@ -2,7 +2,7 @@
 import time { Date }
 import ../share/calendar { Calendar }
 import ../share/changes
-import ../share/plan { Plan }
+import ../share/plan { are_in_order, Plan }
 import ../share/stakes { Stake }
 
 // A plan, and what a swap in it has to respect. Each of `prerequisites` is a chapter and then one
@@ -17,6 +17,38 @@ pub data Situation {
 
 // `after` is the plan with the two chapters swapped, and `distance` is how far apart they are.
 pub data Trial { put_off: Text, brought_up: Text, distance: Int, after: Plan }
+
+// Whether `after` is what swapping the two named chapters really gives, and neither has begun.
+pub spec fn Trial.is_swap_in(self, situation: Situation) -> Bool {
+  opaque
+  (plan, today) = (situation.plan, situation.today)
+  changes.apply(plan, :swap(@put_off, @brought_up), situation.calendar, today) returns swapped
+    and swapped == @after
+    and (not are_in_order(plan.slots)
+      or (@put_off != @brought_up
+        and is_to_come(plan, @put_off, today)
+        and is_to_come(plan, @brought_up, today)))
+}
+
+pub spec fn is_to_come(plan: Plan, chapter: Str, today: Date) -> Bool {
+  every slot in plan.slots {
+    if slot.chapter == chapter { not slot.is_taught and today < slot.starts }
+  }
+}
+
+pub spec fn keeps_prerequisites(situation: Situation, after: Plan) -> Bool {
+  every (basis, chapter) in situation.prerequisites {
+    if is_ahead(after, chapter, basis) { is_ahead(situation.plan, chapter, basis) }
+  }
+}
+
+pub spec fn is_ahead(plan: Plan, chapter: Str, other: Str) -> Bool {
+  any i, first in plan.slots {
+    any j, second in plan.slots {
+      i <= j and first.chapter == chapter and second.chapter == other
+    }
+  }
+}
 
 // Returns the least disruptive swap for each chapter that one can add to this test. Each stands
 // alone, so making one may rule out another.
@@ -52,6 +84,11 @@ pub fn best_swaps(situation: Situation, stake: Stake) -> List<Trial> {
     }
   }
 
+  claim every trial in result { trial.is_swap_in(situation) }
+
+  // No chapter is put ahead of one that it builds on, unless it already was.
+  claim every trial in result { keeps_prerequisites(situation, trial.after) }
+
   var ranked = fair_swaps(situation, stake).map(trial => (rank(situation, trial, stake), trial))
   ranked.sort_by(entry => entry.0)
 
@@ -80,12 +117,16 @@ fn fair_swaps(situation: Situation, stake: Stake) -> List<Trial> {
 
 // If the teacher has already chosen to teach a pair the other way round, that's left to them.
 fn is_teachable(situation: Situation, after: Plan) -> Bool {
+  claim result == keeps_prerequisites(situation, after)
+
   situation.prerequisites.all(((basis, chapter)) => {
     not comes_before(after, chapter, basis) or comes_before(situation.plan, chapter, basis)
   })
 }
 
 fn comes_before(plan: Plan, chapter: Str, other: Str) -> Bool {
+  claim result == is_ahead(plan, chapter, other)
+
   at = plan.slots.find_where(slot => slot.chapter == chapter) else return false
   plan.slots[at..].any(slot => slot.chapter == other)
 }
@@ -126,6 +167,8 @@ fn awaited(situation: Situation, stake: Stake) -> List<Text> {
 
 // A swap can only bring a chapter forward if it's the later of the pair, or lies between them.
 fn trials(situation: Situation, stake: Stake) -> List<Trial> {
+  claim every trial in result { trial.is_swap_in(situation) }
+
   Situation { plan, calendar, today, .. } = situation
   wanted = awaited(situation, stake)
   var found = List<Trial>()
