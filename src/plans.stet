@@ -3,7 +3,7 @@ import calls { Seen }
 import time { Date }
 import server/backend { Now, Tx, User }
 import server/private_rows { Private }
-import ../share/calendar { Calendar, today_at }
+import ../share/calendar { today_at }
 import ../share/changes { Change }
 import ../share/plan { are_in_order, Plan }
 import ../share/stakes { Effect, Stake }
@@ -95,7 +95,7 @@ fn after_change(
 
   center = take_snapshot(db, viewer, now)
   strand = center.strand(key.1)
-  plan = changes.apply(saved.plan, change, Calendar(center.days_off), center.today)
+  plan = changes.apply(saved.plan, change, center.calendar, center.today)
   if shown is some(expected) and expected != plan {
     fail calls.invalid("That would now give different dates. Check them, and try again.")
   }

@@ -113,7 +113,7 @@ fn Change.keeps_listed(self) -> Bool {
     was = old_subject else return true
     was.chapters.all(chapter => {
       (new_subject is some(now) and now.chapters.any(it => it.id == chapter.id))
-        or not @before.is_listed(chapter.id, @today)
+        or @before.next_listing(chapter.id, @today) is none
     })
   })
 }

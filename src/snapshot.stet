@@ -2,7 +2,8 @@
 // qualify is never saved, so it can't fall out of step with the plans or the date.
 import calls
 import time { Date }
-import ../share/calendar { today_at }
+import ../share/calendar { Calendar, today_at }
+import ../share/plan { is_in_time }
 import ../share/stakes { Stake }
 import ./access { Faculty }
 import ./courses { Course }
@@ -26,7 +27,13 @@ pub data Exam {
 pub data Strand { id: Text, subject: Subject, courses: List<Course> }
 
 // The exams are in order of date.
-pub data Snapshot { today: Date, days_off: List<Date>, strands: List<Strand>, exams: List<Exam> }
+pub data Snapshot {
+  today: Date,
+  days_off: List<Date>,
+  calendar: Calendar,
+  strands: List<Strand>,
+  exams: List<Exam>,
+}
 
 // Whether it has just what's saved: every subject, with every batch's plan, and every exam.
 pub spec fn Snapshot.is_of(self, db: State, viewer: Faculty) -> Bool {
@@ -64,9 +71,11 @@ pub fn take_snapshot(db: State, viewer: Faculty, now: Moment) -> Snapshot {
   })
 
   exams = (db.announced_ids() + db.drafts.all().keys()).map(id => find_exam(db, viewer, id))
+  days_off = holidays.days_off(db)
   Snapshot {
     today: today_at(now),
-    days_off: holidays.days_off(db),
+    days_off,
+    calendar: Calendar(days_off),
     strands,
     exams: exams.sorted_by(exam => exam.details.date),
   }
@@ -130,11 +139,45 @@ pub spec fn is_stake_in(stake: Stake, exam: Exam, strand: Strand) -> Bool {
     }
 }
 
+pub spec fn asks_no_more(
+  stake: Stake,
+  exam: Exam,
+  strand: Strand,
+  batch_id: Str,
+  today: Date,
+) -> Bool {
+  stake.exam_id == exam.id
+    and stake.date == exam.details.date
+    and (every chapter in stake.listed { exam.listed.has(chapter) })
+    and every chapter in stake.ready_elsewhere {
+      strand.is_ready_apart_from(batch_id, chapter, exam.details.date, today)
+    }
+}
+
+pub spec fn Strand.is_ready_apart_from(
+  self,
+  batch_id: Str,
+  chapter: Str,
+  test_day: Date,
+  today: Date,
+) -> Bool {
+  every course in @courses {
+    course.batch_id == batch_id or is_in_time(course.plan.slots, chapter, test_day, today)
+  }
+}
+
 // What each coming exam needs from one batch's plan for this subject.
 pub fn Snapshot.stakes(self, strand: Strand, batch_id: Str) -> List<Stake> {
   claim every exam in @exams {
     if exam.is_upcoming(@today) {
       any stake in result { is_stake_in(stake, exam, strand) }
+    }
+  }
+
+  // A stake has no chapter that's unannounced and that another batch is holding back too.
+  claim every stake in result {
+    any exam in @exams {
+      exam.is_upcoming(@today) and asks_no_more(stake, exam, strand, batch_id, @today)
     }
   }
 

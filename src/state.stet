@@ -275,17 +275,16 @@ spec fn State.are_coming_lists(self, lists: [(Text, Announcement)], today: Date)
     }
 }
 
-// Whether the chapter is on the list that stands for a coming test.
-pub fn State.is_listed(self, chapter_id: Str, today: Date) -> Bool {
-  claim result == any id: Text {
-    any day: Date { today <= day and @lists(id, chapter_id, day) }
+// Returns the soonest of the coming tests whose list has this chapter.
+pub fn State.next_listing(self, chapter_id: Str, today: Date) -> SavedExam? {
+  claim (result is none) == every id: Text {
+    every day: Date { day < today or not @lists(id, chapter_id, day) }
   }
 
-  @announced_ids().any(id => {
-    @latest_announcement(id) is some((_, latest))
-      and latest.is_open(today)
-      and latest.topics.any(topic => topic.chapter_id == chapter_id)
-  })
+  @coming_lists(today)
+    .filter(((_, latest)) => latest.topics.any(topic => topic.chapter_id == chapter_id))
+    .map(((_, latest)) => latest.exam)
+    .min_by(exam => exam.date)
 }
 
 // Whether the announcement that stands says that the test is on this day, and has this chapter.

@@ -1,9 +1,10 @@
 // Puts the swaps that swap_search finds into words, for the screens.
-import ../share/calendar { Calendar }
-import ../share/stakes { Stake }
+import ../share/changes
+import ../share/plan { are_in_order, is_in_time, Plan }
+import ../share/stakes { is_made_late, Stake }
 import ./courses { Course }
 import ./snapshot { Exam, Snapshot, Strand }
-import ./swap_search { Situation, Trial }
+import ./swap_search { is_ahead, is_to_come, Situation, Trial }
 
 pub data Named { id: Text, name: Text }
 
@@ -27,9 +28,15 @@ pub data Swap {
 
 // Searches every course that `is_wanted`, for these exams. The swaps are in the order of the exams.
 pub fn find(center: Snapshot, exams: [Exam], is_wanted: fn(Course) -> Bool) -> List<Swap> {
+  claim every swap in result { swap.is_sound_somewhere(center) }
+
   var swaps = List<Swap>()
   for strand in center.strands {
+    invariant every swap in swaps { swap.is_sound_somewhere(center) }
+
     for course in strand.courses {
+      invariant every swap in swaps { swap.is_sound_somewhere(center) }
+
       if is_wanted(course) { swaps.append(in_course(center, exams, strand, course)) }
     }
   }
@@ -38,20 +45,43 @@ pub fn find(center: Snapshot, exams: [Exam], is_wanted: fn(Course) -> Bool) -> L
 }
 
 fn in_course(center: Snapshot, exams: [Exam], strand: Strand, course: Course) -> List<Swap> {
-  situation = Situation {
+  claim every swap in result { swap.is_sound(center, strand, course) }
+
+  situation = situation_of(center, strand, course)
+  situation.stakes
+    .filter(stake => exams.any(exam => exam.id == stake.exam_id))
+    .flat_map(stake => for_stake(situation, stake, center, strand, course))
+}
+
+fn situation_of(center: Snapshot, strand: Strand, course: Course) -> Situation {
+  claim is_situation_of(result, center, strand, course)
+
+  Situation {
     plan: course.plan,
     stakes: center.stakes(strand, course.batch_id),
     prerequisites: strand.subject.chapters.flat_map(
       it => it.builds_on.map(basis => (basis, it.id))
     ),
-    calendar: Calendar(center.days_off),
+    calendar: center.calendar,
     today: center.today,
   }
+}
 
-  situation.stakes.filter(stake => exams.any(exam => exam.id == stake.exam_id)).flat_map(stake => {
-    swap_search.best_swaps(situation, stake)
-      .map(it => describe(situation, it, stake, strand, course))
-  })
+fn for_stake(
+  situation: Situation,
+  stake: Stake,
+  center: Snapshot,
+  strand: Strand,
+  course: Course,
+) -> List<Swap> {
+  proved require is_situation_of(situation, center, strand, course) and situation.stakes.has(stake)
+  claim every swap in result { swap.is_sound(center, strand, course) }
+
+  trials = swap_search.best_swaps(situation, stake)
+  prove every trial in trials { helps(stake.exam_id, center, strand, course, trial.after) }
+  prove every trial in trials { keeps_lists(center, strand, course.plan, trial.after) }
+  prove every trial in trials { keeps_syllabus_order(strand, course.plan, trial.after) }
+  trials.map(it => describe(situation, it, stake, strand, course))
 }
 
 fn describe(
@@ -79,4 +109,88 @@ fn describe(
     adds: gains.filter(id => not stake.listed.has(id)).map(id => subject.name_of(id)),
     costs: effects.filter(it => it.is_harmful()).map(it => (subject.name_of(it.chapter), it.exam)),
   }
+}
+
+// ## What a suggestion promises
+
+spec fn Swap.is_sound_somewhere(self, center: Snapshot) -> Bool {
+  any strand in center.strands {
+    any course in strand.courses { @is_sound(center, strand, course) }
+  }
+}
+
+// This makes the swap that the teacher is told of, as saving it would, and judges what it gives.
+spec fn Swap.is_sound(self, center: Snapshot, strand: Strand, course: Course) -> Bool {
+  opaque
+  @subject_id == strand.id
+    and @batch_id == course.batch_id
+    and (not are_in_order(course.plan.slots)
+      or (is_to_come(course.plan, @put_off.id, center.today)
+        and is_to_come(course.plan, @brought_up.id, center.today)))
+    and changes.apply(
+      course.plan,
+      :swap(@put_off.id, @brought_up.id),
+      center.calendar,
+      center.today,
+    ) returns after
+    and helps(@exam_id, center, strand, course, after)
+    and keeps_lists(center, strand, course.plan, after)
+    and keeps_syllabus_order(strand, course.plan, after)
+}
+
+// It brings into time a chapter that's announced for the test, or that no other batch holds back.
+spec fn helps(exam_id: Str, center: Snapshot, strand: Strand, course: Course, after: Plan) -> Bool {
+  any exam in center.exams {
+    exam.id == exam_id and exam.is_upcoming(center.today) and any slot in after.slots {
+      is_in_time(after.slots, slot.chapter, exam.details.date, center.today)
+        and not is_in_time(course.plan.slots, slot.chapter, exam.details.date, center.today)
+        and (exam.listed.has(slot.chapter)
+          or strand.is_ready_apart_from(
+            course.batch_id, slot.chapter, exam.details.date, center.today,
+          ))
+    }
+  }
+}
+
+spec fn keeps_lists(center: Snapshot, strand: Strand, before: Plan, after: Plan) -> Bool {
+  every exam in center.exams {
+    every chapter in strand.subject.chapters {
+      if exam.is_upcoming(center.today) and exam.listed.has(chapter.id) {
+        not is_made_late(before.slots, after.slots, chapter.id, exam.details.date, center.today)
+      }
+    }
+  }
+}
+
+spec fn keeps_syllabus_order(strand: Strand, before: Plan, after: Plan) -> Bool {
+  every chapter in strand.subject.chapters {
+    every basis in chapter.builds_on {
+      if is_ahead(after, chapter.id, basis) { is_ahead(before, chapter.id, basis) }
+    }
+  }
+}
+
+spec fn is_situation_of(
+  situation: Situation,
+  center: Snapshot,
+  strand: Strand,
+  course: Course,
+) -> Bool {
+  identical(situation.plan, course.plan)
+    and situation.today == center.today
+    and identical(situation.calendar, center.calendar)
+    and (every exam in center.exams {
+      if exam.is_upcoming(center.today) {
+        any stake in situation.stakes { snapshot.is_stake_in(stake, exam, strand) }
+      }
+    })
+    and (every stake in situation.stakes {
+      any exam in center.exams {
+        exam.is_upcoming(center.today)
+          and snapshot.asks_no_more(stake, exam, strand, course.batch_id, center.today)
+      }
+    })
+    and every chapter in strand.subject.chapters {
+      every basis in chapter.builds_on { situation.prerequisites.has((basis, chapter.id)) }
+    }
 }

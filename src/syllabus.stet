@@ -1,6 +1,7 @@
 // The subjects and their chapters, which are the same for every batch.
 import calls { Edit }
 import server/backend { Staff, Tx, User }
+import ../share/calendar { today_at }
 import ../share/changes { ClassDays, max_chapters }
 import ./access
 import ./naming
@@ -123,30 +124,34 @@ export mutation remove_chapter(
   subject_id: Text,
   id: Text,
 ) {
-  var subject = find(db, subject_id)
-  check_unused(take_snapshot(db, access.head(staff), tx.now), id)
+  subject = find(db, subject_id)
+  check_unplanned(take_snapshot(db, access.head(staff), tx.now), id)
+  if db.next_listing(id, today_at(tx.now)) is some(exam) {
+    fail calls.invalid("It's on the list for {exam.name}.")
+  }
+
+  db.subjects.put(subject_id, without_chapter(subject, id))
+}
+
+fn without_chapter(take subject: Subject, id: Str) -> Subject {
+  claim if succeeds {
+    every was in (old subject).chapters {
+      was.id == id or any it in result.chapters { it.id == was.id }
+    }
+  }
+
   _ = subject.chapters.remove(position_of(subject, id))
   for edit chapter in subject.chapters { chapter.builds_on.retain(it => it != id) }
-  db.subjects.put(subject_id, subject)
+  subject
 }
 
 // Only a plan's teacher may change it, so the head has to wait for them to take the chapter out.
-fn check_unused(center: Snapshot, id: Str) {
-  claim if succeeds {
-    every exam in center.exams { not (exam.is_upcoming(center.today) and exam.listed.has(id)) }
-  }
-
+fn check_unplanned(center: Snapshot, id: Str) {
   for course in center.strands.flat_map(strand => strand.courses) {
     if course.plan.slot_of(id) is not none {
       fail calls.invalid(
         "It's in the plan for {course.batch}. Its teacher has to take it out first."
       )
-    }
-  }
-
-  for exam in center.exams {
-    if exam.is_upcoming(center.today) and exam.listed.has(id) {
-      fail calls.invalid("It's on the list for {exam.details.name}.")
     }
   }
 }
