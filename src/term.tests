@@ -1,0 +1,272 @@
+// Plays a run of drawn steps on the real server, and compares it with a plain model after each. So
+// it also shows that a valid request is accepted, which no rule does. The model is written from
+// NOTES.md, and takes only a plan's new dates from the program.
+import calls { ExportCall, Seen }
+import server/scenarios { TestClient, kill, start, wait }
+import ../share/calendar { Calendar, march }
+import ../share/changes { Addition, Change }
+import ../share/plan { Plan }
+import ./account { joined }
+import ./announcing
+import ./batches
+import ./center { Center, planned_center }
+import ./exams
+import ./home
+import ./main { play }
+import ./slips
+import ./state { Reason }
+
+with scenarios
+
+type Topic = units | vectors | optics | waves
+type Teacher = verma | iyer
+type Paper = minor | major
+type Days = Int where 1 <= it <= 8
+type Day = Int where 1 <= it <= 28
+type Replanning = delay(Days) | put_last | take_out | put_back | finish | catch_up | reopen
+
+// With `is_careful`, the head leaves out the chapters that don't qualify.
+type Step =
+  | announce(Paper, left_out: Topic?, day: Day, is_careful: Bool)
+  | cancel(Paper)
+  | replan(Teacher, Topic, Replanning, gives_reason: Bool)
+  | add_or_remove_batch
+  | pass(Days)
+  | pass_to_test_day(Paper)
+  | restart
+
+type Steps = List<Step> where it.size <= 16
+
+// ## The model
+
+data Told { day: Int, topics: List<Topic>, is_canceled: Bool, reason: Text }
+
+data Model {
+  ids: List<Text>,  // of the chapters
+  plans: List<Plan>,  // Verma's, Iyer's, and that of any third batch, which has no teacher
+  told: List<List<Told>> = [[], []],  // for each test
+  reasons: Map<(Paper, Topic, Int), Text> = Map(),
+  today: Int = 1,
+}
+
+fn Model.is_done(self, plan: Plan, topic: Topic, day: Int) -> Bool {
+  plan.slots.any(
+    it => it.chapter == @ids[Int(topic)] and it.ends < march(day) and (it.is_taught or @today < day)
+  )
+}
+
+fn Model.qualifying(self, day: Int) -> List<Topic> {
+  Topic.all.filter(topic => @plans.all(plan => @is_done(plan, topic, day)))
+}
+
+// Returns what stands for a test that's still to come.
+fn Model.coming(self, paper: Paper) -> Told? {
+  last = try @told[Int(paper)].last()
+  if last.is_canceled or last.day < @today { none } else { last }
+}
+
+// Each is a test, a chapter and the number of a batch that's late with it.
+fn Model.slips(self) -> List<(Paper, Topic, Int)> {
+  var found = List<(Paper, Topic, Int)>()
+  for paper in Paper.all {
+    told = @coming(paper) else continue
+    for topic in told.topics {
+      for at, plan in @plans {
+        if not @is_done(plan, topic, told.day) { found.push((paper, topic, at)) }
+      }
+    }
+  }
+
+  found
+}
+
+// ## Taking each step in both
+
+data Term {
+  center: Center,
+  student: TestClient,
+  exam_ids: List<Text>,
+  third_batch: Text? = none,
+  model: Model,
+}
+
+fn is_accepted(person: TestClient, call: ExportCall<()>) -> Bool {
+  person.send(call) catch refusal {
+    expect refusal.kind is :invalid
+    return false
+  }
+
+  true
+}
+
+fn Term.announce(edit self, paper: Paper, take told: Told, reason: Reason) {
+  history = copy @model.told[Int(paper)]
+  is_news = history.is_empty()
+    or (@model.coming(paper) is some(last) and (last.day, last.topics) != (told.day, told.topics))
+  is_fair =
+    not told.topics.is_empty() and told.topics.all(it => @model.qualifying(told.day).has(it))
+  is_valid = is_news and is_fair and told.day >= @model.today
+  chapters = told.topics.map(it => @model.ids[Int(it)])
+  call = @center.announcing(@exam_ids[Int(paper)], chapters, reason: reason, day: told.day)
+  expect is_accepted(@center.head, call) == is_valid
+  if is_valid { @model.told[Int(paper)].push(told) }
+}
+
+fn Term.cancel(edit self, paper: Paper, reason: Reason) {
+  call = Server.announcing.cancel(Seen.of(@center.exam(@exam_ids[Int(paper)])), reason)
+  coming = @model.coming(paper)
+  expect is_accepted(@center.head, call) == (coming is not none)
+  if coming is some(last) {
+    @model.told[Int(paper)].push(Told { day: last.day, topics: [], is_canceled: true, reason })
+  }
+}
+
+fn Model.change_for(self, plan: Plan, topic: Topic, replanning: Replanning) -> Change? {
+  id = @ids[Int(topic)]
+  match replanning {
+    :delay(days) =>
+      :reschedule(id, try plan.slot_of(id)?.starts, try plan.slot_of(id)?.ends.plus_days(days))
+    :put_last => :move(id, none)
+    :take_out => :remove(id)
+    :put_back => :add([Addition { chapter: id, days: 2 }], plan.slots.last()?.ends else march(1))
+    :finish => :finish(id, march(@today))
+    :catch_up => :finish_overdue
+    :reopen => :reopen(id)
+  }
+}
+
+fn Term.replan(edit self, teacher: Teacher, change: Change, reason: Reason) {
+  teaching = if teacher is :verma { copy @center.verma } else { copy @center.iyer }
+  call = teaching.changing(change, reason: reason)
+  var after = copy @model
+  after.plans[Int(teacher)] = changes.apply(
+    @model.plans[Int(teacher)],
+    change,
+    Calendar([]),
+    march(@model.today),
+  ) catch _ {
+    expect not is_accepted(teaching.client, call)
+    return
+  }
+
+  new_slips = after.slips().filter(it => not @model.slips().has(it))
+  is_valid = new_slips.is_empty() or reason != ""
+  expect is_accepted(teaching.client, call) == is_valid
+  for slip in new_slips { after.reasons[slip] = reason }
+  if is_valid { @model = after }
+}
+
+fn Term.add_or_remove_batch(edit self) {
+  if @third_batch.take() is some(id) {
+    @center.head.send(Server.batches.remove(id))
+    _ = @model.plans.pop()
+  } else {
+    @third_batch = @center.head.send(Server.batches.add("Nakula"))
+    @model.plans.push(Plan {})
+  }
+}
+
+// Time stops once every test is over, since a sign-in lasts only 30 days.
+fn Term.pass(edit self, days: Int) {
+  later = min(@model.today + days, 29)
+  wait(24h * (later - @model.today))
+  @model.today = later
+}
+
+fn Term.play_step(edit self, step: Step, reason: Reason) {
+  match step {
+    :announce(paper, left_out, day, is_careful) => {
+      offered = if is_careful { @model.qualifying(day) } else { Topic.all.filter(_ => true) }
+      topics = offered.filter(it => it != left_out)
+      @announce(paper, Told { day, topics, is_canceled: false, reason }, reason)
+    }
+    :cancel(paper) => @cancel(paper, reason)
+    :replan(teacher, topic, replanning, gives_reason) => {
+      change = @model.change_for(@model.plans[Int(teacher)], topic, replanning) else return
+      @replan(teacher, change, if gives_reason { reason } else { "" })
+    }
+    :add_or_remove_batch => @add_or_remove_batch()
+    :pass(days) => @pass(days)
+    :pass_to_test_day(paper) => if @model.coming(paper) is some(told) {
+      @pass(told.day - @model.today)
+    }
+    :restart => {
+      kill()
+      start([])
+    }
+  }
+
+  // A reason is for one slip, and goes with it.
+  slipping = @model.slips()
+  @model.reasons.retain((slip, _) => slipping.has(slip))
+}
+
+// ## What everyone then sees
+
+const batch_names: List<Text> = ["Arjuna", "Bhima", "Nakula"]
+
+fn Term.check_flags(self, person: TestClient, own_batch: Int?) {
+  expected = @model.slips().filter(slip => own_batch is none or own_batch == slip.2).map(slip => {
+    (
+      @exam_ids[Int(slip.0)],
+      @model.ids[Int(slip.1)],
+      batch_names[slip.2],
+      @model.reasons.get(slip).map(it => Text(it)),
+    )
+  })
+
+  :desk(desk) = person.send(Server.home.page()) else panic("they're one of the faculty")
+  expect Set.of(desk.slips.map(it => (it.exam_id, it.chapter_id, it.batch, it.reason)))
+    == Set.of(expected)
+  expect person.send(Server.slips.count()) == expected.size
+}
+
+fn Term.check_board(self) {
+  :board(board) = @student.send(Server.home.page()) else panic("they're a student")
+  notices = board.upcoming + board.past
+  expect notices.size == @model.told.count(history => not history.is_empty())
+  for at, history in @model.told {
+    last = history.last() else continue
+    notice = notices.first_where(it => it.id == @exam_ids[at]) else panic("a test is missing")
+    expect (notice.date, notice.is_canceled) == (march(last.day), last.is_canceled)
+    expect notice.subjects.flat_map(it => it.chapters).map(it => it.lower_ascii())
+      == last.topics.map(it => Text(it.name))
+    expect notice.updates.reversed().map(it => it.reason) == history[1..].map(it => it.reason)
+  }
+}
+
+fn Term.check(self) {
+  expect [@center.verma.plan(), @center.iyer.plan()] == @model.plans[..2]
+  @check_flags(@center.head, none)
+  @check_flags(@center.verma.client, 0)
+  @check_flags(@center.iyer.client, 1)
+  @check_board()
+  for day in [@model.today, 14, 21] {
+    expect @center.head.send(Server.exams.qualifying(march(day)))
+      == @model.qualifying(day).map(it => @model.ids[Int(it)])
+  }
+}
+
+// Every chapter is announced for the major test, on the 21st, before the steps begin.
+fn play_term(steps: [Step]) {
+  play(() => {
+    center = planned_center()
+    model = Model {
+      ids: [center.units, center.vectors, center.optics, center.waves],
+      plans: [center.verma.plan(), center.iyer.plan()],
+    }
+
+    exam_ids = [center.add_exam("Minor", 14), center.add_exam("Major", 21)]
+    var term = Term { center, student: joined("riya"), exam_ids, model }
+    term.play_step(:announce(:major, none, 21, false), "")
+    for at, step in steps {
+      term.play_step(step, Reason("Step {at}"))
+      term.check()
+    }
+  })
+}
+
+test "the server agrees with a plain model of a term" (steps: Steps) {
+  set_time_limit(5m)
+  play_term(steps)
+}
