@@ -104,12 +104,13 @@ fn after_change(
   at_stake = center.stakes(strand, key.0)
   proof snapshot.stakes_have_every_list(at_stake, center, strand, db)
   effects = stakes.effects(saved.plan, plan, at_stake, center.today)
-  SavedPlan { plan, excuses: excuses_after(saved.excuses, effects, reason, strand.subject) }
+  SavedPlan { plan, excuses: excuses_after(db, saved.excuses, effects, reason, strand.subject) }
 }
 
 // A slip is never refused, since the plan has to say what will really happen. But the teacher has
 // to know of it, and say why.
 fn excuses_after(
+  db: State,
   excuses: [Excuse],
   effects: [Effect],
   reason: Reason,
@@ -133,11 +134,16 @@ fn excuses_after(
     )
   }
 
-  excuses.filter(
-    old_one => not effects.any(
-      it => it.exam_id == old_one.exam_id and it.chapter == old_one.chapter_id
-    )
-  ) + slipped.map(slip => Excuse { exam_id: slip.exam_id, chapter_id: slip.chapter, reason })
+  kept = excuses.filter(excuse => {
+    not effects.any(it => it.exam_id == excuse.exam_id and it.chapter == excuse.chapter_id)
+  })
+
+  kept + slipped.map(slip => Excuse {
+    exam_id: slip.exam_id,
+    chapter_id: slip.chapter,
+    reason,
+    version: db.latest_announcement(slip.exam_id)?.0,
+  })
 }
 
 fn check_in_syllabus(plan: Plan, subject: Subject) {

@@ -145,6 +145,13 @@ fn reason_for(db: State, viewer: Faculty, slip: Slip) -> Text? {
   excuses = viewer.plan(db, (slip.batch_id, slip.subject_id)).excuses
   excuse =
     try excuses.first_where(it => it.exam_id == slip.exam_id and it.chapter_id == slip.chapter_id)
+
+  // Every listed chapter qualified at the latest announcement, so an older reason is for another
+  // slip.
+  if excuse.version is some(version) and db.latest_announcement(slip.exam_id)?.0 != version {
+    return none
+  }
+
   Text(excuse.reason)
 }
 

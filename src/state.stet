@@ -40,8 +40,9 @@ pub fn Subject.name_of(self, chapter_id: Str) -> Text {
 // A course is one subject in one batch. Its key is the batch's id and then the subject's.
 pub type CourseKey = (Text, Text)
 
-// Why a teacher has made an announced chapter late.
-pub data Excuse { exam_id: Text, chapter_id: Text, reason: Reason }
+// Why a teacher has made an announced chapter late. `version` is the number of the announcement
+// that stood then, and is none in those that older releases saved.
+pub data Excuse { exam_id: Text, chapter_id: Text, reason: Reason, version: Int? = none }
 
 pub data SavedPlan { plan: Plan, excuses: List<Excuse> = [] }
 

@@ -270,3 +270,11 @@ test "the server agrees with a plain model of a term" (steps: Steps) {
   set_time_limit(5m)
   play_term(steps)
 }
+
+test "a flag doesn't show the reason for an earlier slip, which a later test day put right" {
+  play_term([
+    :replan(:iyer, :waves, :delay(2), true),
+    :announce(:major, none, 25, false),
+    :pass_to_test_day(:major),
+  ])
+}
