@@ -7,6 +7,7 @@ import ./account { joined }
 import ./center { planned_center }
 import ./main { play }
 import ./people { invited }
+import ./slips
 
 with scenarios
 
@@ -97,6 +98,19 @@ test "if two heads announce a test at once, only one list goes out" {
     lists = [center.units, center.waves].map(it => center.announcing(id, [it], reason: "Mine"))
     replies = tasks.map_index(2, i => heads[i].post_call(lists[i]))
     expect replies.count(reply => reply.status() == 200) == 1 and center.exam(id).version == 1
+  })
+}
+
+test "if a chapter is delayed just as it's announced, only one of the two goes through" {
+  play(() => {
+    center = planned_center()
+    announcing = center.announcing(center.add_exam("Major 1", 21), [center.waves])
+    delaying = center.iyer.changing(:reschedule(center.waves, march(18), march(22)))
+    calls = [(copy center.head, announcing), (copy center.iyer.client, delaying)]
+    first = each(0, 1)
+    replies = tasks.map_index(2, i => calls[(first + i) % 2].0.post_call(calls[(first + i) % 2].1))
+    expect replies.count(reply => reply.status() == 200) == 1
+    expect center.head.send(Server.slips.count()) == 0
   })
 }
 
