@@ -131,26 +131,26 @@ pub proof fn stakes_have_every_list(stakes: [Stake], center: Snapshot, strand: S
   claim has_every_list(stakes, db, strand.id, center.today)
 }
 
+// Whether it's this exam's stake, and has just those of the subject's chapters that are announced.
 pub spec fn is_stake_in(stake: Stake, exam: Exam, strand: Strand) -> Bool {
   stake.exam_id == exam.id
     and stake.date == exam.details.date
+    and (every chapter in stake.listed { exam.listed.has(chapter) })
     and every chapter in strand.subject.chapters {
       stake.listed.has(chapter.id) == exam.listed.has(chapter.id)
     }
 }
 
-pub spec fn asks_no_more(
-  stake: Stake,
-  exam: Exam,
-  strand: Strand,
-  batch_id: Str,
-  today: Date,
-) -> Bool {
-  stake.exam_id == exam.id
-    and stake.date == exam.details.date
-    and (every chapter in stake.listed { exam.listed.has(chapter) })
-    and every chapter in stake.ready_elsewhere {
-      strand.is_ready_apart_from(batch_id, chapter, exam.details.date, today)
+// Whether `ready_elsewhere` has each other chapter that the other batches have ready, and no more.
+pub spec fn has_rest_right(stake: Stake, strand: Strand, batch_id: Str, today: Date) -> Bool {
+  (every chapter in stake.ready_elsewhere {
+    strand.is_ready_apart_from(batch_id, chapter, stake.date, today)
+  })
+    and every chapter in strand.subject.chapters {
+      if not stake.listed.has(chapter.id)
+          and strand.is_ready_apart_from(batch_id, chapter.id, stake.date, today) {
+        stake.ready_elsewhere.has(chapter.id)
+      }
     }
 }
 
@@ -174,10 +174,9 @@ pub fn Snapshot.stakes(self, strand: Strand, batch_id: Str) -> List<Stake> {
     }
   }
 
-  // A stake has no chapter that's unannounced and that another batch is holding back too.
   claim every stake in result {
-    any exam in @exams {
-      exam.is_upcoming(@today) and asks_no_more(stake, exam, strand, batch_id, @today)
+    has_rest_right(stake, strand, batch_id, @today) and any exam in @exams {
+      exam.is_upcoming(@today) and is_stake_in(stake, exam, strand)
     }
   }
 

@@ -23,7 +23,7 @@ pub spec fn Trial.is_swap_in(self, situation: Situation) -> Bool {
   opaque
   (plan, today) = (situation.plan, situation.today)
   changes.apply(plan, :swap(@put_off, @brought_up), situation.calendar, today) returns swapped
-    and swapped == @after
+    and identical(swapped, @after)
     and (not are_in_order(plan.slots)
       or (@put_off != @brought_up
         and is_to_come(plan, @put_off, today)

@@ -1,4 +1,5 @@
 // Puts the swaps that swap_search finds into words, for the screens.
+import time { Date }
 import ../share/changes
 import ../share/plan { are_in_order, is_in_time, Plan }
 import ../share/stakes { is_made_late, Stake }
@@ -77,11 +78,37 @@ fn for_stake(
   proved require is_situation_of(situation, center, strand, course) and situation.stakes.has(stake)
   claim every swap in result { swap.is_sound(center, strand, course) }
 
+  acceptable_trials(situation, stake, center, strand, course)
+    .map(it => describe(situation, it, stake, strand, course))
+}
+
+fn acceptable_trials(
+  situation: Situation,
+  stake: Stake,
+  center: Snapshot,
+  strand: Strand,
+  course: Course,
+) -> List<Trial> {
+  proved require is_situation_of(situation, center, strand, course) and situation.stakes.has(stake)
+  claim every trial in result {
+    trial.is_swap_in(situation)
+      and is_acceptable(trial.after, stake.exam_id, center, strand, course)
+  }
+
   trials = swap_search.best_swaps(situation, stake)
-  prove every trial in trials { helps(stake.exam_id, center, strand, course, trial.after) }
+  prove snapshot.has_rest_right(stake, strand, course.batch_id, center.today)
+  prove every exam in center.exams {
+    if snapshot.is_stake_in(stake, exam, strand) {
+      (stake.listed.is_empty() or not exam.listed.is_empty()) and every trial in trials {
+        helps(exam, strand, course, trial.after, center.today)
+          and costs_nothing(exam, strand, course, trial.after, center.today)
+      }
+    }
+  }
+
   prove every trial in trials { keeps_lists(center, strand, course.plan, trial.after) }
   prove every trial in trials { keeps_syllabus_order(strand, course.plan, trial.after) }
-  trials.map(it => describe(situation, it, stake, strand, course))
+  trials
 }
 
 fn describe(
@@ -133,21 +160,51 @@ spec fn Swap.is_sound(self, center: Snapshot, strand: Strand, course: Course) ->
       center.calendar,
       center.today,
     ) returns after
-    and helps(@exam_id, center, strand, course, after)
-    and keeps_lists(center, strand, course.plan, after)
+    and is_acceptable(after, @exam_id, center, strand, course)
+}
+
+spec fn is_acceptable(
+  after: Plan,
+  exam_id: Str,
+  center: Snapshot,
+  strand: Strand,
+  course: Course,
+) -> Bool {
+  opaque
+  keeps_lists(center, strand, course.plan, after)
     and keeps_syllabus_order(strand, course.plan, after)
+    and any exam in center.exams {
+      exam.id == exam_id
+        and exam.is_upcoming(center.today)
+        and helps(exam, strand, course, after, center.today)
+        and costs_nothing(exam, strand, course, after, center.today)
+    }
 }
 
 // It brings into time a chapter that's announced for the test, or that no other batch holds back.
-spec fn helps(exam_id: Str, center: Snapshot, strand: Strand, course: Course, after: Plan) -> Bool {
-  any exam in center.exams {
-    exam.id == exam_id and exam.is_upcoming(center.today) and any slot in after.slots {
-      is_in_time(after.slots, slot.chapter, exam.details.date, center.today)
-        and not is_in_time(course.plan.slots, slot.chapter, exam.details.date, center.today)
-        and (exam.listed.has(slot.chapter)
-          or strand.is_ready_apart_from(
-            course.batch_id, slot.chapter, exam.details.date, center.today,
-          ))
+spec fn helps(exam: Exam, strand: Strand, course: Course, after: Plan, today: Date) -> Bool {
+  day = exam.details.date
+  any slot in after.slots {
+    is_in_time(after.slots, slot.chapter, day, today)
+      and not is_in_time(course.plan.slots, slot.chapter, day, today)
+      and (exam.listed.has(slot.chapter)
+        or strand.is_ready_apart_from(course.batch_id, slot.chapter, day, today))
+  }
+}
+
+// Unless the test has been announced, each chapter that qualified for it still does.
+spec fn costs_nothing(
+  exam: Exam,
+  strand: Strand,
+  course: Course,
+  after: Plan,
+  today: Date,
+) -> Bool {
+  day = exam.details.date
+  every chapter in strand.subject.chapters {
+    if exam.listed.is_empty()
+        and strand.is_ready_apart_from(course.batch_id, chapter.id, day, today) {
+      not is_made_late(course.plan.slots, after.slots, chapter.id, day, today)
     }
   }
 }
@@ -185,10 +242,10 @@ spec fn is_situation_of(
       }
     })
     and (every stake in situation.stakes {
-      any exam in center.exams {
-        exam.is_upcoming(center.today)
-          and snapshot.asks_no_more(stake, exam, strand, course.batch_id, center.today)
-      }
+      snapshot.has_rest_right(stake, strand, course.batch_id, center.today)
+        and any exam in center.exams {
+          exam.is_upcoming(center.today) and snapshot.is_stake_in(stake, exam, strand)
+        }
     })
     and every chapter in strand.subject.chapters {
       every basis in chapter.builds_on { situation.prerequisites.has((basis, chapter.id)) }
