@@ -66,7 +66,7 @@ pub fn Calendar.date_of(self, number: Int) -> Date {
   Date.from_day_number(weekdays.floor_div(6) * 7 + weekdays.floor_mod(6) + first_monday)
 }
 
-// Later days have higher numbers.
+// Later days have higher numbers, and a day's own isn't past that of the next class day.
 pub proof fn numbers_rise(calendar: Calendar, day: Date, later_day: Date) {
   claim if day < later_day { calendar.first_after(day) <= calendar.first_from(later_day) }
   claim calendar.first_from(day) <= calendar.first_after(day)

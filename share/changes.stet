@@ -44,6 +44,7 @@ pub fn apply(plan: Plan, change: Change, calendar: Calendar, today: Date) -> Pla
     }
   }
 
+  // No change makes chapters overlap or repeat, or has one taught out of turn.
   claim if succeeds and are_in_order(plan.slots) { are_in_order(result.slots) }
 
   // No chapter is dropped, repeated or moved, unless that's what was asked for.
@@ -70,10 +71,10 @@ pub fn apply(plan: Plan, change: Change, calendar: Calendar, today: Date) -> Pla
   Plan { slots: editor.slots }
 }
 
-pub spec fn chapters_of(slots: [Slot]) -> [Text] { slots.map(slot => slot.chapter) }
+spec fn chapters_of(slots: [Slot]) -> [Text] { slots.map(slot => slot.chapter) }
 
 // Whether `now` has the chapters of `was` in the order that the change asks for.
-pub spec fn has_asked_order(now: [Text], was: [Text], change: Change) -> Bool {
+spec fn has_asked_order(now: [Text], was: [Text], change: Change) -> Bool {
   match change {
     :add(chapters, _) => now == was + chapters.map(it => it.chapter)
     :move(chapter, before) => is_moved(now, was, chapter, before)

@@ -29,53 +29,6 @@ pub data Slip {
   reason: Text? = none,
 }
 
-// Whether the announcement that stands for a coming test lists a chapter that this course's saved
-// plan doesn't finish in time.
-pub spec fn is_slipping(
-  db: State,
-  viewer: Faculty,
-  today: Date,
-  exam_id: Str,
-  chapter_id: Str,
-  key: CourseKey,
-) -> Bool {
-  db.batches.row(key.0) is not none and db.has_chapter(key.1, chapter_id) and any day: Date {
-    db.lists(exam_id, chapter_id, day)
-      and today <= day
-      and not plan.is_in_time(viewer.saved_slots(db, key), chapter_id, day, today)
-  }
-}
-
-// Whether each flag is for a real slip, in a course that this person answers for.
-pub spec fn are_all_real(slips: [Slip], db: State, viewer: Faculty, today: Date) -> Bool {
-  every slip in slips {
-    is_slipping(db, viewer, today, slip.exam_id, slip.chapter_id, (slip.batch_id, slip.subject_id))
-      and viewer.answers_for(viewer.teaches(db, (slip.batch_id, slip.subject_id)))
-  }
-}
-
-// Whether each slip in this course, for this test, has a flag if this person answers for it.
-pub spec fn has_each_slip(
-  slips: [Slip],
-  db: State,
-  viewer: Faculty,
-  today: Date,
-  exam_id: Str,
-  key: CourseKey,
-) -> Bool {
-  every chapter_id: Text {
-    if is_slipping(db, viewer, today, exam_id, chapter_id, key)
-        and viewer.answers_for(viewer.teaches(db, key)) {
-      any slip in slips {
-        slip.exam_id == exam_id
-          and slip.chapter_id == chapter_id
-          and slip.batch_id == key.0
-          and slip.subject_id == key.1
-      }
-    }
-  }
-}
-
 // For the badge that's on every screen.
 export query count(user: User, db: State, now: Now) -> Int {
   viewer = access.faculty(user)
@@ -212,5 +165,54 @@ fn describe(exam: Exam, chapter: Chapter, course: Course) -> Slip {
       some(slot) if slot.ends < exam.details.date => :unmarked
       some(slot) => :finishes_on(slot.ends)
     },
+  }
+}
+
+// ## Which flags there have to be, by the saved rows
+
+// Whether the announcement that stands for a coming test lists a chapter that this course's saved
+// plan doesn't finish in time.
+pub spec fn is_slipping(
+  db: State,
+  viewer: Faculty,
+  today: Date,
+  exam_id: Str,
+  chapter_id: Str,
+  key: CourseKey,
+) -> Bool {
+  db.batches.row(key.0) is not none and db.has_chapter(key.1, chapter_id) and any day: Date {
+    db.lists(exam_id, chapter_id, day)
+      and today <= day
+      and not plan.is_in_time(viewer.saved_slots(db, key), chapter_id, day, today)
+  }
+}
+
+// Whether each flag is for a real slip, in a course that this person answers for.
+pub spec fn are_all_real(slips: [Slip], db: State, viewer: Faculty, today: Date) -> Bool {
+  every slip in slips {
+    is_slipping(db, viewer, today, slip.exam_id, slip.chapter_id, (slip.batch_id, slip.subject_id))
+      and viewer.answers_for(viewer.teaches(db, (slip.batch_id, slip.subject_id)))
+  }
+}
+
+// Whether each slip in this course, for this test, has a flag if this person answers for it.
+pub spec fn has_each_slip(
+  slips: [Slip],
+  db: State,
+  viewer: Faculty,
+  today: Date,
+  exam_id: Str,
+  key: CourseKey,
+) -> Bool {
+  every chapter_id: Text {
+    if is_slipping(db, viewer, today, exam_id, chapter_id, key)
+        and viewer.answers_for(viewer.teaches(db, key)) {
+      any slip in slips {
+        slip.exam_id == exam_id
+          and slip.chapter_id == chapter_id
+          and slip.batch_id == key.0
+          and slip.subject_id == key.1
+      }
+    }
   }
 }

@@ -35,34 +35,6 @@ pub data Snapshot {
   exams: List<Exam>,
 }
 
-// Whether it has just what's saved: every subject, with every batch's plan, and every exam.
-pub spec fn Snapshot.is_of(self, db: State, viewer: Faculty) -> Bool {
-  has_every_subject(@strands, db, viewer) and has_every_exam(@exams, db)
-}
-
-pub spec fn has_every_subject(strands: [Strand], db: State, viewer: Faculty) -> Bool {
-  strands.size == db.subjects.entries().size and every at, strand in strands {
-    (strand.id, strand.subject) == db.subjects.entries()[at]
-      and courses.are_as_saved(strand.courses, db, viewer, strand.id)
-  }
-}
-
-pub spec fn has_every_exam(exams: [Exam], db: State) -> Bool {
-  (every exam in exams { exam.is_as_saved(db) }) and every id: Text {
-    (db.is_announced(id) or db.drafts.row(id) is not none) == any exam in exams { exam.id == id }
-  }
-}
-
-// An exam that has been announced has the date and the chapters of its latest announcement.
-pub spec fn Exam.is_as_saved(self, db: State) -> Bool {
-  if @status is :draft { return not db.is_announced(@id) and @listed.is_empty() }
-  latest = db.announcements.row((@id, @version)) else return false
-  db.is_latest(@id, @version)
-    and @details.date == latest.exam.date
-    and (@status is :canceled) == latest.is_canceled
-    and @listed == latest.topics.map(topic => topic.chapter_id)
-}
-
 pub fn take_snapshot(db: State, viewer: Faculty, now: Moment) -> Snapshot {
   claim if succeeds { result.is_of(db, viewer) and result.today == today_at(now) }
 
@@ -101,6 +73,71 @@ pub fn find_exam(db: State, viewer: Faculty, id: Str) -> Exam {
 pub fn Exam.is_upcoming(self, today: Date) -> Bool {
   @status is not :canceled and @details.date >= today
 }
+
+// What each coming exam needs from one batch's plan for this subject.
+pub fn Snapshot.stakes(self, strand: Strand, batch_id: Str) -> List<Stake> {
+  claim every exam in @exams {
+    if exam.is_upcoming(@today) {
+      any stake in result { is_stake_in(stake, exam, strand) }
+    }
+  }
+
+  claim every stake in result {
+    has_rest_right(stake, strand, batch_id, @today) and any exam in @exams {
+      exam.is_upcoming(@today) and is_stake_in(stake, exam, strand)
+    }
+  }
+
+  chapters = strand.subject.chapters.map(chapter => chapter.id)
+  @exams.filter(exam => exam.is_upcoming(@today)).map(exam => Stake {
+    exam_id: exam.id,
+    exam: exam.details.name,
+    date: exam.details.date,
+    listed: chapters.filter(id => exam.listed.has(id)),
+    ready_elsewhere: chapters.filter(id => {
+      not exam.listed.has(id) and strand.courses.all(course => {
+        course.batch_id == batch_id or course.plan.finishes_before(id, exam.details.date, @today)
+      })
+    }),
+  })
+}
+
+pub fn Snapshot.strand(self, subject_id: Str) -> Strand {
+  @strands.first_where(strand => strand.id == subject_id)
+    else fail calls.not_found("That subject has been removed.")
+}
+
+// ## What a snapshot has to have
+
+// Whether it has just what's saved: every subject, with every batch's plan, and every exam.
+pub spec fn Snapshot.is_of(self, db: State, viewer: Faculty) -> Bool {
+  has_every_subject(@strands, db, viewer) and has_every_exam(@exams, db)
+}
+
+pub spec fn has_every_subject(strands: [Strand], db: State, viewer: Faculty) -> Bool {
+  strands.size == db.subjects.entries().size and every at, strand in strands {
+    (strand.id, strand.subject) == db.subjects.entries()[at]
+      and courses.are_as_saved(strand.courses, db, viewer, strand.id)
+  }
+}
+
+pub spec fn has_every_exam(exams: [Exam], db: State) -> Bool {
+  (every exam in exams { exam.is_as_saved(db) }) and every id: Text {
+    (db.is_announced(id) or db.drafts.row(id) is not none) == any exam in exams { exam.id == id }
+  }
+}
+
+// An exam that has been announced has the date and the chapters of its latest announcement.
+pub spec fn Exam.is_as_saved(self, db: State) -> Bool {
+  if @status is :draft { return not db.is_announced(@id) and @listed.is_empty() }
+  latest = db.announcements.row((@id, @version)) else return false
+  db.is_latest(@id, @version)
+    and @details.date == latest.exam.date
+    and (@status is :canceled) == latest.is_canceled
+    and @listed == latest.topics.map(topic => topic.chapter_id)
+}
+
+// ## What the stakes have to have
 
 // Whether each of the subject's chapters that's announced for a coming test is in that test's
 // stake.
@@ -164,37 +201,4 @@ pub spec fn Strand.is_ready_apart_from(
   every course in @courses {
     course.batch_id == batch_id or is_in_time(course.plan.slots, chapter, test_day, today)
   }
-}
-
-// What each coming exam needs from one batch's plan for this subject.
-pub fn Snapshot.stakes(self, strand: Strand, batch_id: Str) -> List<Stake> {
-  claim every exam in @exams {
-    if exam.is_upcoming(@today) {
-      any stake in result { is_stake_in(stake, exam, strand) }
-    }
-  }
-
-  claim every stake in result {
-    has_rest_right(stake, strand, batch_id, @today) and any exam in @exams {
-      exam.is_upcoming(@today) and is_stake_in(stake, exam, strand)
-    }
-  }
-
-  chapters = strand.subject.chapters.map(chapter => chapter.id)
-  @exams.filter(exam => exam.is_upcoming(@today)).map(exam => Stake {
-    exam_id: exam.id,
-    exam: exam.details.name,
-    date: exam.details.date,
-    listed: chapters.filter(id => exam.listed.has(id)),
-    ready_elsewhere: chapters.filter(id => {
-      not exam.listed.has(id) and strand.courses.all(course => {
-        course.batch_id == batch_id or course.plan.finishes_before(id, exam.details.date, @today)
-      })
-    }),
-  })
-}
-
-pub fn Snapshot.strand(self, subject_id: Str) -> Strand {
-  @strands.first_where(strand => strand.id == subject_id)
-    else fail calls.not_found("That subject has been removed.")
 }

@@ -1,6 +1,7 @@
 // What the server saves, and the rules that every change has to follow. Rows are held in memory,
 // and each change is synced to a log on disk before the reply is sent. rules.stet says what each
-// rule tests.
+// rule tests, and announced.stet reads the announcements.
+part announced
 part rules
 
 import time { Date }
@@ -149,8 +150,6 @@ pub State is saved_state.Stored {
   }
 }
 
-pub fn Announcement.is_open(self, today: Date) -> Bool { not @is_canceled and @exam.date >= today }
-
 // What's saved of a course's plan, for claims. A course that has no plan has no slots.
 pub spec fn State.saved_slots(self, reader: Reader, key: CourseKey) -> [Slot] {
   stored = @plans.row(key) else return []
@@ -195,130 +194,4 @@ pub fn State.has_chapter(self, subject_id: Str, chapter_id: Str) -> Bool {
       and any chapter in it.chapters { chapter.id == chapter_id })
 
   @subjects.get(subject_id) is some(subject) and subject.chapters.any(it => it.id == chapter_id)
-}
-
-pub spec fn State.is_announced(self, exam_id: Str) -> Bool {
-  any number: Int { @announcements.row((exam_id, number)) is not none }
-}
-
-// Whether this is the announcement that stands for an exam, since none has a higher number.
-pub spec fn State.is_latest(self, exam_id: Str, number: Int) -> Bool {
-  @announcements.row((exam_id, number)) is not none and every later: Int {
-    later <= number or @announcements.row((exam_id, later)) is none
-  }
-}
-
-// Returns the announcement that stands for an exam, and its number.
-pub fn State.latest_announcement(self, exam_id: Str) -> (Int, Announcement)? {
-  claim (result is none) == not @is_announced(exam_id)
-  claim if result is some((number, latest)) {
-    @is_latest(exam_id, number) and @announcements.row((exam_id, number)) == latest
-  }
-
-  key = try @announcements.all().under(exam_id).keys().last()
-  (key.1, try @announcements.get(key))
-}
-
-// Returns each of an exam's announcements and its number, oldest first.
-pub fn State.history(self, exam_id: Str) -> List<(Int, Announcement)> {
-  claim every (number, announcement) in result {
-    @announcements.row((exam_id, number)) == announcement
-  }
-
-  claim every number: Int {
-    if @announcements.row((exam_id, number)) is not none {
-      any it in result { it.0 == number }
-    }
-  }
-
-  claim every i in 0..result.size {
-    every j in 0..i { result[j].0 < result[i].0 }
-  }
-
-  @announcements.all().under(exam_id).to_list().map(((key, announcement)) => (key.1, announcement))
-}
-
-pub fn State.announced_ids(self) -> List<Text> {
-  claim every id: Text { result.has(id) == @is_announced(id) }
-  claim result.all_distinct(id => id)
-
-  keys = @announcements.all().keys()
-  prove every key in keys {
-    @announcements.row((key.0, key.1)) is not none and @is_announced(key.0)
-  }
-
-  Set.of(keys.map(key => key.0)).into_list()
-}
-
-// Returns the announcement that stands for each coming test, with the test's id.
-pub fn State.coming_lists(self, today: Date) -> List<(Text, Announcement)> {
-  claim @are_coming_lists(result, today)
-
-  @announced_ids()
-    .map(id => (id, @latest_announcement(id)?.1 else panic("it has been announced")))
-    .filter(((_, latest)) => latest.is_open(today))
-}
-
-spec fn State.are_coming_lists(self, lists: [(Text, Announcement)], today: Date) -> Bool {
-  (every (id, latest) in lists {
-    latest.is_open(today) and any number: Int {
-      @is_latest(id, number) and @announcements.row((id, number)) == latest
-    }
-  })
-    and every id: Text {
-      every number: Int {
-        if @is_latest(id, number)
-            and @announcements.row((id, number)) is some(latest)
-            and latest.is_open(today) {
-          any it in lists { it.0 == id and it.1 == latest }
-        }
-      }
-    }
-}
-
-// Returns the soonest of the coming tests whose list has this chapter.
-pub fn State.next_listing(self, chapter_id: Str, today: Date) -> SavedExam? {
-  claim (result is none) == every id: Text {
-    every day: Date { day < today or not @lists(id, chapter_id, day) }
-  }
-
-  @coming_lists(today)
-    .filter(((_, latest)) => latest.topics.any(topic => topic.chapter_id == chapter_id))
-    .map(((_, latest)) => latest.exam)
-    .min_by(exam => exam.date)
-}
-
-// Whether the announcement that stands says that the test is on this day, and has this chapter.
-pub spec fn State.lists(self, exam_id: Str, chapter_id: Str, test_day: Date) -> Bool {
-  any number: Int {
-    @is_latest(exam_id, number)
-      and @announcements.row((exam_id, number)) is some(latest)
-      and not latest.is_canceled
-      and latest.exam.date == test_day
-      and any topic in latest.topics { topic.chapter_id == chapter_id }
-  }
-}
-
-// Whether `changed` has a reason for each of the subject's announced chapters that it makes late.
-pub spec fn State.explains_slips(
-  self,
-  subject_id: Str,
-  was: Plan,
-  changed: SavedPlan,
-  today: Date,
-) -> Bool {
-  every exam_id: Text {
-    every chapter_id: Text {
-      every day: Date {
-        if @lists(exam_id, chapter_id, day)
-            and today <= day
-            and @has_chapter(subject_id, chapter_id)
-            and is_made_late(was.slots, changed.plan.slots, chapter_id, day, today) {
-          any it in changed.excuses {
-            it.exam_id == exam_id and it.chapter_id == chapter_id and not it.reason.is_blank()
-          }
-        }
-      }
-    }
-  }
 }

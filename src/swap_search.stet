@@ -18,38 +18,6 @@ pub data Situation {
 // `after` is the plan with the two chapters swapped, and `distance` is how far apart they are.
 pub data Trial { put_off: Text, brought_up: Text, distance: Int, after: Plan }
 
-// Whether `after` is what swapping the two named chapters really gives, and neither has begun.
-pub spec fn Trial.is_swap_in(self, situation: Situation) -> Bool {
-  opaque
-  (plan, today) = (situation.plan, situation.today)
-  changes.apply(plan, :swap(@put_off, @brought_up), situation.calendar, today) returns swapped
-    and identical(swapped, @after)
-    and (not are_in_order(plan.slots)
-      or (@put_off != @brought_up
-        and is_to_come(plan, @put_off, today)
-        and is_to_come(plan, @brought_up, today)))
-}
-
-pub spec fn is_to_come(plan: Plan, chapter: Str, today: Date) -> Bool {
-  every slot in plan.slots {
-    if slot.chapter == chapter { not slot.is_taught and today < slot.starts }
-  }
-}
-
-pub spec fn keeps_prerequisites(situation: Situation, after: Plan) -> Bool {
-  every (basis, chapter) in situation.prerequisites {
-    if is_ahead(after, chapter, basis) { is_ahead(situation.plan, chapter, basis) }
-  }
-}
-
-pub spec fn is_ahead(plan: Plan, chapter: Str, other: Str) -> Bool {
-  any i, first in plan.slots {
-    any j, second in plan.slots {
-      i <= j and first.chapter == chapter and second.chapter == other
-    }
-  }
-}
-
 // Returns the least disruptive swap for each chapter that one can add to this test. Each stands
 // alone, so making one may rule out another.
 pub fn best_swaps(situation: Situation, stake: Stake) -> List<Trial> {
@@ -194,4 +162,38 @@ fn trials(situation: Situation, stake: Stake) -> List<Trial> {
   }
 
   found
+}
+
+// ## What the claims mean
+
+// Whether `after` is what swapping the two named chapters really gives, and neither has begun.
+pub spec fn Trial.is_swap_in(self, situation: Situation) -> Bool {
+  opaque
+  (plan, today) = (situation.plan, situation.today)
+  changes.apply(plan, :swap(@put_off, @brought_up), situation.calendar, today) returns swapped
+    and identical(swapped, @after)
+    and (not are_in_order(plan.slots)
+      or (@put_off != @brought_up
+        and is_to_come(plan, @put_off, today)
+        and is_to_come(plan, @brought_up, today)))
+}
+
+pub spec fn is_to_come(plan: Plan, chapter: Str, today: Date) -> Bool {
+  every slot in plan.slots {
+    if slot.chapter == chapter { not slot.is_taught and today < slot.starts }
+  }
+}
+
+pub spec fn keeps_prerequisites(situation: Situation, after: Plan) -> Bool {
+  every (basis, chapter) in situation.prerequisites {
+    if is_ahead(after, chapter, basis) { is_ahead(situation.plan, chapter, basis) }
+  }
+}
+
+pub spec fn is_ahead(plan: Plan, chapter: Str, other: Str) -> Bool {
+  any i, first in plan.slots {
+    any j, second in plan.slots {
+      i <= j and first.chapter == chapter and second.chapter == other
+    }
+  }
 }
