@@ -23,6 +23,15 @@ test "a chapter that has stopped qualifying since the head looked can't be annou
   })
 }
 
+test "a list that has one unknown chapter is refused, and not announced without it" {
+  play(() => {
+    center = planned_center()
+    call = center.announcing(center.add_exam("Major 1", 21), [center.units, "made-up"])
+    expect center.head.send(call) fails e
+      and e.message == "One of those chapters isn't in the syllabus."
+  })
+}
+
 test "only the head announces or cancels a test" {
   play(() => {
     center = planned_center()

@@ -2,6 +2,7 @@
 import calls { Edit, Seen }
 import test_tabs { css }
 import server/scenarios { TestClient, anonymous, becomes_true, wait }
+import ../share/calendar { march }
 import ./account { joined }
 import ./announcing
 import ./batches
@@ -55,6 +56,18 @@ test "a student sees every change, with its day and its reason" with test_tabs {
     center.head.send(Server.announcing.cancel(Seen.of(center.exam(id)), "Floods"))
     expect becomes_true(15s, () => tab.is_visible("Canceled on Wed 3 Mar"))
     expect tab.count(css(".topics li")) == 0
+  })
+}
+
+test "an announcement that's made just after midnight in Kota has that day's date" {
+  play(() => {
+    center = planned_center()
+    wait(10h)  // It's half past midnight on the 2nd, and still the 1st in UTC.
+    id = center.announced("Major 1", 21, [center.units])
+    wait(24h)
+    center.head.send(center.announcing(id, [center.waves], reason: "A change of heart"))
+    notice = board_for(joined("riya")).upcoming[0]
+    expect (notice.announced_on, notice.updates[0].on) == (march(2), march(3))
   })
 }
 

@@ -278,3 +278,11 @@ test "a flag doesn't show the reason for an earlier slip, which a later test day
     :pass_to_test_day(:major),
   ])
 }
+
+test "a chapter that slips for two tests in turn keeps the reason that was given for each" {
+  play_term([
+    :announce(:minor, none, 23, false),
+    :replan(:iyer, :waves, :delay(2), true),
+    :replan(:iyer, :waves, :delay(2), true),
+  ])
+}
