@@ -33,6 +33,14 @@ fn Change.edits_own_plans(self) -> Bool {
   })
 }
 
+// No screen shows what a removed batch leaves behind, so nothing else would notice it.
+fn Change.leaves_no_courses(self) -> Bool {
+  @after.batches.all_changes(@before.batches, (id, _, new_batch) => {
+    new_batch is not none
+      or (@after.plans.count_under(id) == 0 and @after.teachers.count_under(id) == 0)
+  })
+}
+
 fn keeps_order(before: State, after: State, reader: Reader) -> Bool {
   after.plans.all_changes(before.plans, (_, _, new_plan) => {
     stored = new_plan else return true

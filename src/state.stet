@@ -114,6 +114,7 @@ pub State is saved_state.Stored {
     proved require exams
     plans = tx.keeps_rule("only its teacher changes a plan", change.edits_own_plans())
     proved require plans
+    tx.guard_rule("a batch's plans and teachers go when it does", change.leaves_no_courses())
     excuses =
       tx.keeps_rule("making an announced chapter late takes a reason", change.gives_reasons(reader))
     proved require excuses

@@ -41,6 +41,12 @@ fn put_plan(edit db: State, batch_id: Str, slots: [Slot], excuses: List<Excuse> 
   }))
 }
 
+fn remove_batch(edit db: State, id: Str) {
+  db.batches.remove(id)
+  db.plans.remove((id, "physics"))
+  db.teachers.remove((id, "physics"))
+}
+
 // Returns whether the rules let this person make this edit to the sample, on 8 March.
 fn is_allowed(user_id: Str, role: Role, make_edit: fn(edit State)) -> Bool {
   is_allowed_in(sample_state(), user_id, role, make_edit)
@@ -62,7 +68,8 @@ test "only the head can set someone else's name" {
 test "only the head changes how the center is set up" {
   role = each(Role.student, Role.teacher, Role.head)
   expect is_allowed("ann", role, db => db.batches.put("c", Batch { name: "C" })) == (role is :head)
-  expect is_allowed("ann", role, db => db.batches.remove("b")) == (role is :head)
+  expect is_allowed("ann", role, db => db.batches.put("b", Batch { name: "B" })) == (role is :head)
+  expect is_allowed("ann", role, db => remove_batch(edit db, "b")) == (role is :head)
   expect is_allowed("ann", role, db => db.subjects.put("physics", physics(["units"])))
     == (role is :head)
   expect is_allowed("ann", role, db => db.subjects.remove("maths")) == (role is :head)
@@ -78,6 +85,18 @@ test "only its teacher changes a plan" {
   expect not is_allowed("iyer", each(Role.teacher, Role.head), db => put_plan(edit db, "a", slots))
   expect not is_allowed("verma", :student, db => put_plan(edit db, "a", slots))
   expect not is_allowed("head", :head, db => db.plans.remove(("a", "physics")))
+}
+
+test "a batch's plans and teachers go when it does" {
+  keeps_plan = each(true, false)
+  expect not is_allowed("head", :head, db => {
+    db.batches.remove("b")
+    if keeps_plan {
+      db.teachers.remove(("b", "physics"))
+    } else {
+      db.plans.remove(("b", "physics"))
+    }
+  })
 }
 
 test "a plan teaches each chapter once, one after another" {
