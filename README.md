@@ -18,30 +18,40 @@ Open http://127.0.0.1:8081 and sign in with those, as the academic head. The fir
     stet test --thorough --scripts    # the scripts also need Python 3 and Chromium
 
 ## What's proved
-No call to the server, now or added later, can do any of these. The server also checks them at every save.
-- Announce a chapter unless every batch's plan ends it before the test day.
+The proofs take on trust that Stet's store keeps and finds rows as it says, and that sign-in finds the right person. Which day it is in Kota, and which days are class days, are only tested. So is the page's drawing of what it's sent.
+
+**What's saved.** No call to the server, now or added later, can do any of these. The server also checks them at every save.
+- Announce a chapter unless there are batches, and every batch's plan ends it before the test day. On that day, each has to have marked it as taught.
 - Edit or remove an announcement, add a later one without a reason, or announce anything for a test that's over or canceled.
+- Announce a chapter that isn't in the syllabus, or take one out of the syllabus while it's on the list for a coming test.
 - Change a plan that isn't the caller's own, except by removing its batch or its subject.
+- Change a plan so that an announced chapter becomes late, unless the plan then holds a reason for that chapter and test.
+- Leave a plan with a chapter twice, with chapters that overlap, or with one that's marked as taught out of turn. A start checks this of the plans that another release saved, which it doesn't do for the other rules.
 - Change the syllabus, batches, holidays, teachers, tests or announcements, unless the caller is the head.
 
-These are proved of the functions that work things out. Gathering the plans that they're given, and drawing their answers, are only tested.
+**What people are sent.** These go from the saved rows to the server's reply.
+- The first screen has a flag for each announced chapter that a batch is late with, for the head and for that batch's teacher, and has no other flag. A test's screen and a plan's each have all of their own flags, and no false one. The words and the reason on a flag, and the count in the badge, are only tested.
+- Students get every announced test, with the name, the date and just the chapters of its latest announcement, and whether it's canceled. They get each change, with its reason, any old name or date, and just the chapters that it added or removed. The order of these, and the day that each was announced, are only tested.
+- A student's first screen depends on nothing but the announcements and the time. The eight queries that are for teachers refuse a student, in the same words whatever is saved. Other calls, and a query that's added later, are only tested.
+
+**What's worked out.** Verdicts and swaps come from a snapshot, which is proved to have every subject, every batch's saved plan, and every test, with the date and the list of its latest announcement. Passing it to these functions, and their answers to the screens, is only tested.
 - A chapter is said to qualify exactly when there are batches and each finishes it before the test day. On that day, each has to have marked it as taught. Postponing a test never costs it a chapter.
-- Each announced chapter that a batch is late with gets a flag, for the head and for that batch's teacher. That there are no false flags is only tested.
-- The plan that a suggested swap leads to finishes in time a chapter that the test was waiting for, and makes no announced chapter late for any test. Before a test is announced, it costs that test nothing. Working out that plan's dates, and finding every such swap, are only tested.
-- No drag, swap or taking out puts a chapter whose first day is today or later before today. None changes a chapter that's been taught, or the number of class days of one that stays in the plan. Which days are class days, and that no other chapter drops out, are only tested.
+- A suggested swap names two chapters of one plan, neither of which has begun. Swapping those two finishes in time a chapter that's announced for the test, or that no other batch holds back. It makes no announced chapter late for any test, and puts no chapter ahead of one that it builds on, unless it already was. Before a test is announced, it costs that test nothing. Finding every such swap, choosing the best, and the gains and costs that it lists, are only tested.
+- A change that's accepted leaves a plan's chapters in just the order that was asked for, so none is dropped or repeated. No drag, swap or taking out puts a chapter whose first day is today or later before today. None changes a chapter that's been taught, or the number of class days of one that stays in the plan. Just which dates each chapter gets is only tested.
+- If the page sends the plan that it showed the teacher, a change gives that plan or is refused. That the page always sends it is only tested.
 
-The compiler checks that only src/access.stet and the rules can open a saved plan or a test that hasn't been announced.
+The compiler checks that only src/access.stet and the rules can open a saved plan or a test that hasn't been announced, and that no change skips the rules' proofs.
 
-## What's only tested
-- Just which dates a change gives each chapter, around Sundays, holidays and gaps. That a plan stays in order is checked at every save.
-- That students learn nothing of drafts or slips, and that only the head sees email addresses.
-- That a teacher has to give a reason for a slip, and that no swap puts a chapter ahead of one that it builds on.
-- That a change is saved with the dates that its teacher was shown, which the server checks whenever the page saves one.
+## What's only checked or tested
+That a removed batch leaves no plans or teachers is checked at every save, and isn't proved. Besides what's named above, these are only tested:
+- That a valid request is accepted, since a server that refused everything would keep the rules too. src/term.tests plays drawn runs of announcements, changes of plan, new batches, passing days and restarts, and compares the refusals, the flags and the students' board with a plain model.
+- That every swap is found. src/every_swap.tests makes each swap in turn, in drawn centers that have announced chapters, prerequisites, gaps, shared days and holidays.
+- That only the head sees email addresses, that someone who stops teaching loses their courses, and that a chapter stays in the syllabus while it's in a plan.
 - The screens, and what happens with stale screens, lost replies, people acting at once, crashes and restarts.
 - That the busiest screens answer within five seconds, with 20 batches, 160 chapters and 12 tests.
 
 ## Reading the code
-Start with share/plan.stet, which says when a chapter qualifies. share/ has the planning that both the server and the page use. In src/, state.stet and rules.stet have the data and its rules, and access.stet says who may see what. coverage.stet, slips.stet and swap_search.stet work out the answers. The screens are in site/src/. The code calls a test an exam, since `test` is one of Stet's own words.
+Start with share/plan.stet, which says when a chapter qualifies. share/ has the planning that both the server and the page use. In src/, state.stet and rules.stet have the data and its rules, announced.stet reads the announcements, and access.stet says who may see what. privacy.stet and proofs/ are only proofs. coverage.stet, slips.stet and swap_search.stet work out the answers. The screens are in site/src/. The code calls a test an exam, since `test` is one of Stet's own words.
 
 The page uses Stet's look, data table, sortable list, dialogs, menus, tabs, toasts, tooltips and combobox. It leaves out extra/diff_view, since a change to a list is a few names that read better as a sentence, and extra/zoomable, since the chart of batches is text that only needs to scroll sideways.
 
