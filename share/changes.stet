@@ -243,7 +243,11 @@ fn Editor.remove(edit self, chapter: Str) {
   }
 
   @move(chapter, none)
+  prove @slots.size == old @slots.size and @slots[@slots.size - 1].chapter == chapter
+  prove not (old @slots)[@slots.size - 1].is_taught or not are_in_order(old @slots)
+  spec moved = @slots
   _ = @slots.pop()
+  prove every now in @slots { moved.has(now) }
 }
 
 // ## Working out dates

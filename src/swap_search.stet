@@ -62,6 +62,8 @@ pub fn best_swaps(situation: Situation, stake: Stake) -> List<Trial> {
 
   var best = List<Trial>(), covered = Set<Text>()
   for (_, trial) in ranked {
+    invariant every kept in best { is_fair(situation, kept.after, stake) }
+
     added = gains(situation, trial.after, stake)
     if added.any(chapter => not covered.has(chapter)) { best.push(trial) }
     for chapter in added { covered.add(chapter) }
@@ -78,6 +80,12 @@ fn rank(situation: Situation, trial: Trial, stake: Stake) -> (Int, Int, Int) {
 }
 
 fn fair_swaps(situation: Situation, stake: Stake) -> List<Trial> {
+  claim every trial in result {
+    is_fair(situation, trial.after, stake)
+      and keeps_prerequisites(situation, trial.after)
+      and trial.is_swap_in(situation)
+  }
+
   trials(situation, stake).filter(
     trial => is_fair(situation, trial.after, stake) and is_teachable(situation, trial.after)
   )
