@@ -92,6 +92,24 @@ test "a slip, a new batch and a renamed chapter all leave the students' list as 
   })
 }
 
+test "a subject's new name is pointed out by the announcement that brings it" with test_tabs {
+  play(() => {
+    center = planned_center()
+    id = center.announced("Major 1", 21, [center.units, center.optics, center.waves])
+    _ = center.head.send(
+      Server.syllabus.rename_subject(center.physics, Edit.of("Physics", "Mechanics"))
+    )
+    tab = joined("riya").open_tab("/")
+    expect tab.texts(css(".topics h3")) == ["Physics"]
+
+    center.head.send(center.announcing(id, [center.units, center.waves], reason: "A slip"))
+    tab.reload()
+    expect tab.texts(css(".topics h3")) == ["Mechanics"]
+    expect tab.texts(css(".update p"))
+      == ["Physics is now called Mechanics", "Removed: Optics (Physics)", "A slip"]
+  })
+}
+
 test "a chapter can't leave the syllabus while it's on the list for a coming test" {
   play(() => {
     center = planned_center()
