@@ -5,7 +5,8 @@ import ./state { Announcement, SavedTopic, State }
 
 pub data SubjectTopics { subject: Text, chapters: List<Text> }
 
-// How an announcement differs from the one before it.
+// How an announcement differs from the one before it. Each of `renamed_subjects` is an old name and
+// then the new one.
 pub data Update {
   key number: Int,
   on: Date,
@@ -13,6 +14,7 @@ pub data Update {
   is_cancellation: Bool,
   old_name: Text?,
   moved: (Date, Date)?,
+  renamed_subjects: List<(Text, Text)>,
   added: List<Text>,
   removed: List<Text>,
 }
@@ -141,6 +143,7 @@ fn compare(before: Announcement, after: Announcement, number: Int) -> Update {
     is_cancellation: after.is_canceled,
     old_name: if was.name != now.name { Text(was.name) } else { none },
     moved: if was.date != now.date { (was.date, now.date) } else { none },
+    renamed_subjects: [],
     added: missing_from(before.topics, after.topics),
     removed: if after.is_canceled { [] } else { missing_from(after.topics, before.topics) },
   }
@@ -226,6 +229,23 @@ spec fn Update.tells(self, before: Announcement, after: Announcement) -> Bool {
     and (if was.date == now.date { @moved is none } else { @moved == (was.date, now.date) })
     and names_just_new(@added, before.topics, after.topics)
     and (after.is_canceled or names_just_new(@removed, after.topics, before.topics))
+    and @leaves_no_surprise(before, after)
+}
+
+// Whether a student who knew the old list can work out the new one from this update. It goes by the
+// words that they read, and knows nothing of ids.
+spec fn Update.leaves_no_surprise(self, before: Announcement, after: Announcement) -> Bool {
+  (every now in after.topics {
+    @added.has(label(now)) or any was in before.topics { @reads_as(was, now) }
+  })
+    and (after.is_canceled or every was in before.topics {
+      @removed.has(label(was)) or any now in after.topics { @reads_as(was, now) }
+    })
+}
+
+spec fn Update.reads_as(self, was: SavedTopic, now: SavedTopic) -> Bool {
+  was.chapter == now.chapter
+    and (was.subject == now.subject or @renamed_subjects.has((was.subject, now.subject)))
 }
 
 // Whether `names` has each of the topics that isn't among the others, and nothing else.
