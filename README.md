@@ -31,7 +31,7 @@ The proofs take on trust that Stet's store keeps and finds rows as it says, and 
 
 **What people are sent.** These go from the saved rows to the server's reply.
 - The first screen has a flag for each announced chapter that a batch is late with, for the head and for that batch's teacher, and has no other flag. A test's screen and a plan's each have all of their own flags, and no false one. The words and the reason on a flag, and the count in the badge, are only tested.
-- Students get every announced test, with the name, the date and just the chapters of its latest announcement, and whether it's canceled. They get each change, with its reason, any old name or date, and just the chapters that it added or removed. The order of these, and the day that each was announced, are only tested.
+- Students get every announced test, with the name, the date and just the chapters of its latest announcement, and whether it's canceled. They get each change, with its reason, any old name or date, any subject's new name, and just the chapters that it added or removed. No chapter or heading differs from the last list without a mention. The order of these, and the day that each was announced, are only tested.
 - A student's first screen depends on nothing but the announcements and the time. The eight queries that are for teachers refuse a student, in the same words whatever is saved. Other calls, and a query that's added later, are only tested.
 
 **What's worked out.** Verdicts and swaps come from a snapshot, which is proved to have every subject, every batch's saved plan, and every test, with the date and the list of its latest announcement. Passing it to these functions, and their answers to the screens, is only tested.

@@ -143,10 +143,30 @@ fn compare(before: Announcement, after: Announcement, number: Int) -> Update {
     is_cancellation: after.is_canceled,
     old_name: if was.name != now.name { Text(was.name) } else { none },
     moved: if was.date != now.date { (was.date, now.date) } else { none },
-    renamed_subjects: [],
+    renamed_subjects: renamed_subjects(before.topics, after.topics),
     added: missing_from(before.topics, after.topics),
     removed: if after.is_canceled { [] } else { missing_from(after.topics, before.topics) },
   }
+}
+
+// Only those with a chapter on both lists matter, since any other chapter is named with its
+// subject.
+fn renamed_subjects(before: [SavedTopic], after: [SavedTopic]) -> List<(Text, Text)> {
+  claim names_just_renamed(result, before, after)
+
+  var renamed = List<(Text, Text)>()
+  for now in after {
+    for was in before {
+      names = (was.subject, now.subject)
+      if was.chapter_id == now.chapter_id
+          and was.subject != now.subject
+          and not renamed.has(names) {
+        renamed.push(names)
+      }
+    }
+  }
+
+  renamed
 }
 
 // A chapter that has been renamed counts as a different one, since that's how it looks to students.
@@ -227,6 +247,7 @@ spec fn Update.tells(self, before: Announcement, after: Announcement) -> Bool {
       @old_name is some(name) and name == was.name
     })
     and (if was.date == now.date { @moved is none } else { @moved == (was.date, now.date) })
+    and names_just_renamed(@renamed_subjects, before.topics, after.topics)
     and names_just_new(@added, before.topics, after.topics)
     and (after.is_canceled or names_just_new(@removed, after.topics, before.topics))
     and @leaves_no_surprise(before, after)
@@ -246,6 +267,28 @@ spec fn Update.leaves_no_surprise(self, before: Announcement, after: Announcemen
 spec fn Update.reads_as(self, was: SavedTopic, now: SavedTopic) -> Bool {
   was.chapter == now.chapter
     and (was.subject == now.subject or @renamed_subjects.has((was.subject, now.subject)))
+}
+
+// Whether `names` has the old and new heading of each chapter whose heading changed, and no others.
+spec fn names_just_renamed(
+  names: [(Text, Text)],
+  before: [SavedTopic],
+  after: [SavedTopic],
+) -> Bool {
+  (every now in after {
+    every was in before {
+      if was.chapter_id == now.chapter_id and was.subject != now.subject {
+        names.has((was.subject, now.subject))
+      }
+    }
+  })
+    and every (old_name, new_name) in names {
+      old_name != new_name and any now in after {
+        any was in before {
+          was.chapter_id == now.chapter_id and was.subject == old_name and now.subject == new_name
+        }
+      }
+    }
 }
 
 // Whether `names` has each of the topics that isn't among the others, and nothing else.
