@@ -284,6 +284,24 @@ test "a change that's looked at before midnight isn't saved with other dates aft
   })
 }
 
+test "catching up names each chapter that it marks, even one that falls due while it's open" {
+  play(() => {
+    center = planned_center()
+    wait(24h * 16 + 9h)  // It's half past eleven at night in Kota, on the last day of Optics.
+    tab = center.verma.open_plan()
+    tab.click("All taught as planned")
+    wait(1h)
+    expect tab.texts(css(".new-dates li")) == [
+      "Units Taught Mon 1 Mar – Sat 6 Mar",
+      "Vectors Taught Mon 8 Mar – Wed 10 Mar",
+      "Optics Taught Thu 11 Mar – Wed 17 Mar",
+    ]
+    expect tab.texts(css("dialog h2")) == ["Were these finished on the days that you planned?"]
+    tab.click("Mark as taught")
+    expect tab.texts(css(".taught-slots b")) == ["Optics", "Vectors", "Units"]
+  })
+}
+
 test "a drag that a new holiday overtakes goes back, and can be made again" {
   play(() => {
     center = halfway_through_units()
