@@ -22,6 +22,17 @@ pub fn Plan.slot_of(self, chapter: Str) -> Slot? { @slots.first_where(it => it.c
 // The first chapter that's still to be finished.
 pub fn Plan.current(self) -> Slot? { @slots.first_where(slot => not slot.is_taught) }
 
+// The slots to show a teacher who is about to save this plan in place of `before`.
+pub fn Plan.altered_since(self, before: Plan) -> List<Slot> {
+  // Nothing is saved about a chapter that wasn't either there already or shown.
+  claim every slot in @slots { before.slots.has(slot) or result.has(slot) }
+  claim every slot in result { @slots.has(slot) }
+
+  @slots.filter(slot => {
+    before.slot_of(slot.chapter).map(it => (it.starts, it.ends)) != (slot.starts, slot.ends)
+  })
+}
+
 // Each chapter comes once, and doesn't start before the last one has ended. Those that have been
 // taught come first.
 pub fn Plan.is_in_order(self) -> Bool {

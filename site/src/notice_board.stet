@@ -66,7 +66,9 @@ view UpdateNote(update: Update) {
       </b>
       if update.moved is some((from, to)) { <p>"Moved from {day_text(from)} to {day_text(to)}"</p> }
       if update.old_name is some(name) { <p>"It used to be called {name}"</p> }
-      for (was, now) in update.renamed_subjects key (was, now) { <p>"{was} is now called {now}"</p> }
+      for (was, now) in update.renamed_subjects key (was, now) {
+        <p>"{was} is now called {now}"</p>
+      }
       if not update.removed.is_empty() { <p>"Removed: {update.removed.join("; ")}"</p> }
       if not update.added.is_empty() { <p>"Added: {update.added.join("; ")}"</p> }
       <p><q>{update.reason}</q></p>

@@ -89,10 +89,7 @@ pub view ChangeDialog(
 }
 
 view NewDates(page: PlanPage, plan: Plan) {
-  live moved = plan.slots.filter(slot => {
-    page.course.plan.slot_of(slot.chapter).map(it => (it.starts, it.ends))
-      != (slot.starts, slot.ends)
-  })
+  live moved = plan.altered_since(page.course.plan)
 
   if @moved.is_empty() {
     <p class="muted">"No dates change."</p>
