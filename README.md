@@ -38,7 +38,7 @@ The proofs take on trust that Stet's store keeps and finds rows as it says, and 
 - A chapter is said to qualify exactly when there are batches and each finishes it before the test day. On that day, each has to have marked it as taught. Postponing a test never costs it a chapter.
 - A suggested swap names two chapters of one plan, neither of which has begun. Swapping those two finishes in time a chapter that's announced for the test, or that no other batch holds back. It makes no announced chapter late for any test, and puts no chapter ahead of one that it builds on, unless it already was. Before a test is announced, it costs that test nothing. Finding every such swap, choosing the best, and the gains and costs that it lists, are only tested.
 - A change that's accepted leaves a plan's chapters in just the order that was asked for, so none is dropped or repeated. No drag, swap or taking out puts a chapter whose first day is today or later before today. None changes a chapter that's been taught, or the number of class days of one that stays in the plan. Just which dates each chapter gets is only tested.
-- If the page sends the plan that it showed the teacher, a change gives that plan or is refused. That the page always sends it is only tested.
+- If the page sends the plan that it showed the teacher, a change gives that plan or is refused. The preview has each chapter that the change adds, gives new dates, marks as taught or reopens. That the page always draws these, and sends that plan, is only tested.
 
 The compiler checks that only src/access.stet and the rules can open a saved plan or a test that hasn't been announced, and that no change skips the rules' proofs.
 

@@ -26,11 +26,9 @@ pub fn Plan.current(self) -> Slot? { @slots.first_where(slot => not slot.is_taug
 pub fn Plan.altered_since(self, before: Plan) -> List<Slot> {
   // Nothing is saved about a chapter that wasn't either there already or shown.
   claim every slot in @slots { before.slots.has(slot) or result.has(slot) }
-  claim every slot in result { @slots.has(slot) }
+  claim every slot in result { @slots.has(slot) and not before.slots.has(slot) }
 
-  @slots.filter(slot => {
-    before.slot_of(slot.chapter).map(it => (it.starts, it.ends)) != (slot.starts, slot.ends)
-  })
+  @slots.filter(slot => not before.slots.has(slot))
 }
 
 // Each chapter comes once, and doesn't start before the last one has ended. Those that have been

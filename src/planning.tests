@@ -83,6 +83,7 @@ test "a teacher catches up on their marking, reopens a chapter, and finishes it 
     expect tab.texts(css(".taught-slots b")) == ["Vectors", "Units"]
 
     tab.click("Reopen Vectors")
+    expect tab.texts(css(".new-dates li")) == ["Vectors Reopened Mon 8 Mar – Wed 10 Mar"]
     tab.click("Reopen it")
     tab.click("Finish Vectors")
     expect tab.value("Finished on") == "2027-03-10"

@@ -68,7 +68,7 @@ view OverdueNotice(page: PlanPage, on.request: Request) {
       <button
         class="small"
         on.click={
-          title = "Were all {@count} finished on the days that you planned?"
+          title = "Were these finished on the days that you planned?"
           on.request(:confirm(title, "Mark as taught", :finish_overdue))
         }
       >

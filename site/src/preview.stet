@@ -68,7 +68,7 @@ pub view ChangeDialog(
       children()
       <div class="preview" aria-live="polite">
         match @outcome {
-          some(:accepted(plan)) => <NewDates page={page} plan={plan}/>
+          some(:accepted(plan)) => <AlteredSlots page={page} plan={plan}/>
           some(:refused(reason)) => <p class="alert danger">{reason}</p>
           none => {}
         }
@@ -88,16 +88,23 @@ pub view ChangeDialog(
   </TitledDialog>
 }
 
-view NewDates(page: PlanPage, plan: Plan) {
-  live moved = plan.altered_since(page.course.plan)
+view AlteredSlots(page: PlanPage, plan: Plan) {
+  live altered = plan.altered_since(page.course.plan)
 
-  if @moved.is_empty() {
+  if @altered.is_empty() {
     <p class="muted">"No dates change."</p>
   } else {
-    <ul class="new-dates" aria-label="New dates">
-      for slot in @moved {
+    <ul class="new-dates" aria-label="Chapters that change">
+      for slot in @altered {
         <li>
-          <span>"{chapter_name(page, slot.chapter)} "</span>
+          <span>
+            "{chapter_name(page, slot.chapter)} "
+            if slot.is_taught {
+              <span class="badge success">"Taught"</span> " "
+            } else if page.course.plan.slot_of(slot.chapter)?.is_taught == true {
+              <span class="badge">"Reopened"</span> " "
+            }
+          </span>
           <span>{span_text(slot.starts, slot.ends)}</span>
         </li>
       }
