@@ -135,6 +135,26 @@ test "a teacher is warned of what a delay costs each test, and the head gets the
   })
 }
 
+// Iyer is about to make Waves late for the test on the 21st, and has typed a reason.
+fn explaining_a_delay(center: Center) -> BrowserTab {
+  _ = center.announced("Major 1", 21, [center.waves])
+  tab = center.iyer.open_plan()
+  tab.click("Manage Waves")
+  tab.click("Change dates")
+  tab.type("Last day", "2027-03-22")
+  tab.type("Tell the academic head why", "Floods")
+  tab
+}
+
+test "a reason that's been typed is still there after the date is cleared and typed again" {
+  play(() => {
+    tab = explaining_a_delay(planned_center())
+    tab.type("Last day", "")
+    tab.type("Last day", "2027-03-23")
+    expect tab.value("Tell the academic head why") == "Floods"
+  })
+}
+
 test "a move that would cost a test a chapter waits to be confirmed" {
   play(() => {
     center = planned_center()
