@@ -155,6 +155,36 @@ test "a reason that's been typed is still there after the date is cleared and ty
   })
 }
 
+// A day of March is typed in one of the two fields, or it's cleared, or the head moves the test.
+type Day = Int where 16 <= it <= 25
+type SecondThought = first_day(Day?) | last_day(Day?) | test_day(Day)
+
+test "whatever happens to the dates meanwhile, the head gets the reason that was typed" (
+  thoughts: [SecondThought; 3],
+) {
+  set_time_limit(2m)
+  play(() => {
+    center = planned_center()
+    tab = explaining_a_delay(center)
+    id = center.head.send(Server.exams.list()).upcoming[0].exam.id
+    for thought in thoughts {
+      match thought {
+        :first_day(day) => tab.type("First day", day.map(it => "{march(it)}") else "")
+        :last_day(day) => tab.type("Last day", day.map(it => "{march(it)}") else "")
+        :test_day(day) => {
+          _ = center.head.post_call(center.announcing(id, [center.waves], reason: "Holi", day: day))
+          wait(15s)
+        }
+      }
+    }
+
+    tab.type("First day", "2027-03-18")
+    tab.type("Last day", "2027-03-26")
+    tab.click("Save")
+    expect center.head.send(Server.exams.page(id)).slips.map(it => it.reason) == [some("Floods")]
+  })
+}
+
 test "a move that would cost a test a chapter waits to be confirmed" {
   play(() => {
     center = planned_center()
