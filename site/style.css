@@ -18,7 +18,7 @@
 .sign-in-again[open] { display: grid; gap: 1rem }
 .sign-in-again > .row { order: -1 }
 .sign-in-again::backdrop { background: var(--background) }
-fieldset[name=code], fieldset[name=reason] { display: contents }
+fieldset[name=code] { display: contents }
 
 /* The syllabus */
 .chapter-row { display: flex; flex: 1; gap: .5rem; align-items: center; min-width: 0 }

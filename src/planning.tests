@@ -155,6 +155,21 @@ test "a reason that's been typed is still there after the date is cleared and ty
   })
 }
 
+test "the reason is only asked for, or checked, while the dates make a chapter late" {
+  play(() => {
+    center = planned_center()
+    tab = explaining_a_delay(center)
+    tab.type("Tell the academic head why", "a".repeat(301))
+    tab.click("Save")
+    expect tab.is_visible("Keep the reason to 300 characters.")
+
+    tab.type("Last day", "2027-03-19")
+    expect not tab.is_visible(css("input[name=reason]"))
+    tab.click("Save")
+    expect center.iyer.plan().slots[3] == slot(center.waves, 18, 19)
+  })
+}
+
 // A day of March is typed in one of the two fields, or it's cleared, or the head moves the test.
 type Day = Int where 16 <= it <= 25
 type SecondThought = first_day(Day?) | last_day(Day?) | test_day(Day)

@@ -46,6 +46,7 @@ pub view ChangeDialog(
   live decision = calls.deciding_on(@course.plan)
   live outcome = change.map(it => outcome_of(page, @course.plan, it))
   live effects = change.map(it => effects_of(page, @course.plan, it)) else []
+  live needs_reason = @effects.any(effect => effect.impact is :slips)
 
   action save(reason: Reason?) {
     skip if running
@@ -74,11 +75,16 @@ pub view ChangeDialog(
         }
         <EffectList page={page} effects={@effects}/>
       </div>
-      <fieldset name="reason">
-        if @effects.any(effect => effect.impact is :slips) {
-          <Field label="Tell the academic head why" name="reason" required/>
-        }
-      </fieldset>
+
+      // This is hidden and not removed, so that it keeps what was typed while the dates are edited.
+      <div hidden={not @needs_reason}>
+        <Field
+          label="Tell the academic head why"
+          name="reason"
+          required
+          disabled={not @needs_reason}
+        />
+      </div>
       <FormButtons
         accept={accept}
         is_disabled={@outcome is not some(:accepted(_))}
