@@ -170,26 +170,31 @@ test "the reason is only asked for, or checked, while the dates make a chapter l
   })
 }
 
-// A day of March is typed in one of the two fields, or it's cleared, or the head moves the test.
-type Day = Int where 16 <= it <= 25
-type SecondThought = first_day(Day?) | last_day(Day?) | test_day(Day)
+// A field is cleared or given a day of March, or the head moves the test.
+type SecondThought = first_day(Int?) | last_day(Int?) | test_day(Int)
 
-test "whatever happens to the dates meanwhile, the head gets the reason that was typed" (
-  thoughts: [SecondThought; 3],
-) {
+test "whatever happens to the dates meanwhile, the head gets the reason that was typed" {
   set_time_limit(2m)
   play(() => {
     center = planned_center()
     tab = explaining_a_delay(center)
     id = center.head.send(Server.exams.list()).upcoming[0].exam.id
-    for thought in thoughts {
-      match thought {
-        :first_day(day) => tab.type("First day", day.map(it => "{march(it)}") else "")
-        :last_day(day) => tab.type("Last day", day.map(it => "{march(it)}") else "")
-        :test_day(day) => {
-          _ = center.head.post_call(center.announcing(id, [center.waves], reason: "Holi", day: day))
-          wait(15s)
-        }
+    thought = each(
+      SecondThought.first_day(none),
+      :first_day(16),  // before the last chapter has ended
+      :last_day(none),
+      :last_day(17),  // before its own first day
+      :last_day(20),  // in time
+      :last_day(25),  // still late
+      :test_day(22),  // still too soon
+      :test_day(23),  // late enough
+    )
+    match thought {
+      :first_day(day) => tab.type("First day", day.map(it => "{march(it)}") else "")
+      :last_day(day) => tab.type("Last day", day.map(it => "{march(it)}") else "")
+      :test_day(day) => {
+        center.head.send(center.announcing(id, [center.waves], reason: "Holi", day: day))
+        wait(15s)
       }
     }
 
