@@ -4,10 +4,11 @@ import test_tabs { css }
 import server/scenarios { becomes_true, wait }
 import ../share/calendar { march }
 import ./account { joined }
-import ./center { planned_center }
+import ./center { Center, planned_center }
 import ./main { play }
 import ./people { invited }
 import ./slips
+import ./syllabus
 
 with scenarios
 
@@ -197,5 +198,54 @@ test "the head cancels a test, with a reason" with test_tabs {
     tab.click("Tests")
     expect tab.is_visible("No tests are coming up.")
       and tab.texts(css(".past .badge")) == ["Canceled"]
+  })
+}
+
+// ## When things change while the form is open
+
+fn move_draft(center: Center, id: Str, day: Int) {
+  was = center.exam(id).details
+  moving = Edit.of(was, ExamDetails { ..was, date: march(day) })
+  _ = center.head.send(Server.exams.edit_draft(id, moving))
+}
+
+fn drop_from_syllabus(center: Center, chapter: Str) {
+  for teacher in [copy center.verma, copy center.iyer] { teacher.change(:remove(chapter)) }
+  center.head.send(Server.syllabus.remove_chapter(center.physics, chapter))
+}
+
+test "the form says so if it would move a test back from the day that it's just been given"
+    with test_tabs {
+  play(() => {
+    center = planned_center()
+    id = center.add_exam("Major 1", 21)
+    tab = center.head.open_tab("/tests/{id}/announce")
+    move_draft(center, id, 28)
+    wait(15s)
+    expect tab.texts(css(".differences p")) == ["Moving from Sun 28 Mar to Sun 21 Mar"]
+  })
+}
+
+test "a ticked chapter that leaves the syllabus doesn't stop the rest from being announced"
+    with test_tabs {
+  play(() => {
+    center = planned_center()
+    id = center.add_exam("Major 1", 21)
+    tab = center.head.open_tab("/tests/{id}/announce")
+    drop_from_syllabus(center, center.waves)
+    wait(15s)
+    tab.click("Announce 3 chapters")
+    expect center.exam(id).listed == [center.units, center.vectors, center.optics]
+  })
+}
+
+test "which chapters were tested before goes by the day that's in the form" with test_tabs {
+  play(() => {
+    center = planned_center()
+    _ = center.announced("Minor 1", 14, [center.units])
+    tab = center.head.open_tab("/tests/{center.add_exam("Minor 2", 10)}/announce")
+    tab.type("Test day", "2027-03-21")
+    tab.click("Tick only those not tested before")
+    expect not tab.is_checked("Units") and tab.is_visible("Announce 3 chapters")
   })
 }
