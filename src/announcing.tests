@@ -203,13 +203,13 @@ test "the head cancels a test, with a reason" with test_tabs {
 
 // ## When things change while the form is open
 
-fn move_draft(center: Center, id: Str, day: Int) {
+pub fn move_draft(center: Center, id: Str, day: Int) {
   was = center.exam(id).details
   moving = Edit.of(was, ExamDetails { ..was, date: march(day) })
   _ = center.head.send(Server.exams.edit_draft(id, moving))
 }
 
-fn drop_from_syllabus(center: Center, chapter: Str) {
+pub fn drop_from_syllabus(center: Center, chapter: Str) {
   for teacher in [copy center.verma, copy center.iyer] { teacher.change(:remove(chapter)) }
   center.head.send(Server.syllabus.remove_chapter(center.physics, chapter))
 }
