@@ -13,8 +13,8 @@ import ./state { Announcement, SavedTopic, State }
 pub type Name = state.Name
 pub type Reason = state.Reason
 
-// `last_tested` names the latest test before this one that the chapter was announced for.
-pub data Candidate { key id: Text, name: Text, qualifies: Bool, last_tested: Text? }
+// `other_tests` has the others that the chapter is announced for, in order of date.
+pub data Candidate { key id: Text, name: Text, qualifies: Bool, other_tests: List<ExamDetails> }
 
 pub data Candidates { key id: Text, name: Text, chapters: List<Candidate> }
 pub data Choices { exam: Exam, subjects: List<Candidates> }
@@ -28,7 +28,7 @@ export query choices(staff: Staff, db: State, now: Now, id: Text) -> Choices {
   }
 
   day = exam.details.date
-  earlier = center.exams.filter(it => it.details.date < day)
+  others = center.exams.filter(it => it.id != id)
   subjects = center.strands.map(strand => Candidates {
     id: strand.id,
     name: strand.subject.name,
@@ -36,9 +36,7 @@ export query choices(staff: Staff, db: State, now: Now, id: Text) -> Choices {
       id: chapter.id,
       name: chapter.name,
       qualifies: coverage.verdict_on(strand.courses, chapter.id, day, center.today) is :qualifies,
-      last_tested: earlier
-        .last_where(it => it.listed.has(chapter.id))
-        .map(it => Text(it.details.name)),
+      other_tests: others.filter(it => it.listed.has(chapter.id)).map(it => it.details),
     }),
   })
 

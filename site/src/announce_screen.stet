@@ -31,10 +31,13 @@ view ProposalForm(choices: Choices) {
   live decision = calls.deciding_on(@exam)
   live chapters = choices.subjects.flat_map(subject => subject.chapters)
   var day: Date? = choices.exam.details.date
+  live test_day = @day else @exam.details.date
 
-  // A chapter that stops qualifying stays ticked, so that only the head ever takes one off.
-  var chosen = first_choice(choices)
-  live latest = Server.exams.qualifying(@day else @exam.details.date)
+  // A chapter that stops qualifying stays ticked, so that only the head ever takes one off. One
+  // that leaves the syllabus has no box, and so isn't chosen.
+  var ticked = first_choice(choices)
+  live chosen = @chapters.map(it => it.id).filter(id => @ticked.has(id))
+  live latest = Server.exams.qualifying(@test_day)
   live qualifying = calls.keep_previous(@latest)
   live ready = @qualifying.value else @chapters.filter(it => it.qualifies).map(it => it.id)
   live late = @chapters.filter(it => @chosen.has(it.id) and not @ready.has(it.id))
@@ -56,15 +59,16 @@ view ProposalForm(choices: Choices) {
       <Field label="Test day" type="date" value={edit @day} required/>
     </div>
     <div class="row">
-      <button type="button" class="small" on.click={@chosen = @ready}>
+      <button type="button" class="small" on.click={@ticked = @ready}>
         "Tick all that qualify"
       </button>
       <button
         type="button"
         class="small"
         on.click={
-          @chosen =
-            @chapters.filter(it => @ready.has(it.id) and it.last_tested is none).map(it => it.id)
+          @ticked = @chapters
+            .filter(it => @ready.has(it.id) and last_test_before(it, @test_day) is none)
+            .map(it => it.id)
         }
       >
         "Tick only those not tested before"
@@ -78,13 +82,18 @@ view ProposalForm(choices: Choices) {
           <h2 aria-hidden="true">{subject.name}</h2>
           if offered.is_empty() { <p class="muted">"No chapter qualifies."</p> }
           for chapter in offered {
-            <Choice chapter={chapter} is_ready={@ready.has(chapter.id)} chosen={edit @chosen}/>
+            <Choice
+              chapter={chapter}
+              test_day={@test_day}
+              is_ready={@ready.has(chapter.id)}
+              ticked={edit @ticked}
+            />
           }
         </fieldset>
       }
     </div>
+    <Differences choices={choices} chosen={@chosen} day={@day}/>
     if @exam.status is not :draft {
-      <Differences choices={choices} chosen={@chosen} day={@day}/>
       <Field
         label="Why it's changing"
         name="reason"
@@ -111,28 +120,33 @@ fn first_choice(choices: Choices) -> List<Text> {
   choices.subjects.flat_map(it => it.chapters).filter(it => it.qualifies).map(it => it.id)
 }
 
-view Choice(chapter: Candidate, is_ready: Bool, edit chosen: List<Text>) {
+fn last_test_before(chapter: Candidate, day: Date) -> ExamDetails? {
+  chapter.other_tests.last_where(it => it.date < day)
+}
+
+view Choice(chapter: Candidate, test_day: Date, is_ready: Bool, edit ticked: List<Text>) {
   <label>
     <input
       type="checkbox"
       aria-label={chapter.name}
-      checked={@chosen.has(chapter.id)}
+      checked={@ticked.has(chapter.id)}
       on.change={
-        @chosen.retain(id => id != chapter.id)
-        if checked { @chosen.push(chapter.id) }
+        @ticked.retain(id => id != chapter.id)
+        if checked { @ticked.push(chapter.id) }
       }
     />
     <span>
       "{chapter.name} "
       if not is_ready {
         <small class="danger">"Doesn't qualify"</small>
-      } else if chapter.last_tested is some(name) {
-        <small class="muted">"Was on {name}"</small>
+      } else if last_test_before(chapter, test_day) is some(earlier) {
+        <small class="muted">"Was on {earlier.name}"</small>
       }
     </span>
   </label>
 }
 
+// What the form would change about the test as it's saved now, which may be newer than the form.
 view Differences(choices: Choices, chosen: [Text], day: Date?) {
   live exam = choices.exam
   live chapters = choices.subjects.flat_map(subject => subject.chapters)
@@ -146,7 +160,7 @@ view Differences(choices: Choices, chosen: [Text], day: Date?) {
     if not @removed.is_empty() {
       <p><b>"Removing "</b>{@removed.map(it => it.name).join("; ")}</p>
     }
-    if not @added.is_empty() {
+    if @exam.status is not :draft and not @added.is_empty() {
       <p><b>"Adding "</b>{@added.map(it => it.name).join("; ")}</p>
     }
   </div>
