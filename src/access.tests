@@ -11,6 +11,11 @@ import ./people { invited }
 import ./snapshot { ExamDetails }
 import ./syllabus
 
+// For tests that build a State by hand.
+pub fn fake_head() -> Faculty {
+  Faculty { id: "head", is_head: true, reader: private_rows.read_as(faculty_owner) }
+}
+
 // This fails if a user can see or change what's another's, or use what's only for the head. It
 // finds each export by itself.
 test "each route keeps users apart" with scenarios {

@@ -1,12 +1,15 @@
 import test_tabs { BrowserTab, css }
 import server/scenarios { TestClient, becomes_true, kill, start, wait }
 import ../share/calendar { march }
+import ../share/plan { slot }
+import ./access { fake_head }
 import ./account { joined }
 import ./batches
 import ./center { planned_center }
 import ./exams
 import ./plans
 import ./main { play }
+import ./state { Excuse, put_plan, sample_state, units_on }
 
 with scenarios
 
@@ -122,4 +125,23 @@ test "a test's screen and a plan's have only their own flags, with the latest re
     expect head.send(Server.plans.page(center.iyer.batch, center.physics)).slips.size == 1
     expect head.send(Server.plans.page(center.verma.batch, center.physics)).slips.is_empty()
   })
+}
+
+// ## Reasons that older releases saved, which don't say which announcement they were given under
+
+// Batch b finishes Units on `ends`, and has a reason from when the test was on the 14th.
+fn reasons_shown(ends: Int, moved_to: Int?, today: Int) -> List<Text?> {
+  var db = sample_state()
+  excuse = Excuse { exam_id: "coming", chapter_id: "units", reason: "I was ill" }
+  put_plan(edit db, "b", [slot("units", 1, ends)], [excuse])
+  if moved_to is some(day) {
+    db.announcements.insert(("coming", 2), units_on(day, reason: "Late"))
+  }
+
+  center = take_snapshot(db, fake_head(), march(today).start_of_day())
+  flagged_for(db, fake_head(), center).filter(it => it.batch_id == "b").map(it => it.reason)
+}
+
+test "an old reason doesn't come back on the day that its test was moved to" {
+  expect reasons_shown(15, 21, 21) == [none]
 }

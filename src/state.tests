@@ -5,7 +5,7 @@ import ../share/plan { slot, taught }
 
 // Verma teaches physics to batch a, and Iyer teaches it to batch b. Batch a finishes Units on 6
 // March, and batch b on the 13th.
-fn sample_state() -> State {
+pub fn sample_state() -> State {
   var sample = State {}
   for id in ["a", "b"] { sample.batches.insert(id, Batch { name: id }) }
   sample.subjects.insert("physics", physics(["units", "waves"]))
@@ -24,7 +24,7 @@ fn physics(ids: [Text]) -> Subject {
   Subject { name: "Physics", chapters: ids.map(id => Chapter { id, name: "A chapter", days: 3 }) }
 }
 
-fn units_on(day: Int, reason: Reason = "") -> Announcement {
+pub fn units_on(day: Int, reason: Reason = "") -> Announcement {
   Announcement {
     exam: SavedExam { name: "Minor 1", date: march(day) },
     topics: [SavedTopic { subject_id: "physics", subject: "", chapter_id: "units", chapter: "" }],
@@ -34,7 +34,7 @@ fn units_on(day: Int, reason: Reason = "") -> Announcement {
   }
 }
 
-fn put_plan(edit db: State, batch_id: Str, slots: [Slot], excuses: List<Excuse> = []) {
+pub fn put_plan(edit db: State, batch_id: Str, slots: [Slot], excuses: List<Excuse> = []) {
   db.plans.put((batch_id, "physics"), Private(faculty_owner, SavedPlan {
     plan: Plan { slots },
     excuses,
