@@ -9,7 +9,7 @@ import ./center { planned_center }
 import ./exams
 import ./plans
 import ./main { play }
-import ./state { Excuse, put_plan, sample_state, units_on }
+import ./state { Excuse, Reason, put_plan, sample_state, units_on }
 
 with scenarios
 
@@ -144,4 +144,40 @@ fn reasons_shown(ends: Int, moved_to: Int?, today: Int) -> List<Text?> {
 
 test "an old reason doesn't come back on the day that its test was moved to" {
   expect reasons_shown(15, 21, 21) == [none]
+}
+
+type Days = Int where 1 <= it <= 3
+type Step = delay(Days) | postpone
+type Steps = List<Step> where it.size <= 6
+
+test "whatever an older release saved, a flag has its own slip's reason or none" (
+  steps: Steps,
+  is_test_day: Bool,
+) {
+  var db = sample_state(), ends = 13, test_day = 14, version = 1
+  var excuses = List<Excuse>(), true_reason: Text? = none
+  for at, step in steps {
+    match step {
+      :delay(days) => {
+        if ends < test_day <= ends + days {
+          true_reason = "Step {at}"
+          excuses = [Excuse { exam_id: "coming", chapter_id: "units", reason: Reason("Step {at}") }]
+        }
+
+        ends += days
+      }
+      :postpone => {
+        (test_day, version, true_reason) = (max(test_day, ends) + 1, version + 1, none)
+        db.announcements.insert(("coming", version), units_on(test_day, reason: "Late"))
+      }
+    }
+  }
+
+  put_plan(edit db, "b", [slot("units", 1, ends)], excuses)
+  center =
+    take_snapshot(db, fake_head(), march(if is_test_day { test_day } else { 8 }).start_of_day())
+  for flag in flagged_for(db, fake_head(), center).filter(it => it.batch_id == "b") {
+    // On the day of a test that's been postponed, what's saved can't tell the two apart.
+    expect flag.reason == if is_test_day and version > 1 { none } else { true_reason }
+  }
 }
