@@ -43,7 +43,7 @@ None.
 - The head chooses which of the qualifying chapters to announce, and has to choose at least one. A list can be announced or changed on the test day itself. A cancellation is final.
 - While the form for announcing is open, its day and its ticks stay as the head left them. It says so if that day is no longer the test's.
 - A list keeps the names that it was announced with. Renaming a chapter or a subject reaches students only with that test's next announcement, which points it out. Each announcement has its chapters in the syllabus's order at the time, and a new order isn't pointed out.
-- A teacher may make an announced chapter late, but has to give a reason, which the flag shows to the head. Students don't see it. A reason is for that one slip, so it isn't shown again once the chapter is back on time or the test has a new announcement.
+- A teacher may make an announced chapter late, but has to give a reason, which the flag shows to the head. Students don't see it. A reason is for that one slip, so it isn't shown again once the chapter is back on time or the test has a new announcement. One that a release before `Excuse.version` saved isn't shown on the day of a test that has been announced more than once.
 - A swap is suggested if it adds a chapter to a test and costs that test none, or if it puts an announced chapter back on time. If it costs a chapter that hasn't been announced, for any test, it says so. Each suggestion stands alone, so making one may rule out another.
 - The first screen has swaps for the next three tests only, and leaves out those that would just lengthen a list that has gone out. A test's screen and a plan's have them all.
 - If two batches both hold back a chapter that hasn't been announced, no swap is suggested for it, even if they have the same teacher.

@@ -52,7 +52,7 @@ pub fn flagged_for(db: State, viewer: Faculty, center: Snapshot) -> List<Slip> {
   proof none_is_false(all, center, db, viewer)
   shown = all
     .filter(slip => viewer.answers_for(slip.is_mine))
-    .map(slip => Slip { ..slip, reason: reason_for(db, viewer, slip) })
+    .map(slip => Slip { ..slip, reason: reason_for(db, viewer, slip, center.today) })
   proof none_is_missed(shown, center, db, viewer)
   shown
 }
@@ -94,18 +94,21 @@ spec fn is_founded(slip: Slip, exam: Exam, strand: Strand, today: Date) -> Bool 
   }
 }
 
-fn reason_for(db: State, viewer: Faculty, slip: Slip) -> Text? {
+fn reason_for(db: State, viewer: Faculty, slip: Slip, today: Date) -> Text? {
   excuses = viewer.plan(db, (slip.batch_id, slip.subject_id)).excuses
   excuse =
     try excuses.first_where(it => it.exam_id == slip.exam_id and it.chapter_id == slip.chapter_id)
 
   // Every listed chapter qualified at the latest announcement, so an older reason is for another
-  // slip.
-  if excuse.version is some(version) and db.latest_announcement(slip.exam_id)?.0 != version {
-    return none
+  // slip. Without a version that's a risk only on the test day, since an earlier flag needs a
+  // change of plan, which replaces the reason.
+  latest = db.latest_announcement(slip.exam_id)?.0
+  is_current = match excuse.version {
+    some(version) => latest == version
+    none => latest == 1 or today < slip.test_day
   }
 
-  Text(excuse.reason)
+  if is_current { Text(excuse.reason) } else { none }
 }
 
 // How many of an exam's chapters have slipped, in one batch or more.
