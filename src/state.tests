@@ -117,6 +117,20 @@ test "making an announced chapter late takes a reason, for that chapter and that
   expect is_allowed("verma", :teacher, db => put_plan(edit db, "a", [slot("units", 1, 13)]))
 }
 
+test "a plan with an announced chapter can't be removed without its batch" {
+  expect not is_allowed("verma", :teacher, db => db.plans.remove(("a", "physics")))
+}
+
+test "a reason that a flag wouldn't show doesn't count" {
+  var db = sample_state()
+  db.announcements.put(("coming", 2), units_on(15, reason: "Holi"))
+  version = each(some(1), some(2), none)
+  excuses = [Excuse { exam_id: "coming", chapter_id: "units", reason: "I was ill", version }]
+  late = [slot("units", 1, 15)]
+  expect is_allowed_in(db, "verma", :teacher, it => put_plan(edit it, "a", late, excuses))
+    == (version == 2)
+}
+
 test "only the head sets and announces tests" {
   role = each(Role.student, Role.teacher, Role.head)
   draft = Private(faculty_owner, SavedExam { name: "Minor 1", date: march(14) })
