@@ -105,7 +105,8 @@ pub spec fn State.lists(self, exam_id: Str, chapter_id: Str, test_day: Date) -> 
   }
 }
 
-// Whether `changed` has a reason for each of the subject's announced chapters that it makes late.
+// Whether `changed` has a reason for each of the subject's announced chapters that it makes late,
+// which was given under the announcement that stands.
 pub spec fn State.explains_slips(
   self,
   subject_id: Str,
@@ -121,7 +122,11 @@ pub spec fn State.explains_slips(
             and @has_chapter(subject_id, chapter_id)
             and is_made_late(was.slots, changed.plan.slots, chapter_id, day, today) {
           any it in changed.excuses {
-            it.exam_id == exam_id and it.chapter_id == chapter_id and not it.reason.is_blank()
+            it.exam_id == exam_id
+              and it.chapter_id == chapter_id
+              and not it.reason.is_blank()
+              and it.version is some(version)
+              and @is_latest(exam_id, version)
           }
         }
       }

@@ -48,6 +48,21 @@ fn keeps_order(before: State, after: State, reader: Reader) -> Bool {
   })
 }
 
+// What `gives_reasons` is for. However a course's row changes, even by going, each announced
+// chapter that it makes late has a reason.
+spec fn Change.explains_every_slip(self, reader: Reader) -> Bool {
+  every key: CourseKey {
+    if @after.batches.has(key.0) and @after.subjects.has(key.1) {
+      @before.explains_slips(
+        key.1,
+        @before.saved_plan(reader, key).plan,
+        @after.saved_plan(reader, key),
+        @today,
+      )
+    }
+  }
+}
+
 fn Change.gives_reasons(self, reader: Reader) -> Bool {
   coming = @before.coming_lists(@today)
   @after.plans.all_changes(@before.plans, (key, old_plan, new_plan) => {

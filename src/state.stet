@@ -118,6 +118,9 @@ pub State is saved_state.Stored {
     excuses =
       tx.keeps_rule("making an announced chapter late takes a reason", change.gives_reasons(reader))
     proved require excuses
+    if not tx.skips_proof {
+      proved require change.explains_every_slip(reader)
+    }
 
     // This one's proof starts from plans that are in order, which `invariants` sees to.
     order = keeps_order(before, after, reader)
@@ -156,6 +159,12 @@ pub spec fn State.saved_slots(self, reader: Reader, key: CourseKey) -> [Slot] {
   stored = @plans.row(key) else return []
   saved = stored.read(reader) else return []
   saved.plan.slots
+}
+
+// The same, with its reasons.
+spec fn State.saved_plan(self, reader: Reader, key: CourseKey) -> SavedPlan {
+  stored = @plans.row(key) else return SavedPlan { plan: Plan {} }
+  stored.read(reader) else SavedPlan { plan: Plan {} }
 }
 
 pub spec fn State.has_orderly_plans(self, reader: Reader) -> Bool {
