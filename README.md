@@ -25,7 +25,7 @@ The proofs take on trust that Stet's store keeps and finds rows as it says, and 
 - Edit or remove an announcement, add a later one without a reason, or announce anything for a test that's over or canceled.
 - Announce a chapter that isn't in the syllabus, or take one out of the syllabus while it's on the list for a coming test.
 - Change a plan that isn't the caller's own, except by removing its batch or its subject.
-- Change a plan so that an announced chapter becomes late, unless the plan then holds a reason for that chapter and test.
+- Change or remove a plan so that an announced chapter becomes late, unless the plan then holds a reason for that chapter, given under that test's latest announcement. Removing a batch needs no reason.
 - Leave a plan with a chapter twice, with chapters that overlap, or with one that's marked as taught out of turn. A start checks this of the plans that another release saved, which it doesn't do for the other rules.
 - Change the syllabus, batches, holidays, teachers, tests or announcements, unless the caller is the head.
 

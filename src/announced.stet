@@ -56,27 +56,29 @@ pub fn State.announced_ids(self) -> List<Text> {
   Set.of(keys.map(key => key.0)).into_list()
 }
 
-// Returns the announcement that stands for each coming test, with the test's id.
-pub fn State.coming_lists(self, today: Date) -> List<(Text, Announcement)> {
+// Returns the announcement that stands for each coming test, after the test's id and its own
+// number.
+pub fn State.coming_lists(self, today: Date) -> List<(Text, Int, Announcement)> {
   claim @are_coming_lists(result, today)
 
   @announced_ids()
-    .map(id => (id, @latest_announcement(id)?.1 else panic("it has been announced")))
-    .filter(((_, latest)) => latest.is_open(today))
+    .map(id => {
+      (number, latest) = @latest_announcement(id) else panic("it has been announced")
+      (id, number, latest)
+    })
+    .filter(((_, _, latest)) => latest.is_open(today))
 }
 
-spec fn State.are_coming_lists(self, lists: [(Text, Announcement)], today: Date) -> Bool {
-  (every (id, latest) in lists {
-    latest.is_open(today) and any number: Int {
-      @is_latest(id, number) and @announcements.row((id, number)) == latest
-    }
+spec fn State.are_coming_lists(self, lists: [(Text, Int, Announcement)], today: Date) -> Bool {
+  (every (id, number, latest) in lists {
+    latest.is_open(today) and @is_latest(id, number) and @announcements.row((id, number)) == latest
   })
     and every id: Text {
       every number: Int {
         if @is_latest(id, number)
             and @announcements.row((id, number)) is some(latest)
             and latest.is_open(today) {
-          any it in lists { it.0 == id and it.1 == latest }
+          any it in lists { it.0 == id and it.1 == number and it.2 == latest }
         }
       }
     }
@@ -89,8 +91,8 @@ pub fn State.next_listing(self, chapter_id: Str, today: Date) -> SavedExam? {
   }
 
   @coming_lists(today)
-    .filter(((_, latest)) => latest.topics.any(topic => topic.chapter_id == chapter_id))
-    .map(((_, latest)) => latest.exam)
+    .filter(((_, _, latest)) => latest.topics.any(topic => topic.chapter_id == chapter_id))
+    .map(((_, _, latest)) => latest.exam)
     .min_by(exam => exam.date)
 }
 

@@ -121,7 +121,11 @@ fn excuses_after(
     every effect in effects {
       if effect.impact is :slips {
         any it in result {
-          it.exam_id == effect.exam_id and it.chapter_id == effect.chapter and it.reason == reason
+          it.exam_id == effect.exam_id
+            and it.chapter_id == effect.chapter
+            and it.reason == reason
+            and (not db.is_announced(effect.exam_id)
+              or (it.version is some(version) and db.is_latest(effect.exam_id, version)))
         }
       }
     }

@@ -66,16 +66,19 @@ spec fn Change.explains_every_slip(self, reader: Reader) -> Bool {
 fn Change.gives_reasons(self, reader: Reader) -> Bool {
   coming = @before.coming_lists(@today)
   @after.plans.all_changes(@before.plans, (key, old_plan, new_plan) => {
-    stored = new_plan else return true
-    changed = stored.read(reader) else return false
     was = old_plan?.read(reader) else return true
+    stored = new_plan
+      else return not (@after.batches.has(key.0) and @after.subjects.has(key.1))
+        or has_reasons(@before, coming, key.1, was.plan, SavedPlan { plan: Plan {} }, @today)
+
+    changed = stored.read(reader) else return false
     has_reasons(@before, coming, key.1, was.plan, changed, @today)
   })
 }
 
 fn has_reasons(
   db: State,
-  coming: [(Text, Announcement)],
+  coming: [(Text, Int, Announcement)],
   subject_id: Str,
   was: Plan,
   changed: SavedPlan,
@@ -86,14 +89,17 @@ fn has_reasons(
     result == db.explains_slips(subject_id, was, changed, today)
   }
 
-  coming.all(((id, latest)) => latest.topics.all(topic => {
+  coming.all(((id, version, latest)) => latest.topics.all(topic => {
     (chapter, day) = (topic.chapter_id, latest.exam.date)
     not was.finishes_before(chapter, day, today)
       or changed.plan.finishes_before(chapter, day, today)
       or not db.has_chapter(subject_id, chapter)
-      or changed.excuses.any(
-        it => it.exam_id == id and it.chapter_id == chapter and not it.reason.is_blank()
-      )
+      or changed.excuses.any(it => {
+        it.exam_id == id
+          and it.chapter_id == chapter
+          and it.version == version
+          and not it.reason.is_blank()
+      })
   }))
 }
 

@@ -111,7 +111,7 @@ test "making an announced chapter late takes a reason, for that chapter and that
     ("coming", "waves", "I was ill", false),
     ("off", "units", "I was ill", false),
   )
-  (late, excuses) = ([slot("units", 1, 14)], [Excuse { exam_id, chapter_id, reason }])
+  (late, excuses) = ([slot("units", 1, 14)], [Excuse { exam_id, chapter_id, reason, version: 1 }])
   expect is_allowed("verma", :teacher, db => put_plan(edit db, "a", late, excuses)) == is_enough
   expect not is_allowed("verma", :teacher, db => put_plan(edit db, "a", []))
   expect is_allowed("verma", :teacher, db => put_plan(edit db, "a", [slot("units", 1, 13)]))
