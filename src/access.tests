@@ -1,19 +1,30 @@
 import server/access_test { Customer }
-import server/scenarios { TestClient, anonymous }
+import server/scenarios { TestClient, anonymous, checkpoint }
 import server/two_worlds
 import ../share/calendar { march }
 import ../share/changes { Addition }
-import ./account { joined, signed_in }
+import ./account { address_of, joined, mailed_code, signed_in }
 import ./center { new_batch, planned_center }
 import ./exams
 import ./main { play }
 import ./people { invited }
+import ./reset
 import ./snapshot { ExamDetails }
 import ./syllabus
 
 // For tests that build a State by hand.
 pub fn fake_head() -> Faculty {
   Faculty { id: "head", is_head: true, reader: private_rows.read_as(faculty_owner) }
+}
+
+// two_worlds can't make up a working code, so each outsider uses one that's been mailed to them.
+fn reset_a_password(outsiders: [TestClient]) {
+  for at, outsider in outsiders {
+    _ = joined("forgetful-{at}")
+    since = checkpoint()
+    outsider.send(Server.reset.send_link(address_of("forgetful-{at}")))
+    outsider.send(Server.reset.set_password(mailed_code("forgetful-{at}", since), "a-new-password"))
+  }
 }
 
 // This fails if a user can see or change what's another's, or use what's only for the head. It
@@ -48,6 +59,7 @@ test "a student can't tell that a test has been set, until it's announced" with 
     (head, riya) = (signed_in("head"), joined("riya"))
     setting = Server.exams.add(ExamDetails { name: "A surprise", date: march(14) })
     _ = worlds.secretly(owner: head, outsiders: [riya, anonymous()], () => head.post_call(setting))
+    reset_a_password([riya, anonymous()])
   })
 }
 
