@@ -52,6 +52,16 @@ test "a swap says what it costs another test, and is withdrawn once that's annou
   })
 }
 
+test "a swap lists its cost to each of two tests that have the same name" {
+  play(() => {
+    center = planned_center()
+    center.verma.change(:reschedule(center.optics, march(11), march(13)))
+    for day in [14, 15] { _ = center.add_exam("Weekly", day) }
+    tab = center.head.open_tab("/tests/{center.add_exam("Minor 1", 11)}")
+    expect tab.count(css(".swaps p", text: "But Optics would no longer qualify for Weekly.")) == 2
+  })
+}
+
 test "there's no swap for a chapter that two batches hold back, or once it's too late" {
   play(() => {
     center = planned_center()

@@ -45,7 +45,7 @@ view SwapText(swap: Swap) {
     <i>{swap.brought_up.name}</i>
     " in {swap.batch}."
   </p>
-  for (chapter, exam) in swap.costs key (chapter, exam) {
+  for at, (chapter, exam) in swap.costs key at {
     <p class="warning">"But {chapter} would no longer qualify for {exam}."</p>
   }
 }
