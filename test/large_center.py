@@ -2,7 +2,8 @@
 """Fills the built server with a large center, and checks that its busiest screens stay quick.
 
 There are 20 batches and 12 tests. One subject has the most chapters that are allowed, and each
-batch teaches it in its own order, so that there are many swaps to look for.
+batch teaches it in its own order, so that there are many swaps to look for. At the end every test
+is announced, and every batch slips.
 """
 import datetime
 import http.cookiejar
@@ -87,6 +88,23 @@ def time_screens(batch, subject, exam):
     timed("plans/page", batch_id=batch, subject_id=subject)
 
 
+def announce(exam_id):
+    exam = call("announcing/choices", id=exam_id)["exam"]
+    chapters = call("exams/qualifying", day=exam["details"]["date"])
+    proposal = {"details": exam["details"], "chapters": chapters, "reason": ""}
+    call("announcing/announce", seen=exam, proposal=proposal)
+
+
+def delay_every_batch(batch, subject):
+    """Every batch then has announced chapters to rescue, so every plan is searched."""
+    for course in call("plans/page", batch_id=batch, subject_id=subject)["courses"]:
+        first = course["plan"]["slots"][0]
+        delay = {"reschedule": [first["chapter"], first["starts"], day(30)]}
+        ids = {"batch_id": course["batch_id"], "subject_id": subject}
+        call("plans/change", **ids, seen=course["plan"], change=delay, reason="Floods")
+    assert call("slips/count") >= 20
+
+
 def time_reordering(batch, subject):
     """Drags the last chapter above one that's under way, which delays every other."""
     course = {"batch_id": batch, "subject_id": subject}
@@ -119,6 +137,11 @@ def check():
         add_batch(f"Batch {number}", subjects, head, chance)
     time_screens(first, subjects[0]["id"], exams[7])
     time_reordering(first, subjects[0]["id"])
+
+    for exam in exams:
+        announce(exam)
+    delay_every_batch(first, subjects[0]["id"])
+    time_screens(first, subjects[0]["id"], exams[7])
 
 
 settings = {"ADMIN_EMAIL": "head@example.com", "ADMIN_PASSWORD": "a-long-password"}
