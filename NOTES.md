@@ -1,7 +1,13 @@
 # Notes
 
 ## Open questions
-None.
+The spec doesn't settle these. The first two can let an unfair list go out, so please answer them before the app is relied on.
+
+1. **Should a batch that has fallen behind hold back the chapters that come after?** Today only the plan's dates count until the test day. A batch that has marked nothing as taught for three weeks still qualifies for all three weeks' chapters on the eve of the test, and they can be announced. The head sees the plan under "Plans that aren't up to date", but gets no flag until the test day. The alternative is to let an overdue chapter push back those after it. That would flag a real delay early, and also flag a teacher who is only behind with their marking.
+2. **Should a new holiday flag the chapters that it takes days from?** Today it doesn't. If the center closes for all of an announced chapter's days, the chapter still qualifies. It then counts as one day long, so a swap may suggest teaching a six-day chapter in a day. The alternative is to keep each chapter's number of class days, and count it as finishing that much later until its teacher gives it new dates.
+3. **Should it be recorded when the head takes a plan over?** Today the head can give themselves a course, change its plan and hand it back, and nothing shows that they did. The alternative is a history of who changed each plan.
+4. **Whose is a reason, once a course changes hands?** Today it stays on the flag, where the new teacher reads it and it appears under their name. The alternative is to save who gave it, and show it only to them and the head.
+5. **May anyone with an email address join and read the lists?** Today they may. The alternative is invitations only, which is one line in share/joining.stet.
 
 ## Rules that always hold
 
@@ -27,7 +33,7 @@ None.
 ### Reordering a plan
 - No drag, swap or taking out moves a chapter whose first day is today or later onto a day that has gone.
 - Reordering never changes a chapter that has been taught, or any chapter's number of class days.
-- What a teacher sees before saving is what gets saved. If midnight or a new holiday has altered the dates by the time that a change arrives, it's refused, and they can try again.
+- What a teacher sees before saving is what gets saved, including which chapters are marked as taught. If midnight or a new holiday has altered the dates by the time that a change arrives, it's refused, and they can try again.
 
 ## Other rules that people will notice
 - Days are Kota's (UTC+5:30), wherever the reader is.
@@ -43,8 +49,8 @@ None.
 - The head chooses which of the qualifying chapters to announce, and has to choose at least one. A list can be announced or changed on the test day itself. A cancellation is final.
 - While the form for announcing is open, its day and its ticks stay as the head left them. It says so if that day is no longer the test's.
 - A list keeps the names that it was announced with. Renaming a chapter or a subject reaches students only with that test's next announcement, which points it out. Each announcement has its chapters in the syllabus's order at the time, and a new order isn't pointed out.
-- A teacher may make an announced chapter late, but has to give a reason, which the flag shows to the head. Students don't see it. A reason is for that one slip, so it isn't shown again once the chapter is back on time or the test has a new announcement. One that a release before `Excuse.version` saved isn't shown on the day of a test that has been announced more than once.
+- A teacher may make an announced chapter late, but has to give a reason, which the flag shows to the head. Students don't see it. A reason is for that one slip, so it isn't shown again once the chapter is back on time or the test has a new announcement. The oldest releases didn't save which announcement a reason was for, so theirs aren't shown on the day of a test that has been announced more than once.
 - A swap is suggested if it adds a chapter to a test and costs that test none, or if it puts an announced chapter back on time. If it costs a chapter that hasn't been announced, for any test, it says so. Each suggestion stands alone, so making one may rule out another.
 - The first screen has swaps for the next three tests only, and leaves out those that would just lengthen a list that has gone out. A test's screen and a plan's have them all.
 - If two batches both hold back a chapter that hasn't been announced, no swap is suggested for it, even if they have the same teacher.
-- No suggested swap puts a chapter ahead of one that the syllabus says it builds on. A teacher may still choose that order.
+- No suggested swap puts a chapter ahead of one that the syllabus says it builds on. Only direct links count, so a chain is broken by a chapter that isn't in the plan. A teacher may still choose that order.

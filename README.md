@@ -18,7 +18,7 @@ Open http://127.0.0.1:8081 and sign in with those, as the academic head. The fir
     stet test --thorough --scripts    # the scripts also need Python 3 and Chromium
 
 ## What's proved
-The proofs take on trust that Stet's store keeps and finds rows as it says, and that sign-in finds the right person. Which day it is in Kota, and which days are class days, are only tested. So is the page's drawing of what it's sent.
+The proofs take on trust that Stet's store keeps and finds rows as it says, and that sign-in finds the right person. Which day it is in Kota, and which days are class days, are only tested. So is the page's drawing of what it's sent. "Finishes" goes by the dates in a plan, which may be out of date: see the first two questions in NOTES.md.
 
 **What's saved.** No call to the server, now or added later, can do any of these. The server also checks them at every save.
 - Announce a chapter unless there are batches, and every batch's plan ends it before the test day. On that day, each has to have marked it as taught.
@@ -31,7 +31,7 @@ The proofs take on trust that Stet's store keeps and finds rows as it says, and 
 
 **What people are sent.** These go from the saved rows to the server's reply.
 - The first screen has a flag for each announced chapter that a batch is late with, for the head and for that batch's teacher, and has no other flag. A test's screen and a plan's each have all of their own flags, and no false one. The words and the reason on a flag, and the count in the badge, are only tested.
-- Students get every announced test, with the name, the date and just the chapters of its latest announcement, and whether it's canceled. They get each change, with its reason, any old name or date, any subject's new name, and just the chapters that it added or removed. No chapter or heading differs from the last list without a mention. The order of these, and the day that each was announced, are only tested.
+- Students get every announced test, with the name, the date and just the chapters of its latest announcement, and whether it's canceled. They get each change, with its reason, any old name or date, any subject's new name, and just the chapters that it added or removed. No chapter or heading differs from the last list without a mention. The order of these, the day that each was announced, and that no change is made up, are only tested.
 - A student's first screen depends on nothing but the announcements and the time. The eight queries that are for teachers refuse a student, in the same words whatever is saved. Other calls, and a query that's added later, are only tested.
 
 **What's worked out.** Verdicts and swaps come from a snapshot, which is proved to have every subject, every batch's saved plan, and every test, with the date and the list of its latest announcement. Passing it to these functions, and their answers to the screens, is only tested.
@@ -45,10 +45,11 @@ The compiler checks that only src/access.stet and the rules can open a saved pla
 ## What's only checked or tested
 That a removed batch leaves no plans or teachers is checked at every save, and isn't proved. Besides what's named above, these are only tested:
 - That a valid request is accepted, since a server that refused everything would keep the rules too. src/term.tests plays drawn runs of announcements, changes of plan, new batches, passing days and restarts, and compares the refusals, the flags and the students' board with a plain model.
+- That a list has every chapter that the head chose, under its name in the syllabus. The proofs go by ids. src/announcing_form.tests changes things while the form is open, and compares what it shows with what students get.
 - That every swap is found. src/every_swap.tests makes each swap in turn, in drawn centers that have announced chapters, prerequisites, gaps, shared days and holidays.
 - That only the head sees email addresses, that someone who stops teaching loses their courses, and that a chapter stays in the syllabus while it's in a plan.
 - The screens, and what happens with stale screens, lost replies, people acting at once, crashes and restarts.
-- That the busiest screens answer within five seconds, with 20 batches, 160 chapters and 12 tests.
+- That the busiest screens answer within five seconds, with 20 batches, 160 chapters and 12 tests, even when every batch has slipped.
 
 ## Reading the code
 Start with share/plan.stet, which says when a chapter qualifies. share/ has the planning that both the server and the page use. In src/, state.stet and rules.stet have the data and its rules, announced.stet reads the announcements, and access.stet says who may see what. privacy.stet and proofs/ are only proofs. coverage.stet, slips.stet and swap_search.stet work out the answers. The screens are in site/src/. The code calls a test an exam, since `test` is one of Stet's own words.
