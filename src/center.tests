@@ -72,6 +72,19 @@ pub fn planned_center() -> Center {
   center
 }
 
+// Arjuna is the only batch, and has Units on 1-6, Vectors on 8-13 and Optics on 15-20.
+pub fn one_batch_center() -> Center {
+  center = unplanned_center()
+  center.head.send(Server.batches.remove(center.iyer.batch))
+  center.verma.plan_in_order([(center.units, 6), (center.vectors, 6), (center.optics, 6)])
+  center
+}
+
+// Announces those three chapters for a test on Sunday 21 March, and returns its id.
+pub fn Center.announced_all_three(self) -> Text {
+  @announced("Major 1", 21, [@units, @vectors, @optics])
+}
+
 // Sets a test on this day of March, and returns its id.
 pub fn Center.add_exam(self, name: Name, day: Int) -> Text {
   @head.send(Server.exams.add(ExamDetails { name, date: march(day) }))
