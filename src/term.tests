@@ -2,6 +2,7 @@
 // it also shows that a valid request is accepted, which no rule does. The model is written from
 // NOTES.md, and takes only a plan's new dates from the program.
 import calls { ExportCall, Seen }
+import time { Date }
 import server/scenarios { TestClient, kill, start, wait }
 import ../share/calendar { Calendar, march }
 import ../share/changes { Addition, Change }
@@ -49,7 +50,45 @@ data Model {
   today: Int = 1,
 }
 
+fn is_class_day(day: Date) -> Bool { day.weekday() != 7 }
+
+// Counts off this many class days, one at a time, and returns the last.
+fn last_of(count: Int, from: Date) -> Date {
+  var day = from, left = count
+  loop {
+    if is_class_day(day) { left -= 1 }
+    if left == 0 { return day }
+    day = day.plus_days(1) else never
+  }
+}
+
+// The expected last day of each chapter in a plan.
+fn Model.expected_ends(self, plan: Plan) -> Map<Text, Date> {
+  var found = Map<Text, Date>(), free_from: Date? = none
+  for slot in plan.slots {
+    var ends = slot.ends
+    if free_from.take() is some(start) and start > slot.starts {
+      ends = max(ends, last_of(max(1, slot.starts.through(slot.ends).count(is_class_day)), start))
+    }
+
+    if not slot.is_taught and ends < march(@today) {
+      ends = march(@today)
+      free_from = last_of(1, ends)
+    } else if ends > slot.ends {
+      free_from = last_of(1, ends.plus_days(1) else never)
+    }
+
+    found[slot.chapter] = ends
+  }
+
+  found
+}
+
 fn Model.is_done(self, plan: Plan, topic: Topic, day: Int) -> Bool {
+  @expected_ends(plan).get(@ids[Int(topic)]) is some(ends) and ends < march(day)
+}
+
+fn Model.is_done_as_planned(self, plan: Plan, topic: Topic, day: Int) -> Bool {
   plan.slots.any(
     it => it.chapter == @ids[Int(topic)] and it.ends < march(day) and (it.is_taught or @today < day)
   )
@@ -78,6 +117,13 @@ fn Model.slips(self) -> List<(Paper, Topic, Int)> {
   }
 
   found
+}
+
+// Those that are late by the plan's own dates.
+fn Model.planned_slips(self) -> List<(Paper, Topic, Int)> {
+  @slips().filter(((paper, topic, at)) => {
+    not @is_done_as_planned(@plans[at], topic, @coming(paper)?.day else never)
+  })
 }
 
 // ## Taking each step in both
@@ -150,6 +196,7 @@ fn Term.replan(edit self, teacher: Teacher, change: Change, reason: Reason) {
   }
 
   new_slips = after.slips().filter(it => not @model.slips().has(it))
+    + after.planned_slips().filter(it => not @model.planned_slips().has(it))
   is_valid = new_slips.is_empty() or reason != ""
   expect is_accepted(teaching.client, call) == is_valid
   for slip in new_slips { after.reasons[slip] = reason }
