@@ -3,7 +3,7 @@
 import calls
 import time { Date }
 import ./calendar { Calendar, day_text, is_within_two_years }
-import ./plan { are_in_order, has_no_overlap, Plan, Slot }
+import ./plan { are_in_order, has_no_overlap, length_of, Plan, Slot }
 
 pub type ClassDays = Int where 1 <= it <= 90, "Enter from 1 to 90 class days."
 
@@ -109,13 +109,6 @@ spec fn is_removed(now: [Text], was: [Text], chapter: Text) -> Bool {
 
 spec fn has_typed_date(change: Change) -> Bool {
   change is :add(_, _) | :reschedule(_, _, _) | :finish(_, _)
-}
-
-// A chapter that falls wholly on days off still needs a day when it's moved.
-pub fn length_of(slot: Slot, calendar: Calendar) -> Int {
-  claim never panics
-
-  max(1, calendar.count(slot.starts, slot.ends))
 }
 
 type Editor { slots: List<Slot>, calendar: Calendar, today: Date }

@@ -1,5 +1,6 @@
 // One teacher's plan for one subject in one batch, and what it takes for a chapter to qualify.
 import time { Date }
+import ./calendar { Calendar }
 
 // A chapter's place in a plan. Once it's taught, `ends` is the day that it was really finished.
 pub data Slot { key chapter: Text, starts: Date, ends: Date, is_taught: Bool = false }
@@ -7,6 +8,13 @@ pub data Slot { key chapter: Text, starts: Date, ends: Date, is_taught: Bool = f
 
 // The slots are in teaching order.
 pub data Plan { slots: List<Slot> = [] }
+
+// A chapter that falls wholly on days off still needs a day when it's moved or delayed.
+pub fn length_of(slot: Slot, calendar: Calendar) -> Int {
+  claim never panics
+
+  max(1, calendar.count(slot.starts, slot.ends))
+}
 
 // A chapter that hasn't been marked as taught can't have been finished yesterday, whatever was
 // planned.

@@ -1,7 +1,7 @@
 // The dialogs in which a teacher changes their plan.
 import time { Date }
-import ../../share/changes { Addition, Change, ClassDays, length_of }
-import ../../share/plan { Slot }
+import ../../share/changes { Addition, Change, ClassDays }
+import ../../share/plan { length_of, Slot }
 import ../../src/plans { PlanPage }
 import ./parts { Field }
 import ./preview { calendar_of, ChangeDialog, chapter_name }

@@ -3,8 +3,8 @@ import calls { Seen }
 import icons { Icon }
 import extra/sortable { Sortable }
 import widgets/menus
-import ../../share/changes { Change, length_of }
-import ../../share/plan { Plan, Slot }
+import ../../share/changes { Change }
+import ../../share/plan { length_of, Plan, Slot }
 import ../../src/plans { PlanPage }
 import ./parts { MoreMenu }
 import ./plan_forms { Request }

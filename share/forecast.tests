@@ -1,0 +1,48 @@
+import ./calendar { march }
+import ./plan { plan_of, slot, taught }
+
+// Returns each chapter's expected last day, as a day of March.
+fn ends_on(today: Int, slots: [Slot], days_off: [Int] = []) -> List<Int> {
+  forecast = Forecast(plan_of(slots), Calendar(days_off.map(day => march(day))), march(today))
+  forecast.chapters.map(it => time.days_between(march(0), it.ends))
+}
+
+const three_weeks: List<Slot> = [
+  slot("units", 1, 6), slot("vectors", 8, 13), slot("optics", 15, 20),
+]
+
+test "an overdue chapter counts as finishing today, and the next can start on the same day" {
+  expect ends_on(6, three_weeks) == [6, 13, 20]
+  expect ends_on(7, three_weeks) == [7, 13, 20]
+  expect ends_on(8, three_weeks) == [8, 13, 20]
+  expect ends_on(9, three_weeks) == [9, 15, 22]
+  expect ends_on(20, three_weeks) == [20, 26, 33]
+}
+
+test "if there's no class today, the next chapter waits for the next class day" {
+  expect ends_on(14, three_weeks) == [14, 20, 27]
+  expect ends_on(22, three_weeks, days_off: [22]) == [22, 29, 36]
+}
+
+test "a chapter that's been taught holds nothing up" {
+  expect ends_on(13, [taught("units", 1, 6)] + three_weeks[1..]) == [6, 13, 20]
+  expect ends_on(16, [taught("units", 1, 6)] + three_weeks[1..]) == [6, 16, 22]
+}
+
+test "a gap takes up a delay" {
+  slots = [slot("a", 1, 6), slot("b", 8, 10), slot("c", 13, 16)]
+  expect ends_on(10, slots) == [10, 12, 16]
+  expect ends_on(11, slots) == [11, 13, 17]
+}
+
+test "chapters that were to share a day no longer do once the first is delayed" {
+  slots = [slot("a", 1, 6), slot("b", 8, 10), slot("c", 10, 12)]
+  expect ends_on(8, slots) == [8, 10, 12]
+  expect ends_on(9, slots) == [9, 11, 15]
+}
+
+test "a chapter that's wholly on days off is expected as typed, and needs a day if it's delayed" {
+  slots = [slot("a", 1, 6), slot("b", 14, 14)]
+  expect ends_on(13, slots) == [13, 14]
+  expect ends_on(15, slots) == [15, 15]
+}
