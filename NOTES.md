@@ -1,9 +1,8 @@
 # Notes
 
 ## Open questions
-The spec doesn't settle these. The first two can let an unfair list go out, so please answer them before the app is relied on.
+The spec doesn't settle these.
 
-1. **Should a batch that has fallen behind hold back the chapters that come after?** Today only the plan's dates count until the test day. A batch that has marked nothing as taught for three weeks still qualifies for all three weeks' chapters on the eve of the test, and they can be announced. The head sees the plan under "Plans that aren't up to date", but gets no flag until the test day. The alternative is to let an overdue chapter push back those after it. That would flag a real delay early, and also flag a teacher who is only behind with their marking.
 2. **Should a new holiday flag the chapters that it takes days from?** Today it doesn't. If the center closes for all of an announced chapter's days, the chapter still qualifies. It then counts as one day long, so a swap may suggest teaching a six-day chapter in a day. The alternative is to keep each chapter's number of class days, and count it as finishing that much later until its teacher gives it new dates.
 3. **Should it be recorded when the head takes a plan over?** Today the head can give themselves a course, change its plan and hand it back, and nothing shows that they did. The alternative is a history of who changed each plan.
 4. **Whose is a reason, once a course changes hands?** Today it stays on the flag, where the new teacher reads it and it appears under their name. The alternative is to save who gave it, and show it only to them and the head.
@@ -20,15 +19,23 @@ The spec doesn't settle these. The first two can let an unfair list go out, so p
 - Only the academic head changes the syllabus, the batches, the holidays, who teaches what, the tests, the announcements and people's roles. Only the head sees email addresses.
 
 ### Chapters and tests
-- A chapter qualifies for a test only if every batch finishes it before the test day. Finishing on the day is too late.
+- A chapter qualifies for a test, and can be announced, only if every batch is expected to finish it before the test day. Finishing on the day is too late.
 - A batch that hasn't planned a chapter holds it back. With no batches, nothing qualifies.
-- A chapter whose last day has passed, and that isn't marked as taught, counts as finishing today at the earliest. So on the day of a test, only chapters that are marked as taught qualify. The chapters after it keep their dates until the teacher changes them.
+- On the day of a test, only chapters that are marked as taught qualify.
 - Every chapter on a list qualifies at the moment that the list is announced.
 - An announcement is never edited or removed. A change of chapters, name or date, or a cancellation, is a new announcement that says why, and students see them all.
 - Nothing is announced for a test once its day has passed.
-- When an announced chapter stops qualifying, the list stays as it is. The slip is flagged for the head and for the teacher of each batch that's late, until it's put right or the test is over.
+- When an announced chapter stops qualifying, the list stays as it is. The slip is flagged for the head and for the teacher of each batch that isn't expected to finish it in time, until it's put right or the test is over.
 - The head may leave a slipped chapter on a list, where it stays flagged. But any new announcement for that test has to drop the chapter, or move the test late enough.
-- A suggested swap is two chapters in one plan, neither of which has begun. It never makes an announced chapter late.
+- A suggested swap is two chapters in one plan, neither of which has begun. It never makes an announced chapter late by its expected day.
+
+### Expected days
+Verdicts, announcing, flags, swaps and previews all judge a chapter that isn't marked as taught by its expected last day.
+- If its last day has passed, it's overdue, and counts as finishing today. The next chapter then starts no earlier than the first class day that's today or later.
+- After any other chapter that's expected later than planned, the next starts no earlier than the class day after it ends.
+- A chapter that's delayed needs all of its class days from its new start. A gap in the plan takes up a delay.
+- No chapter is expected earlier than planned.
+- A change needs a reason if it makes an announced chapter late by its expected day. It also needs one if it makes it late by its planned day, even where it's already flagged.
 
 ### Reordering a plan
 - No drag, swap or taking out moves a chapter whose first day is today or later onto a day that has gone.

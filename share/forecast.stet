@@ -55,6 +55,56 @@ pub fn Forecast.of_chapter(self, chapter: Str) -> Expected? {
   @chapters.first_where(it => it.chapter == chapter)
 }
 
+// ## Qualifying
+
+pub fn Forecast.finishes_before(self, chapter: Str, test_day: Date) -> Bool {
+  claim result == is_in_time(self, chapter, test_day)
+
+  @chapters.any(it => it.ends < test_day and it.chapter == chapter)
+}
+
+// What `finishes_before` has to mean, for claims.
+pub spec fn is_in_time(forecast: Forecast, chapter: Str, test_day: Date) -> Bool {
+  any it in forecast.chapters { it.chapter == chapter and it.ends < test_day }
+}
+
+// There's a forecast for each batch, which is empty if nobody has made its plan.
+pub fn qualifies(forecasts: [Forecast], chapter: Str, test_day: Date) -> Bool {
+  claim result
+    == (forecasts.size > 0 and every forecast in forecasts {
+      any it in forecast.chapters { it.chapter == chapter and it.ends < test_day }
+    })
+
+  not forecasts.is_empty() and forecasts.all(it => it.finishes_before(chapter, test_day))
+}
+
+// Giving the batches more time never costs a test a chapter.
+pub proof fn postponing_keeps_chapters(
+  forecasts: [Forecast],
+  chapter: Str,
+  day: Date,
+  later_day: Date,
+) {
+  claim if day <= later_day and qualifies(forecasts, chapter, day) {
+    qualifies(forecasts, chapter, later_day)
+  }
+}
+
+// Nobody sits a test on a chapter that their own teacher hasn't marked as taught.
+pub proof fn test_day_takes_a_mark(
+  forecast: Forecast,
+  slots: [Slot],
+  chapter: Str,
+  test_day: Date,
+  today: Date,
+) {
+  claim if forecast.is_realistic(slots, today)
+      and is_in_time(forecast, chapter, test_day)
+      and test_day <= today {
+    any slot in slots { slot.chapter == chapter and slot.is_taught }
+  }
+}
+
 // ## What no forecast may promise
 
 pub spec fn Forecast.is_realistic(self, slots: [Slot], today: Date) -> Bool {

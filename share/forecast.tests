@@ -46,3 +46,32 @@ test "a chapter that's wholly on days off is expected as typed, and needs a day 
   expect ends_on(13, slots) == [13, 14]
   expect ends_on(15, slots) == [15, 15]
 }
+
+// ## Qualifying
+
+// There are no holidays.
+pub fn forecast_on(today: Int, plan: Plan) -> Forecast {
+  Forecast(plan, Calendar([]), march(today))
+}
+
+fn units_qualifies(plans: [Plan], test_day: Int, today: Int) -> Bool {
+  qualifies(plans.map(plan => forecast_on(today, plan)), "units", march(test_day))
+}
+
+test "the slowest batch has to finish before the test day, and not on it" {
+  plans = [plan_of([slot("units", 1, 6)]), plan_of([slot("units", 1, 13)])]
+  expect units_qualifies(plans, 14, 1)
+  expect not units_qualifies(plans, 13, 1)
+}
+
+test "nothing qualifies if a batch hasn't planned it, or if there are no batches" {
+  expect not units_qualifies([plan_of([slot("units", 1, 6)]), Plan {}], 14, 1)
+  expect not units_qualifies([], 14, 1)
+}
+
+test "a chapter that was never marked as taught stops qualifying on the test day" {
+  unmarked = [plan_of([slot("units", 1, 6)])]
+  expect units_qualifies(unmarked, 14, 13)
+  expect not units_qualifies(unmarked, 14, 14)
+  expect units_qualifies([plan_of([taught("units", 1, 6)])], 14, 14)
+}

@@ -1,4 +1,4 @@
-// One teacher's plan for one subject in one batch, and what it takes for a chapter to qualify.
+// One teacher's plan for one subject in one batch.
 import time { Date }
 import ./calendar { Calendar }
 
@@ -14,12 +14,6 @@ pub fn length_of(slot: Slot, calendar: Calendar) -> Int {
   claim never panics
 
   max(1, calendar.count(slot.starts, slot.ends))
-}
-
-// A chapter that hasn't been marked as taught can't have been finished yesterday, whatever was
-// planned.
-pub fn Slot.expected_end(self, today: Date) -> Date {
-  if @is_taught or today < @ends { @ends } else { today }
 }
 
 pub fn Slot.is_overdue(self, today: Date) -> Bool { not @is_taught and @ends < today }
@@ -81,47 +75,19 @@ pub spec fn has_taught_first(slots: [Slot]) -> Bool {
   }
 }
 
-pub fn Plan.finishes_before(self, chapter: Str, test_day: Date, today: Date) -> Bool {
-  claim result == is_in_time(@slots, chapter, test_day, today)
+// Goes by the plan's own dates, which only decide whether a change needs a reason. Whether a
+// chapter qualifies is for a Forecast to say.
+pub fn Plan.is_planned_before(self, chapter: Str, test_day: Date, today: Date) -> Bool {
+  claim result == is_planned_in_time(@slots, chapter, test_day, today)
 
-  @slots.any(slot => slot.chapter == chapter and slot.expected_end(today) < test_day)
+  @slots.any(slot => {
+    slot.chapter == chapter and slot.ends < test_day and (slot.is_taught or today < test_day)
+  })
 }
 
-// What `finishes_before` has to mean, for claims. On the test day, a chapter has to be marked.
-pub spec fn is_in_time(slots: [Slot], chapter: Str, test_day: Date, today: Date) -> Bool {
+// On the test day, a chapter has to be marked.
+pub spec fn is_planned_in_time(slots: [Slot], chapter: Str, test_day: Date, today: Date) -> Bool {
   any slot in slots {
     slot.chapter == chapter and slot.ends < test_day and (slot.is_taught or today < test_day)
-  }
-}
-
-// `plans` has a plan for each batch, which is empty if nobody has made one.
-pub fn qualifies(plans: [Plan], chapter: Str, test_day: Date, today: Date) -> Bool {
-  claim result
-    == (plans.size > 0 and every plan in plans {
-      any slot in plan.slots {
-        slot.chapter == chapter and slot.ends < test_day and (slot.is_taught or today < test_day)
-      }
-    })
-
-  // Nobody sits a test on a chapter that their own teacher hasn't marked as taught.
-  claim if result and test_day <= today {
-    every plan in plans {
-      any slot in plan.slots { slot.chapter == chapter and slot.is_taught }
-    }
-  }
-
-  not plans.is_empty() and plans.all(plan => plan.finishes_before(chapter, test_day, today))
-}
-
-// Giving the batches more time never costs a test a chapter.
-pub proof fn postponing_keeps_chapters(
-  plans: [Plan],
-  chapter: Str,
-  day: Date,
-  later_day: Date,
-  today: Date,
-) {
-  claim if day <= later_day and qualifies(plans, chapter, day, today) {
-    qualifies(plans, chapter, later_day, today)
   }
 }

@@ -1,6 +1,8 @@
 // What a change to one plan does to the coming tests.
 import time { Date }
-import ./plan { is_in_time, Plan, Slot }
+import ./calendar { Calendar }
+import ./forecast { Forecast, is_in_time }
+import ./plan { is_planned_in_time, Plan }
 
 // What one coming test needs from one plan. `listed` has the subject's announced chapters, and
 // `ready_elsewhere` has the rest that every other batch finishes in time.
@@ -12,28 +14,82 @@ pub data Stake {
   ready_elsewhere: List<Text>,
 }
 
-// The first two happen to a chapter that's been announced, and the others to one that hasn't.
-pub type Impact = slips | recovers | lost | gained
+// The first three happen to a chapter that's been announced, and the others to one that hasn't.
+// `planned_late` is for one that was already expected late, but whose own dates were in time.
+pub type Impact = slips | planned_late | recovers | lost | gained
 
 pub data Effect { exam_id: Text, exam: Text, chapter: Text, impact: Impact }
 
-pub fn Effect.is_harmful(self) -> Bool { @impact is :slips | :lost }
+pub fn Effect.is_harmful(self) -> Bool { @impact is :slips | :planned_late | :lost }
+pub fn Effect.needs_reason(self) -> Bool { @impact is :slips | :planned_late }
 
-pub spec fn is_made_late(
-  before: [Slot],
-  after: [Slot],
-  chapter: Str,
-  test_day: Date,
-  today: Date,
-) -> Bool {
-  is_in_time(before, chapter, test_day, today) and not is_in_time(after, chapter, test_day, today)
+pub spec fn is_made_late(before: Forecast, after: Forecast, chapter: Str, test_day: Date) -> Bool {
+  is_in_time(before, chapter, test_day) and not is_in_time(after, chapter, test_day)
 }
 
-pub fn effects(before: Plan, after: Plan, stakes: [Stake], today: Date) -> List<Effect> {
+// Whether a change makes a chapter late, by either its expected day or its planned one.
+pub spec fn takes_reason(
+  before: Plan,
+  after: Plan,
+  chapter: Str,
+  test_day: Date,
+  calendar: Calendar,
+  today: Date,
+) -> Bool {
+  is_made_late(
+    Forecast(before, calendar, today),
+    Forecast(after, calendar, today),
+    chapter,
+    test_day,
+  )
+    or (is_planned_in_time(before.slots, chapter, test_day, today)
+      and not is_planned_in_time(after.slots, chapter, test_day, today))
+}
+
+// All that a teacher is told before they save a change.
+pub fn of_change(
+  before: Plan,
+  after: Plan,
+  stakes: [Stake],
+  calendar: Calendar,
+  today: Date,
+) -> List<Effect> {
+  claim every stake in stakes {
+    every chapter in stake.listed {
+      if takes_reason(before, after, chapter, stake.date, calendar, today) {
+        any it in result {
+          it.exam_id == stake.exam_id and it.chapter == chapter and it.needs_reason()
+        }
+      }
+    }
+  }
+
+  was = Forecast(before, calendar, today)
+  var found = effects(was, Forecast(after, calendar, today), stakes)
+  for stake in stakes {
+    for chapter in stake.listed {
+      if not was.finishes_before(chapter, stake.date)
+          and before.is_planned_before(chapter, stake.date, today)
+          and not after.is_planned_before(chapter, stake.date, today) {
+        found.push(Effect {
+          exam_id: stake.exam_id,
+          exam: stake.exam,
+          chapter,
+          impact: :planned_late,
+        })
+      }
+    }
+  }
+
+  found
+}
+
+// What changes by the expected days.
+pub fn effects(before: Forecast, after: Forecast, stakes: [Stake]) -> List<Effect> {
   // An announced chapter is said to slip exactly when it was in time, and no longer is.
   claim every stake in stakes {
     every chapter in stake.listed {
-      if is_made_late(before.slots, after.slots, chapter, stake.date, today) {
+      if is_made_late(before, after, chapter, stake.date) {
         any it in result {
           it.exam_id == stake.exam_id and it.chapter == chapter and it.impact is :slips
         }
@@ -44,8 +100,8 @@ pub fn effects(before: Plan, after: Plan, stakes: [Stake], today: Date) -> List<
   var found = List<Effect>()
   for stake in stakes {
     for chapter in stake.listed + stake.ready_elsewhere {
-      is_ready = after.finishes_before(chapter, stake.date, today)
-      if is_ready == before.finishes_before(chapter, stake.date, today) { continue }
+      is_ready = after.finishes_before(chapter, stake.date)
+      if is_ready == before.finishes_before(chapter, stake.date) { continue }
 
       impact = impact_of(stake.listed.has(chapter), is_ready)
       found.push(Effect { exam_id: stake.exam_id, exam: stake.exam, chapter, impact })

@@ -4,6 +4,7 @@ import calls
 import time { Date }
 import server/backend { Staff, User }
 import server/private_rows { Reader }
+import ../share/forecast { Forecast }
 import ../share/plan { Plan, Slot }
 import ./roles { Role }
 import ./state { CourseKey, SavedExam, faculty_owner, SavedPlan, SavedTopic, State }
@@ -43,6 +44,10 @@ pub fn Faculty.teaches(self, db: State, key: CourseKey) -> Bool { db.teachers.ge
 
 pub spec fn Faculty.saved_slots(self, db: State, key: CourseKey) -> [Slot] {
   db.saved_slots(@reader, key)
+}
+
+pub spec fn Faculty.saved_forecast(self, db: State, key: CourseKey, today: Date) -> Forecast {
+  db.saved_forecast(@reader, key, today)
 }
 
 // Any teacher may read any plan, since they have to fit theirs around the others.

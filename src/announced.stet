@@ -122,7 +122,7 @@ pub spec fn State.explains_slips(
         if @lists(exam_id, chapter_id, day)
             and today <= day
             and @has_chapter(subject_id, chapter_id)
-            and is_made_late(was.slots, changed.plan.slots, chapter_id, day, today) {
+            and takes_reason(was, changed.plan, chapter_id, day, @calendar(), today) {
           any it in changed.excuses {
             it.exam_id == exam_id
               and it.chapter_id == chapter_id

@@ -35,7 +35,7 @@ export query choices(staff: Staff, db: State, now: Now, id: Text) -> Choices {
     chapters: strand.subject.chapters.map(chapter => Candidate {
       id: chapter.id,
       name: chapter.name,
-      qualifies: coverage.verdict_on(strand.courses, chapter.id, day, center.today) is :qualifies,
+      qualifies: coverage.verdict_on(strand.courses, chapter.id, day) is :qualifies,
       other_tests: others.filter(it => it.listed.has(chapter.id)).map(it => it.details),
     }),
   })
@@ -131,8 +131,8 @@ fn topics_for(db: State, chapter_ids: [Text]) -> List<SavedTopic> {
 }
 
 fn why_not(db: State, viewer: Faculty, topic: SavedTopic, test_day: Date, today: Date) -> Text {
-  all = courses.of_subject(db, viewer, topic.subject_id)
+  all = courses.of_subject(db, viewer, topic.subject_id, today)
   if all.is_empty() { return "No chapter qualifies until there are batches." }
-  batches = coverage.holding_back(all, topic.chapter_id, test_day, today).map(it => it.batch)
+  batches = coverage.holding_back(all, topic.chapter_id, test_day).map(it => it.batch)
   "{topic.chapter} doesn't qualify. It won't be finished before the test day in {batches.join(", ")}."
 }

@@ -1,5 +1,6 @@
 // Gathers what's known about a course, which is one subject in one batch.
 import time { Date }
+import ../share/forecast { Forecast }
 import ../share/plan { Plan }
 import ./access { Faculty }
 import ./account
@@ -12,29 +13,43 @@ pub data Course {
   teacher: Text?,
   is_mine: Bool,
   plan: Plan,
+  forecast: Forecast,
 }
 
-// Whether there's one course for each batch, in order, with its saved plan and its teacher.
-pub spec fn are_as_saved(courses: [Course], db: State, viewer: Faculty, subject_id: Str) -> Bool {
+// Whether there's one course for each batch, in order, with its saved plan, what's expected of
+// that, and its teacher.
+pub spec fn are_as_saved(
+  courses: [Course],
+  db: State,
+  viewer: Faculty,
+  subject_id: Str,
+  today: Date,
+) -> Bool {
   courses.size == db.batches.entries().size and every at, course in courses {
     course.batch_id == db.batches.entries()[at].0
       and course.subject_id == subject_id
       and course.plan.slots == viewer.saved_slots(db, (course.batch_id, subject_id))
+      and course.forecast == viewer.saved_forecast(db, (course.batch_id, subject_id), today)
       and course.is_mine == viewer.teaches(db, (course.batch_id, subject_id))
   }
 }
 
 // Has a course for every batch, even one that has no teacher or plan yet.
-pub fn of_subject(db: State, viewer: Faculty, subject_id: Str) -> List<Course> {
-  claim are_as_saved(result, db, viewer, subject_id)
+pub fn of_subject(db: State, viewer: Faculty, subject_id: Str, today: Date) -> List<Course> {
+  claim are_as_saved(result, db, viewer, subject_id, today)
 
-  db.batches.all().to_list().map(((batch_id, batch)) => Course {
-    batch_id,
-    batch: batch.name,
-    subject_id,
-    teacher: db.teachers.get((batch_id, subject_id)).map(id => account.name_of(db, id)),
-    is_mine: viewer.teaches(db, (batch_id, subject_id)),
-    plan: viewer.plan(db, (batch_id, subject_id)).plan,
+  calendar = db.calendar()
+  db.batches.all().to_list().map(((batch_id, batch)) => {
+    plan = viewer.plan(db, (batch_id, subject_id)).plan
+    Course {
+      batch_id,
+      batch: batch.name,
+      subject_id,
+      teacher: db.teachers.get((batch_id, subject_id)).map(id => account.name_of(db, id)),
+      is_mine: viewer.teaches(db, (batch_id, subject_id)),
+      forecast: Forecast(plan, calendar, today),
+      plan,
+    }
   })
 }
 
@@ -59,12 +74,12 @@ pub data Progress {
 
 pub fn all_progress(db: State, viewer: Faculty, today: Date) -> List<Progress> {
   db.subjects.all().to_list().flat_map(((id, subject)) => {
-    of_subject(db, viewer, id).map(course => progress_of(db, course, subject, today))
+    of_subject(db, viewer, id, today).map(course => progress_of(db, course, subject, today))
   })
 }
 
 fn progress_of(db: State, course: Course, subject: Subject, today: Date) -> Progress {
-  Course { batch_id, batch, subject_id, teacher, is_mine, plan } = course
+  Course { batch_id, batch, subject_id, teacher, is_mine, plan, .. } = course
   Progress {
     batch_id,
     batch,

@@ -1,13 +1,13 @@
 // Works out which chapters qualify for an exam, and which batches hold the others back.
 import time { Date }
-import ../share/plan { qualifies }
+import ../share/forecast { qualifies }
 import ./courses { Course }
 import ./snapshot { Strand }
 
 // A chapter is `held_back` if some batches finish it in time, and `not_reached` if none does.
 pub type Verdict = qualifies | held_back | not_reached
 
-// When one batch finishes a chapter. `ends` is none if it hasn't been planned.
+// When one batch is expected to finish a chapter. `ends` is none if it hasn't been planned.
 pub data Finish { batch_id: Text, ends: Date?, is_taught: Bool, is_overdue: Bool, is_in_time: Bool }
 
 pub data Holder { batch_id: Text, batch: Text, teacher: Text? }
@@ -23,16 +23,16 @@ pub data ChapterCoverage {
 pub data SubjectCoverage { key id: Text, name: Text, chapters: List<ChapterCoverage> }
 
 // Returns the courses that won't have finished the chapter before the test day.
-pub fn holding_back(courses: [Course], chapter: Str, test_day: Date, today: Date) -> List<Course> {
-  claim result == courses.filter(it => not it.plan.finishes_before(chapter, test_day, today))
+pub fn holding_back(courses: [Course], chapter: Str, test_day: Date) -> List<Course> {
+  claim result == courses.filter(it => not it.forecast.finishes_before(chapter, test_day))
 
-  courses.filter(course => not course.plan.finishes_before(chapter, test_day, today))
+  courses.filter(course => not course.forecast.finishes_before(chapter, test_day))
 }
 
-pub fn verdict_on(courses: [Course], chapter: Str, test_day: Date, today: Date) -> Verdict {
-  claim (result is :qualifies) == qualifies(courses.map(it => it.plan), chapter, test_day, today)
+pub fn verdict_on(courses: [Course], chapter: Str, test_day: Date) -> Verdict {
+  claim (result is :qualifies) == qualifies(courses.map(it => it.forecast), chapter, test_day)
 
-  in_time = courses.count(course => course.plan.finishes_before(chapter, test_day, today))
+  in_time = courses.count(course => course.forecast.finishes_before(chapter, test_day))
   if in_time == 0 { :not_reached } else if in_time < courses.size { :held_back } else { :qualifies }
 }
 
@@ -40,8 +40,8 @@ pub fn of_strand(strand: Strand, test_day: Date, today: Date) -> SubjectCoverage
   chapters = strand.subject.chapters.map(chapter => ChapterCoverage {
     id: chapter.id,
     name: chapter.name,
-    verdict: verdict_on(strand.courses, chapter.id, test_day, today),
-    holders: holding_back(strand.courses, chapter.id, test_day, today).map(course => {
+    verdict: verdict_on(strand.courses, chapter.id, test_day),
+    holders: holding_back(strand.courses, chapter.id, test_day).map(course => {
       Holder { batch_id: course.batch_id, batch: course.batch, teacher: course.teacher }
     }),
     finishes: strand.courses.map(course => finish_of(course, chapter.id, test_day, today)),
@@ -54,18 +54,16 @@ fn finish_of(course: Course, chapter: Str, test_day: Date, today: Date) -> Finis
   slot = course.plan.slot_of(chapter)
   Finish {
     batch_id: course.batch_id,
-    ends: slot?.ends,
+    ends: course.forecast.of_chapter(chapter)?.ends,
     is_taught: slot?.is_taught else false,
     is_overdue: slot?.is_overdue(today) else false,
-    is_in_time: course.plan.finishes_before(chapter, test_day, today),
+    is_in_time: course.forecast.finishes_before(chapter, test_day),
   }
 }
 
 // How many chapters, of all the subjects, have this verdict.
-pub fn count(strands: [Strand], verdict: Verdict, test_day: Date, today: Date) -> Int {
+pub fn count(strands: [Strand], verdict: Verdict, test_day: Date) -> Int {
   strands.sum(strand => {
-    strand.subject.chapters.count(
-      it => verdict_on(strand.courses, it.id, test_day, today) == verdict
-    )
+    strand.subject.chapters.count(it => verdict_on(strand.courses, it.id, test_day) == verdict)
   })
 }

@@ -1,8 +1,10 @@
 // Compares the suggestions with making every swap in turn, in small centers that are drawn at
-// random. The model is written from NOTES.md, and shares only `changes.apply` with the search.
+// random. The model is written from NOTES.md, and shares only `changes.apply` and `Forecast`
+// with the search.
 import time { Date }
 import ../share/calendar { Calendar, march }
 import ../share/changes
+import ../share/forecast { Forecast }
 import ../share/plan { Plan, Slot, slot }
 import ./courses { Course }
 import ./snapshot { Exam, ExamDetails, Snapshot, Status, Strand }
@@ -11,7 +13,7 @@ import ./swaps
 
 type Letter = a | b | c | d | e | f
 type Day = Int where 0 <= it <= 36
-type EarlyDay = Int where 0 <= it <= 8
+type EarlyDay = Int where 0 <= it <= 12
 type TaughtCount = Int where 0 <= it <= 1
 
 // A chapter starts `wait` days after the last one ends, so they may share a day or leave a gap, and
@@ -34,14 +36,15 @@ data World {
   today: EarlyDay,
 }
 
-fn course_of(batch: Str, slots: List<Slot>) -> Course {
+fn course_of(batch: Str, plan: Plan, calendar: Calendar, today: Date) -> Course {
   Course {
     batch_id: batch,
     batch,
     subject_id: "physics",
     teacher: none,
     is_mine: true,
-    plan: Plan { slots },
+    plan,
+    forecast: Forecast(plan, calendar, today),
   }
 }
 
@@ -75,15 +78,19 @@ fn center_of(world: World, first_day: Int) -> Snapshot {
   }
 
   days_off = world.holidays.map(it => march(it))
+  (calendar, today) = (Calendar(days_off), march(world.today))
   Snapshot {
-    today: march(world.today),
+    today,
     days_off,
-    calendar: Calendar(days_off),
+    calendar,
     strands: [
       Strand {
         id: "physics",
         subject: Subject { name: "Physics", chapters },
-        courses: [course_of("own", own), course_of("other", other)],
+        courses: [
+          course_of("own", Plan { slots: own }, calendar, today),
+          course_of("other", Plan { slots: other.sorted_by(it => it.ends) }, calendar, today),
+        ],
       },
     ],
     exams: [
@@ -98,18 +105,18 @@ fn center_of(world: World, first_day: Int) -> Snapshot {
 // What a swap does for one test. Each of `costs` is a chapter and a test.
 data Outcome { rescues: Set<Text>, adds: Set<Text>, costs: Set<(Text, Text)> }
 
-fn finished_for(exam: Exam, plan: Plan, today: Date) -> List<Text> {
-  day = exam.details.date
-  plan.slots.filter(it => it.ends < day and (it.is_taught or today < day)).map(it => it.chapter)
+fn finished_for(center: Snapshot, exam: Exam, plan: Plan) -> List<Text> {
+  Forecast(plan, center.calendar, center.today).chapters
+    .filter(it => it.ends < exam.details.date)
+    .map(it => it.chapter)
 }
 
 // The chapters that `after` has in time for the test and `before` doesn't, where that matters.
 fn won(center: Snapshot, exam: Exam, before: Plan, after: Plan) -> List<Text> {
   if exam.status is :canceled or exam.details.date < center.today { return [] }
-  elsewhere = finished_for(exam, center.strands[0].courses[1].plan, center.today)
-  finished_for(exam, after, center.today).filter(it => {
-    not finished_for(exam, before, center.today).has(it)
-      and (exam.listed.has(it) or elsewhere.has(it))
+  elsewhere = finished_for(center, exam, center.strands[0].courses[1].plan)
+  finished_for(center, exam, after).filter(it => {
+    not finished_for(center, exam, before).has(it) and (exam.listed.has(it) or elsewhere.has(it))
   })
 }
 

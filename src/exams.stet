@@ -34,8 +34,8 @@ export query list(user: User, db: State, now: Now) -> ExamList {
 pub fn summarize(center: Snapshot, exam: Exam) -> ExamSummary {
   ExamSummary {
     exam,
-    qualifying: coverage.count(center.strands, :qualifies, exam.details.date, center.today),
-    held_back: coverage.count(center.strands, :held_back, exam.details.date, center.today),
+    qualifying: coverage.count(center.strands, :qualifies, exam.details.date),
+    held_back: coverage.count(center.strands, :held_back, exam.details.date),
     slipped: slips.count_chapters(center, exam),
   }
 }
@@ -80,7 +80,7 @@ export query qualifying(user: User, db: State, now: Now, day: Date) -> List<Text
   center.strands.flat_map(strand => {
     strand.subject.chapters
       .map(chapter => chapter.id)
-      .filter(id => coverage.verdict_on(strand.courses, id, day, center.today) is :qualifies)
+      .filter(id => coverage.verdict_on(strand.courses, id, day) is :qualifies)
   })
 }
 

@@ -41,7 +41,3 @@ export mutation add(_: Staff, edit db: State, edit tx: Tx, name: Name, first: Da
 }
 
 export mutation remove(_: Staff, edit db: State, id: Text) { db.holidays.remove(id) }
-
-pub fn days_off(db: State) -> List<Date> {
-  db.holidays.all().values().flat_map(holiday => holiday.first.through(holiday.last))
-}

@@ -103,7 +103,7 @@ fn after_change(
   check_in_syllabus(plan, strand.subject)
   at_stake = center.stakes(strand, key.0)
   proof snapshot.stakes_have_every_list(at_stake, center, strand, db)
-  effects = stakes.effects(saved.plan, plan, at_stake, center.today)
+  effects = stakes.of_change(saved.plan, plan, at_stake, center.calendar, center.today)
   SavedPlan { plan, excuses: excuses_after(db, saved.excuses, effects, reason, strand.subject) }
 }
 
@@ -116,10 +116,10 @@ fn excuses_after(
   reason: Reason,
   subject: Subject,
 ) -> List<Excuse> {
-  claim fails == (reason.is_blank() and any effect in effects { effect.impact is :slips })
+  claim fails == (reason.is_blank() and any effect in effects { effect.needs_reason() })
   claim if succeeds {
     every effect in effects {
-      if effect.impact is :slips {
+      if effect.needs_reason() {
         any it in result {
           it.exam_id == effect.exam_id
             and it.chapter_id == effect.chapter
@@ -131,7 +131,7 @@ fn excuses_after(
     }
   }
 
-  slipped = effects.filter(effect => effect.impact is :slips)
+  slipped = effects.filter(effect => effect.needs_reason())
   if reason.is_blank() and slipped.first() is some(slip) {
     fail calls.invalid(
       "That makes {subject.name_of(slip.chapter)} late for {slip.exam}, so it needs a reason."

@@ -89,10 +89,15 @@ fn has_reasons(
     result == db.explains_slips(subject_id, was, changed, today)
   }
 
+  calendar = db.calendar()
+  (before, after) = (Forecast(was, calendar, today), Forecast(changed.plan, calendar, today))
   coming.all(((id, version, latest)) => latest.topics.all(topic => {
     (chapter, day) = (topic.chapter_id, latest.exam.date)
-    not was.finishes_before(chapter, day, today)
-      or changed.plan.finishes_before(chapter, day, today)
+    is_expected_late =
+      before.finishes_before(chapter, day) and not after.finishes_before(chapter, day)
+    is_planned_late = was.is_planned_before(chapter, day, today)
+      and not changed.plan.is_planned_before(chapter, day, today)
+    not (is_expected_late or is_planned_late)
       or not db.has_chapter(subject_id, chapter)
       or changed.excuses.any(it => {
         it.exam_id == id

@@ -1,18 +1,20 @@
-// Flags each announced chapter that a batch will no longer finish in time. A flag is worked out
-// whenever it's asked for, so it appears whatever the cause, and goes once that's put right.
+// Flags each announced chapter that a batch is no longer expected to finish in time. A flag is
+// worked out whenever it's asked for, so it appears whatever the cause, and goes once that's put
+// right.
 part proofs/slips
 
 import time { Date }
 import server/backend { Now, User }
-import ../share/plan
+import ../share/forecast { is_in_time }
 import ./access { Faculty }
 import ./courses { Course }
 import ./coverage { holding_back }
 import ./snapshot { Exam, Snapshot, Strand, take_snapshot }
-import ./state { Chapter, CourseKey, State }
+import ./state { Chapter, CourseKey, SavedPlan, State, Subject }
 
 // `unmarked` is a chapter that was planned in time, and wasn't marked as taught by the test day.
-pub type Cause = finishes_on(Date) | unmarked | unplanned
+// `delayed` is one that's expected later than planned, because the chapter that's named is overdue.
+pub type Cause = finishes_on(Date) | delayed(Date, overdue: Text) | unmarked | unplanned
 
 pub data Slip {
   exam_id: Text,
@@ -58,12 +60,11 @@ pub fn flagged_for(db: State, viewer: Faculty, center: Snapshot) -> List<Slip> {
 }
 
 spec fn is_late(exam: Exam, chapter: Chapter, course: Course, today: Date) -> Bool {
-  exam.status is :announced and today <= exam.details.date and misses(exam, chapter, course, today)
+  exam.status is :announced and today <= exam.details.date and misses(exam, chapter, course)
 }
 
-spec fn misses(exam: Exam, chapter: Chapter, course: Course, today: Date) -> Bool {
-  exam.listed.has(chapter.id)
-    and not plan.is_in_time(course.plan.slots, chapter.id, exam.details.date, today)
+spec fn misses(exam: Exam, chapter: Chapter, course: Course) -> Bool {
+  exam.listed.has(chapter.id) and not is_in_time(course.forecast, chapter.id, exam.details.date)
 }
 
 spec fn is_about(slip: Slip, exam: Exam, chapter: Chapter, course: Course) -> Bool {
@@ -86,26 +87,28 @@ spec fn covers(slips: [Slip], exam: Exam, strand: Strand, today: Date) -> Bool {
 }
 
 // Whether this is about one of the subject's chapters, and a batch that's late with it.
-spec fn is_founded(slip: Slip, exam: Exam, strand: Strand, today: Date) -> Bool {
+spec fn is_founded(slip: Slip, exam: Exam, strand: Strand) -> Bool {
   any chapter in strand.subject.chapters {
     any course in strand.courses {
-      is_about(slip, exam, chapter, course) and misses(exam, chapter, course, today)
+      is_about(slip, exam, chapter, course) and misses(exam, chapter, course)
     }
   }
 }
 
 fn reason_for(db: State, viewer: Faculty, slip: Slip, today: Date) -> Text? {
-  excuses = viewer.plan(db, (slip.batch_id, slip.subject_id)).excuses
+  SavedPlan { plan, excuses } = viewer.plan(db, (slip.batch_id, slip.subject_id))
   excuse =
     try excuses.first_where(it => it.exam_id == slip.exam_id and it.chapter_id == slip.chapter_id)
 
   // Every listed chapter qualified at the latest announcement, so an older reason is for another
-  // slip. Without a version that's a risk only on the test day, since an earlier flag needs a
-  // change of plan, which replaces the reason.
+  // slip. Without a version, it's safe only before the test day and if the plan's own dates are
+  // late, since that needs a change of plan, which replaces the reason.
   latest = db.latest_announcement(slip.exam_id)?.0
   is_current = match excuse.version {
     some(version) => latest == version
-    none => latest == 1 or today < slip.test_day
+    none => latest == 1
+      or (today < slip.test_day
+        and not plan.is_planned_before(slip.chapter_id, slip.test_day, today))
   }
 
   if is_current { Text(excuse.reason) } else { none }
@@ -120,7 +123,7 @@ fn of_exam(center: Snapshot, exam: Exam) -> List<Slip> {
   claim every strand in center.strands { covers(result, exam, strand, center.today) }
   claim every slip in result {
     exam.is_upcoming(center.today)
-      and any strand in center.strands { is_founded(slip, exam, strand, center.today) }
+      and any strand in center.strands { is_founded(slip, exam, strand) }
   }
 
   if not exam.is_upcoming(center.today) { return [] }
@@ -129,29 +132,30 @@ fn of_exam(center: Snapshot, exam: Exam) -> List<Slip> {
 
 fn of_strand(exam: Exam, strand: Strand, today: Date) -> List<Slip> {
   claim covers(result, exam, strand, today)
-  claim every slip in result { is_founded(slip, exam, strand, today) }
+  claim every slip in result { is_founded(slip, exam, strand) }
 
-  strand.subject.chapters.flat_map(chapter => of_chapter(exam, chapter, strand.courses, today))
+  strand.subject.chapters.flat_map(chapter => of_chapter(exam, chapter, strand, today))
 }
 
-fn of_chapter(exam: Exam, chapter: Chapter, courses: [Course], today: Date) -> List<Slip> {
-  claim every course in courses {
+fn of_chapter(exam: Exam, chapter: Chapter, strand: Strand, today: Date) -> List<Slip> {
+  claim every course in strand.courses {
     if is_late(exam, chapter, course, today) {
       any slip in result { is_about(slip, exam, chapter, course) }
     }
   }
 
   claim every slip in result {
-    any course in courses {
-      is_about(slip, exam, chapter, course) and misses(exam, chapter, course, today)
+    any course in strand.courses {
+      is_about(slip, exam, chapter, course) and misses(exam, chapter, course)
     }
   }
 
   if not exam.listed.has(chapter.id) { return [] }
-  holding_back(courses, chapter.id, exam.details.date, today).map(it => describe(exam, chapter, it))
+  holding_back(strand.courses, chapter.id, exam.details.date)
+    .map(course => describe(exam, chapter, course, strand.subject))
 }
 
-fn describe(exam: Exam, chapter: Chapter, course: Course) -> Slip {
+fn describe(exam: Exam, chapter: Chapter, course: Course, subject: Subject) -> Slip {
   Slip {
     exam_id: exam.id,
     exam: exam.details.name,
@@ -163,18 +167,23 @@ fn describe(exam: Exam, chapter: Chapter, course: Course) -> Slip {
     batch: course.batch,
     teacher: course.teacher,
     is_mine: course.is_mine,
-    cause: match course.plan.slot_of(chapter.id) {
-      none => :unplanned
-      some(slot) if slot.ends < exam.details.date => :unmarked
-      some(slot) => :finishes_on(slot.ends)
-    },
+    cause: cause_of(course, chapter.id, subject),
+  }
+}
+
+fn cause_of(course: Course, chapter_id: Str, subject: Subject) -> Cause {
+  expected = course.forecast.of_chapter(chapter_id) else return :unplanned
+  match expected.pace {
+    :as_planned => :finishes_on(expected.ends)
+    :overdue => :unmarked
+    :delayed => :delayed(expected.ends, subject.name_of(course.plan.current()?.chapter else never))
   }
 }
 
 // ## Which flags there have to be, by the saved rows
 
 // Whether the announcement that stands for a coming test lists a chapter that this course's saved
-// plan doesn't finish in time.
+// plan isn't expected to finish in time.
 pub spec fn is_slipping(
   db: State,
   viewer: Faculty,
@@ -186,7 +195,7 @@ pub spec fn is_slipping(
   db.batches.row(key.0) is not none and db.has_chapter(key.1, chapter_id) and any day: Date {
     db.lists(exam_id, chapter_id, day)
       and today <= day
-      and not plan.is_in_time(viewer.saved_slots(db, key), chapter_id, day, today)
+      and not is_in_time(viewer.saved_forecast(db, key, today), chapter_id, day)
   }
 }
 

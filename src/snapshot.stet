@@ -3,11 +3,10 @@
 import calls
 import time { Date }
 import ../share/calendar { Calendar, today_at }
-import ../share/plan { is_in_time }
+import ../share/forecast { is_in_time }
 import ../share/stakes { Stake }
 import ./access { Faculty }
 import ./courses { Course }
-import ./holidays
 import ./state { Name, State, Subject }
 
 pub data ExamDetails { name: Name, date: Date }
@@ -38,16 +37,16 @@ pub data Snapshot {
 pub fn take_snapshot(db: State, viewer: Faculty, now: Moment) -> Snapshot {
   claim if succeeds { result.is_of(db, viewer) and result.today == today_at(now) }
 
+  today = today_at(now)
   strands = db.subjects.all().to_list().map(((id, subject)) => {
-    Strand { id, subject, courses: courses.of_subject(db, viewer, id) }
+    Strand { id, subject, courses: courses.of_subject(db, viewer, id, today) }
   })
 
   exams = (db.announced_ids() + db.drafts.all().keys()).map(id => find_exam(db, viewer, id))
-  days_off = holidays.days_off(db)
   Snapshot {
-    today: today_at(now),
-    days_off,
-    calendar: Calendar(days_off),
+    today,
+    days_off: db.days_off(),
+    calendar: db.calendar(),
     strands,
     exams: exams.sorted_by(exam => exam.details.date),
   }
@@ -83,7 +82,7 @@ pub fn Snapshot.stakes(self, strand: Strand, batch_id: Str) -> List<Stake> {
   }
 
   claim every stake in result {
-    has_rest_right(stake, strand, batch_id, @today) and any exam in @exams {
+    has_rest_right(stake, strand, batch_id) and any exam in @exams {
       exam.is_upcoming(@today) and is_stake_in(stake, exam, strand)
     }
   }
@@ -96,7 +95,7 @@ pub fn Snapshot.stakes(self, strand: Strand, batch_id: Str) -> List<Stake> {
     listed: chapters.filter(id => exam.listed.has(id)),
     ready_elsewhere: chapters.filter(id => {
       not exam.listed.has(id) and strand.courses.all(course => {
-        course.batch_id == batch_id or course.plan.finishes_before(id, exam.details.date, @today)
+        course.batch_id == batch_id or course.forecast.finishes_before(id, exam.details.date)
       })
     }),
   })
@@ -109,15 +108,18 @@ pub fn Snapshot.strand(self, subject_id: Str) -> Strand {
 
 // ## What a snapshot has to have
 
-// Whether it has just what's saved: every subject, with every batch's plan, and every exam.
+// Whether it has just what's saved: every subject, with every batch's plan, every exam and the
+// holidays.
 pub spec fn Snapshot.is_of(self, db: State, viewer: Faculty) -> Bool {
-  has_every_subject(@strands, db, viewer) and has_every_exam(@exams, db)
+  has_every_subject(@strands, db, viewer, @today)
+    and has_every_exam(@exams, db)
+    and identical(@calendar, db.calendar())
 }
 
-pub spec fn has_every_subject(strands: [Strand], db: State, viewer: Faculty) -> Bool {
+pub spec fn has_every_subject(strands: [Strand], db: State, viewer: Faculty, today: Date) -> Bool {
   strands.size == db.subjects.entries().size and every at, strand in strands {
     (strand.id, strand.subject) == db.subjects.entries()[at]
-      and courses.are_as_saved(strand.courses, db, viewer, strand.id)
+      and courses.are_as_saved(strand.courses, db, viewer, strand.id, today)
   }
 }
 
@@ -179,26 +181,20 @@ pub spec fn is_stake_in(stake: Stake, exam: Exam, strand: Strand) -> Bool {
 }
 
 // Whether `ready_elsewhere` has each other chapter that the other batches have ready, and no more.
-pub spec fn has_rest_right(stake: Stake, strand: Strand, batch_id: Str, today: Date) -> Bool {
+pub spec fn has_rest_right(stake: Stake, strand: Strand, batch_id: Str) -> Bool {
   (every chapter in stake.ready_elsewhere {
-    strand.is_ready_apart_from(batch_id, chapter, stake.date, today)
+    strand.is_ready_apart_from(batch_id, chapter, stake.date)
   })
     and every chapter in strand.subject.chapters {
       if not stake.listed.has(chapter.id)
-          and strand.is_ready_apart_from(batch_id, chapter.id, stake.date, today) {
+          and strand.is_ready_apart_from(batch_id, chapter.id, stake.date) {
         stake.ready_elsewhere.has(chapter.id)
       }
     }
 }
 
-pub spec fn Strand.is_ready_apart_from(
-  self,
-  batch_id: Str,
-  chapter: Str,
-  test_day: Date,
-  today: Date,
-) -> Bool {
+pub spec fn Strand.is_ready_apart_from(self, batch_id: Str, chapter: Str, test_day: Date) -> Bool {
   every course in @courses {
-    course.batch_id == batch_id or is_in_time(course.plan.slots, chapter, test_day, today)
+    course.batch_id == batch_id or is_in_time(course.forecast, chapter, test_day)
   }
 }

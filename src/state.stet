@@ -9,10 +9,11 @@ import server/members
 import server/private_rows { Private, Reader }
 import server/saved_state
 import server/store
-import ../share/calendar { today_at }
+import ../share/calendar { Calendar, today_at }
 import ../share/changes { ClassDays }
-import ../share/plan { are_in_order, Plan, qualifies, Slot }
-import ../share/stakes { is_made_late }
+import ../share/forecast { Forecast, is_in_time, qualifies }
+import ../share/plan { are_in_order, is_planned_in_time, Plan, Slot }
+import ../share/stakes { takes_reason }
 import ./roles { Role }
 
 // A form shows the message that follows each `where`.
@@ -154,6 +155,13 @@ pub State is saved_state.Stored {
   }
 }
 
+pub fn State.days_off(self) -> List<Date> { days_in(@holidays) }
+pub fn State.calendar(self) -> Calendar { Calendar(@days_off()) }
+
+fn days_in(holidays: store.Table<Text, Holiday>) -> List<Date> {
+  holidays.all().values().flat_map(holiday => holiday.first.through(holiday.last))
+}
+
 // What's saved of a course's plan, for claims. A course that has no plan has no slots.
 pub spec fn State.saved_slots(self, reader: Reader, key: CourseKey) -> [Slot] {
   stored = @plans.row(key) else return []
@@ -167,13 +175,18 @@ spec fn State.saved_plan(self, reader: Reader, key: CourseKey) -> SavedPlan {
   stored.read(reader) else SavedPlan { plan: Plan {} }
 }
 
+// What's expected of it today, given the holidays that are saved.
+pub spec fn State.saved_forecast(self, reader: Reader, key: CourseKey, today: Date) -> Forecast {
+  Forecast(@saved_plan(reader, key).plan, @calendar(), today)
+}
+
 pub spec fn State.has_orderly_plans(self, reader: Reader) -> Bool {
   every key: CourseKey { are_in_order(@saved_slots(reader, key)) }
 }
 
 pub proof fn new_state_is_valid(reader: Reader) { claim State {}.has_orderly_plans(reader) }
 
-// Whether there are batches, and every one finishes this chapter before the test day.
+// Whether there are batches, and every one is expected to finish this chapter before the test day.
 pub fn State.is_ready(
   self,
   reader: Reader,
@@ -184,18 +197,32 @@ pub fn State.is_ready(
   // The rule and the mutation both call this, so only this claim would notice a mistake in it.
   claim result
     == (@batches.size() > 0 and every (batch_id, _) in @batches.entries() {
-      any slot in @saved_slots(reader, (batch_id, topic.subject_id)) {
-        slot.chapter == topic.chapter_id
-          and slot.ends < test_day
-          and (slot.is_taught or today < test_day)
-      }
+      is_in_time(
+        @saved_forecast(reader, (batch_id, topic.subject_id), today),
+        topic.chapter_id,
+        test_day,
+      )
     })
 
-  plans = @batches.all().keys().map(batch_id => {
-    @plans.get((batch_id, topic.subject_id))?.read(reader)?.plan else Plan {}
+  // Whatever is expected, every plan's own dates are in time, and on the test day it's marked.
+  claim if result {
+    every (batch_id, _) in @batches.entries() {
+      is_planned_in_time(
+        @saved_slots(reader, (batch_id, topic.subject_id)),
+        topic.chapter_id,
+        test_day,
+        today,
+      )
+    }
+  }
+
+  calendar = @calendar()
+  forecasts = @batches.all().keys().map(batch_id => {
+    plan = @plans.get((batch_id, topic.subject_id))?.read(reader)?.plan else Plan {}
+    Forecast(plan, calendar, today)
   })
 
-  qualifies(plans, topic.chapter_id, test_day, today)
+  qualifies(forecasts, topic.chapter_id, test_day)
 }
 
 pub fn State.has_chapter(self, subject_id: Str, chapter_id: Str) -> Bool {

@@ -2,6 +2,7 @@
 import time { Date }
 import ../share/calendar { Calendar }
 import ../share/changes
+import ../share/forecast { Forecast }
 import ../share/plan { are_in_order, Plan }
 import ../share/stakes { Stake }
 
@@ -9,26 +10,27 @@ import ../share/stakes { Stake }
 // that builds on it.
 pub data Situation {
   plan: Plan,
+  forecast: Forecast,
   stakes: List<Stake>,
   prerequisites: List<(Text, Text)> = [],
   calendar: Calendar,
   today: Date,
 }
 
-// `after` is the plan with the two chapters swapped, and `distance` is how far apart they are.
-pub data Trial { put_off: Text, brought_up: Text, distance: Int, after: Plan }
+// `after` is the plan with the two chapters swapped, and `forecast` is what's then expected.
+// `distance` is how far apart the two are.
+pub data Trial { put_off: Text, brought_up: Text, distance: Int, after: Plan, forecast: Forecast }
 
 // Returns the least disruptive swap for each chapter that one can add to this test. Each stands
 // alone, so making one may rule out another.
 pub fn best_swaps(situation: Situation, stake: Stake) -> List<Trial> {
-  spec plan = situation.plan
-  spec today = situation.today
+  spec before = situation.forecast
 
   // Each one brings into time a chapter that the test is waiting on this batch for.
   claim every trial in result {
     any chapter in stake.listed + stake.ready_elsewhere {
-      not plan.finishes_before(chapter, stake.date, today)
-        and trial.after.finishes_before(chapter, stake.date, today)
+      not before.finishes_before(chapter, stake.date)
+        and trial.forecast.finishes_before(chapter, stake.date)
     }
   }
 
@@ -36,8 +38,8 @@ pub fn best_swaps(situation: Situation, stake: Stake) -> List<Trial> {
   claim every trial in result {
     every other in situation.stakes {
       every chapter in other.listed {
-        if plan.finishes_before(chapter, other.date, today) {
-          trial.after.finishes_before(chapter, other.date, today)
+        if before.finishes_before(chapter, other.date) {
+          trial.forecast.finishes_before(chapter, other.date)
         }
       }
     }
@@ -46,8 +48,8 @@ pub fn best_swaps(situation: Situation, stake: Stake) -> List<Trial> {
   // A test that has nothing announced loses no chapter in return.
   claim every trial in result {
     every chapter in stake.ready_elsewhere {
-      if stake.listed.is_empty() and plan.finishes_before(chapter, stake.date, today) {
-        trial.after.finishes_before(chapter, stake.date, today)
+      if stake.listed.is_empty() and before.finishes_before(chapter, stake.date) {
+        trial.forecast.finishes_before(chapter, stake.date)
       }
     }
   }
@@ -62,9 +64,9 @@ pub fn best_swaps(situation: Situation, stake: Stake) -> List<Trial> {
 
   var best = List<Trial>(), covered = Set<Text>()
   for (_, trial) in ranked {
-    invariant every kept in best { is_fair(situation, kept.after, stake) }
+    invariant every kept in best { is_fair(situation, kept.forecast, stake) }
 
-    added = gains(situation, trial.after, stake)
+    added = gains(situation, trial.forecast, stake)
     if added.any(chapter => not covered.has(chapter)) { best.push(trial) }
     for chapter in added { covered.add(chapter) }
   }
@@ -74,20 +76,20 @@ pub fn best_swaps(situation: Situation, stake: Stake) -> List<Trial> {
 
 // Fewer losses come first, then more gains, and then chapters that are closer together.
 fn rank(situation: Situation, trial: Trial, stake: Stake) -> (Int, Int, Int) {
-  effects = stakes.effects(situation.plan, trial.after, situation.stakes, situation.today)
+  effects = stakes.effects(situation.forecast, trial.forecast, situation.stakes)
   losses = effects.count(effect => effect.is_harmful())
-  (losses, -gains(situation, trial.after, stake).size, trial.distance)
+  (losses, -gains(situation, trial.forecast, stake).size, trial.distance)
 }
 
 fn fair_swaps(situation: Situation, stake: Stake) -> List<Trial> {
   claim every trial in result {
-    is_fair(situation, trial.after, stake)
+    is_fair(situation, trial.forecast, stake)
       and keeps_prerequisites(situation, trial.after)
       and trial.is_swap_in(situation)
   }
 
   trials(situation, stake).filter(
-    trial => is_fair(situation, trial.after, stake) and is_teachable(situation, trial.after)
+    trial => is_fair(situation, trial.forecast, stake) and is_teachable(situation, trial.after)
   )
 }
 
@@ -108,7 +110,7 @@ fn comes_before(plan: Plan, chapter: Str, other: Str) -> Bool {
 }
 
 // To rescue an announced chapter, it's worth losing one that was left off the list anyway.
-fn is_fair(situation: Situation, after: Plan, stake: Stake) -> Bool {
+fn is_fair(situation: Situation, after: Forecast, stake: Stake) -> Bool {
   is_rescue = brings_in(situation, after, stake.listed, stake.date)
   is_addition = brings_in(situation, after, stake.ready_elsewhere, stake.date)
     and not brings_out(situation, after, stake.ready_elsewhere, stake.date)
@@ -116,28 +118,26 @@ fn is_fair(situation: Situation, after: Plan, stake: Stake) -> Bool {
     and not situation.stakes.any(other => brings_out(situation, after, other.listed, other.date))
 }
 
-fn brings_in(situation: Situation, after: Plan, chapters: [Text], day: Date) -> Bool {
+fn brings_in(situation: Situation, after: Forecast, chapters: [Text], day: Date) -> Bool {
   chapters.any(chapter => {
-    after.finishes_before(chapter, day, situation.today)
-      and not situation.plan.finishes_before(chapter, day, situation.today)
+    after.finishes_before(chapter, day) and not situation.forecast.finishes_before(chapter, day)
   })
 }
 
-fn brings_out(situation: Situation, after: Plan, chapters: [Text], day: Date) -> Bool {
+fn brings_out(situation: Situation, after: Forecast, chapters: [Text], day: Date) -> Bool {
   chapters.any(chapter => {
-    situation.plan.finishes_before(chapter, day, situation.today)
-      and not after.finishes_before(chapter, day, situation.today)
+    situation.forecast.finishes_before(chapter, day) and not after.finishes_before(chapter, day)
   })
 }
 
 // The chapters that the test is waiting for, which `after` finishes in time.
-pub fn gains(situation: Situation, after: Plan, stake: Stake) -> List<Text> {
-  awaited(situation, stake).filter(it => after.finishes_before(it, stake.date, situation.today))
+pub fn gains(situation: Situation, after: Forecast, stake: Stake) -> List<Text> {
+  awaited(situation, stake).filter(it => after.finishes_before(it, stake.date))
 }
 
 fn awaited(situation: Situation, stake: Stake) -> List<Text> {
   (stake.listed + stake.ready_elsewhere).filter(
-    chapter => not situation.plan.finishes_before(chapter, stake.date, situation.today)
+    chapter => not situation.forecast.finishes_before(chapter, stake.date)
   )
 }
 
@@ -164,6 +164,7 @@ fn trials(situation: Situation, stake: Stake) -> List<Trial> {
         put_off: earlier.chapter,
         brought_up: later.chapter,
         distance: step + 1,
+        forecast: Forecast(after, calendar, today),
         after,
       })
     }
@@ -180,6 +181,7 @@ pub spec fn Trial.is_swap_in(self, situation: Situation) -> Bool {
   (plan, today) = (situation.plan, situation.today)
   changes.apply(plan, :swap(@put_off, @brought_up), situation.calendar, today) returns swapped
     and identical(swapped, @after)
+    and identical(Forecast(swapped, situation.calendar, today), @forecast)
     and (not are_in_order(plan.slots)
       or (@put_off != @brought_up
         and is_to_come(plan, @put_off, today)

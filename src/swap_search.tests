@@ -1,9 +1,14 @@
 import ../share/calendar { march }
 import ../share/changes { Addition }
-import ../share/plan { plan_of, qualifies, slot }
+import ../share/forecast { qualifies }
+import ../share/plan { plan_of, slot }
 
 fn stake_on(day: Int, listed: List<Text>, ready_elsewhere: List<Text>) -> Stake {
   Stake { exam_id: "{day}", exam: "", date: march(day), listed, ready_elsewhere }
+}
+
+fn situation_on(today: Date, plan: Plan, stakes: List<Stake>, calendar: Calendar) -> Situation {
+  Situation { plan, forecast: Forecast(plan, calendar, today), stakes, calendar, today }
 }
 
 // Returns the swaps for the first of the tests. The chapters take 6, 3, 6 and 3 class days.
@@ -13,7 +18,7 @@ fn suggested(
   prerequisites: List<(Text, Text)> = [],
 ) -> List<Text> {
   plan = plan_of([slot("a", 1, 6), slot("b", 8, 10), slot("c", 11, 17), slot("d", 18, 20)])
-  situation = Situation { plan, stakes, prerequisites, calendar: Calendar([]), today: march(today) }
+  situation = Situation { ..situation_on(march(today), plan, stakes, Calendar([])), prerequisites }
   best_swaps(situation, stakes[0]).map(trial => "{trial.put_off}{trial.brought_up}")
 }
 
@@ -29,8 +34,9 @@ test "a swap that adds two chapters is suggested in place of one that adds only 
   // Swapping the long a with the short d brings c forward as well.
   plan = plan_of([slot("a", 1, 6), slot("c", 8, 10), slot("d", 11, 11)])
   stake = stake_on(7, [], ["c", "d"])
-  situation = Situation { plan, stakes: [stake], calendar: Calendar([]), today: march(0) }
-  expect best_swaps(situation, stake).map(it => (it.brought_up, gains(situation, it.after, stake)))
+  situation = situation_on(march(0), plan, [stake], Calendar([]))
+  expect best_swaps(situation, stake)
+      .map(it => (it.brought_up, gains(situation, it.forecast, stake)))
     == [("d", ["c", "d"])]
 }
 
@@ -73,6 +79,11 @@ fn laid_out(draws: [(Text, Draw)], calendar: Calendar) -> Plan {
   changes.apply(Plan {}, :add(additions, march(1)), calendar, march(1))
 }
 
+fn qualifying(plans: [Plan], test_day: Date, calendar: Calendar, today: Date) -> List<Text> {
+  forecasts = plans.map(plan => Forecast(plan, calendar, today))
+  plans[0].slots.map(it => it.chapter).filter(it => qualifies(forecasts, it, test_day))
+}
+
 test "the suggestions add just the chapters that some swap would add without losing one" (
   draws: [Draw; 6],
   day: Day,
@@ -83,21 +94,20 @@ test "the suggestions add just the chapters that some swap would add without los
   named = List.filled_by(6, i => (Text("{i}"), draws[i]))
   (plan, other) =
     (laid_out(named, calendar), laid_out(named.sorted_by(it => it.1.place_in_other), calendar))
-  chapters = named.map(it => it.0)
-  before = chapters.filter(it => qualifies([plan, other], it, test_day, today))
+  before = qualifying([plan, other], test_day, calendar, today)
 
   var possible = Set<Text>()
   for first in plan.slots.filter(it => it.starts > today) {
     for second in plan.slots.filter(it => it.starts > first.starts) {
       swapped = changes.apply(plan, :swap(first.chapter, second.chapter), calendar, today)
-      after = chapters.filter(it => qualifies([swapped, other], it, test_day, today))
+      after = qualifying([swapped, other], test_day, calendar, today)
       if before.any(it => not after.has(it)) { continue }
       for chapter in after.filter(it => not before.has(it)) { possible.add(chapter) }
     }
   }
 
-  stake = stake_on(day, [], chapters.filter(it => qualifies([other], it, test_day, today)))
-  situation = Situation { plan, stakes: [stake], calendar, today }
-  expect Set.of(best_swaps(situation, stake).flat_map(it => gains(situation, it.after, stake)))
+  stake = stake_on(day, [], qualifying([other], test_day, calendar, today))
+  situation = situation_on(today, plan, [stake], calendar)
+  expect Set.of(best_swaps(situation, stake).flat_map(it => gains(situation, it.forecast, stake)))
     == possible
 }

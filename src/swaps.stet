@@ -1,7 +1,7 @@
 // Puts the swaps that swap_search finds into words, for the screens.
-import time { Date }
 import ../share/changes
-import ../share/plan { are_in_order, is_in_time, Plan }
+import ../share/forecast { Forecast, is_in_time }
+import ../share/plan { are_in_order, Plan }
 import ../share/stakes { is_made_late, Stake }
 import ./courses { Course }
 import ./snapshot { Exam, Snapshot, Strand }
@@ -59,6 +59,7 @@ fn situation_of(center: Snapshot, strand: Strand, course: Course) -> Situation {
 
   Situation {
     plan: course.plan,
+    forecast: course.forecast,
     stakes: center.stakes(strand, course.batch_id),
     prerequisites: strand.subject.chapters.flat_map(
       it => it.builds_on.map(basis => (basis, it.id))
@@ -92,21 +93,21 @@ fn acceptable_trials(
   proved require is_situation_of(situation, center, strand, course) and situation.stakes.has(stake)
   claim every trial in result {
     trial.is_swap_in(situation)
-      and is_acceptable(trial.after, stake.exam_id, center, strand, course)
+      and is_acceptable(trial.after, trial.forecast, stake.exam_id, center, strand, course)
   }
 
   trials = swap_search.best_swaps(situation, stake)
-  prove snapshot.has_rest_right(stake, strand, course.batch_id, center.today)
+  prove snapshot.has_rest_right(stake, strand, course.batch_id)
   prove every exam in center.exams {
     if snapshot.is_stake_in(stake, exam, strand) {
       (stake.listed.is_empty() or not exam.listed.is_empty()) and every trial in trials {
-        helps(exam, strand, course, trial.after, center.today)
-          and costs_nothing(exam, strand, course, trial.after, center.today)
+        helps(exam, strand, course, trial.forecast)
+          and costs_nothing(exam, strand, course, trial.forecast)
       }
     }
   }
 
-  prove every trial in trials { keeps_lists(center, strand, course.plan, trial.after) }
+  prove every trial in trials { keeps_lists(center, strand, course.forecast, trial.forecast) }
   prove every trial in trials { keeps_syllabus_order(strand, course.plan, trial.after) }
   trials
 }
@@ -119,8 +120,8 @@ fn describe(
   course: Course,
 ) -> Swap {
   subject = strand.subject
-  gains = swap_search.gains(situation, trial.after, stake)
-  effects = stakes.effects(situation.plan, trial.after, situation.stakes, situation.today)
+  gains = swap_search.gains(situation, trial.forecast, stake)
+  effects = stakes.effects(situation.forecast, trial.forecast, situation.stakes)
   Swap {
     exam_id: stake.exam_id,
     exam: stake.exam,
@@ -160,60 +161,61 @@ spec fn Swap.is_sound(self, center: Snapshot, strand: Strand, course: Course) ->
       center.calendar,
       center.today,
     ) returns after
-    and is_acceptable(after, @exam_id, center, strand, course)
+    and is_acceptable(
+      after,
+      Forecast(after, center.calendar, center.today),
+      @exam_id,
+      center,
+      strand,
+      course,
+    )
 }
 
 spec fn is_acceptable(
   after: Plan,
+  forecast: Forecast,
   exam_id: Str,
   center: Snapshot,
   strand: Strand,
   course: Course,
 ) -> Bool {
   opaque
-  keeps_lists(center, strand, course.plan, after)
+  keeps_lists(center, strand, course.forecast, forecast)
     and keeps_syllabus_order(strand, course.plan, after)
     and any exam in center.exams {
       exam.id == exam_id
         and exam.is_upcoming(center.today)
-        and helps(exam, strand, course, after, center.today)
-        and costs_nothing(exam, strand, course, after, center.today)
+        and helps(exam, strand, course, forecast)
+        and costs_nothing(exam, strand, course, forecast)
     }
 }
 
 // It brings into time a chapter that's announced for the test, or that no other batch holds back.
-spec fn helps(exam: Exam, strand: Strand, course: Course, after: Plan, today: Date) -> Bool {
+spec fn helps(exam: Exam, strand: Strand, course: Course, after: Forecast) -> Bool {
   day = exam.details.date
-  any slot in after.slots {
-    is_in_time(after.slots, slot.chapter, day, today)
-      and not is_in_time(course.plan.slots, slot.chapter, day, today)
-      and (exam.listed.has(slot.chapter)
-        or strand.is_ready_apart_from(course.batch_id, slot.chapter, day, today))
+  any it in after.chapters {
+    is_in_time(after, it.chapter, day)
+      and not is_in_time(course.forecast, it.chapter, day)
+      and (exam.listed.has(it.chapter)
+        or strand.is_ready_apart_from(course.batch_id, it.chapter, day))
   }
 }
 
 // Unless the test has been announced, each chapter that qualified for it still does.
-spec fn costs_nothing(
-  exam: Exam,
-  strand: Strand,
-  course: Course,
-  after: Plan,
-  today: Date,
-) -> Bool {
+spec fn costs_nothing(exam: Exam, strand: Strand, course: Course, after: Forecast) -> Bool {
   day = exam.details.date
   every chapter in strand.subject.chapters {
-    if exam.listed.is_empty()
-        and strand.is_ready_apart_from(course.batch_id, chapter.id, day, today) {
-      not is_made_late(course.plan.slots, after.slots, chapter.id, day, today)
+    if exam.listed.is_empty() and strand.is_ready_apart_from(course.batch_id, chapter.id, day) {
+      not is_made_late(course.forecast, after, chapter.id, day)
     }
   }
 }
 
-spec fn keeps_lists(center: Snapshot, strand: Strand, before: Plan, after: Plan) -> Bool {
+spec fn keeps_lists(center: Snapshot, strand: Strand, before: Forecast, after: Forecast) -> Bool {
   every exam in center.exams {
     every chapter in strand.subject.chapters {
       if exam.is_upcoming(center.today) and exam.listed.has(chapter.id) {
-        not is_made_late(before.slots, after.slots, chapter.id, exam.details.date, center.today)
+        not is_made_late(before, after, chapter.id, exam.details.date)
       }
     }
   }
@@ -234,6 +236,7 @@ spec fn is_situation_of(
   course: Course,
 ) -> Bool {
   identical(situation.plan, course.plan)
+    and identical(situation.forecast, course.forecast)
     and situation.today == center.today
     and identical(situation.calendar, center.calendar)
     and (every exam in center.exams {
@@ -242,10 +245,9 @@ spec fn is_situation_of(
       }
     })
     and (every stake in situation.stakes {
-      snapshot.has_rest_right(stake, strand, course.batch_id, center.today)
-        and any exam in center.exams {
-          exam.is_upcoming(center.today) and snapshot.is_stake_in(stake, exam, strand)
-        }
+      snapshot.has_rest_right(stake, strand, course.batch_id) and any exam in center.exams {
+        exam.is_upcoming(center.today) and snapshot.is_stake_in(stake, exam, strand)
+      }
     })
     and every chapter in strand.subject.chapters {
       every basis in chapter.builds_on { situation.prerequisites.has((basis, chapter.id)) }

@@ -2,6 +2,7 @@
 import calls
 import ../../share/calendar { Calendar }
 import ../../share/changes { Change }
+import ../../share/forecast { Forecast }
 import ../../share/plan { Plan }
 import ../../share/stakes { Effect, Impact }
 import ../../src/plans { PlanPage, Reason }
@@ -17,6 +18,10 @@ pub fn Outcome.plan(self) -> Plan? {
 
 pub fn calendar_of(page: PlanPage) -> Calendar { Calendar(page.days_off) }
 
+pub fn forecast_of(page: PlanPage, plan: Plan) -> Forecast {
+  Forecast(plan, calendar_of(page), page.today)
+}
+
 pub fn outcome_of(page: PlanPage, plan: Plan, change: Change) -> Outcome {
   :accepted(changes.apply(plan, change, calendar_of(page), page.today) catch error {
     return :refused(error.message)
@@ -26,7 +31,7 @@ pub fn outcome_of(page: PlanPage, plan: Plan, change: Change) -> Outcome {
 // A change that's refused has none.
 pub fn effects_of(page: PlanPage, plan: Plan, change: Change) -> List<Effect> {
   :accepted(changed) = outcome_of(page, plan, change) else return []
-  stakes.effects(plan, changed, page.stakes, page.today)
+  stakes.of_change(plan, changed, page.stakes, calendar_of(page), page.today)
 }
 
 pub fn chapter_name(page: PlanPage, id: Str) -> Text {
@@ -46,7 +51,7 @@ pub view ChangeDialog(
   live decision = calls.deciding_on(@course.plan)
   live outcome = change.map(it => outcome_of(page, @course.plan, it))
   live effects = change.map(it => effects_of(page, @course.plan, it)) else []
-  live needs_reason = @effects.any(effect => effect.impact is :slips)
+  live needs_reason = @effects.any(effect => effect.needs_reason())
 
   action save(reason: Reason?) {
     skip if running
@@ -132,14 +137,15 @@ view EffectList(page: PlanPage, effects: [Effect]) {
 }
 
 table label_of(impact: Impact) -> Str {
-  :slips    => "Announced, and would be late for"
-  :recovers => "Back on time for"
-  :lost     => "Would no longer qualify for"
-  :gained   => "Would now qualify for"
+  :slips        => "Announced, and would be late for"
+  :planned_late => "Already flagged, and would now be planned too late for"
+  :recovers     => "Back on time for"
+  :lost         => "Would no longer qualify for"
+  :gained       => "Would now qualify for"
 }
 
 table tone_of(impact: Impact) -> Literal {
-  :slips               => "danger"
-  :lost                => "warning"
-  :recovers or :gained => "success"
+  :slips or :planned_late => "danger"
+  :lost                   => "warning"
+  :recovers or :gained    => "success"
 }

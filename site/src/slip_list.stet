@@ -1,4 +1,4 @@
-// The flags on announced chapters that a batch will no longer finish in time.
+// The flags on announced chapters that a batch is no longer expected to finish in time.
 import icons { Icon }
 import ../../share/calendar { day_text }
 import ../../src/slips { Slip }
@@ -49,6 +49,7 @@ fn cause_text(slip: Slip) -> Text {
   match slip.cause {
     :finishes_on(day) if day == slip.test_day => "it only finishes on that day"
     :finishes_on(day) => "it finishes on {day_text(day)}"
+    :delayed(day, overdue) => "it's expected on {day_text(day)}, because {overdue} is overdue"
     :unmarked => "it hasn't been marked as taught"
     :unplanned => "it isn't in the plan"
   }

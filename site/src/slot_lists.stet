@@ -4,11 +4,12 @@ import icons { Icon }
 import extra/sortable { Sortable }
 import widgets/menus
 import ../../share/changes { Change }
+import ../../share/forecast { Forecast }
 import ../../share/plan { length_of, Plan, Slot }
 import ../../src/plans { PlanPage }
 import ./parts { MoreMenu }
 import ./plan_forms { Request }
-import ./preview { calendar_of, chapter_name, effects_of, outcome_of }
+import ./preview { calendar_of, chapter_name, effects_of, forecast_of, outcome_of }
 import ./words { class_days, span_text }
 
 pub view SlotsAhead(page: PlanPage, on.request: Request) {
@@ -17,6 +18,7 @@ pub view SlotsAhead(page: PlanPage, on.request: Request) {
   // A move shows at once, and goes back if it isn't saved.
   live plan = with_moves(page, Server.plans.change.pending.map(call => call.args.change))
   live slots = @plan.slots.filter(slot => not slot.is_taught)
+  live forecast = forecast_of(page, @plan)
 
   fn move(chapter: Str, before: Text?) {
     change = Change.move(chapter, before)
@@ -42,7 +44,7 @@ pub view SlotsAhead(page: PlanPage, on.request: Request) {
       on.move={move(value.id, value.before)}
     >
       view row(slot) {
-        <SlotRow page={page} slot={slot}>
+        <SlotRow page={page} slot={slot} forecast={@forecast}>
           <SlotButtons page={page} slot={slot} on.request={on.request(value)}/>
         </SlotRow>
       }
@@ -50,7 +52,7 @@ pub view SlotsAhead(page: PlanPage, on.request: Request) {
   } else {
     <ul class="list slots-ahead">
       for slot in @slots {
-        <li><SlotRow page={page} slot={slot}/></li>
+        <li><SlotRow page={page} slot={slot} forecast={@forecast}/></li>
       }
     </ul>
   }
@@ -65,7 +67,7 @@ fn with_moves(page: PlanPage, pending: [Change]) -> Plan {
   plan
 }
 
-view SlotRow(page: PlanPage, slot: Slot, children: view()) {
+view SlotRow(page: PlanPage, slot: Slot, forecast: Forecast, children: view()) {
   <div class="slot">
     <div class="slot-facts">
       <div>
@@ -79,20 +81,22 @@ view SlotRow(page: PlanPage, slot: Slot, children: view()) {
       } else if slot.has_begun(page.today) and not slot.is_taught {
         <span class="badge">"Under way"</span>
       }
-      if not slot.is_taught { <NextExam page={page} slot={slot}/> }
+      if not slot.is_taught {
+        <NextExam page={page} slot={slot} forecast={forecast}/>
+      }
     </div>
     children()
   </div>
 }
 
 // The first coming test that is counting on this chapter, or that it's holding back.
-view NextExam(page: PlanPage, slot: Slot) {
+view NextExam(page: PlanPage, slot: Slot, forecast: Forecast) {
   live stake = page.stakes.first_where(
     it => it.listed.has(slot.chapter) or it.ready_elsewhere.has(slot.chapter)
   )
 
   if @stake is some(stake) {
-    is_in_time = slot.expected_end(page.today) < stake.date
+    is_in_time = forecast.finishes_before(slot.chapter, stake.date)
     match (stake.listed.has(slot.chapter), is_in_time) {
       (true, true) => <span class="badge primary stake">"Announced for {stake.exam}"</span>
       (true, false) => <span class="badge danger stake">"Late for {stake.exam}"</span>
@@ -133,7 +137,7 @@ pub view SlotsTaught(page: PlanPage, on.request: Request) {
       for at, slot in @slots {
         name = chapter_name(page, slot.chapter)
         <li>
-          <SlotRow page={page} slot={slot}>
+          <SlotRow page={page} slot={slot} forecast={page.course.forecast}>
             if page.course.is_mine and at == 0 {
               <button
                 class="link small"

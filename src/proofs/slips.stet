@@ -12,7 +12,7 @@ proof fn none_is_false(slips: [Slip], center: Snapshot, db: State, viewer: Facul
   require every slip in slips {
     any exam in center.exams {
       exam.is_upcoming(center.today)
-        and any strand in center.strands { is_founded(slip, exam, strand, center.today) }
+        and any strand in center.strands { is_founded(slip, exam, strand) }
     }
   }
 
@@ -21,7 +21,7 @@ proof fn none_is_false(slips: [Slip], center: Snapshot, db: State, viewer: Facul
   prove every exam in center.exams {
     every strand in center.strands {
       every slip in slips {
-        if exam.is_upcoming(center.today) and is_founded(slip, exam, strand, center.today) {
+        if exam.is_upcoming(center.today) and is_founded(slip, exam, strand) {
           is_real(slip, db, viewer, center.today)
         }
       }
@@ -39,9 +39,9 @@ proof fn founded_is_real(
   viewer: Faculty,
   today: Date,
 ) {
-  require exam.is_as_saved(db), exam.is_upcoming(today), is_founded(slip, exam, strand, today)
+  require exam.is_as_saved(db), exam.is_upcoming(today), is_founded(slip, exam, strand)
   require db.subjects.row(strand.id) == strand.subject
-  require courses.are_as_saved(strand.courses, db, viewer, strand.id)
+  require courses.are_as_saved(strand.courses, db, viewer, strand.id, today)
   claim is_real(slip, db, viewer, today)
 }
 
