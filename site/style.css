@@ -51,8 +51,8 @@ fieldset[name=code] { display: contents }
 .preview { display: grid; grid-template-columns: minmax(0, 1fr); gap: .5rem; font-size: .875rem }
 .preview .alert { max-width: none; margin: 0 }
 .new-dates { display: grid; gap: .125rem; margin: 0; padding: .5rem .75rem; list-style: none; border-radius: var(--radius); background: var(--muted); max-height: 11rem; overflow: auto }
-.new-dates li { display: flex; gap: 1rem; justify-content: space-between; margin: 0 }
-.new-dates li > :last-child { white-space: nowrap }
+.new-dates li { display: flex; flex-wrap: wrap; gap: 0 1rem; justify-content: space-between; margin: 0 }
+.new-dates li > :last-child { margin-inline-start: auto; text-align: end }
 
 /* Tests */
 .date-tile { flex: none; width: 3.25rem; overflow: hidden; text-align: center; border: 1px solid var(--border); border-radius: var(--radius); background: var(--card) }

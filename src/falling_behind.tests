@@ -5,6 +5,7 @@ import ../share/calendar { march }
 import ./center { one_batch_center }
 import ./exams
 import ./main { play }
+import ./planning { dates_ahead }
 
 with scenarios, test_tabs
 
@@ -31,10 +32,20 @@ test "an overdue chapter delays those after it, until it's marked as taught" {
     }
 
     tab = center.verma.open_plan()
+    expect dates_ahead(tab) == [
+      "Mon 1 Mar – Sat 6 Mar (expected Tue 9 Mar) · 6 class days",
+      "Mon 8 Mar – Sat 13 Mar (expected Mon 15 Mar) · 6 class days",
+      "Mon 15 Mar – Sat 20 Mar (expected Mon 22 Mar) · 6 class days",
+    ]
+    expect tab.texts(css(".stake"))
+      == ["Announced for Major 1", "Announced for Major 1", "Late for Major 1"]
     tab.click("Finish Units")
     expect tab.value("Finished on") == "2027-03-06"
     expect not tab.is_visible(css("input[name=reason]"))
+    expect tab.texts(css(".effect")) == ["Back on time for Major 1: Optics"]
     tab.click("Mark as taught")
+    expect dates_ahead(tab)
+      == ["Mon 8 Mar – Sat 13 Mar · 6 class days", "Mon 15 Mar – Sat 20 Mar · 6 class days"]
     expect flags_for(center.head).is_empty() and flags_for(center.verma.client).is_empty()
   })
 }
@@ -52,5 +63,37 @@ test "after three weeks with nothing marked, only the first chapter can be annou
     tab.click("Show the 3 that no batch reaches")
     expect tab.texts(css("td .finish")) == ["Sat 20 Mar", "Fri 26 Mar", "Fri 2 Apr", "Not planned"]
     center.head.send(center.announcing(id, [center.units]))
+  })
+}
+
+test "a preview goes by expected days, and asks for a reason though the planned ones are in time" {
+  play(() => {
+    center = one_batch_center()
+    _ = center.announced("Major 1", 23, [center.optics])
+    wait(24h * 8)
+    tab = center.verma.open_plan()
+    tab.click("Manage Vectors")
+    tab.click("Change dates")
+    tab.type("Last day", "2027-03-15")
+    expect tab.texts(css(".new-dates li")) == [
+      "Vectors Mon 8 Mar – Mon 15 Mar (expected Tue 16 Mar)",
+      "Optics Tue 16 Mar – Mon 22 Mar (expected Tue 23 Mar)",
+    ]
+    expect tab.texts(css(".effect")) == ["Announced, and would be late for Major 1: Optics"]
+    expect center.verma.change(:reschedule(center.vectors, march(8), march(15))) fails e
+      and e.message == "That makes Optics late for Major 1, so it needs a reason."
+  })
+}
+
+test "on the test day, an overdue chapter is flagged as unmarked, and the rest as delayed by it" {
+  play(() => {
+    center = one_batch_center()
+    _ = center.announced_all_three()
+    wait(24h * 20)
+    expect flags_for(center.head).filter(it => it.starts_with("It's")) == [
+      "It's on Major 1, Sun 21 Mar, but it hasn't been marked as taught.",
+      "It's on Major 1, Sun 21 Mar, but it's expected on Sat 27 Mar, because Units is overdue.",
+      "It's on Major 1, Sun 21 Mar, but it's expected on Sat 3 Apr, because Units is overdue.",
+    ]
   })
 }

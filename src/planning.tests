@@ -12,7 +12,7 @@ import ./main { play }
 
 with scenarios, test_tabs
 
-fn dates_ahead(tab: BrowserTab) -> List<Text> { tab.texts(css(".slots-ahead small")) }
+pub fn dates_ahead(tab: BrowserTab) -> List<Text> { tab.texts(css(".slots-ahead small")) }
 fn names_ahead(tab: BrowserTab) -> List<Text> { tab.texts(css(".slots-ahead b")) }
 
 test "a teacher plans the whole syllabus at once, and another copies that batch" {
@@ -83,7 +83,8 @@ test "a teacher catches up on their marking, reopens a chapter, and finishes it 
     expect tab.texts(css(".taught-slots b")) == ["Vectors", "Units"]
 
     tab.click("Reopen Vectors")
-    expect tab.texts(css(".new-dates li")) == ["Vectors Reopened Mon 8 Mar – Wed 10 Mar"]
+    expect tab.texts(css(".new-dates li"))
+      == ["Vectors Reopened Mon 8 Mar – Wed 10 Mar (expected Fri 12 Mar)"]
     tab.click("Reopen it")
     tab.click("Finish Vectors")
     expect tab.value("Finished on") == "2027-03-10"

@@ -7,7 +7,7 @@ import ../../share/plan { Plan }
 import ../../share/stakes { Effect, Impact }
 import ../../src/plans { PlanPage, Reason }
 import ./parts { Field, FormButtons, TitledDialog }
-import ./words { span_text }
+import ./words { dates_text }
 
 pub type Outcome = accepted(Plan) | refused(Text)
 
@@ -101,6 +101,7 @@ pub view ChangeDialog(
 
 view AlteredSlots(page: PlanPage, plan: Plan) {
   live altered = plan.altered_since(page.course.plan)
+  live forecast = forecast_of(page, plan)
 
   if @altered.is_empty() {
     <p class="muted">"No dates change."</p>
@@ -116,7 +117,7 @@ view AlteredSlots(page: PlanPage, plan: Plan) {
               <span class="badge">"Reopened"</span> " "
             }
           </span>
-          <span>{span_text(slot.starts, slot.ends)}</span>
+          <span>{dates_text(slot, @forecast)}</span>
         </li>
       }
     </ul>

@@ -10,7 +10,7 @@ import ../../src/plans { PlanPage }
 import ./parts { MoreMenu }
 import ./plan_forms { Request }
 import ./preview { calendar_of, chapter_name, effects_of, forecast_of, outcome_of }
-import ./words { class_days, span_text }
+import ./words { class_days, dates_text }
 
 pub view SlotsAhead(page: PlanPage, on.request: Request) {
   live course = page.course
@@ -73,7 +73,7 @@ view SlotRow(page: PlanPage, slot: Slot, forecast: Forecast, children: view()) {
       <div>
         <b>{chapter_name(page, slot.chapter)}</b>
         <small>
-          "{span_text(slot.starts, slot.ends)} · {class_days(length_of(slot, calendar_of(page)))}"
+          "{dates_text(slot, forecast)} · {class_days(length_of(slot, calendar_of(page)))}"
         </small>
       </div>
       if slot.is_overdue(page.today) {

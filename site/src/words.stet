@@ -2,6 +2,8 @@
 import time { Date }
 import zone
 import ../../share/calendar { day_text }
+import ../../share/forecast { Forecast }
+import ../../share/plan { Slot }
 
 pub fn class_days(count: Int) -> Text { count.with_noun("class day", "class days") }
 pub fn chapter_count(count: Int) -> Text { count.with_noun("chapter", "chapters") }
@@ -21,4 +23,13 @@ pub fn when_text(day: Date, today: Date) -> Text {
 
 pub fn span_text(first: Date, last: Date) -> Text {
   if first == last { day_text(first) } else { "{day_text(first)} – {day_text(last)}" }
+}
+
+// As in "Mon 8 Mar – Sat 13 Mar (expected Mon 15 Mar)", where the last day differs from the plan's.
+pub fn dates_text(slot: Slot, forecast: Forecast) -> Text {
+  planned = span_text(slot.starts, slot.ends)
+  match forecast.of_chapter(slot.chapter)?.ends {
+    some(day) if day != slot.ends => "{planned} (expected {day_text(day)})"
+    else => planned
+  }
 }
