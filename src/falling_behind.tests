@@ -9,7 +9,7 @@ import ./planning { dates_ahead }
 
 with scenarios, test_tabs
 
-fn flags_for(person: TestClient) -> List<Text> {
+pub fn flags_for(person: TestClient) -> List<Text> {
   tab = person.open_tab("/")
   flags = tab.texts(css(".slips .finding b, .slips .finding p"))
   tab.close()

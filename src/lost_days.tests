@@ -1,0 +1,126 @@
+// A holiday that's added after the plans were made, and takes class days from a chapter.
+import test_tabs { css }
+import server/scenarios
+import ../share/calendar { march }
+import ./account { joined }
+import ./center { Center, one_batch_center }
+import ./falling_behind { flags_for }
+import ./holidays
+import ./main { play }
+import ./planning { dates_ahead }
+
+with scenarios, test_tabs
+
+fn Center.add_holiday(self, first: Int, last: Int) {
+  @head.send(Server.holidays.add("Floods", march(first), march(last)))
+}
+
+fn Center.remove_holiday(self) {
+  @head.send(Server.holidays.remove(@head.send(Server.holidays.list())[0].id))
+}
+
+fn Center.reasons(self) -> List<Text> { @head.open_tab("/").texts(css(".slips q")) }
+
+test "a chapter that a holiday covers runs on, and no plan or list changes" {
+  play(() => {
+    center = one_batch_center()
+    _ = center.announced_all_three()
+    student = joined("riya")
+    (plan, board) = (center.verma.plan(), student.open_tab("/").screen())
+    center.add_holiday(8, 13)
+    expect flags_for(center.head) == [
+      "Optics in Arjuna (Verma)",
+      "It's on Major 1, Sun 21 Mar, but it's expected on Sat 27 Mar, because of a holiday.",
+    ]
+    expect dates_ahead(center.verma.open_plan()) == [
+      "Mon 1 Mar – Sat 6 Mar · 6 class days",
+      "Mon 8 Mar – Sat 13 Mar (expected Sat 20 Mar) · 6 class days",
+      "Mon 15 Mar – Sat 20 Mar (expected Sat 27 Mar) · 6 class days",
+    ]
+    expect center.verma.plan() == plan and student.open_tab("/").screen() == board
+
+    center.remove_holiday()
+    expect flags_for(center.head).is_empty()
+  })
+}
+
+test "a chapter that a holiday covers keeps its class days when it's moved" {
+  set_time_limit(2m)
+  play(() => {
+    center = one_batch_center()
+    _ = center.announced_all_three()
+    center.add_holiday(8, 13)
+    tab = center.verma.open_plan()
+    tab.press_in("Move Optics", "space")
+    tab.press("up")
+    tab.press("space")
+    expect tab.texts(css(".new-dates li"))
+      == ["Optics Mon 15 Mar – Sat 20 Mar", "Vectors Mon 22 Mar – Sat 27 Mar"]
+    expect center.verma.change(:move(center.optics, center.vectors)) fails e
+      and e.message == "That makes Vectors late for Major 1, so it needs a reason."
+
+    tab.type("Tell the academic head why", "The lab is free")
+    tab.click("Move it")
+    expect flags_for(center.head) == [
+      "Vectors in Arjuna (Verma)",
+      "It's on Major 1, Sun 21 Mar, but it finishes on Sat 27 Mar.",
+    ]
+  })
+}
+
+// Vectors has lost two of its six days.
+fn two_days_lost() -> Center {
+  center = one_batch_center()
+  _ = center.announced_all_three()
+  center.add_holiday(8, 9)
+  expect dates_ahead(center.verma.open_plan())[1]
+    == "Mon 8 Mar – Sat 13 Mar (expected Tue 16 Mar) · 6 class days"
+  expect flags_for(center.head)[1..]
+    == ["It's on Major 1, Sun 21 Mar, but it's expected on Tue 23 Mar, because of a holiday."]
+  center
+}
+
+test "a teacher who types a chapter's dates gives it the class days that they have" {
+  play(() => {
+    center = two_days_lost()
+    center.verma.change(:reschedule(center.vectors, march(10), march(13)))
+    expect dates_ahead(center.verma.open_plan())[1..]
+      == ["Wed 10 Mar – Sat 13 Mar · 4 class days", "Mon 15 Mar – Sat 20 Mar · 6 class days"]
+    expect flags_for(center.head).is_empty()
+  })
+}
+
+test "planning a chapter too late needs a reason, though a holiday has already flagged it" {
+  set_time_limit(2m)
+  play(() => {
+    center = two_days_lost()
+    expect center.verma.change(:reschedule(center.vectors, march(10), march(16))) fails e
+      and e.message == "That makes Optics late for Major 1, so it needs a reason."
+
+    tab = center.verma.open_plan()
+    tab.click("Manage Vectors")
+    tab.click("Change dates")
+    tab.type("First day", "2027-03-10")
+    tab.type("Last day", "2027-03-16")
+    expect tab.texts(css(".effect"))
+      == ["Already flagged, and would now be planned too late for Major 1: Optics"]
+    tab.type("Tell the academic head why", "It needs six days")
+    tab.click("Save")
+    expect dates_ahead(tab)[2] == "Wed 17 Mar – Tue 23 Mar · 6 class days"
+    expect center.reasons() == ["It needs six days"]
+  })
+}
+
+test "a gap takes up a holiday, and a chapter that's typed for a Sunday is expected then" {
+  play(() => {
+    center = one_batch_center()
+    center.verma.change(:reschedule(center.optics, march(22), march(27)))
+    center.add_holiday(8, 9)
+    expect dates_ahead(center.verma.open_plan())[1..] == [
+      "Mon 8 Mar – Sat 13 Mar (expected Tue 16 Mar) · 6 class days",
+      "Mon 22 Mar – Sat 27 Mar · 6 class days",
+    ]
+    center.verma.change(:reschedule(center.optics, march(28), march(28)))
+    expect dates_ahead(center.verma.open_plan())[2] == "Sun 28 Mar · 1 class day"
+  })
+}
