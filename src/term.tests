@@ -6,12 +6,13 @@ import time { Date }
 import server/scenarios { TestClient, kill, start, wait }
 import ../share/calendar { Calendar, march }
 import ../share/changes { Addition, Change }
-import ../share/plan { Plan }
+import ../share/plan { Plan, Slot }
 import ./account { joined }
 import ./announcing
 import ./batches
 import ./center { Center, planned_center }
 import ./exams
+import ./holidays
 import ./home
 import ./main { play }
 import ./slips
@@ -32,11 +33,15 @@ type Step =
   | cancel(Paper)
   | replan(Teacher, Topic, Replanning, gives_reason: Bool)
   | add_or_remove_batch
+  | add_holiday(in_days: Days, length: Days)
+  | remove_holiday
   | pass(Days)
   | pass_to_test_day(Paper)
   | restart
 
 type Steps = List<Step> where it.size <= 16
+
+const put_back_days = 2
 
 // ## The model
 
@@ -45,37 +50,45 @@ data Told { day: Int, topics: List<Topic>, is_canceled: Bool, reason: Text }
 data Model {
   ids: List<Text>,  // of the chapters
   plans: List<Plan>,  // Verma's, Iyer's, and that of any third batch, which has no teacher
+  lengths: List<Map<Text, Int>>,  // each chapter's class days, in each of those plans
+  holidays: List<(Int, Int)> = [],  // each one's first and last day, oldest first
   told: List<List<Told>> = [[], []],  // for each test
   reasons: Map<(Paper, Topic, Int), Text> = Map(),
   today: Int = 1,
 }
 
-fn is_class_day(day: Date) -> Bool { day.weekday() != 7 }
+fn Model.days_off(self) -> List<Date> {
+  @holidays.flat_map(((first, last)) => march(first).through(march(last)))
+}
+
+fn Model.is_class_day(self, day: Date) -> Bool { day.weekday() != 7 and not @days_off().has(day) }
 
 // Counts off this many class days, one at a time, and returns the last.
-fn last_of(count: Int, from: Date) -> Date {
+fn Model.last_of(self, count: Int, from: Date) -> Date {
   var day = from, left = count
   loop {
-    if is_class_day(day) { left -= 1 }
+    if @is_class_day(day) { left -= 1 }
     if left == 0 { return day }
     day = day.plus_days(1) else never
   }
 }
 
-// The expected last day of each chapter in a plan.
-fn Model.expected_ends(self, plan: Plan) -> Map<Text, Date> {
+// The expected last day of each chapter in this batch's plan.
+fn Model.expected_ends(self, batch: Int) -> Map<Text, Date> {
   var found = Map<Text, Date>(), free_from: Date? = none
-  for slot in plan.slots {
+  for slot in @plans[batch].slots {
     var ends = slot.ends
+    length = @lengths[batch].get(slot.chapter) else never
+    if not slot.is_taught and length > 0 { ends = max(ends, @last_of(length, slot.starts)) }
     if free_from.take() is some(start) and start > slot.starts {
-      ends = max(ends, last_of(max(1, slot.starts.through(slot.ends).count(is_class_day)), start))
+      ends = max(ends, @last_of(max(1, length), start))
     }
 
     if not slot.is_taught and ends < march(@today) {
       ends = march(@today)
-      free_from = last_of(1, ends)
+      free_from = @last_of(1, ends)
     } else if ends > slot.ends {
-      free_from = last_of(1, ends.plus_days(1) else never)
+      free_from = @last_of(1, ends.plus_days(1) else never)
     }
 
     found[slot.chapter] = ends
@@ -84,8 +97,31 @@ fn Model.expected_ends(self, plan: Plan) -> Map<Text, Date> {
   found
 }
 
-fn Model.is_done(self, plan: Plan, topic: Topic, day: Int) -> Bool {
-  @expected_ends(plan).get(@ids[Int(topic)]) is some(ends) and ends < march(day)
+// A chapter whose dates are typed has the class days that they give it. Any other that's given
+// dates has to get just as many class days as it had, or as were asked for.
+fn Model.take_plan(edit self, batch: Int, take plan: Plan, change: Change) {
+  for slot in plan.slots {
+    class_days = slot.starts.through(slot.ends).count(day => @is_class_day(day))
+    was = @plans[batch].slot_of(slot.chapter)
+    if change is :reschedule(typed, _, _) | :finish(typed, _) and typed == slot.chapter {
+      @lengths[batch][slot.chapter] = class_days
+    } else if was.map(it => Slot { ..it, is_taught: slot.is_taught }) != slot {
+      length = if was is none {
+        put_back_days
+      } else {
+        @lengths[batch].get(slot.chapter) else never
+      }
+
+      expect class_days == max(1, length)
+      @lengths[batch][slot.chapter] = class_days
+    }
+  }
+
+  @plans[batch] = plan
+}
+
+fn Model.is_done(self, batch: Int, topic: Topic, day: Int) -> Bool {
+  @expected_ends(batch).get(@ids[Int(topic)]) is some(ends) and ends < march(day)
 }
 
 fn Model.is_done_as_planned(self, plan: Plan, topic: Topic, day: Int) -> Bool {
@@ -95,7 +131,9 @@ fn Model.is_done_as_planned(self, plan: Plan, topic: Topic, day: Int) -> Bool {
 }
 
 fn Model.qualifying(self, day: Int) -> List<Topic> {
-  Topic.all.filter(topic => @plans.all(plan => @is_done(plan, topic, day)))
+  Topic.all.filter(
+    topic => List.filled_by(@plans.size, at => at).all(at => @is_done(at, topic, day))
+  )
 }
 
 // Returns what stands for a test that's still to come.
@@ -110,8 +148,8 @@ fn Model.slips(self) -> List<(Paper, Topic, Int)> {
   for paper in Paper.all {
     told = @coming(paper) else continue
     for topic in told.topics {
-      for at, plan in @plans {
-        if not @is_done(plan, topic, told.day) { found.push((paper, topic, at)) }
+      for at in 0..@plans.size {
+        if not @is_done(at, topic, told.day) { found.push((paper, topic, at)) }
       }
     }
   }
@@ -174,7 +212,8 @@ fn Model.change_for(self, plan: Plan, topic: Topic, replanning: Replanning) -> C
       :reschedule(id, try plan.slot_of(id)?.starts, try plan.slot_of(id)?.ends.plus_days(days))
     :put_last => :move(id, none)
     :take_out => :remove(id)
-    :put_back => :add([Addition { chapter: id, days: 2 }], plan.slots.last()?.ends else march(1))
+    :put_back =>
+      :add([Addition { chapter: id, days: put_back_days }], plan.slots.last()?.ends else march(1))
     :finish => :finish(id, march(@today))
     :catch_up => :finish_overdue
     :reopen => :reopen(id)
@@ -184,17 +223,14 @@ fn Model.change_for(self, plan: Plan, topic: Topic, replanning: Replanning) -> C
 fn Term.replan(edit self, teacher: Teacher, change: Change, reason: Reason) {
   teaching = if teacher is :verma { copy @center.verma } else { copy @center.iyer }
   call = teaching.changing(change, reason: reason)
-  var after = copy @model
-  after.plans[Int(teacher)] = changes.apply(
-    @model.plans[Int(teacher)],
-    change,
-    Calendar([]),
-    march(@model.today),
-  ) catch _ {
+  calendar = Calendar(@model.days_off())
+  plan = changes.apply(@model.plans[Int(teacher)], change, calendar, march(@model.today)) catch _ {
     expect not is_accepted(teaching.client, call)
     return
   }
 
+  var after = copy @model
+  after.take_plan(Int(teacher), plan, change)
   new_slips = after.slips().filter(it => not @model.slips().has(it))
     + after.planned_slips().filter(it => not @model.planned_slips().has(it))
   is_valid = new_slips.is_empty() or reason != ""
@@ -211,6 +247,21 @@ fn Term.add_or_remove_batch(edit self) {
     @third_batch = @center.head.send(Server.batches.add("Nakula"))
     @model.plans.push(Plan {})
   }
+}
+
+fn Term.add_holiday(edit self, first: Int, length: Int) {
+  last = first + length - 1
+  @center.head.send(Server.holidays.add("Floods", march(first), march(last)))
+  @model.holidays.push((first, last))
+}
+
+// The latest is removed, unless it's over, and so no longer on the head's screen.
+fn Term.remove_holiday(edit self) {
+  (first, last) = @model.holidays.last() else return
+  listed = @center.head.send(Server.holidays.list())
+    .first_where(it => (it.first, it.last) == (march(first), march(last)))
+  @center.head.send(Server.holidays.remove(listed?.id else return))
+  _ = @model.holidays.pop()
 }
 
 // Time stops once every test is over, since a sign-in lasts only 30 days.
@@ -233,6 +284,8 @@ fn Term.play_step(edit self, step: Step, reason: Reason) {
       @replan(teacher, change, if gives_reason { reason } else { "" })
     }
     :add_or_remove_batch => @add_or_remove_batch()
+    :add_holiday(in_days, length) => @add_holiday(@model.today + in_days - 1, length)
+    :remove_holiday => @remove_holiday()
     :pass(days) => @pass(days)
     :pass_to_test_day(paper) => if @model.coming(paper) is some(told) {
       @pass(told.day - @model.today)
@@ -298,9 +351,14 @@ fn Term.check(self) {
 fn play_term(steps: [Step]) {
   play(() => {
     center = planned_center()
+    lengths = Map.of(
+      [(center.units, 6), (center.vectors, 3), (center.optics, 6), (center.waves, 3)],
+      it => it,
+    )
     model = Model {
       ids: [center.units, center.vectors, center.optics, center.waves],
       plans: [center.verma.plan(), center.iyer.plan()],
+      lengths: [copy lengths, copy lengths, Map()],
     }
 
     exam_ids = [center.add_exam("Minor", 14), center.add_exam("Major", 21)]
@@ -331,5 +389,27 @@ test "a chapter that slips for two tests in turn keeps the reason that was given
     :announce(:minor, none, 23, false),
     :replan(:iyer, :waves, :delay(2), true),
     :replan(:iyer, :waves, :delay(2), true),
+  ])
+}
+
+test "a flag doesn't show the reason for an earlier slip, which removing a holiday put right" {
+  play_term([
+    :announce(:major, none, 24, false),
+    :add_holiday(2, 1),
+    :replan(:iyer, :waves, :delay(3), true),
+    :remove_holiday,
+    :add_holiday(3, 1),
+  ])
+}
+
+test "a reason stays on its flag if the chapter is still late once a holiday is removed" {
+  play_term([:add_holiday(2, 1), :replan(:iyer, :waves, :delay(3), true), :remove_holiday])
+}
+
+test "a chapter that's finished early and then reopened doesn't get its old length back" {
+  play_term([
+    :pass(1),
+    :replan(:iyer, :units, :finish, false),
+    :replan(:iyer, :units, :reopen, false),
   ])
 }
