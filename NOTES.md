@@ -3,7 +3,6 @@
 ## Open questions
 The spec doesn't settle these.
 
-2. **Should a new holiday flag the chapters that it takes days from?** Today it doesn't. If the center closes for all of an announced chapter's days, the chapter still qualifies. It then counts as one day long, so a swap may suggest teaching a six-day chapter in a day. The alternative is to keep each chapter's number of class days, and count it as finishing that much later until its teacher gives it new dates.
 3. **Should it be recorded when the head takes a plan over?** Today the head can give themselves a course, change its plan and hand it back, and nothing shows that they did. The alternative is a history of who changed each plan.
 4. **Whose is a reason, once a course changes hands?** Today it stays on the flag, where the new teacher reads it and it appears under their name. The alternative is to save who gave it, and show it only to them and the head.
 5. **May anyone with an email address join and read the lists?** Today they may. The alternative is invitations only, which is one line in share/joining.stet.
@@ -31,10 +30,13 @@ The spec doesn't settle these.
 
 ### Expected days
 Verdicts, announcing, flags, swaps and previews all judge a chapter that isn't marked as taught by its expected last day.
-- If its last day has passed, it's overdue, and counts as finishing today. The next chapter then starts no earlier than the first class day that's today or later.
+- A chapter gets its number of class days when it's added or its dates are typed. Holidays that are added or removed later don't alter that number, and it keeps it when moved.
+- If a later holiday leaves it too few, it's expected to run on until it has them all.
+- If that day has passed, it's overdue, and counts as finishing today. The next chapter then starts no earlier than the first class day that's today or later.
 - After any other chapter that's expected later than planned, the next starts no earlier than the class day after it ends.
 - A chapter that's delayed needs all of its class days from its new start. A gap in the plan takes up a delay.
 - No chapter is expected earlier than planned.
+- Neither a holiday nor a passing day changes a plan's saved dates or an announced list.
 - A change needs a reason if it makes an announced chapter late by its expected day. It also needs one if it makes it late by its planned day, even where it's already flagged.
 
 ### Reordering a plan
@@ -44,8 +46,9 @@ Verdicts, announcing, flags, swaps and previews all judge a chapter that isn't m
 
 ## Other rules that people will notice
 - Days are Kota's (UTC+5:30), wherever the reader is.
-- Classes meet from Monday to Saturday, except on holidays. A chapter keeps its number of class days when it's moved. One that falls wholly on days off counts as having one.
-- A new holiday moves no plan, so a chapter that's planned across it has fewer class days. A holiday lasts at most 60 days.
+- Classes meet from Monday to Saturday, except on holidays. A chapter that's typed wholly on days off is expected as typed, and needs one class day if it's moved or delayed.
+- A holiday lasts at most 60 days.
+- Marking a chapter as finished on a day counts as typing its dates, so if it's reopened, it has the class days that it really took.
 - A batch is taught one chapter of a subject at a time, though one may start on the day that another ends. Chapters are marked as taught in order, and only the latest can be reopened.
 - When a chapter's last day changes, those that follow straight on from it move too, earlier or later. A gap in the plan takes up a delay.
 - If reordering would put a chapter that's still to start before today, it starts on the first class day that's today or later. The chapters after it are delayed, each with all of its class days, even one that was under way. Dragging it back doesn't bring back the earlier dates.

@@ -39,7 +39,7 @@ pub fn apply(plan: Plan, change: Change, calendar: Calendar, today: Date) -> Pla
       and change is :move(_, _) | :swap(_, _) | :remove(_) {
     every at, was in plan.slots {
       (not was.is_taught or result.slots.get(at) == was) and every now in result.slots {
-        if now.chapter == was.chapter { length_of(now, calendar) == length_of(was, calendar) }
+        if now.chapter == was.chapter { keeps_length(now, was, calendar) }
       }
     }
   }
@@ -184,7 +184,7 @@ fn Editor.reschedule(edit self, chapter: Str, starts: Date, ends: Date) {
     fail calls.invalid("A chapter can't finish before it starts.")
   }
 
-  @replace(at, Slot { chapter, starts, ends })
+  @replace(at, @as_typed(chapter, starts, ends))
 }
 
 fn Editor.finish(edit self, chapter: Str, on: Date) {
@@ -202,7 +202,7 @@ fn Editor.finish(edit self, chapter: Str, on: Date) {
     fail calls.invalid("The chapter before it ran until {day_text(@slots[at - 1].ends)}.")
   }
 
-  @replace(at, Slot { chapter, starts: min(@slots[at].starts, on), ends: on, is_taught: true })
+  @replace(at, Slot { ..@as_typed(chapter, min(@slots[at].starts, on), on), is_taught: true })
 }
 
 fn Editor.finish_overdue(edit self) {
@@ -245,10 +245,16 @@ fn Editor.remove(edit self, chapter: Str) {
 
 // ## Working out dates
 
+// It has as many class days as it had, and any new dates give it just that many.
+spec fn keeps_length(now: Slot, was: Slot, calendar: Calendar) -> Bool {
+  length_of(now, calendar) == length_of(was, calendar)
+    and (now == was or calendar.count(now.starts, now.ends) == length_of(was, calendar))
+}
+
 // Whether it's the same chapter, with as many class days, and hasn't become taught.
 spec fn is_moved_whole(now: Slot, was: Slot, calendar: Calendar) -> Bool {
   now.chapter == was.chapter
-    and length_of(now, calendar) == length_of(was, calendar)
+    and keeps_length(now, was, calendar)
     and (was.is_taught or not now.is_taught)
 }
 
@@ -257,8 +263,7 @@ spec fn is_reordered(slots: [Slot], old_slots: [Slot], calendar: Calendar, today
   every at, was in old_slots {
     (not was.is_taught or slots.get(at) == was) and every now in slots {
       if now.chapter == was.chapter {
-        length_of(now, calendar) == length_of(was, calendar)
-          and (was.starts < today or now.starts >= today)
+        keeps_length(now, was, calendar) and (was.starts < today or now.starts >= today)
       }
     }
   }
@@ -271,8 +276,13 @@ spec fn leaves_taught(order: [Slot], slots: [Slot]) -> Bool {
   }
 }
 
+fn Editor.as_typed(self, chapter: Str, starts: Date, ends: Date) -> Slot {
+  Slot { chapter, starts, ends, days: @calendar.count(starts, ends) }
+}
+
 fn Editor.place(self, chapter: Str, start: Int, days: Int) -> Slot {
   claim result.chapter == chapter and @calendar.count(result.starts, result.ends) == days
+  claim result.days == days
   claim @calendar.first_after(result.starts) == start + 1
   claim @calendar.first_from(result.ends) == start + days - 1 and not result.is_taught
   claim every day: Date {
@@ -288,7 +298,12 @@ fn Editor.place(self, chapter: Str, start: Int, days: Int) -> Slot {
     calendar.numbers_rise(@calendar, day, day)
   }
 
-  Slot { chapter, starts: @calendar.date_of(start), ends: @calendar.date_of(start + days - 1) }
+  Slot {
+    chapter,
+    starts: @calendar.date_of(start),
+    ends: @calendar.date_of(start + days - 1),
+    days,
+  }
 }
 
 // Puts the chapters in a new order. Each keeps its number of class days.
@@ -355,6 +370,8 @@ fn Editor.lay_out(edit self, order: [Slot]) {
   }
 
   var shift = 0  // How many more class days the chapters so far take than those that they replace.
+  var has_grown = false  // Whether any of them has got back days that a holiday took.
+  var old_end = @today  // Where the chapter before used to end.
   for at, moved in order {
     invariant every i in 0..at { is_moved_whole(@slots[i], order[i], @calendar) }
     invariant every i in 1..at { @slots[i - 1].ends <= @slots[i].starts }
@@ -365,7 +382,8 @@ fn Editor.lay_out(edit self, order: [Slot]) {
     }
 
     replaced = copy @slots[at]
-    is_clear = at == 0 or @slots[at - 1].ends <= replaced.starts
+    is_clear = at == 0 or leaves_clear(@slots[at - 1].ends, old_end, replaced.starts, has_grown)
+    old_end = replaced.ends
     if moved == replaced and shift == 0 and is_clear { continue }
 
     var start = @calendar.first_from(replaced.starts) + shift
@@ -376,7 +394,14 @@ fn Editor.lay_out(edit self, order: [Slot]) {
     days = length_of(moved, @calendar)
     @slots[at] = @place(moved.chapter, start, days)
     shift += days - length_of(replaced, @calendar)
+    has_grown = has_grown or replaced.has_lost_days(@calendar)
   }
+}
+
+// Whether the next chapter can keep its first day. Two chapters may share a day, but not as a way
+// to win back one that a holiday took.
+fn leaves_clear(new_end: Date, old_end: Date, next_start: Date, has_grown: Bool) -> Bool {
+  new_end < next_start or (new_end == next_start and (new_end == old_end or not has_grown))
 }
 
 // A chapter that was still to start can't be taught on days that have gone. So it waits for today,

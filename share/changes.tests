@@ -19,7 +19,7 @@ fn refusal(plan: Plan, change: Change, today: Int = 1) -> Text {
 test "new chapters follow one another, and skip Sundays and holidays" {
   additions = [Addition { chapter: "a", days: 6 }, Addition { chapter: "b", days: 2 }]
   expect apply(Plan {}, :add(additions, march(0)), Calendar([march(3)]), march(1)).slots
-    == [slot("a", 1, 8), slot("b", 9, 10)]
+    == [slot("a", 1, 8, days_off: [3]), slot("b", 9, 10)]
 }
 
 test "swapped chapters keep their lengths, and those between them shift to fit" {
@@ -130,6 +130,25 @@ test "a date that's typed may still bring the next chapters onto past days" {
     == [slot("units", 1, 4)] + followers
 }
 
+// ## After a holiday has been added or removed
+
+test "a chapter that's moved gets back the days that a holiday took, and no more" {
+  expect changed_on(1, :swap("vectors", "optics"), days_off: [15, 16, 17])
+    == [slot("units", 1, 13), slot("optics", 18, 24), slot("vectors", 25, 27)]
+
+  across_holiday = plan_of([slot("a", 8, 13, days_off: [8, 9]), slot("b", 15, 16)])
+  expect changed_on(1, :swap("a", "b"), plan: across_holiday)
+    == [slot("b", 8, 9), slot("a", 12, 16)]
+}
+
+test "a day that a holiday took isn't won back by sharing one with the next chapter" {
+  plan = plan_of([
+    slot("a", 1, 3), slot("b", 4, 6), slot("c", 8, 10), slot("d", 15, 16), slot("e", 16, 17),
+  ])
+  expect changed_on(0, :swap("a", "b"), plan: plan, days_off: [2])
+    == [slot("b", 1, 4, days_off: [2]), slot("a", 5, 8), slot("c", 9, 11)] + plan.slots[3..]
+}
+
 // ## Any run of changes
 
 type Letter = a | b | c | d | e
@@ -223,9 +242,15 @@ test "a reordering waits for today, and delays no chapter more than it has to" (
         continue
       }
 
-      length = max(1, class_days_in(was.starts, was.ends, holidays).size)
+      length = max(1, was.days else never)
       days = class_days_in(earliest, march(130), holidays)
-      expected.push(Slot { chapter: was.chapter, starts: days[0], ends: days[length - 1] })
+      expected.push(Slot {
+        chapter: was.chapter,
+        starts: days[0],
+        ends: days[length - 1],
+        days: length,
+      })
+
       busy_until = days[length - 1]
     }
 

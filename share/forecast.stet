@@ -6,7 +6,10 @@ import ./plan { length_of, Plan, Slot }
 
 // A chapter is `overdue` if it should have ended by now, so it counts as finishing today. Only the
 // first that's still to teach can be, since the rest then wait for it.
-pub type Pace = as_planned | overdue | delayed
+pub type Pace = as_planned | overdue | delayed(Delay)
+
+// What's behind a delay: the overdue chapter, a holiday that has taken class days, or both.
+pub data Delay { by_overdue: Bool = false, by_holiday: Bool = false }
 
 pub data Expected { key chapter: Text, ends: Date, pace: Pace }
 
@@ -15,40 +18,48 @@ pub data Forecast { chapters: List<Expected> }
 
 pub fn Forecast.new(plan: Plan, calendar: Calendar, today: Date) -> Forecast {
   claim result.is_realistic(plan.slots, today)
+  claim result.has_every_class_day(plan.slots, calendar, today)
 
   var chapters = List<Expected>()
   for slot in plan.slots {
-    earliest = chapters.last()?.holds_next_until(calendar)
-    chapters.push(expectation(slot, earliest, calendar, today))
+    wait = chapters.last()?.wait_after(calendar)
+    chapters.push(expectation(slot, wait, calendar, today))
   }
 
   Forecast { chapters }
 }
 
-// `earliest` is the number of the first class day that the chapter before leaves it.
-fn expectation(slot: Slot, earliest: Int?, calendar: Calendar, today: Date) -> Expected {
-  var expected = Expected { chapter: slot.chapter, ends: slot.ends, pace: :as_planned }
-  if slot.is_taught { return expected }
+// The number of the first class day that a late chapter leaves for the next, and why.
+data Wait { until: Int, delay: Delay }
 
-  if earliest is some(start) and calendar.first_after(slot.starts) <= start {
-    ends = calendar.date_of(start + length_of(slot, calendar) - 1)
-    if ends > expected.ends { expected = Expected { ..expected, ends, pace: :delayed } }
-  }
-
-  if expected.ends < today {
-    Expected { ..expected, ends: today, pace: :overdue }
-  } else {
-    expected
+fn Expected.wait_after(self, calendar: Calendar) -> Wait? {
+  match @pace {
+    :as_planned => none
+    :overdue => Wait { until: calendar.first_from(@ends), delay: Delay { by_overdue: true } }
+    :delayed(delay) => Wait { until: calendar.first_after(@ends), delay }
   }
 }
 
-// The number of the first class day on which the next chapter can start, if this one is late.
-fn Expected.holds_next_until(self, calendar: Calendar) -> Int? {
-  match @pace {
-    :as_planned => none
-    :overdue => calendar.first_from(@ends)
-    :delayed => calendar.first_after(@ends)
+fn expectation(slot: Slot, wait: Wait?, calendar: Calendar, today: Date) -> Expected {
+  var ends = slot.ends, pace = Pace.as_planned
+  if slot.is_taught { return Expected { chapter: slot.chapter, ends, pace } }
+
+  (length, has_lost_days) = (length_of(slot, calendar), slot.has_lost_days(calendar))
+  if has_lost_days {
+    ends = calendar.date_of(calendar.first_from(slot.starts) + length - 1)
+    pace = :delayed(Delay { by_holiday: true })
   }
+
+  if wait is some(Wait { until, delay }) and calendar.first_after(slot.starts) <= until {
+    later = calendar.date_of(until + length - 1)
+    if later > ends {
+      ends = later
+      pace = :delayed(Delay { ..delay, by_holiday: delay.by_holiday or has_lost_days })
+    }
+  }
+
+  if ends < today { (ends, pace) = (today, :overdue) }
+  Expected { chapter: slot.chapter, ends, pace }
 }
 
 pub fn Forecast.of_chapter(self, chapter: Str) -> Expected? {
@@ -116,4 +127,26 @@ pub spec fn Forecast.is_realistic(self, slots: [Slot], today: Date) -> Bool {
 // No chapter ends earlier than planned, or on a day that has gone unless it was taught.
 spec fn is_possible(ends: Date, slot: Slot, today: Date) -> Bool {
   if slot.is_taught { ends == slot.ends } else { ends >= slot.ends and ends >= today }
+}
+
+// Each chapter that's still to teach gets all of its class days, from its planned first day on. If
+// it's waiting for another, it gets them all from today on.
+pub spec fn Forecast.has_every_class_day(
+  self,
+  slots: [Slot],
+  calendar: Calendar,
+  today: Date,
+) -> Bool {
+  @chapters.size == slots.size and every at, slot in slots {
+    slot.is_taught
+      or (has_time(slot, slot.starts, @chapters[at].ends, calendar)
+        and (at == 0
+          or slots[at - 1].is_taught
+          or slot.starts < slots[at - 1].ends
+          or has_time(slot, today, @chapters[at].ends, calendar)))
+  }
+}
+
+spec fn has_time(slot: Slot, from: Date, to: Date, calendar: Calendar) -> Bool {
+  calendar.count(from, to) >= slot.class_days(calendar)
 }

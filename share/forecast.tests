@@ -47,6 +47,36 @@ test "a chapter that's wholly on days off is expected as typed, and needs a day 
   expect ends_on(15, slots) == [15, 15]
 }
 
+// ## Holidays that are added or removed after a plan is made
+
+test "a chapter runs on until it has all of its class days, and isn't overdue until then" {
+  expect ends_on(1, three_weeks, days_off: [8, 9]) == [6, 16, 23]
+  units_taught = [taught("units", 1, 6)] + three_weeks[1..]
+  expect ends_on(16, units_taught, days_off: [8, 9]) == [6, 16, 23]
+  expect ends_on(18, units_taught, days_off: [8, 9]) == [6, 18, 24]
+  expect ends_on(8, units_taught, days_off: [2]) == [6, 13, 20]
+}
+
+test "a chapter with days to spare isn't expected early, and takes up a delay" {
+  slots = [slot("a", 1, 6), slot("b", 8, 13, days_off: [8, 9]), slot("c", 13, 16)]
+  expect ends_on(1, slots) == [6, 13, 16]
+  expect ends_on(10, slots) == [10, 13, 16]
+  expect ends_on(11, slots) == [11, 15, 18]
+}
+
+test "a delay is put down to just the holiday, the overdue chapter, or both" {
+  (today, days_off, by_overdue, by_holiday): (Int, List<Int>, Bool, Bool) = each(
+    (1, [2], false, true),
+    (9, [], true, false),
+    (9, [8, 9], false, true),  // Vectors couldn't have started sooner anyway.
+    (12, [2], true, false),    // Units would be over by now, even so.
+    (12, [8, 9], true, true),
+    (9, [18], true, true),
+  )
+  forecast = Forecast(plan_of(three_weeks), Calendar(days_off.map(it => march(it))), march(today))
+  expect forecast.chapters[2].pace == :delayed(Delay { by_overdue, by_holiday })
+}
+
 // ## Qualifying
 
 // There are no holidays.

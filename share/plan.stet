@@ -3,17 +3,35 @@ import time { Date }
 import ./calendar { Calendar }
 
 // A chapter's place in a plan. Once it's taught, `ends` is the day that it was really finished.
-pub data Slot { key chapter: Text, starts: Date, ends: Date, is_taught: Bool = false }
-  where starts <= ends
+// `days` is how many class days it was given, which a later holiday doesn't alter. It's none in a
+// plan that an older release saved.
+pub data Slot {
+  key chapter: Text,
+  starts: Date,
+  ends: Date,
+  is_taught: Bool = false,
+  days: Int? = none,
+} where starts <= ends
 
 // The slots are in teaching order.
 pub data Plan { slots: List<Slot> = [] }
 
-// A chapter that falls wholly on days off still needs a day when it's moved or delayed.
+pub fn Slot.class_days(self, calendar: Calendar) -> Int {
+  claim never panics
+
+  @days else calendar.count(@starts, @ends)
+}
+
+// Whether a later holiday has left its dates with too few class days.
+pub fn Slot.has_lost_days(self, calendar: Calendar) -> Bool {
+  calendar.count(@starts, @ends) < @class_days(calendar)
+}
+
+// A chapter that was typed wholly on days off still needs a day when it's moved or delayed.
 pub fn length_of(slot: Slot, calendar: Calendar) -> Int {
   claim never panics
 
-  max(1, calendar.count(slot.starts, slot.ends))
+  max(1, slot.class_days(calendar))
 }
 
 pub fn Slot.is_overdue(self, today: Date) -> Bool { not @is_taught and @ends < today }

@@ -1,8 +1,13 @@
 import ./calendar { march }
 
-// The days are those of March 2027.
-pub fn slot(chapter: Str, starts: Int, ends: Int) -> Slot {
-  Slot { chapter, starts: march(starts), ends: march(ends) }
+// The days are those of March 2027. `days_off` has the holidays that there were when it was
+// planned.
+pub fn slot(chapter: Str, starts: Int, ends: Int, days_off: [Int] = []) -> Slot {
+  days = march(starts).through(march(ends)).count(day => {
+    day.weekday() != 7 and not days_off.any(it => march(it) == day)
+  })
+
+  Slot { chapter, starts: march(starts), ends: march(ends), days }
 }
 
 pub fn taught(chapter: Str, starts: Int, ends: Int) -> Slot {

@@ -33,6 +33,8 @@ data World {
   statuses: (Status, Status),
   second_day: Day,
   holidays: [Day; 2],
+  added_later: [Day; 2],  // These holidays came, and the next went, after the plan was made.
+  removed_later: [Day; 2],
   today: EarlyDay,
 }
 
@@ -64,7 +66,9 @@ fn center_of(world: World, first_day: Int) -> Snapshot {
   for at, draw in world.draws {
     id = Letter.all[at].name
     day += draw.wait
-    own.push(Slot { ..slot(id, day, day + draw.extra_days), is_taught: at < world.taught })
+    planned =
+      slot(id, day, day + draw.extra_days, days_off: world.holidays[..] + world.removed_later)
+    own.push(Slot { ..planned, is_taught: at < world.taught })
     day += draw.extra_days
     if draw.elsewhere < 36 { other.push(slot(id, draw.elsewhere / 2, draw.elsewhere / 2)) }
 
@@ -77,7 +81,7 @@ fn center_of(world: World, first_day: Int) -> Snapshot {
     })
   }
 
-  days_off = world.holidays.map(it => march(it))
+  days_off = (world.holidays[..] + world.added_later).map(it => march(it))
   (calendar, today) = (Calendar(days_off), march(world.today))
   Snapshot {
     today,

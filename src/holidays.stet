@@ -1,5 +1,6 @@
 // The days on which the center is closed. Dates that are worked out from then on skip them, but no
-// plan moves by itself, since only its teacher may change it.
+// plan moves by itself, since only its teacher may change it. A chapter that loses days is expected
+// to run on.
 import calls
 import time { Date }
 import server/backend { Now, Staff, Tx, User }

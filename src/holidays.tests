@@ -27,7 +27,7 @@ test "a new holiday moves no plan, and is skipped by the next change" with test_
     tab.type("Last day", "2027-03-18")
     expect tab.texts(css(".new-dates li"))[1] == "Waves Fri 19 Mar – Wed 24 Mar"
     tab.click("Save")
-    expect center.verma.plan().slots[3] == slot(center.waves, 19, 24)
+    expect center.verma.plan().slots[3] == slot(center.waves, 19, 24, days_off: [22, 23])
 
     office.click("Remove Holi")
     expect office.count(css(".holidays li")) == 0

@@ -1,6 +1,6 @@
 // A holiday that's added after the plans were made, and takes class days from a chapter.
 import test_tabs { css }
-import server/scenarios
+import server/scenarios { wait }
 import ../share/calendar { march }
 import ./account { joined }
 import ./center { Center, one_batch_center }
@@ -54,13 +54,14 @@ test "a chapter that a holiday covers keeps its class days when it's moved" {
     tab.press_in("Move Optics", "space")
     tab.press("up")
     tab.press("space")
-    expect tab.texts(css(".new-dates li"))
-      == ["Optics Mon 15 Mar – Sat 20 Mar", "Vectors Mon 22 Mar – Sat 27 Mar"]
+    expect tab.texts(css(".new-dates li")) == ["Vectors Mon 22 Mar – Sat 27 Mar"]
     expect center.verma.change(:move(center.optics, center.vectors)) fails e
       and e.message == "That makes Vectors late for Major 1, so it needs a reason."
 
     tab.type("Tell the academic head why", "The lab is free")
     tab.click("Move it")
+    expect dates_ahead(tab)[1..]
+      == ["Mon 15 Mar – Sat 20 Mar · 6 class days", "Mon 22 Mar – Sat 27 Mar · 6 class days"]
     expect flags_for(center.head) == [
       "Vectors in Arjuna (Verma)",
       "It's on Major 1, Sun 21 Mar, but it finishes on Sat 27 Mar.",
@@ -122,5 +123,17 @@ test "a gap takes up a holiday, and a chapter that's typed for a Sunday is expec
     ]
     center.verma.change(:reschedule(center.optics, march(28), march(28)))
     expect dates_ahead(center.verma.open_plan())[2] == "Sun 28 Mar · 1 class day"
+  })
+}
+
+test "a flag says so if both a holiday and an overdue chapter are behind it" {
+  play(() => {
+    center = one_batch_center()
+    _ = center.announced_all_three()
+    center.add_holiday(18, 18)
+    wait(24h * 8)
+    expect flags_for(center.head)[1..] == [
+      "It's on Major 1, Sun 21 Mar, but it's expected on Tue 23 Mar, because of a holiday and because Units is overdue.",
+    ]
   })
 }

@@ -13,8 +13,13 @@ import ./snapshot { Exam, Snapshot, Strand, take_snapshot }
 import ./state { Chapter, CourseKey, SavedPlan, State, Subject }
 
 // `unmarked` is a chapter that was planned in time, and wasn't marked as taught by the test day.
-// `delayed` is one that's expected later than planned, because the chapter that's named is overdue.
-pub type Cause = finishes_on(Date) | delayed(Date, overdue: Text) | unmarked | unplanned
+// `delayed` is one that's expected later than planned, and has the name of any overdue chapter
+// that's behind that.
+pub type Cause =
+  | finishes_on(Date)
+  | delayed(Date, overdue: Text?, by_holiday: Bool)
+  | unmarked
+  | unplanned
 
 pub data Slip {
   exam_id: Text,
@@ -176,7 +181,10 @@ fn cause_of(course: Course, chapter_id: Str, subject: Subject) -> Cause {
   match expected.pace {
     :as_planned => :finishes_on(expected.ends)
     :overdue => :unmarked
-    :delayed => :delayed(expected.ends, subject.name_of(course.plan.current()?.chapter else never))
+    :delayed(delay) => {
+      overdue = if delay.by_overdue { course.plan.current() } else { none }
+      :delayed(expected.ends, overdue.map(it => subject.name_of(it.chapter)), delay.by_holiday)
+    }
   }
 }
 

@@ -3,7 +3,7 @@ import time { Date }
 import ../share/calendar { Calendar }
 import ../share/changes
 import ../share/forecast { Forecast }
-import ../share/plan { are_in_order, Plan }
+import ../share/plan { are_in_order, Plan, Slot }
 import ../share/stakes { Stake }
 
 // A plan, and what a swap in it has to respect. Each of `prerequisites` is a chapter and then one
@@ -142,19 +142,21 @@ fn awaited(situation: Situation, stake: Stake) -> List<Text> {
 }
 
 // A swap can only bring a chapter forward if it's the later of the pair, or lies between them.
+// But any swap may help in a plan that has a loose chapter.
 fn trials(situation: Situation, stake: Stake) -> List<Trial> {
   claim every trial in result { trial.is_swap_in(situation) }
 
   Situation { plan, calendar, today, .. } = situation
   wanted = awaited(situation, stake)
+  any_may_help = not wanted.is_empty() and plan.slots.any(slot => is_loose(slot, calendar, today))
   var found = List<Trial>()
   for at, earlier in plan.slots {
     if earlier.has_begun(today) or earlier.starts >= stake.date { continue }
 
-    var spans_wanted = false
+    var may_help = any_may_help
     for step, later in plan.slots[at + 1..] {
-      spans_wanted = spans_wanted or wanted.has(later.chapter)
-      if not spans_wanted { continue }
+      may_help = may_help or wanted.has(later.chapter)
+      if not may_help { continue }
 
       after = changes.apply(plan, :swap(earlier.chapter, later.chapter), calendar, today) catch _ {
         panic("any two chapters that haven't begun can be swapped")
@@ -171,6 +173,13 @@ fn trials(situation: Situation, stake: Stake) -> List<Trial> {
   }
 
   found
+}
+
+// A chapter that has days to spare, since a holiday was removed, ends sooner once it's pushed. One
+// that's wholly on days off waits for a class day only while the one before it is running late.
+fn is_loose(slot: Slot, calendar: Calendar, today: Date) -> Bool {
+  days = slot.class_days(calendar)
+  not slot.has_begun(today) and (days == 0 or days < calendar.count(slot.starts, slot.ends))
 }
 
 // ## What the claims mean

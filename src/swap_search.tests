@@ -68,6 +68,13 @@ test "no chapter is put ahead of one that it builds on" {
   expect suggested(wanting_d_sooner, prerequisites: [("b", "c")]).is_empty()
 }
 
+test "a swap that plans for a holiday can help a chapter that comes after both of the pair" {
+  plan = plan_of([slot("a", 10, 10), slot("b", 12, 12), slot("c", 14, 14)])
+  stake = stake_on(15, [], ["c"])
+  situation = situation_on(march(0), plan, [stake], Calendar([march(12)]))
+  expect best_swaps(situation, stake).map(it => "{it.put_off}{it.brought_up}") == ["ab"]
+}
+
 // ## Against trying every swap
 
 data Draw { days: Int where 1 <= it <= 8, place_in_other: u8 }

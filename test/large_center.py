@@ -35,6 +35,11 @@ def day(days_from_now):
     return (TODAY + datetime.timedelta(days_from_now)).isoformat()
 
 
+def class_days(first, last):
+    start, end = datetime.date.fromisoformat(first), datetime.date.fromisoformat(last)
+    return sum((start + datetime.timedelta(n)).weekday() != 6 for n in range((end - start).days + 1))
+
+
 def wait_for_server():
     for _ in range(300):
         try:
@@ -112,7 +117,8 @@ def time_reordering(batch, subject):
     plan, today = page["course"]["plan"], page["today"]
     first, last = plan["slots"][0], plan["slots"][-1]
     begun = {"reschedule": [first["chapter"], day(-7), first["ends"]]}
-    plan_after = {"slots": [first | {"starts": day(-7)}] + plan["slots"][1:]}
+    retyped = first | {"starts": day(-7), "days": class_days(day(-7), first["ends"])}
+    plan_after = {"slots": [retyped] + plan["slots"][1:]}
     timed("plans/change", **course, seen=plan, change=begun, reason="", shown=plan_after)
 
     drag = {"move": [last["chapter"], first["chapter"]]}

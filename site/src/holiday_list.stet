@@ -47,7 +47,7 @@ view NewHolidayDialog(on.close) {
         <Field label="Last day, if it's longer" name="last" type="date"/>
       </div>
       <p class="muted">
-        "Chapters that are already planned keep their dates, and so lose these class days. Only their teachers can move them."
+        "Chapters that are already planned keep their dates, but are expected to run on until they've had all of their class days. Only their teachers can move them."
       </p>
       <FormButtons accept="Add" on.cancel={on.close()}/>
     </form>

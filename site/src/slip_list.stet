@@ -49,8 +49,18 @@ fn cause_text(slip: Slip) -> Text {
   match slip.cause {
     :finishes_on(day) if day == slip.test_day => "it only finishes on that day"
     :finishes_on(day) => "it finishes on {day_text(day)}"
-    :delayed(day, overdue) => "it's expected on {day_text(day)}, because {overdue} is overdue"
+    :delayed(day, overdue, by_holiday) =>
+      "it's expected on {day_text(day)}, {why_delayed(overdue, by_holiday)}"
     :unmarked => "it hasn't been marked as taught"
     :unplanned => "it isn't in the plan"
+  }
+}
+
+fn why_delayed(overdue: Text?, by_holiday: Bool) -> Text {
+  chapter = overdue else return "because of a holiday"
+  if by_holiday {
+    "because of a holiday and because {chapter} is overdue"
+  } else {
+    "because {chapter} is overdue"
   }
 }
