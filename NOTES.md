@@ -30,7 +30,7 @@ The spec doesn't settle these.
 
 ### Expected days
 Verdicts, announcing, flags, swaps and previews all judge a chapter that isn't marked as taught by its expected last day.
-- A chapter gets its number of class days when it's added or its dates are typed. Holidays that are added or removed later don't alter that number, and it keeps it when moved.
+- A chapter gets its number of class days when it's added or its dates are typed. Holidays that are added or removed later don't alter that number, and it keeps it when moved. In a plan that an older release saved, it has the class days that its dates gave it at the upgrade.
 - If a later holiday leaves it too few, it's expected to run on until it has them all.
 - If that day has passed, it's overdue, and counts as finishing today. The next chapter then starts no earlier than the first class day that's today or later.
 - After any other chapter that's expected later than planned, the next starts no earlier than the class day after it ends.

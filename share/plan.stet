@@ -4,7 +4,7 @@ import ./calendar { Calendar }
 
 // A chapter's place in a plan. Once it's taught, `ends` is the day that it was really finished.
 // `days` is how many class days it was given, which a later holiday doesn't alter. It's none in a
-// plan that an older release saved.
+// plan that an older release saved, until the holidays next change.
 pub data Slot {
   key chapter: Text,
   starts: Date,
@@ -41,6 +41,15 @@ pub fn Plan.slot_of(self, chapter: Str) -> Slot? { @slots.first_where(it => it.c
 
 // The first chapter that's still to be finished.
 pub fn Plan.current(self) -> Slot? { @slots.first_where(slot => not slot.is_taught) }
+
+// The same plan, with each chapter's number of class days written down.
+pub fn Plan.with_class_days(self, calendar: Calendar) -> Plan {
+  claim result.slots.size == @slots.size and every at, slot in @slots {
+    result.slots[at] == Slot { ..slot, days: slot.class_days(calendar) }
+  }
+
+  Plan { slots: @slots.map(slot => Slot { ..slot, days: slot.class_days(calendar) }) }
+}
 
 // The slots to show a teacher who is about to save this plan in place of `before`.
 pub fn Plan.altered_since(self, before: Plan) -> List<Slot> {

@@ -4,10 +4,12 @@
 import calls
 import time { Date }
 import server/backend { Now, Staff, Tx, User }
-import ../share/calendar { is_within_two_years, today_at }
-import ./access
+import server/private_rows { Private }
+import ../share/calendar { Calendar, is_within_two_years, today_at }
+import ../share/forecast { Forecast }
+import ./access { Faculty }
 import ./naming
-import ./state { Holiday, Name, State }
+import ./state { faculty_owner, Holiday, Name, SavedPlan, State }
 
 pub data ListedHoliday { key id: Text, name: Text, first: Date, last: Date }
 
@@ -23,7 +25,14 @@ export query list(user: User, db: State, now: Now) -> List<ListedHoliday> {
     .sorted_by(holiday => holiday.first)
 }
 
-export mutation add(_: Staff, edit db: State, edit tx: Tx, name: Name, first: Date, last: Date?) {
+export mutation add(
+  staff: Staff,
+  edit db: State,
+  edit tx: Tx,
+  name: Name,
+  first: Date,
+  last: Date?,
+) {
   end = last else first
   if not is_within_two_years(first, today_at(tx.now)) {
     fail calls.invalid("Choose a day within two years of today.", field: "first")
@@ -38,7 +47,38 @@ export mutation add(_: Staff, edit db: State, edit tx: Tx, name: Name, first: Da
     fail calls.invalid("A holiday can last up to {max_days} days.", field: "last")
   }
 
+  was = db.calendar()
   db.holidays.insert(tx.new_id(), Holiday { name: naming.trimmed(name), first, last: end })
+  carry_plans_over(edit db, access.head(staff), was, today_at(tx.now))
 }
 
-export mutation remove(_: Staff, edit db: State, id: Text) { db.holidays.remove(id) }
+export mutation remove(staff: Staff, edit db: State, now: Now, id: Text) {
+  if not db.holidays.has(id) { return }
+  was = db.calendar()
+  db.holidays.remove(id)
+  carry_plans_over(edit db, access.head(staff), was, today_at(now))
+}
+
+// `was` is the calendar before the holidays changed. A plan that an older release saved has gone by
+// it since the upgrade, so its class days are written down now.
+fn carry_plans_over(edit db: State, viewer: Faculty, was: Calendar, today: Date) {
+  for key in db.plans.all().keys() {
+    saved = viewer.plan(db, key)
+    carried = carried_over(db, saved, was, today)
+    if carried != saved { db.plans.put(key, Private(faculty_owner, carried)) }
+  }
+}
+
+// A reason is for one slip, so it goes if its chapter is back on time.
+fn carried_over(db: State, saved: SavedPlan, was: Calendar, today: Date) -> SavedPlan {
+  claim result.is_carried_over(saved, was)
+
+  plan = saved.plan.with_class_days(was)
+  forecast = Forecast(plan, db.calendar(), today)
+  excuses = saved.excuses.filter(excuse => {
+    db.latest_announcement(excuse.exam_id) is some((_, latest))
+      and not forecast.finishes_before(excuse.chapter_id, latest.exam.date)
+  })
+
+  SavedPlan { plan, excuses }
+}

@@ -1,10 +1,12 @@
 import test_tabs { css }
 import server/scenarios
 import ../share/calendar { march }
-import ../share/plan { slot }
+import ../share/plan { Slot, slot }
+import ./access { fake_head }
 import ./center { planned_center }
 import ./exams
 import ./main { play }
+import ./state { put_plan, sample_state }
 
 with scenarios
 
@@ -57,4 +59,47 @@ test "a holiday that makes no sense is refused, and so is a teacher's" {
     expect center.head.send(adding) fails e and e.message == reason
     expect center.verma.client.send(adding) fails e and e.kind is :forbidden
   })
+}
+
+// ## Plans that an older release saved, which don't have their numbers of class days
+
+fn older_state() -> State {
+  var db = sample_state()
+  slots = [slot("units", 1, 6), slot("vectors", 8, 13), slot("optics", 15, 20)]
+  put_plan(edit db, "a", slots.map(it => Slot { ..it, days: none }))
+  db
+}
+
+// Adds or removes the one holiday, as the mutations do.
+fn set_holiday(edit db: State, days: (Int, Int)?) {
+  was = db.calendar()
+  match days {
+    some((first, last)) =>
+      db.holidays.put("h", Holiday { name: "Floods", first: march(first), last: march(last) })
+    none => db.holidays.remove("h")
+  }
+
+  carry_plans_over(edit db, fake_head(), was, march(1))
+}
+
+fn expected_ends(db: State) -> List<Date> {
+  Forecast(fake_head().plan(db, ("a", "physics")).plan, db.calendar(), march(1)).chapters
+    .map(it => it.ends)
+}
+
+test "an older plan runs on past a holiday that's added after the upgrade" {
+  var db = older_state()
+  set_holiday(edit db, (8, 13))
+  expect expected_ends(db) == [march(6), march(20), march(27)]
+  set_holiday(edit db, none)
+  expect expected_ends(db) == [march(6), march(13), march(20)]
+}
+
+test "an older plan has the class days that its dates gave it at the upgrade" {
+  var db = older_state()
+  db.holidays.put("h", Holiday { name: "Floods", first: march(8), last: march(9) })
+  expect expected_ends(db) == [march(6), march(13), march(20)]
+  set_holiday(edit db, none)
+  expect fake_head().plan(db, ("a", "physics")).plan.slots.map(it => it.days)
+    == [some(6), some(4), some(6)]
 }

@@ -26,10 +26,39 @@ fn Change.may_set_exams(self) -> Bool {
 }
 
 // A plan also goes when its batch or its subject does.
-fn Change.edits_own_plans(self) -> Bool {
-  @after.plans.all_changes(@before.plans, (key, _, new_plan) => {
+fn Change.edits_own_plans(self, reader: Reader) -> Bool {
+  @after.plans.all_changes(@before.plans, (key, old_plan, new_plan) => {
     (@before.teachers.get(key) == @user_id and @rank >= Role.teacher.rank())
       or (new_plan is none and not (@after.batches.has(key.0) and @after.subjects.has(key.1)))
+      or @carries_over(old_plan?.read(reader), new_plan?.read(reader))
+  })
+}
+
+fn Change.keeps_holidays(self) -> Bool {
+  @after.holidays.all_changes(@before.holidays, (_, _, _) => false)
+}
+
+// Whether the holidays have changed, and that's all that has happened to this plan.
+fn Change.carries_over(self, old_plan: SavedPlan?, new_plan: SavedPlan?) -> Bool {
+  not @keeps_holidays()
+    and old_plan is some(was)
+    and new_plan is some(now)
+    and now.is_carried_over(was, @before.calendar())
+}
+
+// This holds of the head's own plans too.
+fn Change.only_takes_days_off(self, reader: Reader) -> Bool {
+  if @keeps_holidays() { return true }
+  @after.announcements.all_changes(@before.announcements, (_, _, _) => false)
+    and @after.plans.all_changes(@before.plans, (_, old_plan, new_plan) => {
+      @carries_over(old_plan?.read(reader), new_plan?.read(reader))
+    })
+}
+
+// A chapter whose class days weren't written down would have them counted afresh.
+fn Change.keeps_class_days(self, reader: Reader) -> Bool {
+  @keeps_holidays() or @after.plans.all().values().all(stored => {
+    stored.read(reader) is some(saved) and saved.plan.slots.all(slot => slot.days is not none)
   })
 }
 
@@ -49,10 +78,10 @@ fn keeps_order(before: State, after: State, reader: Reader) -> Bool {
 }
 
 // What `gives_reasons` is for. However a course's row changes, even by going, each announced
-// chapter that it makes late has a reason.
+// chapter that it makes late has a reason. A holiday needs none, and changes no plan.
 spec fn Change.explains_every_slip(self, reader: Reader) -> Bool {
   every key: CourseKey {
-    if @after.batches.has(key.0) and @after.subjects.has(key.1) {
+    if @keeps_holidays() and @after.batches.has(key.0) and @after.subjects.has(key.1) {
       @before.explains_slips(
         key.1,
         @before.saved_plan(reader, key).plan,
@@ -64,6 +93,7 @@ spec fn Change.explains_every_slip(self, reader: Reader) -> Bool {
 }
 
 fn Change.gives_reasons(self, reader: Reader) -> Bool {
+  if not @keeps_holidays() { return true }
   coming = @before.coming_lists(@today)
   @after.plans.all_changes(@before.plans, (key, old_plan, new_plan) => {
     was = old_plan?.read(reader) else return true

@@ -48,6 +48,12 @@ pub data Excuse { exam_id: Text, chapter_id: Text, reason: Reason, version: Int?
 
 pub data SavedPlan { plan: Plan, excuses: List<Excuse> = [] }
 
+// Whether it's `was` with no more than a change of holidays does to it: its class days by the old
+// calendar are written down, and some reasons may have gone.
+pub fn SavedPlan.is_carried_over(self, was: SavedPlan, calendar: Calendar) -> Bool {
+  @plan == was.plan.with_class_days(calendar) and @excuses.all(it => was.excuses.has(it))
+}
+
 // The code calls a common test an exam, since `test` is one of Stet's own words.
 pub data SavedExam { name: Name, date: Date }
 
@@ -113,8 +119,12 @@ pub State is saved_state.Stored {
     proved require setup
     exams = tx.keeps_rule("only the head sets and announces tests", change.may_set_exams())
     proved require exams
-    plans = tx.keeps_rule("only its teacher changes a plan", change.edits_own_plans())
+    plans = tx.keeps_rule("only its teacher changes a plan", change.edits_own_plans(reader))
     proved require plans
+    holidays =
+      tx.keeps_rule("a holiday changes no plan or list", change.only_takes_days_off(reader))
+    proved require holidays
+    tx.guard_rule("a holiday alters no chapter's class days", change.keeps_class_days(reader))
     tx.guard_rule("a batch's plans and teachers go when it does", change.leaves_no_courses())
     excuses =
       tx.keeps_rule("making an announced chapter late takes a reason", change.gives_reasons(reader))

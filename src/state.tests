@@ -87,6 +87,44 @@ test "only its teacher changes a plan" {
   expect not is_allowed("head", :head, db => db.plans.remove(("a", "physics")))
 }
 
+const fair = Holiday { name: "A fair", first: march(9), last: march(9) }
+
+test "a holiday changes no plan or list, even if the head teaches the course" {
+  expect is_allowed("verma", :head, db => db.holidays.put("fair", fair))
+  changed = each(slot("units", 1, 9), taught("units", 1, 6), slot("units", 1, 6, days_off: [2]))
+  expect not is_allowed(each("verma", "head"), :head, db => {
+    db.holidays.put("fair", fair)
+    put_plan(edit db, "a", [changed])
+  })
+
+  expect not is_allowed("head", :head, db => {
+    db.holidays.put("fair", fair)
+    db.announcements.put(("coming", 2), units_on(21, reason: "A fair"))
+  })
+}
+
+test "an older plan's class days have to be written down when the holidays change" {
+  var db = sample_state()
+  put_plan(edit db, "b", [Slot { ..slot("units", 1, 13), days: none }])
+  days = each(none, some(11), some(12))
+  expect is_allowed_in(db, "head", :head, it => {
+    it.holidays.put("fair", fair)
+    put_plan(edit it, "b", [Slot { ..slot("units", 1, 13), days }])
+  }) == (days == 12)
+}
+
+test "the head can drop a reason only along with a change of holidays, and can't add one" {
+  var db = sample_state()
+  excuse = Excuse { exam_id: "coming", chapter_id: "units", reason: "I was ill", version: 1 }
+  put_plan(edit db, "b", [slot("units", 1, 13)], [excuse])
+  (has_holiday, has_new_reason) = (each(true, false), each(true, false))
+  expect is_allowed_in(db, "head", :head, it => {
+    if has_holiday { it.holidays.put("fair", fair) }
+    excuses: List<Excuse> = if has_new_reason { [Excuse { ..excuse, reason: "Lazy" }] } else { [] }
+    put_plan(edit it, "b", [slot("units", 1, 13)], excuses)
+  }) == (has_holiday and not has_new_reason)
+}
+
 test "a batch's plans and teachers go when it does" {
   keeps_plan = each(true, false)
   expect not is_allowed("head", :head, db => {
