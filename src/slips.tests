@@ -5,11 +5,12 @@ import ../share/plan { slot }
 import ./access { fake_head }
 import ./account { joined }
 import ./batches
-import ./center { planned_center }
+import ./center { one_batch_center, planned_center }
 import ./exams
 import ./plans
 import ./main { play }
 import ./state { Excuse, Reason, put_plan, sample_state, units_on }
+import ./home
 
 with scenarios
 
@@ -124,6 +125,30 @@ test "a test's screen and a plan's have only their own flags, with the latest re
     expect head.send(Server.exams.page(fine)).slips.is_empty()
     expect head.send(Server.plans.page(center.iyer.batch, center.physics)).slips.size == 1
     expect head.send(Server.plans.page(center.verma.batch, center.physics)).slips.is_empty()
+  })
+}
+
+test "after a course changes hands, a reason keeps its giver's name, and the new teacher can't read it"
+    with test_tabs {
+  play(() => {
+    center = one_batch_center()
+    id = center.announced_all_three()
+    center.verma.slip(:reschedule(center.optics, march(15), march(22)))
+    center.head.send(Server.batches.assign(center.verma.batch, center.physics, center.iyer.id))
+
+    iyer = center.iyer.client
+    expect flags(iyer.open_tab("/"))[0] == "Optics in Arjuna (Iyer)"
+    for reply in [
+      iyer.post_call(Server.home.page()),
+      iyer.post_call(Server.exams.page(id)),
+      iyer.post_call(Server.plans.page(center.verma.batch, center.physics)),
+    ] {
+      expect reply.status() == 200 and not reply.contains("I was ill")
+    }
+
+    head = center.head.open_tab("/")
+    expect flags(head)[0] == "Optics in Arjuna (Iyer)"
+    expect head.texts(css(".slips .reason")) == ["Verma: I was ill"]
   })
 }
 
