@@ -4,6 +4,7 @@ import server/two_worlds
 import ../share/calendar { march }
 import ../share/changes { Addition }
 import ./account { address_of, joined, mailed_code, signed_in }
+import ./batches
 import ./center { new_batch, planned_center }
 import ./exams
 import ./main { play }
@@ -71,6 +72,24 @@ test "a student can't tell that an announced chapter has slipped" with scenarios
     iyer = center.iyer.client
     slipping = center.iyer.changing(:remove(center.waves), reason: "I was ill")
     _ = worlds.secretly(owner: iyer, outsiders: [riya], () => iyer.post_call(slipping))
+  })
+}
+
+test "no other teacher can tell what a reason says, even once the course is theirs" with scenarios {
+  set_time_limit(5m)
+  two_worlds.run(play, worlds => {
+    center = planned_center()
+    _ = center.announced("Major 1", 21, [center.waves])
+    (verma, iyer) = (center.verma, center.iyer)
+    ill = verma.changing(:remove(center.waves), reason: "I was ill")
+    away = verma.changing(:remove(center.waves), reason: "I was away")
+    _ = worlds.secretly_either(
+      owner: verma.client,
+      outsiders: [iyer.client],
+      () => verma.client.post_call(ill),
+      () => verma.client.post_call(away),
+    )
+    center.head.send(Server.batches.assign(verma.batch, center.physics, iyer.id))
   })
 }
 

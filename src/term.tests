@@ -10,7 +10,7 @@ import ../share/plan { Plan, Slot }
 import ./account { joined }
 import ./announcing
 import ./batches
-import ./center { Center, planned_center }
+import ./center { Center, planned_center, Teaching }
 import ./exams
 import ./holidays
 import ./home
@@ -32,6 +32,7 @@ type Step =
   | announce(Paper, left_out: Topic?, day: Day, is_careful: Bool)
   | cancel(Paper)
   | replan(Teacher, Topic, Replanning, gives_reason: Bool)
+  | exchange_courses
   | add_or_remove_batch
   | add_holiday(in_days: Days, length: Days)
   | remove_holiday
@@ -49,13 +50,16 @@ data Told { day: Int, topics: List<Topic>, is_canceled: Bool, reason: Text }
 
 data Model {
   ids: List<Text>,  // of the chapters
-  plans: List<Plan>,  // Verma's, Iyer's, and that of any third batch, which has no teacher
+  plans: List<Plan>,  // Arjuna's, Bhima's, and that of any third batch, which has no teacher
   lengths: List<Map<Text, Int>>,  // each chapter's class days, in each of those plans
   holidays: List<(Int, Int)> = [],  // each one's first and last day, oldest first
   told: List<List<Told>> = [[], []],  // for each test
-  reasons: Map<(Paper, Topic, Int), Text> = Map(),
+  teachers: List<Teacher> = [:verma, :iyer],  // of the first two batches
+  reasons: Map<(Paper, Topic, Int), (Text, Teacher)> = Map(),
   today: Int = 1,
 }
+
+fn Model.batch_of(self, teacher: Teacher) -> Int { @teachers.find(teacher) else never }
 
 fn Model.days_off(self) -> List<Date> {
   @holidays.flat_map(((first, last)) => march(first).through(march(last)))
@@ -220,22 +224,36 @@ fn Model.change_for(self, plan: Plan, topic: Topic, replanning: Replanning) -> C
   }
 }
 
+// The teacher, with the batch that's theirs now.
+fn Term.teaching(self, teacher: Teacher) -> Teaching {
+  at_first = [copy @center.verma, copy @center.iyer]
+  Teaching { ..at_first[Int(teacher)], batch: at_first[@model.batch_of(teacher)].batch }
+}
+
+fn Term.exchange_courses(edit self) {
+  @model.teachers.reverse()
+  for teacher in Teacher.all {
+    Teaching { batch, subject, id, .. } = @teaching(teacher)
+    @center.head.send(Server.batches.assign(batch, subject, id))
+  }
+}
+
 fn Term.replan(edit self, teacher: Teacher, change: Change, reason: Reason) {
-  teaching = if teacher is :verma { copy @center.verma } else { copy @center.iyer }
+  (teaching, batch) = (@teaching(teacher), @model.batch_of(teacher))
   call = teaching.changing(change, reason: reason)
   calendar = Calendar(@model.days_off())
-  plan = changes.apply(@model.plans[Int(teacher)], change, calendar, march(@model.today)) catch _ {
+  plan = changes.apply(@model.plans[batch], change, calendar, march(@model.today)) catch _ {
     expect not is_accepted(teaching.client, call)
     return
   }
 
   var after = copy @model
-  after.take_plan(Int(teacher), plan, change)
+  after.take_plan(batch, plan, change)
   new_slips = after.slips().filter(it => not @model.slips().has(it))
     + after.planned_slips().filter(it => not @model.planned_slips().has(it))
   is_valid = new_slips.is_empty() or reason != ""
   expect is_accepted(teaching.client, call) == is_valid
-  for slip in new_slips { after.reasons[slip] = reason }
+  for slip in new_slips { after.reasons[slip] = (reason, teacher) }
   if is_valid { @model = after }
 }
 
@@ -280,9 +298,11 @@ fn Term.play_step(edit self, step: Step, reason: Reason) {
     }
     :cancel(paper) => @cancel(paper, reason)
     :replan(teacher, topic, replanning, gives_reason) => {
-      change = @model.change_for(@model.plans[Int(teacher)], topic, replanning) else return
+      change =
+        @model.change_for(@model.plans[@model.batch_of(teacher)], topic, replanning) else return
       @replan(teacher, change, if gives_reason { reason } else { "" })
     }
+    :exchange_courses => @exchange_courses()
     :add_or_remove_batch => @add_or_remove_batch()
     :add_holiday(in_days, length) => @add_holiday(@model.today + in_days - 1, length)
     :remove_holiday => @remove_holiday()
@@ -305,14 +325,14 @@ fn Term.play_step(edit self, step: Step, reason: Reason) {
 
 const batch_names: List<Text> = ["Arjuna", "Bhima", "Nakula"]
 
-fn Term.check_flags(self, person: TestClient, own_batch: Int?) {
+// `teacher` is none for the head.
+fn Term.check_flags(self, teacher: Teacher?) {
+  person = teacher.map(it => @teaching(it).client) else copy @center.head
+  own_batch = teacher.map(it => @model.batch_of(it))
   expected = @model.slips().filter(slip => own_batch is none or own_batch == slip.2).map(slip => {
-    (
-      @exam_ids[Int(slip.0)],
-      @model.ids[Int(slip.1)],
-      batch_names[slip.2],
-      @model.reasons.get(slip).map(it => Text(it)),
-    )
+    given = @model.reasons.get(slip)
+    readable = if teacher is none or teacher == given?.1 { given } else { none }
+    (@exam_ids[Int(slip.0)], @model.ids[Int(slip.1)], batch_names[slip.2], readable?.0)
   })
 
   :desk(desk) = person.send(Server.home.page()) else panic("they're one of the faculty")
@@ -337,9 +357,8 @@ fn Term.check_board(self) {
 
 fn Term.check(self) {
   expect [@center.verma.plan(), @center.iyer.plan()] == @model.plans[..2]
-  @check_flags(@center.head, none)
-  @check_flags(@center.verma.client, 0)
-  @check_flags(@center.iyer.client, 1)
+  @check_flags(none)
+  for teacher in Teacher.all { @check_flags(teacher) }
   @check_board()
   for day in [@model.today, 14, 21] {
     expect @center.head.send(Server.exams.qualifying(march(day)))
@@ -412,4 +431,8 @@ test "a chapter that's finished early and then reopened doesn't get its old leng
     :replan(:iyer, :units, :finish, false),
     :replan(:iyer, :units, :reopen, false),
   ])
+}
+
+test "a reason is only its giver's to read, as a course goes to another teacher and comes back" {
+  play_term([:replan(:iyer, :waves, :delay(2), true), :exchange_courses, :exchange_courses])
 }
