@@ -4,7 +4,6 @@
 The spec doesn't settle these.
 
 3. **Should it be recorded when the head takes a plan over?** Today the head can give themselves a course, change its plan and hand it back, and nothing shows that they did. The alternative is a history of who changed each plan.
-4. **Whose is a reason, once a course changes hands?** Today it stays on the flag, where the new teacher reads it and it appears under their name. The alternative is to save who gave it, and show it only to them and the head.
 5. **May anyone with an email address join and read the lists?** Today they may. The alternative is invitations only, which is one line in share/joining.stet.
 
 ## Rules that always hold
@@ -15,6 +14,7 @@ The spec doesn't settle these.
 - A student sees what has been announced, with every change to it. They never see a plan, a flag, or a test that hasn't been announced.
 - A teacher sees the syllabus, every plan and every test, and changes only the plans that the head has given them.
 - The head can't change a teacher's plan, but can hand it to another teacher or take it over. The faculty see whose it is.
+- Nobody reads a teacher's reason but the head and that teacher, even after the course changes hands. It's shown with the name of whoever gave it. One that was saved without a name is shown only to the head, as from an unnamed teacher.
 - Only the academic head changes the syllabus, the batches, the holidays, who teaches what, the tests, the announcements and people's roles. Only the head sees email addresses.
 
 ### Chapters and tests
@@ -59,7 +59,7 @@ Verdicts, announcing, flags, swaps and previews all judge a chapter that isn't m
 - The head chooses which of the qualifying chapters to announce, and has to choose at least one. A list can be announced or changed on the test day itself. A cancellation is final.
 - While the form for announcing is open, its day and its ticks stay as the head left them. It says so if that day is no longer the test's.
 - A list keeps the names that it was announced with. Renaming a chapter or a subject reaches students only with that test's next announcement, which points it out. Each announcement has its chapters in the syllabus's order at the time, and a new order isn't pointed out.
-- A teacher may make an announced chapter late, but has to give a reason, which the flag shows to the head. Students don't see it. A reason is for that one slip, so it isn't shown again once the chapter is back on time or the test has a new announcement. The oldest releases didn't save which announcement a reason was for, so theirs aren't shown on the day of a test that has been announced more than once.
+- A teacher may make an announced chapter late, but has to give a reason, which the flag shows. A reason is for that one slip, so it isn't shown again once the chapter is back on time or the test has a new announcement. The oldest releases didn't save which announcement a reason was for, so for a test that has been announced more than once, theirs are shown only before its day, and only while the chapter's planned day is late.
 - A swap is suggested if it adds a chapter to a test and costs that test none, or if it puts an announced chapter back on time. If it costs a chapter that hasn't been announced, for any test, it says so. Each suggestion stands alone, so making one may rule out another.
 - The first screen has swaps for the next three tests only, and leaves out those that would just lengthen a list that has gone out. A test's screen and a plan's have them all.
 - If two batches both hold back a chapter that hasn't been announced, no swap is suggested for it, even if they have the same teacher.

@@ -7,10 +7,10 @@ import server/private_rows { Reader }
 import ../share/forecast { Forecast }
 import ../share/plan { Plan, Slot }
 import ./roles { Role }
-import ./state { CourseKey, SavedExam, faculty_owner, SavedPlan, SavedTopic, State }
+import ./state { CourseKey, Excuse, SavedExam, faculty_owner, SavedPlan, SavedTopic, State }
 
 // A teacher or the head. Only this module can make one, so a query can't skip the check.
-pub check Faculty { id: Text, is_head: Bool, reader: Reader }
+pub check Faculty { pub readonly id: Text, pub readonly is_head: Bool, reader: Reader }
 
 pub fn is_faculty(user: User) -> Bool { user.role >= Role.teacher.rank() }
 
@@ -46,17 +46,24 @@ pub spec fn Faculty.saved_slots(self, db: State, key: CourseKey) -> [Slot] {
   db.saved_slots(@reader, key)
 }
 
+pub spec fn Faculty.saved_excuses(self, db: State, key: CourseKey) -> [Excuse] {
+  db.saved_plan(@reader, key).excuses
+}
+
 pub spec fn Faculty.saved_forecast(self, db: State, key: CourseKey, today: Date) -> Forecast {
   db.saved_forecast(@reader, key, today)
 }
 
 // Any teacher may read any plan, since they have to fit theirs around the others.
 pub fn Faculty.plan(self, db: State, key: CourseKey) -> SavedPlan {
-  claim result.plan.slots == @saved_slots(db, key)
+  claim result.plan.slots == @saved_slots(db, key) and result.excuses == @saved_excuses(db, key)
 
   stored = db.plans.get(key) else return SavedPlan { plan: Plan {} }
   stored.read(@reader) else panic("every plan belongs to the faculty")
 }
+
+// A reason stays with the plan when a course changes hands, but isn't for its next teacher.
+pub fn Faculty.may_read(self, excuse: Excuse) -> Bool { @is_head or excuse.author == @id }
 
 pub fn Faculty.plan_to_change(self, db: State, key: CourseKey) -> SavedPlan {
   if not @teaches(db, key) {

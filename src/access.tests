@@ -7,6 +7,7 @@ import ./account { address_of, joined, mailed_code, signed_in }
 import ./batches
 import ./center { new_batch, planned_center }
 import ./exams
+import ./home
 import ./main { play }
 import ./people { invited }
 import ./reset
@@ -16,6 +17,10 @@ import ./syllabus
 // For tests that build a State by hand.
 pub fn fake_head() -> Faculty {
   Faculty { id: "head", is_head: true, reader: private_rows.read_as(faculty_owner) }
+}
+
+pub fn fake_teacher(id: Str) -> Faculty {
+  Faculty { id, is_head: false, reader: private_rows.read_as(faculty_owner) }
 }
 
 // two_worlds can't make up a working code, so each outsider uses one that's been mailed to them.
@@ -89,6 +94,7 @@ test "no other teacher can tell what a reason says, even once the course is thei
       () => verma.client.post_call(ill),
       () => verma.client.post_call(away),
     )
+    _ = verma.client.send(Server.home.page())
     center.head.send(Server.batches.assign(verma.batch, center.physics, iyer.id))
   })
 }

@@ -104,7 +104,10 @@ fn after_change(
   at_stake = center.stakes(strand, key.0)
   proof snapshot.stakes_have_every_list(at_stake, center, strand, db)
   effects = stakes.of_change(saved.plan, plan, at_stake, center.calendar, center.today)
-  SavedPlan { plan, excuses: excuses_after(db, saved.excuses, effects, reason, strand.subject) }
+  SavedPlan {
+    plan,
+    excuses: excuses_after(db, saved.excuses, effects, reason, viewer.id, strand.subject),
+  }
 }
 
 // A slip is never refused, since the plan has to say what will really happen. But the teacher has
@@ -114,6 +117,7 @@ fn excuses_after(
   excuses: [Excuse],
   effects: [Effect],
   reason: Reason,
+  author: Str,
   subject: Subject,
 ) -> List<Excuse> {
   claim fails == (reason.is_blank() and any effect in effects { effect.needs_reason() })
@@ -124,6 +128,7 @@ fn excuses_after(
           it.exam_id == effect.exam_id
             and it.chapter_id == effect.chapter
             and it.reason == reason
+            and it.author == author
             and (not db.is_announced(effect.exam_id)
               or (it.version is some(version) and db.is_latest(effect.exam_id, version)))
         }
@@ -147,6 +152,7 @@ fn excuses_after(
     chapter_id: slip.chapter,
     reason,
     version: db.latest_announcement(slip.exam_id)?.0,
+    author,
   })
 }
 

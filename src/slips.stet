@@ -7,10 +7,11 @@ import time { Date }
 import server/backend { Now, User }
 import ../share/forecast { is_in_time }
 import ./access { Faculty }
+import ./account
 import ./courses { Course }
 import ./coverage { holding_back }
 import ./snapshot { Exam, Snapshot, Strand, take_snapshot }
-import ./state { Chapter, CourseKey, SavedPlan, State, Subject }
+import ./state { Chapter, CourseKey, Excuse, SavedPlan, State, Subject }
 
 // `unmarked` is a chapter that was planned in time, and wasn't marked as taught by the test day.
 // `delayed` is one that's expected later than planned, and has the name of any overdue chapter
@@ -21,6 +22,7 @@ pub type Cause =
   | unmarked
   | unplanned
 
+// `reason_by` is the name of whoever gave the reason, unless an older release saved it.
 pub data Slip {
   exam_id: Text,
   exam: Text,
@@ -34,6 +36,7 @@ pub data Slip {
   is_mine: Bool,
   cause: Cause,
   reason: Text? = none,
+  reason_by: Text? = none,
 }
 
 // For the badge that's on every screen.
@@ -59,7 +62,7 @@ pub fn flagged_for(db: State, viewer: Faculty, center: Snapshot) -> List<Slip> {
   proof none_is_false(all, center, db, viewer)
   shown = all
     .filter(slip => viewer.answers_for(slip.is_mine))
-    .map(slip => Slip { ..slip, reason: reason_for(db, viewer, slip, center.today) })
+    .map(slip => with_reason(db, viewer, slip, center.today))
   proof none_is_missed(shown, center, db, viewer)
   shown
 }
@@ -100,7 +103,19 @@ spec fn is_founded(slip: Slip, exam: Exam, strand: Strand) -> Bool {
   }
 }
 
-fn reason_for(db: State, viewer: Faculty, slip: Slip, today: Date) -> Text? {
+fn with_reason(db: State, viewer: Faculty, slip: Slip, today: Date) -> Slip {
+  claim result == Slip { ..slip, reason: result.reason, reason_by: result.reason_by }
+  claim keeps_reason_private(result, db, viewer)
+
+  excuse = excuse_for(db, viewer, slip, today)
+  Slip {
+    ..slip,
+    reason: excuse.map(it => Text(it.reason)),
+    reason_by: excuse?.author.map(id => account.name_of(db, id)),
+  }
+}
+
+fn excuse_for(db: State, viewer: Faculty, slip: Slip, today: Date) -> Excuse? {
   SavedPlan { plan, excuses } = viewer.plan(db, (slip.batch_id, slip.subject_id))
   excuse =
     try excuses.first_where(it => it.exam_id == slip.exam_id and it.chapter_id == slip.chapter_id)
@@ -116,7 +131,7 @@ fn reason_for(db: State, viewer: Faculty, slip: Slip, today: Date) -> Text? {
         and not plan.is_planned_before(slip.chapter_id, slip.test_day, today))
   }
 
-  if is_current { Text(excuse.reason) } else { none }
+  if is_current and viewer.may_read(excuse) { excuse } else { none }
 }
 
 // How many of an exam's chapters have slipped, in one batch or more.
@@ -207,11 +222,25 @@ pub spec fn is_slipping(
   }
 }
 
-// Whether each flag is for a real slip, in a course that this person answers for.
+// Whether any reason on this flag was saved for its chapter and its test, has the name of whoever
+// gave it, and is going to the head or to them.
+spec fn keeps_reason_private(slip: Slip, db: State, viewer: Faculty) -> Bool {
+  reason = slip.reason else return slip.reason_by is none
+  any excuse in viewer.saved_excuses(db, (slip.batch_id, slip.subject_id)) {
+    (excuse.exam_id, excuse.chapter_id) == (slip.exam_id, slip.chapter_id)
+      and excuse.reason == reason
+      and slip.reason_by == excuse.author.map(id => account.name_of(db, id))
+      and (viewer.is_head or excuse.author == viewer.id)
+  }
+}
+
+// Whether each flag is for a real slip, in a course that this person answers for, and has no reason
+// that isn't theirs to read.
 pub spec fn are_all_real(slips: [Slip], db: State, viewer: Faculty, today: Date) -> Bool {
   every slip in slips {
     is_slipping(db, viewer, today, slip.exam_id, slip.chapter_id, (slip.batch_id, slip.subject_id))
       and viewer.answers_for(viewer.teaches(db, (slip.batch_id, slip.subject_id)))
+      and keeps_reason_private(slip, db, viewer)
   }
 }
 

@@ -2,14 +2,14 @@ import test_tabs { BrowserTab, css }
 import server/scenarios { TestClient, becomes_true, kill, start, wait }
 import ../share/calendar { march }
 import ../share/plan { slot }
-import ./access { fake_head }
+import ./access { fake_head, fake_teacher }
 import ./account { joined }
 import ./batches
 import ./center { one_batch_center, planned_center }
 import ./exams
 import ./plans
 import ./main { play }
-import ./state { Excuse, Reason, put_plan, sample_state, units_on }
+import ./state { Excuse, Holiday, Reason, put_plan, sample_state, units_on }
 import ./home
 
 with scenarios
@@ -169,6 +169,32 @@ fn reasons_shown(ends: Int, moved_to: Int?, today: Int) -> List<Text?> {
 
 test "an old reason doesn't come back on the day that its test was moved to" {
   expect reasons_shown(15, 21, 21) == [none]
+}
+
+test "an old reason isn't shown for a delay that a holiday has caused since" {
+  var db = sample_state()
+  excuse = Excuse { exam_id: "coming", chapter_id: "units", reason: "I was ill" }
+  put_plan(edit db, "b", [slot("units", 1, 15)], [excuse])
+  db.announcements.insert(("coming", 2), units_on(16, reason: "Late"))
+  db.holidays.insert("fair", Holiday { name: "A fair", first: march(9), last: march(9) })
+  center = take_snapshot(db, fake_head(), march(5).start_of_day())
+  expect flagged_for(db, fake_head(), center).map(it => it.reason) == [none]
+}
+
+test "a reason that was saved without a name is shown only to the head, with none" {
+  var db = sample_state()
+  excuse = Excuse {
+    exam_id: "coming",
+    chapter_id: "units",
+    reason: "I was ill",
+    version: each(none, some(1)),
+  }
+
+  put_plan(edit db, "b", [slot("units", 1, 15)], [excuse])
+  (viewer, expected): (Faculty, Text?) =
+    each((fake_head(), some("I was ill")), (fake_teacher("iyer"), none))
+  center = take_snapshot(db, viewer, march(5).start_of_day())
+  expect flagged_for(db, viewer, center).map(it => (it.reason, it.reason_by)) == [(expected, none)]
 }
 
 type Days = Int where 1 <= it <= 3

@@ -43,8 +43,14 @@ pub fn Subject.name_of(self, chapter_id: Str) -> Text {
 pub type CourseKey = (Text, Text)
 
 // Why a teacher has made an announced chapter late. `version` is the number of the announcement
-// that stood then, and is none in those that older releases saved.
-pub data Excuse { exam_id: Text, chapter_id: Text, reason: Reason, version: Int? = none }
+// that stood then, and `author` is the teacher's id. Older releases saved neither.
+pub data Excuse {
+  exam_id: Text,
+  chapter_id: Text,
+  reason: Reason,
+  version: Int? = none,
+  author: Text? = none,
+}
 
 pub data SavedPlan { plan: Plan, excuses: List<Excuse> = [] }
 
@@ -180,7 +186,7 @@ pub spec fn State.saved_slots(self, reader: Reader, key: CourseKey) -> [Slot] {
 }
 
 // The same, with its reasons.
-spec fn State.saved_plan(self, reader: Reader, key: CourseKey) -> SavedPlan {
+pub spec fn State.saved_plan(self, reader: Reader, key: CourseKey) -> SavedPlan {
   stored = @plans.row(key) else return SavedPlan { plan: Plan {} }
   stored.read(reader) else SavedPlan { plan: Plan {} }
 }

@@ -324,6 +324,7 @@ fn Term.play_step(edit self, step: Step, reason: Reason) {
 // ## What everyone then sees
 
 const batch_names: List<Text> = ["Arjuna", "Bhima", "Nakula"]
+const teacher_names: List<Text> = ["Verma", "Iyer"]
 
 // `teacher` is none for the head.
 fn Term.check_flags(self, teacher: Teacher?) {
@@ -332,12 +333,19 @@ fn Term.check_flags(self, teacher: Teacher?) {
   expected = @model.slips().filter(slip => own_batch is none or own_batch == slip.2).map(slip => {
     given = @model.reasons.get(slip)
     readable = if teacher is none or teacher == given?.1 { given } else { none }
-    (@exam_ids[Int(slip.0)], @model.ids[Int(slip.1)], batch_names[slip.2], readable?.0)
+    (
+      @exam_ids[Int(slip.0)],
+      @model.ids[Int(slip.1)],
+      batch_names[slip.2],
+      readable?.0,
+      readable.map(it => Text(teacher_names[Int(it.1)])),
+    )
   })
 
   :desk(desk) = person.send(Server.home.page()) else panic("they're one of the faculty")
-  expect Set.of(desk.slips.map(it => (it.exam_id, it.chapter_id, it.batch, it.reason)))
-    == Set.of(expected)
+  expect Set.of(
+    desk.slips.map(it => (it.exam_id, it.chapter_id, it.batch, it.reason, it.reason_by))
+  ) == Set.of(expected)
   expect person.send(Server.slips.count()) == expected.size
 }
 

@@ -30,7 +30,11 @@ view SlipRow(slip: Slip, may_manage: Bool, links_to_plan: Bool) {
     <div>
       <b>"{slip.chapter} in {slip.batch} ({slip.teacher else "no teacher"})"</b>
       <p>"It's on {slip.exam}, {day_text(slip.test_day)}, but {cause_text(slip)}."</p>
-      if slip.reason is some(reason) { <q class="muted">{reason}</q> }
+      if slip.reason is some(reason) {
+        <div class="reason muted">
+          "{slip.reason_by else "An unnamed teacher"}: " <q>{reason}</q>
+        </div>
+      }
     </div>
     <div class="row">
       if links_to_plan {
