@@ -4,7 +4,7 @@ import server/scenarios { becomes_true, wait }
 import ../share/calendar { march }
 import ../share/plan { slot }
 import ./account { joined }
-import ./center { Center, planned_center, unplanned_center }
+import ./center { Center, one_batch_center, planned_center, unplanned_center }
 import ./batches
 import ./exams
 import ./holidays
@@ -261,6 +261,13 @@ fn halfway_through_units() -> Center {
   center
 }
 
+// Moves a chapter one place "up" or "down".
+fn nudge(tab: BrowserTab, chapter: Str, direction: Str) {
+  tab.press_in("Move {chapter}", "space")
+  tab.press(direction)
+  tab.press("space")
+}
+
 fn move_optics_to_top(tab: BrowserTab) {
   tab.press_in("Move Optics", "space")
   tab.press("up")
@@ -296,6 +303,34 @@ test "a chapter that's dragged above the one under way isn't overdue" {
     expect names_ahead(tab) == ["Optics", "Units", "Vectors"]
     expect dates_ahead(tab) == optics_first
     expect tab.texts(css(".slot .badge")) == ["Under way"]
+  })
+}
+
+test "a drag that delays the chapter under way is shown first, and any other is saved at once" {
+  set_time_limit(2m)
+  play(() => {
+    center = one_batch_center()
+    wait(24h * 2)
+    (tab, before) = (center.verma.open_plan(), center.verma.plan())
+    nudge(tab, "Vectors", "up")
+    expect tab.texts(css(".new-dates li")) == [
+      "Vectors Wed 3 Mar – Tue 9 Mar",
+      "Units Wed 10 Mar – Tue 16 Mar",
+      "Optics Wed 17 Mar – Tue 23 Mar",
+    ]
+    expect center.verma.plan() == before
+
+    if each(true, false) {
+      tab.click("Move it")
+      expect center.verma.plan().slots
+        == [slot(center.vectors, 3, 9), slot(center.units, 10, 16), slot(center.optics, 17, 23)]
+    } else {
+      tab.click("Cancel")
+      expect names_ahead(tab) == ["Units", "Vectors", "Optics"]
+      nudge(tab, "Optics", "up")
+      expect center.verma.plan().slots
+        == [slot(center.units, 1, 6), slot(center.optics, 8, 13), slot(center.vectors, 15, 20)]
+    }
   })
 }
 
