@@ -334,6 +334,26 @@ test "a drag that delays the chapter under way is shown first, and any other is 
   })
 }
 
+test "on any day, a drag either waits to be confirmed, or is undone by dragging back" {
+  set_time_limit(2m)
+  play(() => {
+    center = one_batch_center()
+
+    // Units is under way, then overdue before Vectors has begun, and after. At last all are
+    // overdue.
+    wait(24h * (each(3, 7, 9, 22) - 1))
+    (chapter, there, back) = each(("Units", "down", "up"), ("Optics", "up", "down"))
+    (tab, before) = (center.verma.open_plan(), center.verma.plan())
+    nudge(tab, chapter, there)
+    if not tab.is_visible("Move it") {
+      expect center.verma.plan() != before
+      nudge(tab, chapter, back)
+    }
+
+    expect center.verma.plan() == before
+  })
+}
+
 test "a drag that puts off an announced chapter that's under way needs a reason, and is flagged" {
   play(() => {
     center = halfway_through_units()
