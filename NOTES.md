@@ -52,6 +52,7 @@ Verdicts, announcing, flags, swaps and previews all judge a chapter that isn't m
 - A batch is taught one chapter of a subject at a time, though one may start on the day that another ends. Chapters are marked as taught in order, and only the latest can be reopened.
 - When a chapter's last day changes, those that follow straight on from it move too, earlier or later. A gap in the plan takes up a delay.
 - If reordering would put a chapter that's still to start before today, it starts on the first class day that's today or later. The chapters after it are delayed, each with all of its class days, even one that was under way. Dragging it back doesn't bring back the earlier dates.
+- A drag shows its new dates and asks first if it costs a test a chapter, needs a reason, or delays a chapter that has begun, even an overdue one, so that it ends today or later. Any other is saved at once.
 - Chapters whose first day has passed can be reordered among past days, so that a teacher who joins mid-term can record what happened. A date that's typed, to add, change or finish a chapter, can put that chapter and those after it in the past.
 - A date that's typed has to be within two years of today. A subject has at most 100 chapters.
 - A teacher who is disabled or made a student loses their courses, and doesn't get them back by being restored. The plans stay, for the next teacher.

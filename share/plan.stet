@@ -60,6 +60,16 @@ pub fn Plan.altered_since(self, before: Plan) -> List<Slot> {
   @slots.filter(slot => not before.slots.has(slot))
 }
 
+// Whether this plan puts off a chapter that had begun in `before`, other than among past days.
+pub fn Plan.delays_begun_chapter(self, before: Plan, today: Date) -> Bool {
+  before.slots.any(was => {
+    was.has_begun(today)
+      and @slot_of(was.chapter) is some(now)
+      and now.starts > was.starts
+      and now.ends >= today
+  })
+}
+
 // Each chapter comes once, and doesn't start before the last one has ended. Those that have been
 // taught come first.
 pub fn Plan.is_in_order(self) -> Bool {

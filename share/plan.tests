@@ -22,3 +22,11 @@ test "a plan is out of order if chapters overlap or repeat, or one is taught out
   expect not plan_of([slot("a", 1, 6), slot("a", 8, 9)]).is_in_order()
   expect not plan_of([slot("a", 1, 6), taught("b", 8, 9)]).is_in_order()
 }
+
+test "a chapter that has begun is delayed if it starts later, unless it stays among past days" {
+  before = plan_of([slot("a", 1, 6), slot("b", 8, 13)])
+  swapped = plan_of([slot("b", 1, 6), slot("a", 8, 13)])
+  today = each(0, 1, 13, 14)
+  expect swapped.delays_begun_chapter(before, march(today)) == (today is 1 | 13)
+  expect not before.delays_begun_chapter(before, march(today))
+}

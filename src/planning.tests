@@ -2,6 +2,7 @@
 import test_tabs { BrowserTab, css }
 import server/scenarios { becomes_true, wait }
 import ../share/calendar { march }
+import ../share/changes { Addition }
 import ../share/plan { slot }
 import ./account { joined }
 import ./center { Center, one_batch_center, planned_center, unplanned_center }
@@ -300,6 +301,7 @@ test "a chapter that's dragged above the one under way isn't overdue" {
   play(() => {
     tab = halfway_through_units().verma.open_plan()
     move_optics_to_top(tab)
+    tab.click("Move it")
     expect names_ahead(tab) == ["Optics", "Units", "Vectors"]
     expect dates_ahead(tab) == optics_first
     expect tab.texts(css(".slot .badge")) == ["Under way"]
@@ -434,31 +436,30 @@ test "a drag that a new holiday overtakes goes back, and can be made again" {
     center = halfway_through_units()
     (tab, before) = (center.verma.open_plan(), center.verma.plan())
     tab.set_network(:late_request(3s))
-    move_optics_to_top(tab)
-    center.head.send(Server.holidays.add("A fair", march(25), none))
+    nudge(tab, "Optics", "up")
+    center.head.send(Server.holidays.add("A fair", march(23), none))
     wait(5s)
     expect center.verma.plan() == before
     expect tab.screen().contains(dates_have_changed)
     expect names_ahead(tab) == ["Units", "Vectors", "Optics"]
 
-    move_optics_to_top(tab)
-    expect dates_ahead(tab)[1] == "Mon 15 Mar – Mon 29 Mar · 12 class days"
+    nudge(tab, "Optics", "up")
+    expect dates_ahead(tab)[2] == "Mon 22 Mar – Thu 25 Mar · 3 class days"
   })
 }
 
 test "a second drag that's made while the first is on its way is saved as it was shown" {
   play(() => {
     center = halfway_through_units()
+    center.verma.change(:add([Addition { chapter: center.waves, days: 2 }], march(25)))
     tab = center.verma.open_plan()
     tab.set_network(each(:late_request(3s), :late_reply(3s)))
-    move_optics_to_top(tab)
-    tab.press_in("Move Vectors", "space")
-    tab.press("up")
-    tab.press("space")
+    nudge(tab, "Optics", "up")
+    nudge(tab, "Waves", "up")
     shown = dates_ahead(tab)
     wait(10s)
     expect dates_ahead(tab) == shown
-    expect center.verma.plan().slots
-      == [slot(center.optics, 8, 13), slot(center.vectors, 15, 17), slot(center.units, 18, 31)]
+    expect center.verma.plan().slots[1..]
+      == [slot(center.optics, 15, 20), slot(center.waves, 22, 23), slot(center.vectors, 24, 26)]
   })
 }

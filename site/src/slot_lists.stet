@@ -22,11 +22,13 @@ pub view SlotsAhead(page: PlanPage, on.request: Request) {
 
   fn move(chapter: Str, before: Text?) {
     change = Change.move(chapter, before)
-    if effects_of(page, @plan, change).any(effect => effect.is_harmful()) {
+    shown = outcome_of(page, @plan, change).plan()
+
+    // Dragging back wouldn't give the chapter that's under way its old dates again.
+    if shown?.delays_begun_chapter(@plan, page.today) == true
+        or effects_of(page, @plan, change).any(effect => effect.is_harmful()) {
       return on.request(:confirm("Move {chapter_name(page, chapter)}?", "Move it", change))
     }
-
-    shown = outcome_of(page, @plan, change).plan()
 
     // allow(unchecked-edit): A drag is made among the rows as they're drawn at that moment.
     Server.plans.change(@course.batch_id, @course.subject_id, Seen.of(@plan), change, shown: shown)
