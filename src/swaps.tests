@@ -52,13 +52,28 @@ test "a swap says what it costs another test, and is withdrawn once that's annou
   })
 }
 
-test "a swap lists its cost to each of two tests that have the same name" {
+test "a swap and its preview give the date of each of two tests that have the same name" {
   play(() => {
     center = planned_center()
     center.verma.change(:reschedule(center.optics, march(11), march(13)))
     for day in [14, 15] { _ = center.add_exam("Weekly", day) }
     tab = center.head.open_tab("/tests/{center.add_exam("Minor 1", 11)}")
-    expect tab.count(css(".swaps p", text: "But Optics would no longer qualify for Weekly.")) == 2
+    expect tab.texts(css(".swaps p.warning")) == [
+      "But Optics would no longer qualify for Weekly (Sun 14 Mar).",
+      "But Optics would no longer qualify for Weekly (Mon 15 Mar).",
+    ]
+
+    iyer = center.iyer.open_plan()
+    iyer.click("Manage Optics")
+    iyer.click("Take out of the plan")
+    expect iyer.texts(css(".effect")) == [
+      "Would now qualify for Minor 1: Vectors",
+      "Would no longer qualify for Weekly (Sun 14 Mar): Optics",
+      "Would now qualify for Weekly (Sun 14 Mar): Vectors",
+      "Would no longer qualify for Weekly (Mon 15 Mar): Optics",
+      "Would now qualify for Weekly (Mon 15 Mar): Vectors",
+    ]
+    expect iyer.texts(css(".mark.exam b")) == ["Minor 1", "Weekly", "Weekly"]
   })
 }
 
