@@ -62,6 +62,7 @@ Verdicts, announcing, flags, swaps and previews all judge a chapter that isn't m
 - A list keeps the names that it was announced with. Renaming a chapter or a subject reaches students only with that test's next announcement, which points it out. Each announcement has its chapters in the syllabus's order at the time, and a new order isn't pointed out.
 - A teacher may make an announced chapter late, but has to give a reason, which the flag shows. A reason is for that one slip, so it isn't shown again once the chapter is back on time or the test has a new announcement. The oldest releases didn't save which announcement a reason was for, so for a test that has been announced more than once, theirs are shown only before its day, and only while the chapter's planned day is late.
 - A swap is suggested if it adds a chapter to a test and costs that test none, or if it puts an announced chapter back on time. If it costs a chapter that hasn't been announced, for any test, it says so. Each suggestion stands alone, so making one may rule out another.
+- Swaps and previews give the date beside the name of a test if another coming test has that name, in any capitals.
 - The first screen has swaps for the next three tests only, and leaves out those that would just lengthen a list that has gone out. A test's screen and a plan's have them all.
 - If two batches both hold back a chapter that hasn't been announced, no swap is suggested for it, even if they have the same teacher.
 - No suggested swap puts a chapter ahead of one that the syllabus says it builds on. Only direct links count, so a chain is broken by a chapter that isn't in the plan. A teacher may still choose that order.

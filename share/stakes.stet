@@ -5,9 +5,11 @@ import ./forecast { Forecast, is_in_time }
 import ./plan { is_planned_in_time, Plan }
 
 // What one coming test needs from one plan. `listed` has the subject's announced chapters, and
-// `ready_elsewhere` has the rest that every other batch finishes in time.
+// `ready_elsewhere` has the rest that every other batch finishes in time. `exam` is what to
+// call it, which is its `name`, with the date if another coming test has that name too.
 pub data Stake {
   key exam_id: Text,
+  name: Text,
   exam: Text,
   date: Date,
   listed: List<Text>,

@@ -12,6 +12,7 @@ test "a change matters only to chapters that are announced, or that the other ba
   ])
   minor = Stake {
     exam_id: "1",
+    name: "Minor",
     exam: "Minor",
     date: march(7),
     listed: ["a", "d"],
@@ -26,7 +27,14 @@ test "a change matters only to chapters that are announced, or that the other ba
 
 test "a change needs a reason if it makes a chapter late by its expected day or its planned one" {
   before = plan_of([slot("a", 1, 6), slot("b", 15, 17)])
-  stake = Stake { exam_id: "1", exam: "Minor", date: march(21), listed: ["b"], ready_elsewhere: [] }
+  stake = Stake {
+    exam_id: "1",
+    name: "Minor",
+    exam: "Minor",
+    date: march(21),
+    listed: ["b"],
+    ready_elsewhere: [],
+  }
 
   // From the 18th, a is so overdue that b can only just be taught, and then it can't.
   (today, ends, expected) = each(

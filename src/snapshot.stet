@@ -2,7 +2,8 @@
 // qualify is never saved, so it can't fall out of step with the plans or the date.
 import calls
 import time { Date }
-import ../share/calendar { Calendar, today_at }
+import unicode
+import ../share/calendar { Calendar, day_text, today_at }
 import ../share/forecast { is_in_time }
 import ../share/stakes { Stake }
 import ./access { Faculty }
@@ -88,9 +89,12 @@ pub fn Snapshot.stakes(self, strand: Strand, batch_id: Str) -> List<Stake> {
   }
 
   chapters = strand.subject.chapters.map(chapter => chapter.id)
-  @exams.filter(exam => exam.is_upcoming(@today)).map(exam => Stake {
+  upcoming = @exams.filter(exam => exam.is_upcoming(@today))
+  name_keys = upcoming.map(exam => unicode.name_key(exam.details.name))
+  upcoming.map(exam => Stake {
     exam_id: exam.id,
-    exam: exam.details.name,
+    name: exam.details.name,
+    exam: told_apart(exam.details, name_keys),
     date: exam.details.date,
     listed: chapters.filter(id => exam.listed.has(id)),
     ready_elsewhere: chapters.filter(id => {
@@ -99,6 +103,15 @@ pub fn Snapshot.stakes(self, strand: Strand, batch_id: Str) -> List<Stake> {
       })
     }),
   })
+}
+
+fn told_apart(exam: ExamDetails, name_keys: [Text]) -> Text {
+  own = unicode.name_key(exam.name)
+  if name_keys.count(it => it == own) > 1 {
+    "{exam.name} ({day_text(exam.date)})"
+  } else {
+    exam.name
+  }
 }
 
 pub fn Snapshot.strand(self, subject_id: Str) -> Strand {

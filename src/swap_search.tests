@@ -4,7 +4,7 @@ import ../share/forecast { qualifies }
 import ../share/plan { plan_of, slot }
 
 fn stake_on(day: Int, listed: List<Text>, ready_elsewhere: List<Text>) -> Stake {
-  Stake { exam_id: "{day}", exam: "", date: march(day), listed, ready_elsewhere }
+  Stake { exam_id: "{day}", name: "", exam: "", date: march(day), listed, ready_elsewhere }
 }
 
 fn situation_on(today: Date, plan: Plan, stakes: List<Stake>, calendar: Calendar) -> Situation {

@@ -24,7 +24,7 @@ pub view Timeline(page: PlanPage) {
           <span class="mark today" style.left="{days_before_today}%"><span>"Today"</span></span>
           for exam in @exams {
             <span class="mark exam" style.left="{column_of(exam.date, page.today)}%">
-              <span><b>"{exam.exam} "</b>{day_text(exam.date)}</span>
+              <span><b>"{exam.name} "</b>{day_text(exam.date)}</span>
             </span>
           }
         </div>
