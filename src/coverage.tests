@@ -2,6 +2,7 @@
 import test_tabs { BrowserTab, css }
 import server/scenarios { becomes_true, wait }
 import ../share/calendar { march }
+import ./batches
 import ./center { new_batch, planned_center }
 import ./main { play }
 import ./syllabus
@@ -90,5 +91,17 @@ test "the table names two batches that are late, and tells taught from overdue" 
     expect tab.count(css("td [aria-label='Taught']")) == 1
     expect tab.count(css("td [aria-label='Not marked as taught']")) == 3
     expect tab.count(css("td [aria-label='Too late']")) == 6
+  })
+}
+
+test "with every batch removed, a listed chapter says that there are none" {
+  play(() => {
+    center = planned_center()
+    id = center.announced("Major 1", 21, [center.waves])
+    for batch in [center.verma.batch, center.iyer.batch] {
+      center.head.send(Server.batches.remove(batch))
+    }
+
+    expect verdicts(center.head.open_tab("/tests/{id}")) == ["Listed, but there are no batches"]
   })
 }
