@@ -103,6 +103,7 @@ fn row_for(chapter: ChapterCoverage, is_listed: Bool) -> Row {
   (verdict, tone): (Text, Tone) = match chapter.verdict {
     :qualifies if is_listed => ("On the list", :success)
     :qualifies => ("Qualifies", :success)
+    _ if is_listed and chapter.finishes.is_empty() => ("Listed, but there are no batches", :danger)
     _ if is_listed => ("Listed, but late in {holders_text(chapter)}", :danger)
     :held_back => ("Held back by {holders_text(chapter)}", :warning)
     :not_reached => ("No batch reaches it", :muted)
