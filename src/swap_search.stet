@@ -120,13 +120,13 @@ fn is_fair(situation: Situation, after: Forecast, stake: Stake) -> Bool {
 
 fn brings_in(situation: Situation, after: Forecast, chapters: [Text], day: Date) -> Bool {
   chapters.any(chapter => {
-    after.finishes_before(chapter, day) and not situation.forecast.finishes_before(chapter, day)
+    not situation.forecast.finishes_before(chapter, day) and after.finishes_before(chapter, day)
   })
 }
 
 fn brings_out(situation: Situation, after: Forecast, chapters: [Text], day: Date) -> Bool {
   chapters.any(chapter => {
-    situation.forecast.finishes_before(chapter, day) and not after.finishes_before(chapter, day)
+    not after.finishes_before(chapter, day) and situation.forecast.finishes_before(chapter, day)
   })
 }
 
@@ -162,12 +162,15 @@ fn trials(situation: Situation, stake: Stake) -> List<Trial> {
         panic("any two chapters that haven't begun can be swapped")
       }
 
+      forecast = Forecast(after, calendar, today)
+      if not wanted.any(chapter => forecast.finishes_before(chapter, stake.date)) { continue }
+
       found.push(Trial {
         put_off: earlier.chapter,
         brought_up: later.chapter,
         distance: step + 1,
-        forecast: Forecast(after, calendar, today),
         after,
+        forecast,
       })
     }
   }

@@ -3,7 +3,7 @@
 
 There are 20 batches and 12 tests. One subject has the most chapters that are allowed, and each
 batch teaches it in its own order, so that there are many swaps to look for. At the end every test
-is announced, and every batch slips.
+is announced, every batch slips, and the holidays change under every plan.
 """
 import datetime
 import http.cookiejar
@@ -128,11 +128,19 @@ def time_reordering(batch, subject):
     assert slots[0]["starts"] >= today, "a chapter that hadn't begun is in the past"
 
 
+def change_holidays():
+    """Some chapters then have days to spare, so that every pair is tried, and others run on."""
+    timed("holidays/remove", id=call("holidays/list")[0]["id"])
+    for start in range(40, 400, 40):
+        timed("holidays/add", name="Floods", first=day(start), last=day(start + 2))
+
+
 def check():
     wait_for_server()
     call("account/sign_in", email="head@example.com", password="a-long-password")
     head = call("people/teachers")[0]["id"]
     subjects = add_syllabus()
+    call("holidays/add", name="A fair", first=day(280), last=day(284))
     chance = random.Random(1)
     exams = [call("exams/add", details={"name": "Test", "date": day(25 * n)}) for n in range(1, 13)]
 
@@ -147,6 +155,8 @@ def check():
     for exam in exams:
         announce(exam)
     delay_every_batch(first, subjects[0]["id"])
+    time_screens(first, subjects[0]["id"], exams[7])
+    change_holidays()
     time_screens(first, subjects[0]["id"], exams[7])
 
 
