@@ -53,7 +53,16 @@ pub fn Calendar.count(self, first: Date, last: Date) -> Int {
 pub fn Calendar.date_of(self, number: Int) -> Date {
   claim @first_from(result) == number and @first_after(result) == number + 1
 
-  var weekdays = number
+  @checked_date_of(number) else panic("no plan runs past the last date that there is")
+}
+
+pub fn Calendar.checked_date_of(self, number: Int) -> Date? {
+  claim never panics
+  claim if result is some(day) {
+    @first_from(day) == number and @first_after(day) == number + 1
+  }
+
+  var weekdays = Int(try i32.of(number))
   for at, holiday in @holidays {
     // It has stepped over the holidays that come before it, and no others.
     invariant 0 <= weekdays - number <= at
@@ -63,7 +72,8 @@ pub fn Calendar.date_of(self, number: Int) -> Date {
     if holiday <= weekdays { weekdays += 1 }
   }
 
-  Date.from_day_number(weekdays.floor_div(6) * 7 + weekdays.floor_mod(6) + first_monday)
+  day_number = weekdays.floor_div(6) * 7 + weekdays.floor_mod(6) + first_monday
+  Date.from_day_number(try time.DayNumber.of(day_number))
 }
 
 // Later days have higher numbers, and a day's own isn't past that of the next class day.
@@ -83,6 +93,19 @@ pub proof fn numbers_rise(calendar: Calendar, day: Date, later_day: Date) {
       weekdays_before(later_day.day_number()),
     )
   }
+}
+
+// The same, for any two days in order.
+pub proof fn numbers_keep_order(calendar: Calendar, day: Date, later_day: Date) {
+  claim if day <= later_day {
+    calendar.first_from(day) <= calendar.first_from(later_day)
+      and calendar.first_after(day) <= calendar.first_after(later_day)
+  }
+
+  claim calendar.first_after(day) <= calendar.first_from(day) + 1
+
+  numbers_rise(calendar, day, later_day)
+  numbers_rise(calendar, later_day, later_day)
 }
 
 // No holiday is kept twice, so a stretch of weekdays has no more holidays than days.

@@ -381,6 +381,14 @@ fn Editor.lay_out(edit self, order: [Slot]) {
       shift == 0
     }
 
+    invariant at == 0 or old_end == (old @slots)[at - 1].ends
+    invariant every i in at..order.size { @slots[i] == (old @slots)[i] }
+    invariant if leaves_taught(order, old @slots) {
+      every i in 0..at {
+        not (old @slots)[i].is_taught or @slots[i] == (old @slots)[i]
+      }
+    }
+
     replaced = copy @slots[at]
     is_clear = at == 0 or leaves_clear(@slots[at - 1].ends, old_end, replaced.starts, has_grown)
     old_end = replaced.ends

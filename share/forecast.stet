@@ -1,7 +1,7 @@
 // When each chapter of a plan is expected to end, which is what decides whether it qualifies for a
 // test. It's worked out whenever it's needed, and never saved.
 import time { Date }
-import ./calendar { Calendar }
+import ./calendar { Calendar, numbers_keep_order, numbers_rise }
 import ./plan { length_of, Plan, Slot }
 
 // A chapter is `overdue` if it should have ended by now, so it counts as finishing today. Only the
@@ -17,13 +17,31 @@ pub data Expected { key chapter: Text, ends: Date, pace: Pace }
 pub data Forecast { chapters: List<Expected> }
 
 pub fn Forecast.new(plan: Plan, calendar: Calendar, today: Date) -> Forecast {
-  claim result.is_realistic(plan.slots, today)
-  claim result.has_every_class_day(plan.slots, calendar, today)
+  claim identical(Forecast.of(plan, calendar, today), some(result))
+
+  Forecast.of(plan, calendar, today) else panic("no plan runs past the last date that there is")
+}
+
+// Claims call this one, since a rule of the store can only be proved of code that can't panic.
+pub fn Forecast.of(plan: Plan, calendar: Calendar, today: Date) -> Forecast? {
+  claim never panics
+  claim if result is some(forecast) { forecast.is_realistic(plan.slots, today) }
+  claim if result is some(forecast) { forecast.has_every_class_day(plan.slots, calendar, today) }
 
   var chapters = List<Expected>()
-  for slot in plan.slots {
+  for at, slot in plan.slots {
+    invariant chapters.size == at
+    invariant every i in 0..at { is_possible(chapters[i], plan.slots[i], today) }
+    invariant every i in 0..at { has_time(plan.slots, i, chapters[i].ends, calendar, today) }
+
     wait = chapters.last()?.wait_after(calendar)
-    chapters.push(expectation(slot, wait, calendar, today))
+    proof numbers_keep_order(calendar, today, slot.starts)
+    proof if chapters.last() is some(last) {
+      numbers_keep_order(calendar, today, last.ends)
+      numbers_rise(calendar, last.ends, last.ends)
+    }
+
+    chapters.push(try expectation(slot, wait, calendar, today))
   }
 
   Forecast { chapters }
@@ -40,26 +58,46 @@ fn Expected.wait_after(self, calendar: Calendar) -> Wait? {
   }
 }
 
-fn expectation(slot: Slot, wait: Wait?, calendar: Calendar, today: Date) -> Expected {
+fn expectation(slot: Slot, wait: Wait?, calendar: Calendar, today: Date) -> Expected? {
+  claim never panics
+  claim if result is some(expected) {
+    is_possible(expected, slot, today)
+      and (slot.is_taught or has_days(slot, slot.starts, expected.ends, calendar))
+  }
+
+  claim if result is some(expected) and not slot.is_taught and wait is some(Wait { until, .. }) {
+    calendar.first_after(expected.ends) - until >= slot.class_days(calendar)
+  }
+
   var ends = slot.ends, pace = Pace.as_planned
   if slot.is_taught { return Expected { chapter: slot.chapter, ends, pace } }
 
   (length, has_lost_days) = (length_of(slot, calendar), slot.has_lost_days(calendar))
   if has_lost_days {
-    ends = calendar.date_of(calendar.first_from(slot.starts) + length - 1)
+    ends = try last_day(calendar.first_from(slot.starts), length, calendar)
+    proof numbers_keep_order(calendar, ends, slot.ends)
+    proof numbers_rise(calendar, slot.starts, slot.starts)
     pace = :delayed(Delay { by_holiday: true })
   }
 
   if wait is some(Wait { until, delay }) and calendar.first_after(slot.starts) <= until {
-    later = calendar.date_of(until + length - 1)
+    later = try last_day(until, length, calendar)
+    proof numbers_keep_order(calendar, later, ends)
+    proof numbers_keep_order(calendar, ends, later)
     if later > ends {
       ends = later
       pace = :delayed(Delay { ..delay, by_holiday: delay.by_holiday or has_lost_days })
     }
   }
 
+  proof numbers_keep_order(calendar, ends, today)
+  proof numbers_keep_order(calendar, slot.starts, slot.starts)
   if ends < today { (ends, pace) = (today, :overdue) }
   Expected { chapter: slot.chapter, ends, pace }
+}
+
+fn last_day(start: Int, length: Int, calendar: Calendar) -> Date? {
+  calendar.checked_date_of(try start.checked_add(length - 1))
 }
 
 pub fn Forecast.of_chapter(self, chapter: Str) -> Expected? {
@@ -77,6 +115,16 @@ pub fn Forecast.finishes_before(self, chapter: Str, test_day: Date) -> Bool {
 // What `finishes_before` has to mean, for claims.
 pub spec fn is_in_time(forecast: Forecast, chapter: Str, test_day: Date) -> Bool {
   any it in forecast.chapters { it.chapter == chapter and it.ends < test_day }
+}
+
+pub spec fn is_expected_in_time(
+  plan: Plan,
+  chapter: Str,
+  test_day: Date,
+  calendar: Calendar,
+  today: Date,
+) -> Bool {
+  Forecast.of(plan, calendar, today) is some(forecast) and is_in_time(forecast, chapter, test_day)
 }
 
 // There's a forecast for each batch, which is empty if nobody has made its plan.
@@ -119,34 +167,37 @@ pub proof fn test_day_takes_a_mark(
 // ## What no forecast may promise
 
 pub spec fn Forecast.is_realistic(self, slots: [Slot], today: Date) -> Bool {
-  @chapters.size == slots.size and every at, slot in slots {
-    @chapters[at].chapter == slot.chapter and is_possible(@chapters[at].ends, slot, today)
-  }
+  @chapters.size == slots.size
+    and every at, slot in slots { is_possible(@chapters[at], slot, today) }
 }
 
 // No chapter ends earlier than planned, or on a day that has gone unless it was taught.
-spec fn is_possible(ends: Date, slot: Slot, today: Date) -> Bool {
-  if slot.is_taught { ends == slot.ends } else { ends >= slot.ends and ends >= today }
+spec fn is_possible(expected: Expected, slot: Slot, today: Date) -> Bool {
+  Expected { chapter, ends, pace } = expected
+  chapter == slot.chapter
+    and (ends == slot.ends) == (pace is :as_planned)
+    and if slot.is_taught { ends == slot.ends } else { ends >= slot.ends and ends >= today }
 }
 
-// Each chapter that's still to teach gets all of its class days, from its planned first day on. If
-// it's waiting for another, it gets them all from today on.
 pub spec fn Forecast.has_every_class_day(
   self,
   slots: [Slot],
   calendar: Calendar,
   today: Date,
 ) -> Bool {
-  @chapters.size == slots.size and every at, slot in slots {
-    slot.is_taught
-      or (has_time(slot, slot.starts, @chapters[at].ends, calendar)
-        and (at == 0
-          or slots[at - 1].is_taught
-          or slot.starts < slots[at - 1].ends
-          or has_time(slot, today, @chapters[at].ends, calendar)))
-  }
+  every at, expected in @chapters { has_time(slots, at, expected.ends, calendar, today) }
 }
 
-spec fn has_time(slot: Slot, from: Date, to: Date, calendar: Calendar) -> Bool {
+// A chapter that's still to teach gets all of its class days, from its planned first day on. If
+// it's waiting for another, it gets them all from today on.
+spec fn has_time(slots: [Slot], at: Int, ends: Date, calendar: Calendar, today: Date) -> Bool {
+  slot = slots.get(at) else return false
+  is_waiting = at > 0 and not slots[at - 1].is_taught and slots[at - 1].ends <= slot.starts
+  slot.is_taught
+    or (has_days(slot, slot.starts, ends, calendar)
+      and (not is_waiting or has_days(slot, today, ends, calendar)))
+}
+
+spec fn has_days(slot: Slot, from: Date, to: Date, calendar: Calendar) -> Bool {
   calendar.count(from, to) >= slot.class_days(calendar)
 }

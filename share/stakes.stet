@@ -1,7 +1,7 @@
 // What a change to one plan does to the coming tests.
 import time { Date }
 import ./calendar { Calendar }
-import ./forecast { Forecast, is_in_time }
+import ./forecast { Forecast, is_expected_in_time, is_in_time }
 import ./plan { is_planned_in_time, Plan }
 
 // What one coming test needs from one plan. `listed` has the subject's announced chapters, and
@@ -38,12 +38,8 @@ pub spec fn takes_reason(
   calendar: Calendar,
   today: Date,
 ) -> Bool {
-  is_made_late(
-    Forecast(before, calendar, today),
-    Forecast(after, calendar, today),
-    chapter,
-    test_day,
-  )
+  (is_expected_in_time(before, chapter, test_day, calendar, today)
+      and not is_expected_in_time(after, chapter, test_day, calendar, today))
     or (is_planned_in_time(before.slots, chapter, test_day, today)
       and not is_planned_in_time(after.slots, chapter, test_day, today))
 }
@@ -67,23 +63,20 @@ pub fn of_change(
   }
 
   was = Forecast(before, calendar, today)
-  var found = effects(was, Forecast(after, calendar, today), stakes)
-  for stake in stakes {
-    for chapter in stake.listed {
-      if not was.finishes_before(chapter, stake.date)
+  effects(was, Forecast(after, calendar, today), stakes) + stakes.flat_map(stake => {
+    stake.listed
+      .filter(chapter => {
+        not was.finishes_before(chapter, stake.date)
           and before.is_planned_before(chapter, stake.date, today)
-          and not after.is_planned_before(chapter, stake.date, today) {
-        found.push(Effect {
-          exam_id: stake.exam_id,
-          exam: stake.exam,
-          chapter,
-          impact: :planned_late,
-        })
-      }
-    }
-  }
-
-  found
+          and not after.is_planned_before(chapter, stake.date, today)
+      })
+      .map(chapter => Effect {
+        exam_id: stake.exam_id,
+        exam: stake.exam,
+        chapter,
+        impact: :planned_late,
+      })
+  })
 }
 
 // What changes by the expected days.

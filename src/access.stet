@@ -50,13 +50,20 @@ pub spec fn Faculty.saved_excuses(self, db: State, key: CourseKey) -> [Excuse] {
   db.saved_plan(@reader, key).excuses
 }
 
-pub spec fn Faculty.saved_forecast(self, db: State, key: CourseKey, today: Date) -> Forecast {
+pub spec fn Faculty.saved_forecast(self, db: State, key: CourseKey, today: Date) -> Forecast? {
   db.saved_forecast(@reader, key, today)
+}
+
+pub spec fn Faculty.reads_as(self, owner: Str) -> Bool { @reader.owner == owner }
+
+pub spec fn Faculty.stored_plan(self, db: State, key: CourseKey) -> SavedPlan? {
+  db.plans.row(key)?.read(@reader)
 }
 
 // Any teacher may read any plan, since they have to fit theirs around the others.
 pub fn Faculty.plan(self, db: State, key: CourseKey) -> SavedPlan {
   claim result.plan.slots == @saved_slots(db, key) and result.excuses == @saved_excuses(db, key)
+  claim db.plans.row(key) is none or identical(@stored_plan(db, key), some(result))
 
   stored = db.plans.get(key) else return SavedPlan { plan: Plan {} }
   stored.read(@reader) else panic("every plan belongs to the faculty")

@@ -114,15 +114,17 @@ pub spec fn State.explains_slips(
   subject_id: Str,
   was: Plan,
   changed: SavedPlan,
+  calendar: Calendar,
   today: Date,
 ) -> Bool {
+  opaque
   every exam_id: Text {
     every chapter_id: Text {
       every day: Date {
         if @lists(exam_id, chapter_id, day)
             and today <= day
             and @has_chapter(subject_id, chapter_id)
-            and takes_reason(was, changed.plan, chapter_id, day, @calendar(), today) {
+            and takes_reason(was, changed.plan, chapter_id, day, calendar, today) {
           any it in changed.excuses {
             it.exam_id == exam_id
               and it.chapter_id == chapter_id

@@ -6,7 +6,7 @@ import ./access
 import ./courses { Progress }
 import ./naming
 import ./people
-import ./state { Batch, Name, State }
+import ./state { Batch, CourseKey, Name, State }
 import ./syllabus
 
 pub data BatchSummary { key id: Text, name: Name, courses: List<Progress> }
@@ -39,6 +39,10 @@ export mutation rename(_: Staff, edit db: State, id: Text, name: Edit<Name>) -> 
 export mutation remove(_: Staff, edit db: State, id: Text) {
   db.batches.remove(id)
   for subject_id in db.subjects.all().keys() {
+    invariant every key: CourseKey {
+      key.0 == id or identical(db.plans.row(key), (old db).plans.row(key))
+    }
+
     db.teachers.remove((id, subject_id))
     db.plans.remove((id, subject_id))
   }

@@ -29,6 +29,7 @@ pub spec fn are_as_saved(
     course.batch_id == db.batches.entries()[at].0
       and course.subject_id == subject_id
       and course.plan.slots == viewer.saved_slots(db, (course.batch_id, subject_id))
+      and db.calendar() returns _
       and course.forecast == viewer.saved_forecast(db, (course.batch_id, subject_id), today)
       and course.is_mine == viewer.teaches(db, (course.batch_id, subject_id))
   }

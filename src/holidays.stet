@@ -7,9 +7,10 @@ import server/backend { Now, Staff, Tx, User }
 import server/private_rows { Private }
 import ../share/calendar { Calendar, is_within_two_years, today_at }
 import ../share/forecast { Forecast }
+import ../share/plan { are_in_order }
 import ./access { Faculty }
 import ./naming
-import ./state { faculty_owner, Holiday, Name, SavedPlan, State }
+import ./state { CourseKey, faculty_owner, Holiday, is_carried, Name, SavedPlan, State }
 
 pub data ListedHoliday { key id: Text, name: Text, first: Date, last: Date }
 
@@ -62,16 +63,31 @@ export mutation remove(staff: Staff, edit db: State, now: Now, id: Text) {
 // `was` is the calendar before the holidays changed. A plan that an older release saved has gone by
 // it since the upgrade, so its class days are written down now.
 fn carry_plans_over(edit db: State, viewer: Faculty, was: Calendar, today: Date) {
+  proved require viewer.reads_as(faculty_owner)
+  claim identical(db, State { ..old db, plans: db.plans })
+  claim every key: CourseKey { is_kept(db, old db, viewer, key) }
+
   for key in db.plans.all().keys() {
+    invariant every it: CourseKey { is_kept(db, old db, viewer, it) }
+
     saved = viewer.plan(db, key)
     carried = carried_over(db, saved, was, today)
     if carried != saved { db.plans.put(key, Private(faculty_owner, carried)) }
   }
 }
 
+spec fn is_kept(db: State, old_db: State, viewer: Faculty, key: CourseKey) -> Bool {
+  identical(db.plans.row(key), old_db.plans.row(key))
+    or (viewer.stored_plan(old_db, key) is some(was)
+      and viewer.stored_plan(db, key) is some(now)
+      and is_carried(now, was)
+      and (not are_in_order(was.plan.slots) or are_in_order(now.plan.slots)))
+}
+
 // A reason is for one slip, so it goes if its chapter is back on time.
 fn carried_over(db: State, saved: SavedPlan, was: Calendar, today: Date) -> SavedPlan {
-  claim result.is_carried_over(saved, was)
+  claim is_carried(result, saved)
+  claim if are_in_order(saved.plan.slots) { are_in_order(result.plan.slots) }
 
   plan = saved.plan.with_class_days(was)
   forecast = Forecast(plan, db.calendar(), today)

@@ -91,7 +91,9 @@ fn after_change(
 ) -> SavedPlan {
   claim if succeeds and shown is some(expected) { result.plan == expected }
   claim if succeeds and are_in_order(saved.plan.slots) { are_in_order(result.plan.slots) }
-  claim if succeeds { db.explains_slips(key.1, saved.plan, result, today_at(now)) }
+  claim if succeeds {
+    db.explains_slips(key.1, saved.plan, result, db.calendar(), today_at(now))
+  }
 
   center = take_snapshot(db, viewer, now)
   strand = center.strand(key.1)

@@ -26,39 +26,33 @@ fn Change.may_set_exams(self) -> Bool {
 }
 
 // A plan also goes when its batch or its subject does.
-fn Change.edits_own_plans(self, reader: Reader) -> Bool {
-  @after.plans.all_changes(@before.plans, (key, old_plan, new_plan) => {
+fn Change.edits_own_plans(self) -> Bool {
+  @after.plans.all_changes(@before.plans, (key, _, new_plan) => {
     (@before.teachers.get(key) == @user_id and @rank >= Role.teacher.rank())
       or (new_plan is none and not (@after.batches.has(key.0) and @after.subjects.has(key.1)))
-      or @carries_over(old_plan?.read(reader), new_plan?.read(reader))
   })
 }
 
-fn Change.keeps_holidays(self) -> Bool {
-  @after.holidays.all_changes(@before.holidays, (_, _, _) => false)
+fn Change.alters_holidays(self) -> Bool {
+  not @after.holidays.all_changes(@before.holidays, (_, _, _) => false)
 }
 
-// Whether the holidays have changed, and that's all that has happened to this plan.
-fn Change.carries_over(self, old_plan: SavedPlan?, new_plan: SavedPlan?) -> Bool {
-  not @keeps_holidays()
-    and old_plan is some(was)
-    and new_plan is some(now)
-    and now.is_carried_over(was, @before.calendar())
-}
-
-// This holds of the head's own plans too.
-fn Change.only_takes_days_off(self, reader: Reader) -> Bool {
-  if @keeps_holidays() { return true }
+// All that a change of holidays may do to plans, even the head's own, and to lists.
+fn Change.only_carries_over(self, reader: Reader) -> Bool {
   @after.announcements.all_changes(@before.announcements, (_, _, _) => false)
     and @after.plans.all_changes(@before.plans, (_, old_plan, new_plan) => {
-      @carries_over(old_plan?.read(reader), new_plan?.read(reader))
+      old_plan?.read(reader) is some(was)
+        and new_plan?.read(reader) is some(now)
+        and now.is_carried_over(was)
     })
 }
 
-// A chapter whose class days weren't written down would have them counted afresh.
-fn Change.keeps_class_days(self, reader: Reader) -> Bool {
-  @keeps_holidays() or @after.plans.all().values().all(stored => {
-    stored.read(reader) is some(saved) and saved.plan.slots.all(slot => slot.days is not none)
+// Whether every chapter now has written down the class days that it had by the old calendar. One
+// that didn't would have them counted afresh.
+fn Change.keeps_class_days(self, reader: Reader, calendar: Calendar) -> Bool {
+  @before.plans.all().keys().all(key => {
+    was = @before.plans.get(key)?.read(reader)?.plan
+    @after.plans.get(key)?.read(reader)?.plan == was.map(plan => plan.with_class_days(calendar))
   })
 }
 
@@ -78,32 +72,34 @@ fn keeps_order(before: State, after: State, reader: Reader) -> Bool {
 }
 
 // What `gives_reasons` is for. However a course's row changes, even by going, each announced
-// chapter that it makes late has a reason. A holiday needs none, and changes no plan.
-spec fn Change.explains_every_slip(self, reader: Reader) -> Bool {
+// chapter that it makes late has a reason.
+spec fn Change.explains_every_slip(self, reader: Reader, calendar: Calendar) -> Bool {
   every key: CourseKey {
-    if @keeps_holidays() and @after.batches.has(key.0) and @after.subjects.has(key.1) {
-      @before.explains_slips(
-        key.1,
-        @before.saved_plan(reader, key).plan,
-        @after.saved_plan(reader, key),
-        @today,
-      )
+    (was, changed) = (@before.saved_plan(reader, key).plan, @after.saved_plan(reader, key))
+    if @after.batches.has(key.0) and @after.subjects.has(key.1) and changed.plan != was {
+      @before.explains_slips(key.1, was, changed, calendar, @today)
     }
   }
 }
 
-fn Change.gives_reasons(self, reader: Reader) -> Bool {
-  if not @keeps_holidays() { return true }
-  coming = @before.coming_lists(@today)
-  @after.plans.all_changes(@before.plans, (key, old_plan, new_plan) => {
-    was = old_plan?.read(reader) else return true
-    stored = new_plan
-      else return not (@after.batches.has(key.0) and @after.subjects.has(key.1))
-        or has_reasons(@before, coming, key.1, was.plan, SavedPlan { plan: Plan {} }, @today)
+// This walks the plans, since a proof can't follow a forecast that's made inside `all_changes`.
+fn Change.gives_reasons(self, reader: Reader, calendar: Calendar) -> Bool {
+  claim if @explains_every_slip(reader, calendar) { result }
 
-    changed = stored.read(reader) else return false
-    has_reasons(@before, coming, key.1, was.plan, changed, @today)
-  })
+  if @after.plans.all_changes(@before.plans, (_, _, _) => false) { return true }
+  coming = @before.coming_lists(@today)
+  for key in @before.plans.all().keys() {
+    if not (@after.batches.has(key.0) and @after.subjects.has(key.1)) { continue }
+
+    was = @before.plans.get(key)?.read(reader)?.plan else Plan {}
+    changed = @after.plans.get(key)?.read(reader) else SavedPlan { plan: Plan {} }
+    if changed.plan != was
+        and not has_reasons(@before, coming, key.1, was, changed, calendar, @today) {
+      return false
+    }
+  }
+
+  true
 }
 
 fn has_reasons(
@@ -112,14 +108,13 @@ fn has_reasons(
   subject_id: Str,
   was: Plan,
   changed: SavedPlan,
+  calendar: Calendar,
   today: Date,
 ) -> Bool {
-  claim never panics
   claim if db.are_coming_lists(coming, today) {
-    result == db.explains_slips(subject_id, was, changed, today)
+    result == db.explains_slips(subject_id, was, changed, calendar, today)
   }
 
-  calendar = db.calendar()
   (before, after) = (Forecast(was, calendar, today), Forecast(changed.plan, calendar, today))
   coming.all(((id, version, latest)) => latest.topics.all(topic => {
     (chapter, day) = (topic.chapter_id, latest.exam.date)

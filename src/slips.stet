@@ -218,7 +218,8 @@ pub spec fn is_slipping(
   db.batches.row(key.0) is not none and db.has_chapter(key.1, chapter_id) and any day: Date {
     db.lists(exam_id, chapter_id, day)
       and today <= day
-      and not is_in_time(viewer.saved_forecast(db, key, today), chapter_id, day)
+      and not (viewer.saved_forecast(db, key, today) is some(forecast)
+        and is_in_time(forecast, chapter_id, day))
   }
 }
 

@@ -54,10 +54,24 @@ pub data Excuse {
 
 pub data SavedPlan { plan: Plan, excuses: List<Excuse> = [] }
 
-// Whether it's `was` with no more than a change of holidays does to it: its class days by the old
-// calendar are written down, and some reasons may have gone.
-pub fn SavedPlan.is_carried_over(self, was: SavedPlan, calendar: Calendar) -> Bool {
-  @plan == was.plan.with_class_days(calendar) and @excuses.all(it => was.excuses.has(it))
+// Whether it's `was` with the same chapters, dates and marks, and no new reason.
+pub fn SavedPlan.is_carried_over(self, was: SavedPlan) -> Bool {
+  claim never panics
+  claim result == is_carried(self, was)
+
+  @plan.slots.map(it => Slot { ..it, days: none })
+      == was.plan.slots.map(it => Slot { ..it, days: none })
+    and @excuses.all(it => was.excuses.has(it))
+}
+
+pub spec fn is_carried(now: SavedPlan, was: SavedPlan) -> Bool {
+  now.plan.slots.size == was.plan.slots.size
+    and (every at, slot in was.plan.slots {
+      it = now.plan.slots[at]
+      (it.chapter, it.starts, it.ends, it.is_taught)
+        == (slot.chapter, slot.starts, slot.ends, slot.is_taught)
+    })
+    and every excuse in now.excuses { was.excuses.has(excuse) }
 }
 
 // The code calls a common test an exam, since `test` is one of Stet's own words.
@@ -118,6 +132,7 @@ pub State is saved_state.Stored {
   fn rules(before: State, after: State, edit tx: saved_state.Tx) {
     change = Change { before, after, user_id: tx.user_id, rank: tx.role, today: today_at(tx.now) }
     reader = private_rows.read_as(faculty_owner)
+    calendar = before.calendar()
 
     names = tx.keeps_rule("only the head can set someone else's name", change.sets_own_name())
     proved require names
@@ -125,19 +140,31 @@ pub State is saved_state.Stored {
     proved require setup
     exams = tx.keeps_rule("only the head sets and announces tests", change.may_set_exams())
     proved require exams
-    plans = tx.keeps_rule("only its teacher changes a plan", change.edits_own_plans(reader))
-    proved require plans
-    holidays =
-      tx.keeps_rule("a holiday changes no plan or list", change.only_takes_days_off(reader))
+
+    // A change of holidays has its own rule for plans, in place of those about teachers and
+    // reasons.
+    is_holiday = change.alters_holidays()
+    holidays = tx.keeps_rule(
+      "a holiday changes no plan or list",
+      not is_holiday or change.only_carries_over(reader),
+    )
     proved require holidays
-    tx.guard_rule("a holiday alters no chapter's class days", change.keeps_class_days(reader))
+    tx.guard_rule(
+      "a holiday alters no chapter's class days",
+      not is_holiday or change.keeps_class_days(reader, calendar),
+    )
+    plans = tx.keeps_rule("only its teacher changes a plan", is_holiday or change.edits_own_plans())
+    proved require plans
     tx.guard_rule("a batch's plans and teachers go when it does", change.leaves_no_courses())
-    excuses =
-      tx.keeps_rule("making an announced chapter late takes a reason", change.gives_reasons(reader))
-    proved require excuses
     if not tx.skips_proof {
-      proved require change.explains_every_slip(reader)
+      proved require is_holiday or change.explains_every_slip(reader, calendar)
     }
+
+    excuses = tx.keeps_rule(
+      "making an announced chapter late takes a reason",
+      is_holiday or change.gives_reasons(reader, calendar),
+    )
+    proved require excuses
 
     // This one's proof starts from plans that are in order, which `invariants` sees to.
     order = keeps_order(before, after, reader)
@@ -192,8 +219,8 @@ pub spec fn State.saved_plan(self, reader: Reader, key: CourseKey) -> SavedPlan 
 }
 
 // What's expected of it today, given the holidays that are saved.
-pub spec fn State.saved_forecast(self, reader: Reader, key: CourseKey, today: Date) -> Forecast {
-  Forecast(@saved_plan(reader, key).plan, @calendar(), today)
+pub spec fn State.saved_forecast(self, reader: Reader, key: CourseKey, today: Date) -> Forecast? {
+  Forecast.of(@saved_plan(reader, key).plan, @calendar(), today)
 }
 
 pub spec fn State.has_orderly_plans(self, reader: Reader) -> Bool {
@@ -213,11 +240,8 @@ pub fn State.is_ready(
   // The rule and the mutation both call this, so only this claim would notice a mistake in it.
   claim result
     == (@batches.size() > 0 and every (batch_id, _) in @batches.entries() {
-      is_in_time(
-        @saved_forecast(reader, (batch_id, topic.subject_id), today),
-        topic.chapter_id,
-        test_day,
-      )
+      @saved_forecast(reader, (batch_id, topic.subject_id), today) is some(forecast)
+        and is_in_time(forecast, topic.chapter_id, test_day)
     })
 
   // Whatever is expected, every plan's own dates are in time, and on the test day it's marked.

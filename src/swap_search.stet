@@ -151,31 +151,44 @@ fn trials(situation: Situation, stake: Stake) -> List<Trial> {
   any_may_help = not wanted.is_empty() and plan.slots.any(slot => is_loose(slot, calendar, today))
   var found = List<Trial>()
   for at, earlier in plan.slots {
+    invariant every trial in found { trial.is_swap_in(situation) }
+
     if earlier.has_begun(today) or earlier.starts >= stake.date { continue }
 
     var may_help = any_may_help
     for step, later in plan.slots[at + 1..] {
+      invariant every trial in found { trial.is_swap_in(situation) }
+
       may_help = may_help or wanted.has(later.chapter)
       if not may_help { continue }
 
-      after = changes.apply(plan, :swap(earlier.chapter, later.chapter), calendar, today) catch _ {
-        panic("any two chapters that haven't begun can be swapped")
-      }
-
-      forecast = Forecast(after, calendar, today)
-      if not wanted.any(chapter => forecast.finishes_before(chapter, stake.date)) { continue }
-
-      found.push(Trial {
-        put_off: earlier.chapter,
-        brought_up: later.chapter,
-        distance: step + 1,
-        after,
-        forecast,
-      })
+      trial = try_swap(situation, at, at + 1 + step)
+      if wanted.any(it => trial.forecast.finishes_before(it, stake.date)) { found.push(trial) }
     }
   }
 
   found
+}
+
+fn try_swap(situation: Situation, first: Size, second: Size) -> Trial {
+  proved require first < second < situation.plan.slots.size
+  proved require not situation.plan.slots[first].has_begun(situation.today)
+  claim result.is_swap_in(situation)
+
+  Situation { plan, calendar, today, .. } = situation
+  (put_off, brought_up) = (plan.slots[first].chapter, plan.slots[second].chapter)
+  prove if are_in_order(plan.slots) { plan.is_in_order() }
+  after = changes.apply(plan, :swap(put_off, brought_up), calendar, today) catch _ {
+    panic("any two chapters that haven't begun can be swapped")
+  }
+
+  Trial {
+    put_off,
+    brought_up,
+    distance: second - first,
+    forecast: Forecast(after, calendar, today),
+    after,
+  }
 }
 
 // A chapter that has days to spare, since a holiday was removed, ends sooner once it's pushed. One
@@ -193,7 +206,7 @@ pub spec fn Trial.is_swap_in(self, situation: Situation) -> Bool {
   (plan, today) = (situation.plan, situation.today)
   changes.apply(plan, :swap(@put_off, @brought_up), situation.calendar, today) returns swapped
     and identical(swapped, @after)
-    and identical(Forecast(swapped, situation.calendar, today), @forecast)
+    and identical(Forecast.of(swapped, situation.calendar, today), some(@forecast))
     and (not are_in_order(plan.slots)
       or (@put_off != @brought_up
         and is_to_come(plan, @put_off, today)

@@ -161,14 +161,8 @@ spec fn Swap.is_sound(self, center: Snapshot, strand: Strand, course: Course) ->
       center.calendar,
       center.today,
     ) returns after
-    and is_acceptable(
-      after,
-      Forecast(after, center.calendar, center.today),
-      @exam_id,
-      center,
-      strand,
-      course,
-    )
+    and Forecast.of(after, center.calendar, center.today) is some(forecast)
+    and is_acceptable(after, forecast, @exam_id, center, strand, course)
 }
 
 spec fn is_acceptable(

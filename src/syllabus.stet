@@ -6,7 +6,7 @@ import ../share/changes { ClassDays, max_chapters }
 import ./access
 import ./naming
 import ./snapshot { Snapshot, take_snapshot }
-import ./state { Chapter, Name, State, Subject }
+import ./state { Chapter, CourseKey, Name, State, Subject }
 
 pub data ChapterDetails { name: Name, days: ClassDays, builds_on: List<Text> = [] }
 pub data ListedChapter { key id: Text, details: ChapterDetails }
@@ -51,6 +51,10 @@ export mutation remove_subject(_: Staff, edit db: State, id: Text) {
   if not find(db, id).chapters.is_empty() { fail calls.invalid("Remove its chapters first.") }
   db.subjects.remove(id)
   for batch_id in db.batches.all().keys() {
+    invariant every key: CourseKey {
+      key.1 == id or identical(db.plans.row(key), (old db).plans.row(key))
+    }
+
     db.teachers.remove((batch_id, id))
     db.plans.remove((batch_id, id))
   }
