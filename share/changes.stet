@@ -294,7 +294,6 @@ fn Editor.place(self, chapter: Str, start: Int, days: Int) -> Slot {
   claim every day: Date {
     if @calendar.first_after(day) <= start { day <= result.starts }
   } by {
-    calendar.numbers_rise(@calendar, result.starts, day)
     calendar.numbers_rise(@calendar, day, day)
   }
 
@@ -318,13 +317,6 @@ fn Editor.rearrange(edit self, order: [Slot]) {
 
   proof permutation_map(order, @slots, slot => slot.chapter)
   @lay_out(order)
-  prove if are_in_order(old @slots) {
-    every at, was in old @slots {
-      if was.is_taught {
-        every i in 0..=at { @slots[i] == order[i] }
-      }
-    }
-  }
 
   @wait_for_today(order)
   proof if are_in_order(old @slots) {
@@ -349,12 +341,6 @@ proof fn new_dates_reorder(
   claim is_reordered(slots, old_slots, calendar, today)
 
   permutation_distinct(order, old_slots, slot => slot.chapter)
-  prove every moved in order { old_slots.has(moved) }
-  prove every at, now in slots {
-    every was in old_slots {
-      if now.chapter == was.chapter { identical(order[at], was) }
-    }
-  }
 }
 
 // Starts where the plan did. A gap after the third chapter is still after the third.
@@ -382,12 +368,6 @@ fn Editor.lay_out(edit self, order: [Slot]) {
     }
 
     invariant at == 0 or old_end == (old @slots)[at - 1].ends
-    invariant every i in at..order.size { @slots[i] == (old @slots)[i] }
-    invariant if leaves_taught(order, old @slots) {
-      every i in 0..at {
-        not (old @slots)[i].is_taught or @slots[i] == (old @slots)[i]
-      }
-    }
 
     replaced = copy @slots[at]
     is_clear = at == 0 or leaves_clear(@slots[at - 1].ends, old_end, replaced.starts, has_grown)

@@ -76,7 +76,6 @@ fn expectation(slot: Slot, wait: Wait?, calendar: Calendar, today: Date) -> Expe
   if has_lost_days {
     ends = try last_day(calendar.first_from(slot.starts), length, calendar)
     proof numbers_keep_order(calendar, ends, slot.ends)
-    proof numbers_rise(calendar, slot.starts, slot.starts)
     pace = :delayed(Delay { by_holiday: true })
   }
 

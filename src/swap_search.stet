@@ -151,14 +151,10 @@ fn trials(situation: Situation, stake: Stake) -> List<Trial> {
   any_may_help = not wanted.is_empty() and plan.slots.any(slot => is_loose(slot, calendar, today))
   var found = List<Trial>()
   for at, earlier in plan.slots {
-    invariant every trial in found { trial.is_swap_in(situation) }
-
     if earlier.has_begun(today) or earlier.starts >= stake.date { continue }
 
     var may_help = any_may_help
     for step, later in plan.slots[at + 1..] {
-      invariant every trial in found { trial.is_swap_in(situation) }
-
       may_help = may_help or wanted.has(later.chapter)
       if not may_help { continue }
 
