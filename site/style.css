@@ -52,7 +52,7 @@ fieldset[name=code] { display: contents }
 .preview .alert { max-width: none; margin: 0 }
 .new-dates { display: grid; gap: .125rem; margin: 0; padding: .5rem .75rem; list-style: none; border-radius: var(--radius); background: var(--muted); max-height: 11rem; overflow: auto }
 .new-dates li { display: flex; flex-wrap: wrap; gap: 0 1rem; justify-content: space-between; margin: 0 }
-.new-dates li > :last-child { margin-inline-start: auto; text-align: end }
+.new-dates li > :last-child { margin-inline-start: auto; text-align: end; text-wrap: balance }
 
 /* Tests */
 .date-tile { flex: none; width: 3.25rem; overflow: hidden; text-align: center; border: 1px solid var(--border); border-radius: var(--radius); background: var(--card) }
