@@ -3,17 +3,18 @@
 ## Open questions
 The spec doesn't settle these.
 
-3. **Should it be recorded when the head takes a plan over?** Today the head can give themselves a course, change its plan and hand it back, and nothing shows that they did. The alternative is a history of who changed each plan.
-5. **May anyone with an email address join and read the lists?** Today they may. The alternative is invitations only, which is one line in share/joining.stet.
+1. **Should a chapter that's running on after a holiday count as one to mark?** Today the prompts to mark chapters go by planned days. So once its planned last day has passed, it has the "Overdue" badge, "All taught as planned" offers it, and "Finish" suggests that day. A teacher who agrees without looking would clear a true flag. The alternative is to wait for the day that the holiday pushed it to.
+2. **Should a swap be suggested if the teacher would have to give a reason for it?** Today it is, if it rescues one announced chapter, and another that's already flagged becomes late by its planned day too. The preview says so. The alternative is to suggest nothing there.
+3. **Has a chapter begun if its planned first day has come, but it's still waiting for an overdue chapter or a holiday?** Today it has, so no swap is suggested for it. The alternative would find more swaps, but also suggest some to a teacher who is only behind with their marking.
 
 ## Rules that always hold
 
 ### Who sees and does what
 - A visitor sees only the sign-in form.
-- Anyone who confirms an email address can join as a student, and then sees nothing but announcements.
+- Anyone who confirms an email address can join as a student, with no invitation, and then sees nothing but announcements.
 - A student sees what has been announced, with every change to it. They never see a plan, a flag, or a test that hasn't been announced.
 - A teacher sees the syllabus, every plan and every test, and changes only the plans that the head has given them.
-- The head can't change a teacher's plan, but can hand it to another teacher or take it over. The faculty see whose it is.
+- The head can't change a teacher's plan, but can hand it to another teacher or take it over. The faculty see whose it is now, and no history is kept of who has had it or changed it.
 - Nobody reads a teacher's reason but the head and that teacher, even after the course changes hands. It's shown with the name of whoever gave it. One that was saved without a name is shown only to the head, as from an unnamed teacher.
 - Only the academic head changes the syllabus, the batches, the holidays, who teaches what, the tests, the announcements and people's roles. Only the head sees email addresses.
 
@@ -27,6 +28,7 @@ The spec doesn't settle these.
 - When an announced chapter stops qualifying, the list stays as it is. The slip is flagged for the head and for the teacher of each batch that isn't expected to finish it in time, until it's put right or the test is over.
 - The head may leave a slipped chapter on a list, where it stays flagged. But any new announcement for that test has to drop the chapter, or move the test late enough.
 - A suggested swap is two chapters in one plan, neither of which has begun. It never makes an announced chapter late by its expected day.
+- No suggested swap puts a chapter ahead of one that the syllabus says it builds on. Only direct links count, so a chain is broken by a chapter that isn't in the plan. A teacher may still choose that order.
 
 ### Expected days
 Verdicts, announcing, flags, swaps and previews all judge a chapter that isn't marked as taught by its expected last day.
@@ -47,10 +49,13 @@ Verdicts, announcing, flags, swaps and previews all judge a chapter that isn't m
 ## Other rules that people will notice
 - Days are Kota's (UTC+5:30), wherever the reader is.
 - Classes meet from Monday to Saturday, except on holidays. A chapter that's typed wholly on days off is expected as typed, and needs one class day if it's moved or delayed.
-- A holiday lasts at most 60 days.
+- A holiday lasts at most 60 days. One that was added before the upgrade delays nothing in a plan that was saved then.
+- A plan's lists and previews show the expected last day beside the planned one where they differ. A test's table has only the expected one. The chart and the first screen's cards have only planned days.
+- A flag gives the expected day, and says if a holiday or an overdue chapter, which it names, is behind it. On the test day, the overdue chapter's own flag says that it hasn't been marked as taught.
 - Marking a chapter as finished on a day counts as typing its dates, so if it's reopened, it has the class days that it really took.
 - A batch is taught one chapter of a subject at a time, though one may start on the day that another ends. Chapters are marked as taught in order, and only the latest can be reopened.
 - When a chapter's last day changes, those that follow straight on from it move too, earlier or later. A gap in the plan takes up a delay.
+- A chapter that reordering gives new dates gets back any days that a holiday took, which delays those after it.
 - If reordering would put a chapter that's still to start before today, it starts on the first class day that's today or later. The chapters after it are delayed, each with all of its class days, even one that was under way. Dragging it back doesn't bring back the earlier dates.
 - A drag shows its new dates and asks first if it costs a test a chapter, needs a reason, or delays a chapter that has begun, even an overdue one, so that it ends today or later. Any other is saved at once.
 - Chapters whose first day has passed can be reordered among past days, so that a teacher who joins mid-term can record what happened. A date that's typed, to add, change or finish a chapter, can put that chapter and those after it in the past.
@@ -65,4 +70,3 @@ Verdicts, announcing, flags, swaps and previews all judge a chapter that isn't m
 - Swaps and previews give the date beside the name of a test if another coming test has that name, in any capitals.
 - The first screen has swaps for the next three tests only, and leaves out those that would just lengthen a list that has gone out. A test's screen and a plan's have them all.
 - If two batches both hold back a chapter that hasn't been announced, no swap is suggested for it, even if they have the same teacher.
-- No suggested swap puts a chapter ahead of one that the syllabus says it builds on. Only direct links count, so a chain is broken by a chapter that isn't in the plan. A teacher may still choose that order.
