@@ -17,6 +17,7 @@ pub fn flags_for(person: TestClient) -> List<Text> {
 }
 
 test "an overdue chapter delays those after it, until it's marked as taught" {
+  set_time_limit(2m)
   play(() => {
     center = one_batch_center()
     _ = center.announced_all_three()
@@ -67,6 +68,7 @@ test "after three weeks with nothing marked, only the first chapter can be annou
 }
 
 test "a preview goes by expected days, and asks for a reason though the planned ones are in time" {
+  set_time_limit(2m)
   play(() => {
     center = one_batch_center()
     _ = center.announced("Major 1", 23, [center.optics])

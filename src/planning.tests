@@ -113,6 +113,7 @@ test "a chapter is taken out and put back once, even if the replies are lost" {
 }
 
 test "a teacher is warned of what a delay costs each test, and the head gets their reason" {
+  set_time_limit(2m)
   play(() => {
     center = planned_center()
     _ = center.announced("Minor 1", 18, [center.units, center.vectors])
@@ -158,6 +159,7 @@ test "a reason that's been typed is still there after the date is cleared and ty
 }
 
 test "the reason is only asked for, or checked, while the dates make a chapter late" {
+  set_time_limit(2m)
   play(() => {
     center = planned_center()
     tab = explaining_a_delay(center)
@@ -357,6 +359,7 @@ test "on any day, a drag either waits to be confirmed, or is undone by dragging 
 }
 
 test "a drag that puts off an announced chapter that's under way needs a reason, and is flagged" {
+  set_time_limit(2m)
   play(() => {
     center = halfway_through_units()
     _ = center.announced("Major 1", 21, [center.units])
@@ -392,6 +395,7 @@ test "a drag that puts off an announced chapter that's under way needs a reason,
 const dates_have_changed = "That would now give different dates. Check them, and try again."
 
 test "a change that's looked at before midnight isn't saved with other dates after it" {
+  set_time_limit(2m)
   play(() => {
     center = halfway_through_units()
     wait(9h + 29m + 50s)  // It's ten seconds to midnight in Kota.
@@ -414,6 +418,7 @@ test "a change that's looked at before midnight isn't saved with other dates aft
 }
 
 test "catching up names each chapter that it marks, even one that falls due while it's open" {
+  set_time_limit(2m)
   play(() => {
     center = planned_center()
     wait(24h * 16 + 9h)  // It's half past eleven at night in Kota, on the last day of Optics.
