@@ -32,7 +32,7 @@ view SlipRow(slip: Slip, may_manage: Bool, links_to_plan: Bool) {
       <p>"It's on {slip.exam}, {day_text(slip.test_day)}, but {cause_text(slip)}."</p>
       if slip.reason is some(reason) {
         <div class="reason muted">
-          "{slip.reason_by else "An unnamed teacher"}: " <q>{reason}</q>
+          "{giver_text(slip.reason_by)}: " <q>{reason}</q>
         </div>
       }
     </div>
@@ -48,6 +48,11 @@ view SlipRow(slip: Slip, may_manage: Bool, links_to_plan: Bool) {
     </div>
   </li>
 }
+
+fn giver_text(name: Text?) -> Text { name else "An unnamed teacher" }
+
+// No scene can save a reason without a name, as older releases did.
+expect giver_text(none) == "An unnamed teacher"
 
 fn cause_text(slip: Slip) -> Text {
   match slip.cause {
