@@ -3,31 +3,42 @@
 ## Open questions
 The spec doesn't settle these.
 
-1. **Should a chapter that's running on after a holiday count as one to mark?** Today the prompts to mark chapters go by planned days. So once its planned last day has passed, it has the "Overdue" badge, "All taught as planned" offers it, and "Finish" suggests that day. A teacher who agrees without looking would clear a true flag. The alternative is to wait for the day that the holiday pushed it to.
-2. **Should a swap be suggested if the teacher would have to give a reason for it?** Today it is, if it rescues one announced chapter, and another that's already flagged becomes late by its planned day too. The preview says so. The alternative is to suggest nothing there.
-3. **Has a chapter begun if its planned first day has come, but it's still waiting for an overdue chapter or a holiday?** Today it has, so no swap is suggested for it. The alternative would find more swaps, but also suggest some to a teacher who is only behind with their marking.
+1. **Can a batch be removed while a test that was announced before the upgrade is still coming?** Today it can, as before, since that announcement names no batch. So the batch leaves that test without a word to students. The alternative is to refuse until the test's next announcement, which would also stop the head from removing a batch that was added by mistake.
+2. **Whose "next three tests" should a teacher's first screen have?** Today they're the center's, so tests that none of their batches sit can crowd out one that has a swap for them. Their plan's screen still has it, and no flag is hidden. The alternative is the next three that their batches sit.
 
 ## Rules that always hold
 
 ### Who sees and does what
 - A visitor sees only the sign-in form.
 - Anyone who confirms an email address can join as a student, with no invitation, and then sees nothing but announcements.
-- A student sees what has been announced, with every change to it. They never see a plan, a flag, or a test that hasn't been announced.
+- A student sees what has been announced, with every change to it. They learn nothing else about the center: not a plan, a flag, a test that hasn't been announced, or even a batch's name.
+- Once a test has been announced for a batch, it never leaves the screen of a student who has picked that batch.
+- Only a student changes their own pick of batch.
 - A teacher sees the syllabus, every plan and every test, and changes only the plans that the head has given them.
 - The head can't change a teacher's plan, but can hand it to another teacher or take it over. The faculty see whose it is now, and no history is kept of who has had it or changed it.
 - Nobody reads a teacher's reason but the head and that teacher, even after the course changes hands. It's shown with the name of whoever gave it. One that was saved without a name is shown only to the head, as from an unnamed teacher.
-- Only the academic head changes the syllabus, the batches, the holidays, who teaches what, the tests, the announcements and people's roles. Only the head sees email addresses.
+- Only the academic head changes the syllabus, the batches, the holidays, who teaches what, the tests and who sits them, the announcements and people's roles. Only the head sees email addresses.
+
+### Who sits a test
+- Until it's announced, a test is for all batches, including later ones, unless the head picks some, at least one.
+- An announcement names its batches. A batch that's added to the center later doesn't sit that test.
+- Who sits an announced test changes only by an announcement that says why, even if nothing else changes.
+- A batch can't be removed while it's announced as sitting a coming test that isn't canceled. The refusal names the test. An unannounced test just loses the batch, and if it's left with none, nothing qualifies until the head picks again.
+- A test that was announced before the upgrade is for all batches, including later ones, until its next announcement points out who sits it. Every student sees it, both before and after that.
+- Verdicts, counts, a test's table, flags, swaps and previews go by the test's batches alone. Another batch holds nothing back, gets no flag or swap for that test, and owes it no reason.
 
 ### Chapters and tests
-- A chapter qualifies for a test, and can be announced, only if every batch is expected to finish it before the test day. Finishing on the day is too late.
-- A batch that hasn't planned a chapter holds it back. With no batches, nothing qualifies.
+Here "every batch" means every batch that sits the test.
+- A chapter qualifies for a test, and can be announced, only if the test has batches, and every batch is expected to finish it before the test day. Finishing on the day is too late.
+- A batch that hasn't planned a chapter holds it back.
 - On the day of a test, only chapters that are marked as taught qualify.
 - Every chapter on a list qualifies at the moment that the list is announced.
-- An announcement is never edited or removed. A change of chapters, name or date, or a cancellation, is a new announcement that says why, and students see them all.
+- An announcement is never edited or removed. A change of chapters, batches, name or date, or a cancellation, is a new announcement that says why, and students see them all.
 - Nothing is announced for a test once its day has passed.
 - When an announced chapter stops qualifying, the list stays as it is. The slip is flagged for the head and for the teacher of each batch that isn't expected to finish it in time, until it's put right or the test is over.
-- The head may leave a slipped chapter on a list, where it stays flagged. But any new announcement for that test has to drop the chapter, or move the test late enough.
-- A suggested swap is two chapters in one plan, neither of which has begun. It never makes an announced chapter late by its expected day.
+- The head may leave a slipped chapter on a list, where it stays flagged. But any new announcement for that test has to drop the chapter or the late batch, or move the test late enough.
+- A suggested swap is two chapters in one plan, neither of which has begun. A chapter has begun once its planned first day has come, even if it's still waiting for an overdue chapter or a holiday.
+- A suggested swap never makes an announced chapter late by its expected day. It may need a reason, if it rescues one announced chapter, and another that's already flagged becomes late by its planned day too. The preview says so.
 - No suggested swap puts a chapter ahead of one that the syllabus says it builds on. Only direct links count, so a chain is broken by a chapter that isn't in the plan. A teacher may still choose that order.
 
 ### Expected days
@@ -41,6 +52,11 @@ Verdicts, announcing, flags, swaps and previews all judge a chapter that isn't m
 - Neither a holiday nor a passing day changes a plan's saved dates or an announced list.
 - A change needs a reason if it makes an announced chapter late by its expected day. It also needs one if it makes it late by its planned day, even where it's already flagged.
 
+### Marking chapters
+- A chapter is due on its planned last day, or on the day that a holiday has pushed it to, whether the holiday took its own days or those of a chapter before it. Waiting for an overdue chapter doesn't put that day off.
+- It isn't called overdue, or asked to be marked, until that day has passed. "Finish" suggests that day, or today if that's earlier.
+- "All taught as planned" stops short of a chapter that a holiday has delayed, even once it's overdue.
+
 ### Reordering a plan
 - No drag, swap or taking out moves a chapter whose first day is today or later onto a day that has gone.
 - Reordering never changes a chapter that has been taught, or any chapter's number of class days.
@@ -50,7 +66,7 @@ Verdicts, announcing, flags, swaps and previews all judge a chapter that isn't m
 - Days are Kota's (UTC+5:30), wherever the reader is.
 - Classes meet from Monday to Saturday, except on holidays. A chapter that's typed wholly on days off is expected as typed, and needs one class day if it's moved or delayed.
 - A holiday lasts at most 60 days. One that was added before the upgrade delays nothing in a plan that was saved then.
-- A plan's lists and previews show the expected last day beside the planned one where they differ. A test's table has only the expected one. The chart and the first screen's cards have only planned days.
+- A plan's lists and previews show the expected last day beside the planned one where they differ. A test's table has only the expected one. The chart has only planned days, and the first screen's cards have the planned first day and the day that the chapter is due.
 - A flag gives the expected day, and says if a holiday or an overdue chapter, which it names, is behind it. On the test day, the overdue chapter's own flag says that it hasn't been marked as taught.
 - Marking a chapter as finished on a day counts as typing its dates, so if it's reopened, it has the class days that it really took.
 - A batch is taught one chapter of a subject at a time, though one may start on the day that another ends. Chapters are marked as taught in order, and only the latest can be reopened.
@@ -63,7 +79,13 @@ Verdicts, announcing, flags, swaps and previews all judge a chapter that isn't m
 - A teacher who is disabled or made a student loses their courses, and doesn't get them back by being restored. The plans stay, for the next teacher.
 - Removing a batch removes its plans. A chapter can't be removed while it's in a plan or on the list for a coming test, nor a subject while it has chapters.
 - The head chooses which of the qualifying chapters to announce, and has to choose at least one. A list can be announced or changed on the test day itself. A cancellation is final.
-- While the form for announcing is open, its day and its ticks stay as the head left them. It says so if that day is no longer the test's.
+- A test's card and screen say who sits it. While setting or announcing a test, the head sees what would qualify as the choice of batches changes.
+- While the form for announcing is open, its day, its batches and its ticks stay as the head left them. It says so if that day or those batches are no longer the test's. A chapter counts as tested before only if one of the form's batches sat that test.
+- A plan's screen, with its chart, has only the tests that its batch sits.
+- Students read which batches sit each test, and which were added or dropped by each change. They read the name that a batch was announced with, until that test's next announcement points out its new one. A cancellation keeps the names as they were.
+- A student starts by seeing all announced tests. They may pick a batch from those that any announcement of a coming test has named, even a test that's canceled or has dropped it, and may change or clear that. The pick is saved with their account, lasts until they change it, and always shows on their screen.
+- A batch is offered under the name that it was last announced with, for any test. If two have the same name, each says which coming tests it sits.
+- With a batch picked, a student sees just the tests that have ever been announced for it. One that has dropped their batch says so in place of its chapters, and still shows every change.
 - A list keeps the names that it was announced with. Renaming a chapter or a subject reaches students only with that test's next announcement, which points it out. Each announcement has its chapters in the syllabus's order at the time, and a new order isn't pointed out.
 - A teacher may make an announced chapter late, but has to give a reason, which the flag shows. A reason is for that one slip, so it isn't shown again once the chapter is back on time or the test has a new announcement. The oldest releases didn't save which announcement a reason was for, so for a test that has been announced more than once, theirs are shown only before its day, and only while the chapter's planned day is late.
 - A swap is suggested if it adds a chapter to a test and costs that test none, or if it puts an announced chapter back on time. If it costs a chapter that hasn't been announced, for any test, it says so. Each suggestion stands alone, so making one may rule out another.
