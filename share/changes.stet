@@ -18,7 +18,7 @@ pub type Change =
   | swap(first: Text, second: Text)
   | reschedule(chapter: Text, starts: Date, ends: Date)
   | finish(chapter: Text, on: Date)
-  | finish_overdue  // Every chapter whose last day has passed was taught as planned.
+  | finish_overdue  // The overdue chapters went as planned, up to any that a holiday delayed.
   | reopen(chapter: Text)
   | remove(chapter: Text)
 
@@ -42,6 +42,11 @@ pub fn apply(plan: Plan, change: Change, calendar: Calendar, today: Date) -> Pla
         if now.chapter == was.chapter { keeps_length(now, was, calendar) }
       }
     }
+  }
+
+  // Catching up never records a chapter as taught in fewer class days than it needs.
+  claim if succeeds and change is :finish_overdue {
+    are_marked_fairly(result.slots, plan.slots, calendar, today)
   }
 
   // No change makes chapters overlap or repeat, or has one taught out of turn.
@@ -105,6 +110,20 @@ spec fn is_swapped(now: [Text], was: [Text], first: Text, second: Text) -> Bool 
 
 spec fn is_removed(now: [Text], was: [Text], chapter: Text) -> Bool {
   was.find(chapter) is some(at) and now == was[..at] + was[at + 1..]
+}
+
+spec fn are_marked_fairly(
+  slots: [Slot],
+  old_slots: [Slot],
+  calendar: Calendar,
+  today: Date,
+) -> Bool {
+  slots.size == old_slots.size and every at, was in old_slots {
+    slots[at] == was
+      or (slots[at] == Slot { ..was, is_taught: true }
+        and was.ends < today
+        and calendar.count(was.starts, was.ends) >= was.class_days(calendar))
+  }
 }
 
 spec fn has_typed_date(change: Change) -> Bool {
@@ -208,9 +227,11 @@ fn Editor.finish(edit self, chapter: Str, on: Date) {
 fn Editor.finish_overdue(edit self) {
   claim if are_in_order(old @slots) { are_in_order(@slots) }
   claim chapters_of(@slots) == chapters_of(old @slots)
+  claim are_marked_fairly(@slots, old @slots, @calendar, @today)
 
   for edit slot in @slots {
-    if slot.is_overdue(@today) { slot.is_taught = true }
+    if not slot.is_taught and not slot.may_have_gone_to_plan(@calendar, @today) { return }
+    slot.is_taught = true
   }
 }
 

@@ -103,6 +103,39 @@ pub fn Forecast.of_chapter(self, chapter: Str) -> Expected? {
   @chapters.first_where(it => it.chapter == chapter)
 }
 
+// ## When a chapter is due
+
+// Returns a chapter's planned last day, or the day that a holiday has pushed it to.
+pub fn due_day(plan: Plan, slot: Slot, calendar: Calendar) -> Date {
+  by_holidays(plan, calendar).of_chapter(slot.chapter)?.ends else slot.ends
+}
+
+// Returns the chapters that should be over by now, and haven't been marked as taught.
+pub fn overdue_chapters(plan: Plan, calendar: Calendar, today: Date) -> List<Text> {
+  // Nobody is asked to mark a chapter until its planned days, and all of its class days, have gone.
+  claim every chapter in result {
+    any slot in plan.slots {
+      slot.chapter == chapter
+        and not slot.is_taught
+        and slot.ends < today
+        and any day: Date { day < today and has_days(slot, slot.starts, day, calendar) }
+    }
+  }
+
+  var overdue = List<Text>()
+  for at, due in by_holidays(plan, calendar).chapters {
+    if not plan.slots[at].is_taught and due.ends < today { overdue.push(due.chapter) }
+  }
+
+  overdue
+}
+
+// On a plan's first day nothing is overdue, so only holidays delay anything.
+fn by_holidays(plan: Plan, calendar: Calendar) -> Forecast {
+  first = plan.slots.first() else return Forecast { chapters: [] }
+  Forecast(plan, calendar, first.starts)
+}
+
 // ## Qualifying
 
 pub fn Forecast.finishes_before(self, chapter: Str, test_day: Date) -> Bool {

@@ -77,6 +77,14 @@ test "a delay is put down to just the holiday, the overdue chapter, or both" {
   expect forecast.chapters[2].pace == :delayed(Delay { by_overdue, by_holiday })
 }
 
+test "a holiday puts off the day that a chapter is due, and waiting for an overdue one doesn't" {
+  slots = three_weeks + [slot("waves", 29, 31)]
+  (plan, calendar) = (plan_of(slots), Calendar([march(8), march(9)]))
+  expect slots.map(it => due_day(plan, it, calendar)) == [6, 16, 23, 31].map(it => march(it))
+  (today, count) = each((6, 0), (7, 1), (16, 1), (17, 2), (23, 2), (24, 3), (31, 3), (32, 4))
+  expect overdue_chapters(plan, calendar, march(today)) == slots[..count].map(it => it.chapter)
+}
+
 // ## Qualifying
 
 // There are no holidays.

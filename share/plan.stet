@@ -34,7 +34,11 @@ pub fn length_of(slot: Slot, calendar: Calendar) -> Int {
   max(1, slot.class_days(calendar))
 }
 
-pub fn Slot.is_overdue(self, today: Date) -> Bool { not @is_taught and @ends < today }
+// Whether it can be marked as finished on its planned last day, without asking for a date.
+pub fn Slot.may_have_gone_to_plan(self, calendar: Calendar, today: Date) -> Bool {
+  @ends < today and not @has_lost_days(calendar)
+}
+
 pub fn Slot.has_begun(self, today: Date) -> Bool { @is_taught or @starts <= today }
 
 pub fn Plan.slot_of(self, chapter: Str) -> Slot? { @slots.first_where(it => it.chapter == chapter) }

@@ -1,6 +1,7 @@
 // Gathers what's known about a course, which is one subject in one batch.
 import time { Date }
-import ../share/forecast { Forecast }
+import ../share/calendar { Calendar }
+import ../share/forecast { due_day, Forecast, overdue_chapters }
 import ../share/plan { Plan }
 import ./access { Faculty }
 import ./account
@@ -54,7 +55,7 @@ pub fn of_subject(db: State, viewer: Faculty, subject_id: Str, today: Date) -> L
   })
 }
 
-pub data CurrentChapter { name: Text, starts: Date, ends: Date }
+pub data CurrentChapter { name: Text, starts: Date, due: Date }
 
 // How far a course has got. `overdue` counts the chapters that should be over by now, and haven't
 // been marked as taught.
@@ -74,12 +75,13 @@ pub data Progress {
 }
 
 pub fn all_progress(db: State, viewer: Faculty, today: Date) -> List<Progress> {
+  calendar = db.calendar()
   db.subjects.all().to_list().flat_map(((id, subject)) => {
-    of_subject(db, viewer, id, today).map(course => progress_of(db, course, subject, today))
+    of_subject(db, viewer, id, today).map(it => progress_of(db, it, subject, calendar, today))
   })
 }
 
-fn progress_of(db: State, course: Course, subject: Subject, today: Date) -> Progress {
+fn progress_of(db: State, course: Course, subject: Subject, calendar: Calendar, today: Date) -> Progress {
   Course { batch_id, batch, subject_id, teacher, is_mine, plan, .. } = course
   Progress {
     batch_id,
@@ -92,11 +94,11 @@ fn progress_of(db: State, course: Course, subject: Subject, today: Date) -> Prog
     chapters: subject.chapters.size,
     planned: plan.slots.size,
     taught: plan.slots.count(slot => slot.is_taught),
-    overdue: plan.slots.count(slot => slot.is_overdue(today)),
+    overdue: overdue_chapters(plan, calendar, today).size,
     current: plan.current().map(slot => CurrentChapter {
       name: subject.name_of(slot.chapter),
       starts: slot.starts,
-      ends: slot.ends,
+      due: due_day(plan, slot, calendar),
     }),
   }
 }

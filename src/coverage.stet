@@ -1,6 +1,7 @@
 // Works out which chapters qualify for an exam, and which batches hold the others back.
 import time { Date }
-import ../share/forecast { qualifies }
+import ../share/calendar { Calendar }
+import ../share/forecast { overdue_chapters, qualifies }
 import ./courses { Course }
 import ./snapshot { Strand }
 
@@ -36,7 +37,8 @@ pub fn verdict_on(courses: [Course], chapter: Str, test_day: Date) -> Verdict {
   if in_time == 0 { :not_reached } else if in_time < courses.size { :held_back } else { :qualifies }
 }
 
-pub fn of_strand(strand: Strand, test_day: Date, today: Date) -> SubjectCoverage {
+pub fn of_strand(strand: Strand, test_day: Date, calendar: Calendar, today: Date) -> SubjectCoverage {
+  overdue = Map.of(strand.courses, it => (it.batch_id, overdue_chapters(it.plan, calendar, today)))
   chapters = strand.subject.chapters.map(chapter => ChapterCoverage {
     id: chapter.id,
     name: chapter.name,
@@ -44,19 +46,20 @@ pub fn of_strand(strand: Strand, test_day: Date, today: Date) -> SubjectCoverage
     holders: holding_back(strand.courses, chapter.id, test_day).map(course => {
       Holder { batch_id: course.batch_id, batch: course.batch, teacher: course.teacher }
     }),
-    finishes: strand.courses.map(course => finish_of(course, chapter.id, test_day, today)),
+    finishes: strand.courses.map(course => {
+      finish_of(course, chapter.id, test_day, overdue[course.batch_id])
+    }),
   })
 
   SubjectCoverage { id: strand.id, name: strand.subject.name, chapters }
 }
 
-fn finish_of(course: Course, chapter: Str, test_day: Date, today: Date) -> Finish {
-  slot = course.plan.slot_of(chapter)
+fn finish_of(course: Course, chapter: Str, test_day: Date, overdue: [Text]) -> Finish {
   Finish {
     batch_id: course.batch_id,
     ends: course.forecast.of_chapter(chapter)?.ends,
-    is_taught: slot?.is_taught else false,
-    is_overdue: slot?.is_overdue(today) else false,
+    is_taught: course.plan.slot_of(chapter)?.is_taught else false,
+    is_overdue: overdue.has(chapter),
     is_in_time: course.forecast.finishes_before(chapter, test_day),
   }
 }

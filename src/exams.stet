@@ -68,7 +68,7 @@ export query page(user: User, db: State, now: Now, id: Text) -> ExamPage {
     slips: slips.flagged_for(db, viewer, center).filter(slip => slip.exam_id == id),
     swaps: swaps.find(center, [exam], _ => true),
     batches: db.batches.all().map(row => BatchName { id: row.key(), name: row.value().name }),
-    subjects: center.strands.map(it => coverage.of_strand(it, exam.details.date, center.today)),
+    subjects: center.strands.map(it => coverage.of_strand(it, exam.details.date, center.calendar, center.today)),
     today: center.today,
     may_manage: viewer.may_manage(),
   }

@@ -5,6 +5,7 @@ import ../share/calendar { march }
 import ./account { joined }
 import ./center { Center, one_batch_center }
 import ./falling_behind { flags_for }
+import ./exams
 import ./holidays
 import ./main { play }
 import ./planning { dates_ahead }
@@ -135,5 +136,63 @@ test "a flag says so if both a holiday and an overdue chapter are behind it" {
     expect flags_for(center.head)[1..] == [
       "It's on Major 1, Sun 21 Mar, but it's expected on Tue 23 Mar, because of a holiday and because Units is overdue.",
     ]
+  })
+}
+
+// ## Marking a chapter that a holiday has delayed
+
+// The holiday pushes Vectors to the 20th, and Optics to the 27th. This waits for the given day.
+fn week_lost(today: Int) -> Center {
+  center = one_batch_center()
+  center.add_holiday(8, 13)
+  wait(24h * 5)
+  center.verma.change(:finish(center.units, march(6)))
+  wait(24h * (today - 6))
+  center
+}
+
+test "a chapter isn't overdue, or asked to be marked, until the day that a holiday pushed it to" {
+  set_time_limit(2m)
+  play(() => {
+    (today, card, overdue, suggested) = each(
+      (15, "Vectors, until Sat 20 Mar", 0, 15),
+      (20, "Vectors, until Sat 20 Mar", 0, 20),
+      (22, "Vectors was due on Sat 20 Mar", 1, 20),
+    )
+    center = week_lost(today)
+    home = center.verma.client.open_tab("/")
+    expect home.texts(css(".current")) == [card]
+    expect home.texts(css(".course .badge.warning")) == List.filled(overdue, "1 to mark as taught")
+    table = center.head.send(Server.exams.page(center.add_exam("Major 1", 28))).subjects[0]
+    expect table.chapters.map(it => it.finishes[0].is_overdue)
+      == [false, overdue == 1, false, false]
+
+    tab = center.verma.open_plan()
+    expect tab.texts(css(".slots-ahead .badge:not(.stake)"))
+      == [if overdue == 1 { "Overdue" } else { "Under way" }, "Under way"]
+    tab.click("Finish Vectors")
+    expect tab.value("Finished on") == "{march(suggested)}"
+
+    before = center.verma.plan()
+    center.verma.change(:finish_overdue)
+    expect center.verma.plan() == before
+  })
+}
+
+test "catching up stops short of a chapter that a holiday delayed, and of any after a gap" {
+  set_time_limit(2m)
+  play(() => {
+    center = one_batch_center()
+    center.verma.change(:reschedule(center.optics, march(22), march(27)))
+    center.add_holiday(8, 9)
+    wait(24h * 28)
+    tab = center.verma.open_plan()
+    expect tab.is_visible("3 chapters should be over by now.")
+    tab.click("All taught as planned")
+    expect tab.texts(css(".new-dates li")) == ["Units Taught Mon 1 Mar – Sat 6 Mar"]
+    tab.click("Mark as taught")
+    expect center.verma.plan().slots.map(it => it.is_taught) == [true, false, false]
+    expect tab.is_visible("2 chapters should be over by now.")
+    expect not tab.is_visible("All taught as planned")
   })
 }

@@ -60,10 +60,10 @@ view CourseCards(courses: [Progress], desk: Desk) {
           <p class="current">
             if chapter.starts > desk.today {
               "{chapter.name} starts on {day_text(chapter.starts)}"
-            } else if chapter.ends < desk.today {
-              "{chapter.name} was due on {day_text(chapter.ends)}"
+            } else if chapter.due < desk.today {
+              "{chapter.name} was due on {day_text(chapter.due)}"
             } else {
-              "{chapter.name}, until {day_text(chapter.ends)}"
+              "{chapter.name}, until {day_text(chapter.due)}"
             }
           </p>
         }

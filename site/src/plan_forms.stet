@@ -1,6 +1,7 @@
 // The dialogs in which a teacher changes their plan.
 import time { Date }
 import ../../share/changes { Addition, Change, ClassDays }
+import ../../share/forecast { due_day }
 import ../../share/plan { length_of, Slot }
 import ../../src/plans { PlanPage }
 import ./parts { Field }
@@ -62,7 +63,7 @@ view DatesDialog(page: PlanPage, slot: Slot, on.close) {
 }
 
 view FinishDialog(page: PlanPage, slot: Slot, on.close) {
-  var day: Date? = min(slot.ends, page.today)
+  var day: Date? = min(due_day(page.course.plan, slot, calendar_of(page)), page.today)
 
   <ChangeDialog
     page={page}

@@ -1,11 +1,12 @@
 // One batch's plan for one subject. Its teacher edits it, and the rest of the faculty read it.
 import icons { Icon }
 import ../../share/changes { Addition }
+import ../../share/forecast { overdue_chapters }
 import ../../src/plans { PlanPage }
 import ../../src/swaps { Swap }
 import ./layout { Shell }
 import ./plan_forms { Request, RequestDialog }
-import ./preview { chapter_name }
+import ./preview { calendar_of, chapter_name }
 import ./slip_list { SlipList }
 import ./slot_lists { SlotsAhead, SlotsTaught }
 import ./swap_list { SwapList }
@@ -60,20 +61,23 @@ fn swapping(swap: Swap) -> Request {
 }
 
 view OverdueNotice(page: PlanPage, on.request: Request) {
-  live count = page.course.plan.slots.count(slot => slot.is_overdue(page.today))
+  live calendar = calendar_of(page)
+  live count = overdue_chapters(page.course.plan, @calendar, page.today).size
 
   if page.course.is_mine and @count > 1 {
     <div class="alert warning row spread">
       <p>"{chapter_count(@count)} should be over by now."</p>
-      <button
-        class="small"
-        on.click={
-          title = "Were these finished on the days that you planned?"
-          on.request(:confirm(title, "Mark as taught", :finish_overdue))
-        }
-      >
-        "All taught as planned"
-      </button>
+      if page.course.plan.current()?.may_have_gone_to_plan(@calendar, page.today) == true {
+        <button
+          class="small"
+          on.click={
+            title = "Were these finished on the days that you planned?"
+            on.request(:confirm(title, "Mark as taught", :finish_overdue))
+          }
+        >
+          "All taught as planned"
+        </button>
+      }
     </div>
   }
 }

@@ -4,7 +4,7 @@ import icons { Icon }
 import extra/sortable { Sortable }
 import widgets/menus
 import ../../share/changes { Change }
-import ../../share/forecast { Forecast }
+import ../../share/forecast { Forecast, overdue_chapters }
 import ../../share/plan { length_of, Plan, Slot }
 import ../../src/plans { PlanPage }
 import ./parts { MoreMenu }
@@ -19,6 +19,7 @@ pub view SlotsAhead(page: PlanPage, on.request: Request) {
   live plan = with_moves(page, Server.plans.change.pending.map(call => call.args.change))
   live slots = @plan.slots.filter(slot => not slot.is_taught)
   live forecast = forecast_of(page, @plan)
+  live overdue = overdue_chapters(@plan, calendar_of(page), page.today)
 
   fn move(chapter: Str, before: Text?) {
     change = Change.move(chapter, before)
@@ -46,7 +47,7 @@ pub view SlotsAhead(page: PlanPage, on.request: Request) {
       on.move={move(value.id, value.before)}
     >
       view row(slot) {
-        <SlotRow page={page} slot={slot} forecast={@forecast}>
+        <SlotRow page={page} slot={slot} forecast={@forecast} overdue={@overdue}>
           <SlotButtons page={page} slot={slot} on.request={on.request(value)}/>
         </SlotRow>
       }
@@ -54,7 +55,7 @@ pub view SlotsAhead(page: PlanPage, on.request: Request) {
   } else {
     <ul class="list slots-ahead">
       for slot in @slots {
-        <li><SlotRow page={page} slot={slot} forecast={@forecast}/></li>
+        <li><SlotRow page={page} slot={slot} forecast={@forecast} overdue={@overdue}/></li>
       }
     </ul>
   }
@@ -69,7 +70,7 @@ fn with_moves(page: PlanPage, pending: [Change]) -> Plan {
   plan
 }
 
-view SlotRow(page: PlanPage, slot: Slot, forecast: Forecast, children: view()) {
+view SlotRow(page: PlanPage, slot: Slot, forecast: Forecast, overdue: [Text] = [], children: view()) {
   <div class="slot">
     <div class="slot-facts">
       <div>
@@ -78,7 +79,7 @@ view SlotRow(page: PlanPage, slot: Slot, forecast: Forecast, children: view()) {
           "{dates_text(slot, forecast)} · {class_days(length_of(slot, calendar_of(page)))}"
         </small>
       </div>
-      if slot.is_overdue(page.today) {
+      if overdue.has(slot.chapter) {
         <span class="badge warning">"Overdue"</span>
       } else if slot.has_begun(page.today) and not slot.is_taught {
         <span class="badge">"Under way"</span>
