@@ -5,7 +5,7 @@ import ./forecast { Forecast, is_expected_in_time, is_in_time }
 import ./plan { is_planned_in_time, Plan }
 
 // What one coming test needs from one plan. `listed` has the subject's announced chapters, and
-// `ready_elsewhere` has the rest that every other batch finishes in time. `exam` is what to
+// `ready_elsewhere` has the rest that its other batches all finish in time. `exam` is what to
 // call it, which is its `name`, with the date if another coming test has that name too.
 pub data Stake {
   key exam_id: Text,

@@ -7,7 +7,7 @@ import server/private_rows { Reader }
 import ../share/forecast { Forecast }
 import ../share/plan { Plan, Slot }
 import ./roles { Role }
-import ./state { CourseKey, Excuse, SavedExam, faculty_owner, SavedPlan, SavedTopic, State }
+import ./state { CourseKey, Excuse, SavedExam, faculty_owner, SavedPlan, SavedTopic, Sitter, State }
 
 // A teacher or the head. Only this module can make one, so a query can't skip the check.
 pub check Faculty { pub readonly id: Text, pub readonly is_head: Bool, reader: Reader }
@@ -80,8 +80,15 @@ pub fn Faculty.plan_to_change(self, db: State, key: CourseKey) -> SavedPlan {
   @plan(db, key)
 }
 
-pub fn Faculty.is_ready(self, db: State, topic: SavedTopic, test_day: Date, today: Date) -> Bool {
-  db.is_ready(@reader, topic, test_day, today)
+pub fn Faculty.is_ready(
+  self,
+  db: State,
+  batches: [Sitter],
+  topic: SavedTopic,
+  test_day: Date,
+  today: Date,
+) -> Bool {
+  db.is_ready(@reader, batches, topic, test_day, today)
 }
 
 // ## Exams that haven't been announced

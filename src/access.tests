@@ -1,5 +1,5 @@
 import server/access_test { Customer }
-import server/scenarios { TestClient, anonymous, checkpoint }
+import server/scenarios { TestClient, anonymous, checkpoint, wait }
 import server/two_worlds
 import ../share/calendar { march }
 import ../share/changes { Addition }
@@ -66,6 +66,10 @@ test "a student can't tell that a test has been set, until it's announced" with 
     setting = Server.exams.add(ExamDetails { name: "A surprise", date: march(14) })
     _ = worlds.secretly(owner: head, outsiders: [riya, anonymous()], () => head.post_call(setting))
     reset_a_password([riya, anonymous()])
+
+    // two_worlds ends by having Riya sign in with the head's own password. If that falls at one
+    // particular moment, the two worlds draw different session tokens, whatever the secret is.
+    wait(3s)
   })
 }
 

@@ -3,6 +3,14 @@ part of state
 
 pub fn Announcement.is_open(self, today: Date) -> Bool { not @is_canceled and @exam.date >= today }
 
+pub fn Announcement.names(self, batch_id: Str) -> Bool {
+  claim result == (@batches is some(named) and any it in named { it.id == batch_id })
+
+  @batches is some(named) and named.any(it => it.id == batch_id)
+}
+
+pub fn Announcement.is_for(self, batch_id: Str) -> Bool { @batches is none or @names(batch_id) }
+
 pub spec fn State.is_announced(self, exam_id: Str) -> Bool {
   any number: Int { @announcements.row((exam_id, number)) is not none }
 }
@@ -107,11 +115,20 @@ pub spec fn State.lists(self, exam_id: Str, chapter_id: Str, test_day: Date) -> 
   }
 }
 
-// Whether `changed` has a reason for each of the subject's announced chapters that it makes late,
-// which was given under the announcement that stands.
+// Whether the announcement that stands for a test is for this batch.
+pub spec fn State.is_sat_by(self, exam_id: Str, batch_id: Str) -> Bool {
+  any number: Int {
+    @is_latest(exam_id, number)
+      and @announcements.row((exam_id, number)) is some(latest)
+      and latest.is_for(batch_id)
+  }
+}
+
+// Whether `changed` has a reason for each chapter that's announced for this course and that it
+// makes late, which was given under the announcement that stands.
 pub spec fn State.explains_slips(
   self,
-  subject_id: Str,
+  key: CourseKey,
   was: Plan,
   changed: SavedPlan,
   calendar: Calendar,
@@ -123,7 +140,8 @@ pub spec fn State.explains_slips(
       every day: Date {
         if @lists(exam_id, chapter_id, day)
             and today <= day
-            and @has_chapter(subject_id, chapter_id)
+            and @is_sat_by(exam_id, key.0)
+            and @has_chapter(key.1, chapter_id)
             and takes_reason(was, changed.plan, chapter_id, day, calendar, today) {
           any it in changed.excuses {
             it.exam_id == exam_id

@@ -7,8 +7,8 @@ import ./access { Faculty }
 import ./courses
 import ./coverage
 import ./exams
-import ./snapshot { Exam, ExamDetails, find_exam, take_snapshot }
-import ./state { Announcement, SavedTopic, State }
+import ./snapshot { Exam, ExamDetails, find_exam, is_among, take_snapshot }
+import ./state { Announcement, SavedTopic, Sitter, State }
 
 pub type Name = state.Name
 pub type Reason = state.Reason
@@ -29,7 +29,7 @@ export query choices(staff: Staff, db: State, now: Now, id: Text) -> Choices {
 
   day = exam.details.date
   others = center.exams.filter(it => it.id != id)
-  subjects = center.strands.map(strand => Candidates {
+  subjects = center.strands_for(exam.details.batch_ids).map(strand => Candidates {
     id: strand.id,
     name: strand.subject.name,
     chapters: strand.subject.chapters.map(chapter => Candidate {
@@ -43,7 +43,7 @@ export query choices(staff: Staff, db: State, now: Now, id: Text) -> Choices {
   Choices { exam, subjects }
 }
 
-// `chapters` has their ids.
+// `chapters` has their ids. If `details` is for all batches, those that there are now are named.
 pub data Proposal { details: ExamDetails, chapters: List<Text>, reason: Reason }
 
 // This makes a test's first announcement, and any later one.
@@ -58,8 +58,10 @@ export mutation announce(
   seen.check_unchanged(find_exam(db, viewer, id))
   exam = exams.checked(proposal.details, today)
   topics = topics_for(db, proposal.chapters)
-  if topics.first_where(it => not viewer.is_ready(db, it, exam.date, today)) is some(late) {
-    fail calls.invalid(why_not(db, viewer, late, exam.date, today))
+  batches = sitters_for(db, proposal.details.batch_ids)
+  if topics.first_where(it => not viewer.is_ready(db, batches, it, exam.date, today))
+      is some(late) {
+    fail calls.invalid(why_not(db, viewer, late, proposal.details, today))
   }
 
   announcement = Announcement {
@@ -68,6 +70,7 @@ export mutation announce(
     is_canceled: false,
     reason: proposal.reason,
     at: tx.now,
+    batches,
   }
 
   add(edit db, id, announcement, today)
@@ -85,7 +88,7 @@ export mutation cancel(
   seen.check_unchanged(find_exam(db, access.head(staff), id))
   (_, last) = db.latest_announcement(id)
     else fail calls.invalid("That test hasn't been announced, so you can simply delete it.")
-  announcement = Announcement { exam: last.exam, topics: [], is_canceled: true, reason, at: tx.now }
+  announcement = Announcement { ..last, topics: [], is_canceled: true, reason, at: tx.now }
   add(edit db, id, announcement, today_at(tx.now))
 }
 
@@ -96,7 +99,9 @@ fn add(edit db: State, id: Str, take announcement: Announcement, today: Date) {
     fail calls.invalid("That test is over, or has been canceled.")
   }
 
-  if announcement.exam == last.exam and Set.of(announcement.topics) == Set.of(last.topics) {
+  if announcement.exam == last.exam
+      and Set.of(announcement.topics) == Set.of(last.topics)
+      and announcement.batches == last.batches {
     fail calls.invalid("That's what has already been announced.")
   }
 
@@ -130,9 +135,33 @@ fn topics_for(db: State, chapter_ids: [Text]) -> List<SavedTopic> {
   topics
 }
 
-fn why_not(db: State, viewer: Faculty, topic: SavedTopic, test_day: Date, today: Date) -> Text {
-  all = courses.of_subject(db, viewer, topic.subject_id, today)
-  if all.is_empty() { return "No chapter qualifies until there are batches." }
-  batches = coverage.holding_back(all, topic.chapter_id, test_day).map(it => it.batch)
+// Returns the batches in the center's order.
+fn sitters_for(db: State, batch_ids: List<Text>?) -> List<Sitter> {
+  claim if succeeds {
+    result.size > 0 and every it in result {
+      is_among(it.id, batch_ids) and db.batches.row(it.id) is some(batch) and batch.name == it.name
+    }
+  }
+
+  if batch_ids?.is_empty() == true { fail calls.invalid("Choose at least one batch.") }
+  if batch_ids is some(ids) and not ids.all(id => db.batches.has(id)) {
+    fail calls.invalid("One of those batches has been removed.")
+  }
+
+  sitters = db.batches.all()
+    .to_list()
+    .filter(((id, _)) => is_among(id, batch_ids))
+    .map(((id, batch)) => Sitter { id, name: batch.name })
+  if sitters.is_empty() {
+    fail calls.invalid("No chapter qualifies until there are batches.")
+  }
+
+  sitters
+}
+
+fn why_not(db: State, viewer: Faculty, topic: SavedTopic, exam: ExamDetails, today: Date) -> Text {
+  sitting = courses.of_subject(db, viewer, topic.subject_id, today)
+    .filter(it => is_among(it.batch_id, exam.batch_ids))
+  batches = coverage.holding_back(sitting, topic.chapter_id, exam.date).map(it => it.batch)
   "{topic.chapter} doesn't qualify. It won't be finished before the test day in {batches.join(", ")}."
 }

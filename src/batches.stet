@@ -9,6 +9,7 @@ import ./people
 import ./state { Batch, CourseKey, Name, State }
 import ./syllabus
 
+pub data BatchName { key id: Text, name: Text }
 pub data BatchSummary { key id: Text, name: Name, courses: List<Progress> }
 pub data BatchList { batches: List<BatchSummary>, may_manage: Bool }
 
@@ -64,6 +65,10 @@ export mutation assign(
   }
 
   db.teachers.put((batch_id, subject_id), id)
+}
+
+pub fn all_names(db: State) -> List<BatchName> {
+  db.batches.all().map(row => BatchName { id: row.key(), name: row.value().name })
 }
 
 pub fn find(db: State, id: Str) -> Batch {

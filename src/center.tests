@@ -80,10 +80,34 @@ pub fn one_batch_center() -> Center {
   center
 }
 
-// Announces those three chapters for a test on Sunday 21 March, and returns its id.
-pub fn Center.announced_all_three(self) -> Text {
-  @announced("Major 1", 21, [@units, @vectors, @optics])
+// Batches that opened in phases. Each chapter has six class days.
+//
+//     Arjuna (Verma)   Units 1-6     Vectors 8-13    Optics 15-20
+//     Bhima (Iyer)     Units 1-6     Optics 8-13     Vectors 15-20
+//     Nakula (Rao)     Units 15-20   Vectors 22-27   Optics 29-34
+pub fn phased_center() -> (Center, Teaching) {
+  center = unplanned_center()
+  center.head.send(Server.syllabus.remove_chapter(center.physics, center.waves))
+  rao = new_batch(center.head, "Nakula", center.physics, "Rao")
+  center.verma.plan_in_order([(center.units, 6), (center.vectors, 6), (center.optics, 6)])
+  center.iyer.plan_in_order([(center.units, 6), (center.optics, 6), (center.vectors, 6)])
+  rao.change(:add(center.all_three().map(chapter => Addition { chapter, days: 6 }), march(15)))
+  (center, rao)
 }
+
+pub fn Center.all_three(self) -> List<Text> { [@units, @vectors, @optics] }
+pub fn Center.first_two_batches(self) -> List<Text> { [@verma.batch, @iyer.batch] }
+
+// The same, with all three chapters announced for Arjuna and Bhima. The id is that of Major 1, on
+// Sunday 21 March.
+pub fn phased_major() -> (Center, Teaching, Text) {
+  (center, rao) = phased_center()
+  id = center.announced("Major 1", 21, center.all_three(), batch_ids: center.first_two_batches())
+  (center, rao, id)
+}
+
+// Announces Units, Vectors and Optics for a test on Sunday 21 March, and returns its id.
+pub fn Center.announced_all_three(self) -> Text { @announced("Major 1", 21, @all_three()) }
 
 // Sets a test on this day of March, and returns its id.
 pub fn Center.add_exam(self, name: Name, day: Int) -> Text {
@@ -92,23 +116,36 @@ pub fn Center.add_exam(self, name: Name, day: Int) -> Text {
 
 pub fn Center.exam(self, id: Str) -> Exam { @head.send(Server.exams.page(id)).summary.exam }
 
-// The call that announces these chapters for a test as it is now. `day` moves the test.
+// The call that announces these chapters for a test as it is now. `day` moves the test, and
+// `batch_ids` changes who sits it.
 pub fn Center.announcing(
   self,
   id: Str,
   chapters: List<Text>,
   reason: Reason = "",
   day: Int? = none,
+  batch_ids: List<Text>? = none,
 ) -> ExportCall<()> {
   exam = @exam(id)
-  details = ExamDetails { ..exam.details, date: day.map(it => march(it)) else exam.details.date }
+  details = ExamDetails {
+    ..exam.details,
+    date: day.map(it => march(it)) else exam.details.date,
+    batch_ids: if batch_ids is none { exam.details.batch_ids } else { batch_ids },
+  }
+
   Server.announcing.announce(Seen.of(exam), Proposal { details, chapters, reason })
 }
 
 // Sets a test and announces it, and returns its id.
-pub fn Center.announced(self, name: Name, day: Int, chapters: List<Text>) -> Text {
+pub fn Center.announced(
+  self,
+  name: Name,
+  day: Int,
+  chapters: List<Text>,
+  batch_ids: List<Text>? = none,
+) -> Text {
   id = @add_exam(name, day)
-  @head.send(@announcing(id, chapters))
+  @head.send(@announcing(id, chapters, batch_ids: batch_ids))
   id
 }
 

@@ -81,7 +81,13 @@ pub fn all_progress(db: State, viewer: Faculty, today: Date) -> List<Progress> {
   })
 }
 
-fn progress_of(db: State, course: Course, subject: Subject, calendar: Calendar, today: Date) -> Progress {
+fn progress_of(
+  db: State,
+  course: Course,
+  subject: Subject,
+  calendar: Calendar,
+  today: Date,
+) -> Progress {
   Course { batch_id, batch, subject_id, teacher, is_mine, plan, .. } = course
   Progress {
     batch_id,

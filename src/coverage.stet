@@ -37,7 +37,12 @@ pub fn verdict_on(courses: [Course], chapter: Str, test_day: Date) -> Verdict {
   if in_time == 0 { :not_reached } else if in_time < courses.size { :held_back } else { :qualifies }
 }
 
-pub fn of_strand(strand: Strand, test_day: Date, calendar: Calendar, today: Date) -> SubjectCoverage {
+pub fn of_strand(
+  strand: Strand,
+  test_day: Date,
+  calendar: Calendar,
+  today: Date,
+) -> SubjectCoverage {
   overdue = Map.of(strand.courses, it => (it.batch_id, overdue_chapters(it.plan, calendar, today)))
   chapters = strand.subject.chapters.map(chapter => ChapterCoverage {
     id: chapter.id,

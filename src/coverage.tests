@@ -5,6 +5,7 @@ import ../share/calendar { march }
 import ./batches
 import ./center { new_batch, planned_center }
 import ./main { play }
+import ./old_release { play_upgraded }
 import ./syllabus
 import ./state
 
@@ -95,36 +96,31 @@ test "the table names two batches that are late, and tells taught from overdue" 
   })
 }
 
+// Of the tests that have been announced, only an older release's gains and loses batches like this.
 test "with every batch removed, a listed chapter says that there are none" {
-  play(() => {
-    center = planned_center()
-    id = center.announced("Major 1", 21, [center.waves])
-    for batch in [center.verma.batch, center.iyer.batch] {
-      center.head.send(Server.batches.remove(batch))
-    }
-
-    expect verdicts(center.head.open_tab("/tests/{id}")) == ["Listed, but there are no batches"]
+  play_upgraded(center => {
+    for batch in center.batches { center.head.send(Server.batches.remove(batch)) }
+    expect verdicts(center.head.open_tab("/tests/{center.major}"))
+      == ["Listed, but there are no batches"]
   })
 }
 
 test "a listed chapter's verdict is right for each number of batches that are on time and late" {
   set_time_limit(2m)
-  play(() => {
-    center = planned_center()
-    id = center.announced("Major 1", 21, [center.waves])
-    center.head.send(Server.batches.remove(center.iyer.batch))
+  play_upgraded(center => {
     (on_time, late) = (each(0, 1), each(0..4))
-    if on_time == 0 { center.head.send(Server.batches.remove(center.verma.batch)) }
+    for batch in center.batches[on_time..] { center.head.send(Server.batches.remove(batch)) }
     for number in 0..late {
       _ = center.head.send(Server.batches.add(state.Name("B{number}")))
     }
 
-    expect verdicts(center.head.open_tab("/tests/{id}")).last() == match (on_time, late) {
-      (0, 0) => "Listed, but there are no batches"
-      (_, 0) => "On the list"
-      (_, 1) => "Listed, but late in B0 (no teacher)"
-      (_, 2) => "Listed, but late in B0 and B1"
-      else => "Listed, but late in 3 batches"
-    }
+    expect verdicts(center.head.open_tab("/tests/{center.major}")).first()
+      == match (on_time, late) {
+        (0, 0) => "Listed, but there are no batches"
+        (_, 0) => "On the list"
+        (_, 1) => "Listed, but late in B0 (no teacher)"
+        (_, 2) => "Listed, but late in B0 and B1"
+        else => "Listed, but late in 3 batches"
+      }
   })
 }

@@ -5,6 +5,7 @@ import server/backend { Now, Staff, Tx, User }
 import server/private_rows { Private }
 import ../share/calendar { is_within_two_years, today_at }
 import ./access { Faculty }
+import ./batches { BatchName }
 import ./coverage { SubjectCoverage }
 import ./naming
 import ./notices { Notice }
@@ -32,16 +33,16 @@ export query list(user: User, db: State, now: Now) -> ExamList {
 }
 
 pub fn summarize(center: Snapshot, exam: Exam) -> ExamSummary {
+  strands = center.strands_for(exam.details.batch_ids)
   ExamSummary {
     exam,
-    qualifying: coverage.count(center.strands, :qualifies, exam.details.date),
-    held_back: coverage.count(center.strands, :held_back, exam.details.date),
+    qualifying: coverage.count(strands, :qualifies, exam.details.date),
+    held_back: coverage.count(strands, :held_back, exam.details.date),
     slipped: slips.count_chapters(center, exam),
   }
 }
 
-pub data BatchName { key id: Text, name: Text }
-
+// `batches` has those that sit it.
 pub data ExamPage {
   summary: ExamSummary,
   notice: Notice?,
@@ -67,17 +68,25 @@ export query page(user: User, db: State, now: Now, id: Text) -> ExamPage {
     notice: notices.find(db, id),
     slips: slips.flagged_for(db, viewer, center).filter(slip => slip.exam_id == id),
     swaps: swaps.find(center, [exam], _ => true),
-    batches: db.batches.all().map(row => BatchName { id: row.key(), name: row.value().name }),
-    subjects: center.strands.map(it => coverage.of_strand(it, exam.details.date, center.calendar, center.today)),
+    batches: batches.all_names(db).filter(batch => exam.is_for(batch.id)),
+    subjects: center.strands_for(exam.details.batch_ids)
+      .map(it => coverage.of_strand(it, exam.details.date, center.calendar, center.today)),
     today: center.today,
     may_manage: viewer.may_manage(),
   }
 }
 
-// The ids of the chapters that would qualify for a test on this day, for trying out a date.
-export query qualifying(user: User, db: State, now: Now, day: Date) -> List<Text> {
+// The ids of the chapters that would qualify for a test on this day, for trying out a date or a
+// choice of batches.
+export query qualifying(
+  user: User,
+  db: State,
+  now: Now,
+  day: Date,
+  batch_ids: List<Text>? = none,
+) -> List<Text> {
   center = take_snapshot(db, access.faculty(user), now)
-  center.strands.flat_map(strand => {
+  center.strands_for(batch_ids).flat_map(strand => {
     strand.subject.chapters
       .map(chapter => chapter.id)
       .filter(id => coverage.verdict_on(strand.courses, id, day) is :qualifies)

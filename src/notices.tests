@@ -78,15 +78,16 @@ test "a slip, a new batch and a renamed chapter all leave the students' list as 
     before = board_for(student)
 
     center.iyer.slip(:remove(center.waves))
-    batch = center.head.send(Server.batches.add("Nakula"))
+    _ = center.head.send(Server.batches.add("Nakula"))
     renaming =
       Edit.of(ChapterDetails { name: "Waves", days: 3 }, ChapterDetails { name: "Sound", days: 3 })
     _ = center.head.send(Server.syllabus.edit_chapter(center.physics, center.waves, renaming))
     expect board_for(student) == before
 
     // The new name only reaches them with an announcement, which points it out.
-    for late in [batch, copy center.iyer.batch] { center.head.send(Server.batches.remove(late)) }
-    center.head.send(center.announcing(id, [center.waves], reason: "A better name"))
+    center.head.send(center.announcing(id, [center.waves], reason: "A better name", batch_ids: [
+      center.verma.batch,
+    ]))
     update = board_for(student).upcoming[0].updates[0]
     expect (update.removed, update.added) == (["Waves (Physics)"], ["Sound (Physics)"])
   })

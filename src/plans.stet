@@ -92,7 +92,7 @@ fn after_change(
   claim if succeeds and shown is some(expected) { result.plan == expected }
   claim if succeeds and are_in_order(saved.plan.slots) { are_in_order(result.plan.slots) }
   claim if succeeds {
-    db.explains_slips(key.1, saved.plan, result, db.calendar(), today_at(now))
+    db.explains_slips(key, saved.plan, result, db.calendar(), today_at(now))
   }
 
   center = take_snapshot(db, viewer, now)
@@ -104,7 +104,7 @@ fn after_change(
 
   check_in_syllabus(plan, strand.subject)
   at_stake = center.stakes(strand, key.0)
-  proof snapshot.stakes_have_every_list(at_stake, center, strand, db)
+  proof snapshot.stakes_have_every_list(at_stake, center, strand, key.0, db)
   effects = stakes.of_change(saved.plan, plan, at_stake, center.calendar, center.today)
   SavedPlan {
     plan,

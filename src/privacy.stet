@@ -36,7 +36,7 @@ pub type Query =
   | syllabus_list
   | exam_list
   | exam_page(id: Text)
-  | qualifying(day: Date)
+  | qualifying(day: Date, batch_ids: List<Text>?)
   | plan_page(batch_id: Text, subject_id: Text)
   | slip_count
 
@@ -47,7 +47,7 @@ fn refusal_of(query: Query, user: User, db: State, now: Moment) -> CallError? {
     :syllabus_list => { _ = syllabus.list(user, db) }
     :exam_list => { _ = exams.list(user, db, now) }
     :exam_page(id) => { _ = exams.page(user, db, now, id) }
-    :qualifying(day) => { _ = exams.qualifying(user, db, now, day) }
+    :qualifying(day, batch_ids) => { _ = exams.qualifying(user, db, now, day, batch_ids) }
     :plan_page(batch_id, subject_id) => { _ = plans.page(user, db, now, batch_id, subject_id) }
     :slip_count => { _ = slips.count(user, db, now) }
   } catch failure {

@@ -77,7 +77,7 @@ spec fn Change.explains_every_slip(self, reader: Reader, calendar: Calendar) -> 
   every key: CourseKey {
     (was, changed) = (@before.saved_plan(reader, key).plan, @after.saved_plan(reader, key))
     if @after.batches.has(key.0) and @after.subjects.has(key.1) and changed.plan != was {
-      @before.explains_slips(key.1, was, changed, calendar, @today)
+      @before.explains_slips(key, was, changed, calendar, @today)
     }
   }
 }
@@ -94,7 +94,7 @@ fn Change.gives_reasons(self, reader: Reader, calendar: Calendar) -> Bool {
     was = @before.plans.get(key)?.read(reader)?.plan else Plan {}
     changed = @after.plans.get(key)?.read(reader) else SavedPlan { plan: Plan {} }
     if changed.plan != was
-        and not has_reasons(@before, coming, key.1, was, changed, calendar, @today) {
+        and not has_reasons(@before, coming, key, was, changed, calendar, @today) {
       return false
     }
   }
@@ -105,14 +105,14 @@ fn Change.gives_reasons(self, reader: Reader, calendar: Calendar) -> Bool {
 fn has_reasons(
   db: State,
   coming: [(Text, Int, Announcement)],
-  subject_id: Str,
+  key: CourseKey,
   was: Plan,
   changed: SavedPlan,
   calendar: Calendar,
   today: Date,
 ) -> Bool {
   claim if db.are_coming_lists(coming, today) {
-    result == db.explains_slips(subject_id, was, changed, calendar, today)
+    result == db.explains_slips(key, was, changed, calendar, today)
   }
 
   (before, after) = (Forecast(was, calendar, today), Forecast(changed.plan, calendar, today))
@@ -123,7 +123,8 @@ fn has_reasons(
     is_planned_late = was.is_planned_before(chapter, day, today)
       and not changed.plan.is_planned_before(chapter, day, today)
     not (is_expected_late or is_planned_late)
-      or not db.has_chapter(subject_id, chapter)
+      or not latest.is_for(key.0)
+      or not db.has_chapter(key.1, chapter)
       or changed.excuses.any(it => {
         it.exam_id == id
           and it.chapter_id == chapter
@@ -155,10 +156,27 @@ fn Change.is_in_time(self) -> Bool {
   })
 }
 
+// A cancellation keeps the batches that the test had. Any other names some, as they're called now.
+fn Change.names_batches(self) -> Bool {
+  @after.announcements.all_changes(@before.announcements, ((id, number), _, added) => {
+    announcement = added else return true
+    if announcement.is_canceled {
+      return number > 1
+        and @before.announcements.get((id, number - 1)) is some(last)
+        and last.batches == announcement.batches
+    }
+
+    batches = announcement.batches else return false
+    not batches.is_empty()
+      and batches.all(it => @after.batches.get(it.id) is some(batch) and batch.name == it.name)
+  })
+}
+
 fn Change.is_fair(self, reader: Reader) -> Bool {
   @after.announcements.all_changes(@before.announcements, (_, _, added) => {
     announcement = added else return true
-    announcement.topics.all(topic => @after.is_ready(reader, topic, announcement.exam.date, @today))
+    (batches, day) = (announcement.batches else [], announcement.exam.date)
+    announcement.topics.all(topic => @after.is_ready(reader, batches, topic, day, @today))
   })
 }
 

@@ -72,7 +72,9 @@ spec fn is_late(exam: Exam, chapter: Chapter, course: Course, today: Date) -> Bo
 }
 
 spec fn misses(exam: Exam, chapter: Chapter, course: Course) -> Bool {
-  exam.listed.has(chapter.id) and not is_in_time(course.forecast, chapter.id, exam.details.date)
+  exam.is_for(course.batch_id)
+    and exam.listed.has(chapter.id)
+    and not is_in_time(course.forecast, chapter.id, exam.details.date)
 }
 
 spec fn is_about(slip: Slip, exam: Exam, chapter: Chapter, course: Course) -> Bool {
@@ -172,6 +174,7 @@ fn of_chapter(exam: Exam, chapter: Chapter, strand: Strand, today: Date) -> List
 
   if not exam.listed.has(chapter.id) { return [] }
   holding_back(strand.courses, chapter.id, exam.details.date)
+    .filter(course => exam.is_for(course.batch_id))
     .map(course => describe(exam, chapter, course, strand.subject))
 }
 
@@ -205,8 +208,8 @@ fn cause_of(course: Course, chapter_id: Str, subject: Subject) -> Cause {
 
 // ## Which flags there have to be, by the saved rows
 
-// Whether the announcement that stands for a coming test lists a chapter that this course's saved
-// plan isn't expected to finish in time.
+// Whether the announcement that stands for a coming test is for this course's batch, and lists a
+// chapter that its saved plan isn't expected to finish in time.
 pub spec fn is_slipping(
   db: State,
   viewer: Faculty,
@@ -215,12 +218,15 @@ pub spec fn is_slipping(
   chapter_id: Str,
   key: CourseKey,
 ) -> Bool {
-  db.batches.row(key.0) is not none and db.has_chapter(key.1, chapter_id) and any day: Date {
-    db.lists(exam_id, chapter_id, day)
-      and today <= day
-      and not (viewer.saved_forecast(db, key, today) is some(forecast)
-        and is_in_time(forecast, chapter_id, day))
-  }
+  db.batches.row(key.0) is not none
+    and db.is_sat_by(exam_id, key.0)
+    and db.has_chapter(key.1, chapter_id)
+    and any day: Date {
+      db.lists(exam_id, chapter_id, day)
+        and today <= day
+        and not (viewer.saved_forecast(db, key, today) is some(forecast)
+          and is_in_time(forecast, chapter_id, day))
+    }
 }
 
 // Whether any reason on this flag was saved for its chapter and its test, has the name of whoever

@@ -9,6 +9,9 @@ import ./center { one_batch_center, planned_center }
 import ./exams
 import ./plans
 import ./main { play }
+import ./old_release { play_upgraded }
+import ./people { invited }
+import ./syllabus
 import ./state { Excuse, Holiday, Reason, put_plan, sample_state, units_on }
 import ./home
 
@@ -87,15 +90,18 @@ test "a chapter that isn't marked as taught is flagged on the test day, and not 
   })
 }
 
-test "a new batch raises a flag, which is the head's until it has a teacher" with test_tabs {
-  play(() => {
-    center = planned_center()
-    _ = center.announced("Major 1", 21, [center.waves])
-    batch = center.head.send(Server.batches.add("Nakula"))
-    expect flags(center.head.open_tab("/"))
-      == ["Waves in Nakula (no teacher)", "It's on Major 1, Sun 21 Mar, but it isn't in the plan."]
-    center.head.send(Server.batches.assign(batch, center.physics, center.verma.id))
-    expect count_for(center.verma.client) == 1
+test "a new batch raises a flag on an older release's test, for the head and then its teacher"
+    with test_tabs {
+  play_upgraded(center => {
+    batch = center.head.send(Server.batches.add("Sahadeva"))
+    expect flags(center.head.open_tab("/")) == [
+      "Units in Sahadeva (no teacher)",
+      "It's on Major 1, Sun 21 Mar, but it isn't in the plan.",
+    ]
+    (verma, id) = invited("Verma", :teacher)
+    physics = center.head.send(Server.syllabus.list()).subjects[0].id
+    center.head.send(Server.batches.assign(batch, physics, id))
+    expect count_for(verma) == 1
   })
 }
 

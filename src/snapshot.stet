@@ -8,9 +8,17 @@ import ../share/forecast { is_in_time }
 import ../share/stakes { Stake }
 import ./access { Faculty }
 import ./courses { Course }
-import ./state { Name, State, Subject }
+import ./state { CourseKey, Name, State, Subject }
 
-pub data ExamDetails { name: Name, date: Date }
+// `batch_ids` says who sits it, and is none for all batches, including any that are added later.
+pub data ExamDetails { name: Name, date: Date, batch_ids: List<Text>? = none }
+
+pub fn is_among(batch_id: Str, batch_ids: List<Text>?) -> Bool {
+  claim result == (batch_ids is none or (batch_ids is some(ids) and ids.has(batch_id)))
+
+  batch_ids?.has(batch_id) else true
+}
+
 pub type Status = draft | announced | canceled
 
 // `listed` has the ids of the chapters that students have been told of, and `version` counts the
@@ -59,7 +67,11 @@ pub fn find_exam(db: State, viewer: Faculty, id: Str) -> Exam {
   if db.latest_announcement(id) is some((version, latest)) {
     return Exam {
       id,
-      details: ExamDetails { name: latest.exam.name, date: latest.exam.date },
+      details: ExamDetails {
+        name: latest.exam.name,
+        date: latest.exam.date,
+        batch_ids: latest.batches.map(named => named.map(it => it.id)),
+      },
       status: if latest.is_canceled { :canceled } else { :announced },
       listed: latest.topics.map(topic => topic.chapter_id),
       version,
@@ -74,24 +86,42 @@ pub fn Exam.is_upcoming(self, today: Date) -> Bool {
   @status is not :canceled and @details.date >= today
 }
 
-// What each coming exam needs from one batch's plan for this subject.
+pub fn Exam.is_for(self, batch_id: Str) -> Bool { is_among(batch_id, @details.batch_ids) }
+
+// The same subject, with only the courses of these batches.
+pub fn Strand.for_batches(self, batch_ids: List<Text>?) -> Strand {
+  Strand {
+    id: @id,
+    subject: @subject,
+    courses: @courses.filter(it => is_among(it.batch_id, batch_ids)),
+  }
+}
+
+pub fn Snapshot.strands_for(self, batch_ids: List<Text>?) -> List<Strand> {
+  @strands.map(strand => strand.for_batches(batch_ids))
+}
+
+// What each coming exam that a batch sits needs from its plan for this subject.
 pub fn Snapshot.stakes(self, strand: Strand, batch_id: Str) -> List<Stake> {
   claim every exam in @exams {
-    if exam.is_upcoming(@today) {
+    if exam.is_upcoming(@today) and exam.is_for(batch_id) {
       any stake in result { is_stake_in(stake, exam, strand) }
     }
   }
 
   claim every stake in result {
-    has_rest_right(stake, strand, batch_id) and any exam in @exams {
-      exam.is_upcoming(@today) and is_stake_in(stake, exam, strand)
+    any exam in @exams {
+      exam.is_upcoming(@today)
+        and exam.is_for(batch_id)
+        and is_stake_in(stake, exam, strand)
+        and has_rest_right(stake, exam, strand, batch_id)
     }
   }
 
   chapters = strand.subject.chapters.map(chapter => chapter.id)
   upcoming = @exams.filter(exam => exam.is_upcoming(@today))
   name_keys = upcoming.map(exam => unicode.name_key(exam.details.name))
-  upcoming.map(exam => Stake {
+  upcoming.filter(exam => exam.is_for(batch_id)).map(exam => Stake {
     exam_id: exam.id,
     name: exam.details.name,
     exam: told_apart(exam.details, name_keys),
@@ -99,7 +129,9 @@ pub fn Snapshot.stakes(self, strand: Strand, batch_id: Str) -> List<Stake> {
     listed: chapters.filter(id => exam.listed.has(id)),
     ready_elsewhere: chapters.filter(id => {
       not exam.listed.has(id) and strand.courses.all(course => {
-        course.batch_id == batch_id or course.forecast.finishes_before(id, exam.details.date)
+        course.batch_id == batch_id
+          or course.forecast.finishes_before(id, exam.details.date)
+          or not exam.is_for(course.batch_id)
       })
     }),
   })
@@ -142,7 +174,8 @@ pub spec fn has_every_exam(exams: [Exam], db: State) -> Bool {
   }
 }
 
-// An exam that has been announced has the date and the chapters of its latest announcement.
+// An exam that has been announced has the date, the batches and the chapters of its latest
+// announcement.
 pub spec fn Exam.is_as_saved(self, db: State) -> Bool {
   if @status is :draft { return not db.is_announced(@id) and @listed.is_empty() }
   latest = db.announcements.row((@id, @version)) else return false
@@ -150,19 +183,21 @@ pub spec fn Exam.is_as_saved(self, db: State) -> Bool {
     and @details.date == latest.exam.date
     and (@status is :canceled) == latest.is_canceled
     and @listed == latest.topics.map(topic => topic.chapter_id)
+    and every batch_id: Text { @is_for(batch_id) == latest.is_for(batch_id) }
 }
 
 // ## What the stakes have to have
 
-// Whether each of the subject's chapters that's announced for a coming test is in that test's
-// stake.
-pub spec fn has_every_list(stakes: [Stake], db: State, subject_id: Str, today: Date) -> Bool {
+// Whether each of the course's chapters that's announced for a coming test that its batch sits is
+// in that test's stake.
+pub spec fn has_every_list(stakes: [Stake], db: State, key: CourseKey, today: Date) -> Bool {
   every exam_id: Text {
     every chapter_id: Text {
       every day: Date {
         if db.lists(exam_id, chapter_id, day)
             and today <= day
-            and db.has_chapter(subject_id, chapter_id) {
+            and db.is_sat_by(exam_id, key.0)
+            and db.has_chapter(key.1, chapter_id) {
           any stake in stakes {
             stake.exam_id == exam_id and stake.date == day and stake.listed.has(chapter_id)
           }
@@ -172,15 +207,21 @@ pub spec fn has_every_list(stakes: [Stake], db: State, subject_id: Str, today: D
   }
 }
 
-pub proof fn stakes_have_every_list(stakes: [Stake], center: Snapshot, strand: Strand, db: State) {
+pub proof fn stakes_have_every_list(
+  stakes: [Stake],
+  center: Snapshot,
+  strand: Strand,
+  batch_id: Str,
+  db: State,
+) {
   require has_every_exam(center.exams, db), db.subjects.row(strand.id) == strand.subject
   require every exam in center.exams {
-    if exam.is_upcoming(center.today) {
+    if exam.is_upcoming(center.today) and exam.is_for(batch_id) {
       any stake in stakes { is_stake_in(stake, exam, strand) }
     }
   }
 
-  claim has_every_list(stakes, db, strand.id, center.today)
+  claim has_every_list(stakes, db, (batch_id, strand.id), center.today)
 }
 
 // Whether it's this exam's stake, and has just those of the subject's chapters that are announced.
@@ -193,21 +234,22 @@ pub spec fn is_stake_in(stake: Stake, exam: Exam, strand: Strand) -> Bool {
     }
 }
 
-// Whether `ready_elsewhere` has each other chapter that the other batches have ready, and no more.
-pub spec fn has_rest_right(stake: Stake, strand: Strand, batch_id: Str) -> Bool {
-  (every chapter in stake.ready_elsewhere {
-    strand.is_ready_apart_from(batch_id, chapter, stake.date)
-  })
+// Whether `ready_elsewhere` has each other chapter that the exam's other batches have ready,
+// and no more.
+pub spec fn has_rest_right(stake: Stake, exam: Exam, strand: Strand, batch_id: Str) -> Bool {
+  (every chapter in stake.ready_elsewhere { strand.is_ready_apart_from(batch_id, chapter, exam) })
     and every chapter in strand.subject.chapters {
       if not stake.listed.has(chapter.id)
-          and strand.is_ready_apart_from(batch_id, chapter.id, stake.date) {
+          and strand.is_ready_apart_from(batch_id, chapter.id, exam) {
         stake.ready_elsewhere.has(chapter.id)
       }
     }
 }
 
-pub spec fn Strand.is_ready_apart_from(self, batch_id: Str, chapter: Str, test_day: Date) -> Bool {
+pub spec fn Strand.is_ready_apart_from(self, batch_id: Str, chapter: Str, exam: Exam) -> Bool {
   every course in @courses {
-    course.batch_id == batch_id or is_in_time(course.forecast, chapter, test_day)
+    course.batch_id == batch_id
+      or not exam.is_for(course.batch_id)
+      or is_in_time(course.forecast, chapter, exam.details.date)
   }
 }

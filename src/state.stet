@@ -81,13 +81,18 @@ pub data SavedExam { name: Name, date: Date }
 // syllabus doesn't change the list.
 pub data SavedTopic { subject_id: Text, subject: Text, chapter_id: Text, chapter: Text }
 
+// A batch that an announcement names. It too keeps the name that students were given.
+pub data Sitter { id: Text, name: Text }
+
 // What students were told about an exam at one time. The first for each exam needs no `reason`.
+// Older releases named no `batches`, and their announcements are for all of them.
 pub data Announcement {
   exam: SavedExam,
   topics: List<SavedTopic>,
   is_canceled: Bool,
   reason: Reason,
   at: Moment,
+  batches: List<Sitter>? = none,
 }
 
 // The owner of every private row. Teachers and the head share them, and students never see one.
@@ -179,8 +184,10 @@ pub State is saved_state.Stored {
     proved require reasons
     timing = tx.keeps_rule("a test that's over or canceled isn't announced", change.is_in_time())
     proved require timing
+    sitters = tx.keeps_rule("an announcement names its batches", change.names_batches())
+    proved require sitters
     fairness =
-      tx.keeps_rule("every batch finishes what's announced in time", change.is_fair(reader))
+      tx.keeps_rule("each of its batches finishes what's announced in time", change.is_fair(reader))
     proved require fairness
 
     // Flags and swaps go through the syllabus, so they'd miss a listed chapter that wasn't in it.
@@ -229,26 +236,27 @@ pub spec fn State.has_orderly_plans(self, reader: Reader) -> Bool {
 
 pub proof fn new_state_is_valid(reader: Reader) { claim State {}.has_orderly_plans(reader) }
 
-// Whether there are batches, and every one is expected to finish this chapter before the test day.
+// Whether `batches` has any, and every one is expected to finish this chapter before the test day.
 pub fn State.is_ready(
   self,
   reader: Reader,
+  batches: [Sitter],
   topic: SavedTopic,
   test_day: Date,
   today: Date,
 ) -> Bool {
   // The rule and the mutation both call this, so only this claim would notice a mistake in it.
   claim result
-    == (@batches.size() > 0 and every (batch_id, _) in @batches.entries() {
-      @saved_forecast(reader, (batch_id, topic.subject_id), today) is some(forecast)
+    == (batches.size > 0 and every batch in batches {
+      @saved_forecast(reader, (batch.id, topic.subject_id), today) is some(forecast)
         and is_in_time(forecast, topic.chapter_id, test_day)
     })
 
   // Whatever is expected, every plan's own dates are in time, and on the test day it's marked.
   claim if result {
-    every (batch_id, _) in @batches.entries() {
+    every batch in batches {
       is_planned_in_time(
-        @saved_slots(reader, (batch_id, topic.subject_id)),
+        @saved_slots(reader, (batch.id, topic.subject_id)),
         topic.chapter_id,
         test_day,
         today,
@@ -257,8 +265,8 @@ pub fn State.is_ready(
   }
 
   calendar = @calendar()
-  forecasts = @batches.all().keys().map(batch_id => {
-    plan = @plans.get((batch_id, topic.subject_id))?.read(reader)?.plan else Plan {}
+  forecasts = batches.map(batch => {
+    plan = @plans.get((batch.id, topic.subject_id))?.read(reader)?.plan else Plan {}
     Forecast(plan, calendar, today)
   })
 

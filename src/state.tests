@@ -31,8 +31,11 @@ pub fn units_on(day: Int, reason: Reason = "") -> Announcement {
     is_canceled: false,
     reason,
     at: Moment.epoch(),
+    batches: sitters(["a", "b"]),
   }
 }
+
+pub fn sitters(ids: [Text]) -> List<Sitter> { ids.map(id => Sitter { id, name: id }) }
 
 pub fn put_plan(edit db: State, batch_id: Str, slots: [Slot], excuses: List<Excuse> = []) {
   db.plans.put((batch_id, "physics"), Private(faculty_owner, SavedPlan {
@@ -197,13 +200,34 @@ test "a test that's over or canceled isn't announced" {
   expect not may_announce("new", 1, Announcement { ..units_on(7), topics: [] })
 }
 
-test "every batch finishes what's announced in time" {
+test "an announcement names batches that the center has, and a cancellation keeps the last ones" {
+  renamed: List<Sitter> = [Sitter { id: "a", name: "Another name" }]
+  batches = each(none, some(sitters([])), some(sitters(["a", "c"])), some(renamed))
+  expect not may_announce("new", 1, Announcement { ..units_on(14), topics: [], batches })
+
+  canceled = Announcement { ..units_on(14, reason: "Floods"), topics: [], is_canceled: true }
+  expect may_announce("coming", 2, canceled)
+  expect not may_announce("coming", 2, Announcement { ..canceled, batches })
+}
+
+test "only a batch that sits a test owes it a reason" {
+  var db = sample_state()
+  (batches, is_owed): (List<Sitter>?, Bool) =
+    each((some(sitters(["a"])), true), (some(sitters(["b"])), false), (none, true))
+  db.announcements.put(("coming", 1), Announcement { ..units_on(14), batches })
+  expect is_allowed_in(db, "verma", :teacher, it => put_plan(edit it, "a", [])) == not is_owed
+}
+
+test "each of its batches finishes what's announced in time" {
   expect may_announce("new", 1, units_on(14))
   expect not may_announce("new", 1, units_on(13))
-  expect not is_allowed("head", :head, db => {
-    db.batches.put("c", Batch { name: "Has no plan" })
-    db.announcements.put(("new", 1), units_on(14))
-  })
+  expect may_announce("new", 1, Announcement { ..units_on(13), batches: sitters(["a"]) })
+  is_named = each(true, false)
+  expect is_allowed("head", :head, db => {
+    db.batches.put("c", Batch { name: "c" })  // It has no plan.
+    batches = sitters(["a", if is_named { "c" } else { "b" }])
+    db.announcements.put(("new", 1), Announcement { ..units_on(14), batches })
+  }) == not is_named
 }
 
 test "nothing is announced while there are no batches" {

@@ -97,9 +97,9 @@ fn acceptable_trials(
   }
 
   trials = swap_search.best_swaps(situation, stake)
-  prove snapshot.has_rest_right(stake, strand, course.batch_id)
   prove every exam in center.exams {
-    if snapshot.is_stake_in(stake, exam, strand) {
+    if snapshot.is_stake_in(stake, exam, strand)
+        and snapshot.has_rest_right(stake, exam, strand, course.batch_id) {
       (stake.listed.is_empty() or not exam.listed.is_empty()) and every trial in trials {
         helps(exam, strand, course, trial.forecast)
           and costs_nothing(exam, strand, course, trial.forecast)
@@ -107,7 +107,7 @@ fn acceptable_trials(
     }
   }
 
-  prove every trial in trials { keeps_lists(center, strand, course.forecast, trial.forecast) }
+  prove every trial in trials { keeps_lists(center, strand, course, trial.forecast) }
   prove every trial in trials { keeps_syllabus_order(strand, course.plan, trial.after) }
   trials
 }
@@ -174,24 +174,26 @@ spec fn is_acceptable(
   course: Course,
 ) -> Bool {
   opaque
-  keeps_lists(center, strand, course.forecast, forecast)
+  keeps_lists(center, strand, course, forecast)
     and keeps_syllabus_order(strand, course.plan, after)
     and any exam in center.exams {
       exam.id == exam_id
         and exam.is_upcoming(center.today)
+        and exam.is_for(course.batch_id)
         and helps(exam, strand, course, forecast)
         and costs_nothing(exam, strand, course, forecast)
     }
 }
 
-// It brings into time a chapter that's announced for the test, or that no other batch holds back.
+// It brings into time a chapter that's announced for the test, or that none of its other
+// batches holds back.
 spec fn helps(exam: Exam, strand: Strand, course: Course, after: Forecast) -> Bool {
   day = exam.details.date
   any it in after.chapters {
     is_in_time(after, it.chapter, day)
       and not is_in_time(course.forecast, it.chapter, day)
       and (exam.listed.has(it.chapter)
-        or strand.is_ready_apart_from(course.batch_id, it.chapter, day))
+        or strand.is_ready_apart_from(course.batch_id, it.chapter, exam))
   }
 }
 
@@ -199,17 +201,19 @@ spec fn helps(exam: Exam, strand: Strand, course: Course, after: Forecast) -> Bo
 spec fn costs_nothing(exam: Exam, strand: Strand, course: Course, after: Forecast) -> Bool {
   day = exam.details.date
   every chapter in strand.subject.chapters {
-    if exam.listed.is_empty() and strand.is_ready_apart_from(course.batch_id, chapter.id, day) {
+    if exam.listed.is_empty() and strand.is_ready_apart_from(course.batch_id, chapter.id, exam) {
       not is_made_late(course.forecast, after, chapter.id, day)
     }
   }
 }
 
-spec fn keeps_lists(center: Snapshot, strand: Strand, before: Forecast, after: Forecast) -> Bool {
+spec fn keeps_lists(center: Snapshot, strand: Strand, course: Course, after: Forecast) -> Bool {
   every exam in center.exams {
     every chapter in strand.subject.chapters {
-      if exam.is_upcoming(center.today) and exam.listed.has(chapter.id) {
-        not is_made_late(before, after, chapter.id, exam.details.date)
+      if exam.is_upcoming(center.today)
+          and exam.is_for(course.batch_id)
+          and exam.listed.has(chapter.id) {
+        not is_made_late(course.forecast, after, chapter.id, exam.details.date)
       }
     }
   }
@@ -234,13 +238,16 @@ spec fn is_situation_of(
     and situation.today == center.today
     and identical(situation.calendar, center.calendar)
     and (every exam in center.exams {
-      if exam.is_upcoming(center.today) {
+      if exam.is_upcoming(center.today) and exam.is_for(course.batch_id) {
         any stake in situation.stakes { snapshot.is_stake_in(stake, exam, strand) }
       }
     })
     and (every stake in situation.stakes {
-      snapshot.has_rest_right(stake, strand, course.batch_id) and any exam in center.exams {
-        exam.is_upcoming(center.today) and snapshot.is_stake_in(stake, exam, strand)
+      any exam in center.exams {
+        exam.is_upcoming(center.today)
+          and exam.is_for(course.batch_id)
+          and snapshot.is_stake_in(stake, exam, strand)
+          and snapshot.has_rest_right(stake, exam, strand, course.batch_id)
       }
     })
     and every chapter in strand.subject.chapters {

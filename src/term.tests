@@ -27,9 +27,11 @@ type Days = Int where 1 <= it <= 8
 type Day = Int where 1 <= it <= 28
 type Replanning = delay(Days) | put_last | take_out | put_back | finish | catch_up | reopen
 
+type Audience = all | arjuna | bhima | first_two | nobody
+
 // With `is_careful`, the head leaves out the chapters that don't qualify.
 type Step =
-  | announce(Paper, left_out: Topic?, day: Day, is_careful: Bool)
+  | announce(Paper, left_out: Topic?, day: Day, is_careful: Bool, audience: Audience)
   | cancel(Paper)
   | replan(Teacher, Topic, Replanning, gives_reason: Bool)
   | exchange_courses
@@ -46,7 +48,8 @@ const put_back_days = 2
 
 // ## The model
 
-data Told { day: Int, topics: List<Topic>, is_canceled: Bool, reason: Text }
+// `batches` has their numbers.
+data Told { day: Int, topics: List<Topic>, batches: List<Int>, is_canceled: Bool, reason: Text }
 
 data Model {
   ids: List<Text>,  // of the chapters
@@ -134,10 +137,20 @@ fn Model.is_done_as_planned(self, plan: Plan, topic: Topic, day: Int) -> Bool {
   )
 }
 
-fn Model.qualifying(self, day: Int) -> List<Topic> {
-  Topic.all.filter(
-    topic => List.filled_by(@plans.size, at => at).all(at => @is_done(at, topic, day))
-  )
+fn Model.all_batches(self) -> List<Int> { List.filled_by(@plans.size, at => at) }
+
+fn Model.batches_in(self, audience: Audience) -> List<Int> {
+  match audience {
+    :all => @all_batches()
+    :arjuna => [0]
+    :bhima => [1]
+    :first_two => [0, 1]
+    :nobody => []
+  }
+}
+
+fn Model.qualifying(self, day: Int, batches: [Int]) -> List<Topic> {
+  Topic.all.filter(topic => not batches.is_empty() and batches.all(at => @is_done(at, topic, day)))
 }
 
 // Returns what stands for a test that's still to come.
@@ -152,7 +165,7 @@ fn Model.slips(self) -> List<(Paper, Topic, Int)> {
   for paper in Paper.all {
     told = @coming(paper) else continue
     for topic in told.topics {
-      for at in 0..@plans.size {
+      for at in told.batches {
         if not @is_done(at, topic, told.day) { found.push((paper, topic, at)) }
       }
     }
@@ -187,15 +200,26 @@ fn is_accepted(person: TestClient, call: ExportCall<()>) -> Bool {
   true
 }
 
+fn Term.batch_ids(self, batches: [Int]) -> List<Text> {
+  batches.map(at => if at < 2 { @center.first_two_batches()[at] } else { @third_batch else never })
+}
+
 fn Term.announce(edit self, paper: Paper, take told: Told, reason: Reason) {
   history = copy @model.told[Int(paper)]
   is_news = history.is_empty()
-    or (@model.coming(paper) is some(last) and (last.day, last.topics) != (told.day, told.topics))
-  is_fair =
-    not told.topics.is_empty() and told.topics.all(it => @model.qualifying(told.day).has(it))
+    or (@model.coming(paper) is some(last)
+      and (last.day, last.topics, last.batches) != (told.day, told.topics, told.batches))
+  is_fair = not told.topics.is_empty()
+    and told.topics.all(it => @model.qualifying(told.day, told.batches).has(it))
   is_valid = is_news and is_fair and told.day >= @model.today
   chapters = told.topics.map(it => @model.ids[Int(it)])
-  call = @center.announcing(@exam_ids[Int(paper)], chapters, reason: reason, day: told.day)
+  call = @center.announcing(
+    @exam_ids[Int(paper)],
+    chapters,
+    reason: reason,
+    day: told.day,
+    batch_ids: @batch_ids(told.batches),
+  )
   expect is_accepted(@center.head, call) == is_valid
   if is_valid { @model.told[Int(paper)].push(told) }
 }
@@ -205,7 +229,7 @@ fn Term.cancel(edit self, paper: Paper, reason: Reason) {
   coming = @model.coming(paper)
   expect is_accepted(@center.head, call) == (coming is not none)
   if coming is some(last) {
-    @model.told[Int(paper)].push(Told { day: last.day, topics: [], is_canceled: true, reason })
+    @model.told[Int(paper)].push(Told { ..last, topics: [], is_canceled: true, reason })
   }
 }
 
@@ -291,10 +315,16 @@ fn Term.pass(edit self, days: Int) {
 
 fn Term.play_step(edit self, step: Step, reason: Reason) {
   match step {
-    :announce(paper, left_out, day, is_careful) => {
-      offered = if is_careful { @model.qualifying(day) } else { Topic.all.filter(_ => true) }
+    :announce(paper, left_out, day, is_careful, audience) => {
+      batches = @model.batches_in(audience)
+      offered = if is_careful {
+        @model.qualifying(day, batches)
+      } else {
+        Topic.all.filter(_ => true)
+      }
+
       topics = offered.filter(it => it != left_out)
-      @announce(paper, Told { day, topics, is_canceled: false, reason }, reason)
+      @announce(paper, Told { day, topics, batches, is_canceled: false, reason }, reason)
     }
     :cancel(paper) => @cancel(paper, reason)
     :replan(teacher, topic, replanning, gives_reason) => {
@@ -370,7 +400,12 @@ fn Term.check(self) {
   @check_board()
   for day in [@model.today, 14, 21] {
     expect @center.head.send(Server.exams.qualifying(march(day)))
-      == @model.qualifying(day).map(it => @model.ids[Int(it)])
+      == @model.qualifying(day, @model.all_batches()).map(it => @model.ids[Int(it)])
+  }
+
+  for summary in @center.head.send(Server.exams.list()).upcoming {
+    told = @model.told[@exam_ids.find(summary.exam.id) else never].last() else continue
+    expect summary.qualifying == @model.qualifying(told.day, told.batches).size
   }
 }
 
@@ -390,7 +425,7 @@ fn play_term(steps: [Step]) {
 
     exam_ids = [center.add_exam("Minor", 14), center.add_exam("Major", 21)]
     var term = Term { center, student: joined("riya"), exam_ids, model }
-    term.play_step(:announce(:major, none, 21, false), "")
+    term.play_step(:announce(:major, none, 21, false, :all), "")
     for at, step in steps {
       term.play_step(step, Reason("Step {at}"))
       term.check()
@@ -406,14 +441,14 @@ test "the server agrees with a plain model of a term" (steps: Steps) {
 test "a flag doesn't show the reason for an earlier slip, which a later test day put right" {
   play_term([
     :replan(:iyer, :waves, :delay(2), true),
-    :announce(:major, none, 25, false),
+    :announce(:major, none, 25, false, :all),
     :pass_to_test_day(:major),
   ])
 }
 
 test "a chapter that slips for two tests in turn keeps the reason that was given for each" {
   play_term([
-    :announce(:minor, none, 23, false),
+    :announce(:minor, none, 23, false, :all),
     :replan(:iyer, :waves, :delay(2), true),
     :replan(:iyer, :waves, :delay(2), true),
   ])
@@ -421,7 +456,7 @@ test "a chapter that slips for two tests in turn keeps the reason that was given
 
 test "a flag doesn't show the reason for an earlier slip, which removing a holiday put right" {
   play_term([
-    :announce(:major, none, 24, false),
+    :announce(:major, none, 24, false, :all),
     :add_holiday(2, 1),
     :replan(:iyer, :waves, :delay(3), true),
     :remove_holiday,

@@ -37,7 +37,7 @@ view ProposalForm(choices: Choices) {
   // that leaves the syllabus has no box, and so isn't chosen.
   var ticked = first_choice(choices)
   live chosen = @chapters.map(it => it.id).filter(id => @ticked.has(id))
-  live latest = Server.exams.qualifying(@test_day)
+  live latest = Server.exams.qualifying(@test_day, @exam.details.batch_ids)
   live qualifying = calls.keep_previous(@latest)
   live ready = @qualifying.value else @chapters.filter(it => it.qualifies).map(it => it.id)
   live late = @chapters.filter(it => @chosen.has(it.id) and not @ready.has(it.id))
@@ -46,7 +46,7 @@ view ProposalForm(choices: Choices) {
     skip if running
 
     date = @day else return
-    details = ExamDetails { name, date }
+    details = ExamDetails { name, date, batch_ids: @exam.details.batch_ids }
     proposal = Proposal { details, chapters: @chosen, reason: reason else "" }
     await Server.announcing.announce(@decision.seen, proposal)
     toasts.show("Students can see it now.", kind: :success)

@@ -70,7 +70,13 @@ fn with_moves(page: PlanPage, pending: [Change]) -> Plan {
   plan
 }
 
-view SlotRow(page: PlanPage, slot: Slot, forecast: Forecast, overdue: [Text] = [], children: view()) {
+view SlotRow(
+  page: PlanPage,
+  slot: Slot,
+  forecast: Forecast,
+  overdue: [Text] = [],
+  children: view(),
+) {
   <div class="slot">
     <div class="slot-facts">
       <div>

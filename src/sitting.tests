@@ -1,0 +1,101 @@
+// Tests that only some batches sit, in the center whose batches opened in phases.
+import server/scenarios { TestClient }
+import ../share/calendar { march }
+import ../share/changes { Change }
+import ./batches
+import ./center { Center, phased_major }
+import ./exams
+import ./home
+import ./main { play }
+import ./plans
+
+with scenarios
+
+pub fn flags_of(person: TestClient) -> List<Text> {
+  :desk(desk) = person.send(Server.home.page()) else panic("they're one of the faculty")
+  desk.slips.map(slip => "{slip.chapter} in {slip.batch}")
+}
+
+// Each chapter that doesn't qualify, with the batches that hold it back.
+fn Center.held(self, id: Str) -> List<Text> {
+  @head.send(Server.exams.page(id)).subjects[0].chapters
+    .filter(chapter => chapter.verdict is not :qualifies)
+    .map(chapter => "{chapter.name}: {chapter.holders.map(it => it.batch).join(", ")}")
+}
+
+test "a new batch doesn't sit a test that's been announced, but holds back one that hasn't" {
+  play(() => {
+    (center, _, major) = phased_major()
+    expect flags_of(center.head).is_empty()
+    (second, third) = (center.announced("Second", 21, [center.units]), center.add_exam("Third", 28))
+    _ = center.head.send(Server.batches.add("Sahadeva"))
+
+    expect flags_of(center.head).is_empty() and center.held(major).is_empty()
+    expect center.head.send(Server.exams.page(second)).batches.map(it => it.name)
+      == ["Arjuna", "Bhima", "Nakula"]
+    expect center.held(third)
+      == ["Units: Sahadeva", "Vectors: Sahadeva", "Optics: Nakula, Sahadeva"]
+  })
+}
+
+test "dropping a late batch clears its flag, and it then owes that test nothing" {
+  play(() => {
+    (center, _, id) = phased_major()
+    (head, iyer, chapters) = (center.head, center.iyer, center.all_three())
+    late = Change.reschedule(center.vectors, march(15), march(22))
+    expect iyer.change(late) fails e and e.message.ends_with("so it needs a reason.")
+    iyer.slip(late)
+    expect flags_of(head) == ["Vectors in Bhima"]
+
+    alone: List<Text> = [center.verma.batch]
+    expect head.send(center.announcing(id, chapters, batch_ids: alone)) fails e
+      and e.field == "reason"
+    head.send(center.announcing(id, chapters, reason: "Bhima will sit it later", batch_ids: alone))
+    expect flags_of(head).is_empty() and flags_of(iyer.client).is_empty()
+    page = iyer.client.send(Server.plans.page(iyer.batch, center.physics))
+    expect page.stakes.is_empty() and page.swaps.is_empty()
+
+    adding = center.announcing(id, chapters, reason: "Back", batch_ids: center.first_two_batches())
+    expect head.send(adding) fails e
+      and e.message == "Vectors doesn't qualify. It won't be finished before the test day in Bhima."
+    iyer.change(:remove(center.optics))
+  })
+}
+
+test "a batch that's added to a test has to be ready for it, and then owes it a reason" {
+  play(() => {
+    (center, rao, id) = phased_major()
+    late = Change.reschedule(center.units, march(15), march(22))
+    rao.change(late)
+    expect flags_of(center.head).is_empty()
+    rao.change(:reschedule(center.units, march(15), march(20)))
+
+    all = center.first_two_batches() + [rao.batch]
+    expect center.head.send(
+      center.announcing(id, center.all_three(), reason: "Why", batch_ids: all)
+    ) fails e
+      and e.message
+        == "Vectors doesn't qualify. It won't be finished before the test day in Nakula."
+    center.head.send(center.announcing(id, [center.units], reason: "Why", batch_ids: all))
+
+    expect rao.change(late) fails e
+      and e.message == "That makes Units late for Major 1, so it needs a reason."
+    rao.slip(late)
+    expect flags_of(center.head) == ["Units in Nakula"]
+      and flags_of(rao.client) == ["Units in Nakula"]
+  })
+}
+
+test "each mistake in an announcement's batches is explained" {
+  play(() => {
+    (center, _, id) = phased_major()
+    (arjuna, bhima) = (center.verma.batch, center.iyer.batch)
+    (batch_ids, reason): (List<Text>, Str) = each(
+      ([], "Choose at least one batch."),
+      ([arjuna, "made-up"], "One of those batches has been removed."),
+      ([bhima, arjuna, bhima], "That's what has already been announced."),
+    )
+    call = center.announcing(id, center.all_three(), reason: "Why", batch_ids: batch_ids)
+    expect center.head.send(call) fails e and e.message == reason
+  })
+}
