@@ -104,6 +104,22 @@ pub fn State.next_listing(self, chapter_id: Str, today: Date) -> SavedExam? {
     .min_by(exam => exam.date)
 }
 
+// Returns the coming tests whose announcement names this batch, soonest first.
+pub fn State.coming_tests_of(self, batch_id: Str, today: Date) -> List<SavedExam> {
+  claim result.is_empty() == every id: Text {
+    every number: Int {
+      if @is_latest(id, number) and @announcements.row((id, number)) is some(latest) {
+        not (latest.is_open(today) and latest.names(batch_id))
+      }
+    }
+  }
+
+  @coming_lists(today)
+    .filter(((_, _, latest)) => latest.names(batch_id))
+    .map(((_, _, latest)) => latest.exam)
+    .sorted_by(exam => exam.date)
+}
+
 // Whether the announcement that stands says that the test is on this day, and has this chapter.
 pub spec fn State.lists(self, exam_id: Str, chapter_id: Str, test_day: Date) -> Bool {
   any number: Int {

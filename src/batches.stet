@@ -37,7 +37,14 @@ export mutation rename(_: Staff, edit db: State, id: Text, name: Edit<Name>) -> 
   new_name
 }
 
-export mutation remove(_: Staff, edit db: State, id: Text) {
+export mutation remove(_: Staff, edit db: State, edit tx: Tx, id: Text) {
+  tests = db.coming_tests_of(id, today_at(tx.now)).map(exam => Text(exam.name))
+  if not tests.is_empty() {
+    fail calls.invalid(
+      "Students have been told that it sits {tests.join(", ")}. Announce that it's dropped first."
+    )
+  }
+
   db.batches.remove(id)
   for subject_id in db.subjects.all().keys() {
     invariant every key: CourseKey {

@@ -172,6 +172,12 @@ fn Change.names_batches(self) -> Bool {
   })
 }
 
+fn Change.keeps_sitters(self) -> Bool {
+  @after.batches.all_changes(@before.batches, (id, _, new_batch) => {
+    new_batch is not none or @before.coming_tests_of(id, @today).is_empty()
+  })
+}
+
 fn Change.is_fair(self, reader: Reader) -> Bool {
   @after.announcements.all_changes(@before.announcements, (_, _, added) => {
     announcement = added else return true

@@ -1,7 +1,10 @@
 // Tests that only some batches sit, in the center whose batches opened in phases.
-import server/scenarios { TestClient }
+import calls { Seen }
+import tasks
+import server/scenarios { TestClient, wait }
 import ../share/calendar { march }
 import ../share/changes { Change }
+import ./announcing
 import ./batches
 import ./center { Center, phased_major }
 import ./exams
@@ -97,5 +100,46 @@ test "each mistake in an announcement's batches is explained" {
     )
     call = center.announcing(id, center.all_three(), reason: "Why", batch_ids: batch_ids)
     expect center.head.send(call) fails e and e.message == reason
+  })
+}
+
+// ## Removing a batch
+
+test "a batch can't be removed until it's dropped, or its test is canceled or over" {
+  play(() => {
+    (center, rao, id) = phased_major()
+    (head, removing) = (center.head, Server.batches.remove(center.iyer.batch))
+    head.send(Server.batches.remove(rao.batch))
+    expect head.send(removing) fails e
+      and e.message
+        == "Students have been told that it sits Major 1. Announce that it's dropped first."
+
+    match each(0..3) {
+      0 => head.send(center.announcing(id, [center.units], reason: "Why", batch_ids: [
+        center.verma.batch,
+      ]))
+      1 => head.send(Server.announcing.cancel(Seen.of(center.exam(id)), "Floods"))
+      else => {
+        wait(24h * 20)
+        expect head.send(removing) fails e and e.kind is :invalid
+        wait(24h)
+      }
+    }
+
+    head.send(removing)
+  })
+}
+
+test "if a batch is removed just as it's added to a test, only one of the two goes through" {
+  play(() => {
+    (center, rao, id) = phased_major()
+    all = center.first_two_batches() + [rao.batch]
+    both = [
+      center.announcing(id, [center.units], reason: "Why", batch_ids: all),
+      Server.batches.remove(rao.batch),
+    ]
+    first = each(0, 1)
+    replies = tasks.map_index(2, i => center.head.post_call(both[(first + i) % 2]))
+    expect replies.map(reply => reply.status()).sorted() == [200, 400]
   })
 }

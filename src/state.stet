@@ -186,6 +186,8 @@ pub State is saved_state.Stored {
     proved require timing
     sitters = tx.keeps_rule("an announcement names its batches", change.names_batches())
     proved require sitters
+    sitting = tx.keeps_rule("a batch stays while it sits a coming test", change.keeps_sitters())
+    proved require sitting
     fairness =
       tx.keeps_rule("each of its batches finishes what's announced in time", change.is_fair(reader))
     proved require fairness

@@ -50,6 +50,13 @@ fn remove_batch(edit db: State, id: Str) {
   db.teachers.remove((id, "physics"))
 }
 
+// Batch b is left only on the tests that are over or canceled, so it can be removed.
+fn without_b_sitting() -> State {
+  var db = sample_state()
+  db.announcements.put(("coming", 2), Announcement { ..units_on(14), batches: sitters(["a"]) })
+  db
+}
+
 // Returns whether the rules let this person make this edit to the sample, on 8 March.
 fn is_allowed(user_id: Str, role: Role, make_edit: fn(edit State)) -> Bool {
   is_allowed_in(sample_state(), user_id, role, make_edit)
@@ -72,7 +79,8 @@ test "only the head changes how the center is set up" {
   role = each(Role.student, Role.teacher, Role.head)
   expect is_allowed("ann", role, db => db.batches.put("c", Batch { name: "C" })) == (role is :head)
   expect is_allowed("ann", role, db => db.batches.put("b", Batch { name: "B" })) == (role is :head)
-  expect is_allowed("ann", role, db => remove_batch(edit db, "b")) == (role is :head)
+  expect is_allowed_in(without_b_sitting(), "ann", role, db => remove_batch(edit db, "b"))
+    == (role is :head)
   expect is_allowed("ann", role, db => db.subjects.put("physics", physics(["units"])))
     == (role is :head)
   expect is_allowed("ann", role, db => db.subjects.remove("maths")) == (role is :head)
@@ -130,7 +138,7 @@ test "the head can drop a reason only along with a change of holidays, and can't
 
 test "a batch's plans and teachers go when it does" {
   keeps_plan = each(true, false)
-  expect not is_allowed("head", :head, db => {
+  expect not is_allowed_in(without_b_sitting(), "head", :head, db => {
     db.batches.remove("b")
     if keeps_plan {
       db.teachers.remove(("b", "physics"))
@@ -208,6 +216,11 @@ test "an announcement names batches that the center has, and a cancellation keep
   canceled = Announcement { ..units_on(14, reason: "Floods"), topics: [], is_canceled: true }
   expect may_announce("coming", 2, canceled)
   expect not may_announce("coming", 2, Announcement { ..canceled, batches })
+}
+
+test "a batch stays while it sits a coming test" {
+  expect not is_allowed("head", :head, db => remove_batch(edit db, "b"))
+  expect is_allowed_in(without_b_sitting(), "head", :head, db => remove_batch(edit db, "b"))
 }
 
 test "only a batch that sits a test owes it a reason" {

@@ -282,6 +282,7 @@ fn Term.replan(edit self, teacher: Teacher, change: Change, reason: Reason) {
 }
 
 fn Term.add_or_remove_batch(edit self) {
+  // It has no plan, so no announcement names it, and it can always be removed.
   if @third_batch.take() is some(id) {
     @center.head.send(Server.batches.remove(id))
     _ = @model.plans.pop()

@@ -16,7 +16,7 @@ view BatchesScreen() at "/batches" in Shell {
   <header>
     <hgroup>
       <h1>"Batches"</h1>
-      <p>"Every batch is taught the whole syllabus, and takes every common test."</p>
+      <p>"Every batch is taught the whole syllabus. Each test says which batches sit it."</p>
     </hgroup>
     if @list.may_manage { <NewBatchForm/> }
   </header>
@@ -25,7 +25,7 @@ view BatchesScreen() at "/batches" in Shell {
   }
   if @list.may_manage and not @list.batches.is_empty() {
     <p class="muted">
-      "A new batch holds back every chapter until its teachers have made their plans."
+      "Until its teachers have made their plans, a new batch holds back every chapter of a test that's for all batches."
     </p>
   }
   <div class="cards">
