@@ -85,6 +85,7 @@ a.finish:hover { text-decoration: underline }
 .topics h3 { padding-bottom: .375rem; border-bottom: 1px solid var(--border); color: var(--primary-text) }
 .topics ol { margin: .5rem 0 0; padding-inline-start: 1.5rem; list-style: decimal; line-height: 1.75 }
 .topics li::marker { color: var(--muted-foreground); font-size: .8125rem }
+.sitters { margin: 0; font-weight: 600; overflow-wrap: anywhere }
 .canceled h2 { text-decoration: line-through }
 .update { --tone: #e8a200; display: flex; gap: .75rem; padding: .75rem 1rem; border-radius: var(--radius); background: color-mix(in oklab, var(--tone) 14%, transparent); overflow-wrap: anywhere }
 .update.cancellation { --tone: var(--destructive) }

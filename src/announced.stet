@@ -9,6 +9,10 @@ pub fn Announcement.names(self, batch_id: Str) -> Bool {
   @batches is some(named) and named.any(it => it.id == batch_id)
 }
 
+pub fn Announcement.name_of(self, batch_id: Str) -> Text? {
+  (try @batches).first_where(it => it.id == batch_id)?.name
+}
+
 pub fn Announcement.is_for(self, batch_id: Str) -> Bool { @batches is none or @names(batch_id) }
 
 pub spec fn State.is_announced(self, exam_id: Str) -> Bool {

@@ -3,7 +3,7 @@
 //
 //     Arjuna (Verma)   Units 1-6   Vectors 8-10   Optics 11-17   Waves 18-20
 //     Bhima (Iyer)     Units 1-6   Optics 8-13    Vectors 15-17  Waves 18-20
-import calls { CallError, ExportCall, Seen }
+import calls { CallError, Edit, ExportCall, Seen }
 import test_tabs { BrowserTab }
 import server/scenarios { TestClient }
 import ../share/calendar { march }
@@ -154,6 +154,10 @@ pub fn new_batch(head: TestClient, name: Str, subject: Str, teacher: Str) -> Tea
   (client, id) = invited(teacher, :teacher)
   head.send(Server.batches.assign(batch, subject, id))
   Teaching { client, id, batch, subject }
+}
+
+pub fn rename_batch(head: TestClient, id: Str, was: Name, now: Name) {
+  _ = head.send(Server.batches.rename(id, Edit.of(was, now)))
 }
 
 pub fn Teaching.plan_in_order(self, chapters: [(Text, Int)]) {

@@ -1,9 +1,18 @@
 // What students see. It's all read from the announcements, so nothing else can change it.
 import time { Date }
 import ../share/calendar { today_at }
-import ./state { Announcement, SavedTopic, State }
+import ./state { Announcement, SavedTopic, Sitter, State }
 
 pub data SubjectTopics { subject: Text, chapters: List<Text> }
+
+// How who sits a test has changed. `now_for` has the batches, the first time that they're named for
+// a test that an older release announced. Each of `renamed` is an old name and then the new one.
+pub data BatchUpdate {
+  now_for: List<Text> = [],
+  added: List<Text> = [],
+  dropped: List<Text> = [],
+  renamed: List<(Text, Text)> = [],
+}
 
 // How an announcement differs from the one before it. Each of `renamed_subjects` is an old name and
 // then the new one.
@@ -17,14 +26,16 @@ pub data Update {
   renamed_subjects: List<(Text, Text)>,
   added: List<Text>,
   removed: List<Text>,
+  batches: BatchUpdate,
 }
 
-// A test as it stands. Its updates are newest first.
+// A test as it stands. `batches` is none if it's for all of them. Its updates are newest first.
 pub data Notice {
   key id: Text,
   name: Text,
   date: Date,
   is_canceled: Bool,
+  batches: List<Text>?,
   subjects: List<SubjectTopics>,
   announced_on: Date,
   updates: List<Update>,
@@ -84,6 +95,7 @@ pub fn find(db: State, id: Str) -> Notice? {
     name: latest.exam.name,
     date: latest.exam.date,
     is_canceled: latest.is_canceled,
+    batches: latest.batches.map(named => named.map(it => it.name)),
     subjects: by_subject(latest.topics),
     announced_on: today_at(history[0].1.at),
     updates,
@@ -105,7 +117,7 @@ fn updates_in(history: [(Int, Announcement)]) -> List<Update> {
       }
     }
 
-    updates.push(compare(history[at - 1].1, history[at].1, history[at].0))
+    updates.push(compare(history[at - 1].1, history[at].1, history[at].0, history[..at]))
   }
 
   updates
@@ -132,7 +144,12 @@ fn by_subject(topics: [SavedTopic]) -> List<SubjectTopics> {
   chapters.map((subject, names) => SubjectTopics { subject, chapters: names })
 }
 
-fn compare(before: Announcement, after: Announcement, number: Int) -> Update {
+fn compare(
+  before: Announcement,
+  after: Announcement,
+  number: Int,
+  earlier: [(Int, Announcement)],
+) -> Update {
   claim result.number == number and result.tells(before, after)
 
   (was, now) = (before.exam, after.exam)
@@ -146,7 +163,32 @@ fn compare(before: Announcement, after: Announcement, number: Int) -> Update {
     renamed_subjects: renamed_subjects(before.topics, after.topics),
     added: missing_from(before.topics, after.topics),
     removed: if after.is_canceled { [] } else { missing_from(after.topics, before.topics) },
+    batches: compare_batches(before, after, earlier),
   }
+}
+
+// A batch that comes back under a new name has that pointed out too, which takes `earlier`.
+fn compare_batches(
+  before: Announcement,
+  after: Announcement,
+  earlier: [(Int, Announcement)],
+) -> BatchUpdate {
+  claim result.tells(before, after)
+
+  named = after.batches else return BatchUpdate {}
+  were_named = before.batches else return BatchUpdate { now_for: named.map(it => it.name) }
+  BatchUpdate {
+    added: named.filter(it => not before.names(it.id)).map(it => it.name),
+    dropped: were_named.filter(it => not after.names(it.id)).map(it => it.name),
+    renamed: named
+      .map(it => (before.name_of(it.id) else last_name(earlier, it.id) else it.name, it.name))
+      .filter(((was, now)) => was != now),
+  }
+}
+
+// Returns the name that a batch was last given in a test's announcements.
+fn last_name(history: [(Int, Announcement)], batch_id: Str) -> Text? {
+  history.last_where(((_, it)) => it.names(batch_id))?.1.name_of(batch_id)
 }
 
 // Only those with a chapter on both lists matter, since any other chapter is named with its
@@ -206,6 +248,7 @@ spec fn Notice.shows_latest(self, db: State) -> Bool {
       @name == latest.exam.name
         and @date == latest.exam.date
         and @is_canceled == latest.is_canceled
+        and @batches == latest.batches.map(named => named.map(it => it.name))
         and has_just(@subjects, latest.topics)
     }
   }
@@ -251,6 +294,29 @@ spec fn Update.tells(self, before: Announcement, after: Announcement) -> Bool {
     and names_just_new(@added, before.topics, after.topics)
     and (after.is_canceled or names_just_new(@removed, after.topics, before.topics))
     and @leaves_no_surprise(before, after)
+    and @batches.tells(before, after)
+}
+
+// Whether it has just the batches that came or went, and any new name of one that stays.
+spec fn BatchUpdate.tells(self, before: Announcement, after: Announcement) -> Bool {
+  opaque
+  named = after.batches else return self == BatchUpdate {}
+  were_named = before.batches else return @now_for == named.map(it => it.name)
+  @now_for.is_empty()
+    and names_just_missing(@added, named, before)
+    and names_just_missing(@dropped, were_named, after)
+    and every now in named {
+      @added.has(now.name) or any was in were_named {
+        was.id == now.id and (was.name == now.name or @renamed.has((was.name, now.name)))
+      }
+    }
+}
+
+// Whether `names` has each of the batches that `other` doesn't name, and nothing else.
+spec fn names_just_missing(names: [Text], batches: [Sitter], other: Announcement) -> Bool {
+  (every it in batches { other.names(it.id) or names.has(it.name) }) and every name in names {
+    any it in batches { it.name == name and not other.names(it.id) }
+  }
 }
 
 // Whether a student who knew the old list can work out the new one from this update. It goes by the

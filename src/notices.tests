@@ -4,16 +4,20 @@ import test_tabs { css }
 import server/scenarios { TestClient, anonymous, becomes_true, wait }
 import ../share/calendar { march }
 import ./account { joined }
-import ./announcing
+import ./announcing { Proposal }
 import ./batches
-import ./center { planned_center }
+import ./center { phased_major, planned_center, rename_batch }
 import ./home
 import ./main { play }
+import ./old_release { play_upgraded }
+import ./slips
+import ./snapshot { ExamDetails }
+import ./exams
 import ./syllabus { ChapterDetails }
 
 with scenarios
 
-fn board_for(student: TestClient) -> Board {
+pub fn board_for(student: TestClient) -> Board {
   :board(shown) = student.send(Server.home.page()) else panic("that isn't a student")
   shown
 }
@@ -121,5 +125,93 @@ test "a chapter can't leave the syllabus while it's on the list for a coming tes
     wait(24h * 21)
     center.head.send(removing)
     expect board_for(joined("riya")).past[0].subjects[0].chapters == ["Waves"]
+  })
+}
+
+// ## Who sits a test
+
+test "a student reads who sits each test, and which batches each change added or dropped"
+    with test_tabs {
+  play(() => {
+    (center, rao, id) = phased_major()
+    _ = center.announced("Second", 21, [center.units])
+    _ = center.head.send(Server.batches.add("Sahadeva"))
+    tab = joined("riya").open_tab("/")
+    expect tab.texts(css(".sitters")) == ["For Arjuna and Bhima", "For Arjuna, Bhima and Nakula"]
+
+    batch_ids: List<Text> = [center.verma.batch, rao.batch]
+    center.head.send(center.announcing(id, [center.units], reason: "Halls", batch_ids: batch_ids))
+    tab.reload()
+    expect tab.texts(css(".sitters"))[0] == "For Arjuna and Nakula"
+    expect tab.texts(css(".update p")) == [
+      "Bhima was dropped from the test",
+      "Nakula was added to the test",
+      "Removed: Vectors (Physics); Optics (Physics)",
+      "Halls",
+    ]
+  })
+}
+
+test "a batch's new name is pointed out by the announcement that brings it" with test_tabs {
+  play(() => {
+    (center, _, id) = phased_major()
+    (chapters, both) = (center.all_three(), center.first_two_batches())
+    rename_batch(center.head, center.iyer.batch, "Bhima", "Bhima East")
+    tab = joined("riya").open_tab("/")
+    expect tab.texts(css(".sitters")) == ["For Arjuna and Bhima"]
+
+    was_dropped = each(false, true)
+    if was_dropped {
+      center.head.send(center.announcing(id, chapters, reason: "Out", batch_ids: both[..1]))
+      tab.reload()
+      expect not tab.screen().contains("East")
+    }
+
+    center.head.send(center.announcing(id, chapters, reason: "A move", batch_ids: both))
+    tab.reload()
+    expect tab.texts(css(".sitters")) == ["For Arjuna and Bhima East"]
+    expect tab.texts(css(".update p"))
+      == if was_dropped {
+        [
+          "Bhima is now called Bhima East",
+          "Bhima East was added to the test",
+          "A move",
+          "Bhima was dropped from the test",
+          "Out",
+        ]
+      } else {
+        ["Bhima is now called Bhima East", "A move"]
+      }
+  })
+}
+
+test "an older release's test is for all batches, until its next announcement says who sits it"
+    with test_tabs {
+  play_upgraded(center => {
+    (head, tab) = (center.head, joined("riya").open_tab("/"))
+    expect tab.texts(css(".sitters, .update, .topics li")) == ["For all batches", "Units"]
+    _ = head.send(Server.batches.add("Sahadeva"))
+    expect head.send(Server.slips.count()) == 1
+
+    exam = head.send(Server.exams.page(center.major)).summary.exam
+    details = ExamDetails { ..exam.details, batch_ids: center.batches }
+    proposal = Proposal { details, chapters: exam.listed, reason: "Sahadeva is new" }
+    head.send(Server.announcing.announce(Seen.of(exam), proposal))
+    expect head.send(Server.slips.count()) == 0
+    tab.reload()
+    expect tab.texts(css(".sitters, .update p")) == [
+      "For Arjuna, Bhima and Nakula",
+      "It's now for Arjuna, Bhima and Nakula",
+      "Sahadeva is new",
+    ]
+  })
+}
+
+test "an older release's test can be canceled without naming its batches" {
+  play_upgraded(center => {
+    exam = center.head.send(Server.exams.page(center.major)).summary.exam
+    center.head.send(Server.announcing.cancel(Seen.of(exam), "Floods"))
+    notice = board_for(joined("riya")).upcoming[0]
+    expect notice.is_canceled and notice.batches is none
   })
 }

@@ -2,14 +2,14 @@
 import icons { Icon }
 import time { Date }
 import ../../share/calendar { day_text }
-import ../../src/notices { Board, Notice, Update }
+import ../../src/notices { BatchUpdate, Board, Notice, Update }
 import ./parts { DateTile }
-import ./words { when_text }
+import ./words { names_text, sitters_text, when_text }
 
 pub view NoticeBoard(board: Board) {
   <hgroup>
     <h1>"What's on your tests"</h1>
-    <p>"Every batch gets the same list. If one changes, you'll see here what changed and why."</p>
+    <p>"Every batch that sits a test gets the same list. If one changes, you'll see here what changed and why."</p>
   </hgroup>
   if board.upcoming.is_empty() {
     <p class="empty">"No coming test has been announced yet."</p>
@@ -43,6 +43,7 @@ view NoticeCard(notice: Notice, today: Date) {
 
 // Every change is shown, and above the list, since a student may have missed any of them.
 pub view NoticeBody(notice: Notice) {
+  <p class="sitters">{sitters_text(notice.batches)}</p>
   for update in notice.updates { <UpdateNote update={update}/> }
   <div class="topics">
     for listed in notice.subjects key listed.subject {
@@ -66,6 +67,7 @@ view UpdateNote(update: Update) {
       </b>
       if update.moved is some((from, to)) { <p>"Moved from {day_text(from)} to {day_text(to)}"</p> }
       if update.old_name is some(name) { <p>"It used to be called {name}"</p> }
+      <BatchChanges update={update.batches}/>
       for (was, now) in update.renamed_subjects key (was, now) {
         <p>"{was} is now called {now}"</p>
       }
@@ -74,4 +76,11 @@ view UpdateNote(update: Update) {
       <p><q>{update.reason}</q></p>
     </div>
   </div>
+}
+
+view BatchChanges(update: BatchUpdate) {
+  if not update.now_for.is_empty() { <p>"It's now for {names_text(update.now_for)}"</p> }
+  for (was, now) in update.renamed key (was, now) { <p>"{was} is now called {now}"</p> }
+  for at, name in update.dropped key at { <p>"{name} was dropped from the test"</p> }
+  for at, name in update.added key at { <p>"{name} was added to the test"</p> }
 }

@@ -33,3 +33,15 @@ pub fn dates_text(slot: Slot, forecast: Forecast) -> Text {
     else => planned
   }
 }
+
+// As in "Arjuna, Bhima and Nakula".
+pub fn names_text(names: [Text]) -> Text {
+  if names.size < 2 { return names.join("") }
+  "{names[..names.size - 1].join(", ")} and {names[names.size - 1]}"
+}
+
+// Who sits a test. `batches` is none if they all do.
+pub fn sitters_text(batches: List<Text>?) -> Text {
+  names = batches else return "For all batches"
+  if names.is_empty() { "It has no batches" } else { "For {names_text(names)}" }
+}
