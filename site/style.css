@@ -64,6 +64,7 @@ fieldset[name=code] { display: contents }
 .exam-card:hover { border-color: var(--primary) }
 .exam-card h3 a { color: inherit; text-decoration: none }
 .exam-card h3 a::after { content: ""; position: absolute; inset: 0 }
+.sat-by { overflow-wrap: anywhere }
 .figures { --gap: .375rem }
 
 /* The table of chapters and batches */

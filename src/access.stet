@@ -7,7 +7,7 @@ import server/private_rows { Reader }
 import ../share/forecast { Forecast }
 import ../share/plan { Plan, Slot }
 import ./roles { Role }
-import ./state { CourseKey, Excuse, SavedExam, faculty_owner, SavedPlan, SavedTopic, Sitter, State }
+import ./state { CourseKey, Excuse, faculty_owner, SavedDraft, SavedPlan, SavedTopic, Sitter, State }
 
 // A teacher or the head. Only this module can make one, so a query can't skip the check.
 pub check Faculty { pub readonly id: Text, pub readonly is_head: Bool, reader: Reader }
@@ -93,7 +93,7 @@ pub fn Faculty.is_ready(
 
 // ## Exams that haven't been announced
 
-pub fn Faculty.draft(self, db: State, id: Str) -> SavedExam? {
+pub fn Faculty.draft(self, db: State, id: Str) -> SavedDraft? {
   stored = try db.drafts.get(id)
   stored.read(@reader) else panic("every draft belongs to the faculty")
 }

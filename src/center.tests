@@ -110,8 +110,8 @@ pub fn phased_major() -> (Center, Teaching, Text) {
 pub fn Center.announced_all_three(self) -> Text { @announced("Major 1", 21, @all_three()) }
 
 // Sets a test on this day of March, and returns its id.
-pub fn Center.add_exam(self, name: Name, day: Int) -> Text {
-  @head.send(Server.exams.add(ExamDetails { name, date: march(day) }))
+pub fn Center.add_exam(self, name: Name, day: Int, batch_ids: List<Text>? = none) -> Text {
+  @head.send(Server.exams.add(ExamDetails { name, date: march(day), batch_ids }))
 }
 
 pub fn Center.exam(self, id: Str) -> Exam { @head.send(Server.exams.page(id)).summary.exam }

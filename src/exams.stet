@@ -11,7 +11,7 @@ import ./naming
 import ./notices { Notice }
 import ./slips { Slip }
 import ./snapshot { Exam, ExamDetails, find_exam, Snapshot, take_snapshot }
-import ./state { CourseKey, faculty_owner, SavedExam, State }
+import ./state { CourseKey, faculty_owner, SavedDraft, SavedExam, State }
 import ./swaps { Swap }
 
 pub data ExamSummary { exam: Exam, qualifying: Int, held_back: Int, slipped: Int }
@@ -95,7 +95,7 @@ export query qualifying(
 
 export mutation add(_: Staff, edit db: State, edit tx: Tx, details: ExamDetails) -> Text {
   id = tx.new_id()
-  db.drafts.insert(id, Private(faculty_owner, checked(details, today_at(tx.now))))
+  db.drafts.insert(id, Private(faculty_owner, checked_draft(db, details, today_at(tx.now))))
   id
 }
 
@@ -106,9 +106,10 @@ export mutation edit_draft(
   id: Text,
   change: Edit<ExamDetails>,
 ) -> ExamDetails {
-  draft = checked(change.over(find_draft(db, access.head(staff), id).details), today_at(now))
+  draft =
+    checked_draft(db, change.over(find_draft(db, access.head(staff), id).details), today_at(now))
   db.drafts.put(id, Private(faculty_owner, draft))
-  ExamDetails { name: draft.name, date: draft.date }
+  ExamDetails { name: draft.name, date: draft.date, batch_ids: draft.batch_ids }
 }
 
 export mutation delete_draft(staff: Staff, edit db: State, seen: Seen<Exam>) {
@@ -123,6 +124,14 @@ fn find_draft(db: State, viewer: Faculty, id: Str) -> Exam {
   }
 
   exam
+}
+
+// A batch that was removed while the form was open is lost, as it would be just afterward.
+fn checked_draft(db: State, details: ExamDetails, today: Date) -> SavedDraft {
+  SavedExam { name, date } = checked(details, today)
+  batch_ids = details.batch_ids.map(ids => db.batches.all().keys().filter(id => ids.has(id)))
+  if batch_ids?.is_empty() == true { fail calls.invalid("Choose at least one batch.") }
+  SavedDraft { name, date, batch_ids }
 }
 
 // Names may repeat, since each year has its own first test.

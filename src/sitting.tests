@@ -1,16 +1,19 @@
 // Tests that only some batches sit, in the center whose batches opened in phases.
-import calls { Seen }
+import calls { Edit, Seen }
 import tasks
+import test_tabs { css }
 import server/scenarios { TestClient, wait }
 import ../share/calendar { march }
 import ../share/changes { Change }
 import ./announcing
 import ./batches
-import ./center { Center, phased_major }
+import ./center { Center, phased_center, phased_major, rename_batch }
 import ./exams
 import ./home
 import ./main { play }
+import ./old_release { play_upgraded }
 import ./plans
+import ./snapshot { ExamDetails }
 
 with scenarios
 
@@ -24,6 +27,68 @@ fn Center.held(self, id: Str) -> List<Text> {
   @head.send(Server.exams.page(id)).subjects[0].chapters
     .filter(chapter => chapter.verdict is not :qualifies)
     .map(chapter => "{chapter.name}: {chapter.holders.map(it => it.batch).join(", ")}")
+}
+
+test "a test's verdicts, table and swaps go by the batches that the head picks" with test_tabs {
+  play(() => {
+    (center, _) = phased_center()
+    both = center.first_two_batches()
+    (batch_ids, sitters, ready, swaps): (List<Text>?, Str, Int, List<Text>) = each(
+      (none, "For all batches", 0, []),
+      (some(both), "For Arjuna and Bhima", 1, ["Verma adds Optics", "Iyer adds Vectors"]),
+      (some([center.verma.batch]), "For Arjuna", 2, []),
+    )
+    id = center.add_exam("Minor 1", 14, batch_ids: batch_ids)
+    page = center.head.send(Server.exams.page(id))
+    expect page.subjects[0].chapters.filter(it => it.verdict is :qualifies).map(it => it.id)
+      == center.all_three()[..ready]
+    expect page.swaps.map(it => "{it.teacher else never} adds {it.adds.join(", ")}") == swaps
+
+    tab = center.head.open_tab("/tests/{id}")
+    expect tab.texts(css(".sat-by")) == [sitters]
+    expect tab.screen().contains("Nakula") == (batch_ids is none)
+    tab.click("Tests")
+    expect tab.texts(css(".sat-by")) == [sitters]
+    expect tab.texts(css(".figures .success")) == ["{ready} ready"]
+  })
+}
+
+test "only the head picks batches, and has to pick at least one" {
+  play(() => {
+    (center, _) = phased_center()
+    exam = center.exam(center.add_exam("Minor 1", 14))
+    (person, batch_ids, kind): (TestClient, List<Text>, calls.CallErrorKind) = each(
+      (copy center.head, [], :invalid),
+      (copy center.head, ["made-up"], :invalid),
+      (copy center.verma.client, [center.verma.batch], :forbidden),
+    )
+    details = ExamDetails { ..exam.details, batch_ids }
+    expect person.send(Server.exams.add(details)) fails e and e.kind == kind
+    expect person.send(Server.exams.edit_draft(exam.id, Edit.of(exam.details, details))) fails e
+      and e.kind == kind
+    expect person.send(center.announcing(exam.id, [center.units], batch_ids: batch_ids)) fails e
+      and e.kind == kind
+    expect center.exam(exam.id) == exam
+  })
+}
+
+test "a test that an older release set is for all batches" {
+  play_upgraded(center => {
+    draft = center.head.send(Server.exams.list()).upcoming[1]
+    expect draft.exam.details == ExamDetails { name: "Major 2", date: march(28) }
+    expect draft.qualifying == 2
+  })
+}
+
+test "the faculty read a batch's present name, or its last announced one once it's removed" {
+  play(() => {
+    (center, _, id) = phased_major()
+    rename_batch(center.head, center.iyer.batch, "Bhima", "Bhima East")
+    expect center.exam(id).batch_names == some(["Arjuna", "Bhima East"])
+    wait(24h * 21)
+    center.head.send(Server.batches.remove(center.iyer.batch))
+    expect center.exam(id).batch_names == some(["Arjuna", "Bhima"])
+  })
 }
 
 test "a new batch doesn't sit a test that's been announced, but holds back one that hasn't" {
@@ -127,6 +192,25 @@ test "a batch can't be removed until it's dropped, or its test is canceled or ov
     }
 
     head.send(removing)
+  })
+}
+
+test "a test that isn't announced loses a removed batch, and with none left nothing qualifies"
+    with test_tabs {
+  play(() => {
+    (center, rao) = phased_center()
+    alone = center.add_exam("Alone", 28, batch_ids: [rao.batch])
+    shared = center.add_exam("Shared", 28, batch_ids: [rao.batch, center.verma.batch])
+    center.head.send(Server.batches.remove(rao.batch))
+
+    tab = center.head.open_tab("/tests")
+    expect tab.texts(css(".sat-by")) == ["It has no batches", "For Arjuna"]
+    expect tab.texts(css(".figures .success")) == ["0 ready", "3 ready"]
+    expect center.exam(shared).details.batch_ids == some([center.verma.batch])
+    expect center.head.send(center.announcing(alone, [center.units])) fails e
+      and e.message == "Choose at least one batch."
+    tab.click("Alone")
+    expect tab.has_text(css(".alert"), "nothing qualifies until the academic head picks again")
   })
 }
 

@@ -7,6 +7,7 @@ import ../share/calendar { Calendar, day_text, today_at }
 import ../share/forecast { is_in_time }
 import ../share/stakes { Stake }
 import ./access { Faculty }
+import ./batches
 import ./courses { Course }
 import ./state { CourseKey, Name, State, Subject }
 
@@ -22,13 +23,14 @@ pub fn is_among(batch_id: Str, batch_ids: List<Text>?) -> Bool {
 pub type Status = draft | announced | canceled
 
 // `listed` has the ids of the chapters that students have been told of, and `version` counts the
-// announcements.
+// announcements. `batch_names` has what the batches in `details` are called now.
 pub data Exam {
   key id: Text,
   details: ExamDetails,
   status: Status = :draft,
   listed: List<Text> = [],
   version: Int = 0,
+  batch_names: List<Text>? = none,
 }
 
 // One subject, and its course in every batch.
@@ -75,11 +77,17 @@ pub fn find_exam(db: State, viewer: Faculty, id: Str) -> Exam {
       status: if latest.is_canceled { :canceled } else { :announced },
       listed: latest.topics.map(topic => topic.chapter_id),
       version,
+      batch_names: latest.batches.map(named => named.map(it => db.batches.get(it.id)?.name else it.name)),
     }
   }
 
   draft = viewer.draft(db, id) else fail calls.not_found("That test has been deleted.")
-  Exam { id, details: ExamDetails { name: draft.name, date: draft.date } }
+  picked = draft.batch_ids.map(ids => batches.all_names(db).filter(it => ids.has(it.id)))
+  Exam {
+    id,
+    details: ExamDetails { name: draft.name, date: draft.date, batch_ids: picked.map(all => all.map(it => it.id)) },
+    batch_names: picked.map(all => all.map(it => it.name)),
+  }
 }
 
 pub fn Exam.is_upcoming(self, today: Date) -> Bool {

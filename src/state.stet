@@ -77,6 +77,10 @@ pub spec fn is_carried(now: SavedPlan, was: SavedPlan) -> Bool {
 // The code calls a common test an exam, since `test` is one of Stet's own words.
 pub data SavedExam { name: Name, date: Date }
 
+// An exam that hasn't been announced. `batch_ids` has those that the head picked, even if they've
+// since been removed, and is none for all batches.
+pub data SavedDraft { name: Name, date: Date, batch_ids: List<Text>? = none }
+
 // A chapter on an announced list. It keeps the names that students were given, so that editing the
 // syllabus doesn't change the list.
 pub data SavedTopic { subject_id: Text, subject: Text, chapter_id: Text, chapter: Text }
@@ -108,7 +112,7 @@ pub type State {
   pub plans: store.Table<CourseKey, Private<SavedPlan>> = store.Table(),
 
   // The exams that haven't been announced, by id.
-  pub drafts: store.Table<Text, Private<SavedExam>> = store.Table(),
+  pub drafts: store.Table<Text, Private<SavedDraft>> = store.Table(),
 
   // By the exam's id and a number, which counts from 1. The highest is the one that stands.
   pub announcements: store.Table<(Text, Int), Announcement> = store.Table(),

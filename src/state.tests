@@ -182,7 +182,7 @@ test "a reason that a flag wouldn't show doesn't count" {
 
 test "only the head sets and announces tests" {
   role = each(Role.student, Role.teacher, Role.head)
-  draft = Private(faculty_owner, SavedExam { name: "Minor 1", date: march(14) })
+  draft = Private(faculty_owner, SavedDraft { name: "Minor 1", date: march(14) })
   expect is_allowed("ann", role, db => db.drafts.put("minor", draft)) == (role is :head)
   expect is_allowed("ann", role, db => db.announcements.put(("new", 1), units_on(14)))
     == (role is :head)

@@ -24,7 +24,7 @@ view ErrorPage(error: CallError) at else in Layout {
         <Icon name={icons.book_open_check}/>
         <h1>"Taught in Every Batch"</h1>
         <p>
-          "A chapter goes on a common test only if every batch finishes it before the test day."
+          "A chapter goes on a common test only if every batch that sits it finishes the chapter before the test day."
         </p>
       </hgroup>
       <SignInForm/>

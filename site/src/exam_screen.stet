@@ -14,7 +14,7 @@ import ./notice_board { NoticeBody }
 import ./parts { DateTile, Field, MoreMenu, TitledDialog }
 import ./slip_list { SlipList }
 import ./swap_list { SwapList }
-import ./words { when_text }
+import ./words { sitters_text, when_text }
 
 view ExamScreen(id: Text, edit subject: Text = "") at "/tests/{id}" in Shell {
   live page = await Server.exams.page(id)
@@ -28,6 +28,7 @@ view ExamScreen(id: Text, edit subject: Text = "") at "/tests/{id}" in Shell {
       <hgroup>
         <h1>{@exam.details.name}</h1>
         <p>{when_text(@exam.details.date, @page.today)}</p>
+        <p class="sat-by">{sitters_text(@exam.batch_names)}</p>
       </hgroup>
     </div>
     <div class="row end">
@@ -39,6 +40,9 @@ view ExamScreen(id: Text, edit subject: Text = "") at "/tests/{id}" in Shell {
     </div>
   </header>
   if @is_upcoming {
+    if @exam.batch_names?.is_empty() == true {
+      <p class="alert warning">"Its batches have been removed, so nothing qualifies until the academic head picks again."</p>
+    }
     <Figures page={@page}/>
     <SlipList slips={@page.slips} may_manage={@page.may_manage}/>
     <SwapList swaps={@page.swaps}/>

@@ -7,7 +7,7 @@ import ./exam_forms { NewExamDialog }
 import ./holiday_list { HolidayList }
 import ./layout { Shell }
 import ./parts { DateTile }
-import ./words { long_day_text, when_text }
+import ./words { long_day_text, sitters_text, when_text }
 
 view ExamsScreen() at "/tests" in Shell {
   live list = await Server.exams.list()
@@ -18,7 +18,7 @@ view ExamsScreen() at "/tests" in Shell {
   <header>
     <hgroup>
       <h1>"Common tests"</h1>
-      <p>"A chapter qualifies only if every batch finishes it before the test day."</p>
+      <p>"A chapter qualifies only if every batch that sits the test finishes it before the test day."</p>
     </hgroup>
     if @list.may_manage {
       <button class="primary" on.click={@is_adding = true}>"Set a test"</button>
@@ -43,7 +43,7 @@ view PastExams(exams: [Exam]) {
         <li>
           <div>
             <a href="/tests/{exam.id}">{exam.details.name}</a>
-            <small>{long_day_text(exam.details.date)}</small>
+            <small>"{long_day_text(exam.details.date)} · {sitters_text(exam.batch_names)}"</small>
           </div>
           <StatusBadge exam={exam}/>
         </li>
@@ -68,6 +68,7 @@ view ExamCard(summary: ExamSummary, today: Date) {
       <hgroup>
         <h3><a href="/tests/{@exam.id}">{@exam.details.name}</a></h3>
         <p>{when_text(@exam.details.date, today)}</p>
+        <p class="sat-by">{sitters_text(@exam.batch_names)}</p>
       </hgroup>
     </div>
     <div class="row figures">

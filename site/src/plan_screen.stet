@@ -92,7 +92,7 @@ view Unplanned(page: PlanPage, on.request: Request) {
       <div class="row spread">
         <hgroup>
           <h2>"Not planned yet"</h2>
-          <p>"No test can have a chapter that isn't in this plan."</p>
+          <p>"No test that this batch sits can have a chapter that isn't in this plan."</p>
         </hgroup>
         if page.course.is_mine and @chapters.size > 1 {
           <button class="primary" on.click={on.request(:add(@chapters))}>
