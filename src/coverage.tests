@@ -3,7 +3,7 @@ import test_tabs { BrowserTab, css }
 import server/scenarios { becomes_true, wait }
 import ../share/calendar { march }
 import ./batches
-import ./center { new_batch, planned_center }
+import ./center { new_batch, phased_center, planned_center }
 import ./main { play }
 import ./old_release { play_upgraded }
 import ./syllabus
@@ -38,6 +38,56 @@ test "the head tries a date, sets the test, and sees who holds each chapter back
   })
 }
 
+pub fn add_batch(tab: BrowserTab, name: Str) {
+  tab.type("Batches that sit it", name)
+  tab.click(css("[role=option]", text: name))
+}
+
+test "the head sees what would qualify as the choice of batches changes, and has to pick one" {
+  play(() => {
+    tab = phased_center().0.head.open_tab("/tests")
+    tab.click("Set a test")
+    tab.type("Name", "Minor 1")
+    tab.type("Test day", "2027-03-14")
+    expect tab.is_visible("0 chapters would qualify on Sunday 14 March 2027.")
+    tab.click("For all batches, including later ones")
+    expect tab.texts(css(".outlook p")) == ["Nothing qualifies until you pick a batch."]
+    tab.click("Set test")
+    expect tab.is_visible("Choose at least one batch.")
+
+    add_batch(tab, "Arjuna")
+    expect tab.texts(css(".outlook p"))
+      == ["2 chapters would qualify on Sunday 14 March 2027.", "Units; Vectors"]
+    add_batch(tab, "Bhima")
+    expect tab.texts(css(".outlook p"))
+      == ["1 chapter would qualify on Sunday 14 March 2027.", "Units"]
+    tab.click("Set test")
+    expect tab.texts(css(".sat-by")) == ["For Arjuna and Bhima"] and figures(tab) == ["1", "2", "2"]
+
+    tab.click("Manage Minor 1")
+    tab.click("Change name, date or batches")
+    expect tab.texts(css(".chip")) == ["Arjuna ×", "Bhima ×"]
+    tab.click("For all batches, including later ones")
+    tab.click("Save")
+    expect tab.texts(css(".sat-by")) == ["For all batches"] and figures(tab) == ["0", "3", "0"]
+  })
+}
+
+test "a test whose batches have all been removed can be given others" {
+  play(() => {
+    (center, rao) = phased_center()
+    tab = center.head.open_tab("/tests/{center.add_exam("Minor 1", 14, batch_ids: [rao.batch])}")
+    center.head.send(Server.batches.remove(rao.batch))
+    tab.reload()
+    tab.click("Manage Minor 1")
+    tab.click("Change name, date or batches")
+    expect not tab.is_checked("For all batches, including later ones")
+    add_batch(tab, "Bhima")
+    tab.click("Save")
+    expect tab.texts(css(".sat-by")) == ["For Bhima"] and figures(tab)[0] == "2"
+  })
+}
+
 test "the table follows a teacher's change, and each subject has its own" {
   play(() => {
     center = planned_center()
@@ -59,7 +109,7 @@ test "the head moves a test, though not into the past, and then deletes it" {
     center = planned_center()
     tab = center.head.open_tab("/tests/{center.add_exam("Minor 1", 14)}")
     tab.click("Manage Minor 1")
-    tab.click("Change name or date")
+    tab.click("Change name, date or batches")
     tab.type("Test day", "2027-02-28")
     tab.click("Save")
     expect tab.is_visible("That day has already passed.")

@@ -2,8 +2,11 @@
 import editing { Draft }
 import router
 import time { Date }
+import ../../src/batches { BatchName }
 import ../../src/exams
 import ../../src/snapshot { Exam, ExamDetails }
+import ../../src/syllabus
+import ./batch_select { BatchSelect }
 import ./parts { Field, FormButtons, TitledDialog }
 import ./words { chapter_count, long_day_text }
 
@@ -44,21 +47,41 @@ pub view EditExamDialog(exam: Exam, on.close) {
 }
 
 view ExamFields(edit details: Draft<ExamDetails>) {
+  live list = Server.batches.list()
+  live has_picked = @details.batch_ids.is_on()
+  live picked: List<Text> = @details.batch_ids.value() else []
+
   <Field label="Name" value={edit @details.name} placeholder="Minor Test 4" required autofocus/>
   <Field label="Test day" type="date" value={edit @details.date} required/>
-  <p class="muted" role="status">
-    if @details.date.value() is some(day) {
-      <Forecast day={day}/>
+  <div class="outlook" role="status">
+    if @has_picked and @picked.is_empty() {
+      <p class="muted">"Nothing qualifies until you pick a batch."</p>
+    } else if @details.date.value() is some(day) {
+      <Forecast day={day} batch_ids={if @has_picked { some(@picked) } else { none }}/>
     } else {
-      "Students won't see it until you announce it."
+      <p class="muted">"Students won't see it until you announce it."</p>
     }
-  </p>
+  </div>
+  <label>
+    <input type="checkbox" checked={not @has_picked} on.change={@details.batch_ids.switch(not checked)}/>
+    "For all batches, including later ones"
+  </label>
+  if @has_picked and @list is some(list) {
+    <BatchSelect
+      batches={list.batches.map(it => BatchName { id: it.id, name: it.name })}
+      chosen={@picked}
+      on.change={@details.batch_ids.set(value)}
+    />
+  }
 }
 
-view Forecast(day: Date) {
-  live ids = Server.exams.qualifying(day)
+view Forecast(day: Date, batch_ids: List<Text>?) {
+  live ids = Server.exams.qualifying(day, batch_ids)
+  live syllabus = Server.syllabus.list()
+  live chapters = @syllabus?.subjects.flat_map(subject => subject.chapters) else []
 
   if @ids is some(ids) {
-    "{chapter_count(ids.size)} would qualify on {long_day_text(day)}."
+    <p>"{chapter_count(ids.size)} would qualify on {long_day_text(day)}."</p>
+    <p class="muted">{@chapters.filter(it => ids.has(it.id)).map(it => it.details.name).join("; ")}</p>
   }
 }

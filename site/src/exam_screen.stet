@@ -110,7 +110,7 @@ view DraftButtons(exam: Exam) {
 
   <a class="button primary" href="/tests/{exam.id}/announce">"Announce…"</a>
   <MoreMenu name={exam.details.name}>
-    <menus.MenuItem on.click={@is_editing = true}>"Change name or date"</menus.MenuItem>
+    <menus.MenuItem on.click={@is_editing = true}>"Change name, date or batches"</menus.MenuItem>
     <menus.MenuItem on.click={delete()}>"Delete"</menus.MenuItem>
   </MoreMenu>
   if @is_editing {
