@@ -99,7 +99,7 @@ a.finish:hover { text-decoration: underline }
 .candidates small { display: block }
 .announce { max-width: none }
 .differences:empty { position: absolute }
-.announce .pair { max-width: 36rem }
+.announce .pair, .announce > .field { max-width: 36rem }
 
 /* Flags, and other things to act on */
 .flag-count { display: inline-block; margin-inline-start: .375rem; min-width: 1.125rem; padding-inline: .3rem; border-radius: 1rem; font-size: .75rem; font-weight: 600; line-height: 1.125rem; text-align: center; color: var(--background); background: var(--destructive) }

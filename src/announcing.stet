@@ -3,11 +3,13 @@ import calls { Seen }
 import time { Date }
 import server/backend { Now, Staff, Tx }
 import ../share/calendar { today_at }
+import ../share/sitting { is_among }
 import ./access { Faculty }
+import ./batches { BatchName }
 import ./courses
 import ./coverage
 import ./exams
-import ./snapshot { Exam, ExamDetails, find_exam, is_among, take_snapshot }
+import ./snapshot { Exam, ExamDetails, find_exam, take_snapshot }
 import ./state { Announcement, SavedTopic, Sitter, State }
 
 pub type Name = state.Name
@@ -17,7 +19,7 @@ pub type Reason = state.Reason
 pub data Candidate { key id: Text, name: Text, qualifies: Bool, other_tests: List<ExamDetails> }
 
 pub data Candidates { key id: Text, name: Text, chapters: List<Candidate> }
-pub data Choices { exam: Exam, subjects: List<Candidates> }
+pub data Choices { exam: Exam, batches: List<BatchName>, subjects: List<Candidates> }
 
 // What the head has to choose from.
 export query choices(staff: Staff, db: State, now: Now, id: Text) -> Choices {
@@ -40,7 +42,28 @@ export query choices(staff: Staff, db: State, now: Now, id: Text) -> Choices {
     }),
   })
 
-  Choices { exam, subjects }
+  Choices { exam, batches: batches.all_names(db), subjects }
+}
+
+// The names of those of the batches that wouldn't finish all of these chapters before this day.
+export query late_batches(
+  staff: Staff,
+  db: State,
+  now: Now,
+  day: Date,
+  batch_ids: List<Text>,
+  chapters: List<Text>,
+) -> List<Text> {
+  strands = take_snapshot(db, access.head(staff), now).strands_for(batch_ids)
+  late = strands.flat_map(strand => {
+    strand.subject.chapters
+      .filter(chapter => chapters.has(chapter.id))
+      .flat_map(
+        chapter => coverage.holding_back(strand.courses, chapter.id, day).map(it => it.batch)
+      )
+  })
+
+  Set.of(late).into_list()
 }
 
 // `chapters` has their ids. If `details` is for all batches, those that there are now are named.
@@ -58,8 +81,8 @@ export mutation announce(
   seen.check_unchanged(find_exam(db, viewer, id))
   exam = exams.checked(proposal.details, today)
   topics = topics_for(db, proposal.chapters)
-  batches = sitters_for(db, proposal.details.batch_ids)
-  if topics.first_where(it => not viewer.is_ready(db, batches, it, exam.date, today))
+  sitters = sitters_for(db, proposal.details.batch_ids)
+  if topics.first_where(it => not viewer.is_ready(db, sitters, it, exam.date, today))
       is some(late) {
     fail calls.invalid(why_not(db, viewer, late, proposal.details, today))
   }
@@ -70,7 +93,7 @@ export mutation announce(
     is_canceled: false,
     reason: proposal.reason,
     at: tx.now,
-    batches,
+    batches: sitters,
   }
 
   add(edit db, id, announcement, today)
@@ -162,6 +185,6 @@ fn sitters_for(db: State, batch_ids: List<Text>?) -> List<Sitter> {
 fn why_not(db: State, viewer: Faculty, topic: SavedTopic, exam: ExamDetails, today: Date) -> Text {
   sitting = courses.of_subject(db, viewer, topic.subject_id, today)
     .filter(it => is_among(it.batch_id, exam.batch_ids))
-  batches = coverage.holding_back(sitting, topic.chapter_id, exam.date).map(it => it.batch)
-  "{topic.chapter} doesn't qualify. It won't be finished before the test day in {batches.join(", ")}."
+  late = coverage.holding_back(sitting, topic.chapter_id, exam.date).map(it => it.batch)
+  "{topic.chapter} doesn't qualify. It won't be finished before the test day in {late.join(", ")}."
 }

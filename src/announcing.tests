@@ -4,7 +4,9 @@ import test_tabs { css }
 import server/scenarios { becomes_true, wait }
 import ../share/calendar { march }
 import ./account { joined }
-import ./center { Center, planned_center }
+import ./batches
+import ./center { Center, phased_center, phased_major, planned_center }
+import ./coverage { add_batch }
 import ./main { play }
 import ./people { invited }
 import ./slips
@@ -186,6 +188,47 @@ test "a late chapter stops a new announcement until it's unticked or the test is
   })
 }
 
+test "the head drops a late batch, and is told why it can't be added back" with test_tabs {
+  set_time_limit(2m)
+  play(() => {
+    (center, _, id) = phased_major()
+    center.iyer.slip(:reschedule(center.vectors, march(15), march(22)))
+    tab = center.head.open_tab("/tests/{id}/announce")
+    late: Text = "Not every batch finishes Vectors in time. It's held back by Bhima. Untick that, drop a batch, or choose a later day."
+    expect tab.texts(css(".alert")) == [late]
+    tab.click("Remove: Bhima")
+    expect tab.texts(css(".differences p, .alert")) == ["Dropping the batch Bhima"]
+    tab.type("Why it's changing", "Bhima will sit it later")
+    tab.click("Announce 3 chapters")
+    expect tab.texts(css(".sat-by")) == ["For Arjuna"] and tab.count(css(".slips")) == 0
+
+    tab.click("Announce a change…")
+    add_batch(tab, "Bhima")
+    expect tab.texts(css(".differences p, .alert")) == ["Adding the batch Bhima", late]
+    expect tab.is_disabled("Announce 3 chapters")
+  })
+}
+
+test "the chapters on offer, and which were tested before, follow the form's batches"
+    with test_tabs {
+  set_time_limit(2m)
+  play(() => {
+    (center, rao) = phased_center()
+    _ = center.announced("Minor 1", 7, [center.units], batch_ids: [center.verma.batch])
+    id = center.add_exam("Major 1", 21)
+    tab = center.head.open_tab("/tests/{id}/announce")
+    expect tab.texts(css(".candidates label")) == ["Units Was on Minor 1"]
+    tab.click("Remove: Nakula")
+    expect tab.texts(css(".candidates label")) == ["Units Was on Minor 1", "Vectors", "Optics"]
+    for name in ["Arjuna", "Bhima"] { tab.click("Remove: {name}") }
+    expect tab.is_visible("Choose at least one batch.") and tab.is_disabled("Announce 1 chapter")
+    add_batch(tab, "Nakula")
+    expect tab.texts(css(".candidates label")) == ["Units"]
+    tab.click("Announce 1 chapter")
+    expect center.exam(id).details.batch_ids == some([rao.batch])
+  })
+}
+
 test "the head cancels a test, with a reason" with test_tabs {
   play(() => {
     center = planned_center()
@@ -223,6 +266,20 @@ test "the form says so if it would move a test back from the day that it's just 
     move_draft(center, id, 28)
     wait(15s)
     expect tab.texts(css(".differences p")) == ["Moving from Sun 28 Mar to Sun 21 Mar"]
+  })
+}
+
+test "the form's batches stay as the head left them, apart from one that's removed" with test_tabs {
+  play(() => {
+    center = planned_center()
+    id = center.add_exam("Major 1", 21)
+    tab = center.head.open_tab("/tests/{id}/announce")
+    _ = center.head.send(Server.batches.add("Sahadeva"))
+    center.head.send(Server.batches.remove(center.iyer.batch))
+    wait(15s)
+    expect tab.texts(css(".chip, .differences p")) == ["Arjuna ×", "Dropping the batch Sahadeva"]
+    tab.click("Announce 4 chapters")
+    expect tab.texts(css(".sitters")) == ["For Arjuna"]
   })
 }
 

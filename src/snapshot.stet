@@ -5,6 +5,7 @@ import time { Date }
 import unicode
 import ../share/calendar { Calendar, day_text, today_at }
 import ../share/forecast { is_in_time }
+import ../share/sitting { is_among }
 import ../share/stakes { Stake }
 import ./access { Faculty }
 import ./batches
@@ -13,12 +14,6 @@ import ./state { CourseKey, Name, State, Subject }
 
 // `batch_ids` says who sits it, and is none for all batches, including any that are added later.
 pub data ExamDetails { name: Name, date: Date, batch_ids: List<Text>? = none }
-
-pub fn is_among(batch_id: Str, batch_ids: List<Text>?) -> Bool {
-  claim result == (batch_ids is none or (batch_ids is some(ids) and ids.has(batch_id)))
-
-  batch_ids?.has(batch_id) else true
-}
 
 pub type Status = draft | announced | canceled
 

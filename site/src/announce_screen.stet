@@ -4,12 +4,14 @@ import router
 import time { Date }
 import widgets/toasts
 import ../../share/calendar { day_text }
+import ../../share/sitting { is_among }
 import ../../src/announcing { Candidate, Choices, Name, Proposal, Reason }
 import ../../src/exams
 import ../../src/snapshot { ExamDetails }
+import ./batch_select { BatchSelect }
 import ./layout { Shell }
 import ./parts { Field }
-import ./words { chapter_count }
+import ./words { chapter_count, names_text }
 
 view AnnounceScreen(id: Text) at "/tests/{id}/announce" in Shell {
   live choices = await Server.announcing.choices(id)
@@ -33,11 +35,15 @@ view ProposalForm(choices: Choices) {
   var day: Date? = choices.exam.details.date
   live test_day = @day else @exam.details.date
 
+  // An announcement names its batches, so one that's added while the form is open isn't among them.
+  var picked = choices.batches.map(it => it.id).filter(id => is_among(id, choices.exam.details.batch_ids))
+  live batch_ids = choices.batches.map(it => it.id).filter(id => @picked.has(id))
+
   // A chapter that stops qualifying stays ticked, so that only the head ever takes one off. One
   // that leaves the syllabus has no box, and so isn't chosen.
   var ticked = first_choice(choices)
   live chosen = @chapters.map(it => it.id).filter(id => @ticked.has(id))
-  live latest = Server.exams.qualifying(@test_day, @exam.details.batch_ids)
+  live latest = Server.exams.qualifying(@test_day, @batch_ids)
   live qualifying = calls.keep_previous(@latest)
   live ready = @qualifying.value else @chapters.filter(it => it.qualifies).map(it => it.id)
   live late = @chapters.filter(it => @chosen.has(it.id) and not @ready.has(it.id))
@@ -46,7 +52,7 @@ view ProposalForm(choices: Choices) {
     skip if running
 
     date = @day else return
-    details = ExamDetails { name, date, batch_ids: @exam.details.batch_ids }
+    details = ExamDetails { name, date, batch_ids: @batch_ids }
     proposal = Proposal { details, chapters: @chosen, reason: reason else "" }
     await Server.announcing.announce(@decision.seen, proposal)
     toasts.show("Students can see it now.", kind: :success)
@@ -58,6 +64,7 @@ view ProposalForm(choices: Choices) {
       <Field label="Name" name="name" value={@exam.details.name} required/>
       <Field label="Test day" type="date" value={edit @day} required/>
     </div>
+    <BatchSelect batches={choices.batches} chosen={@batch_ids} on.change={@picked = value}/>
     <div class="row">
       <button type="button" class="small" on.click={@ticked = @ready}>
         "Tick all that qualify"
@@ -67,7 +74,7 @@ view ProposalForm(choices: Choices) {
         class="small"
         on.click={
           @ticked = @chapters
-            .filter(it => @ready.has(it.id) and last_test_before(it, @test_day) is none)
+            .filter(it => @ready.has(it.id) and last_test_before(it, @test_day, @batch_ids) is none)
             .map(it => it.id)
         }
       >
@@ -84,7 +91,7 @@ view ProposalForm(choices: Choices) {
           for chapter in offered {
             <Choice
               chapter={chapter}
-              test_day={@test_day}
+              last_test={last_test_before(chapter, @test_day, @batch_ids)}
               is_ready={@ready.has(chapter.id)}
               ticked={edit @ticked}
             />
@@ -92,7 +99,7 @@ view ProposalForm(choices: Choices) {
         </fieldset>
       }
     </div>
-    <Differences choices={choices} chosen={@chosen} day={@day}/>
+    <Differences choices={choices} chosen={@chosen} day={@day} batch_ids={@batch_ids}/>
     if @exam.status is not :draft {
       <Field
         label="Why it's changing"
@@ -101,14 +108,14 @@ view ProposalForm(choices: Choices) {
         required
       />
     }
-    if not @late.is_empty() {
-      <p class="alert danger">
-        "Not every batch finishes {@late.map(it => it.name).join("; ")} in time. Untick that, or choose a later day."
-      </p>
+    if @batch_ids.is_empty() {
+      <p class="alert danger">"Choose at least one batch."</p>
+    } else if not @late.is_empty() {
+      <LateAlert chapters={@late} day={@test_day} batch_ids={@batch_ids}/>
     }
     <footer>
       <button type="button" on.click={router.push("/tests/{@exam.id}")}>"Cancel"</button>
-      <button class="primary" disabled={@chosen.is_empty() or not @late.is_empty()}>
+      <button class="primary" disabled={@batch_ids.is_empty() or @chosen.is_empty() or not @late.is_empty()}>
         "Announce {chapter_count(@chosen.size)}"
       </button>
     </footer>
@@ -120,11 +127,22 @@ fn first_choice(choices: Choices) -> List<Text> {
   choices.subjects.flat_map(it => it.chapters).filter(it => it.qualifies).map(it => it.id)
 }
 
-fn last_test_before(chapter: Candidate, day: Date) -> ExamDetails? {
-  chapter.other_tests.last_where(it => it.date < day)
+// A test that none of these batches sat doesn't count.
+fn last_test_before(chapter: Candidate, day: Date, batch_ids: [Text]) -> ExamDetails? {
+  chapter.other_tests.last_where(it => it.date < day and batch_ids.any(id => is_among(id, it.batch_ids)))
 }
 
-view Choice(chapter: Candidate, test_day: Date, is_ready: Bool, edit ticked: List<Text>) {
+view LateAlert(chapters: [Candidate], day: Date, batch_ids: List<Text>) {
+  live late = Server.announcing.late_batches(day, batch_ids, chapters.map(it => it.id))
+
+  <p class="alert danger">
+    "Not every batch finishes {chapters.map(it => it.name).join("; ")} in time. "
+    if @late is some(names) and not names.is_empty() { "It's held back by {names_text(names)}. " }
+    "Untick that, drop a batch, or choose a later day."
+  </p>
+}
+
+view Choice(chapter: Candidate, last_test: ExamDetails?, is_ready: Bool, edit ticked: List<Text>) {
   <label>
     <input
       type="checkbox"
@@ -139,7 +157,7 @@ view Choice(chapter: Candidate, test_day: Date, is_ready: Bool, edit ticked: Lis
       "{chapter.name} "
       if not is_ready {
         <small class="danger">"Doesn't qualify"</small>
-      } else if last_test_before(chapter, test_day) is some(earlier) {
+      } else if last_test is some(earlier) {
         <small class="muted">"Was on {earlier.name}"</small>
       }
     </span>
@@ -147,7 +165,7 @@ view Choice(chapter: Candidate, test_day: Date, is_ready: Bool, edit ticked: Lis
 }
 
 // What the form would change about the test as it's saved now, which may be newer than the form.
-view Differences(choices: Choices, chosen: [Text], day: Date?) {
+view Differences(choices: Choices, chosen: [Text], day: Date?, batch_ids: [Text]) {
   live exam = choices.exam
   live chapters = choices.subjects.flat_map(subject => subject.chapters)
   live removed = @chapters.filter(it => @exam.listed.has(it.id) and not chosen.has(it.id))
@@ -156,6 +174,12 @@ view Differences(choices: Choices, chosen: [Text], day: Date?) {
   <div class="differences" role="status">
     if day is some(new_day) and new_day != @exam.details.date {
       <p><b>"Moving "</b>"from {day_text(@exam.details.date)} to {day_text(new_day)}"</p>
+    }
+    for batch in choices.batches if batch_ids.has(batch.id) != is_among(batch.id, @exam.details.batch_ids) {
+      <p>
+        <b>{if batch_ids.has(batch.id) { "Adding " } else { "Dropping " }}</b>
+        "the batch {batch.name}"
+      </p>
     }
     if not @removed.is_empty() {
       <p><b>"Removing "</b>{@removed.map(it => it.name).join("; ")}</p>
