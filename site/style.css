@@ -89,6 +89,8 @@ a.finish:hover { text-decoration: underline }
 .topics ol { margin: .5rem 0 0; padding-inline-start: 1.5rem; list-style: decimal; line-height: 1.75 }
 .topics li::marker { color: var(--muted-foreground); font-size: .8125rem }
 .sitters { margin: 0; font-weight: 600; overflow-wrap: anywhere }
+.own-batch { width: fit-content; max-width: 100%; height: auto; white-space: normal; overflow-wrap: anywhere }
+.dropped { max-width: none; margin: 0; overflow-wrap: anywhere }
 .canceled h2 { text-decoration: line-through }
 .update { --tone: #e8a200; display: flex; gap: .75rem; padding: .75rem 1rem; border-radius: var(--radius); background: color-mix(in oklab, var(--tone) 14%, transparent); overflow-wrap: anywhere }
 .update.cancellation { --tone: var(--destructive) }

@@ -7,7 +7,9 @@ import server/private_rows { Reader }
 import ../share/forecast { Forecast }
 import ../share/plan { Plan, Slot }
 import ./roles { Role }
-import ./state { CourseKey, Excuse, faculty_owner, SavedDraft, SavedPlan, SavedTopic, Sitter, State }
+import ./state {
+  CourseKey, Excuse, faculty_owner, SavedDraft, SavedPlan, SavedTopic, Sitter, State,
+}
 
 // A teacher or the head. Only this module can make one, so a query can't skip the check.
 pub check Faculty { pub readonly id: Text, pub readonly is_head: Bool, reader: Reader }

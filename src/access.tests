@@ -1,5 +1,6 @@
+import calls { Edit }
 import server/access_test { Customer }
-import server/scenarios { TestClient, anonymous, checkpoint, wait }
+import server/scenarios { TestClient, anonymous, checkpoint }
 import server/two_worlds
 import ../share/calendar { march }
 import ../share/changes { Addition }
@@ -10,6 +11,7 @@ import ./exams
 import ./home
 import ./main { play }
 import ./people { invited }
+import ./picks
 import ./reset
 import ./snapshot { ExamDetails }
 import ./syllabus
@@ -63,13 +65,26 @@ test "a student can't tell that a test has been set, until it's announced" with 
   set_time_limit(5m)
   two_worlds.run(play, worlds => {
     (head, riya) = (signed_in("head"), joined("riya"))
-    setting = Server.exams.add(ExamDetails { name: "A surprise", date: march(14) })
+    batch_ids: List<Text> = [head.send(Server.batches.add("Arjuna"))]
+    setting = Server.exams.add(ExamDetails { name: "A surprise", date: march(14), batch_ids })
     _ = worlds.secretly(owner: head, outsiders: [riya, anonymous()], () => head.post_call(setting))
     reset_a_password([riya, anonymous()])
+  })
+}
 
-    // two_worlds ends by having Riya sign in with the head's own password. If that falls at one
-    // particular moment, the two worlds draw different session tokens, whatever the secret is.
-    wait(3s)
+test "a student can't tell that their batch has been renamed, until that's announced"
+    with scenarios {
+  set_time_limit(5m)
+  two_worlds.run(play, worlds => {
+    (center, riya) = (planned_center(), joined("riya"))
+    _ = center.announced("Major 1", 21, [center.waves])
+    riya.send(Server.picks.set(center.iyer.batch))
+    renaming = Server.batches.rename(center.iyer.batch, Edit.of("Bhima", "Sahadeva"))
+    _ = worlds.secretly(
+      owner: center.head,
+      outsiders: [riya],
+      () => center.head.post_call(renaming),
+    )
   })
 }
 
@@ -106,7 +121,7 @@ test "no other teacher can tell what a reason says, even once the course is thei
 // What a teacher may use comes after `except`, so that a route that's added later is refused too.
 const only_for_the_head = """
   /_calls/* except /_calls/account/* /_calls/reset/* /_calls/session /_calls/sign_out
-  /_calls/batches/list /_calls/syllabus/list /_calls/holidays/list /_calls/plans/*
+  /_calls/batches/list /_calls/syllabus/list /_calls/holidays/list /_calls/plans/* /_calls/picks/set
   /_calls/exams/list /_calls/exams/page /_calls/exams/qualifying /_calls/home/page /_calls/slips/count
   """
 

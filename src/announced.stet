@@ -56,6 +56,17 @@ pub fn State.history(self, exam_id: Str) -> List<(Int, Announcement)> {
   @announcements.all().under(exam_id).to_list().map(((key, announcement)) => (key.1, announcement))
 }
 
+// Whether any of a test's announcements was for this batch.
+pub fn State.was_ever_for(self, exam_id: Str, batch_id: Str) -> Bool {
+  claim result == any number: Int {
+    @announcements.row((exam_id, number)) is some(it)
+      and (it.batches is none
+        or (it.batches is some(named) and any one in named { one.id == batch_id }))
+  }
+
+  @history(exam_id).any(((_, announcement)) => announcement.is_for(batch_id))
+}
+
 pub fn State.announced_ids(self) -> List<Text> {
   claim every id: Text { result.has(id) == @is_announced(id) }
   claim result.all_distinct(id => id)

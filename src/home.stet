@@ -31,9 +31,9 @@ pub type Home = board(Board) | desk(Desk)
 const exams_shown = 3
 
 export query page(user: User, db: State, now: Now) -> Home {
-  // Students are shown the latest announcement for each test, and every change.
+  // Students are shown the latest announcement for each of their tests, and every change.
   claim if not access.is_faculty(user) {
-    succeeds and result is :board(board) and board.is_of(db, today_at(now))
+    succeeds and result is :board(board) and board.is_of(db, db.picks.row(user.id), today_at(now))
   }
 
   // The faculty are shown each slip that they answer for, and no other flag.
@@ -47,7 +47,7 @@ export query page(user: User, db: State, now: Now) -> Home {
       }
   }
 
-  if not access.is_faculty(user) { return :board(notices.board(db, now)) }
+  if not access.is_faculty(user) { return :board(notices.board(db, db.picks.get(user.id), now)) }
 
   viewer = access.faculty(user)
   center = take_snapshot(db, viewer, now)

@@ -1,6 +1,9 @@
-// What students see. It's all read from the announcements, so nothing else can change it.
+// What students see. It's all read from the announcements and their own pick of batch, so nothing
+// else can change it.
 import time { Date }
 import ../share/calendar { today_at }
+import ./batches { BatchName }
+import ./picks
 import ./state { Announcement, SavedTopic, Sitter, State }
 
 pub data SubjectTopics { subject: Text, chapters: List<Text> }
@@ -30,28 +33,39 @@ pub data Update {
 }
 
 // A test as it stands. `batches` is none if it's for all of them. Its updates are newest first.
+// `dropped` has the name of the reader's own batch, if that no longer sits it.
 pub data Notice {
   key id: Text,
   name: Text,
   date: Date,
   is_canceled: Bool,
   batches: List<Text>?,
+  dropped: Text?,
   subjects: List<SubjectTopics>,
   announced_on: Date,
   updates: List<Update>,
 }
 
-// A canceled test stays in `upcoming` until its day has passed, so that students find out.
-pub data Board { upcoming: List<Notice>, past: List<Notice>, today: Date }
+// A canceled test stays in `upcoming` until its day has passed, so that students find out. `pick`
+// is the id of one of `choices`.
+pub data Board {
+  upcoming: List<Notice>,
+  past: List<Notice>,
+  today: Date,
+  pick: Text?,
+  choices: List<BatchName>,
+}
 
-pub fn board(db: State, now: Moment) -> Board {
-  claim result.is_of(db, today_at(now))
+pub fn board(db: State, pick: Text?, now: Moment) -> Board {
+  claim result.is_of(db, pick, today_at(now))
 
   today = today_at(now)
-  notices = find_all(db).sorted_by(notice => notice.date)
-  prove every notice in notices { notice.is_of(db) }
+  choices = picks.choices(db, pick, today)
+  own = pick.map(id => choices.first_where(it => it.id == id) else panic("it has been announced"))
+  notices = find_all(db, own).sorted_by(notice => notice.date)
+  prove every notice in notices { notice.is_of(db, pick) and is_shown(db, notice.id, pick) }
   prove every id: Text {
-    if db.is_announced(id) {
+    if is_shown(db, id, pick) {
       any notice in notices { notice.id == id }
     }
   }
@@ -60,24 +74,31 @@ pub fn board(db: State, now: Moment) -> Board {
     upcoming: notices.filter(notice => notice.date >= today),
     past: notices.filter(notice => notice.date < today).reversed(),
     today,
+    pick,
+    choices,
   }
 }
 
-fn find_all(db: State) -> List<Notice> {
-  claim every notice in result { notice.is_of(db) }
+fn find_all(db: State, pick: BatchName?) -> List<Notice> {
+  claim every notice in result {
+    notice.is_of(db, pick?.id) and is_shown(db, notice.id, pick?.id)
+  }
+
   claim every id: Text {
-    if db.is_announced(id) {
+    if is_shown(db, id, pick?.id) {
       any notice in result { notice.id == id }
     }
   }
 
-  db.announced_ids().map(id => find(db, id) else panic("it has been announced"))
+  db.announced_ids()
+    .filter(id => pick.map(batch => db.was_ever_for(id, batch.id)) else true)
+    .map(id => find(db, id, pick) else panic("it has been announced"))
 }
 
 // Returns none if the test hasn't been announced.
-pub fn find(db: State, id: Str) -> Notice? {
+pub fn find(db: State, id: Str, pick: BatchName? = none) -> Notice? {
   claim (result is none) == not db.is_announced(id)
-  claim if result is some(notice) { notice.id == id and notice.is_of(db) }
+  claim if result is some(notice) { notice.id == id and notice.is_of(db, pick?.id) }
 
   history = db.history(id)
   (_, latest) = try history.last()
@@ -96,6 +117,11 @@ pub fn find(db: State, id: Str) -> Notice? {
     date: latest.exam.date,
     is_canceled: latest.is_canceled,
     batches: latest.batches.map(named => named.map(it => it.name)),
+    dropped: if pick is some(batch) and not latest.is_for(batch.id) {
+      last_name(history, batch.id) else batch.name
+    } else {
+      none
+    },
     subjects: by_subject(latest.topics),
     announced_on: today_at(history[0].1.at),
     updates,
@@ -226,29 +252,41 @@ fn missing_from(others: [SavedTopic], topics: [SavedTopic]) -> List<Text> {
 
 // ## What students have to be told
 
-// Whether the board has every announced test, on the right side of today, and nothing else.
-pub spec fn Board.is_of(self, db: State, today: Date) -> Bool {
-  (every notice in @upcoming { notice.is_of(db) and notice.date >= today })
-    and (every notice in @past { notice.is_of(db) and notice.date < today })
+// A student who has picked a batch has just the tests that were ever announced for it.
+spec fn is_shown(db: State, exam_id: Str, pick: Text?) -> Bool {
+  batch_id = pick else return db.is_announced(exam_id)
+  db.was_ever_for(exam_id, batch_id)
+}
+
+// Whether the board has each of the student's tests, on the right side of today, and nothing else.
+pub spec fn Board.is_of(self, db: State, pick: Text?, today: Date) -> Bool {
+  @pick == pick
+    and (every notice in @upcoming {
+      notice.is_of(db, pick) and is_shown(db, notice.id, pick) and notice.date >= today
+    })
+    and (every notice in @past {
+      notice.is_of(db, pick) and is_shown(db, notice.id, pick) and notice.date < today
+    })
     and every id: Text {
-      if db.is_announced(id) {
+      if is_shown(db, id, pick) {
         (any notice in @upcoming { notice.id == id }) or (any notice in @past { notice.id == id })
       }
     }
 }
 
-pub spec fn Notice.is_of(self, db: State) -> Bool {
+pub spec fn Notice.is_of(self, db: State, pick: Text?) -> Bool {
   opaque
-  db.is_announced(@id) and @shows_latest(db) and @shows_changes(db)
+  db.is_announced(@id) and @shows_latest(db, pick) and @shows_changes(db)
 }
 
-spec fn Notice.shows_latest(self, db: State) -> Bool {
+spec fn Notice.shows_latest(self, db: State, pick: Text?) -> Bool {
   every number: Int {
     if db.is_latest(@id, number) and db.announcements.row((@id, number)) is some(latest) {
       @name == latest.exam.name
         and @date == latest.exam.date
         and @is_canceled == latest.is_canceled
         and @batches == latest.batches.map(named => named.map(it => it.name))
+        and (@dropped is not none) == (pick is some(batch_id) and not latest.is_for(batch_id))
         and has_just(@subjects, latest.topics)
     }
   }

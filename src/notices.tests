@@ -4,14 +4,13 @@ import test_tabs { css }
 import server/scenarios { TestClient, anonymous, becomes_true, wait }
 import ../share/calendar { march }
 import ./account { joined }
-import ./announcing { Proposal }
+import ./announcing
 import ./batches
 import ./center { phased_major, planned_center, rename_batch }
 import ./home
 import ./main { play }
 import ./old_release { play_upgraded }
 import ./slips
-import ./snapshot { ExamDetails }
 import ./exams
 import ./syllabus { ChapterDetails }
 
@@ -193,17 +192,11 @@ test "an older release's test is for all batches, until its next announcement sa
     _ = head.send(Server.batches.add("Sahadeva"))
     expect head.send(Server.slips.count()) == 1
 
-    exam = head.send(Server.exams.page(center.major)).summary.exam
-    details = ExamDetails { ..exam.details, batch_ids: center.batches }
-    proposal = Proposal { details, chapters: exam.listed, reason: "Sahadeva is new" }
-    head.send(Server.announcing.announce(Seen.of(exam), proposal))
+    center.announce_units(center.major, center.batches)
     expect head.send(Server.slips.count()) == 0
     tab.reload()
-    expect tab.texts(css(".sitters, .update p")) == [
-      "For Arjuna, Bhima and Nakula",
-      "It's now for Arjuna, Bhima and Nakula",
-      "Sahadeva is new",
-    ]
+    expect tab.texts(css(".sitters, .update p"))
+      == ["For Arjuna, Bhima and Nakula", "It's now for Arjuna, Bhima and Nakula", "Batches differ"]
   })
 }
 

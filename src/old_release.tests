@@ -3,12 +3,16 @@
 //
 // It has the batches and plans of `phased_center`, with no teachers. Units is announced for Major 1
 // on Sunday 21 March, and Major 2 is set for the 28th.
+import calls { Seen }
 import server/scenarios { TestClient, anonymous, checkpoint }
 import ./account { address_of, mailed_code, signed_in }
+import ./announcing { Proposal }
 import ./batches
 import ./exams
 import ./main { play_on }
 import ./reset
+import ./snapshot { ExamDetails }
+import ./syllabus
 
 const log_0: [u8] = embed "old_release/state.0"
 const log_1: [u8] = embed "old_release/state.1"
@@ -36,4 +40,12 @@ pub fn play_upgraded(scene: fn(Upgraded)) {
       head,
     })
   })
+}
+
+pub fn Upgraded.announce_units(self, id: Str, batch_ids: [Text]) {
+  exam = @head.send(Server.exams.page(id)).summary.exam
+  units = @head.send(Server.syllabus.list()).subjects[0].chapters[0].id
+  details = ExamDetails { ..exam.details, batch_ids: some(batch_ids) }
+  proposal = Proposal { details, chapters: [units], reason: "Batches differ" }
+  @head.send(Server.announcing.announce(Seen.of(exam), proposal))
 }

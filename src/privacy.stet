@@ -13,7 +13,8 @@ import ./slips
 import ./state { State }
 import ./syllabus
 
-// Any two centers that have announced the same things give a student the same first screen.
+// Any two centers that have announced the same things give a student the same first screen, if
+// they've picked the same batch in both.
 pub fn board_has_only_announcements(
   user: User,
   db: State,
@@ -23,6 +24,7 @@ pub fn board_has_only_announcements(
   claim result
 
   if user.role >= Role.teacher.rank() { return proof_only(true) }
+  if other.picks.get(user.id) != db.picks.get(user.id) { return proof_only(true) }
   other.announcements = copy db.announcements
   first = home.page(user, db, now) catch _ { return proof_only(false) }
   second = home.page(user, other, now) catch _ { return proof_only(false) }

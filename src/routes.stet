@@ -10,6 +10,7 @@ import ./holidays
 import ./home
 import ./jee
 import ./people
+import ./picks
 import ./plans
 import ./reset
 import ./slips
@@ -33,6 +34,7 @@ pub fn add(edit router: backend.Router) {
   home.add_routes(edit router)
   jee.add_routes(edit router)
   people.add_routes(edit router)
+  picks.add_routes(edit router)
   plans.add_routes(edit router)
   reset.add_routes(edit router)
   slips.add_routes(edit router)

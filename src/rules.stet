@@ -10,10 +10,24 @@ fn Change.sets_own_name(self) -> Bool {
   @after.names.all_changes(@before.names, (id, _, _) => id == @user_id or @is_by_head())
 }
 
+fn Change.sets_own_pick(self) -> Bool {
+  @after.picks.all_changes(@before.picks, (id, _, _) => id == @user_id)
+}
+
 fn Change.may_set_up(self) -> Bool {
   // Every table is named here, so that a new one won't compile until it has been given a rule.
-  State { batches, subjects, holidays, teachers, names: _, plans: _, drafts: _, announcements: _ } =
-    @after
+  State {
+    batches,
+    subjects,
+    holidays,
+    teachers,
+    names: _,
+    picks: _,
+    plans: _,
+    drafts: _,
+    announcements: _,
+  } = @after
+
   batches.all_changes(@before.batches, (_, _, _) => @is_by_head())
     and subjects.all_changes(@before.subjects, (_, _, _) => @is_by_head())
     and holidays.all_changes(@before.holidays, (_, _, _) => @is_by_head())

@@ -116,6 +116,9 @@ pub type State {
 
   // By the exam's id and a number, which counts from 1. The highest is the one that stands.
   pub announcements: store.Table<(Text, Int), Announcement> = store.Table(),
+
+  // By user id, the id of the batch that a student has picked. It stays if that batch is removed.
+  pub picks: store.Table<Text, Text> = store.Table(),
 }
 
 pub State is store.Tables
@@ -145,6 +148,8 @@ pub State is saved_state.Stored {
 
     names = tx.keeps_rule("only the head can set someone else's name", change.sets_own_name())
     proved require names
+    picks = tx.keeps_rule("only a student changes their own pick", change.sets_own_pick())
+    proved require picks
     setup = tx.keeps_rule("only the head changes how the center is set up", change.may_set_up())
     proved require setup
     exams = tx.keeps_rule("only the head sets and announces tests", change.may_set_exams())

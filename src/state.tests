@@ -75,6 +75,11 @@ test "only the head can set someone else's name" {
   expect is_allowed("bo", :head, db => db.names.put("ann", "Ann"))
 }
 
+test "nobody changes someone else's pick, not even the head" {
+  expect is_allowed("ann", :student, db => db.picks.put("ann", "a"))
+  expect not is_allowed("bo", each(Role.student, Role.head), db => db.picks.put("ann", "a"))
+}
+
 test "only the head changes how the center is set up" {
   role = each(Role.student, Role.teacher, Role.head)
   expect is_allowed("ann", role, db => db.batches.put("c", Batch { name: "C" })) == (role is :head)

@@ -1,8 +1,10 @@
 // The announced tests, as students see them.
 import icons { Icon }
 import time { Date }
+import widgets/menus
 import ../../share/calendar { day_text }
 import ../../src/notices { BatchUpdate, Board, Notice, Update }
+import ../../src/picks
 import ./parts { DateTile }
 import ./words { names_text, sitters_text, when_text }
 
@@ -11,8 +13,9 @@ pub view NoticeBoard(board: Board) {
     <h1>"What's on your tests"</h1>
     <p>"Every batch that sits a test gets the same list. If one changes, you'll see here what changed and why."</p>
   </hgroup>
+  if not board.choices.is_empty() { <BatchPicker board={board}/> }
   if board.upcoming.is_empty() {
-    <p class="empty">"No coming test has been announced yet."</p>
+    <p class="empty">"No coming test has been announced {if board.pick is none { "yet" } else { "for your batch" }}."</p>
   }
   for notice in board.upcoming { <NoticeCard notice={notice} today={board.today}/> }
   if not board.past.is_empty() {
@@ -26,6 +29,24 @@ pub view NoticeBoard(board: Board) {
       }
     </section>
   }
+}
+
+view BatchPicker(board: Board) {
+  live own = board.choices.first_where(it => it.id == board.pick)
+
+  action pick(batch_id: Text?) {
+    queue if running
+
+    await Server.picks.set(batch_id)
+  }
+
+  <menus.Select class="own-batch">
+    view label() { {@own.map(it => "Your batch: {it.name}") else "Pick your batch"} }
+    for batch in board.choices {
+      <menus.Option selected={board.pick == batch.id} on.click={pick(batch.id)}>{batch.name}</menus.Option>
+    }
+    <menus.Option selected={board.pick is none} on.click={pick(none)}>"Show every test"</menus.Option>
+  </menus.Select>
 }
 
 view NoticeCard(notice: Notice, today: Date) {
@@ -45,16 +66,20 @@ view NoticeCard(notice: Notice, today: Date) {
 pub view NoticeBody(notice: Notice) {
   <p class="sitters">{sitters_text(notice.batches)}</p>
   for update in notice.updates { <UpdateNote update={update}/> }
-  <div class="topics">
-    for listed in notice.subjects key listed.subject {
-      <div>
-        <h3>{listed.subject}</h3>
-        <ol>
-          for chapter in listed.chapters { <li>{chapter}</li> }
-        </ol>
-      </div>
-    }
-  </div>
+  if notice.dropped is some(batch) {
+    <p class="alert dropped">"{batch} no longer sits this test."</p>
+  } else {
+    <div class="topics">
+      for listed in notice.subjects key listed.subject {
+        <div>
+          <h3>{listed.subject}</h3>
+          <ol>
+            for chapter in listed.chapters { <li>{chapter}</li> }
+          </ol>
+        </div>
+      }
+    </div>
+  }
   <small class="muted">"First announced on {day_text(notice.announced_on)}"</small>
 }
 
