@@ -65,7 +65,7 @@ fieldset[name=code] { display: contents }
 .exam-card h3 a { color: inherit; text-decoration: none }
 .exam-card h3 a::after { content: ""; position: absolute; inset: 0 }
 .sat-by { overflow-wrap: anywhere }
-.outlook { display: grid; gap: .25rem; align-content: start; height: 5rem; overflow: auto; font-size: .875rem }
+.outlook { display: grid; gap: .25rem; align-content: start; height: 6.5rem; padding: .5rem .75rem; overflow: auto; border-radius: var(--radius); background: var(--muted); font-size: .875rem }
 .outlook p { margin: 0 }
 .figures { --gap: .375rem }
 
