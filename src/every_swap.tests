@@ -26,11 +26,15 @@ data Draw {
   on_second: Bool,
 }
 
+// Which of the two batches sit a test.
+type Sitters = all | both | own | other
+
 data World {
   draws: [Draw; 6],
   taught: TaughtCount,
   builds_on: [(Letter, Letter); 2],
   statuses: (Status, Status),
+  sitters: (Sitters, Sitters),
   second_day: Day,
   holidays: [Day; 2],
   added_later: [Day; 2],  // These holidays came, and the next went, after the plan was made.
@@ -50,11 +54,24 @@ fn course_of(batch: Str, plan: Plan, calendar: Calendar, today: Date) -> Course 
   }
 }
 
-fn exam_of(world: World, id: Name, day: Int, status: Status, is_on: fn(Draw) -> Bool) -> Exam {
+fn exam_of(
+  world: World,
+  id: Name,
+  day: Int,
+  status: Status,
+  sitters: Sitters,
+  is_on: fn(Draw) -> Bool,
+) -> Exam {
   listed = Letter.all.filter(it => status is :announced and is_on(world.draws[Int(it)]))
+  batch_ids: List<Text>? = match sitters {
+    :all => none
+    :both => some(["own", "other"])
+    :own | :other => some([Text(sitters.name)])
+  }
+
   Exam {
     id,
-    details: ExamDetails { name: id, date: march(day) },
+    details: ExamDetails { name: id, date: march(day), batch_ids },
     status,
     listed: listed.map(it => Text(it.name)),
   }
@@ -98,8 +115,15 @@ fn center_of(world: World, first_day: Int) -> Snapshot {
       },
     ],
     exams: [
-      exam_of(world, "first", first_day, world.statuses.0, it => it.on_first),
-      exam_of(world, "second", world.second_day, world.statuses.1, it => it.on_second),
+      exam_of(world, "first", first_day, world.statuses.0, world.sitters.0, it => it.on_first),
+      exam_of(
+        world,
+        "second",
+        world.second_day,
+        world.statuses.1,
+        world.sitters.1,
+        it => it.on_second,
+      ),
     ],
   }
 }
@@ -118,9 +142,12 @@ fn finished_for(center: Snapshot, exam: Exam, plan: Plan) -> List<Text> {
 // The chapters that `after` has in time for the test and `before` doesn't, where that matters.
 fn won(center: Snapshot, exam: Exam, before: Plan, after: Plan) -> List<Text> {
   if exam.status is :canceled or exam.details.date < center.today { return [] }
+  sitting = exam.details.batch_ids else ["own", "other"]
+  if not sitting.has("own") { return [] }
   elsewhere = finished_for(center, exam, center.strands[0].courses[1].plan)
   finished_for(center, exam, after).filter(it => {
-    not finished_for(center, exam, before).has(it) and (exam.listed.has(it) or elsewhere.has(it))
+    not finished_for(center, exam, before).has(it)
+      and (exam.listed.has(it) or elsewhere.has(it) or not sitting.has("other"))
   })
 }
 

@@ -15,6 +15,7 @@ import ./exams
 import ./holidays
 import ./home
 import ./main { play }
+import ./picks
 import ./slips
 import ./state { Reason }
 
@@ -36,6 +37,7 @@ type Step =
   | replan(Teacher, Topic, Replanning, gives_reason: Bool)
   | exchange_courses
   | add_or_remove_batch
+  | pick(Audience)  // The student picks its first batch, or clears their pick.
   | add_holiday(in_days: Days, length: Days)
   | remove_holiday
   | pass(Days)
@@ -59,6 +61,7 @@ data Model {
   told: List<List<Told>> = [[], []],  // for each test
   teachers: List<Teacher> = [:verma, :iyer],  // of the first two batches
   reasons: Map<(Paper, Topic, Int), (Text, Teacher)> = Map(),
+  pick: Int? = none,
   today: Int = 1,
 }
 
@@ -102,6 +105,14 @@ fn Model.expected_ends(self, batch: Int) -> Map<Text, Date> {
   }
 
   found
+}
+
+// The chapters whose last day has passed, once each has been given the days that holidays took.
+fn Model.overdue(self, batch: Int) -> List<Text> {
+  due = Model { ..self, today: -999 }.expected_ends(batch)
+  @plans[batch].slots
+    .filter(it => not it.is_taught and (due.get(it.chapter) else never) < march(@today))
+    .map(it => it.chapter)
 }
 
 // A chapter whose dates are typed has the class days that they give it. Any other that's given
@@ -157,6 +168,12 @@ fn Model.qualifying(self, day: Int, batches: [Int]) -> List<Topic> {
 fn Model.coming(self, paper: Paper) -> Told? {
   last = try @told[Int(paper)].last()
   if last.is_canceled or last.day < @today { none } else { last }
+}
+
+fn Model.is_offered(self, batch: Int) -> Bool {
+  @pick == batch or @told.any(history => {
+    history.last() is some(last) and last.day >= @today and history.any(it => it.batches.has(batch))
+  })
 }
 
 // Each is a test, a chapter and the number of a batch that's late with it.
@@ -292,6 +309,12 @@ fn Term.add_or_remove_batch(edit self) {
   }
 }
 
+fn Term.pick(edit self, batch: Int?) {
+  is_valid = batch.map(it => @model.is_offered(it)) else true
+  expect is_accepted(@student, Server.picks.set(batch.map(it => @batch_ids([it])[0]))) == is_valid
+  if is_valid { @model.pick = batch }
+}
+
 fn Term.add_holiday(edit self, first: Int, length: Int) {
   last = first + length - 1
   @center.head.send(Server.holidays.add("Floods", march(first), march(last)))
@@ -335,6 +358,7 @@ fn Term.play_step(edit self, step: Step, reason: Reason) {
     }
     :exchange_courses => @exchange_courses()
     :add_or_remove_batch => @add_or_remove_batch()
+    :pick(audience) => @pick(@model.batches_in(audience).first())
     :add_holiday(in_days, length) => @add_holiday(@model.today + in_days - 1, length)
     :remove_holiday => @remove_holiday()
     :pass(days) => @pass(days)
@@ -356,6 +380,8 @@ fn Term.play_step(edit self, step: Step, reason: Reason) {
 
 const batch_names: List<Text> = ["Arjuna", "Bhima", "Nakula"]
 const teacher_names: List<Text> = ["Verma", "Iyer"]
+
+fn names_of(batches: [Int]) -> List<Text> { batches.map(at => batch_names[at]) }
 
 // `teacher` is none for the head.
 fn Term.check_flags(self, teacher: Teacher?) {
@@ -383,10 +409,24 @@ fn Term.check_flags(self, teacher: Teacher?) {
 fn Term.check_board(self) {
   :board(board) = @student.send(Server.home.page()) else panic("they're a student")
   notices = board.upcoming + board.past
-  expect notices.size == @model.told.count(history => not history.is_empty())
+  pick = @model.pick
+  expect board.pick == pick.map(it => @batch_ids([it])[0])
+  expect board.choices.map(it => it.name)
+    == names_of(@model.all_batches().filter(it => @model.is_offered(it)))
+  expect notices.all(it => @exam_ids.has(it.id))
   for at, history in @model.told {
-    last = history.last() else continue
-    notice = notices.first_where(it => it.id == @exam_ids[at]) else panic("a test is missing")
+    is_shown = history.any(told => pick.map(it => told.batches.has(it)) else true)
+    expect notices.count(it => it.id == @exam_ids[at]) == if is_shown { 1 } else { 0 }
+    notice = notices.first_where(it => it.id == @exam_ids[at]) else continue
+    last = history[history.size - 1]
+    expect notice.batches == names_of(last.batches)
+    expect (notice.dropped is not none) == (pick is some(own) and not last.batches.has(own))
+    for i, update in notice.updates.reversed() {
+      (was, now) = (history[i].batches, history[i + 1].batches)
+      expect update.batches.added == names_of(now.filter(it => not was.has(it)))
+      expect update.batches.dropped == names_of(was.filter(it => not now.has(it)))
+    }
+
     expect (notice.date, notice.is_canceled) == (march(last.day), last.is_canceled)
     expect notice.subjects.flat_map(it => it.chapters).map(it => it.lower_ascii())
       == last.topics.map(it => Text(it.name))
@@ -399,6 +439,10 @@ fn Term.check(self) {
   @check_flags(none)
   for teacher in Teacher.all { @check_flags(teacher) }
   @check_board()
+  for at, batch in @center.head.send(Server.batches.list()).batches {
+    expect batch.courses[0].overdue == @model.overdue(at).size
+  }
+
   for day in [@model.today, 14, 21] {
     expect @center.head.send(Server.exams.qualifying(march(day)))
       == @model.qualifying(day, @model.all_batches()).map(it => @model.ids[Int(it)])
@@ -479,4 +523,18 @@ test "a chapter that's finished early and then reopened doesn't get its old leng
 
 test "a reason is only its giver's to read, as a course goes to another teacher and comes back" {
   play_term([:replan(:iyer, :waves, :delay(2), true), :exchange_courses, :exchange_courses])
+}
+
+test "a student keeps a test as their batch is dropped and added back, and a slip follows it" {
+  play_term([
+    :pick(:bhima),
+    :announce(:minor, none, 14, true, :arjuna),
+    :replan(:iyer, :waves, :delay(2), true),
+    :announce(:major, none, 21, false, :arjuna),
+    :replan(:iyer, :optics, :take_out, false),
+    :announce(:major, none, 21, true, :first_two),
+    :replan(:iyer, :units, :take_out, false),
+    :cancel(:major),
+    :pass(8),
+  ])
 }
