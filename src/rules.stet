@@ -175,8 +175,7 @@ fn Change.names_batches(self) -> Bool {
   @after.announcements.all_changes(@before.announcements, ((id, number), _, added) => {
     announcement = added else return true
     if announcement.is_canceled {
-      return number > 1
-        and @before.announcements.get((id, number - 1)) is some(last)
+      return @before.announcements.get((id, number - 1)) is some(last)
         and last.batches == announcement.batches
     }
 

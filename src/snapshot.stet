@@ -72,7 +72,9 @@ pub fn find_exam(db: State, viewer: Faculty, id: Str) -> Exam {
       status: if latest.is_canceled { :canceled } else { :announced },
       listed: latest.topics.map(topic => topic.chapter_id),
       version,
-      batch_names: latest.batches.map(named => named.map(it => db.batches.get(it.id)?.name else it.name)),
+      batch_names: latest.batches.map(
+        named => named.map(it => db.batches.get(it.id)?.name else it.name)
+      ),
     }
   }
 
@@ -80,7 +82,11 @@ pub fn find_exam(db: State, viewer: Faculty, id: Str) -> Exam {
   picked = draft.batch_ids.map(ids => batches.all_names(db).filter(it => ids.has(it.id)))
   Exam {
     id,
-    details: ExamDetails { name: draft.name, date: draft.date, batch_ids: picked.map(all => all.map(it => it.id)) },
+    details: ExamDetails {
+      name: draft.name,
+      date: draft.date,
+      batch_ids: picked.map(all => all.map(it => it.id)),
+    },
     batch_names: picked.map(all => all.map(it => it.name)),
   }
 }
@@ -121,10 +127,18 @@ pub fn Snapshot.stakes(self, strand: Strand, batch_id: Str) -> List<Stake> {
     }
   }
 
+  name_keys =
+    @exams.filter(exam => exam.is_upcoming(@today)).map(exam => unicode.name_key(exam.details.name))
+  @exams
+    .filter(exam => exam.is_upcoming(@today) and exam.is_for(batch_id))
+    .map(exam => stake_in(exam, strand, batch_id, name_keys))
+}
+
+fn stake_in(exam: Exam, strand: Strand, batch_id: Str, name_keys: [Text]) -> Stake {
+  claim is_stake_in(result, exam, strand) and has_rest_right(result, exam, strand, batch_id)
+
   chapters = strand.subject.chapters.map(chapter => chapter.id)
-  upcoming = @exams.filter(exam => exam.is_upcoming(@today))
-  name_keys = upcoming.map(exam => unicode.name_key(exam.details.name))
-  upcoming.filter(exam => exam.is_for(batch_id)).map(exam => Stake {
+  Stake {
     exam_id: exam.id,
     name: exam.details.name,
     exam: told_apart(exam.details, name_keys),
@@ -137,7 +151,7 @@ pub fn Snapshot.stakes(self, strand: Strand, batch_id: Str) -> List<Stake> {
           or not exam.is_for(course.batch_id)
       })
     }),
-  })
+  }
 }
 
 fn told_apart(exam: ExamDetails, name_keys: [Text]) -> Text {

@@ -36,7 +36,8 @@ view ProposalForm(choices: Choices) {
   live test_day = @day else @exam.details.date
 
   // An announcement names its batches, so one that's added while the form is open isn't among them.
-  var picked = choices.batches.map(it => it.id).filter(id => is_among(id, choices.exam.details.batch_ids))
+  var picked =
+    choices.batches.map(it => it.id).filter(id => is_among(id, choices.exam.details.batch_ids))
   live batch_ids = choices.batches.map(it => it.id).filter(id => @picked.has(id))
 
   // A chapter that stops qualifying stays ticked, so that only the head ever takes one off. One
@@ -115,7 +116,10 @@ view ProposalForm(choices: Choices) {
     }
     <footer>
       <button type="button" on.click={router.push("/tests/{@exam.id}")}>"Cancel"</button>
-      <button class="primary" disabled={@batch_ids.is_empty() or @chosen.is_empty() or not @late.is_empty()}>
+      <button
+        class="primary"
+        disabled={@batch_ids.is_empty() or @chosen.is_empty() or not @late.is_empty()}
+      >
         "Announce {chapter_count(@chosen.size)}"
       </button>
     </footer>
@@ -129,7 +133,9 @@ fn first_choice(choices: Choices) -> List<Text> {
 
 // A test that none of these batches sat doesn't count.
 fn last_test_before(chapter: Candidate, day: Date, batch_ids: [Text]) -> ExamDetails? {
-  chapter.other_tests.last_where(it => it.date < day and batch_ids.any(id => is_among(id, it.batch_ids)))
+  chapter.other_tests.last_where(
+    it => it.date < day and batch_ids.any(id => is_among(id, it.batch_ids))
+  )
 }
 
 view LateAlert(chapters: [Candidate], day: Date, batch_ids: List<Text>) {
@@ -175,9 +181,12 @@ view Differences(choices: Choices, chosen: [Text], day: Date?, batch_ids: [Text]
     if day is some(new_day) and new_day != @exam.details.date {
       <p><b>"Moving "</b>"from {day_text(@exam.details.date)} to {day_text(new_day)}"</p>
     }
-    for batch in choices.batches if batch_ids.has(batch.id) != is_among(batch.id, @exam.details.batch_ids) {
+    for batch in choices.batches
+        if batch_ids.has(batch.id) != is_among(batch.id, @exam.details.batch_ids) {
       <p>
-        <b>{if batch_ids.has(batch.id) { "Adding " } else { "Dropping " }}</b>
+        <b>
+          {if batch_ids.has(batch.id) { "Adding " } else { "Dropping " }}
+        </b>
         "the batch {batch.name}"
       </p>
     }

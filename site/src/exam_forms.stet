@@ -63,7 +63,11 @@ view ExamFields(edit details: Draft<ExamDetails>) {
     }
   </div>
   <label>
-    <input type="checkbox" checked={not @has_picked} on.change={@details.batch_ids.switch(not checked)}/>
+    <input
+      type="checkbox"
+      checked={not @has_picked}
+      on.change={@details.batch_ids.switch(not checked)}
+    />
     "For all batches, including later ones"
   </label>
   if @has_picked and @list is some(list) {
@@ -82,6 +86,8 @@ view Forecast(day: Date, batch_ids: List<Text>?) {
 
   if @ids is some(ids) {
     <p>"{chapter_count(ids.size)} would qualify on {long_day_text(day)}."</p>
-    <p class="muted">{@chapters.filter(it => ids.has(it.id)).map(it => it.details.name).join("; ")}</p>
+    <p class="muted">
+      {@chapters.filter(it => ids.has(it.id)).map(it => it.details.name).join("; ")}
+    </p>
   }
 }

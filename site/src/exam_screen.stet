@@ -41,7 +41,9 @@ view ExamScreen(id: Text, edit subject: Text = "") at "/tests/{id}" in Shell {
   </header>
   if @is_upcoming {
     if @exam.batch_names?.is_empty() == true {
-      <p class="alert warning">"Its batches have been removed, so nothing qualifies until the academic head picks again."</p>
+      <p class="alert warning">
+        "Its batches have been removed, so nothing qualifies until the academic head picks again."
+      </p>
     }
     <Figures page={@page}/>
     <SlipList slips={@page.slips} may_manage={@page.may_manage}/>

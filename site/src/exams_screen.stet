@@ -18,7 +18,9 @@ view ExamsScreen() at "/tests" in Shell {
   <header>
     <hgroup>
       <h1>"Common tests"</h1>
-      <p>"A chapter qualifies only if every batch that sits the test finishes it before the test day."</p>
+      <p>
+        "A chapter qualifies only if every batch that sits the test finishes it before the test day."
+      </p>
     </hgroup>
     if @list.may_manage {
       <button class="primary" on.click={@is_adding = true}>"Set a test"</button>

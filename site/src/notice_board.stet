@@ -11,11 +11,15 @@ import ./words { names_text, sitters_text, when_text }
 pub view NoticeBoard(board: Board) {
   <hgroup>
     <h1>"What's on your tests"</h1>
-    <p>"Every batch that sits a test gets the same list. If one changes, you'll see here what changed and why."</p>
+    <p>
+      "Every batch that sits a test gets the same list. If one changes, you'll see here what changed and why."
+    </p>
   </hgroup>
   if not board.choices.is_empty() { <BatchPicker board={board}/> }
   if board.upcoming.is_empty() {
-    <p class="empty">"No coming test has been announced {if board.pick is none { "yet" } else { "for your batch" }}."</p>
+    <p class="empty">
+      "No coming test has been announced {if board.pick is none { "yet" } else { "for your batch" }}."
+    </p>
   }
   for notice in board.upcoming { <NoticeCard notice={notice} today={board.today}/> }
   if not board.past.is_empty() {
@@ -41,11 +45,17 @@ view BatchPicker(board: Board) {
   }
 
   <menus.Select class="own-batch">
-    view label() { {@own.map(it => "Your batch: {it.name}") else "Pick your batch"} }
-    for batch in board.choices {
-      <menus.Option selected={board.pick == batch.id} on.click={pick(batch.id)}>{batch.name}</menus.Option>
+    view label() {
+      {@own.map(it => "Your batch: {it.name}") else "Pick your batch"}
     }
-    <menus.Option selected={board.pick is none} on.click={pick(none)}>"Show every test"</menus.Option>
+    for batch in board.choices {
+      <menus.Option selected={board.pick == batch.id} on.click={pick(batch.id)}>
+        {batch.name}
+      </menus.Option>
+    }
+    <menus.Option selected={board.pick is none} on.click={pick(none)}>
+      "Show every test"
+    </menus.Option>
   </menus.Select>
 }
 
