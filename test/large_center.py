@@ -3,7 +3,8 @@
 
 There are 20 batches and 12 tests. One subject has the most chapters that are allowed, and each
 batch teaches it in its own order, so that there are many swaps to look for. At the end every test
-is announced, every batch slips, and the holidays change under every plan.
+is announced, every batch slips, the holidays change under every plan, and one test drops half of
+its batches.
 """
 import datetime
 import http.cookiejar
@@ -135,6 +136,18 @@ def change_holidays():
         timed("holidays/add", name="Floods", first=day(start), last=day(start + 2))
 
 
+def drop_batches(exam_id):
+    choices = timed("announcing/choices", id=exam_id)
+    exam, batch_ids = choices["exam"], [batch["id"] for batch in choices["batches"]]
+    date, kept = exam["details"]["date"], batch_ids[:10]
+    assert timed("announcing/late_batches", day=date, batch_ids=batch_ids, chapters=exam["listed"])
+    chapters = timed("exams/qualifying", day=date, batch_ids=kept)
+    proposal = {"details": exam["details"] | {"batch_ids": kept}, "chapters": chapters, "reason": "Halls"}
+    timed("announcing/announce", seen=exam, proposal=proposal)
+    page = timed("exams/page", id=exam_id)
+    assert len(page["batches"]) == 10 and not page["slips"]
+
+
 def check():
     wait_for_server()
     call("account/sign_in", email="head@example.com", password="a-long-password")
@@ -158,6 +171,7 @@ def check():
     time_screens(first, subjects[0]["id"], exams[7])
     change_holidays()
     time_screens(first, subjects[0]["id"], exams[7])
+    drop_batches(exams[11])
 
 
 settings = {"ADMIN_EMAIL": "head@example.com", "ADMIN_PASSWORD": "a-long-password"}
