@@ -13,7 +13,7 @@ The spec doesn't settle these.
 - Anyone who confirms an email address can join as a student, with no invitation, and then sees nothing but announcements.
 - A student sees what has been announced, with every change to it. They learn nothing else about the center: not a plan, a flag, a test that hasn't been announced, or even a batch's name.
 - Once a test has been announced for a batch, it never leaves the screen of a student who has picked that batch.
-- Only a student changes their own pick of batch.
+- Nobody changes someone else's pick of batch, not even the head.
 - A teacher sees the syllabus, every plan and every test, and changes only the plans that the head has given them.
 - The head can't change a teacher's plan, but can hand it to another teacher or take it over. The faculty see whose it is now, and no history is kept of who has had it or changed it.
 - Nobody reads a teacher's reason but the head and that teacher, even after the course changes hands. It's shown with the name of whoever gave it. One that was saved without a name is shown only to the head, as from an unnamed teacher.

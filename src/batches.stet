@@ -1,7 +1,7 @@
 // The center's batches, and who teaches each of their subjects.
 import calls { Edit }
 import server/backend { Now, Staff, Tx, User }
-import ../share/calendar { today_at }
+import ../share/calendar { day_text, today_at }
 import ./access
 import ./courses { Progress }
 import ./naming
@@ -38,7 +38,7 @@ export mutation rename(_: Staff, edit db: State, id: Text, name: Edit<Name>) -> 
 }
 
 export mutation remove(_: Staff, edit db: State, edit tx: Tx, id: Text) {
-  tests = db.coming_tests_of(id, today_at(tx.now)).map(exam => Text(exam.name))
+  tests = db.coming_tests_of(id, today_at(tx.now)).map(exam => "{exam.name} ({day_text(exam.date)})")
   if not tests.is_empty() {
     fail calls.invalid(
       "Students have been told that it sits {tests.join(", ")}. Announce that it's dropped first."

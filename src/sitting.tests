@@ -177,7 +177,7 @@ test "a batch can't be removed until it's dropped, or its test is canceled or ov
     head.send(Server.batches.remove(rao.batch))
     expect head.send(removing) fails e
       and e.message
-        == "Students have been told that it sits Major 1. Announce that it's dropped first."
+        == "Students have been told that it sits Major 1 (Sun 21 Mar). Announce that it's dropped first."
 
     match each(0..3) {
       0 => head.send(center.announcing(id, [center.units], reason: "Why", batch_ids: [

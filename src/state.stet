@@ -148,7 +148,7 @@ pub State is saved_state.Stored {
 
     names = tx.keeps_rule("only the head can set someone else's name", change.sets_own_name())
     proved require names
-    picks = tx.keeps_rule("only a student changes their own pick", change.sets_own_pick())
+    picks = tx.keeps_rule("nobody changes someone else's pick", change.sets_own_pick())
     proved require picks
     setup = tx.keeps_rule("only the head changes how the center is set up", change.may_set_up())
     proved require setup
