@@ -2,11 +2,11 @@
 
 A coaching center's teaching plan. It works out which chapters can fairly go on a common test, which batch is holding each of the others back, and where one teacher's swap would add another.
 
-- **The academic head** keeps the syllabus, the batches and the holidays, sets the tests, and announces each one's chapters.
+- **The academic head** keeps the syllabus, the batches and the holidays, sets the tests and who sits them, and announces each one's chapters and batches.
 - **Teachers** order and date the chapters for their own batches, and see what a change would cost each test before they save it.
-- **Students** see the announced lists, with every change and its reason.
+- **Students** see the announced lists, with every change and its reason. They may pick their batch, to see just its tests.
 
-Chapters are judged by the day that they're expected to end, which an overdue chapter or a new holiday can put off. If an announced chapter slips, the list stays as it is, and the head and that batch's teacher get a flag. NOTES.md has the rules in full.
+Only the batches that sit a test count for it. Chapters are judged by the day that they're expected to end, which an overdue chapter or a new holiday can put off. If an announced chapter slips, the list stays as it is, and the head and that batch's teacher get a flag. NOTES.md has the rules in full.
 
 ## Starting it
 
@@ -20,27 +20,31 @@ Open http://127.0.0.1:8081 and sign in with those, as the academic head. The fir
 ## What's proved
 The proofs take on trust that Stet's store keeps and finds rows as it says, and that sign-in finds the right person. Which day it is in Kota, and which days are class days, are only tested. So is the page's drawing of what it's sent. Below, "finishes", "late" and "in time" go by a chapter's expected last day, given the saved plan and holidays.
 
-**What's expected.** No chapter is expected earlier than planned, or before today unless it's been taught. One that's still to teach has all of its class days between its planned first day and its expected last. If the chapter before it hasn't been taught either, it has them all from today on. Just which day it's expected, and what a delay is put down to, are only tested.
+**What's expected.** No chapter is expected earlier than planned, or before today unless it's been taught. One that's still to teach has all of its class days between its planned first day and its expected last. If the chapter before it hasn't been taught either, it has them all from today on. Just which day it's expected, and what a delay is put down to, are only tested. No chapter is counted as overdue until its planned last day, and all of its class days, have gone, and "All taught as planned" never marks one whose dates have too few class days. That a holiday in an earlier chapter puts both off, and the day that "Finish" suggests, are only tested.
 
 **What's saved.** No call to the server, now or added later, can do any of these. The server also checks them at every save.
-- Announce a chapter unless there are batches, and every batch finishes it before the test day. On that day, each has to have marked it as taught.
+- Announce a test without naming at least one of the center's batches, each by its present name. A cancellation keeps the batches that the test had.
+- Announce a chapter unless every batch that's named finishes it before the test day. On that day, each has to have marked it as taught.
+- Remove a batch that the latest announcement of a coming test names, unless that test is canceled.
 - Edit or remove an announcement, add a later one without a reason, or announce anything for a test that's over or canceled.
 - Announce a chapter that isn't in the syllabus, or take one out of the syllabus while it's on the list for a coming test.
 - Change the chapters, dates or marks in a plan that isn't the caller's own, or add a reason to it, except by removing its batch or its subject.
 - Change the holidays along with any list, or any plan's chapters, dates or marks.
-- Change or remove a plan so that an announced chapter becomes late, by either its expected day or its planned one, unless the plan then holds a reason for that chapter, given under that test's latest announcement. Removing a batch needs no reason.
+- Change or remove a plan so that a chapter that's announced for its batch becomes late, by either its expected day or its planned one, unless the plan then holds a reason for that chapter, given under that test's latest announcement. Removing a batch needs no reason.
 - Leave a plan with a chapter twice, with chapters that overlap, or with one that's marked as taught out of turn. A start checks this of the plans that another release saved, which it doesn't do for the other rules.
 - Change the syllabus, batches, holidays, teachers, tests or announcements, unless the caller is the head.
+- Change someone else's pick of batch.
 
 **What people are sent.** These go from the saved rows to the server's reply.
-- The first screen has a flag for each announced chapter that a batch is late with, for the head and for that batch's teacher, and has no other flag. A test's screen and a plan's each have all of their own flags, and no false one. The words on a flag, and the count in the badge, are only tested.
+- The first screen has a flag for each announced chapter that one of its test's batches is late with, for the head and for that batch's teacher, and has no other flag. A test's screen and a plan's each have all of their own flags, and no false one. The words on a flag, and the count in the badge, are only tested.
 - A reason on one of those flags goes only to the head or to whoever gave it, and has that person's name, if it was saved with one. That the right reason is shown, and that nothing else sends one, are only tested.
-- Students get every announced test, with the name, the date and just the chapters of its latest announcement, and whether it's canceled. They get each change, with its reason, any old name or date, any subject's new name, and just the chapters that it added or removed. No chapter or heading differs from the last list without a mention. The order of these, the day that each was announced, and that no change is made up, are only tested.
-- A student's first screen depends on nothing but the announcements and the time. The eight queries that are for teachers refuse a student, in the same words whatever is saved. Other calls, and a query that's added later, are only tested.
+- A student who has picked a batch gets just the tests that were ever announced for it, which include any that were announced before tests had batches. Any other student gets every announced test. Each has the name, the date, the batches and just the chapters of its latest announcement, whether it's canceled, and whether it has dropped their batch.
+- They get each change, with its reason, any old name or date, any new name of a subject or of a batch that stays, and just the chapters and batches that it added or removed. No chapter, heading or batch differs from the last list without a mention. The order of these, the day that each was announced, that no change is made up, and which batches are offered under which names, are only tested.
+- A student's first screen depends on nothing but the announcements, their own pick and the time. That includes the ids of announced tests and batches, which show when each was created. The eight queries that are for teachers refuse a student, in the same words whatever is saved. Other calls, such as picking a batch, and a query that's added later, are only tested.
 
-**What's worked out.** Verdicts and swaps come from a snapshot, which is proved to have every subject, every batch's saved plan and what's expected of it, and every test, with the date and the list of its latest announcement. Passing it to these functions, and their answers to the screens, is only tested.
-- A chapter is said to qualify exactly when there are batches and each finishes it before the test day. On that day, each has to have marked it as taught. Postponing a test never costs it a chapter.
-- A suggested swap names two chapters of one plan, neither of which has begun. Swapping those two finishes in time a chapter that's announced for the test, or that no other batch holds back. It makes no announced chapter late for any test, and puts no chapter ahead of one that it builds on, unless it already was. Before a test is announced, it costs that test nothing. Finding every such swap, choosing the best, and the gains and costs that it lists, are only tested.
+**What's worked out.** Verdicts and swaps come from a snapshot, which is proved to have every subject, every batch's saved plan and what's expected of it, and every test, with the date, the batches and the list of its latest announcement. Which batches a test has before it's announced is only tested. Passing the snapshot to these functions, and their answers to the screens, is only tested too.
+- A chapter is said to qualify exactly when the test has batches and each finishes it before the test day, whatever any other batch has planned. On that day, each has to have marked it as taught. Postponing a test never costs it a chapter.
+- A suggested swap names two chapters in the plan of a batch that sits the test, neither of which has begun. Swapping those two finishes in time a chapter that's announced for the test, or that none of its other batches holds back. It makes no announced chapter late for any test that the batch sits, and puts no chapter ahead of one that it builds on, unless it already was. Before a test is announced, it costs that test nothing. Finding every such swap, choosing the best, and the gains and costs that it lists, are only tested.
 - A change that's accepted leaves a plan's chapters in just the order that was asked for, so none is dropped or repeated. No drag, swap or taking out puts a chapter whose first day is today or later before today. None changes a chapter that's been taught, or the number of class days of one that stays in the plan, and any new dates give a chapter just that many. Just which dates each chapter gets is only tested.
 - If the page sends the plan that it showed the teacher, a change gives that plan or is refused. The preview has each chapter that the change adds, gives new dates, marks as taught or reopens. That the page always draws these, and sends that plan, is only tested.
 
@@ -48,18 +52,19 @@ The compiler checks that only src/access.stet and the rules can open a saved pla
 
 ## What's only checked or tested
 That a removed batch leaves no plans or teachers, and that a change of holidays alters no chapter's number of class days, are checked at every save, and aren't proved. Besides what's named above, these are only tested:
-- That a valid request is accepted, since a server that refused everything would keep the rules too. src/term.tests plays drawn runs of announcements, changes of plan, new batches, holidays, exchanged courses, passing days and restarts, and compares the refusals, the flags and the students' board with a plain model.
-- That a list has every chapter that the head chose, under its name in the syllabus. The proofs go by ids. src/announcing_form.tests changes things while the form is open, and compares what it shows with what students get.
-- That every swap is found. src/every_swap.tests makes each swap in turn, in drawn centers that have announced chapters, prerequisites, gaps, shared days, and holidays that came or went after the planning.
+- That a valid request is accepted, since a server that refused everything would keep the rules too. src/term.tests plays drawn runs of announcements for chosen batches, changes of plan, new batches, a student's picks, holidays, exchanged courses, passing days and restarts, and compares the refusals, the flags, the overdue chapters and the students' board with a plain model.
+- That an announcement has every batch that the head chose, and every chapter, under its name in the syllabus. The proofs go by ids. src/announcing_form.tests changes things while the form is open, and compares what it shows with what students get.
+- That every swap is found. src/every_swap.tests makes each swap in turn, in drawn centers that have announced chapters, tests for chosen batches, prerequisites, gaps, shared days, and holidays that came or went after the planning.
 - That a chapter gets the right number of class days when it's added or its dates are typed, and that a drag asks first if it delays the chapter under way.
 - That only the head sees email addresses, that someone who stops teaching loses their courses, and that a chapter stays in the syllabus while it's in a plan.
+- That data from before tests had batches still opens, and means what it did. The scenes for that start on files that the old release wrote, which are in src/old_release/.
 - The screens, and what happens with stale screens, lost replies, people acting at once, crashes and restarts.
 - That the busiest screens answer within five seconds, with 20 batches, 160 chapters and 12 tests, even when every batch has slipped and the holidays have changed.
 
 ## Reading the code
-Start with share/plan.stet and share/forecast.stet, which say when a chapter is expected to end, and when it qualifies. share/ has the planning that both the server and the page use. In src/, state.stet and rules.stet have the data and its rules, announced.stet reads the announcements, and access.stet says who may see what. privacy.stet and proofs/ are only proofs. coverage.stet, slips.stet and swap_search.stet work out the answers. The screens are in site/src/. The code calls a test an exam, since `test` is one of Stet's own words.
+Start with share/plan.stet and share/forecast.stet, which say when a chapter is expected to end, and when it qualifies. share/ has the planning that both the server and the page use. In src/, state.stet and rules.stet have the data and its rules, announced.stet reads the announcements, and access.stet says who may see what. notices.stet and picks.stet have what students see. privacy.stet and proofs/ are only proofs. coverage.stet, slips.stet and swap_search.stet work out the answers. The screens are in site/src/. The code calls a test an exam, since `test` is one of Stet's own words.
 
-The page uses Stet's look, data table, sortable list, dialogs, menus, tabs, toasts, tooltips and combobox. It leaves out extra/diff_view, since a change to a list is a few names that read better as a sentence, and extra/zoomable, since the chart of batches is text that only needs to scroll sideways.
+The page uses Stet's look, data table, sortable list, dialogs, menus, tabs, toasts, tooltips and combobox, whose MultiSelect picks a test's batches. It leaves out extra/diff_view, since a change to a list is a few names that read better as a sentence, and extra/zoomable, since the chart of batches is text that only needs to scroll sideways.
 
 ## Putting it online
 Stet's pages are experimental, and `stet doc KNOWN.pages` lists their known bugs.
