@@ -1,10 +1,11 @@
-import calls { Edit }
+import calls { Edit, Seen }
 import server/access_test { Customer }
 import server/scenarios { TestClient, anonymous, checkpoint }
 import server/two_worlds
 import ../share/calendar { march }
 import ../share/changes { Addition }
 import ./account { address_of, joined, mailed_code, signed_in }
+import ./announcing { Proposal }
 import ./batches
 import ./center { new_batch, planned_center }
 import ./exams
@@ -43,6 +44,7 @@ test "each route keeps users apart" with scenarios {
     :shared("/_calls/account/join"),
     :shared("/_calls/reset/*"),
     :shared("/_calls/home/page"),
+    :shared_input("POST /_calls/picks/set", "batch_id"),  // Anyone may pick an announced batch.
   ])
 }
 
@@ -131,6 +133,7 @@ fn set_up_users(name: Str) -> Customer {
   expect signed_out.post("/_calls/sign_out", "").status() == 204
   (leaver, leaver_id) = invited("left-{name}", :head)
   teacher = busy_teacher(head, name)
+  pick_announced_batch(head, student)
   Customer {
     people: [student],
     staff: [copy head, copy teacher],
@@ -142,6 +145,16 @@ fn set_up_users(name: Str) -> Customer {
     refused: [(signed_out, "/_calls/account/me"), (teacher, only_for_the_head)],
     leavers: [(leaver, head.new_call(Server.people.set_disabled(leaver_id, true)))],
   }
+}
+
+// Announces a test for the newest batch, so that the test has a working request to pick one.
+fn pick_announced_batch(head: TestClient, student: TestClient) {
+  batch = head.send(Server.batches.list()).batches.last()?.id else never
+  details = ExamDetails { name: "Minor 1", date: march(14), batch_ids: some([batch]) }
+  exam = head.send(Server.exams.page(head.send(Server.exams.add(details)))).summary.exam
+  chapters = head.send(Server.exams.qualifying(details.date, details.batch_ids))
+  head.send(Server.announcing.announce(Seen.of(exam), Proposal { details, chapters, reason: "" }))
+  student.send(Server.picks.set(batch))
 }
 
 // Makes one change of each kind, so that the test has a working request for each.
