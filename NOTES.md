@@ -3,8 +3,7 @@
 ## Open questions
 The spec doesn't settle these.
 
-1. **Can a batch be removed while a test that was announced before the upgrade is still coming?** Today it can, as before, since that announcement names no batch. So the batch leaves that test without a word to students. The alternative is to refuse until the test's next announcement, which would also stop the head from removing a batch that was added by mistake.
-2. **Whose "next three tests" should a teacher's first screen have?** Today they're the center's, so tests that none of their batches sit can crowd out one that has a swap for them. Their plan's screen still has it, and no flag is hidden. The alternative is the next three that their batches sit.
+1. **Should tests be put off if an announced chapter would still be late on its test's new day?** Today none moves, and the refusal names the test, the chapter and the batches. The ticket doesn't list that refusal, but moving an announced test is a new announcement, and every chapter on one has to qualify. So the head chooses more days, or first drops the chapter or the batch. The alternative is to let such a move through with the chapter still flagged, which would tell students again of a list that's known to be unfair.
 
 ## Rules that always hold
 
@@ -25,6 +24,7 @@ The spec doesn't settle these.
 - Who sits an announced test changes only by an announcement that says why, even if nothing else changes.
 - A batch can't be removed while it's announced as sitting a coming test that isn't canceled. The refusal names the test. An unannounced test just loses the batch, and if it's left with none, nothing qualifies until the head picks again.
 - A test that was announced before the upgrade is for all batches, including later ones, until its next announcement points out who sits it. Every student sees it, both before and after that.
+- Such a test doesn't stop a batch from being removed, since it names none. The batch then leaves it without a word to students.
 - Verdicts, counts, a test's table, flags, swaps and previews go by the test's batches alone. Another batch holds nothing back, gets no flag or swap for that test, and owes it no reason.
 
 ### Chapters and tests
@@ -40,6 +40,17 @@ Here "every batch" means every batch that sits the test.
 - A suggested swap is two chapters in one plan, neither of which has begun. A chapter has begun once its planned first day has come, even if it's still waiting for an overdue chapter or a holiday.
 - A suggested swap never makes an announced chapter late by its expected day. It may need a reason, if it rescues one announced chapter, and another that's already flagged becomes late by its planned day too. The preview says so.
 - No suggested swap puts a chapter ahead of one that the syllabus says it builds on. Only direct links count, so a chain is broken by a chapter that isn't in the plan. A teacher may still choose that order.
+
+### Putting off tests
+- Only the head can put off tests.
+- Every test on or after the first day moves, whether it's announced or not, and whichever batches sit it. A canceled test stays where it is.
+- Either all of those tests move, each by just that many calendar days, or none does. If it's sent twice, they move once.
+- Each keeps its name, chapters and batches. No plan or holiday changes.
+- Each announced test that moves gets one new announcement, with the head's reason, and every rule for announcements applies to it. So none moves if a listed chapter wouldn't qualify on its test's new day.
+- The head sees each test that would move, with both days. If those tests or their days have changed by the time that it's sent, it's refused, and they can try again.
+
+### The first screen
+- A teacher's has the next three tests that any of their batches sits, and the swaps for those. The head's has the center's next three, even if they teach, and so does that of a teacher with no batches.
 
 ### Expected days
 Verdicts, announcing, flags, swaps and previews all judge a chapter that isn't marked as taught by its expected last day.
@@ -75,10 +86,13 @@ Verdicts, announcing, flags, swaps and previews all judge a chapter that isn't m
 - If reordering would put a chapter that's still to start before today, it starts on the first class day that's today or later. The chapters after it are delayed, each with all of its class days, even one that was under way. Dragging it back doesn't bring back the earlier dates.
 - A drag shows its new dates and asks first if it costs a test a chapter, needs a reason, or delays a chapter that has begun, even an overdue one, so that it ends today or later. Any other is saved at once.
 - Chapters whose first day has passed can be reordered among past days, so that a teacher who joins mid-term can record what happened. A date that's typed, to add, change or finish a chapter, can put that chapter and those after it in the past.
-- A date that's typed has to be within two years of today. A subject has at most 100 chapters.
+- A date that's typed has to be within two years of today, which here and for a test's new day means 731 days. A subject has at most 100 chapters.
 - A teacher who is disabled or made a student loses their courses, and doesn't get them back by being restored. The plans stay, for the next teacher.
 - Removing a batch removes its plans. A chapter can't be removed while it's in a plan or on the list for a coming test, nor a subject while it has chapters.
 - The head chooses which of the qualifying chapters to announce, and has to choose at least one. A list can be announced or changed on the test day itself. A cancellation is final.
+- Tests are put off by 1 to 60 days, from today or a later first day. It needs a reason only if an announced test moves, and no reason is kept for the others. It's refused if there's no test to move, or if a new day is more than two years from today.
+- A test that's renamed or first announced while that form is open counts as changed. One whose chapters or batches change doesn't, and moves with its new ones.
+- Putting off an announced test counts as its next announcement. So it points out any new name of a batch, a chapter or a subject, and names the center's present batches for a test from before the upgrade.
 - A test's card and screen say who sits it. While setting or announcing a test, the head sees what would qualify as the choice of batches changes.
 - While the form for announcing is open, its day, its batches and its ticks stay as the head left them. It says so if that day or those batches are no longer the test's. A chapter counts as tested before only if one of the form's batches sat that test.
 - A plan's screen, with its chart, has only the tests that its batch sits.
@@ -90,5 +104,5 @@ Verdicts, announcing, flags, swaps and previews all judge a chapter that isn't m
 - A teacher may make an announced chapter late, but has to give a reason, which the flag shows. A reason is for that one slip, so it isn't shown again once the chapter is back on time or the test has a new announcement. The oldest releases didn't save which announcement a reason was for, so for a test that has been announced more than once, theirs are shown only before its day, and only while the chapter's planned day is late.
 - A swap is suggested if it adds a chapter to a test and costs that test none, or if it puts an announced chapter back on time. If it costs a chapter that hasn't been announced, for any test, it says so. Each suggestion stands alone, so making one may rule out another.
 - Swaps and previews give the date beside the name of a test if another coming test has that name, in any capitals.
-- The first screen has swaps for the next three tests only, and leaves out those that would just lengthen a list that has gone out. A test's screen and a plan's have them all.
+- The first screen leaves out the swaps that would just lengthen a list that has gone out. A test's screen and a plan's have them all.
 - If two batches both hold back a chapter that hasn't been announced, no swap is suggested for it, even if they have the same teacher.
