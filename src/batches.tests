@@ -4,7 +4,10 @@ import ../share/calendar { march }
 import ./account { joined, signed_in }
 import ./center { planned_center }
 import ./main { play }
+import ./notices { board_for }
+import ./old_release { play_upgraded }
 import ./people { invited }
+import ./exams
 
 with scenarios
 
@@ -72,5 +75,16 @@ test "each batch shows who teaches it, and how far they've got" with test_tabs {
     tab.click("Teacher of Physics in Bhima")
     tab.click(css("[role=option]", text: "Verma"))
     expect center.iyer.client.open_tab("/batches").texts(css(".teacher")) == ["Verma", "Verma"]
+  })
+}
+
+test "a test from before the upgrade doesn't stop a batch's removal, and students read no change" {
+  play_upgraded(center => {
+    riya = joined("riya")
+    before = board_for(riya)
+    center.head.send(Server.batches.remove(center.batches[1]))
+    expect center.head.send(Server.exams.page(center.major)).batches.map(it => it.name)
+      == ["Arjuna", "Nakula"]
+    expect board_for(riya) == before
   })
 }
