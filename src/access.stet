@@ -40,6 +40,9 @@ pub fn Faculty.may_manage(self) -> Bool { @is_head }
 // Whether what needs doing in a course is shown to this person: the head, and its own teacher.
 pub fn Faculty.answers_for(self, is_own_course: Bool) -> Bool { @is_head or is_own_course }
 
+// Whether their first screen goes by the center's tests, and not just those that their batches sit.
+pub fn Faculty.follows_every_test(self, has_courses: Bool) -> Bool { @is_head or not has_courses }
+
 // ## Plans
 
 pub fn Faculty.teaches(self, db: State, key: CourseKey) -> Bool { db.teachers.get(key) == @id }

@@ -106,6 +106,30 @@ pub fn phased_major() -> (Center, Teaching, Text) {
   (center, rao, id)
 }
 
+// The ids of a series of tests, which are all for Arjuna and Bhima.
+pub data Series { minor_1: Text, minor_2: Text, major: Text, mock: Text }
+
+// Those two batches have the plans of `phased_center`, and neither has planned Waves.
+//
+//     Minor 1    7 March   Units is announced
+//     Minor 2   14 March   Not announced
+//     Major 1   21 March   Units, Vectors and Optics are announced
+//     Mock      28 March   Units was announced, and then it was canceled
+pub fn center_with_series() -> (Center, Series) {
+  center = unplanned_center()
+  center.verma.plan_in_order([(center.units, 6), (center.vectors, 6), (center.optics, 6)])
+  center.iyer.plan_in_order([(center.units, 6), (center.optics, 6), (center.vectors, 6)])
+  series = Series {
+    minor_1: center.announced("Minor 1", 7, [center.units]),
+    minor_2: center.add_exam("Minor 2", 14, batch_ids: center.first_two_batches()),
+    major: center.announced_all_three(),
+    mock: center.announced("Mock", 28, [center.units]),
+  }
+
+  center.head.send(Server.announcing.cancel(Seen.of(center.exam(series.mock)), "No hall"))
+  (center, series)
+}
+
 // Announces Units, Vectors and Optics for a test on Sunday 21 March, and returns its id.
 pub fn Center.announced_all_three(self) -> Text { @announced("Major 1", 21, @all_three()) }
 

@@ -52,7 +52,13 @@ export query page(user: User, db: State, now: Now) -> Home {
   viewer = access.faculty(user)
   center = take_snapshot(db, viewer, now)
   progress = courses.all_progress(db, viewer, center.today)
-  upcoming = center.exams.filter(exam => exam.is_upcoming(center.today))
+  my_courses = progress.filter(course => course.is_mine)
+  upcoming = center.exams.filter(exam => {
+    exam.is_upcoming(center.today)
+      and (viewer.follows_every_test(has_courses: not my_courses.is_empty())
+        or my_courses.any(course => exam.is_for(course.batch_id)))
+  })
+
   next = upcoming[..min(exams_shown, upcoming.size)]
   :desk(Desk {
     today: center.today,
@@ -61,7 +67,7 @@ export query page(user: User, db: State, now: Now) -> Home {
       .find(center, next, course => viewer.answers_for(course.is_mine))
       .filter(swap => is_pressing(swap, next)),
     next_exams: next.map(it => exams.summarize(center, it)),
-    my_courses: progress.filter(course => course.is_mine),
+    my_courses,
     to_chase: progress.filter(it => viewer.may_manage() and not it.is_mine and needs_chasing(it)),
     setup: if viewer.may_manage() { unfinished_setup(db, center.exams.size) } else { none },
   })

@@ -1,9 +1,12 @@
 import test_tabs { css }
-import server/scenarios { wait }
+import server/scenarios { TestClient, wait }
+import ../share/calendar { march }
+import ../share/changes { Addition }
 import ./account { signed_in }
 import ./batches
-import ./center { planned_center }
+import ./center { center_with_series, new_batch, planned_center }
 import ./main { play }
+import ./people { invited }
 
 with scenarios, test_tabs
 
@@ -44,5 +47,42 @@ test "the head is shown a plan that's missing a chapter, and a course that has n
     tab = center.head.open_tab("/")
     expect tab.texts(css(".course a")) == ["Physics in Arjuna", "Physics in Bhima"]
     expect tab.is_visible("1 not planned") and tab.is_visible("No teacher")
+  })
+}
+
+fn next_tests(person: TestClient) -> List<Text> { person.open_tab("/").texts(css(".exam-card h3")) }
+
+test "a teacher has the next three tests that their batches sit, and the swaps for those" {
+  play(() => {
+    (center, _) = center_with_series()
+    rao = new_batch(center.head, "Nakula", center.physics, "Rao")
+    chapters = [center.units, center.waves, center.vectors]
+    rao.change(:add(chapters.map(chapter => Addition { chapter, days: 6 }), march(15)))
+    expect next_tests(rao.client).is_empty()
+    _ = center.add_exam("Phase Test", 28, batch_ids: [center.verma.batch, rao.batch])
+
+    expect next_tests(rao.client) == ["Phase Test"]
+    expect rao.client.open_tab("/").texts(css(".swaps b, .swaps p"))
+      == ["Vectors would qualify for Phase Test", "if you swap Waves with Vectors in Nakula."]
+    expect next_tests(center.verma.client) == ["Minor 1", "Minor 2", "Major 1"]
+    expect next_tests(center.head) == ["Minor 1", "Minor 2", "Major 1"]
+  })
+}
+
+test "any of a teacher's batches counts, but the head and a teacher with none get the center's" {
+  play(() => {
+    (center, _) = center_with_series()
+    rao = new_batch(center.head, "Nakula", center.physics, "Rao")
+    _ = center.add_exam("For Nakula", 10, batch_ids: [rao.batch])
+    _ = center.add_exam("For all", 30)
+    expect next_tests(rao.client) == ["For Nakula", "For all"]
+    center.head.send(Server.batches.assign(center.iyer.batch, center.physics, rao.id))
+    expect next_tests(rao.client) == ["Minor 1", "For Nakula", "Minor 2"]
+    expect next_tests(center.iyer.client) == ["Minor 1", "For Nakula", "Minor 2"]
+
+    (sen, id) = invited("Sen", :head)
+    center.head.send(Server.batches.assign(rao.batch, center.physics, id))
+    expect next_tests(sen) == ["Minor 1", "For Nakula", "Minor 2"]
+    expect next_tests(rao.client) == ["Minor 1", "Minor 2", "Major 1"]
   })
 }
