@@ -12,6 +12,9 @@ pub fn today_at(now: Moment) -> Date { time.date(now + india_offset) }
 // As in "Sun 14 Mar".
 pub fn day_text(day: Date) -> Text { zone.format("%a %-d %b", day.start_of_day()) }
 
+// As in "Sun 14 Mar 2027".
+pub fn day_and_year_text(day: Date) -> Text { "{day_text(day)} {day.year}" }
+
 // Catches a mistyped year.
 pub fn is_within_two_years(day: Date, today: Date) -> Bool {
   time.days_between(today, day).abs() <= 731

@@ -140,7 +140,7 @@ fn set_up_users(name: Str) -> Customer {
     staff_only: [
       "/_calls/people/*", "/_calls/batches/*", "/_calls/syllabus/*", "/_calls/plans/*",
       "/_calls/exams/*", "/_calls/jee/*", "/_calls/holidays/*", "/_calls/slips/*",
-      "/_calls/announcing/*",
+      "/_calls/announcing/*", "/_calls/postponing/*",
     ],
     refused: [(signed_out, "/_calls/account/me"), (teacher, only_for_the_head)],
     leavers: [(leaver, head.new_call(Server.people.set_disabled(leaver_id, true)))],

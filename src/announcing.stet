@@ -77,8 +77,15 @@ export mutation announce(
   seen: Seen<Exam>,
   proposal: Proposal,
 ) {
-  (viewer, today, id) = (access.head(staff), today_at(tx.now), seen.value.id)
+  (viewer, id) = (access.head(staff), seen.value.id)
   seen.check_unchanged(find_exam(db, viewer, id))
+  add(edit db, id, checked(db, viewer, proposal, tx.now), today_at(tx.now))
+  db.drafts.remove(id)
+}
+
+// Returns what students would be told, under today's names, if every chapter qualifies.
+pub fn checked(db: State, viewer: Faculty, proposal: Proposal, now: Moment) -> Announcement {
+  today = today_at(now)
   exam = exams.checked(proposal.details, today)
   topics = topics_for(db, proposal.chapters)
   sitters = sitters_for(db, proposal.details.batch_ids)
@@ -87,17 +94,14 @@ export mutation announce(
     fail calls.invalid(why_not(db, viewer, late, proposal.details, today))
   }
 
-  announcement = Announcement {
+  Announcement {
     exam,
     topics,
     is_canceled: false,
     reason: proposal.reason,
-    at: tx.now,
+    at: now,
     batches: sitters,
   }
-
-  add(edit db, id, announcement, today)
-  db.drafts.remove(id)
 }
 
 export mutation cancel(
@@ -115,7 +119,7 @@ export mutation cancel(
   add(edit db, id, announcement, today_at(tx.now))
 }
 
-fn add(edit db: State, id: Str, take announcement: Announcement, today: Date) {
+pub fn add(edit db: State, id: Str, take announcement: Announcement, today: Date) {
   (number, last) =
     db.latest_announcement(id) else return db.announcements.insert((id, 1), announcement)
   if not last.is_open(today) {

@@ -12,6 +12,7 @@ import ./jee
 import ./people
 import ./picks
 import ./plans
+import ./postponing
 import ./reset
 import ./slips
 import ./state { database }
@@ -36,6 +37,7 @@ pub fn add(edit router: backend.Router) {
   people.add_routes(edit router)
   picks.add_routes(edit router)
   plans.add_routes(edit router)
+  postponing.add_routes(edit router)
   reset.add_routes(edit router)
   slips.add_routes(edit router)
   syllabus.add_routes(edit router)

@@ -48,14 +48,22 @@ pub fn take_snapshot(db: State, viewer: Faculty, now: Moment) -> Snapshot {
     Strand { id, subject, courses: courses.of_subject(db, viewer, id, today) }
   })
 
-  exams = (db.announced_ids() + db.drafts.all().keys()).map(id => find_exam(db, viewer, id))
   Snapshot {
     today,
     days_off: db.days_off(),
     calendar: db.calendar(),
     strands,
-    exams: exams.sorted_by(exam => exam.details.date),
+    exams: all_exams(db, viewer),
   }
+}
+
+// In order of date.
+pub fn all_exams(db: State, viewer: Faculty) -> List<Exam> {
+  claim if succeeds { has_every_exam(result, db) }
+
+  (db.announced_ids() + db.drafts.all().keys())
+    .map(id => find_exam(db, viewer, id))
+    .sorted_by(exam => exam.details.date)
 }
 
 pub fn find_exam(db: State, viewer: Faculty, id: Str) -> Exam {
