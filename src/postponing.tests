@@ -1,13 +1,19 @@
-import calls { ExportCall, Seen }
-import server/scenarios { TestClient }
+import calls { Edit, ExportCall, Seen }
+import tasks
+import server/scenarios { TestClient, wait }
 import ../share/calendar { march }
 import ./account { joined }
-import ./center { center_with_series }
+import ./announcing { move_draft }
+import ./batches
+import ./center { center_with_series, new_batch, rename_batch }
 import ./exams
 import ./holidays
 import ./main { play }
 import ./notices { board_for }
+import ./old_release { play_upgraded }
+import ./people { invited }
 import ./sitting { flags_of }
+import ./syllabus
 
 with scenarios
 
@@ -161,5 +167,123 @@ test "nothing moves if a new day is more than two years from today" {
     expect test_days(center.head) == [7, 14, 21, 728, 28] and moves_read(riya).is_empty()
     center.head.send(putting_off(center.head, 1, 4))
     expect "{center.exam(id).details.date}" == "2029-03-01"
+  })
+}
+
+test "a test that's today can be put off, until midnight in Kota" {
+  play(() => {
+    (center, _) = center_with_series()
+    wait(24h * 6)
+    call = putting_off(center.head, 7, 1)
+    if each(true, false) {
+      center.head.send(call)
+      expect test_days(center.head) == [8, 15, 22, 28]
+    } else {
+      wait(10h)  // It's still the 7th in UTC.
+      expect center.head.send(call) fails e and e.field == "first"
+      expect test_days(center.head) == [14, 21, 28, 7]
+    }
+  })
+}
+
+// ## Names and batches
+
+test "a test moves whichever batches sit it, even if it has lost them all" {
+  play(() => {
+    (center, series) = center_with_series()
+    rao = new_batch(center.head, "Nakula", center.physics, "Rao")
+    alone = center.announced("Alone", 22, [center.units], batch_ids: [center.verma.batch])
+    emptied = center.add_exam("Emptied", 23, batch_ids: [rao.batch])
+    center.head.send(Server.batches.remove(rao.batch))
+    _ = center.head.send(Server.batches.add("Sahadeva"))
+
+    center.head.send(putting_off(center.head, 21, 1))
+    expect test_days(center.head) == [7, 14, 22, 23, 24, 28]
+    expect [copy series.major, alone, emptied].map(id => center.exam(id).batch_names)
+      == [some(["Arjuna", "Bhima"]), some(["Arjuna"]), some([])]
+  })
+}
+
+test "a move points out new names, as any announcement does" {
+  play(() => {
+    (center, _) = center_with_series()
+    rename_batch(center.head, center.iyer.batch, "Bhima", "Bhima East")
+    _ = center.head.send(Server.syllabus.rename_subject(center.physics, Edit.of("Physics", "PHY")))
+    center.head.send(putting_off(center.head, 15, 1))
+    [update] = board_for(joined("riya")).upcoming[1].updates else panic("it has one change")
+    expect update.batches.renamed == [("Bhima", "Bhima East")]
+    expect update.renamed_subjects == [("Physics", "PHY")]
+    expect update.added.is_empty() and update.removed.is_empty()
+  })
+}
+
+test "a test from before the upgrade is then for the present batches, which all have to be ready" {
+  play_upgraded(center => {
+    (head, riya) = (center.head, joined("riya"))
+    unplanned = head.send(Server.batches.add("Sahadeva"))
+    expect head.send(putting_off(head, 1, 7)) fails e and e.message.ends_with("in Sahadeva.")
+    head.send(Server.batches.remove(unplanned))
+
+    head.send(putting_off(head, 1, 7))
+    expect test_days(head) == [28, 35]
+    expect moves_read(riya) == ["Major 1: Sun 21 Mar to Sun 28 Mar, Heat wave"]
+    expect board_for(riya).upcoming[0].updates[0].batches.now_for == ["Arjuna", "Bhima", "Nakula"]
+  })
+}
+
+// ## When something else happens meanwhile
+
+test "it's refused if the tests or their days aren't those that the head saw" {
+  play(() => {
+    ((center, series), riya) = (center_with_series(), joined("riya"))
+    (head, call) = (center.head, putting_off(center.head, 8, 7))
+    match each(0..6) {
+      0 => move_draft(center, series.minor_2, 13)
+      1 => _ = center.add_exam("Another", 40)
+      2 => head.send(Server.exams.delete_draft(Seen.of(center.exam(series.minor_2))))
+      3 => head.send(Server.announcing.cancel(Seen.of(center.exam(series.major)), "Floods"))
+      4 => head.send(center.announcing(series.minor_2, [center.units]))
+      else => head.send(center.announcing(series.minor_1, [center.units], reason: "Why", day: 8))
+    }
+
+    before = (test_days(head), board_for(riya))
+    expect head.send(call) fails e
+      and e.message == "The tests have changed, so none was moved. Check them, and try again."
+    expect (test_days(head), board_for(riya)) == before
+  })
+}
+
+test "a list that has changed since the head looked is kept, and an earlier test may change" {
+  play(() => {
+    (center, series) = center_with_series()
+    call = putting_off(center.head, 15, 7)
+    center.head.send(center.announcing(series.major, [center.units], reason: "Shorter"))
+    move_draft(center, series.minor_2, 13)
+    center.head.send(call)
+    expect test_days(center.head) == [7, 13, 28, 28]
+    expect center.exam(series.major).listed == [center.units]
+  })
+}
+
+test "if two heads put off the tests at once, they move once" {
+  play(() => {
+    (center, _) = center_with_series()
+    (heads, call) = ([copy center.head, invited("Sen", :head).0], putting_off(center.head, 1, 7))
+    replies = tasks.map_index(2, i => heads[i].post_call(call))
+    expect replies.count(reply => reply.status() == 200) == 1
+    expect test_days(center.head) == [14, 21, 28, 28] and moves_read(joined("riya")).size == 2
+  })
+}
+
+test "all of the tests move or none does, and only once, even if the server or its disk fails" {
+  play(() => {
+    ((center, _), riya) = (center_with_series(), joined("riya"))
+    call = putting_off(center.head, 1, 7)
+    same_call = center.head.with_header("idempotency-key", "k1")
+    _ = simulate(() => same_call.post_call(call))
+    expect (test_days(center.head), moves_read(riya).size) is ([7, 14, 21, 28], 0)
+      | ([14, 21, 28, 28], 2)
+    same_call.send(call)
+    expect test_days(center.head) == [14, 21, 28, 28] and moves_read(riya).size == 2
   })
 }
