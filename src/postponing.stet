@@ -7,8 +7,9 @@ import ../share/calendar { day_and_year_text, day_text, is_within_two_years, tod
 import ./access { Faculty }
 import ./announcing { Proposal }
 import ./snapshot { all_exams, Exam, ExamDetails }
-import ./state { Announcement, faculty_owner, Reason, SavedDraft, State }
+import ./state { Announcement, faculty_owner, SavedDraft, State }
 
+pub type Reason = state.Reason
 pub type Days = Int where 1 <= it <= 60, "Enter a number of days from 1 to 60."
 
 // What the head is shown of a test that would move. `date` is the day that it has now.
@@ -20,16 +21,16 @@ export mutation put_off(
   edit db: State,
   edit tx: Tx,
   seen: Seen<List<Moving>>,
-  first: Date,
+  first_day: Date,
   days: Days,
   reason: Reason,
 ) {
   (viewer, today) = (access.head(staff), today_at(tx.now))
-  if first < today {
-    fail calls.invalid("That day has already passed.", field: "first")
+  if first_day < today {
+    fail calls.invalid("That day has already passed.", field: "first_day")
   }
 
-  exams = all_exams(db, viewer).filter(exam => exam.is_upcoming(first))
+  exams = all_exams(db, viewer).filter(exam => exam.is_upcoming(first_day))
   seen.check_unchanged(
     exams.map(as_shown),
     message: "The tests have changed, so none was moved. Check them, and try again.",

@@ -132,7 +132,7 @@ test "the server takes only 1 to 60 days, whatever the page allows" {
     seen =
       `[{"id":"` + series.major + `","name":"Major 1","date":"2027-03-21","is_announced":true}]`
     (days, status, major) = each((-7, 400, 21), (0, 400, 21), (61, 400, 21), (60, 200, 81))
-    body = "\{\"seen\":{seen},\"first\":\"2027-03-15\",\"days\":{days},\"reason\":\"Why\"}"
+    body = "\{\"seen\":{seen},\"first_day\":\"2027-03-15\",\"days\":{days},\"reason\":\"Why\"}"
     expect center.head.post("/_calls/postponing/put_off", body).status() == status
     expect test_days(center.head) == [7, 14, major, 28]
   })
@@ -180,7 +180,7 @@ test "a test that's today can be put off, until midnight in Kota" {
       expect test_days(center.head) == [8, 15, 22, 28]
     } else {
       wait(10h)  // It's still the 7th in UTC.
-      expect center.head.send(call) fails e and e.field == "first"
+      expect center.head.send(call) fails e and e.field == "first_day"
       expect test_days(center.head) == [14, 21, 28, 7]
     }
   })

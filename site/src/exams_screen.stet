@@ -7,12 +7,14 @@ import ./exam_forms { NewExamDialog }
 import ./holiday_list { HolidayList }
 import ./layout { Shell }
 import ./parts { DateTile }
+import ./put_off_form { PutOffDialog }
 import ./words { long_day_text, sitters_text, when_text }
 
 view ExamsScreen() at "/tests" in Shell {
   live list = await Server.exams.list()
   live days_off = await Server.holidays.list()
   var is_adding = false
+  var is_putting_off = false
 
   <title>"Tests"</title>
   <header>
@@ -23,7 +25,10 @@ view ExamsScreen() at "/tests" in Shell {
       </p>
     </hgroup>
     if @list.may_manage {
-      <button class="primary" on.click={@is_adding = true}>"Set a test"</button>
+      <div class="row">
+        <button on.click={@is_putting_off = true}>"Put off tests"</button>
+        <button class="primary" on.click={@is_adding = true}>"Set a test"</button>
+      </div>
     }
   </header>
   <div class="columns">
@@ -35,6 +40,7 @@ view ExamsScreen() at "/tests" in Shell {
   </div>
   if not @list.past.is_empty() { <PastExams exams={@list.past}/> }
   if @is_adding { <NewExamDialog on.close={@is_adding = false}/> }
+  if @is_putting_off { <PutOffDialog list={@list} on.close={@is_putting_off = false}/> }
 }
 
 view PastExams(exams: [Exam]) {
