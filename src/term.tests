@@ -16,6 +16,7 @@ import ./holidays
 import ./home
 import ./main { play }
 import ./picks
+import ./postponing { putting_off }
 import ./slips
 import ./state { Reason }
 
@@ -34,6 +35,7 @@ type Audience = all | arjuna | bhima | first_two | nobody
 type Step =
   | announce(Paper, left_out: Topic?, day: Day, is_careful: Bool, audience: Audience)
   | cancel(Paper)
+  | put_off(first: Day, by: Days, gives_reason: Bool)
   | replan(Teacher, Topic, Replanning, gives_reason: Bool)
   | exchange_courses
   | add_or_remove_batch
@@ -59,6 +61,7 @@ data Model {
   lengths: List<Map<Text, Int>>,  // each chapter's class days, in each of those plans
   holidays: List<(Int, Int)> = [],  // each one's first and last day, oldest first
   told: List<List<Told>> = [[], []],  // for each test
+  set_days: List<Int> = [14, 21],  // each test's day, until it's announced
   teachers: List<Teacher> = [:verma, :iyer],  // of the first two batches
   reasons: Map<(Paper, Topic, Int), (Text, Teacher)> = Map(),
   pick: Int? = none,
@@ -170,6 +173,12 @@ fn Model.coming(self, paper: Paper) -> Told? {
   if last.is_canceled or last.day < @today { none } else { last }
 }
 
+// The day of a test that hasn't been canceled.
+fn Model.day_of(self, paper: Paper) -> Int? {
+  last = @told[Int(paper)].last() else return @set_days[Int(paper)]
+  if last.is_canceled { none } else { last.day }
+}
+
 fn Model.is_offered(self, batch: Int) -> Bool {
   @pick == batch or @told.any(history => {
     history.last() is some(last) and last.day >= @today and history.any(it => it.batches.has(batch))
@@ -248,6 +257,25 @@ fn Term.cancel(edit self, paper: Paper, reason: Reason) {
   if coming is some(last) {
     @model.told[Int(paper)].push(Told { ..last, topics: [], is_canceled: true, reason })
   }
+}
+
+fn Term.put_off(edit self, first: Int, days: Days, reason: Reason) {
+  moving = Paper.all.filter(paper => @model.day_of(paper) is some(day) and day >= first)
+  var after = copy @model, is_valid = first >= @model.today and not moving.is_empty()
+  for paper in moving {
+    if @model.told[Int(paper)].last() is some(last) {
+      told = Told { ..last, day: last.day + days, reason }
+      is_fair = told.topics.all(it => @model.qualifying(told.day, told.batches).has(it))
+      if reason == "" or not is_fair { is_valid = false }
+      after.told[Int(paper)].push(told)
+    } else {
+      after.set_days[Int(paper)] += days
+    }
+  }
+
+  call = putting_off(@center.head, first, days, reason: reason)
+  expect is_accepted(@center.head, call) == is_valid
+  if is_valid { @model = after }
 }
 
 fn Model.change_for(self, plan: Plan, topic: Topic, replanning: Replanning) -> Change? {
@@ -330,7 +358,7 @@ fn Term.remove_holiday(edit self) {
   _ = @model.holidays.pop()
 }
 
-// Time stops once every test is over, since a sign-in lasts only 30 days.
+// Time stops on the 29th, since a sign-in lasts only 30 days.
 fn Term.pass(edit self, days: Int) {
   later = min(@model.today + days, 29)
   wait(24h * (later - @model.today))
@@ -351,6 +379,8 @@ fn Term.play_step(edit self, step: Step, reason: Reason) {
       @announce(paper, Told { day, topics, batches, is_canceled: false, reason }, reason)
     }
     :cancel(paper) => @cancel(paper, reason)
+    :put_off(first, days, gives_reason) =>
+      @put_off(first, days, if gives_reason { reason } else { "" })
     :replan(teacher, topic, replanning, gives_reason) => {
       change =
         @model.change_for(@model.plans[@model.batch_of(teacher)], topic, replanning) else return
@@ -448,6 +478,11 @@ fn Term.check(self) {
       == @model.qualifying(day, @model.all_batches()).map(it => @model.ids[Int(it)])
   }
 
+  for paper in Paper.all {
+    day = @model.day_of(paper) else continue
+    expect @center.exam(@exam_ids[Int(paper)]).details.date == march(day)
+  }
+
   for summary in @center.head.send(Server.exams.list()).upcoming {
     told = @model.told[@exam_ids.find(summary.exam.id) else never].last() else continue
     expect summary.qualifying == @model.qualifying(told.day, told.batches).size
@@ -536,5 +571,17 @@ test "a student keeps a test as their batch is dropped and added back, and a sli
     :replan(:iyer, :units, :take_out, false),
     :cancel(:major),
     :pass(8),
+  ])
+}
+
+test "putting tests off far enough puts a slip right, and its reason isn't shown for the next" {
+  play_term([
+    :replan(:iyer, :waves, :delay(3), true),
+    :put_off(1, 2, true),
+    :put_off(1, 3, false),
+    :put_off(1, 3, true),
+    :add_holiday(2, 1),
+    :cancel(:major),
+    :put_off(17, 8, false),
   ])
 }
