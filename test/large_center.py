@@ -3,8 +3,8 @@
 
 There are 20 batches and 12 tests. One subject has the most chapters that are allowed, and each
 batch teaches it in its own order, so that there are many swaps to look for. At the end every test
-is announced, every batch slips, the holidays change under every plan, and one test drops half of
-its batches.
+is announced, every batch slips, the holidays change under every plan, one test drops half of
+its batches, and all of the tests are put off.
 """
 import datetime
 import http.cookiejar
@@ -148,6 +148,18 @@ def drop_batches(exam_id):
     assert len(page["batches"]) == 10 and not page["slips"]
 
 
+def put_off_tests():
+    """Each listed chapter is checked again in every batch, for every test."""
+    exams = [summary["exam"] for summary in call("exams/list")["upcoming"]]
+    seen = [
+        {"id": it["id"], "name": it["details"]["name"], "date": it["details"]["date"], "is_announced": True}
+        for it in exams
+    ]
+    timed("postponing/put_off", seen=seen, first_day=day(1), days=60, reason="Heat wave")
+    moved = [summary["exam"]["details"]["date"] for summary in call("exams/list")["upcoming"]]
+    assert moved == [day(25 * n + 60) for n in range(1, 13)] and call("slips/count") == 0
+
+
 def check():
     wait_for_server()
     call("account/sign_in", email="head@example.com", password="a-long-password")
@@ -172,6 +184,7 @@ def check():
     change_holidays()
     time_screens(first, subjects[0]["id"], exams[7])
     drop_batches(exams[11])
+    put_off_tests()
 
 
 settings = {"ADMIN_EMAIL": "head@example.com", "ADMIN_PASSWORD": "a-long-password"}
