@@ -85,6 +85,12 @@ export mutation announce(
 
 // Returns what students would be told, under today's names, if every chapter qualifies.
 pub fn checked(db: State, viewer: Faculty, proposal: Proposal, now: Moment) -> Announcement {
+  claim if succeeds {
+    result.exam.date == proposal.details.date
+      and result.reason == proposal.reason
+      and is_sound(result, db, viewer, today_at(now))
+  }
+
   today = today_at(now)
   exam = exams.checked(proposal.details, today)
   topics = topics_for(db, proposal.chapters)
@@ -104,6 +110,21 @@ pub fn checked(db: State, viewer: Faculty, proposal: Proposal, now: Moment) -> A
   }
 }
 
+// What the rules ask of an announcement that isn't a cancellation, whatever came before it.
+pub spec fn is_sound(it: Announcement, db: State, viewer: Faculty, today: Date) -> Bool {
+  not it.is_canceled
+    and it.exam.date >= today
+    and it.batches is some(named)
+    and named.size > 0
+    and (every one in named {
+      db.batches.row(one.id) is some(batch) and batch.name == one.name
+    })
+    and every topic in it.topics {
+      db.has_chapter(topic.subject_id, topic.chapter_id)
+        and viewer.is_ready(db, named, topic, it.exam.date, today)
+    }
+}
+
 export mutation cancel(
   staff: Staff,
   edit db: State,
@@ -119,7 +140,7 @@ export mutation cancel(
   add(edit db, id, announcement, today_at(tx.now))
 }
 
-pub fn add(edit db: State, id: Str, take announcement: Announcement, today: Date) {
+fn add(edit db: State, id: Str, take announcement: Announcement, today: Date) {
   (number, last) =
     db.latest_announcement(id) else return db.announcements.insert((id, 1), announcement)
   if not last.is_open(today) {

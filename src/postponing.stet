@@ -15,7 +15,7 @@ pub type Days = Int where 1 <= it <= 60, "Enter a number of days from 1 to 60."
 // What the head is shown of a test that would move. `date` is the day that it has now.
 pub data Moving { key id: Text, name: Text, date: Date, is_announced: Bool }
 
-// `seen` has the tests in order of date. A refusal partway through saves nothing.
+// `seen` has the tests in order of date.
 export mutation put_off(
   staff: Staff,
   edit db: State,
@@ -35,16 +35,36 @@ export mutation put_off(
     exams.map(as_shown),
     message: "The tests have changed, so none was moved. Check them, and try again.",
   )
-  check_movable(exams, days, today)
-  for exam in exams {
-    date = later(exam.details.date, days)
-    if exam.status is :draft {
-      draft = viewer.draft(db, exam.id) else panic("it has just been found")
-      db.drafts.put(exam.id, Private(faculty_owner, SavedDraft { ..draft, date }))
-    } else {
-      announcing.add(edit db, exam.id, moved(db, viewer, exam, date, reason, tx.now), today)
-    }
+  check_movable(exams, days, reason, today)
+  announcements = exams
+    .filter(exam => exam.status is :announced)
+    .map(
+      exam => (exam.id, exam.version + 1, announcement_for(db, viewer, exam, days, reason, tx.now))
+    )
+  drafts = exams
+    .filter(exam => exam.status is :draft)
+    .map(exam => (exam.id, draft_for(db, viewer, exam.id, days)))
+
+  prove every (id, number, next) in announcements {
+    follows(db, id, number, next, first_day, days)
+      and next.reason == reason
+      and not reason.is_blank()
+      and announcing.is_sound(next, db, viewer, today)
   }
+
+  for (id, number, next) in announcements {
+    invariant every key: (Text, Int) {
+      identical(db.announcements.row(key), (old db).announcements.row(key))
+        or any it in announcements {
+          (it.0, it.1) == key and identical(db.announcements.row(key), some(it.2))
+        }
+    }
+
+    db.announcements.insert((id, number), next)
+  }
+
+  for (id, draft) in drafts { db.drafts.put(id, Private(faculty_owner, draft)) }
+  prove every (_, _, next) in announcements { announcing.is_sound(next, db, viewer, today) }
 }
 
 fn as_shown(exam: Exam) -> Moving {
@@ -56,7 +76,7 @@ fn later(day: Date, days: Days) -> Date {
   day.plus_days(days) else panic("no test is set near the last date that there is")
 }
 
-fn check_movable(exams: [Exam], days: Days, today: Date) {
+fn check_movable(exams: [Exam], days: Days, reason: Reason, today: Date) {
   if exams.is_empty() {
     fail calls.invalid("There's no test to move on or after that day.")
   }
@@ -67,24 +87,52 @@ fn check_movable(exams: [Exam], days: Days, today: Date) {
   if not too_far.is_empty() {
     fail calls.invalid("That would put {too_far.join(", ")} more than two years from today.")
   }
+
+  if reason.is_blank() and exams.any(exam => exam.status is :announced) {
+    fail calls.invalid("Tell the students why it has changed.", field: "reason")
+  }
 }
 
 // It's a new announcement like any other, so each chapter has to qualify on the new day.
-fn moved(
+fn announcement_for(
   db: State,
   viewer: Faculty,
   exam: Exam,
-  date: Date,
+  days: Days,
   reason: Reason,
   now: Moment,
 ) -> Announcement {
-  proposal = Proposal {
-    details: ExamDetails { ..exam.details, date },
-    chapters: exam.listed,
-    reason,
+  claim if succeeds {
+    time.days_between(exam.details.date, result.exam.date) == days
+      and result.reason == reason
+      and announcing.is_sound(result, db, viewer, today_at(now))
   }
 
+  details = ExamDetails { ..exam.details, date: later(exam.details.date, days) }
+  proposal = Proposal { details, chapters: exam.listed, reason }
   announcing.checked(db, viewer, proposal, now) catch CallError(refusal) {
-    fail calls.invalid("{exam.details.name} can't move to {day_text(date)}. {refusal.message}")
+    fail calls.invalid("{details.name} can't move to {day_text(details.date)}. {refusal.message}")
   }
+}
+
+fn draft_for(db: State, viewer: Faculty, id: Str, days: Days) -> SavedDraft {
+  draft = viewer.draft(db, id) else panic("it has just been found")
+  SavedDraft { ..draft, date: later(draft.date, days) }
+}
+
+// Whether `next` comes straight after the announcement that stands for a test that's to move, and
+// has it that many days later.
+spec fn follows(
+  db: State,
+  id: Str,
+  number: Int,
+  next: Announcement,
+  first_day: Date,
+  days: Int,
+) -> Bool {
+  db.is_latest(id, number - 1)
+    and db.announcements.row((id, number - 1)) is some(last)
+    and not last.is_canceled
+    and last.exam.date >= first_day
+    and time.days_between(last.exam.date, next.exam.date) == days
 }

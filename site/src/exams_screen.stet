@@ -40,7 +40,9 @@ view ExamsScreen() at "/tests" in Shell {
   </div>
   if not @list.past.is_empty() { <PastExams exams={@list.past}/> }
   if @is_adding { <NewExamDialog on.close={@is_adding = false}/> }
-  if @is_putting_off { <PutOffDialog list={@list} on.close={@is_putting_off = false}/> }
+  if @is_putting_off {
+    <PutOffDialog list={@list} on.close={@is_putting_off = false}/>
+  }
 }
 
 view PastExams(exams: [Exam]) {

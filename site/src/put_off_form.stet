@@ -32,13 +32,27 @@ pub view PutOffDialog(list: ExamList, on.close) {
   <TitledDialog class="change-dialog" title="Put off tests" on.close={on.close()}>
     <form data-never-store="" on.submit={put_off(form)}>
       <div class="pair">
-        <Field label="First day" name="first_day" type="date" value="{list.today}" on.input={@typed_first = value} required/>
-        <Field label="Days later" name="days_later" type="number" on.input={@typed_days = value} required autofocus/>
+        <Field
+          label="First day"
+          name="first_day"
+          type="date"
+          value="{list.today}"
+          on.input={@typed_first = value}
+          required
+        />
+        <Field
+          label="Days later"
+          name="days_later"
+          type="number"
+          on.input={@typed_days = value}
+          required
+          autofocus
+        />
       </div>
       <div class="preview" aria-live="polite">
         if @first is some(day) and day < list.today {
           <p class="alert danger">"That day has already passed."</p>
-        } else if @first is some(_) and @moving.is_empty() {
+        } else if @first is not none and @moving.is_empty() {
           <p class="alert danger">"There's no test to move on or after that day."</p>
         } else {
           <MovingList tests={@moving} days={@days}/>
@@ -72,7 +86,9 @@ fn moving_from(list: ExamList, first: Date) -> List<Moving> {
 
 view MovingList(tests: [Moving], days: Days?) {
   if not tests.is_empty() {
-    <span class="muted">"{tests.size.with_noun("test", "tests")} on or after that day would move."</span>
+    <span class="muted">
+      "{tests.size.with_noun("test", "tests")} on or after that day would move."
+    </span>
     <ul class="new-dates" aria-label="Tests that would move">
       for it in tests {
         <li>
