@@ -98,6 +98,10 @@ pub fn Faculty.is_ready(
 
 // ## Exams that haven't been announced
 
+pub spec fn Faculty.saved_draft(self, db: State, id: Str) -> SavedDraft? {
+  db.drafts.row(id)?.read(@reader)
+}
+
 pub fn Faculty.draft(self, db: State, id: Str) -> SavedDraft? {
   stored = try db.drafts.get(id)
   stored.read(@reader) else panic("every draft belongs to the faculty")

@@ -1,7 +1,9 @@
 // Putting off the coming tests in one go, as when a heat wave closes the center.
+part proofs/postponing
+
 import calls { CallError, Seen }
 import time { Date }
-import server/backend { Staff, Tx }
+import server/backend { Now, Staff }
 import server/private_rows { Private }
 import ../share/calendar { day_and_year_text, day_text, is_within_two_years, today_at }
 import ./access { Faculty }
@@ -19,18 +21,29 @@ pub data Moving { key id: Text, name: Text, date: Date, is_announced: Bool }
 export mutation put_off(
   staff: Staff,
   edit db: State,
-  edit tx: Tx,
+  now: Now,
   seen: Seen<List<Moving>>,
   first_day: Date,
   days: Days,
   reason: Reason,
 ) {
-  (viewer, today) = (access.head(staff), today_at(tx.now))
+  claim if succeeds {
+    has_moved_announced(old db, db, first_day, days, reason)
+      and has_moved_drafts(old db, db, access.head(staff), first_day, days)
+      and identical(db, State { ..old db, drafts: db.drafts, announcements: db.announcements })
+  }
+
+  // The rules' proofs know only what's claimed here, so they need this too.
+  claim if succeeds {
+    first_day >= today_at(now) and adds_only_sound(old db, db, access.head(staff), today_at(now))
+  }
+
+  (viewer, today) = (access.head(staff), today_at(now))
   if first_day < today {
     fail calls.invalid("That day has already passed.", field: "first_day")
   }
 
-  exams = all_exams(db, viewer).filter(exam => exam.is_upcoming(first_day))
+  exams = to_move(db, viewer, first_day)
   seen.check_unchanged(
     exams.map(as_shown),
     message: "The tests have changed, so none was moved. Check them, and try again.",
@@ -38,33 +51,47 @@ export mutation put_off(
   check_movable(exams, days, reason, today)
   announcements = exams
     .filter(exam => exam.status is :announced)
-    .map(
-      exam => (exam.id, exam.version + 1, announcement_for(db, viewer, exam, days, reason, tx.now))
-    )
+    .map(exam => (exam.id, exam.version + 1, announcement_for(db, viewer, exam, days, reason, now)))
   drafts = exams
     .filter(exam => exam.status is :draft)
     .map(exam => (exam.id, draft_for(db, viewer, exam.id, days)))
-
   prove every (id, number, next) in announcements {
-    follows(db, id, number, next, first_day, days)
-      and next.reason == reason
-      and not reason.is_blank()
+    last_to_move(db, id, number, first_day) is some(last)
+      and follows(last, next, days, reason)
       and announcing.is_sound(next, db, viewer, today)
   }
 
-  for (id, number, next) in announcements {
-    invariant every key: (Text, Int) {
-      identical(db.announcements.row(key), (old db).announcements.row(key))
-        or any it in announcements {
-          (it.0, it.1) == key and identical(db.announcements.row(key), some(it.2))
-        }
-    }
+  save(edit db, viewer, announcements, drafts)
+  prove every (_, _, next) in announcements { announcing.is_sound(next, db, viewer, today) }
+}
 
-    db.announcements.insert((id, number), next)
+fn to_move(db: State, viewer: Faculty, first_day: Date) -> List<Exam> {
+  claim if succeeds { are_to_move(result, db, viewer, first_day) }
+
+  all_exams(db, viewer).filter(exam => exam.is_upcoming(first_day))
+}
+
+fn save(
+  edit db: State,
+  viewer: Faculty,
+  announcements: [(Text, Int, Announcement)],
+  drafts: [(Text, SavedDraft)],
+) {
+  proved require viewer.reads_as(faculty_owner)
+  claim identical(db, State { ..old db, drafts: db.drafts, announcements: db.announcements })
+  claim has_announcements(old db, db, announcements) and has_drafts(old db, db, viewer, drafts)
+
+  for at, (id, number, announcement) in announcements {
+    invariant has_announcements(old db, db, announcements[..at])
+
+    db.announcements.insert((id, number), announcement)
   }
 
-  for (id, draft) in drafts { db.drafts.put(id, Private(faculty_owner, draft)) }
-  prove every (_, _, next) in announcements { announcing.is_sound(next, db, viewer, today) }
+  for at, (id, draft) in drafts {
+    invariant has_drafts(old db, db, viewer, drafts[..at])
+
+    db.drafts.put(id, Private(faculty_owner, draft))
+  }
 }
 
 fn as_shown(exam: Exam) -> Moving {
@@ -116,23 +143,8 @@ fn announcement_for(
 }
 
 fn draft_for(db: State, viewer: Faculty, id: Str, days: Days) -> SavedDraft {
+  claim is_moved_draft(db, viewer, id, result, days)
+
   draft = viewer.draft(db, id) else panic("it has just been found")
   SavedDraft { ..draft, date: later(draft.date, days) }
-}
-
-// Whether `next` comes straight after the announcement that stands for a test that's to move, and
-// has it that many days later.
-spec fn follows(
-  db: State,
-  id: Str,
-  number: Int,
-  next: Announcement,
-  first_day: Date,
-  days: Int,
-) -> Bool {
-  db.is_latest(id, number - 1)
-    and db.announcements.row((id, number - 1)) is some(last)
-    and not last.is_canceled
-    and last.exam.date >= first_day
-    and time.days_between(last.exam.date, next.exam.date) == days
 }

@@ -59,7 +59,9 @@ pub fn take_snapshot(db: State, viewer: Faculty, now: Moment) -> Snapshot {
 
 // In order of date.
 pub fn all_exams(db: State, viewer: Faculty) -> List<Exam> {
-  claim if succeeds { has_every_exam(result, db) }
+  claim if succeeds {
+    has_every_exam(result, db) and every exam in result { exam.has_draft_date(db, viewer) }
+  }
 
   (db.announced_ids() + db.drafts.all().keys())
     .map(id => find_exam(db, viewer, id))
@@ -67,7 +69,9 @@ pub fn all_exams(db: State, viewer: Faculty) -> List<Exam> {
 }
 
 pub fn find_exam(db: State, viewer: Faculty, id: Str) -> Exam {
-  claim if succeeds { result.id == id and result.is_as_saved(db) }
+  claim if succeeds {
+    result.id == id and result.is_as_saved(db) and result.has_draft_date(db, viewer)
+  }
 
   if db.latest_announcement(id) is some((version, latest)) {
     return Exam {
@@ -209,6 +213,10 @@ pub spec fn Exam.is_as_saved(self, db: State) -> Bool {
     and (@status is :canceled) == latest.is_canceled
     and @listed == latest.topics.map(topic => topic.chapter_id)
     and every batch_id: Text { @is_for(batch_id) == latest.is_for(batch_id) }
+}
+
+pub spec fn Exam.has_draft_date(self, db: State, viewer: Faculty) -> Bool {
+  @status is not :draft or viewer.saved_draft(db, @id)?.date == @details.date
 }
 
 // ## What the stakes have to have
