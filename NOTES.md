@@ -91,6 +91,7 @@ Verdicts, announcing, flags, swaps and previews all judge a chapter that isn't m
 - Removing a batch removes its plans. A chapter can't be removed while it's in a plan or on the list for a coming test, nor a subject while it has chapters.
 - The head chooses which of the qualifying chapters to announce, and has to choose at least one. A list can be announced or changed on the test day itself. A cancellation is final.
 - Tests are put off by 1 to 60 days, from today or a later first day. It needs a reason only if an announced test moves, and no reason is kept for the others. It's refused if there's no test to move, or if a new day is more than two years from today.
+- That form's first day follows today, even past midnight, until the head types one.
 - A test that's renamed or first announced while that form is open counts as changed. One whose chapters or batches change doesn't, and moves with its new ones.
 - Putting off an announced test counts as its next announcement. So it points out any new name of a batch, a chapter or a subject, and names the center's present batches for a test from before the upgrade.
 - A test's card and screen say who sits it. While setting or announcing a test, the head sees what would qualify as the choice of batches changes.

@@ -2,7 +2,7 @@
 
 A coaching center's teaching plan. It works out which chapters can fairly go on a common test, which batch is holding each of the others back, and where one teacher's swap would add another.
 
-- **The academic head** keeps the syllabus, the batches and the holidays, sets the tests and who sits them, and announces each one's chapters and batches.
+- **The academic head** keeps the syllabus, the batches and the holidays, sets the tests and who sits them, and announces each one's chapters and batches. They can put off all of the coming tests in one go.
 - **Teachers** order and date the chapters for their own batches, and see what a change would cost each test before they save it.
 - **Students** see the announced lists, with every change and its reason. They may pick their batch, to see just its tests.
 
@@ -35,6 +35,8 @@ The proofs take on trust that Stet's store keeps and finds rows as it says, and 
 - Change the syllabus, batches, holidays, teachers, tests or announcements, unless the caller is the head.
 - Change someone else's pick of batch.
 
+**Putting off tests.** If it's accepted, every test on or after the first day that isn't canceled moves by just that many days, and nothing else in the center changes. Each announced one gets one new announcement, with the head's reason, and any other has only its day changed. That an announced test keeps its name, chapters and batches is only tested. So is that a refusal moves nothing, that the head was shown just those tests, that a request that's sent twice moves them once, and the limit of two years.
+
 **What people are sent.** These go from the saved rows to the server's reply.
 - The first screen has a flag for each announced chapter that one of its test's batches is late with, for the head and for that batch's teacher, and has no other flag. A test's screen and a plan's each have all of their own flags, and no false one. The words on a flag, and the count in the badge, are only tested.
 - A reason on one of those flags goes only to the head or to whoever gave it, and has that person's name, if it was saved with one. That the right reason is shown, and that nothing else sends one, are only tested.
@@ -52,19 +54,20 @@ The compiler checks that only src/access.stet and the rules can open a saved pla
 
 ## What's only checked or tested
 That a removed batch leaves no plans or teachers, and that a change of holidays alters no chapter's number of class days, are checked at every save, and aren't proved. Besides what's named above, these are only tested:
-- That a valid request is accepted, since a server that refused everything would keep the rules too. src/term.tests plays drawn runs of announcements for chosen batches, changes of plan, new batches, a student's picks, holidays, exchanged courses, passing days and restarts, and compares the refusals, the flags, the overdue chapters and the students' board with a plain model.
+- That a valid request is accepted, since a server that refused everything would keep the rules too. src/term.tests plays drawn runs of announcements for chosen batches, putting off tests, changes of plan, new batches, a student's picks, holidays, exchanged courses, passing days and restarts, and compares the refusals, the flags, the overdue chapters and the students' board with a plain model.
 - That an announcement has every batch that the head chose, and every chapter, under its name in the syllabus. The proofs go by ids. src/announcing_form.tests changes things while the form is open, and compares what it shows with what students get.
 - That every swap is found. src/every_swap.tests makes each swap in turn, in drawn centers that have announced chapters, tests for chosen batches, prerequisites, gaps, shared days, and holidays that came or went after the planning.
 - That a chapter gets the right number of class days when it's added or its dates are typed, and that a drag asks first if it delays the chapter under way.
+- Which three tests are on a first screen.
 - That only the head sees email addresses, that someone who stops teaching loses their courses, and that a chapter stays in the syllabus while it's in a plan.
 - That data from before tests had batches still opens, and means what it did. The scenes for that start on files that the old release wrote, which are in src/old_release/.
 - The screens, and what happens with stale screens, lost replies, people acting at once, crashes and restarts.
-- That the busiest screens answer within five seconds, with 20 batches, 160 chapters and 12 tests, even when every batch has slipped and the holidays have changed.
+- That the busiest screens, and putting off every test, answer within five seconds, with 20 batches, 160 chapters and 12 tests, even when every batch has slipped and the holidays have changed.
 
 ## Reading the code
-Start with share/plan.stet and share/forecast.stet, which say when a chapter is expected to end, and when it qualifies. share/ has the planning that both the server and the page use. In src/, state.stet and rules.stet have the data and its rules, announced.stet reads the announcements, and access.stet says who may see what. notices.stet and picks.stet have what students see. privacy.stet and proofs/ are only proofs. coverage.stet, slips.stet and swap_search.stet work out the answers. The screens are in site/src/. The code calls a test an exam, since `test` is one of Stet's own words.
+Start with share/plan.stet and share/forecast.stet, which say when a chapter is expected to end, and when it qualifies. share/ has the planning that both the server and the page use. In src/, state.stet and rules.stet have the data and its rules, announced.stet reads the announcements, and access.stet says who may see what. notices.stet and picks.stet have what students see, and postponing.stet puts off tests. privacy.stet and proofs/ are only proofs. coverage.stet, slips.stet and swap_search.stet work out the answers. The screens are in site/src/. The code calls a test an exam, since `test` is one of Stet's own words.
 
-The page uses Stet's look, data table, sortable list, dialogs, menus, tabs, toasts, tooltips and combobox, whose MultiSelect picks a test's batches. It leaves out extra/diff_view, since a change to a list is a few names that read better as a sentence, and extra/zoomable, since the chart of batches is text that only needs to scroll sideways.
+The page uses Stet's look, data table, sortable list, dialogs, menus, tabs, toasts, tooltips and combobox, whose MultiSelect picks a test's batches. It leaves out extra/diff_view, since a change to a list is a few names that read better as a sentence, and extra/zoomable, since the chart of batches is text that only needs to scroll sideways. The tests that would be put off are a plain list, as a plan's new dates are, and not a data table, since there's nothing to sort or select.
 
 ## Putting it online
 Stet's pages are experimental, and `stet doc KNOWN.pages` lists their known bugs.
