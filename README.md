@@ -18,9 +18,9 @@ Open http://127.0.0.1:8081 and sign in with those, as the academic head. The fir
     stet test --thorough --scripts    # the scripts also need Python 3 and Chromium
 
 ## What's proved
-The proofs take on trust that Stet's store keeps and finds rows as it says, and that sign-in finds the right person. Which day it is in Kota, and which days are class days, are only tested. So is the page's drawing of what it's sent. Below, "finishes", "late" and "in time" go by a chapter's expected last day, given the saved plan and holidays.
+The proofs take on trust that Stet's store keeps and finds rows as it says, and that sign-in finds the right person. Which day it is in Kota, which days are class days, and all that the page draws, are only tested. Below, "finishes", "late" and "in time" go by a chapter's expected last day, given the saved plan and holidays.
 
-**What's expected.** No chapter is expected earlier than planned, or before today unless it's been taught. One that's still to teach has all of its class days between its planned first day and its expected last. If the chapter before it hasn't been taught either, it has them all from today on. Just which day it's expected, and what a delay is put down to, are only tested. No chapter is counted as overdue until its planned last day, and all of its class days, have gone, and "All taught as planned" never marks one whose dates have too few class days. That a holiday in an earlier chapter puts both off, and the day that "Finish" suggests, are only tested.
+**What's expected.** No chapter is expected earlier than planned, or before today unless it's been taught. One that's still to teach has all of its class days between its planned first day and its expected last. If the chapter before it hasn't been taught either, it has them all from today on. No chapter is called overdue until its planned last day, and all of its class days, have gone. "All taught as planned" never marks one whose dates have too few class days. These go by the number of class days that's saved for a chapter, which can be none if its dates were typed on days off. Only tested: that number, just which day a chapter is expected, what a delay is put down to, the day that "Finish" suggests, and that a holiday in an earlier chapter also puts off calling it overdue or marking it.
 
 **What's saved.** No call to the server, now or added later, can do any of these. The server also checks them at every save.
 - Announce a test without naming at least one of the center's batches, each by its present name. A cancellation keeps the batches that the test had.
@@ -28,24 +28,24 @@ The proofs take on trust that Stet's store keeps and finds rows as it says, and 
 - Remove a batch that the latest announcement of a coming test names, unless that test is canceled.
 - Edit or remove an announcement, add a later one without a reason, or announce anything for a test that's over or canceled.
 - Announce a chapter that isn't in the syllabus, or take one out of the syllabus while it's on the list for a coming test.
-- Change the chapters, dates or marks in a plan that isn't the caller's own, or add a reason to it, except by removing its batch or its subject.
+- Change the chapters, dates or marks in a plan that isn't the caller's own, or add a reason to it, except by removing its batch or its subject. The head can make any plan their own.
 - Change the holidays along with any list, or any plan's chapters, dates or marks.
 - Change or remove a plan so that a chapter that's announced for its batch becomes late, by either its expected day or its planned one, unless the plan then holds a reason for that chapter, given under that test's latest announcement. Removing a batch needs no reason.
-- Leave a plan with a chapter twice, with chapters that overlap, or with one that's marked as taught out of turn. A start checks this of the plans that another release saved, which it doesn't do for the other rules.
+- Leave a plan with a chapter twice, with chapters that overlap, or with one that's marked as taught out of turn. This is the only rule that's also checked at start, on data that another release saved.
 - Change the syllabus, batches, holidays, teachers, tests or announcements, unless the caller is the head.
 - Change someone else's pick of batch.
 
-**Putting off tests.** If it's accepted, every test on or after the first day that isn't canceled moves by just that many days, and nothing else in the center changes. Each announced one gets one new announcement, with the head's reason, and any other has only its day changed. That an announced test keeps its name, chapters and batches is only tested. So is that a refusal moves nothing, that the head was shown just those tests, that a request that's sent twice moves them once, and the limit of two years.
+**Putting off tests.** If it's accepted, every test on or after the first day that isn't canceled moves by just that many days. No other test changes, nor any plan, holiday, batch or subject. An announced test gets one new announcement, with the head's reason, and an unannounced one has only its day changed. Only tested: that an announced test keeps its name, chapters and batches, that a refusal moves nothing, that the head was shown just those tests, that the same request sent twice moves them once, and the limit of two years.
 
 **What people are sent.** These go from the saved rows to the server's reply.
-- The first screen has a flag for each announced chapter that one of its test's batches is late with, for the head and for that batch's teacher, and has no other flag. A test's screen and a plan's each have all of their own flags, and no false one. The words on a flag, and the count in the badge, are only tested.
-- A reason on one of those flags goes only to the head or to whoever gave it, and has that person's name, if it was saved with one. That the right reason is shown, and that nothing else sends one, are only tested.
+- The first screen has a flag for each batch that's late with a chapter that's announced for it on a coming test. It's shown to the head and to that batch's teacher, and there's no other flag. A test's screen and a plan's each have all of their own flags, and no false one. The words on a flag, and the count in the badge, are only tested.
+- A reason on one of those flags goes only to the head or to the teacher it was saved under, and has that teacher's name, if it was saved with one. That it's saved under whoever gave it, that the right reason is shown, and that nothing else sends one, are only tested.
 - A student who has picked a batch gets just the tests that were ever announced for it, which include any that were announced before tests had batches. Any other student gets every announced test. Each has the name, the date, the batches and just the chapters of its latest announcement, whether it's canceled, and whether it has dropped their batch.
-- They get each change, with its reason, any old name or date, any new name of a subject or of a batch that stays, and just the chapters and batches that it added or removed. No chapter, heading or batch differs from the last list without a mention. The order of these, the day that each was announced, that no change is made up, and which batches are offered under which names, are only tested.
-- A student's first screen depends on nothing but the announcements, their own pick and the time. That includes the ids of announced tests and batches, which show when each was created. The eight queries that are for teachers refuse a student, in the same words whatever is saved. Other calls, such as picking a batch, and a query that's added later, are only tested.
+- They get each change, with its reason, any old name or date, any new name of a subject or of a batch that stays, and just the chapters and batches that it added or removed. A renamed chapter counts as removed and added. No chapter, heading or batch differs from the last list without a mention. The order of these, the day that each was announced, that no change is made up, and which batches are offered under which names, are only tested.
+- A student's first screen depends on nothing but the announcements, their own pick and the time. An announcement does carry the ids of its test and batches, which show when each was created. The eight queries that are for teachers refuse a student, in the same words whatever is saved. That a student learns nothing from any other call, such as picking a batch or one of the head's, is only tested.
 
-**What's worked out.** Verdicts and swaps come from a snapshot, which is proved to have every subject, every batch's saved plan and what's expected of it, and every test, with the date, the batches and the list of its latest announcement. Which batches a test has before it's announced is only tested. Passing the snapshot to these functions, and their answers to the screens, is only tested too.
-- A chapter is said to qualify exactly when the test has batches and each finishes it before the test day, whatever any other batch has planned. On that day, each has to have marked it as taught. Postponing a test never costs it a chapter.
+**What's worked out.** Verdicts and swaps are worked out from every subject, every batch's saved plan and every test, with the day, the batches and the list of its latest announcement. The day and the batches of an unannounced test are only tested. The rules below are proved of the working out itself. That it's given the right plans and tests, and that its answers are what gets shown or saved, is only tested.
+- A chapter is said to qualify exactly when the test has batches and each finishes it before the test day, whatever any other batch has planned. On that day, each has to have marked it as taught. A later test day never costs it a chapter.
 - A suggested swap names two chapters in the plan of a batch that sits the test, neither of which has begun. Swapping those two finishes in time a chapter that's announced for the test, or that none of its other batches holds back. It makes no announced chapter late for any test that the batch sits, and puts no chapter ahead of one that it builds on, unless it already was. Before a test is announced, it costs that test nothing. Finding every such swap, choosing the best, and the gains and costs that it lists, are only tested.
 - A change that's accepted leaves a plan's chapters in just the order that was asked for, so none is dropped or repeated. No drag, swap or taking out puts a chapter whose first day is today or later before today. None changes a chapter that's been taught, or the number of class days of one that stays in the plan, and any new dates give a chapter just that many. Just which dates each chapter gets is only tested.
 - If the page sends the plan that it showed the teacher, a change gives that plan or is refused. The preview has each chapter that the change adds, gives new dates, marks as taught or reopens. That the page always draws these, and sends that plan, is only tested.
@@ -59,7 +59,7 @@ That a removed batch leaves no plans or teachers, and that a change of holidays 
 - That every swap is found. src/every_swap.tests makes each swap in turn, in drawn centers that have announced chapters, tests for chosen batches, prerequisites, gaps, shared days, and holidays that came or went after the planning.
 - That a chapter gets the right number of class days when it's added or its dates are typed, and that a drag asks first if it delays the chapter under way.
 - Which three tests are on a first screen.
-- That only the head sees email addresses, that someone who stops teaching loses their courses, and that a chapter stays in the syllabus while it's in a plan.
+- That only the head sees email addresses or changes roles, that someone who stops teaching loses their courses, and that a chapter stays in the syllabus while it's in a plan.
 - That data from before tests had batches still opens, and means what it did. The scenes for that start on files that the old release wrote, which are in src/old_release/.
 - The screens, and what happens with stale screens, lost replies, people acting at once, crashes and restarts.
 - That the busiest screens, and putting off every test, answer within five seconds, with 20 batches, 160 chapters and 12 tests, even when every batch has slipped and the holidays have changed.
