@@ -25,3 +25,34 @@ Each of these follows the notes, or is a gap that they or the README name, but c
 5. **The head can change a teacher's plan and leave no trace.** They give themselves Arjuna's physics, swap Vectors and Optics, and hand it back. Verma's screen has the new order, and no word of it.
 6. **A batch leaves a test from before the upgrade silently.** After the head removes Bhima, a student's screen is just as it was, with the test still for all batches.
 7. **A plan's screen is slow at the limits.** With one batch, 100 chapters in a subject and 100 weekly tests, it took 8 s, and 14 s once the tests were announced and a holiday had delayed the plan. With 40 chapters and 80 tests, it took about 1 s.
+
+## 9 January 2027, a second review, of b1e6e1e
+The code is the same, so the bug above is still open. I found two more, both on the page, and no leak, panic or verdict that breaks the notes. Each case starts on Monday 1 March 2027, from the center in src/center.tests that it names.
+
+### What I tried
+- **In Chromium, on the built server:** typing dates and batches key by key, another time zone, ten tabs at once, and a pasted syllabus with blank lines and HTML.
+- **In scenes:** a phone's width, screens left open past midnight, a test renamed under an open form, two teachers reviewing opposite swaps, and random steps from six of the head's screens. One random run, with two tabs and long waits, stopped with "more than 1000 requests with no time passing". I couldn't make that happen again, so I don't count it.
+- **Dates:** 200,000 drawn plans with gaps, shared days and changed holidays. No added holiday or passing day brought a chapter forward, and marking one on the suggested day delayed no other.
+- **Heads and data:** two heads demoting each other at once, a second server on the same data, a linked folder, and a log that's damaged, missing or cut short. I didn't try the backup tool, or a real mail relay.
+- **Size:** 40 batches, 320 announced tests put off three times, and 3,000 invited students. Nothing that I timed took over a quarter of a second.
+
+### The bugs
+**1. Pressing Enter to add a batch can announce the test, without that batch.**
+- **Input:** in `phased_center`, set a test on 9 April for Arjuna and Bhima, and open "Announce…". In the box that says "Add a batch", type "Nakula " with a space after it, or misspell it, and press Enter.
+- **Right answer:** Nakula is added, or the form stays open. Enter is how that box adds a batch, as it does for "Nakula" with no space, and NOTES.md says that an announcement is never edited or removed.
+- **What it did:** the box said "No matches", and Enter announced the test at once, "For Arjuna and Bhima", with every qualifying chapter, since those start ticked. The head can now only announce a change or cancel it, and students read either. It's the same in Chromium on the built server, where typing a batch that's already chosen does it too.
+- **Likewise, with less harm:** in a chapter's "Builds on", typing "Waves " and pressing Enter closes the dialog, and the chapter doesn't build on Waves.
+
+**2. A plan's chart hides a test that's on the same day as another, or just before it.** This one is small, since the Tests screen has them all.
+- **Input:** in `center_with_series`, set "Quiz" on 8 March and "Major 1 Paper 2" on 21 March, and look at Verma's plan, 1280 pixels wide.
+- **Right answer:** each of the five coming tests can be read, since the chart is where a teacher sees which chapters fall before which test.
+- **What it did:** it names Quiz, Minor 2 and Major 1 Paper 2. The two announced tests are covered up: Major 1 leaves no trace, and Minor 1 is a line with part of one letter. With a test every Sunday, "Weekly Test 11" to "Weekly Test 19" all read "Weekly Tes".
+
+### For the owner to decide
+These add to the seven above.
+1. **A closure can't be cut short, or recorded afterward.** In `center_with_series`, a heat wave closes 2–8 March, and the center reopens on the 6th. The head can only remove the holiday, and adding 2–5 March is then refused with "That's already over", which the notes don't mention. All four flags go, and Units counts as ready for the next day's test, with two of its six class days. A holiday that was entered by mistake also leaves the list once it's over, so it can't be removed, though its flags stay.
+2. **"Reopen" doesn't undo a mistaken "Finish".** In `phased_center`, Nakula starts on 15 March. On 1 March, Rao finishes Units with the suggested day, and reopens it. Units now has one class day, on 1 March, and the others are on 2–15 March. So Vectors and Optics, which Nakula held back, qualify for a test on 21 March. The old dates aren't shown anywhere.
+3. **A chapter that was never started can be announced for tomorrow.** In `one_batch_center`, Units is still running on 13 March, so Vectors is expected on the 19th. Verma drags Vectors above it, meaning to teach that first. Vectors gets 1–6 March, counts as finishing today, and can be announced for 14 March. The notes allow this so that a teacher can record the past, but the form doesn't ask which is meant.
+4. **A head who is disabled can come back.** Before that, they invite a second address of their own as a head. The link still works afterward, and signs them up as a head. The invitation is among those on People, but disabling doesn't point it out.
+5. **Two teachers with one name look the same** in the list from which the head gives out a course, and any teacher can take another's name.
+6. **After a kill, a log that's been cut short still opens.** With half of it gone, the server started with 7 of 30 batches, and said so only in its log. After a clean stop it refuses. That's the store's own way, and the README already says not to copy the folder by hand.
