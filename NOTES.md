@@ -41,6 +41,9 @@ Here "every batch" means every batch that sits the test.
 - A suggested swap never makes an announced chapter late by its expected day. It may need a reason, if it rescues one announced chapter, and another that's already flagged becomes late by its planned day too. The preview says so.
 - No suggested swap puts a chapter ahead of one that the syllabus says it builds on. Only direct links count, so a chain is broken by a chapter that isn't in the plan. A teacher may still choose that order.
 
+### Picking in a form
+- Picking a batch or a chapter in a form never saves or announces anything. Enter in a box that picks them, including a tick box, doesn't send the form.
+
 ### Putting off tests
 - Only the head can put off tests.
 - Every test on or after the first day moves, whether it's announced or not, and whichever batches sit it. A canceled test stays where it is.
@@ -95,6 +98,7 @@ Verdicts, announcing, flags, swaps and previews all judge a chapter that isn't m
 - A test that's renamed or first announced while that form is open counts as changed. One whose chapters or batches change doesn't, and moves with its new ones.
 - Putting off an announced test counts as its next announcement. So it points out any new name of a batch, a chapter or a subject, and names the center's present batches for a test from before the upgrade.
 - A test's card and screen say who sits it. While setting or announcing a test, the head sees what would qualify as the choice of batches changes.
+- In a box for batches or chapters, spaces around what's typed are ignored. Enter adds the option that's highlighted, and does nothing if there's none.
 - While the form for announcing is open, its day, its batches and its ticks stay as the head left them. It says so if that day or those batches are no longer the test's. A chapter counts as tested before only if one of the form's batches sat that test.
 - A plan's screen, with its chart, has only the tests that its batch sits.
 - Students read which batches sit each test, and which were added or dropped by each change. They read the name that a batch was announced with, until that test's next announcement points out its new one. A cancellation keeps the names as they were.

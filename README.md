@@ -58,6 +58,7 @@ That a removed batch leaves no plans or teachers, and that a change of holidays 
 - That an announcement has every batch that the head chose, and every chapter, under its name in the syllabus. The proofs go by ids. src/announcing_form.tests changes things while the form is open, and compares what it shows with what students get.
 - That every swap is found. src/every_swap.tests makes each swap in turn, in drawn centers that have announced chapters, tests for chosen batches, prerequisites, gaps, shared days, and holidays that came or went after the planning.
 - That a chapter gets the right number of class days when it's added or its dates are typed, and that a drag asks first if it delays the chapter under way.
+- That no key in a box that picks batches or chapters sends its form. src/picking.tests presses drawn keys in each.
 - Which three tests are on a first screen.
 - That only the head sees email addresses or changes roles, that someone who stops teaching loses their courses, and that a chapter stays in the syllabus while it's in a plan.
 - That data from before tests had batches still opens, and means what it did. The scenes for that start on files that the old release wrote, which are in src/old_release/.
@@ -67,7 +68,7 @@ That a removed batch leaves no plans or teachers, and that a change of holidays 
 ## Reading the code
 Start with share/plan.stet and share/forecast.stet, which say when a chapter is expected to end, and when it qualifies. share/ has the planning that both the server and the page use. In src/, state.stet and rules.stet have the data and its rules, announced.stet reads the announcements, and access.stet says who may see what. notices.stet and picks.stet have what students see, and postponing.stet puts off tests. privacy.stet and proofs/ are only proofs. coverage.stet, slips.stet and swap_search.stet work out the answers. The screens are in site/src/. The code calls a test an exam, since `test` is one of Stet's own words.
 
-The page uses Stet's look, data table, sortable list, dialogs, menus, tabs, toasts, tooltips and combobox, whose MultiSelect picks a test's batches. It leaves out extra/diff_view, since a change to a list is a few names that read better as a sentence, and extra/zoomable, since the chart of batches is text that only needs to scroll sideways. The tests that would be put off are a plain list, as a plan's new dates are, and not a data table, since there's nothing to sort or select.
+The page uses Stet's look, data table, sortable list, dialogs, menus, tabs, toasts, tooltips and combobox, whose MultiSelect picks a test's batches and what a chapter builds on. It leaves out extra/diff_view, since a change to a list is a few names that read better as a sentence, and extra/zoomable, since the chart of batches is text that only needs to scroll sideways. The tests that would be put off are a plain list, as a plan's new dates are, and not a data table, since there's nothing to sort or select.
 
 ## Putting it online
 Stet's pages are experimental, and `stet doc KNOWN.pages` lists their known bugs.

@@ -57,6 +57,19 @@ test "Enter adds the chapter that's typed, if there is one, and only the button 
   })
 }
 
+test "a second Enter adds no other option, and Enter still presses a chip's ×" {
+  set_time_limit(2m)
+  play(() => {
+    (center, series) = center_with_series()
+    (tab, box) = open_box(center, series, :builds_on)
+    enter(tab, box, "\u{a0} Waves")
+    tab.press("enter")
+    expect chips(tab) == ["Waves"]
+    tab.press_in(css(".chip-remove"), "enter")
+    expect chips(tab).is_empty() and tab.count(css("dialog")) == 1
+  })
+}
+
 // ## Any keys, in any of those boxes
 
 type Box = sitters | chapter_tick | draft_sitters | all_batches_tick | builds_on | batch_to_copy

@@ -8,9 +8,9 @@ import ../../share/sitting { is_among }
 import ../../src/announcing { Candidate, Choices, Name, Proposal, Reason }
 import ../../src/exams
 import ../../src/snapshot { ExamDetails }
-import ./batch_select { BatchSelect }
 import ./layout { Shell }
 import ./parts { Field }
+import ./pickers { BatchSelect, keep_form_unsent }
 import ./words { chapter_count, names_text }
 
 view AnnounceScreen(id: Text) at "/tests/{id}/announce" in Shell {
@@ -154,6 +154,7 @@ view Choice(chapter: Candidate, last_test: ExamDetails?, is_ready: Bool, edit ti
       type="checkbox"
       aria-label={chapter.name}
       checked={@ticked.has(chapter.id)}
+      on.keydown={keep_form_unsent(event)}
       on.change={
         @ticked.retain(id => id != chapter.id)
         if checked { @ticked.push(chapter.id) }

@@ -6,8 +6,8 @@ import ../../src/batches { BatchName }
 import ../../src/exams
 import ../../src/snapshot { Exam, ExamDetails }
 import ../../src/syllabus
-import ./batch_select { BatchSelect }
 import ./parts { Field, FormButtons, TitledDialog }
+import ./pickers { BatchSelect, keep_form_unsent }
 import ./words { chapter_count, long_day_text }
 
 pub view NewExamDialog(on.close) {
@@ -66,6 +66,7 @@ view ExamFields(edit details: Draft<ExamDetails>) {
     <input
       type="checkbox"
       checked={not @has_picked}
+      on.keydown={keep_form_unsent(event)}
       on.change={@details.batch_ids.switch(not checked)}
     />
     "For all batches, including later ones"

@@ -5,6 +5,7 @@ import ../../share/forecast { due_day }
 import ../../share/plan { length_of, Slot }
 import ../../src/plans { PlanPage }
 import ./parts { Field }
+import ./pickers { keep_form_unsent }
 import ./preview { calendar_of, ChangeDialog, chapter_name }
 
 // What the teacher has asked to do. A change that needs no more details is only confirmed.
@@ -94,7 +95,7 @@ view AddDialog(page: PlanPage, chapters: List<Addition>, on.close) {
     if chapters.size > 1 and not @models.is_empty() {
       <label>
         "Order and lengths"
-        <select value={edit @model}>
+        <select value={edit @model} on.keydown={keep_form_unsent(event)}>
           <option value="">"As in the syllabus"</option>
           for course in @models {
             <option value={course.batch_id}>"As in {course.batch}"</option>

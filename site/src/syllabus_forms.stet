@@ -1,9 +1,9 @@
 // The forms with which the head edits the syllabus.
 import editing { Draft }
-import text_search
-import widgets/combobox { MultiSelect, Option }
+import widgets/combobox { Option }
 import ../../src/syllabus { ListedChapter, ListedSubject }
 import ./parts { Field, FormButtons, TitledDialog }
+import ./pickers { Picker }
 
 pub view NewSubjectForm() {
   <form
@@ -59,11 +59,9 @@ pub view AddChaptersDialog(subject: ListedSubject, on.close) {
 
 pub view ChapterDialog(subject: ListedSubject, chapter: ListedChapter, on.close) {
   var draft = Draft.of(chapter.details)
-  var search = ""
   live others = subject.chapters
     .filter(it => it.id != chapter.id)
     .map(it => Option { value: it.id, label: it.details.name })
-  live builds_on = @draft.builds_on.value() else []
 
   <TitledDialog title="Edit the chapter" on.close={on.close()}>
     <form
@@ -76,17 +74,15 @@ pub view ChapterDialog(subject: ListedSubject, chapter: ListedChapter, on.close)
     >
       <Field label="Name" value={edit @draft.name} required autofocus/>
       <Field label="Usual class days" type="number" value={edit @draft.days} required/>
-      <div class="field">
-        <label for="builds-on">"Builds on"</label>
-        <MultiSelect
-          id="builds-on"
-          chosen={@others.filter(it => @builds_on.has(it.value))}
-          options={@others.filter(it => text_search.contains(it.label, @search))}
-          on.search={@search = value}
-          on.change={@draft.builds_on.set(value.map(it => it.value))}
-        />
+      <Picker
+        id="builds-on"
+        label="Builds on"
+        options={@others}
+        chosen={@draft.builds_on.value() else []}
+        on.change={@draft.builds_on.set(value)}
+      >
         <small class="muted">"No suggested swap will put this chapter ahead of these."</small>
-      </div>
+      </Picker>
       <p class="muted">"Plans keep their dates, and announcements keep the name that they had."</p>
       <FormButtons on.cancel={on.close()}/>
     </form>
