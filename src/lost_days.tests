@@ -1,14 +1,15 @@
 // A holiday that's added after the plans were made, and takes class days from a chapter.
-import test_tabs { css }
+import test_tabs { BrowserTab, css }
 import server/scenarios { wait }
 import ../share/calendar { march }
 import ./account { joined }
-import ./center { Center, one_batch_center }
+import ./center { Center, center_with_series, one_batch_center }
 import ./falling_behind { flags_for }
 import ./exams
 import ./holidays
 import ./main { play }
 import ./planning { dates_ahead }
+import ./sitting { flags_of }
 
 with scenarios, test_tabs
 
@@ -136,6 +137,29 @@ test "a flag says so if both a holiday and an overdue chapter are behind it" {
     expect flags_for(center.head)[1..] == [
       "It's on Major 1, Sun 21 Mar, but it's expected on Tue 23 Mar, because of a holiday and because Units is overdue.",
     ]
+  })
+}
+
+// ## Changing the dates of a chapter that has lost days
+
+fn open_dates(center: Center, chapter: Str) -> BrowserTab {
+  tab = center.verma.open_plan()
+  tab.click("Manage {chapter}")
+  tab.click("Change dates")
+  tab
+}
+
+test "saving a chapter's dates untouched changes nothing" {
+  set_time_limit(2m)
+  play(() => {
+    (center, _) = center_with_series()
+    center.add_holiday(8, 13)
+    (before, tab) = (center.verma.plan(), open_dates(center, "Vectors"))
+    tab.click("Save")
+    expect tab.count(css("dialog")) == 0
+    expect dates_ahead(tab)[1] == "Mon 8 Mar – Sat 13 Mar (expected Sat 20 Mar) · 6 class days"
+    expect flags_of(center.head) == ["Vectors in Bhima", "Optics in Arjuna"]
+    expect center.verma.plan() == before
   })
 }
 
