@@ -44,6 +44,17 @@ pub fn apply(plan: Plan, change: Change, calendar: Calendar, today: Date) -> Pla
     }
   }
 
+  // A chapter's number of class days falls only if its teacher asks for that.
+  claim if succeeds and are_in_order(plan.slots) {
+    every was in plan.slots {
+      every now in result.slots {
+        if now.chapter == was.chapter and now.class_days(calendar) < was.class_days(calendar) {
+          may_shorten(change, was)
+        }
+      }
+    }
+  }
+
   // Catching up never records a chapter as taught in fewer class days than it needs.
   claim if succeeds and change is :finish_overdue {
     are_marked_fairly(result.slots, plan.slots, calendar, today)
@@ -123,6 +134,15 @@ spec fn are_marked_fairly(
       or (slots[at] == Slot { ..was, is_taught: true }
         and was.ends < today
         and calendar.count(was.starts, was.ends) >= was.class_days(calendar))
+  }
+}
+
+spec fn may_shorten(change: Change, slot: Slot) -> Bool {
+  match change {
+    :reschedule(chapter, starts, ends) =>
+      chapter == slot.chapter and (starts, ends) != (slot.starts, slot.ends)
+    :finish(chapter, _) => chapter == slot.chapter
+    else => false
   }
 }
 
