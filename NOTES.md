@@ -57,7 +57,8 @@ Here "every batch" means every batch that sits the test.
 
 ### Expected days
 Verdicts, announcing, flags, swaps and previews all judge a chapter that isn't marked as taught by its expected last day.
-- A chapter gets its number of class days when it's added or its dates are typed. Holidays that are added or removed later don't alter that number, and it keeps it when moved. In a plan that an older release saved, it has the class days that its dates gave it at the upgrade.
+- A chapter gets its number of class days when it's added or other dates are typed for it. Holidays that are added or removed later don't alter that number, and it keeps it when moved. In a plan that an older release saved, it has the class days that its dates gave it at the upgrade.
+- While it's in a plan, that number falls only if its teacher types other dates, finishes it, or gives days up. Saving "Change dates" with both dates as they were changes nothing.
 - If a later holiday leaves it too few, it's expected to run on until it has them all.
 - If that day has passed, it's overdue, and counts as finishing today. The next chapter then starts no earlier than the first class day that's today or later.
 - After any other chapter that's expected later than planned, the next starts no earlier than the class day after it ends.
@@ -82,6 +83,8 @@ Verdicts, announcing, flags, swaps and previews all judge a chapter that isn't m
 - A holiday lasts at most 60 days. One that was added before the upgrade delays nothing in a plan that was saved then.
 - A plan's lists and previews show the expected last day beside the planned one where they differ. A test's table has only the expected one. The chart has only planned days, and the first screen's cards have the planned first day and the day that the chapter is due.
 - A flag gives the expected day, and says if a holiday or an overdue chapter, which it names, is behind it. On the test day, the overdue chapter's own flag says that it hasn't been marked as taught.
+- "Change dates" offers to give up lost days while both dates are the saved ones, and holidays have left them too few class days. The chapter then has the class days that those dates give it, which may be none. A chapter with none is listed with the one day that it would need if it moved.
+- That form's preview gives the old and the new number of class days of each chapter whose number it alters. Until a date is typed, it follows the saved dates.
 - Marking a chapter as finished on a day counts as typing its dates, so if it's reopened, it has the class days that it really took.
 - A batch is taught one chapter of a subject at a time, though one may start on the day that another ends. Chapters are marked as taught in order, and only the latest can be reopened.
 - When a chapter's last day changes, those that follow straight on from it move too, earlier or later. A gap in the plan takes up a delay.

@@ -48,6 +48,7 @@ The proofs take on trust that Stet's store keeps and finds rows as it says, and 
 - A chapter is said to qualify exactly when the test has batches and each finishes it before the test day, whatever any other batch has planned. On that day, each has to have marked it as taught. A later test day never costs it a chapter.
 - A suggested swap names two chapters in the plan of a batch that sits the test, neither of which has begun. Swapping those two finishes in time a chapter that's announced for the test, or that none of its other batches holds back. It makes no announced chapter late for any test that the batch sits, and puts no chapter ahead of one that it builds on, unless it already was. Before a test is announced, it costs that test nothing. Finding every such swap, choosing the best, and the gains and costs that it lists, are only tested.
 - A change that's accepted leaves a plan's chapters in just the order that was asked for, so none is dropped or repeated. No drag, swap or taking out puts a chapter whose first day is today or later before today. None changes a chapter that's been taught, or the number of class days of one that stays in the plan, and any new dates give a chapter just that many. Just which dates each chapter gets is only tested.
+- No change to a plan lowers a chapter's number of class days, unless it gives that chapter other dates, finishes it, or gives up its days. That the form sends those only when the teacher asks, that its preview has both numbers, and that the same dates change nothing at all, are only tested.
 - If the page sends the plan that it showed the teacher, a change gives that plan or is refused. The preview has each chapter that the change adds, gives new dates, marks as taught or reopens. That the page always draws these, and sends that plan, is only tested.
 
 The compiler checks that only src/access.stet and the rules can open a saved plan or a test that hasn't been announced, and that no change skips the rules' proofs.
@@ -57,7 +58,7 @@ That a removed batch leaves no plans or teachers, and that a change of holidays 
 - That a valid request is accepted, since a server that refused everything would keep the rules too. src/term.tests plays drawn runs of announcements for chosen batches, putting off tests, changes of plan, new batches, a student's picks, holidays, exchanged courses, passing days and restarts, and compares the refusals, the flags, the overdue chapters and the students' board with a plain model.
 - That an announcement has every batch that the head chose, and every chapter, under its name in the syllabus. The proofs go by ids. src/announcing_form.tests changes things while the form is open, and compares what it shows with what students get.
 - That every swap is found. src/every_swap.tests makes each swap in turn, in drawn centers that have announced chapters, tests for chosen batches, prerequisites, gaps, shared days, and holidays that came or went after the planning.
-- That a chapter gets the right number of class days when it's added or its dates are typed, and that a drag asks first if it delays the chapter under way.
+- That a chapter gets the right number of class days when it's added, its dates are typed or it gives days up, and that a drag asks first if it delays the chapter under way.
 - That no key in a box that picks batches or chapters sends its form. src/picking.tests presses drawn keys in each.
 - Which three tests are on a first screen.
 - That only the head sees email addresses or changes roles, that someone who stops teaching loses their courses, and that a chapter stays in the syllabus while it's in a plan.

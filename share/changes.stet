@@ -17,6 +17,7 @@ pub type Change =
   | move(chapter: Text, before: Text?)
   | swap(first: Text, second: Text)
   | reschedule(chapter: Text, starts: Date, ends: Date)
+  | give_up_days(chapter: Text)  // It keeps its dates, and does without what holidays took.
   | finish(chapter: Text, on: Date)
   | finish_overdue  // The overdue chapters went as planned, up to any that a holiday delayed.
   | reopen(chapter: Text)
@@ -46,13 +47,7 @@ pub fn apply(plan: Plan, change: Change, calendar: Calendar, today: Date) -> Pla
 
   // A chapter's number of class days falls only if its teacher asks for that.
   claim if succeeds and are_in_order(plan.slots) {
-    every was in plan.slots {
-      every now in result.slots {
-        if now.chapter == was.chapter and now.class_days(calendar) < was.class_days(calendar) {
-          may_shorten(change, was)
-        }
-      }
-    }
+    shortens_only_as_asked(result.slots, plan.slots, change, calendar)
   }
 
   // Catching up never records a chapter as taught in fewer class days than it needs.
@@ -78,6 +73,7 @@ pub fn apply(plan: Plan, change: Change, calendar: Calendar, today: Date) -> Pla
     :move(chapter, before) => editor.move(chapter, before)
     :swap(first, second) => editor.swap(first, second)
     :reschedule(chapter, starts, ends) => editor.reschedule(chapter, starts, ends)
+    :give_up_days(chapter) => editor.give_up_days(chapter)
     :finish(chapter, on) => editor.finish(chapter, on)
     :finish_overdue => editor.finish_overdue()
     :reopen(chapter) => editor.reopen(chapter)
@@ -137,11 +133,26 @@ spec fn are_marked_fairly(
   }
 }
 
+spec fn shortens_only_as_asked(
+  slots: [Slot],
+  old_slots: [Slot],
+  change: Change,
+  calendar: Calendar,
+) -> Bool {
+  every was in old_slots {
+    every now in slots {
+      if now.chapter == was.chapter and now.class_days(calendar) < was.class_days(calendar) {
+        may_shorten(change, was)
+      }
+    }
+  }
+}
+
 spec fn may_shorten(change: Change, slot: Slot) -> Bool {
   match change {
     :reschedule(chapter, starts, ends) =>
       chapter == slot.chapter and (starts, ends) != (slot.starts, slot.ends)
-    :finish(chapter, _) => chapter == slot.chapter
+    :give_up_days(chapter) | :finish(chapter, _) => chapter == slot.chapter
     else => false
   }
 }
@@ -215,8 +226,13 @@ fn Editor.swap(edit self, first: Str, second: Str) {
 fn Editor.reschedule(edit self, chapter: Str, starts: Date, ends: Date) {
   claim if succeeds and are_in_order(old @slots) { are_in_order(@slots) }
   claim chapters_of(@slots) == chapters_of(old @slots)
+  claim if succeeds and are_in_order(old @slots) {
+    shortens_only_as_asked(@slots, old @slots, :reschedule(chapter, starts, ends), @calendar)
+  }
 
   at = @untaught(chapter)
+  if (starts, ends) == (@slots[at].starts, @slots[at].ends) { return }
+
   @check_start(at, starts)
   @check_year(ends)
   if ends < starts {
@@ -226,9 +242,24 @@ fn Editor.reschedule(edit self, chapter: Str, starts: Date, ends: Date) {
   @replace(at, @as_typed(chapter, starts, ends))
 }
 
+fn Editor.give_up_days(edit self, chapter: Str) {
+  claim if succeeds and are_in_order(old @slots) { are_in_order(@slots) }
+  claim chapters_of(@slots) == chapters_of(old @slots)
+
+  at = @untaught(chapter)
+  if not @slots[at].has_lost_days(@calendar) {
+    fail calls.invalid("That chapter has no lost days to give up.")
+  }
+
+  @slots[at].days = @calendar.count(@slots[at].starts, @slots[at].ends)
+}
+
 fn Editor.finish(edit self, chapter: Str, on: Date) {
   claim if succeeds and are_in_order(old @slots) { are_in_order(@slots) }
   claim chapters_of(@slots) == chapters_of(old @slots)
+  claim if succeeds and are_in_order(old @slots) {
+    shortens_only_as_asked(@slots, old @slots, :finish(chapter, on), @calendar)
+  }
 
   at = @untaught(chapter)
   if on > @today { fail calls.invalid("That day hasn't come yet.") }
@@ -289,6 +320,7 @@ fn Editor.remove(edit self, chapter: Str) {
 // It has as many class days as it had, and any new dates give it just that many.
 spec fn keeps_length(now: Slot, was: Slot, calendar: Calendar) -> Bool {
   length_of(now, calendar) == length_of(was, calendar)
+    and now.class_days(calendar) >= was.class_days(calendar)
     and (now == was or calendar.count(now.starts, now.ends) == length_of(was, calendar))
 }
 

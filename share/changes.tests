@@ -60,6 +60,8 @@ test "each mistake is explained" {
     (:finish("c", march(9)), "The chapter before it ran until Wed 10 Mar."),
     (:finish("d", march(12)), "Mark the earlier chapters as taught first, or move this one up."),
     (:move("d", "b"), "That would change a chapter that's been taught."),
+    (:give_up_days("b"), "That would change a chapter that's been taught."),
+    (:give_up_days("c"), "That chapter has no lost days to give up."),
     (:remove("e"), "That chapter isn't in the plan."),
     (:reopen("a"), "Only the last chapter that was taught can be reopened."),
     (:reschedule("d", march(14), march(20)), "The chapter before it runs until Mon 15 Mar."),
@@ -141,6 +143,13 @@ test "a chapter that's moved gets back the days that a holiday took, and no more
     == [slot("b", 8, 9), slot("a", 12, 16)]
 }
 
+test "a chapter's own dates change nothing, whether they now have more class days or fewer" {
+  days = each(some(4), some(6), none)
+  plan = plan_of([Slot { ..slot("a", 8, 13), days }, slot("b", 15, 16)])
+  expect changed_on(1, :reschedule("a", march(8), march(13)), plan: plan, days_off: [9])
+    == plan.slots
+}
+
 test "a day that a holiday took isn't won back by sharing one with the next chapter" {
   plan = plan_of([
     slot("a", 1, 3), slot("b", 4, 6), slot("c", 8, 10), slot("d", 15, 16), slot("e", 16, 17),
@@ -153,7 +162,7 @@ test "a day that a holiday took isn't won back by sharing one with the next chap
 
 type Letter = a | b | c | d | e
 type Day = Int where 0 <= it <= 30
-data Step { kind: Int where 0 <= it <= 7, first: Letter, second: Letter, from: Day, to: Day }
+data Step { kind: Int where 0 <= it <= 8, first: Letter, second: Letter, from: Day, to: Day }
 
 fn change_for(step: Step) -> Change {
   (first, second) = (step.first.name, step.second.name)
@@ -165,7 +174,8 @@ fn change_for(step: Step) -> Change {
     4 => :finish(first, march(step.to))
     5 => :finish_overdue
     6 => :reopen(first)
-    else => :remove(first)
+    7 => :remove(first)
+    else => :give_up_days(first)
   }
 }
 
@@ -180,7 +190,7 @@ test "no change muddles a plan, rewrites what was taught, or resizes another cha
     expect changed.is_in_order()
     expect changed.slots.all(it => not it.is_taught or it.ends <= today)
     for before in plan.slots {
-      if before.chapter == step.first.name and step.kind is 3 | 4 | 6 | 7 { continue }
+      if before.chapter == step.first.name and step.kind is 3 | 4 | 6 | 7 | 8 { continue }
       now = changed.slot_of(before.chapter) else panic("a chapter was lost")
       expect length_of(now, calendar) == length_of(before, calendar)
       expect not before.is_taught or now == before

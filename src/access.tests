@@ -9,6 +9,7 @@ import ./announcing { Proposal }
 import ./batches
 import ./center { new_batch, planned_center }
 import ./exams
+import ./holidays
 import ./home
 import ./main { play }
 import ./people { invited }
@@ -169,6 +170,9 @@ fn busy_teacher(head: TestClient, name: Str) -> TestClient {
   teacher.change(:move(chapters[1], none))
   teacher.change(:swap(chapters[1], chapters[2]))
   teacher.change(:reschedule(chapters[2], march(4), march(5)))
+  head.send(Server.holidays.add("A fair", march(5), none))
+  teacher.change(:give_up_days(chapters[2]))
+  head.send(Server.holidays.remove(head.send(Server.holidays.list())[0].id))
   teacher.change(:finish(chapters[0], march(-4)))
   teacher.change(:reopen(chapters[0]))
   teacher.change(:finish_overdue)

@@ -163,6 +163,70 @@ test "saving a chapter's dates untouched changes nothing" {
   })
 }
 
+const give_up: Str = "Keep these dates, and give up the lost days"
+
+test "a form that's untouched follows a chapter that moves in another tab, and changes nothing" {
+  set_time_limit(2m)
+  play(() => {
+    center = one_batch_center()
+    center.add_holiday(8, 13)
+    tab = open_dates(center, "Vectors")
+    center.verma.change(:swap(center.vectors, center.optics))
+    moved = center.verma.plan()
+    wait(15s)
+    expect tab.value("First day") == "2027-03-22" and tab.is_visible("No dates change.")
+    tab.click("Save")  // The first press is stopped, since the plan has changed.
+    tab.click("Save")
+    expect tab.count(css("dialog")) == 0 and center.verma.plan() == moved
+  })
+}
+
+test "the preview has both numbers of class days whenever they differ, even if one is none" {
+  set_time_limit(2m)
+  play(() => {
+    (center, _) = center_with_series()
+    center.add_holiday(8, 13)
+    tab = open_dates(center, "Vectors")
+    expect tab.texts(css(".preview p")) == ["No dates change."]
+    tab.click(give_up)
+    expect tab.texts(css(".new-length")) == ["Vectors goes from 6 class days to 0."]
+
+    // Other dates set the number, whatever was ticked.
+    for (last, number) in [(12, 0), (20, 6), (22, 7), (16, 2)] {
+      tab.type("Last day", "{march(last)}")
+      said: Text = "Vectors goes from 6 class days to {number}."
+      expect tab.texts(css(".new-length")) == [said].filter(_ => number != 6)
+      expect not tab.is_visible(give_up)
+    }
+
+    tab.type("Tell the academic head why", "Floods")
+    tab.click("Save")
+    expect dates_ahead(tab)[1] == "Mon 8 Mar – Tue 16 Mar · 2 class days"
+  })
+}
+
+test "a teacher keeps a chapter's dates and gives up its lost days, which clears only their flag" {
+  set_time_limit(2m)
+  play(() => {
+    (center, _) = center_with_series()
+    center.add_holiday(10, 11)
+    expect not open_dates(center, "Optics").is_visible(give_up)
+    tab = open_dates(center, "Vectors")
+    expect dates_ahead(tab)[1..] == [
+      "Mon 8 Mar – Sat 13 Mar (expected Tue 16 Mar) · 6 class days",
+      "Mon 15 Mar – Sat 20 Mar (expected Tue 23 Mar) · 6 class days",
+    ]
+    tab.click(give_up)
+    expect tab.texts(css(".preview p"))
+      == ["Vectors goes from 6 class days to 4.", "Back on time for Major 1: Optics"]
+
+    tab.click("Save")
+    expect dates_ahead(tab)[1..]
+      == ["Mon 8 Mar – Sat 13 Mar · 4 class days", "Mon 15 Mar – Sat 20 Mar · 6 class days"]
+    expect flags_of(center.head) == ["Vectors in Bhima"]
+  })
+}
+
 // ## Marking a chapter that a holiday has delayed
 
 // The holiday pushes Vectors to the 20th, and Optics to the 27th. This waits for the given day.

@@ -27,7 +27,17 @@ type Teacher = verma | iyer
 type Paper = minor | major
 type Days = Int where 1 <= it <= 8
 type Day = Int where 1 <= it <= 28
-type Replanning = delay(Days) | put_last | take_out | put_back | finish | catch_up | reopen
+
+type Replanning =
+  | delay(Days)
+  | save_untouched
+  | give_up_days
+  | put_last
+  | take_out
+  | put_back
+  | finish
+  | catch_up
+  | reopen
 
 type Audience = all | arjuna | bhima | first_two | nobody
 
@@ -118,13 +128,23 @@ fn Model.overdue(self, batch: Int) -> List<Text> {
     .map(it => it.chapter)
 }
 
-// A chapter whose dates are typed has the class days that they give it. Any other that's given
-// dates has to get just as many class days as it had, or as were asked for.
+fn Model.class_days_in(self, slot: Slot) -> Int {
+  slot.starts.through(slot.ends).count(day => @is_class_day(day))
+}
+
+// A chapter that's finished, has other dates typed or gives days up has the class days that its
+// dates give it. Any other that's given dates has to get just as many as it had, or were asked for.
 fn Model.take_plan(edit self, batch: Int, take plan: Plan, change: Change) {
   for slot in plan.slots {
-    class_days = slot.starts.through(slot.ends).count(day => @is_class_day(day))
-    was = @plans[batch].slot_of(slot.chapter)
-    if change is :reschedule(typed, _, _) | :finish(typed, _) and typed == slot.chapter {
+    (class_days, was) = (@class_days_in(slot), @plans[batch].slot_of(slot.chapter))
+    is_counted_afresh = match change {
+      :reschedule(typed, starts, ends) =>
+        typed == slot.chapter and (was?.starts != starts or was?.ends != ends)
+      :finish(chapter, _) | :give_up_days(chapter) => chapter == slot.chapter
+      else => false
+    }
+
+    if is_counted_afresh {
       @lengths[batch][slot.chapter] = class_days
     } else if was.map(it => Slot { ..it, is_taught: slot.is_taught }) != slot {
       length = if was is none {
@@ -283,6 +303,8 @@ fn Model.change_for(self, plan: Plan, topic: Topic, replanning: Replanning) -> C
   match replanning {
     :delay(days) =>
       :reschedule(id, try plan.slot_of(id)?.starts, try plan.slot_of(id)?.ends.plus_days(days))
+    :save_untouched => :reschedule(id, try plan.slot_of(id)?.starts, try plan.slot_of(id)?.ends)
+    :give_up_days => :give_up_days(id)
     :put_last => :move(id, none)
     :take_out => :remove(id)
     :put_back =>
@@ -583,5 +605,16 @@ test "putting tests off far enough puts a slip right, and its reason isn't shown
     :add_holiday(2, 1),
     :cancel(:major),
     :put_off(17, 8, false),
+  ])
+}
+
+test "lost days survive an untouched save, and once given up, don't come back with the holiday" {
+  play_term([
+    :add_holiday(2, 2),
+    :replan(:verma, :units, :save_untouched, false),
+    :replan(:verma, :units, :give_up_days, false),
+    :remove_holiday,
+    :replan(:verma, :units, :save_untouched, false),
+    :add_holiday(2, 3),
   ])
 }

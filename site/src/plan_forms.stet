@@ -45,9 +45,24 @@ pub view RequestDialog(page: PlanPage, request: Request, on.close) {
 view DatesDialog(page: PlanPage, slot: Slot, on.close) {
   var starts: Date? = slot.starts
   var ends: Date? = slot.ends
+  var has_typed = false
+  var gives_up = false
+  live saved = page.course.plan.slot_of(slot.chapter) else slot
+  live may_give_up =
+    @starts == @saved.starts and @ends == @saved.ends and @saved.has_lost_days(calendar_of(page))
   live change: Change? = match (@starts, @ends) {
+    _ if @may_give_up and @gives_up => :give_up_days(slot.chapter)
     (some(first), some(last)) => :reschedule(slot.chapter, first, last)
     else => none
+  }
+
+  // If the chapter moves in another tab, its old dates would otherwise be sent as if typed.
+  task follow_plan {
+    run while not @has_typed
+    restart on @saved
+
+    @starts = @saved.starts
+    @ends = @saved.ends
   }
 
   <ChangeDialog
@@ -56,10 +71,16 @@ view DatesDialog(page: PlanPage, slot: Slot, on.close) {
     change={@change}
     on.close={on.close()}
   >
-    <div class="pair" data-never-store="">
+    <div class="pair" data-never-store="" on.input={@has_typed = true}>
       <Field label="First day" type="date" value={edit @starts} required/>
       <Field label="Last day" type="date" value={edit @ends} required autofocus/>
     </div>
+    if @may_give_up {
+      <label data-never-store="">
+        <input type="checkbox" checked={edit @gives_up}/>
+        "Keep these dates, and give up the lost days"
+      </label>
+    }
   </ChangeDialog>
 }
 

@@ -7,7 +7,7 @@ import ../../share/plan { Plan }
 import ../../share/stakes { Effect, Impact }
 import ../../src/plans { PlanPage, Reason }
 import ./parts { Field, FormButtons, TitledDialog }
-import ./words { dates_text }
+import ./words { class_days, dates_text }
 
 pub type Outcome = accepted(Plan) | refused(Text)
 
@@ -74,7 +74,12 @@ pub view ChangeDialog(
       children()
       <div class="preview" aria-live="polite">
         match @outcome {
-          some(:accepted(plan)) => <AlteredSlots page={page} plan={plan}/>
+          some(:accepted(plan)) => {
+            <AlteredSlots page={page} plan={plan}/>
+            if change is some(:reschedule(_, _, _) | :give_up_days(_)) {
+              <AlteredLengths page={page} plan={plan}/>
+            }
+          }
           some(:refused(reason)) => <p class="alert danger">{reason}</p>
           none => {}
         }
@@ -121,6 +126,20 @@ view AlteredSlots(page: PlanPage, plan: Plan) {
         </li>
       }
     </ul>
+  }
+}
+
+view AlteredLengths(page: PlanPage, plan: Plan) {
+  live calendar = calendar_of(page)
+
+  for slot in plan.slots {
+    was = page.course.plan.slot_of(slot.chapter)?.class_days(@calendar) else continue
+    now = slot.class_days(@calendar)
+    if now != was {
+      <p class="new-length alert" class.warning={now < was}>
+        "{chapter_name(page, slot.chapter)} goes from {class_days(was)} to {now}."
+      </p>
+    }
   }
 }
 
