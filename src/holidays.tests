@@ -1,11 +1,13 @@
 import test_tabs { css }
-import server/scenarios
+import server/scenarios { wait }
 import ../share/calendar { march }
 import ../share/plan { Slot, slot }
 import ./access { fake_head }
-import ./center { planned_center }
+import ./center { Center, center_with_series, planned_center }
 import ./exams
 import ./main { play }
+import ./sitting { flags_of }
+import ./plans
 import ./state { put_plan, sample_state }
 
 with scenarios
@@ -58,6 +60,56 @@ test "a holiday that makes no sense is refused, and so is a teacher's" {
     adding = Server.holidays.add("Holi", march(first), march(last))
     expect center.head.send(adding) fails e and e.message == reason
     expect center.verma.client.send(adding) fails e and e.kind is :forbidden
+  })
+}
+
+// ## Days that have gone
+
+// The days of March on which Arjuna's chapters are expected to end.
+fn expected_days(center: Center) -> List<Int> {
+  center.head.send(Server.plans.page(center.verma.batch, center.physics)).course.forecast.chapters
+    .map(it => time.days_between(march(0), it.ends))
+}
+
+const four_flags: List<Text> = [
+  "Units in Arjuna", "Units in Bhima", "Vectors in Bhima", "Optics in Arjuna",
+]
+
+// The center was to be closed on 2-8 March, and it's now the 6th.
+fn reopened_center() -> Center {
+  (center, _) = center_with_series()
+  center.head.send(Server.holidays.add("Heat wave", march(2), march(8)))
+  wait(24h * 5)
+  expect expected_days(center) == [13, 20, 27] and flags_of(center.head) == four_flags
+  center
+}
+
+test "a closure that's recorded afterward brings back its flags and days" {
+  play(() => {
+    center = reopened_center()
+    (head, saved) = (center.head, [center.verma.plan(), center.iyer.plan()])
+    head.send(Server.holidays.remove(head.send(Server.holidays.list())[0].id))
+    expect flags_of(head).is_empty()
+    head.send(Server.holidays.add("Heat wave", march(2), march(5)))
+    expect expected_days(center) == [11, 18, 25] and flags_of(head) == four_flags
+    expect [center.verma.plan(), center.iyer.plan()] == saved
+  })
+}
+
+test "the head cuts a closure short in one step, and can still remove it" with test_tabs {
+  play(() => {
+    center = reopened_center()
+    (tab, saved) = (center.head.open_tab("/tests"), [center.verma.plan(), center.iyer.plan()])
+    tab.click("Change Heat wave")
+    expect tab.value("Last day") == "2027-03-08"
+    tab.type("Last day", "2027-03-05")
+    tab.click("Save")
+    expect tab.texts(css(".holidays li")) == ["Heat wave Tue 2 Mar – Fri 5 Mar"]
+    expect expected_days(center) == [11, 18, 25] and flags_of(center.head) == four_flags
+    expect [center.verma.plan(), center.iyer.plan()] == saved
+
+    tab.click("Remove Heat wave")
+    expect flags_of(center.head).is_empty()
   })
 }
 
