@@ -26,6 +26,7 @@ type Topic = units | vectors | optics | waves
 type Teacher = verma | iyer
 type Paper = minor | major
 type Days = Int where 1 <= it <= 8
+type DaysAgo = Int where 1 <= it <= 61
 type Day = Int where 1 <= it <= 28
 
 type Replanning =
@@ -51,6 +52,7 @@ type Step =
   | add_or_remove_batch
   | pick(Audience)  // The student picks its first batch, or clears their pick.
   | add_holiday(in_days: Days, length: Days)
+  | record_holiday(ended: DaysAgo, length: Days)
   | remove_holiday
   | pass(Days)
   | pass_to_test_day(Paper)
@@ -83,6 +85,9 @@ fn Model.batch_of(self, teacher: Teacher) -> Int { @teachers.find(teacher) else 
 fn Model.days_off(self) -> List<Date> {
   @holidays.flat_map(((first, last)) => march(first).through(march(last)))
 }
+
+// Whether a holiday with this last day is on the head's list.
+fn Model.is_listed(self, last: Int) -> Bool { @today - last <= 60 }
 
 fn Model.is_class_day(self, day: Date) -> Bool { day.weekday() != 7 and not @days_off().has(day) }
 
@@ -234,6 +239,7 @@ data Term {
   student: TestClient,
   exam_ids: List<Text>,
   third_batch: Text? = none,
+  holiday_ids: List<Text> = [],
   model: Model,
 }
 
@@ -365,19 +371,23 @@ fn Term.pick(edit self, batch: Int?) {
   if is_valid { @model.pick = batch }
 }
 
-fn Term.add_holiday(edit self, first: Int, length: Int) {
-  last = first + length - 1
-  @center.head.send(Server.holidays.add("Floods", march(first), march(last)))
+fn Term.add_holiday(edit self, first: Int, last: Int) {
+  is_valid = @model.is_listed(last)
+  call = Server.holidays.add("Floods", march(first), march(last))
+  expect is_accepted(@center.head, call) == is_valid
+  if not is_valid { return }
+
+  added = @center.head.send(Server.holidays.list()).first_where(it => not @holiday_ids.has(it.id))
+  @holiday_ids.push(added?.id else panic("it should be listed"))
   @model.holidays.push((first, last))
 }
 
-// The latest is removed, unless it's over, and so no longer on the head's screen.
+// It's the one that was added last.
 fn Term.remove_holiday(edit self) {
-  (first, last) = @model.holidays.last() else return
-  listed = @center.head.send(Server.holidays.list())
-    .first_where(it => (it.first, it.last) == (march(first), march(last)))
-  @center.head.send(Server.holidays.remove(listed?.id else return))
-  _ = @model.holidays.pop()
+  (_, last) = @model.holidays.last() else return
+  call = Server.holidays.remove(@holiday_ids.last() else never)
+  expect is_accepted(@center.head, call) == @model.is_listed(last)
+  if @model.is_listed(last) { _ = (@model.holidays.pop(), @holiday_ids.pop()) }
 }
 
 // Time stops on the 29th, since a sign-in lasts only 30 days.
@@ -411,7 +421,10 @@ fn Term.play_step(edit self, step: Step, reason: Reason) {
     :exchange_courses => @exchange_courses()
     :add_or_remove_batch => @add_or_remove_batch()
     :pick(audience) => @pick(@model.batches_in(audience).first())
-    :add_holiday(in_days, length) => @add_holiday(@model.today + in_days - 1, length)
+    :add_holiday(in_days, length) =>
+      @add_holiday(@model.today + in_days - 1, @model.today + in_days + length - 2)
+    :record_holiday(ended, length) =>
+      @add_holiday(@model.today - ended - length + 1, @model.today - ended)
     :remove_holiday => @remove_holiday()
     :pass(days) => @pass(days)
     :pass_to_test_day(paper) => if @model.coming(paper) is some(told) {
@@ -491,6 +504,9 @@ fn Term.check(self) {
   @check_flags(none)
   for teacher in Teacher.all { @check_flags(teacher) }
   @check_board()
+  listed = @model.holidays.filter(it => @model.is_listed(it.1)).sorted_by(it => it.0)
+  expect @center.head.send(Server.holidays.list()).map(it => (it.first, it.last))
+    == listed.map(it => (march(it.0), march(it.1)))
   for at, batch in @center.head.send(Server.batches.list()).batches {
     expect batch.courses[0].overdue == @model.overdue(at).size
   }
