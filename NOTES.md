@@ -57,14 +57,15 @@ Here "every batch" means every batch that sits the test.
 
 ### Expected days
 Verdicts, announcing, flags, swaps and previews all judge a chapter that isn't marked as taught by its expected last day.
-- A chapter gets its number of class days when it's added or other dates are typed for it. Holidays that are added or removed later don't alter that number, and it keeps it when moved. In a plan that an older release saved, it has the class days that its dates gave it at the upgrade.
+- A chapter gets its number of class days when it's added or other dates are typed for it. Holidays that are added, changed or removed later don't alter that number, and it keeps it when moved. In a plan that an older release saved, it has the class days that its dates gave it at the upgrade.
 - While it's in a plan, that number falls only if its teacher types other dates, finishes it, or gives days up. Saving "Change dates" with both dates as they were changes nothing.
 - If a later holiday leaves it too few, it's expected to run on until it has them all.
 - If that day has passed, it's overdue, and counts as finishing today. The next chapter then starts no earlier than the first class day that's today or later.
 - After any other chapter that's expected later than planned, the next starts no earlier than the class day after it ends.
 - A chapter that's delayed needs all of its class days from its new start. A gap in the plan takes up a delay.
 - No chapter is expected earlier than planned.
-- Neither a holiday nor a passing day changes a plan's saved dates or an announced list.
+- A holiday's days count alike whether they've gone or are to come.
+- Neither a holiday nor a passing day changes a plan's saved dates, a taught chapter or an announced list.
 - A change needs a reason if it makes an announced chapter late by its expected day. It also needs one if it makes it late by its planned day, even where it's already flagged.
 
 ### Marking chapters
@@ -80,7 +81,9 @@ Verdicts, announcing, flags, swaps and previews all judge a chapter that isn't m
 ## Other rules that people will notice
 - Days are Kota's (UTC+5:30), wherever the reader is.
 - Classes meet from Monday to Saturday, except on holidays. A chapter that's typed wholly on days off is expected as typed, and needs one class day if it's moved or delayed.
-- A holiday lasts at most 60 days. One that was added before the upgrade delays nothing in a plan that was saved then.
+- A holiday lasts from 1 to 60 days. The head can change its last day, to an earlier or a later one, but not its first day or its name.
+- A holiday is listed, and can be added, changed or removed, until its last day is more than 60 days ago. Its last day can't be changed to one that long ago.
+- A holiday that was added before the upgrade delays nothing in a plan that was saved then.
 - A plan's lists and previews show the expected last day beside the planned one where they differ. A test's table has only the expected one. The chart has only planned days, and the first screen's cards have the planned first day and the day that the chapter is due.
 - A flag gives the expected day, and says if a holiday or an overdue chapter, which it names, is behind it. On the test day, the overdue chapter's own flag says that it hasn't been marked as taught.
 - "Change dates" offers to give up lost days while both dates are the saved ones, and holidays have left them too few class days. The chapter then has the class days that those dates give it, which may be none. A chapter with none is listed with the one day that it would need if it moved.

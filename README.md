@@ -55,7 +55,7 @@ The compiler checks that only src/access.stet and the rules can open a saved pla
 
 ## What's only checked or tested
 That a removed batch leaves no plans or teachers, and that a change of holidays alters no chapter's number of class days, are checked at every save, and aren't proved. Besides what's named above, these are only tested:
-- That a valid request is accepted, since a server that refused everything would keep the rules too. src/term.tests plays drawn runs of announcements for chosen batches, putting off tests, changes of plan, new batches, a student's picks, holidays, exchanged courses, passing days and restarts, and compares the refusals, the flags, the overdue chapters and the students' board with a plain model.
+- That a valid request is accepted, since a server that refused everything would keep the rules too. src/term.tests plays drawn runs of announcements for chosen batches, putting off tests, changes of plan, new batches, a student's picks, holidays that are added, recorded afterward, changed or removed, exchanged courses, passing days and restarts, and compares the refusals, the flags, the overdue chapters and the students' board with a plain model.
 - That an announcement has every batch that the head chose, and every chapter, under its name in the syllabus. The proofs go by ids. src/announcing_form.tests changes things while the form is open, and compares what it shows with what students get.
 - That every swap is found. src/every_swap.tests makes each swap in turn, in drawn centers that have announced chapters, tests for chosen batches, prerequisites, gaps, shared days, and holidays that came or went after the planning.
 - That a chapter gets the right number of class days when it's added, its dates are typed or it gives days up, and that a drag asks first if it delays the chapter under way.

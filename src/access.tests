@@ -172,7 +172,9 @@ fn busy_teacher(head: TestClient, name: Str) -> TestClient {
   teacher.change(:reschedule(chapters[2], march(4), march(5)))
   head.send(Server.holidays.add("A fair", march(5), none))
   teacher.change(:give_up_days(chapters[2]))
-  head.send(Server.holidays.remove(head.send(Server.holidays.list())[0].id))
+  fair = head.send(Server.holidays.list())[0].id
+  _ = head.send(Server.holidays.set_last_day(fair, Edit.of(march(5), march(6))))
+  head.send(Server.holidays.remove(fair))
   teacher.change(:finish(chapters[0], march(-4)))
   teacher.change(:reopen(chapters[0]))
   teacher.change(:finish_overdue)

@@ -1,7 +1,7 @@
 // The days on which the center is closed. Dates that are worked out from then on skip them, but no
 // plan moves by itself, since only its teacher may change it. A chapter that loses days is expected
 // to run on.
-import calls
+import calls { Edit }
 import time { Date }
 import server/backend { Now, Staff, Tx, User }
 import server/private_rows { Private }
@@ -16,13 +16,17 @@ pub data ListedHoliday { key id: Text, name: Text, first: Date, last: Date }
 
 const max_days = 60
 
-// Leaves out the holidays that are over.
+// How long after its last day a holiday is still listed, and can be added, changed or removed.
+const days_listed = 60
+
+fn is_listed(last: Date, today: Date) -> Bool { time.days_between(last, today) <= days_listed }
+
 export query list(user: User, db: State, now: Now) -> List<ListedHoliday> {
   _ = access.faculty(user)
   db.holidays.all()
     .to_list()
     .map(((id, it)) => ListedHoliday { id, name: it.name, first: it.first, last: it.last })
-    .filter(holiday => holiday.last >= today_at(now))
+    .filter(holiday => is_listed(holiday.last, today_at(now)))
     .sorted_by(holiday => holiday.first)
 }
 
@@ -39,25 +43,54 @@ export mutation add(
     fail calls.invalid("Choose a day within two years of today.", field: "first")
   }
 
-  if end < first {
-    fail calls.invalid("A holiday can't end before it starts.", field: "last")
-  }
-
-  if end < today_at(tx.now) { fail calls.invalid("That's already over.", field: "first") }
-  if time.days_between(first, end) >= max_days {
-    fail calls.invalid("A holiday can last up to {max_days} days.", field: "last")
-  }
-
+  check_days(first, end, today_at(tx.now))
   was = db.calendar()
   db.holidays.insert(tx.new_id(), Holiday { name: naming.trimmed(name), first, last: end })
   carry_plans_over(edit db, access.head(staff), was, today_at(tx.now))
 }
 
+export mutation set_last_day(
+  staff: Staff,
+  edit db: State,
+  now: Now,
+  id: Text,
+  change: Edit<Date>,
+) -> Date {
+  holiday = db.holidays.get(id) else fail calls.not_found("That holiday has been removed.")
+  check_listed(holiday, today_at(now))
+  last = change.over(holiday.last)
+  check_days(holiday.first, last, today_at(now))
+  was = db.calendar()
+  db.holidays.put(id, Holiday { ..holiday, last })
+  carry_plans_over(edit db, access.head(staff), was, today_at(now))
+  last
+}
+
 export mutation remove(staff: Staff, edit db: State, now: Now, id: Text) {
-  if not db.holidays.has(id) { return }
+  check_listed(db.holidays.get(id) else return, today_at(now))
   was = db.calendar()
   db.holidays.remove(id)
   carry_plans_over(edit db, access.head(staff), was, today_at(now))
+}
+
+fn check_days(first: Date, last: Date, today: Date) {
+  if last < first {
+    fail calls.invalid("A holiday can't end before it starts.", field: "last")
+  }
+
+  if not is_listed(last, today) {
+    fail calls.invalid("A holiday can't end more than {days_listed} days ago.", field: "last")
+  }
+
+  if time.days_between(first, last) >= max_days {
+    fail calls.invalid("A holiday can last up to {max_days} days.", field: "last")
+  }
+}
+
+fn check_listed(holiday: Holiday, today: Date) {
+  if not is_listed(holiday.last, today) {
+    fail calls.invalid("That holiday ended more than {days_listed} days ago, so it stays as it is.")
+  }
 }
 
 // `was` is the calendar before the holidays changed. A plan that an older release saved has gone by

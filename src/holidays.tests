@@ -1,12 +1,16 @@
+import calls { ExportCall }
+import tasks
 import test_tabs { css }
 import server/scenarios { wait }
 import ../share/calendar { march }
 import ../share/plan { Slot, slot }
 import ./access { fake_head }
+import ./account { joined }
 import ./center { Center, center_with_series, planned_center }
 import ./exams
 import ./main { play }
 import ./sitting { flags_of }
+import ./people { invited }
 import ./plans
 import ./state { put_plan, sample_state }
 
@@ -53,7 +57,7 @@ test "a holiday that makes no sense is refused, and so is a teacher's" {
     center = planned_center()
     (first, last, reason) = each(
       (9, 8, "A holiday can't end before it starts."),
-      (-2, 0, "That's already over."),
+      (-60, -60, "A holiday can't end more than 60 days ago."),
       (9, 69, "A holiday can last up to 60 days."),
       (900, 900, "Choose a day within two years of today."),
     )
@@ -110,6 +114,72 @@ test "the head cuts a closure short in one step, and can still remove it" with t
 
     tab.click("Remove Heat wave")
     expect flags_of(center.head).is_empty()
+  })
+}
+
+test "a holiday is listed, and can be changed or removed, until 60 days after its last day" {
+  play(() => {
+    (head, last) = (planned_center().head, march(-59))
+    expect "{last}" == "2026-12-31"
+    head.send(Server.holidays.add("Cold wave", march(-61), last))
+    [holiday] = head.send(Server.holidays.list()) else panic("it's listed")
+    expect head.send(ending(holiday, -60)) fails e
+      and e.message == "A holiday can't end more than 60 days ago."
+
+    wait(10h)  // It's 2 March in Kota, though not yet in UTC.
+    expect head.send(Server.holidays.list()).is_empty()
+    too_old = "That holiday ended more than 60 days ago, so it stays as it is."
+    expect head.send(ending(holiday, -50)) fails e and e.message == too_old
+    expect head.send(Server.holidays.remove(holiday.id)) fails e and e.message == too_old
+  })
+}
+
+fn ending(holiday: ListedHoliday, last: Int) -> ExportCall<Date> {
+  Server.holidays.set_last_day(holiday.id, Edit.of(holiday.last, march(last)))
+}
+
+test "only the head changes a last day, and only so that it lasts from 1 to 60 days"
+    with test_tabs {
+  play(() => {
+    center = planned_center()
+    center.head.send(Server.holidays.add("Heat wave", march(2), march(8)))
+    holiday = center.head.send(Server.holidays.list())[0]
+    for person in [copy center.verma.client, joined("riya")] {
+      expect person.send(ending(holiday, 5)) fails e and e.kind is :forbidden
+    }
+
+    expect not center.verma.client.open_tab("/tests").is_visible("Change Heat wave")
+    tab = center.head.open_tab("/tests")
+    tab.click("Change Heat wave")
+    for (typed, refusal) in [
+      ("2027-03-01", "A holiday can't end before it starts."),
+      ("2027-05-01", "A holiday can last up to 60 days."),
+    ] {
+      tab.type("Last day", typed)
+      tab.click("Save")
+      expect tab.has_text(css("dialog"), refusal)
+      expect center.head.send(Server.holidays.list()) == [holiday]
+    }
+
+    (typed, listed) = each(("2027-04-30", "Tue 2 Mar – Fri 30 Apr"), ("2027-03-02", "Tue 2 Mar"))
+    tab.type("Last day", typed)
+    tab.click("Save")
+    expect tab.texts(css(".holidays small")) == [listed]
+  })
+}
+
+test "if two heads change a last day at once one is refused, and a removed holiday stays gone" {
+  play(() => {
+    heads = [planned_center().head, invited("Sen", :head).0]
+    heads[0].send(Server.holidays.add("Heat wave", march(2), march(8)))
+    holiday = heads[0].send(Server.holidays.list())[0]
+    statuses = tasks.map_index(2, i => heads[i].post_call(ending(holiday, 4 + i)).status())
+    changed = heads[0].send(Server.holidays.list())[0]
+    expect statuses.count(it => it == 200) == 1
+    expect changed.last == march(4 + (statuses.find(200) else never))
+
+    heads[1].send(Server.holidays.remove(holiday.id))
+    expect heads[0].send(ending(changed, 9)) fails e and e.kind is :not_found
   })
 }
 

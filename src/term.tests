@@ -1,7 +1,7 @@
 // Plays a run of drawn steps on the real server, and compares it with a plain model after each. So
 // it also shows that a valid request is accepted, which no rule does. The model is written from
 // NOTES.md, and takes only a plan's new dates from the program.
-import calls { ExportCall, Seen }
+import calls { Edit, ExportCall, Seen }
 import time { Date }
 import server/scenarios { TestClient, kill, start, wait }
 import ../share/calendar { Calendar, march }
@@ -27,6 +27,7 @@ type Teacher = verma | iyer
 type Paper = minor | major
 type Days = Int where 1 <= it <= 8
 type DaysAgo = Int where 1 <= it <= 61
+type Shift = Int where -8 <= it <= 8
 type Day = Int where 1 <= it <= 28
 
 type Replanning =
@@ -53,6 +54,7 @@ type Step =
   | pick(Audience)  // The student picks its first batch, or clears their pick.
   | add_holiday(in_days: Days, length: Days)
   | record_holiday(ended: DaysAgo, length: Days)
+  | move_last_day(by: Shift)
   | remove_holiday
   | pass(Days)
   | pass_to_test_day(Paper)
@@ -243,8 +245,8 @@ data Term {
   model: Model,
 }
 
-fn is_accepted(person: TestClient, call: ExportCall<()>) -> Bool {
-  person.send(call) catch refusal {
+fn is_accepted<T: Owned>(person: TestClient, call: ExportCall<T>) -> Bool {
+  _ = person.send(call) catch refusal {
     expect refusal.kind is :invalid
     return false
   }
@@ -382,7 +384,17 @@ fn Term.add_holiday(edit self, first: Int, last: Int) {
   @model.holidays.push((first, last))
 }
 
-// It's the one that was added last.
+// These two act on the holiday that was added last.
+fn Term.move_last_day(edit self, days: Int) {
+  (first, was) = @model.holidays.last() else return
+  last = was + days
+  is_valid = @model.is_listed(was) and @model.is_listed(last) and 1 <= last - first + 1 <= 60
+  id = @holiday_ids.last() else never
+  call = Server.holidays.set_last_day(id, Edit.of(march(was), march(last)))
+  expect is_accepted(@center.head, call) == is_valid
+  if is_valid { @model.holidays[@model.holidays.size - 1] = (first, last) }
+}
+
 fn Term.remove_holiday(edit self) {
   (_, last) = @model.holidays.last() else return
   call = Server.holidays.remove(@holiday_ids.last() else never)
@@ -425,6 +437,7 @@ fn Term.play_step(edit self, step: Step, reason: Reason) {
       @add_holiday(@model.today + in_days - 1, @model.today + in_days + length - 2)
     :record_holiday(ended, length) =>
       @add_holiday(@model.today - ended - length + 1, @model.today - ended)
+    :move_last_day(days) => @move_last_day(days)
     :remove_holiday => @remove_holiday()
     :pass(days) => @pass(days)
     :pass_to_test_day(paper) => if @model.coming(paper) is some(told) {
@@ -632,5 +645,31 @@ test "lost days survive an untouched save, and once given up, don't come back wi
     :remove_holiday,
     :replan(:verma, :units, :save_untouched, false),
     :add_holiday(2, 3),
+  ])
+}
+
+test "a reason stays while a shorter holiday leaves its chapter late, and goes once it doesn't" {
+  play_term([
+    :announce(:major, none, 26, false, :all),
+    :add_holiday(2, 3),
+    :replan(:iyer, :waves, :delay(4), true),
+    :pass(5),
+    :move_last_day(-1),
+    :move_last_day(-1),
+    :move_last_day(2),
+  ])
+}
+
+test "days that have gone delay a chapter that's still to teach, and not one that's been taught" {
+  play_term([
+    :pass(5),
+    :replan(:verma, :units, :finish, false),
+    :record_holiday(2, 2),
+    :move_last_day(1),
+    :replan(:verma, :units, :reopen, true),
+    :record_holiday(60, 1),
+    :pass(1),
+    :move_last_day(8),
+    :remove_holiday,
   ])
 }

@@ -134,6 +134,9 @@ def change_holidays():
     timed("holidays/remove", id=call("holidays/list")[0]["id"])
     for start in range(40, 400, 40):
         timed("holidays/add", name="Floods", first=day(start), last=day(start + 2))
+    timed("holidays/add", name="Cold wave", first=day(-60), last=day(-58))
+    past = call("holidays/list")[0]
+    timed("holidays/set_last_day", id=past["id"], change={"was": past["last"], "now": day(-1)})
 
 
 def drop_batches(exam_id):

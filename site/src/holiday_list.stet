@@ -1,11 +1,13 @@
-// The coming holidays, which the head can add and remove.
+// The coming and recent holidays, which the head can add, change and remove.
+import editing { Draft }
 import icons { Icon }
 import ../../src/holidays { ListedHoliday }
 import ./parts { Field, FormButtons, TitledDialog }
-import ./words { span_text }
+import ./words { long_day_text, span_text }
 
 pub view HolidayList(holidays: [ListedHoliday], may_manage: Bool) {
   var is_adding = false
+  var changing_id: Text? = none
 
   <section>
     <h2>"Holidays"</h2>
@@ -15,6 +17,13 @@ pub view HolidayList(holidays: [ListedHoliday], may_manage: Bool) {
         <li>
           <div>"{holiday.name} " <small>{span_text(holiday.first, holiday.last)}</small></div>
           if may_manage {
+            <button
+              class="ghost icon small"
+              aria-label="Change {holiday.name}"
+              on.click={@changing_id = holiday.id}
+            >
+              <Icon name={icons.pencil}/>
+            </button>
             <button
               class="ghost icon small"
               aria-label="Remove {holiday.name}"
@@ -31,6 +40,30 @@ pub view HolidayList(holidays: [ListedHoliday], may_manage: Bool) {
     }
   </section>
   if @is_adding { <NewHolidayDialog on.close={@is_adding = false}/> }
+  if holidays.first_where(it => it.id == @changing_id) is some(holiday) {
+    <LastDayDialog holiday={holiday} on.close={@changing_id = none}/>
+  }
+}
+
+view LastDayDialog(holiday: ListedHoliday, on.close) {
+  var draft = Draft.of(holiday.last)
+
+  <TitledDialog title="Change {holiday.name}" on.close={on.close()}>
+    <form
+      edits={edit @draft}
+      key={holiday.id}
+      on.submit={
+        await Server.holidays.set_last_day(holiday.id, form)
+        on.close()
+      }
+    >
+      <Field label="Last day" type="date" value={edit @draft} required autofocus/>
+      <p class="muted">
+        "Its first day is {long_day_text(holiday.first)}. Plans keep their dates, but their chapters may be expected earlier or later."
+      </p>
+      <FormButtons on.cancel={on.close()}/>
+    </form>
+  </TitledDialog>
 }
 
 view NewHolidayDialog(on.close) {
