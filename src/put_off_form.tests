@@ -134,3 +134,27 @@ test "pressing again after every reply was lost doesn't move the tests a second 
     expect test_days(center.head) == [14, 21, 28, 28]
   })
 }
+
+fn is_open(tab: BrowserTab) -> Bool { tab.count(css("dialog")) > 0 }
+
+// Returns once the page has given up on a reply.
+fn press_if_open(tab: BrowserTab) {
+  if is_open(tab) { tab.click("Put off") }
+  wait(2m)
+}
+
+test "however often it's pressed while replies are lost, the tests move once and the form closes" {
+  play(() => {
+    (center, _) = center_with_series()
+    tab = filled_form(center)
+    tab.set_network(:lost_reply(1000))
+    for _ in 0..each(1, 2, 3) { press_if_open(tab) }
+    tab.set_network(:ok)
+    for _ in 0..3 { press_if_open(tab) }
+    expect test_days(center.head) == [14, 21, 28, 28] and not is_open(tab)
+    expect moves_read(joined("riya")) == [
+      "Minor 1: Sun 7 Mar to Sun 14 Mar, Heat wave",
+      "Major 1: Sun 21 Mar to Sun 28 Mar, Heat wave",
+    ]
+  })
+}
