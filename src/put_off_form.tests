@@ -10,7 +10,7 @@ import ./postponing { moves_read, test_days }
 with scenarios, test_tabs
 
 // The head has asked for 7 days, from today.
-fn filled_form(center: Center) -> BrowserTab {
+pub fn filled_form(center: Center) -> BrowserTab {
   tab = center.head.open_tab("/tests")
   tab.click("Put off tests")
   tab.type("Days later", "7")
