@@ -47,7 +47,8 @@ Here "every batch" means every batch that sits the test.
 ### Putting off tests
 - Only the head can put off tests.
 - Every test on or after the first day moves, whether it's announced or not, and whichever batches sit it. A canceled test stays where it is.
-- Either all of those tests move, each by just that many calendar days, or none does. If it's sent twice, they move once.
+- Either all of those tests move, each by just that many calendar days, or none does.
+- One opening of the form moves the tests once at most, however often it's pressed, and whatever is typed in between. When the page learns that a try was saved, the form closes and says so. If no try got through, pressing again works.
 - Each keeps its name, chapters and batches. No plan or holiday changes.
 - Each announced test that moves gets one new announcement, with the head's reason, and every rule for announcements applies to it. So none moves if a listed chapter wouldn't qualify on its test's new day.
 - The head sees each test that would move, with both days. If those tests or their days have changed by the time that it's sent, it's refused, and they can try again.
@@ -100,6 +101,7 @@ Verdicts, announcing, flags, swaps and previews all judge a chapter that isn't m
 - Removing a batch removes its plans. A chapter can't be removed while it's in a plan or on the list for a coming test, nor a subject while it has chapters.
 - The head chooses which of the qualifying chapters to announce, and has to choose at least one. A list can be announced or changed on the test day itself. A cancellation is final.
 - Tests are put off by 1 to 60 days, from today or a later first day. It needs a reason only if an announced test moves, and no reason is kept for the others. It's refused if there's no test to move, or if a new day is more than two years from today.
+- If the page learns without a reply that tests were put off, its message stays until it's dismissed. Reloading the page, or closing the form and opening it again, starts a new opening.
 - That form's first day follows today, even past midnight, until the head types one.
 - A test that's renamed or first announced while that form is open counts as changed. One whose chapters or batches change doesn't, and moves with its new ones.
 - Putting off an announced test counts as its next announcement. So it points out any new name of a batch, a chapter or a subject, and names the center's present batches for a test from before the upgrade.

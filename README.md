@@ -35,7 +35,7 @@ The proofs take on trust that Stet's store keeps and finds rows as it says, and 
 - Change the syllabus, batches, holidays, teachers, tests or announcements, unless the caller is the head.
 - Change someone else's pick of batch.
 
-**Putting off tests.** If it's accepted, every test on or after the first day that isn't canceled moves by just that many days. No other test changes, nor any plan, holiday, batch or subject. An announced test gets one new announcement, with the head's reason, and an unannounced one has only its day changed. Only tested: that an announced test keeps its name, chapters and batches, that a refusal moves nothing, that the head was shown just those tests, that the same request sent twice moves them once, and the limit of two years.
+**Putting off tests.** When it's first accepted, every test on or after the first day that isn't canceled moves by just that many days. No other test changes, nor any plan, holiday, batch or subject. An announced test gets one new announcement, with the head's reason, and an unannounced one has only its day changed. Each opening of the form has a number. Once a request with that number has been accepted, no other with it changes anything, and no call can make the server forget it. Only tested: that the form sends the same number with every press and closes once it's saved, that an announced test keeps its name, chapters and batches, that a refusal moves nothing, that the head was shown just those tests, and the limit of two years.
 
 **What people are sent.** These go from the saved rows to the server's reply.
 - The first screen has a flag for each batch that's late with a chapter that's announced for it on a coming test. It's shown to the head and to that batch's teacher, and there's no other flag. A test's screen and a plan's each have all of their own flags, and no false one. The words on a flag, and the count in the badge, are only tested.

@@ -9,7 +9,7 @@ import ../share/calendar { day_and_year_text, day_text, is_within_two_years, tod
 import ./access { Faculty }
 import ./announcing { Proposal }
 import ./snapshot { all_exams, Exam, ExamDetails }
-import ./state { Announcement, faculty_owner, SavedDraft, State }
+import ./state { Announcement, faculty_owner, SavedDraft, SavedPutOff, State }
 
 pub type Reason = state.Reason
 pub type Days = Int where 1 <= it <= 60, "Enter a number of days from 1 to 60."
@@ -17,26 +17,53 @@ pub type Days = Int where 1 <= it <= 60, "Enter a number of days from 1 to 60."
 // What the head is shown of a test that would move. `date` is the day that it has now.
 pub data Moving { key id: Text, name: Text, date: Date, is_announced: Bool }
 
-// `seen` has the tests in order of date.
+// How many tests were moved, and by how many days.
+pub data Outcome { count: Int, days: Int }
+
+// None until a press of that opening of the form has been saved.
+export query outcome(_: Staff, db: State, opening: Int) -> Outcome? {
+  db.put_offs.get(opening).map(it => Outcome { count: it.count, days: it.days })
+}
+
+// `seen` has the tests in order of date. It can't tell a repeat from a new request, since a form
+// whose reply was lost goes on to show the new days. So every press also sends `opening`, a number
+// that the page draws when the form is opened.
 export mutation put_off(
   staff: Staff,
   edit db: State,
   now: Now,
+  opening: Int,
   seen: Seen<List<Moving>>,
   first_day: Date,
   days: Days,
   reason: Reason,
 ) {
-  claim if succeeds {
+  // One opening moves the tests once at most, whatever else a later press sends.
+  spec is_repeat = (old db).put_offs.row(opening) is not none
+  claim if is_repeat { succeeds and identical(db, old db) }
+  claim if succeeds { db.put_offs.row(opening) is not none }
+
+  claim if succeeds and not is_repeat {
     has_moved_announced(old db, db, first_day, days, reason)
       and has_moved_drafts(old db, db, access.head(staff), first_day, days)
-      and identical(db, State { ..old db, drafts: db.drafts, announcements: db.announcements })
+      and identical(db, State {
+        ..old db,
+        drafts: db.drafts,
+        announcements: db.announcements,
+        put_offs: db.put_offs,
+      })
   }
 
   // The rules' proofs know only what's claimed here, so they need this too.
-  claim if succeeds {
-    first_day >= today_at(now) and adds_only_sound(old db, db, access.head(staff), today_at(now))
+  claim if succeeds and not is_repeat {
+    first_day >= today_at(now)
+      and adds_only_sound(old db, db, access.head(staff), today_at(now))
+      and every other: Int {
+        other == opening or identical(db.put_offs.row(other), (old db).put_offs.row(other))
+      }
   }
+
+  if db.put_offs.has(opening) { return }
 
   (viewer, today) = (access.head(staff), today_at(now))
   if first_day < today {
@@ -61,6 +88,7 @@ export mutation put_off(
       and announcing.is_sound(next, db, viewer, today)
   }
 
+  db.put_offs.insert(opening, SavedPutOff { count: exams.size, days })
   save(edit db, viewer, announcements, drafts)
   prove every (_, _, next) in announcements { announcing.is_sound(next, db, viewer, today) }
 }

@@ -1,6 +1,6 @@
 import calls { Edit, ExportCall, Seen }
 import tasks
-import server/scenarios { TestClient, wait }
+import server/scenarios { TestClient, kill, start, wait }
 import ../share/calendar { march }
 import ./account { joined }
 import ./announcing { move_draft }
@@ -18,16 +18,19 @@ import ./syllabus
 with scenarios
 
 // The call that puts off the tests as they are now, from this day of March, for anyone to send.
+// Unless it's given an `opening`, it's from a form that has just been opened.
 pub fn putting_off(
   head: TestClient,
   first: Int,
   days: Days,
   reason: Reason = "Heat wave",
+  opening: Int? = none,
 ) -> ExportCall<()> {
   shown = head.send(Server.exams.list()).upcoming
     .filter(it => it.exam.details.date >= march(first))
     .map(it => as_shown(it.exam))
-  Server.postponing.put_off(Seen.of(shown), march(first), days, reason)
+  number = opening else Random.below(1 << 50)
+  Server.postponing.put_off(number, Seen.of(shown), march(first), days, reason)
 }
 
 // Each test's day, counted as a day of March. The coming tests are first.
@@ -132,7 +135,7 @@ test "the server takes only 1 to 60 days, whatever the page allows" {
     seen =
       `[{"id":"` + series.major + `","name":"Major 1","date":"2027-03-21","is_announced":true}]`
     (days, status, major) = each((-7, 400, 21), (0, 400, 21), (61, 400, 21), (60, 200, 81))
-    body = "\{\"seen\":{seen},\"first_day\":\"2027-03-15\",\"days\":{days},\"reason\":\"Why\"}"
+    body = "\{\"opening\":1,\"seen\":{seen},\"first_day\":\"2027-03-15\",\"days\":{days},\"reason\":\"Why\"}"
     expect center.head.post("/_calls/postponing/put_off", body).status() == status
     expect test_days(center.head) == [7, 14, major, 28]
   })
@@ -268,10 +271,28 @@ test "a list that has changed since the head looked is kept, and an earlier test
 test "if two heads put off the tests at once, they move once" {
   play(() => {
     (center, _) = center_with_series()
-    (heads, call) = ([copy center.head, invited("Sen", :head).0], putting_off(center.head, 1, 7))
-    replies = tasks.map_index(2, i => heads[i].post_call(call))
+    heads = [copy center.head, invited("Sen", :head).0]
+    requests = heads.map(head => putting_off(head, 1, 7))
+    replies = tasks.map_index(2, i => heads[i].post_call(requests[i]))
     expect replies.count(reply => reply.status() == 200) == 1
     expect test_days(center.head) == [14, 21, 28, 28] and moves_read(joined("riya")).size == 2
+  })
+}
+
+test "one opening moves the tests once, whatever its presses send, even at once or after a restart" {
+  play(() => {
+    head = center_with_series().0.head
+    expect head.send(putting_off(head, 1, 7, reason: "", opening: 5)) fails e
+      and e.field == "reason"
+    expect head.send(Server.postponing.outcome(5)) is none
+    call = putting_off(head, 1, 7, opening: 5)
+    expect tasks.map_index(3, _ => head.post_call(call).status()) == [200, 200, 200]
+
+    kill()
+    start([])
+    head.send(putting_off(head, each(0, 1, 15), 3, opening: 5))
+    expect head.send(Server.postponing.outcome(5)) == Outcome { count: 3, days: 7 }
+    expect test_days(head) == [14, 21, 28, 28] and moves_read(joined("riya")).size == 2
   })
 }
 

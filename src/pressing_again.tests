@@ -34,7 +34,7 @@ fn press_until_closed(tab: BrowserTab, button: Str, presses: [Press]) {
   for press in presses + List.filled(3, Press { network: :ok, waits_long: true }) {
     set_network(tab, press.network)
     if tab.count(css("dialog")) > 0 { tab.click(button) }
-    wait(if press.waits_long { 2m } else { 1s })
+    wait(if press.waits_long { 1m } else { 1s })
   }
 
   expect tab.count(css("dialog")) == 0

@@ -1,5 +1,5 @@
 // Putting off tests through the page.
-import test_tabs { BrowserTab, css }
+import test_tabs { becomes_true, BrowserTab, css }
 import server/scenarios { wait }
 import ./account { joined }
 import ./announcing { move_draft }
@@ -119,22 +119,6 @@ test "it's refused if a test has just moved, and a second try whose reply is los
   })
 }
 
-// By then the form shows the new days, so a second press would be a new request.
-test "pressing again after every reply was lost doesn't move the tests a second time" {
-  play(() => {
-    (center, _) = center_with_series()
-    tab = filled_form(center)
-    tab.set_network(:lost_reply(1000))
-    tab.click("Put off")
-    wait(2m)
-    tab.set_network(:ok)
-    tab.click("Put off")
-    wait(1m)
-    expect tab.has_text(css("dialog"), "Your earlier try was saved")
-    expect test_days(center.head) == [14, 21, 28, 28]
-  })
-}
-
 fn is_open(tab: BrowserTab) -> Bool { tab.count(css("dialog")) > 0 }
 
 // Returns once the page has given up on a reply.
@@ -147,14 +131,40 @@ test "however often it's pressed while replies are lost, the tests move once and
   play(() => {
     (center, _) = center_with_series()
     tab = filled_form(center)
-    tab.set_network(:lost_reply(1000))
-    for _ in 0..each(1, 2, 3) { press_if_open(tab) }
+    tab.set_network(:lost_reply(1000), only: each("", "/_calls/"))
+    for _ in 0..each(1, 3) { press_if_open(tab) }
     tab.set_network(:ok)
+    expect becomes_true(1m, () => tab.is_visible("3 tests put off by 7 days."))
     for _ in 0..3 { press_if_open(tab) }
+    expect not tab.screen().contains("may")
     expect test_days(center.head) == [14, 21, 28, 28] and not is_open(tab)
     expect moves_read(joined("riya")) == [
       "Minor 1: Sun 7 Mar to Sun 14 Mar, Heat wave",
       "Major 1: Sun 21 Mar to Sun 28 Mar, Heat wave",
     ]
+
+    tab.click("Put off tests")
+    tab.type("Days later", "1")
+    tab.type("Reason", "It's still hot")
+    tab.click("Put off")
+    expect tab.is_visible("3 tests put off by 1 day.")
+    expect test_days(center.head) == [15, 22, 29, 28]
+  })
+}
+
+test "if no try got through, one press once the network is back puts the tests off" {
+  play(() => {
+    (center, _) = center_with_series()
+    tab = filled_form(center)
+    is_offline = each(true, false)
+    tab.set_network(if is_offline { :offline } else { :lost_request(1000) })
+    press_if_open(tab)
+    expect is_open(tab) and test_days(center.head) == [7, 14, 21, 28]
+    expect is_offline or tab.has_text(css("dialog"), "It's safe to press again")
+    tab.set_network(:ok)
+    wait(1m)
+    tab.click("Put off")
+    expect tab.is_visible("3 tests put off by 7 days.") and not is_open(tab)
+    expect test_days(center.head) == [14, 21, 28, 28]
   })
 }

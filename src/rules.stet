@@ -26,6 +26,7 @@ fn Change.may_set_up(self) -> Bool {
     plans: _,
     drafts: _,
     announcements: _,
+    put_offs: _,
   } = @after
 
   batches.all_changes(@before.batches, (_, _, _) => @is_by_head())
@@ -37,6 +38,7 @@ fn Change.may_set_up(self) -> Bool {
 fn Change.may_set_exams(self) -> Bool {
   @after.drafts.all_changes(@before.drafts, (_, _, _) => @is_by_head())
     and @after.announcements.all_changes(@before.announcements, (_, _, _) => @is_by_head())
+    and @after.put_offs.all_changes(@before.put_offs, (_, _, _) => @is_by_head())
 }
 
 // A plan also goes when its batch or its subject does.
@@ -150,6 +152,10 @@ fn has_reasons(
 
 fn Change.keeps_history(self) -> Bool {
   @after.announcements.all_old_rows(@before.announcements, _ => false)
+}
+
+fn Change.keeps_put_offs(self) -> Bool {
+  @after.put_offs.all_old_rows(@before.put_offs, _ => false)
 }
 
 fn Change.says_why(self) -> Bool {

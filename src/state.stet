@@ -99,6 +99,9 @@ pub data Announcement {
   batches: List<Sitter>? = none,
 }
 
+// What one opening of the form for putting off tests did: how many it moved, and by how many days.
+pub data SavedPutOff { count: Int, days: Int }
+
 // The owner of every private row. Teachers and the head share them, and students never see one.
 pub const faculty_owner = "faculty"
 
@@ -119,6 +122,9 @@ pub type State {
 
   // By user id, the id of the batch that a student has picked. It stays if that batch is removed.
   pub picks: store.Table<Text, Text> = store.Table(),
+
+  // By the number that the page drew when that form was opened.
+  pub put_offs: store.Table<Int, SavedPutOff> = store.Table(),
 }
 
 pub State is store.Tables
@@ -189,6 +195,8 @@ pub State is saved_state.Stored {
 
     history = tx.keeps_rule("an announcement is never edited or removed", change.keeps_history())
     proved require history
+    put_offs = tx.keeps_rule("a putting off is never forgotten", change.keeps_put_offs())
+    proved require put_offs
     reasons = tx.keeps_rule("a change to an announcement says why", change.says_why())
     proved require reasons
     timing = tx.keeps_rule("a test that's over or canceled isn't announced", change.is_in_time())

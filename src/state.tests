@@ -191,6 +191,18 @@ test "only the head sets and announces tests" {
   expect is_allowed("ann", role, db => db.drafts.put("minor", draft)) == (role is :head)
   expect is_allowed("ann", role, db => db.announcements.put(("new", 1), units_on(14)))
     == (role is :head)
+  expect is_allowed("ann", role, db => db.put_offs.put(1, a_week)) == (role is :head)
+}
+
+const a_week = SavedPutOff { count: 3, days: 7 }
+
+test "a putting off is never forgotten" {
+  var db = sample_state()
+  db.put_offs.put(1, a_week)
+  expect not is_allowed_in(db, "head", :head, it => it.put_offs.remove(1))
+  expect not is_allowed_in(db, "head", :head, it => {
+    it.put_offs.put(1, SavedPutOff { ..a_week, days: 14 })
+  })
 }
 
 fn may_announce(id: Str, number: Int, announcement: Announcement) -> Bool {

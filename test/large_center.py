@@ -158,7 +158,7 @@ def put_off_tests():
         {"id": it["id"], "name": it["details"]["name"], "date": it["details"]["date"], "is_announced": True}
         for it in exams
     ]
-    timed("postponing/put_off", seen=seen, first_day=day(1), days=60, reason="Heat wave")
+    timed("postponing/put_off", opening=1, seen=seen, first_day=day(1), days=60, reason="Heat wave")
     moved = [summary["exam"]["details"]["date"] for summary in call("exams/list")["upcoming"]]
     assert moved == [day(25 * n + 60) for n in range(1, 13)] and call("slips/count") == 0
 

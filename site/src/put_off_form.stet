@@ -4,7 +4,7 @@ import time { Date }
 import widgets/toasts
 import ../../share/calendar { day_and_year_text }
 import ../../src/exams { ExamList }
-import ../../src/postponing { Days, Moving, Reason }
+import ../../src/postponing { Days, Moving, Outcome, Reason }
 import ./parts { Field, FormButtons, TitledDialog }
 
 pub view PutOffDialog(list: ExamList, on.close) {
@@ -17,16 +17,36 @@ pub view PutOffDialog(list: ExamList, on.close) {
   live decision = calls.deciding_on(@moving)
   live needs_reason = @moving.any(it => it.is_announced)
 
+  // The server moves the tests once at most for this number.
+  var opening = Random.below(1 << 50)
+  live latest = Server.postponing.outcome(@opening)
+  live outcome = @latest else none
+  var is_in_doubt = false
+
   action put_off(first_day: Date, days_later: Days, reason: Reason?) {
     skip if running
 
-    count = @moving.size
-    await Server.postponing.put_off(@decision.seen, first_day, days_later, reason else "")
-    toasts.show(
-      "{count.with_noun("test", "tests")} put off by {days_later.with_noun("day", "days")}.",
-      kind: :success,
-    )
+    @is_in_doubt = false
+    (seen, why) = (@decision.seen, reason else "")
+    await Server.postponing.put_off(@opening, seen, first_day, days_later, why) catch error {
+      // Stet's own notice of a doubt would stay on the screen once the doubt was over.
+      if error.kind is not :uncertain { fail error }
+      @is_in_doubt = true
+      return
+    }
+
+    toasts.show(outcome_text(@outcome), kind: :success)
     await on.close()
+  }
+
+  // If every reply is lost, it's the query that tells the page. The head may have looked away by
+  // then, so this toast stays.
+  task close_once_saved {
+    run while @outcome is not none and not put_off.running
+
+    await sleep(100ms)  // Stet would call the typing unsaved if the query's answer closed the form.
+    toasts.show(outcome_text(@outcome), kind: :success, duration: 0s)
+    on.close()
   }
 
   <TitledDialog class="change-dialog" title="Put off tests" on.close={on.close()}>
@@ -69,9 +89,19 @@ pub view PutOffDialog(list: ExamList, on.close) {
           disabled={not @needs_reason}
         />
       </div>
+      if @is_in_doubt {
+        <p class="alert warning" role="alert">
+          "No reply came. It's safe to press again, since this form moves the tests once at most."
+        </p>
+      }
       <FormButtons accept="Put off" is_disabled={@moving.is_empty()} on.cancel={on.close()}/>
     </form>
   </TitledDialog>
+}
+
+fn outcome_text(outcome: Outcome?) -> Text {
+  Outcome { count, days } = outcome else return "The tests were put off."
+  "{count.with_noun("test", "tests")} put off by {days.with_noun("day", "days")}."
 }
 
 fn moving_from(list: ExamList, first: Date) -> List<Moving> {
