@@ -135,6 +135,7 @@ fn set_up_users(name: Str) -> Customer {
   (leaver, leaver_id) = invited("left-{name}", :head)
   teacher = busy_teacher(head, name)
   pick_announced_batch(head, student)
+  lengthen_a_holiday(head)
   Customer {
     people: [student],
     staff: [copy head, copy teacher],
@@ -158,6 +159,12 @@ fn pick_announced_batch(head: TestClient, student: TestClient) {
   student.send(Server.picks.set(batch))
 }
 
+fn lengthen_a_holiday(head: TestClient) {
+  head.send(Server.holidays.add("Holi", march(22), none))
+  holi = head.send(Server.holidays.list()).first_where(it => it.last == march(22)) else never
+  _ = head.send(Server.holidays.set_last_day(holi.id, Edit.of(march(22), march(23))))
+}
+
 // Makes one change of each kind, so that the test has a working request for each.
 fn busy_teacher(head: TestClient, name: Str) -> TestClient {
   subject = head.send(Server.syllabus.add_subject(state.Name("Subject {name}")))
@@ -172,9 +179,7 @@ fn busy_teacher(head: TestClient, name: Str) -> TestClient {
   teacher.change(:reschedule(chapters[2], march(4), march(5)))
   head.send(Server.holidays.add("A fair", march(5), none))
   teacher.change(:give_up_days(chapters[2]))
-  fair = head.send(Server.holidays.list())[0].id
-  _ = head.send(Server.holidays.set_last_day(fair, Edit.of(march(5), march(6))))
-  head.send(Server.holidays.remove(fair))
+  head.send(Server.holidays.remove(head.send(Server.holidays.list())[0].id))
   teacher.change(:finish(chapters[0], march(-4)))
   teacher.change(:reopen(chapters[0]))
   teacher.change(:finish_overdue)
