@@ -95,6 +95,7 @@ Verdicts, announcing, flags, swaps and previews all judge a chapter that isn't m
 - A chapter that reordering gives new dates gets back any days that a holiday took, which delays those after it.
 - If reordering would put a chapter that's still to start before today, it starts on the first class day that's today or later. The chapters after it are delayed, each with all of its class days, even one that was under way. Dragging it back doesn't bring back the earlier dates.
 - A drag shows its new dates and asks first if it costs a test a chapter, needs a reason, or delays a chapter that has begun, even an overdue one, so that it ends today or later. Any other is saved at once.
+- If the reply to a change of plan is lost, its form closes once the plan is seen to be what it showed.
 - Chapters whose first day has passed can be reordered among past days, so that a teacher who joins mid-term can record what happened. A date that's typed, to add, change or finish a chapter, can put that chapter and those after it in the past.
 - A date that's typed has to be within two years of today, which here and for a test's new day means 731 days. A subject has at most 100 chapters.
 - A teacher who is disabled or made a student loses their courses, and doesn't get them back by being restored. The plans stay, for the next teacher.

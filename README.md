@@ -63,7 +63,7 @@ That a removed batch leaves no plans or teachers, and that a change of holidays 
 - Which three tests are on a first screen.
 - That only the head sees email addresses or changes roles, that someone who stops teaching loses their courses, and that a chapter stays in the syllabus while it's in a plan.
 - That data from before tests had batches still opens, and means what it did. The scenes for that start on files that the old release wrote, which are in src/old_release/.
-- The screens, and what happens with stale screens, lost replies, people acting at once, crashes and restarts.
+- The screens, and what happens with stale screens, lost replies, people acting at once, crashes and restarts. src/pressing_again.tests keeps pressing "Put off" and "Swap them" on each kind of bad network.
 - That the busiest screens, and putting off every test, answer within five seconds, with 20 batches, 160 chapters and 12 tests, even when every batch has slipped and the holidays have changed.
 
 ## Reading the code

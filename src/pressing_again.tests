@@ -1,5 +1,5 @@
 // Two forms ask for something that would do harm if it were done twice: putting off tests, and a
-// swap, which a second would undo. These press each again and again, on a network that's drawn.
+// swap, which a second would undo. These press each again and again, on a bad network.
 import test_server { every_time }
 import test_tabs { BrowserTab, css }
 import server/scenarios { wait }
@@ -49,14 +49,18 @@ test "one opening of the form puts the tests off just once" (presses: [Press; 3]
   })
 }
 
-test "one review of a swap makes it just once" (presses: [Press; 3]) {
+// A plan's screen needs Chromium, which is too slow for drawn runs. And after more presses, three
+// swaps could pass for one.
+test "one review of a swap makes it just once" {
   set_time_limit(5m)
+  network = Network.all[each(0..Network.all.size)]
+  press = Press { network, waits_long: each(true, false) }
   play(() => {
     center = planned_center()
     _ = center.add_exam("Minor 1", 11)
     tab = center.iyer.open_plan()
     tab.click("Review the swap")
-    press_until_closed(tab, "Swap them", presses)
+    press_until_closed(tab, "Swap them", [press])
     expect center.iyer.plan().slots.map(it => it.chapter)
       == [center.units, center.vectors, center.optics, center.waves]
   })

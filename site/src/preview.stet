@@ -52,6 +52,7 @@ pub view ChangeDialog(
   live outcome = change.map(it => outcome_of(page, @course.plan, it))
   live effects = change.map(it => effects_of(page, @course.plan, it)) else []
   live needs_reason = @effects.any(effect => effect.needs_reason())
+  var in_doubt: Plan? = none  // What a save that got no reply would have made of the plan.
 
   action save(reason: Reason?) {
     skip if running
@@ -65,8 +66,19 @@ pub view ChangeDialog(
       chosen,
       reason else "",
       shown,
-    )
+    ) catch error {
+      if error.kind is :uncertain { @in_doubt = shown }
+      fail error
+    }
+
     await on.close()
+  }
+
+  // The form mustn't stay to be pressed again, since that would undo a swap.
+  task close_once_saved {
+    run while @in_doubt == @course.plan
+
+    on.close()
   }
 
   <TitledDialog class="change-dialog" title={title} on.close={on.close()}>
