@@ -81,6 +81,7 @@ Verdicts, announcing, flags, swaps and previews all judge a chapter that isn't m
 
 ## Other rules that people will notice
 - Days are Kota's (UTC+5:30), wherever the reader is.
+- A day that isn't in Kota's present year has its year wherever it's shown, even in an old announcement. The calendar leaf beside a test's full date has only the month and the day.
 - Classes meet from Monday to Saturday, except on holidays. A chapter that's typed wholly on days off is expected as typed, and needs one class day if it's moved or delayed.
 - A holiday lasts from 1 to 60 days. The head can change its last day, to an earlier or a later one, but not its first day or its name.
 - A holiday is listed, and can be added, changed or removed, until its last day is more than 60 days ago. Its last day can't be changed to one that long ago.

@@ -9,11 +9,16 @@ const india_offset = 330m
 
 pub fn today_at(now: Moment) -> Date { time.date(now + india_offset) }
 
-// As in "Sun 14 Mar".
-pub fn day_text(day: Date) -> Text { zone.format("%a %-d %b", day.start_of_day()) }
+// As in "Sun 14 Mar", or "Tue 14 Mar 2028" if that isn't today's year.
+pub fn day_text(day: Date, today: Date) -> Text {
+  if day.year == today.year { yearless_text(day) } else { day_and_year_text(day) }
+}
 
 // As in "Sun 14 Mar 2027".
-pub fn day_and_year_text(day: Date) -> Text { "{day_text(day)} {day.year}" }
+pub fn day_and_year_text(day: Date) -> Text { "{yearless_text(day)} {day.year}" }
+
+// This is private, so that no screen can leave out a year without saying what day it is.
+fn yearless_text(day: Date) -> Text { zone.format("%a %-d %b", day.start_of_day()) }
 
 // Catches a mistyped year.
 pub fn is_within_two_years(day: Date, today: Date) -> Bool {

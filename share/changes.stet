@@ -269,7 +269,7 @@ fn Editor.finish(edit self, chapter: Str, on: Date) {
   }
 
   if at > 0 and on < @slots[at - 1].ends {
-    fail calls.invalid("The chapter before it ran until {day_text(@slots[at - 1].ends)}.")
+    fail calls.invalid("The chapter before it ran until {day_text(@slots[at - 1].ends, @today)}.")
   }
 
   @replace(at, Slot { ..@as_typed(chapter, min(@slots[at].starts, on), on), is_taught: true })
@@ -552,7 +552,7 @@ fn Editor.untaught(self, chapter: Str) -> Size {
 fn Editor.check_start(self, at: Size, starts: Date) {
   @check_year(starts)
   if at > 0 and starts < @slots[at - 1].ends {
-    fail calls.invalid("The chapter before it runs until {day_text(@slots[at - 1].ends)}.")
+    fail calls.invalid("The chapter before it runs until {day_text(@slots[at - 1].ends, @today)}.")
   }
 }
 

@@ -129,5 +129,9 @@ a.finish:hover { text-decoration: underline }
 .mark { position: absolute; inset-block: 0 1.25rem; border-inline-start: 2px solid var(--foreground); font-size: .75rem; line-height: 1.3 }
 .mark > span { position: absolute; padding-inline-start: .375rem; white-space: nowrap; color: var(--muted-foreground); background: var(--background) }
 .mark b { display: block; color: var(--foreground) }
+/* A year goes on a line of its own, since next week's test would cover it. */
+.lanes.has-years { padding-top: 3.5rem }
+.has-years .mark b + span { display: block; width: 4.5rem; white-space: normal }
+.has-years .mark.today { top: 3.25rem }
 .mark.today { inset-block: 2.25rem 0; border-inline-start: 1px dashed var(--muted-foreground) }
 .mark.today > span { bottom: 0 }

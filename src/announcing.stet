@@ -19,7 +19,7 @@ pub type Reason = state.Reason
 pub data Candidate { key id: Text, name: Text, qualifies: Bool, other_tests: List<ExamDetails> }
 
 pub data Candidates { key id: Text, name: Text, chapters: List<Candidate> }
-pub data Choices { exam: Exam, batches: List<BatchName>, subjects: List<Candidates> }
+pub data Choices { exam: Exam, batches: List<BatchName>, subjects: List<Candidates>, today: Date }
 
 // What the head has to choose from.
 export query choices(staff: Staff, db: State, now: Now, id: Text) -> Choices {
@@ -42,7 +42,7 @@ export query choices(staff: Staff, db: State, now: Now, id: Text) -> Choices {
     }),
   })
 
-  Choices { exam, batches: batches.all_names(db), subjects }
+  Choices { exam, batches: batches.all_names(db), subjects, today: center.today }
 }
 
 // The names of those of the batches that wouldn't finish all of these chapters before this day.

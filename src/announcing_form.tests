@@ -54,7 +54,8 @@ test "the form is true of the center as it is now, and students get what it show
     }
 
     wait(15s)
-    moving: Text = "Moving from {day_text(march(saved))} to {day_text(march(typed))}"
+    moving: Text =
+      "Moving from {day_text(march(saved), march(1))} to {day_text(march(typed), march(1))}"
     expect tab.texts(css(".differences p")) == [moving].filter(_ => typed != saved)
     expect tab.is_visible("Was on Minor 1") == (typed > 14)
 

@@ -38,8 +38,8 @@ export mutation rename(_: Staff, edit db: State, id: Text, name: Edit<Name>) -> 
 }
 
 export mutation remove(_: Staff, edit db: State, edit tx: Tx, id: Text) {
-  tests =
-    db.coming_tests_of(id, today_at(tx.now)).map(exam => "{exam.name} ({day_text(exam.date)})")
+  today = today_at(tx.now)
+  tests = db.coming_tests_of(id, today).map(exam => "{exam.name} ({day_text(exam.date, today)})")
   if not tests.is_empty() {
     fail calls.invalid(
       "Students have been told that it sits {tests.join(", ")}. Announce that it's dropped first."

@@ -117,12 +117,15 @@ test "the head cuts a closure short in one step, and can still remove it" with t
   })
 }
 
-test "a holiday is listed, and can be changed or removed, until 60 days after its last day" {
+test "a holiday is listed, and can be changed or removed, until 60 days after its last day"
+    with test_tabs {
   play(() => {
     (head, last) = (planned_center().head, march(-59))
     expect "{last}" == "2026-12-31"
     head.send(Server.holidays.add("Cold wave", march(-61), last))
     [holiday] = head.send(Server.holidays.list()) else panic("it's listed")
+    expect head.open_tab("/tests").texts(css(".holidays li"))
+      == ["Cold wave Tue 29 Dec 2026 – Thu 31 Dec 2026"]
     expect head.send(ending(holiday, -60)) fails e
       and e.message == "A holiday can't end more than 60 days ago."
 

@@ -166,7 +166,8 @@ fn announcement_for(
   details = ExamDetails { ..exam.details, date: later(exam.details.date, days) }
   proposal = Proposal { details, chapters: exam.listed, reason }
   announcing.checked(db, viewer, proposal, now) catch CallError(refusal) {
-    fail calls.invalid("{details.name} can't move to {day_text(details.date)}. {refusal.message}")
+    day = day_text(details.date, today_at(now))
+    fail calls.invalid("{details.name} can't move to {day}. {refusal.message}")
   }
 }
 

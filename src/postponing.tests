@@ -46,7 +46,7 @@ pub fn moves_read(student: TestClient) -> List<Text> {
   board_for(student).upcoming.flat_map(notice => {
     notice.updates.filter(it => not it.is_cancellation).map(update => {
       (from, to) = update.moved else panic("it should have moved")
-      "{notice.name}: {day_text(from)} to {day_text(to)}, {update.reason}"
+      "{notice.name}: {day_text(from, march(1))} to {day_text(to, march(1))}, {update.reason}"
     })
   })
 }

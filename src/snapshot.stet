@@ -143,17 +143,17 @@ pub fn Snapshot.stakes(self, strand: Strand, batch_id: Str) -> List<Stake> {
     @exams.filter(exam => exam.is_upcoming(@today)).map(exam => unicode.name_key(exam.details.name))
   @exams
     .filter(exam => exam.is_upcoming(@today) and exam.is_for(batch_id))
-    .map(exam => stake_in(exam, strand, batch_id, name_keys))
+    .map(exam => stake_in(exam, strand, batch_id, name_keys, @today))
 }
 
-fn stake_in(exam: Exam, strand: Strand, batch_id: Str, name_keys: [Text]) -> Stake {
+fn stake_in(exam: Exam, strand: Strand, batch_id: Str, name_keys: [Text], today: Date) -> Stake {
   claim is_stake_in(result, exam, strand) and has_rest_right(result, exam, strand, batch_id)
 
   chapters = strand.subject.chapters.map(chapter => chapter.id)
   Stake {
     exam_id: exam.id,
     name: exam.details.name,
-    exam: told_apart(exam.details, name_keys),
+    exam: told_apart(exam.details, name_keys, today),
     date: exam.details.date,
     listed: chapters.filter(id => exam.listed.has(id)),
     ready_elsewhere: chapters.filter(id => {
@@ -166,10 +166,10 @@ fn stake_in(exam: Exam, strand: Strand, batch_id: Str, name_keys: [Text]) -> Sta
   }
 }
 
-fn told_apart(exam: ExamDetails, name_keys: [Text]) -> Text {
+fn told_apart(exam: ExamDetails, name_keys: [Text], today: Date) -> Text {
   own = unicode.name_key(exam.name)
   if name_keys.count(it => it == own) > 1 {
-    "{exam.name} ({day_text(exam.date)})"
+    "{exam.name} ({day_text(exam.date, today)})"
   } else {
     exam.name
   }

@@ -180,7 +180,10 @@ view Differences(choices: Choices, chosen: [Text], day: Date?, batch_ids: [Text]
 
   <div class="differences" role="status">
     if day is some(new_day) and new_day != @exam.details.date {
-      <p><b>"Moving "</b>"from {day_text(@exam.details.date)} to {day_text(new_day)}"</p>
+      <p>
+        <b>"Moving "</b>
+        "from {day_text(@exam.details.date, choices.today)} to {day_text(new_day, choices.today)}"
+      </p>
     }
     for batch in choices.batches
         if batch_ids.has(batch.id) != is_among(batch.id, @exam.details.batch_ids) {

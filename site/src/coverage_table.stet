@@ -1,6 +1,7 @@
 // The table of when each batch finishes each chapter, with a tab for each subject.
 import fields
 import icons { Icon }
+import time { Date }
 import extra/data_table
 import widgets/tabs
 import ../../share/calendar { day_text }
@@ -87,7 +88,7 @@ view SubjectTable(page: ExamPage, subject: SubjectCoverage, shows_all: Bool) {
         "name" => "{row.name}"
         "verdict" => <span class="status verdict {row.tone.name}">{row.verdict}</span>
         else => if row.finishes.first_where(it => it.batch_id == field) is some(finish) {
-          <FinishCell finish={finish} subject_id={subject.id}/>
+          <FinishCell finish={finish} subject_id={subject.id} today={page.today}/>
         }
       }
     }
@@ -121,7 +122,7 @@ fn holders_text(chapter: ChapterCoverage) -> Text {
   }
 }
 
-view FinishCell(finish: Finish, subject_id: Str) {
+view FinishCell(finish: Finish, subject_id: Str, today: Date) {
   <a
     class="finish"
     class.late={not finish.is_in_time}
@@ -134,7 +135,7 @@ view FinishCell(finish: Finish, subject_id: Str) {
     } else if not finish.is_in_time {
       <Icon name={icons.x} aria-label="Too late"/>
     }
-    {finish.ends.map(day => day_text(day)) else "Not planned"}
+    {finish.ends.map(day => day_text(day, today)) else "Not planned"}
   </a>
 }
 

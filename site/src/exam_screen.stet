@@ -46,14 +46,16 @@ view ExamScreen(id: Text, edit subject: Text = "") at "/tests/{id}" in Shell {
       </p>
     }
     <Figures page={@page}/>
-    <SlipList slips={@page.slips} may_manage={@page.may_manage}/>
+    <SlipList slips={@page.slips} today={@page.today} may_manage={@page.may_manage}/>
     <SwapList swaps={@page.swaps}/>
     <Coverage page={@page} subject_id={edit @subject}/>
   } else if @exam.status is :draft {
     <p class="empty">"This day has passed, and the test was never announced."</p>
   }
   if @page.notice is some(notice) {
-    <section class="stack"><h2>"What students see"</h2> <NoticeBody notice={notice}/></section>
+    <section class="stack">
+      <h2>"What students see"</h2> <NoticeBody notice={notice} today={@page.today}/>
+    </section>
   }
 }
 

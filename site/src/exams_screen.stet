@@ -36,7 +36,7 @@ view ExamsScreen() at "/tests" in Shell {
       <h2>"Coming up"</h2>
       <ExamCards summaries={@list.upcoming} today={@list.today}/>
     </section>
-    <HolidayList holidays={@days_off} may_manage={@list.may_manage}/>
+    <HolidayList holidays={@days_off} today={@list.today} may_manage={@list.may_manage}/>
   </div>
   if not @list.past.is_empty() { <PastExams exams={@list.past}/> }
   if @is_adding { <NewExamDialog on.close={@is_adding = false}/> }

@@ -1,11 +1,12 @@
 // The coming and recent holidays, which the head can add, change and remove.
 import editing { Draft }
 import icons { Icon }
+import time { Date }
 import ../../src/holidays { ListedHoliday }
 import ./parts { Field, FormButtons, TitledDialog }
 import ./words { long_day_text, span_text }
 
-pub view HolidayList(holidays: [ListedHoliday], may_manage: Bool) {
+pub view HolidayList(holidays: [ListedHoliday], today: Date, may_manage: Bool) {
   var is_adding = false
   var changing_id: Text? = none
 
@@ -15,7 +16,9 @@ pub view HolidayList(holidays: [ListedHoliday], may_manage: Bool) {
     <ul class="list holidays">
       for holiday in holidays {
         <li>
-          <div>"{holiday.name} " <small>{span_text(holiday.first, holiday.last)}</small></div>
+          <div>
+            "{holiday.name} " <small>{span_text(holiday.first, holiday.last, today)}</small>
+          </div>
           if may_manage {
             <button
               class="ghost icon small"

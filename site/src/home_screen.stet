@@ -25,7 +25,7 @@ view HomeScreen() at "/" in Shell {
 view FacultyDesk(desk: Desk, may_manage: Bool) {
   <hgroup><h1>"Today"</h1><p>{long_day_text(desk.today)}</p></hgroup>
   if desk.setup is some(setup) { <SetupSteps setup={setup}/> }
-  <SlipList slips={desk.slips} may_manage={may_manage}/>
+  <SlipList slips={desk.slips} today={desk.today} may_manage={may_manage}/>
   <SwapList swaps={desk.swaps}/>
   if not desk.my_courses.is_empty() {
     <section><h2>"Your courses"</h2> <CourseCards courses={desk.my_courses} desk={desk}/></section>
@@ -59,11 +59,11 @@ view CourseCards(courses: [Progress], desk: Desk) {
         if course.current is some(chapter) {
           <p class="current">
             if chapter.starts > desk.today {
-              "{chapter.name} starts on {day_text(chapter.starts)}"
+              "{chapter.name} starts on {day_text(chapter.starts, desk.today)}"
             } else if chapter.due < desk.today {
-              "{chapter.name} was due on {day_text(chapter.due)}"
+              "{chapter.name} was due on {day_text(chapter.due, desk.today)}"
             } else {
-              "{chapter.name}, until {day_text(chapter.due)}"
+              "{chapter.name}, until {day_text(chapter.due, desk.today)}"
             }
           </p>
         }

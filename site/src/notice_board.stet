@@ -27,8 +27,8 @@ pub view NoticeBoard(board: Board) {
       <h2>"Past tests"</h2>
       for notice in board.past {
         <details>
-          <summary>"{notice.name}, {day_text(notice.date)}"</summary>
-          <div class="stack"><NoticeBody notice={notice}/></div>
+          <summary>"{notice.name}, {day_text(notice.date, board.today)}"</summary>
+          <div class="stack"><NoticeBody notice={notice} today={board.today}/></div>
         </details>
       }
     </section>
@@ -68,14 +68,14 @@ view NoticeCard(notice: Notice, today: Date) {
         <p>{when_text(notice.date, today)}</p>
       </hgroup>
     </div>
-    <NoticeBody notice={notice}/>
+    <NoticeBody notice={notice} today={today}/>
   </article>
 }
 
 // Every change is shown, and above the list, since a student may have missed any of them.
-pub view NoticeBody(notice: Notice) {
+pub view NoticeBody(notice: Notice, today: Date) {
   <p class="sitters">{sitters_text(notice.batches)}</p>
-  for update in notice.updates { <UpdateNote update={update}/> }
+  for update in notice.updates { <UpdateNote update={update} today={today}/> }
   if notice.dropped is some(batch) {
     <p class="alert dropped">"{batch} no longer sits this test."</p>
   } else {
@@ -90,17 +90,18 @@ pub view NoticeBody(notice: Notice) {
       }
     </div>
   }
-  <small class="muted">"First announced on {day_text(notice.announced_on)}"</small>
+  <small class="muted">"First announced on {day_text(notice.announced_on, today)}"</small>
 }
 
-view UpdateNote(update: Update) {
+view UpdateNote(update: Update, today: Date) {
   <div class="update" class.cancellation={update.is_cancellation}>
     <Icon name={icons.megaphone}/>
     <div>
-      <b>
-        "{if update.is_cancellation { "Canceled" } else { "Changed" }} on {day_text(update.on)}"
-      </b>
-      if update.moved is some((from, to)) { <p>"Moved from {day_text(from)} to {day_text(to)}"</p> }
+      what = if update.is_cancellation { "Canceled" } else { "Changed" }
+      <b>"{what} on {day_text(update.on, today)}"</b>
+      if update.moved is some((from, to)) {
+        <p>"Moved from {day_text(from, today)} to {day_text(to, today)}"</p>
+      }
       if update.old_name is some(name) { <p>"It used to be called {name}"</p> }
       <BatchChanges update={update.batches}/>
       for (was, now) in update.renamed_subjects key (was, now) {

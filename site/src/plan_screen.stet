@@ -23,7 +23,7 @@ view PlanScreen(batch_id: Text, subject_id: Text) at "/batches/{batch_id}/{subje
     <h1>"{@page.subject.name} in {@course.batch}"</h1>
     <p>{ownership(@page)}</p>
   </hgroup>
-  <SlipList slips={@page.slips} may_manage={false} links_to_plan={false}/>
+  <SlipList slips={@page.slips} today={@page.today} may_manage={false} links_to_plan={false}/>
   <SwapList swaps={@page.swaps}>
     view button(swap) {
       if @course.is_mine {

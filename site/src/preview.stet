@@ -134,7 +134,7 @@ view AlteredSlots(page: PlanPage, plan: Plan) {
               <span class="badge">"Reopened"</span> " "
             }
           </span>
-          <span>{dates_text(slot, @forecast)}</span>
+          <span>{dates_text(slot, @forecast, page.today)}</span>
         </li>
       }
     </ul>

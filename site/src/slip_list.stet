@@ -1,9 +1,10 @@
 // The flags on announced chapters that a batch is no longer expected to finish in time.
 import icons { Icon }
+import time { Date }
 import ../../share/calendar { day_text }
 import ../../src/slips { Slip }
 
-pub view SlipList(slips: [Slip], may_manage: Bool, links_to_plan: Bool = true) {
+pub view SlipList(slips: [Slip], today: Date, may_manage: Bool, links_to_plan: Bool = true) {
   if not slips.is_empty() {
     <section class="card stack slips">
       <hgroup>
@@ -18,18 +19,18 @@ pub view SlipList(slips: [Slip], may_manage: Bool, links_to_plan: Bool = true) {
       </hgroup>
       <ul class="list">
         for slip in slips key (slip.exam_id, slip.chapter_id, slip.batch_id) {
-          <SlipRow slip={slip} may_manage={may_manage} links_to_plan={links_to_plan}/>
+          <SlipRow slip={slip} today={today} may_manage={may_manage} links_to_plan={links_to_plan}/>
         }
       </ul>
     </section>
   }
 }
 
-view SlipRow(slip: Slip, may_manage: Bool, links_to_plan: Bool) {
+view SlipRow(slip: Slip, today: Date, may_manage: Bool, links_to_plan: Bool) {
   <li class="finding">
     <div>
       <b>"{slip.chapter} in {slip.batch} ({slip.teacher else "no teacher"})"</b>
-      <p>"It's on {slip.exam}, {day_text(slip.test_day)}, but {cause_text(slip)}."</p>
+      <p>"It's on {slip.exam}, {day_text(slip.test_day, today)}, but {cause_text(slip, today)}."</p>
       if slip.reason is some(reason) {
         <div class="reason muted">
           "{giver_text(slip.reason_by)}: " <q>{reason}</q>
@@ -54,12 +55,12 @@ fn giver_text(name: Text?) -> Text { name else "An unnamed teacher" }
 // No scene can save a reason without a name, as older releases did.
 expect giver_text(none) == "An unnamed teacher"
 
-fn cause_text(slip: Slip) -> Text {
+fn cause_text(slip: Slip, today: Date) -> Text {
   match slip.cause {
     :finishes_on(day) if day == slip.test_day => "it only finishes on that day"
-    :finishes_on(day) => "it finishes on {day_text(day)}"
+    :finishes_on(day) => "it finishes on {day_text(day, today)}"
     :delayed(day, overdue, by_holiday) =>
-      "it's expected on {day_text(day)}, {why_delayed(overdue, by_holiday)}"
+      "it's expected on {day_text(day, today)}, {why_delayed(overdue, by_holiday)}"
     :unmarked => "it hasn't been marked as taught"
     :unplanned => "it isn't in the plan"
   }

@@ -82,7 +82,8 @@ view SlotRow(
       <div>
         <b>{chapter_name(page, slot.chapter)}</b>
         <small>
-          "{dates_text(slot, forecast)} · {class_days(length_of(slot, calendar_of(page)))}"
+          "{dates_text(slot, forecast, page.today)} · "
+          {class_days(length_of(slot, calendar_of(page)))}
         </small>
       </div>
       if overdue.has(slot.chapter) {

@@ -18,13 +18,13 @@ pub view Timeline(page: PlanPage) {
   <section>
     <h2>"{page.subject.name} in every batch"</h2>
     <div class="timeline" role="group" aria-label="The next three months" tabindex="0">
-      <div class="lanes">
+      <div class="lanes" class.has-years={@exams.any(it => it.date.year != page.today.year)}>
         for course in page.courses { <Lane page={page} course={course}/> }
         <div class="marks">
           <span class="mark today" style.left="{days_before_today}%"><span>"Today"</span></span>
           for exam in @exams {
             <span class="mark exam" style.left="{column_of(exam.date, page.today)}%">
-              <span><b>"{exam.name} "</b>{day_text(exam.date)}</span>
+              <span><b>"{exam.name} "</b><span>{day_text(exam.date, page.today)}</span></span>
             </span>
           }
         </div>
@@ -57,7 +57,7 @@ view Bar(page: PlanPage, slot: Slot) {
       class="bar badge hue-{@place % 6 + 1}"
       style.left="{@left}%"
       style.width="{@right - @left}%"
-      data-tip="{@name}: {span_text(slot.starts, slot.ends)}"
+      data-tip="{@name}: {span_text(slot.starts, slot.ends, page.today)}"
     >
       <span>{@name}</span>
     </span>

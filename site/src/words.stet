@@ -21,15 +21,19 @@ pub fn when_text(day: Date, today: Date) -> Text {
   }
 }
 
-pub fn span_text(first: Date, last: Date) -> Text {
-  if first == last { day_text(first) } else { "{day_text(first)} – {day_text(last)}" }
+pub fn span_text(first: Date, last: Date, today: Date) -> Text {
+  if first == last {
+    day_text(first, today)
+  } else {
+    "{day_text(first, today)} – {day_text(last, today)}"
+  }
 }
 
 // As in "Mon 8 Mar – Sat 13 Mar (expected Mon 15 Mar)", where the last day differs from the plan's.
-pub fn dates_text(slot: Slot, forecast: Forecast) -> Text {
-  planned = span_text(slot.starts, slot.ends)
+pub fn dates_text(slot: Slot, forecast: Forecast, today: Date) -> Text {
+  planned = span_text(slot.starts, slot.ends, today)
   match forecast.of_chapter(slot.chapter)?.ends {
-    some(day) if day != slot.ends => "{planned} (expected {day_text(day)})"
+    some(day) if day != slot.ends => "{planned} (expected {day_text(day, today)})"
     else => planned
   }
 }
