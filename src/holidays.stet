@@ -43,7 +43,7 @@ export mutation add(
     fail calls.invalid("Choose a day within two years of today.", field: "first")
   }
 
-  check_days(first, end, today_at(tx.now))
+  check_days(first, end, today_at(tx.now), field: "last")
   was = db.calendar()
   db.holidays.insert(tx.new_id(), Holiday { name: naming.trimmed(name), first, last: end })
   carry_plans_over(edit db, access.head(staff), was, today_at(tx.now))
@@ -73,17 +73,17 @@ export mutation remove(staff: Staff, edit db: State, now: Now, id: Text) {
   carry_plans_over(edit db, access.head(staff), was, today_at(now))
 }
 
-fn check_days(first: Date, last: Date, today: Date) {
+fn check_days(first: Date, last: Date, today: Date, field: Str? = none) {
   if last < first {
-    fail calls.invalid("A holiday can't end before it starts.", field: "last")
+    fail calls.invalid("A holiday can't end before it starts.", field: field)
   }
 
   if not is_listed(last, today) {
-    fail calls.invalid("A holiday can't end more than {days_listed} days ago.", field: "last")
+    fail calls.invalid("A holiday can't end more than {days_listed} days ago.", field: field)
   }
 
   if time.days_between(first, last) >= max_days {
-    fail calls.invalid("A holiday can last up to {max_days} days.", field: "last")
+    fail calls.invalid("A holiday can last up to {max_days} days.", field: field)
   }
 }
 

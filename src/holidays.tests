@@ -160,7 +160,7 @@ test "only the head changes a last day, and only so that it lasts from 1 to 60 d
     ] {
       tab.type("Last day", typed)
       tab.click("Save")
-      expect tab.has_text(css("dialog"), refusal)
+      expect tab.texts(css(".form-error")) == [refusal]
       expect center.head.send(Server.holidays.list()) == [holiday]
     }
 
