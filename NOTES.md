@@ -1,9 +1,7 @@
 # Notes
 
 ## Open questions
-The spec doesn't settle these.
-
-1. **Should tests be put off if an announced chapter would still be late on its test's new day?** Today none moves, and the refusal names the test, the chapter and the batches. The ticket doesn't list that refusal, but moving an announced test is a new announcement, and every chapter on one has to qualify. So the head chooses more days, or first drops the chapter or the batch. The alternative is to let such a move through with the chapter still flagged, which would tell students again of a list that's known to be unfair.
+There are none.
 
 ## Rules that always hold
 
@@ -50,7 +48,8 @@ Here "every batch" means every batch that sits the test.
 - Either all of those tests move, each by just that many calendar days, or none does.
 - One opening of the form moves the tests once at most, however often it's pressed, and whatever is typed in between. When the page learns that a try was saved, the form closes and says so. If no try got through, pressing again works.
 - Each keeps its name, chapters and batches. No plan or holiday changes.
-- Each announced test that moves gets one new announcement, with the head's reason, and every rule for announcements applies to it. So none moves if a listed chapter wouldn't qualify on its test's new day.
+- Each announced test that moves gets one new announcement, with the head's reason, and every rule for announcements applies to it.
+- No test is put off if an announced chapter would still be late on its test's new day. The refusal names the test, the chapter and the batches.
 - The head sees each test that would move, with both days. If those tests or their days have changed by the time that it's sent, it's refused, and they can try again.
 
 ### The first screen
