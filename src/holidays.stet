@@ -59,6 +59,8 @@ export mutation set_last_day(
   holiday = db.holidays.get(id) else fail calls.not_found("That holiday has been removed.")
   check_listed(holiday, today_at(now))
   last = change.over(holiday.last)
+  if last == holiday.last { return last }
+
   check_days(holiday.first, last, today_at(now))
   was = db.calendar()
   db.holidays.put(id, Holiday { ..holiday, last })

@@ -164,7 +164,11 @@ test "only the head changes a last day, and only so that it lasts from 1 to 60 d
       expect center.head.send(Server.holidays.list()) == [holiday]
     }
 
-    (typed, listed) = each(("2027-04-30", "Tue 2 Mar – Fri 30 Apr"), ("2027-03-02", "Tue 2 Mar"))
+    (typed, listed) = each(
+      ("2027-04-30", "Tue 2 Mar – Fri 30 Apr"),
+      ("2027-03-02", "Tue 2 Mar"),
+      ("2027-03-08", "Tue 2 Mar – Mon 8 Mar"),
+    )
     tab.type("Last day", typed)
     tab.click("Save")
     expect tab.texts(css(".holidays small")) == [listed]
