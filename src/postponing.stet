@@ -88,8 +88,9 @@ export mutation put_off(
       and announcing.is_sound(next, db, viewer, today)
   }
 
-  db.put_offs.insert(opening, SavedPutOff { count: exams.size, days })
   save(edit db, viewer, announcements, drafts)
+  prove has_moved_drafts(old db, db, viewer, first_day, days)
+  db.put_offs.insert(opening, SavedPutOff { count: exams.size, days })
   prove every (_, _, next) in announcements { announcing.is_sound(next, db, viewer, today) }
 }
 
