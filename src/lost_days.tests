@@ -181,6 +181,18 @@ test "a form that's untouched follows a chapter that moves in another tab, and c
   })
 }
 
+test "a date that's been typed stays if the chapter moves in another tab" {
+  set_time_limit(2m)
+  play(() => {
+    center = one_batch_center()
+    tab = open_dates(center, "Vectors")
+    tab.type("Last day", "2027-03-25")
+    center.verma.change(:swap(center.vectors, center.optics))
+    wait(15s)
+    expect tab.value("Last day") == "2027-03-25"
+  })
+}
+
 test "the preview has both numbers of class days whenever they differ, even if one is none" {
   set_time_limit(2m)
   play(() => {
