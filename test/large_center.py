@@ -4,7 +4,7 @@
 There are 20 batches and 12 tests. One subject has the most chapters that are allowed, and each
 batch teaches it in its own order, so that there are many swaps to look for. At the end every test
 is announced, every batch slips, the holidays change under every plan, one test drops half of
-its batches, and all of the tests are put off.
+its batches, all of the tests are put off, and a closure is recorded afterward.
 """
 import datetime
 import http.cookiejar
@@ -134,6 +134,10 @@ def change_holidays():
     timed("holidays/remove", id=call("holidays/list")[0]["id"])
     for start in range(40, 400, 40):
         timed("holidays/add", name="Floods", first=day(start), last=day(start + 2))
+
+
+def record_closure():
+    """It's over already, and is then made as long as a holiday can be."""
     timed("holidays/add", name="Cold wave", first=day(-60), last=day(-58))
     past = call("holidays/list")[0]
     timed("holidays/set_last_day", id=past["id"], change={"was": past["last"], "now": day(-1)})
@@ -188,6 +192,7 @@ def check():
     time_screens(first, subjects[0]["id"], exams[7])
     drop_batches(exams[11])
     put_off_tests()
+    record_closure()
 
 
 settings = {"ADMIN_EMAIL": "head@example.com", "ADMIN_PASSWORD": "a-long-password"}
