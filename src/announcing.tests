@@ -6,9 +6,9 @@ import ../share/calendar { march }
 import ./account { joined }
 import ./batches
 import ./center { Center, phased_center, phased_major, planned_center }
-import ./coverage { add_batch }
 import ./main { play }
 import ./people { invited }
+import ./screens { choose_sitter }
 import ./slips
 import ./syllabus
 
@@ -203,7 +203,7 @@ test "the head drops a late batch, and is told why it can't be added back" with 
     expect tab.texts(css(".sat-by")) == ["For Arjuna"] and tab.count(css(".slips")) == 0
 
     tab.click("Announce a change…")
-    add_batch(tab, "Bhima")
+    choose_sitter(tab, "Bhima")
     expect tab.texts(css(".differences p, .alert")) == ["Adding the batch Bhima", late]
     expect tab.is_disabled("Announce 3 chapters")
   })
@@ -222,7 +222,7 @@ test "the chapters on offer, and which were tested before, follow the form's bat
     expect tab.texts(css(".candidates label")) == ["Units Was on Minor 1", "Vectors", "Optics"]
     for name in ["Arjuna", "Bhima"] { tab.click("Remove: {name}") }
     expect tab.is_visible("Choose at least one batch.") and tab.is_disabled("Announce 1 chapter")
-    add_batch(tab, "Nakula")
+    choose_sitter(tab, "Nakula")
     expect tab.texts(css(".candidates label")) == ["Units"]
     tab.click("Announce 1 chapter")
     expect center.exam(id).details.batch_ids == some([rao.batch])

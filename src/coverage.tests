@@ -6,6 +6,7 @@ import ./batches
 import ./center { new_batch, phased_center, planned_center }
 import ./main { play }
 import ./old_release { play_upgraded }
+import ./screens { choose_sitter }
 import ./syllabus
 import ./state
 
@@ -38,11 +39,6 @@ test "the head tries a date, sets the test, and sees who holds each chapter back
   })
 }
 
-pub fn add_batch(tab: BrowserTab, name: Str) {
-  tab.type("Batches that sit it", name)
-  tab.click(css("[role=option]", text: name))
-}
-
 test "the head sees what would qualify as the choice of batches changes, and has to pick one" {
   play(() => {
     tab = phased_center().0.head.open_tab("/tests")
@@ -55,10 +51,10 @@ test "the head sees what would qualify as the choice of batches changes, and has
     tab.click("Set test")
     expect tab.is_visible("Choose at least one batch.")
 
-    add_batch(tab, "Arjuna")
+    choose_sitter(tab, "Arjuna")
     expect tab.texts(css(".outlook p"))
       == ["2 chapters would qualify on Sunday 14 March 2027.", "Units; Vectors"]
-    add_batch(tab, "Bhima")
+    choose_sitter(tab, "Bhima")
     expect tab.texts(css(".outlook p"))
       == ["1 chapter would qualify on Sunday 14 March 2027.", "Units"]
     tab.click("Set test")
@@ -82,7 +78,7 @@ test "a test whose batches have all been removed can be given others" {
     tab.click("Manage Minor 1")
     tab.click("Change name, date or batches")
     expect not tab.is_checked("For all batches, including later ones")
-    add_batch(tab, "Bhima")
+    choose_sitter(tab, "Bhima")
     tab.click("Save")
     expect tab.texts(css(".sat-by")) == ["For Bhima"] and figures(tab)[0] == "2"
   })

@@ -1,20 +1,13 @@
 // A batch that falls behind its plan, as the head and its teacher see it.
-import test_tabs { BrowserTab, css }
-import server/scenarios { TestClient, wait }
+import test_tabs { css }
+import server/scenarios { wait }
 import ../share/calendar { march }
 import ./center { one_batch_center }
 import ./exams
 import ./main { play }
-import ./planning { dates_ahead }
+import ./screens { dates_ahead, first_screen_flag_lines, open_dates }
 
 with scenarios, test_tabs
-
-pub fn flags_for(person: TestClient) -> List<Text> {
-  tab = person.open_tab("/")
-  flags = tab.texts(css(".slips .finding b, .slips .finding p"))
-  tab.close()
-  flags
-}
 
 test "an overdue chapter delays those after it, until it's marked as taught" {
   set_time_limit(2m)
@@ -22,11 +15,11 @@ test "an overdue chapter delays those after it, until it's marked as taught" {
     center = one_batch_center()
     _ = center.announced_all_three()
     wait(24h * 7)  // On Monday the 8th, Vectors can still start on time.
-    expect flags_for(center.head).is_empty()
+    expect first_screen_flag_lines(center.head).is_empty()
 
     wait(24h)
     for person in [copy center.head, copy center.verma.client] {
-      expect flags_for(person) == [
+      expect first_screen_flag_lines(person) == [
         "Optics in Arjuna (Verma)",
         "It's on Major 1, Sun 21 Mar, but it's expected on Mon 22 Mar, because Units is overdue.",
       ]
@@ -47,7 +40,8 @@ test "an overdue chapter delays those after it, until it's marked as taught" {
     tab.click("Mark as taught")
     expect dates_ahead(tab)
       == ["Mon 8 Mar – Sat 13 Mar · 6 class days", "Mon 15 Mar – Sat 20 Mar · 6 class days"]
-    expect flags_for(center.head).is_empty() and flags_for(center.verma.client).is_empty()
+    expect first_screen_flag_lines(center.head).is_empty()
+      and first_screen_flag_lines(center.verma.client).is_empty()
   })
 }
 
@@ -73,9 +67,7 @@ test "a preview goes by expected days, and asks for a reason though the planned 
     center = one_batch_center()
     _ = center.announced("Major 1", 23, [center.optics])
     wait(24h * 8)
-    tab = center.verma.open_plan()
-    tab.click("Manage Vectors")
-    tab.click("Change dates")
+    tab = open_dates(center.verma, "Vectors")
     tab.type("Last day", "2027-03-15")
     expect tab.texts(css(".new-dates li")) == [
       "Vectors Mon 8 Mar – Mon 15 Mar (expected Tue 16 Mar)",
@@ -92,7 +84,7 @@ test "on the test day, an overdue chapter is flagged as unmarked, and the rest a
     center = one_batch_center()
     _ = center.announced_all_three()
     wait(24h * 20)
-    expect flags_for(center.head).filter(it => it.starts_with("It's")) == [
+    expect first_screen_flag_lines(center.head).filter(it => it.starts_with("It's")) == [
       "It's on Major 1, Sun 21 Mar, but it hasn't been marked as taught.",
       "It's on Major 1, Sun 21 Mar, but it's expected on Sat 27 Mar, because Units is overdue.",
       "It's on Major 1, Sun 21 Mar, but it's expected on Sat 3 Apr, because Units is overdue.",

@@ -9,6 +9,7 @@ import ./account { joined }
 import ./center { Center, center_with_series, planned_center }
 import ./exams
 import ./main { play }
+import ./screens { open_dates }
 import ./sitting { flags_of }
 import ./people { invited }
 import ./plans
@@ -29,9 +30,7 @@ test "a new holiday moves no plan, and is skipped by the next change" with test_
     expect office.texts(css(".holidays li")) == ["Holi Mon 22 Mar – Tue 23 Mar"]
     expect center.verma.plan() == before
 
-    tab = center.verma.open_plan()
-    tab.click("Manage Optics")
-    tab.click("Change dates")
+    tab = open_dates(center.verma, "Optics")
     tab.type("Last day", "2027-03-18")
     expect tab.texts(css(".new-dates li"))[1] == "Waves Fri 19 Mar – Wed 24 Mar"
     tab.click("Save")

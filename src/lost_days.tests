@@ -1,14 +1,13 @@
 // A holiday that's added after the plans were made, and takes class days from a chapter.
-import test_tabs { BrowserTab, css }
+import test_tabs { css }
 import server/scenarios { wait }
 import ../share/calendar { march }
 import ./account { joined }
 import ./center { Center, center_with_series, one_batch_center }
-import ./falling_behind { flags_for }
 import ./exams
 import ./holidays
 import ./main { play }
-import ./planning { dates_ahead }
+import ./screens { dates_ahead, first_screen_flag_lines, nudge, open_dates }
 import ./sitting { flags_of }
 
 with scenarios, test_tabs
@@ -30,7 +29,7 @@ test "a chapter that a holiday covers runs on, and no plan or list changes" {
     student = joined("riya")
     (plan, board) = (center.verma.plan(), student.open_tab("/").screen())
     center.add_holiday(8, 13)
-    expect flags_for(center.head) == [
+    expect first_screen_flag_lines(center.head) == [
       "Optics in Arjuna (Verma)",
       "It's on Major 1, Sun 21 Mar, but it's expected on Sat 27 Mar, because of a holiday.",
     ]
@@ -42,7 +41,7 @@ test "a chapter that a holiday covers runs on, and no plan or list changes" {
     expect center.verma.plan() == plan and student.open_tab("/").screen() == board
 
     center.remove_holiday()
-    expect flags_for(center.head).is_empty()
+    expect first_screen_flag_lines(center.head).is_empty()
   })
 }
 
@@ -53,9 +52,7 @@ test "a chapter that a holiday covers keeps its class days when it's moved" {
     _ = center.announced_all_three()
     center.add_holiday(8, 13)
     tab = center.verma.open_plan()
-    tab.press_in("Move Optics", "space")
-    tab.press("up")
-    tab.press("space")
+    nudge(tab, "Optics", "up")
     expect tab.texts(css(".new-dates li")) == ["Vectors Mon 22 Mar – Sat 27 Mar"]
     expect center.verma.change(:move(center.optics, center.vectors)) fails e
       and e.message == "That makes Vectors late for Major 1, so it needs a reason."
@@ -64,7 +61,7 @@ test "a chapter that a holiday covers keeps its class days when it's moved" {
     tab.click("Move it")
     expect dates_ahead(tab)[1..]
       == ["Mon 15 Mar – Sat 20 Mar · 6 class days", "Mon 22 Mar – Sat 27 Mar · 6 class days"]
-    expect flags_for(center.head) == [
+    expect first_screen_flag_lines(center.head) == [
       "Vectors in Arjuna (Verma)",
       "It's on Major 1, Sun 21 Mar, but it finishes on Sat 27 Mar.",
     ]
@@ -78,7 +75,7 @@ fn two_days_lost() -> Center {
   center.add_holiday(8, 9)
   expect dates_ahead(center.verma.open_plan())[1]
     == "Mon 8 Mar – Sat 13 Mar (expected Tue 16 Mar) · 6 class days"
-  expect flags_for(center.head)[1..]
+  expect first_screen_flag_lines(center.head)[1..]
     == ["It's on Major 1, Sun 21 Mar, but it's expected on Tue 23 Mar, because of a holiday."]
   center
 }
@@ -89,7 +86,7 @@ test "a teacher who types a chapter's dates gives it the class days that they ha
     center.verma.change(:reschedule(center.vectors, march(10), march(13)))
     expect dates_ahead(center.verma.open_plan())[1..]
       == ["Wed 10 Mar – Sat 13 Mar · 4 class days", "Mon 15 Mar – Sat 20 Mar · 6 class days"]
-    expect flags_for(center.head).is_empty()
+    expect first_screen_flag_lines(center.head).is_empty()
   })
 }
 
@@ -100,9 +97,7 @@ test "planning a chapter too late needs a reason, though a holiday has already f
     expect center.verma.change(:reschedule(center.vectors, march(10), march(16))) fails e
       and e.message == "That makes Optics late for Major 1, so it needs a reason."
 
-    tab = center.verma.open_plan()
-    tab.click("Manage Vectors")
-    tab.click("Change dates")
+    tab = open_dates(center.verma, "Vectors")
     tab.type("First day", "2027-03-10")
     tab.type("Last day", "2027-03-16")
     expect tab.texts(css(".effect"))
@@ -134,7 +129,7 @@ test "a flag says so if both a holiday and an overdue chapter are behind it" {
     _ = center.announced_all_three()
     center.add_holiday(18, 18)
     wait(24h * 8)
-    expect flags_for(center.head)[1..] == [
+    expect first_screen_flag_lines(center.head)[1..] == [
       "It's on Major 1, Sun 21 Mar, but it's expected on Tue 23 Mar, because of a holiday and because Units is overdue.",
     ]
   })
@@ -142,19 +137,12 @@ test "a flag says so if both a holiday and an overdue chapter are behind it" {
 
 // ## Changing the dates of a chapter that has lost days
 
-fn open_dates(center: Center, chapter: Str) -> BrowserTab {
-  tab = center.verma.open_plan()
-  tab.click("Manage {chapter}")
-  tab.click("Change dates")
-  tab
-}
-
 test "saving a chapter's dates untouched changes nothing" {
   set_time_limit(2m)
   play(() => {
     (center, _) = center_with_series()
     center.add_holiday(8, 13)
-    (before, tab) = (center.verma.plan(), open_dates(center, "Vectors"))
+    (before, tab) = (center.verma.plan(), open_dates(center.verma, "Vectors"))
     tab.click("Save")
     expect tab.count(css("dialog")) == 0
     expect dates_ahead(tab)[1] == "Mon 8 Mar – Sat 13 Mar (expected Sat 20 Mar) · 6 class days"
@@ -170,7 +158,7 @@ test "a form that's untouched follows a chapter that moves in another tab, and c
   play(() => {
     center = one_batch_center()
     center.add_holiday(8, 13)
-    tab = open_dates(center, "Vectors")
+    tab = open_dates(center.verma, "Vectors")
     center.verma.change(:swap(center.vectors, center.optics))
     moved = center.verma.plan()
     wait(15s)
@@ -185,7 +173,7 @@ test "a date that's been typed stays if the chapter moves in another tab" {
   set_time_limit(2m)
   play(() => {
     center = one_batch_center()
-    tab = open_dates(center, "Vectors")
+    tab = open_dates(center.verma, "Vectors")
     tab.type("Last day", "2027-03-25")
     center.verma.change(:swap(center.vectors, center.optics))
     wait(15s)
@@ -198,7 +186,7 @@ test "the preview has both numbers of class days whenever they differ, even if o
   play(() => {
     (center, _) = center_with_series()
     center.add_holiday(8, 13)
-    tab = open_dates(center, "Vectors")
+    tab = open_dates(center.verma, "Vectors")
     expect tab.texts(css(".preview p")) == ["No dates change."]
     tab.click(give_up)
     expect tab.texts(css(".new-length")) == ["Vectors goes from 6 class days to 0."]
@@ -222,8 +210,8 @@ test "a teacher keeps a chapter's dates and gives up its lost days, which clears
   play(() => {
     (center, _) = center_with_series()
     center.add_holiday(10, 11)
-    expect not open_dates(center, "Optics").is_visible(give_up)
-    tab = open_dates(center, "Vectors")
+    expect not open_dates(center.verma, "Optics").is_visible(give_up)
+    tab = open_dates(center.verma, "Vectors")
     expect dates_ahead(tab)[1..] == [
       "Mon 8 Mar – Sat 13 Mar (expected Tue 16 Mar) · 6 class days",
       "Mon 15 Mar – Sat 20 Mar (expected Tue 23 Mar) · 6 class days",

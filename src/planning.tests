@@ -10,11 +10,9 @@ import ./batches
 import ./exams
 import ./holidays
 import ./main { play }
+import ./screens { dates_ahead, names_ahead, nudge, open_dates }
 
 with scenarios, test_tabs
-
-pub fn dates_ahead(tab: BrowserTab) -> List<Text> { tab.texts(css(".slots-ahead small")) }
-fn names_ahead(tab: BrowserTab) -> List<Text> { tab.texts(css(".slots-ahead b")) }
 
 test "a teacher plans the whole syllabus at once, and another copies that batch" {
   play(() => {
@@ -44,9 +42,7 @@ test "a teacher plans the whole syllabus at once, and another copies that batch"
 
 test "new dates are shown before they're saved, and a mistake can't be saved" {
   play(() => {
-    tab = planned_center().verma.open_plan()
-    tab.click("Manage Optics")
-    tab.click("Change dates")
+    tab = open_dates(planned_center().verma, "Optics")
     tab.type("First day", "2027-03-09")
     expect tab.is_visible("The chapter before it runs until Wed 10 Mar.")
       and tab.is_disabled("Save")
@@ -63,9 +59,7 @@ test "a chapter that's moved shows on a colleague's screen, where it can't be ch
   play(() => {
     center = planned_center()
     (tab, watching) = (center.verma.open_plan(), center.head.open_tab(center.verma.address()))
-    tab.press_in("Move Waves", "space")
-    tab.press("up")
-    tab.press("space")
+    nudge(tab, "Waves", "up")
     expect becomes_true(15s, () => names_ahead(watching) == ["Units", "Vectors", "Waves", "Optics"])
     expect dates_ahead(watching)[3] == "Mon 15 Mar – Sat 20 Mar · 6 class days"
     expect watching.is_visible("Only Verma can change this plan.")
@@ -118,9 +112,7 @@ test "a teacher is warned of what a delay costs each test, and the head gets the
     center = planned_center()
     _ = center.announced("Minor 1", 18, [center.units, center.vectors])
     _ = center.add_exam("Major 1", 21)
-    tab = center.iyer.open_plan()
-    tab.click("Manage Units")
-    tab.click("Change dates")
+    tab = open_dates(center.iyer, "Units")
     tab.type("Last day", "2027-03-08")
     expect tab.texts(css(".effect")) == [
       "Announced, and would be late for Minor 1: Vectors",
@@ -141,9 +133,7 @@ test "a teacher is warned of what a delay costs each test, and the head gets the
 // Iyer is about to make Waves late for the test on the 21st, and has typed a reason.
 fn explaining_a_delay(center: Center) -> BrowserTab {
   _ = center.announced("Major 1", 21, [center.waves])
-  tab = center.iyer.open_plan()
-  tab.click("Manage Waves")
-  tab.click("Change dates")
+  tab = open_dates(center.iyer, "Waves")
   tab.type("Last day", "2027-03-22")
   tab.type("Tell the academic head why", "Floods")
   tab
@@ -214,9 +204,7 @@ test "a move that would cost a test a chapter waits to be confirmed" {
     center = planned_center()
     _ = center.add_exam("Minor 1", 7)
     tab = center.verma.open_plan()
-    tab.press_in("Move Vectors", "space")
-    tab.press("up")
-    tab.press("space")
+    nudge(tab, "Vectors", "up")
     expect tab.texts(css(".effect")) == ["Would no longer qualify for Minor 1: Units"]
     expect center.verma.plan().slots[0].chapter == center.units
     tab.click("Move it")
@@ -262,13 +250,6 @@ fn halfway_through_units() -> Center {
   center.verma.plan_in_order([(center.units, 12), (center.vectors, 3), (center.optics, 6)])
   wait(24h * 7)
   center
-}
-
-// Moves a chapter one place "up" or "down".
-fn nudge(tab: BrowserTab, chapter: Str, direction: Str) {
-  tab.press_in("Move {chapter}", "space")
-  tab.press(direction)
-  tab.press("space")
 }
 
 fn move_optics_to_top(tab: BrowserTab) {

@@ -7,7 +7,7 @@ import ./account { joined }
 import ./center { center_with_series, planned_center }
 import ./main { play }
 import ./postponing { moves_read, test_days }
-import ./put_off_form { filled_form }
+import ./screens { filled_put_off_form }
 
 with scenarios, test_tabs
 
@@ -44,7 +44,7 @@ test "one opening of the form puts the tests off just once" (presses: [Press; 3]
   set_time_limit(5m)
   play(() => {
     (center, _) = center_with_series()
-    press_until_closed(filled_form(center), "Put off", presses)
+    press_until_closed(filled_put_off_form(center), "Put off", presses)
     expect test_days(center.head) == [14, 21, 28, 28] and moves_read(joined("riya")).size == 2
   })
 }

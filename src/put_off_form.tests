@@ -3,20 +3,12 @@ import test_tabs { becomes_true, BrowserTab, css }
 import server/scenarios { wait }
 import ./account { joined }
 import ./announcing { move_draft }
-import ./center { Center, center_with_series }
+import ./center { center_with_series }
 import ./main { play }
 import ./postponing { moves_read, test_days }
+import ./screens { filled_put_off_form }
 
 with scenarios, test_tabs
-
-// The head has asked for 7 days, from today.
-pub fn filled_form(center: Center) -> BrowserTab {
-  tab = center.head.open_tab("/tests")
-  tab.click("Put off tests")
-  tab.type("Days later", "7")
-  tab.type("Reason", "Heat wave")
-  tab
-}
 
 fn preview(tab: BrowserTab) -> List<Text> { tab.texts(css(".preview li, .preview p")) }
 
@@ -24,7 +16,7 @@ test "the head sees each test with both days, and then puts them off" {
   play(() => {
     (center, _) = center_with_series()
     expect not center.verma.client.open_tab("/tests").is_visible("Put off tests")
-    tab = filled_form(center)
+    tab = filled_put_off_form(center)
     expect tab.value("First day") == "2027-03-01"
     expect tab.is_visible("3 tests on or after that day would move.")
     expect preview(tab) == [
@@ -66,7 +58,7 @@ test "a form that's open at midnight goes by the new day" {
     (center, _) = center_with_series()
     _ = center.add_exam("Today", 1)
     wait(9h + 29m)
-    tab = filled_form(center)
+    tab = filled_put_off_form(center)
     expect preview(tab).size == 4
     wait(2m)
     expect tab.value("First day") == "2027-03-02" and preview(tab).size == 3
@@ -80,7 +72,7 @@ test "a form that's open at midnight goes by the new day" {
 test "the form says what's in the way" {
   play(() => {
     (center, _) = center_with_series()
-    tab = filled_form(center)
+    tab = filled_put_off_form(center)
     (field, typed, message): (Str, Str, Str) = each(
       ("Days later", "0", "Enter a number of days from 1 to 60."),
       ("Days later", "61", "Enter a number of days from 1 to 60."),
@@ -97,7 +89,7 @@ test "the form says what's in the way" {
 test "it's refused if a test has just moved, and a second try whose reply is lost moves them once" {
   play(() => {
     (center, series) = center_with_series()
-    tab = filled_form(center)
+    tab = filled_put_off_form(center)
     is_shown = each(false, true)
     if not is_shown { tab.set_network(:offline) }
     move_draft(center, series.minor_2, 13)
@@ -130,7 +122,7 @@ fn press_if_open(tab: BrowserTab) {
 test "however often it's pressed while replies are lost, the tests move once and the form closes" {
   play(() => {
     (center, _) = center_with_series()
-    tab = filled_form(center)
+    tab = filled_put_off_form(center)
     tab.set_network(:lost_reply(1000), only: each("", "/_calls/"))
     for _ in 0..each(1, 3) { press_if_open(tab) }
     tab.set_network(:ok)
@@ -155,7 +147,7 @@ test "however often it's pressed while replies are lost, the tests move once and
 test "if no try got through, one press once the network is back puts the tests off" {
   play(() => {
     (center, _) = center_with_series()
-    tab = filled_form(center)
+    tab = filled_put_off_form(center)
     is_offline = each(true, false)
     tab.set_network(if is_offline { :offline } else { :lost_request(1000) })
     press_if_open(tab)

@@ -1,4 +1,4 @@
-import test_tabs { BrowserTab, css }
+import test_tabs { css }
 import server/scenarios { TestClient, becomes_true, kill, start, wait }
 import ../share/calendar { march }
 import ../share/plan { slot }
@@ -11,13 +11,13 @@ import ./plans
 import ./main { play }
 import ./old_release { play_upgraded }
 import ./people { invited }
+import ./screens { flag_lines }
 import ./syllabus
 import ./state { Excuse, Holiday, Reason, put_plan, sample_state, units_on }
 import ./home
 
 with scenarios
 
-fn flags(tab: BrowserTab) -> List<Text> { tab.texts(css(".slips .finding b, .slips .finding p")) }
 fn count_for(person: TestClient) -> Int { person.send(Server.slips.count()) }
 
 test "a slip is flagged for the head and its own teacher, until the batch catches up"
@@ -26,25 +26,25 @@ test "a slip is flagged for the head and its own teacher, until the batch catche
     center = planned_center()
     id = center.announced("Major 1", 21, [center.units, center.optics, center.waves])
     (head, iyer) = (center.head.open_tab("/"), center.iyer.client.open_tab("/"))
-    expect flags(head).is_empty() and head.count(css(".flag-count")) == 0
+    expect flag_lines(head).is_empty() and head.count(css(".flag-count")) == 0
 
     center.iyer.slip(:reschedule(center.optics, march(8), march(15)))
     expected: List<Text> = [
       "Waves in Bhima (Iyer)",
       "It's on Major 1, Sun 21 Mar, but it finishes on Mon 22 Mar.",
     ]
-    expect becomes_true(15s, () => flags(head) == expected and flags(iyer) == expected)
+    expect becomes_true(15s, () => flag_lines(head) == expected and flag_lines(iyer) == expected)
     expect iyer.texts(css(".flag-count")) == ["1 flagged"]
-      and flags(center.iyer.open_plan()) == expected
+      and flag_lines(center.iyer.open_plan()) == expected
     expect head.is_visible("1 slipping") and not iyer.is_visible("Change the list or date")
 
     verma = center.verma.client.open_tab("/tests/{id}")
-    expect flags(verma).is_empty() and verma.is_visible("Listed, but late in Bhima (Iyer)")
+    expect flag_lines(verma).is_empty() and verma.is_visible("Listed, but late in Bhima (Iyer)")
     expect count_for(center.verma.client) == 0
     expect count_for(joined("riya")) fails e and e.kind is :forbidden
 
     center.iyer.change(:reschedule(center.waves, march(19), march(20)))
-    expect becomes_true(15s, () => flags(head).is_empty() and flags(iyer).is_empty())
+    expect becomes_true(15s, () => flag_lines(head).is_empty() and flag_lines(iyer).is_empty())
   })
 }
 
@@ -78,9 +78,9 @@ test "a chapter that isn't marked as taught is flagged on the test day, and not 
     wait(24h * 5 + 9h)  // It's half past eleven on Saturday night in Kota.
     center.verma.change(:finish(center.units, march(6)))
     tab = center.head.open_tab("/")
-    expect flags(tab).is_empty()
+    expect flag_lines(tab).is_empty()
     wait(1h)
-    expect flags(tab) == [
+    expect flag_lines(tab) == [
       "Units in Bhima (Iyer)",
       "It's on Minor 1, Sun 7 Mar, but it hasn't been marked as taught.",
     ]
@@ -94,7 +94,7 @@ test "a new batch raises a flag on an older release's test, for the head and the
     with test_tabs {
   play_upgraded(center => {
     batch = center.head.send(Server.batches.add("Sahadeva"))
-    expect flags(center.head.open_tab("/")) == [
+    expect flag_lines(center.head.open_tab("/")) == [
       "Units in Sahadeva (no teacher)",
       "It's on Major 1, Sun 21 Mar, but it isn't in the plan.",
     ]
@@ -143,7 +143,7 @@ test "after a course changes hands, a reason keeps its giver's name, and the new
     center.head.send(Server.batches.assign(center.verma.batch, center.physics, center.iyer.id))
 
     iyer = center.iyer.client
-    expect flags(iyer.open_tab("/"))[0] == "Optics in Arjuna (Iyer)"
+    expect flag_lines(iyer.open_tab("/"))[0] == "Optics in Arjuna (Iyer)"
     for reply in [
       iyer.post_call(Server.home.page()),
       iyer.post_call(Server.exams.page(id)),
@@ -153,7 +153,7 @@ test "after a course changes hands, a reason keeps its giver's name, and the new
     }
 
     head = center.head.open_tab("/")
-    expect flags(head)[0] == "Optics in Arjuna (Iyer)"
+    expect flag_lines(head)[0] == "Optics in Arjuna (Iyer)"
     expect head.texts(css(".slips .reason")) == ["Verma: I was ill"]
   })
 }

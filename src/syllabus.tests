@@ -3,6 +3,7 @@ import server/scenarios
 import ./account { signed_in }
 import ./jee
 import ./main { play }
+import ./screens { nudge }
 
 with scenarios
 
@@ -28,9 +29,7 @@ test "the head pastes in a subject's chapters, and then edits, moves and removes
     tab.click("Manage Units")
     tab.click("Remove")
     tab.click("Remove chapter")
-    tab.press_in("Move Waves", "space")
-    tab.press("up")
-    tab.press("space")
+    nudge(tab, "Waves", "up")
     tab.reload()
     expect tab.texts(css(".chapter-name")) == ["Waves", "Ray Optics"]
   })

@@ -8,11 +8,10 @@ import ../share/changes { Addition }
 import ./account { joined }
 import ./batches
 import ./center { Center, center_with_series, new_batch, Teaching, unplanned_center }
-import ./falling_behind { flags_for }
 import ./holidays
 import ./main { play }
-import ./planning { dates_ahead }
 import ./postponing { putting_off }
+import ./screens { dates_ahead, first_screen_flag_lines, open_dates }
 
 with scenarios, test_tabs
 
@@ -20,15 +19,13 @@ test "a mistyped year shows in the preview, the plan, the flag and the test's ta
   set_time_limit(2m)
   play(() => {
     (center, series) = center_with_series()
-    tab = center.verma.open_plan()
-    tab.click("Manage Optics")
-    tab.click("Change dates")
+    tab = open_dates(center.verma, "Optics")
     tab.type("Last day", "2028-03-20")
     expect tab.texts(css(".new-dates li")) == ["Optics Mon 15 Mar – Mon 20 Mar 2028"]
     tab.type("Tell the academic head why", "Floods")
     tab.click("Save")
     expect dates_ahead(tab)[2] == "Mon 15 Mar – Mon 20 Mar 2028 · 319 class days"
-    expect flags_for(center.head)[1]
+    expect first_screen_flag_lines(center.head)[1]
       == "It's on Major 1, Sun 21 Mar, but it finishes on Mon 20 Mar 2028."
     expect center.head.open_tab("/tests/{series.major}").texts(css("a.finish.late"))
       == ["Mon 20 Mar 2028"]
@@ -90,11 +87,9 @@ fn all_screens(center: Center, id: Str) -> List<Text> {
   (head, address) = (center.head, center.verma.address())
   announcing = head.open_tab("/tests/{id}/announce")
   announcing.type("Test day", "2029-01-07")
-  plan = center.verma.open_plan()
+  plan = open_dates(center.verma, "Vectors")
   tip = plan.attribute(css(".lane-name[aria-current] + .lane .bar", text: "Vectors"), "data-tip")
     else never
-  plan.click("Manage Vectors")
-  plan.click("Change dates")
   plan.type("Last day", "2028-01-20")
   ["/", "/tests", "/tests/{id}", address].map(it => head.open_tab(it).screen()) + [
     center.verma.client.open_tab("/").screen(),
