@@ -5,12 +5,11 @@ import server/scenarios { becomes_true, wait }
 import ../share/calendar { march }
 import ./account { joined }
 import ./batches
-import ./center { Center, phased_center, phased_major, planned_center }
+import ./center { phased_center, phased_major, planned_center }
 import ./main { play }
 import ./people { invited }
 import ./screens { choose_sitter }
 import ./slips
-import ./syllabus
 
 with scenarios
 
@@ -246,24 +245,13 @@ test "the head cancels a test, with a reason" with test_tabs {
 
 // ## When things change while the form is open
 
-pub fn move_draft(center: Center, id: Str, day: Int) {
-  was = center.exam(id).details
-  moving = Edit.of(was, ExamDetails { ..was, date: march(day) })
-  _ = center.head.send(Server.exams.edit_draft(id, moving))
-}
-
-pub fn drop_from_syllabus(center: Center, chapter: Str) {
-  for teacher in [copy center.verma, copy center.iyer] { teacher.change(:remove(chapter)) }
-  center.head.send(Server.syllabus.remove_chapter(center.physics, chapter))
-}
-
 test "the form says so if it would move a test back from the day that it's just been given"
     with test_tabs {
   play(() => {
     center = planned_center()
     id = center.add_exam("Major 1", 21)
     tab = center.head.open_tab("/tests/{id}/announce")
-    move_draft(center, id, 28)
+    center.move_draft(id, 28)
     wait(15s)
     expect tab.texts(css(".differences p")) == ["Moving from Sun 28 Mar to Sun 21 Mar"]
   })
@@ -289,7 +277,7 @@ test "a ticked chapter that leaves the syllabus doesn't stop the rest from being
     center = planned_center()
     id = center.add_exam("Major 1", 21)
     tab = center.head.open_tab("/tests/{id}/announce")
-    drop_from_syllabus(center, center.waves)
+    center.drop_from_syllabus(center.waves)
     wait(15s)
     tab.click("Announce 3 chapters")
     expect center.exam(id).listed == [center.units, center.vectors, center.optics]

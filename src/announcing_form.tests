@@ -4,7 +4,6 @@
 import test_tabs { BrowserTab, css }
 import server/scenarios { wait }
 import ../share/calendar { day_text, march }
-import ./announcing { drop_from_syllabus, move_draft }
 import ./center { Center, planned_center }
 import ./exams
 import ./main { play }
@@ -44,10 +43,10 @@ test "the form is true of the center as it is now, and students get what it show
           typed = day
         }
         :move_test(day) => {
-          move_draft(center, id, day)
+          center.move_draft(id, day)
           saved = day
         }
-        :drop(topic) => drop_from_syllabus(center, chapter_id(center, topic.name) else continue)
+        :drop(topic) => center.drop_from_syllabus(chapter_id(center, topic.name) else continue)
         :put_off(topic) =>
           center.iyer.change(:move(chapter_id(center, topic.name) else continue, none))
       }

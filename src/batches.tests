@@ -4,10 +4,10 @@ import ../share/calendar { march }
 import ./account { joined, signed_in }
 import ./center { planned_center }
 import ./main { play }
-import ./notices { board_for }
 import ./old_release { play_upgraded }
 import ./people { invited }
 import ./exams
+import ./replies { board_for }
 
 with scenarios
 

@@ -1,9 +1,10 @@
-// The small center that most scenes start from. A scene begins on Monday 1 March 2027, and these
-// are the days of March on which its physics is taught:
+// The small center that most scenes start from, and the calls that change it. Scenes read it with
+// replies.tests and screens.tests. Each begins on Monday 1 March 2027, and these are the days of
+// March on which its physics is taught:
 //
 //     Arjuna (Verma)   Units 1-6   Vectors 8-10   Optics 11-17   Waves 18-20
 //     Bhima (Iyer)     Units 1-6   Optics 8-13    Vectors 15-17  Waves 18-20
-import calls { CallError, Edit, ExportCall, Seen }
+import calls { Edit, ExportCall, Seen }
 import test_tabs { BrowserTab }
 import server/scenarios { TestClient }
 import ../share/calendar { march }
@@ -13,8 +14,10 @@ import ./account { signed_in }
 import ./announcing { Proposal }
 import ./batches
 import ./exams
+import ./holidays
 import ./people { invited }
 import ./plans
+import ./postponing { Days }
 import ./snapshot { Exam, ExamDetails }
 import ./state { Name, Reason }
 import ./syllabus
@@ -140,6 +143,13 @@ pub fn Center.add_exam(self, name: Name, day: Int, batch_ids: List<Text>? = none
 
 pub fn Center.exam(self, id: Str) -> Exam { @head.send(Server.exams.page(id)).summary.exam }
 
+// Gives a test that hasn't been announced another day of March.
+pub fn Center.move_draft(self, id: Str, day: Int) {
+  was = @exam(id).details
+  moving = Edit.of(was, ExamDetails { ..was, date: march(day) })
+  _ = @head.send(Server.exams.edit_draft(id, moving))
+}
+
 // The call that announces these chapters for a test as it is now. `day` moves the test, and
 // `batch_ids` changes who sits it.
 pub fn Center.announcing(
@@ -173,6 +183,38 @@ pub fn Center.announced(
   id
 }
 
+// The call that puts off the tests as they are now, from this day of March, for anyone to send.
+// Unless it's given an `opening`, it's from a form that has just been opened.
+pub fn putting_off(
+  head: TestClient,
+  first: Int,
+  days: Days,
+  reason: Reason = "Heat wave",
+  opening: Int? = none,
+) -> ExportCall<()> {
+  shown = head.send(Server.exams.list()).upcoming
+    .filter(it => it.exam.details.date >= march(first))
+    .map(it => postponing.as_shown(it.exam))
+  number = opening else Random.below(1 << 50)
+  Server.postponing.put_off(number, Seen.of(shown), march(first), days, reason)
+}
+
+// Closes the center on these days of March.
+pub fn Center.add_holiday(self, first: Int, last: Int) {
+  @head.send(Server.holidays.add("Floods", march(first), march(last)))
+}
+
+pub fn Center.remove_first_holiday(self) {
+  @head.send(Server.holidays.remove(@head.send(Server.holidays.list())[0].id))
+}
+
+// Both teachers take the chapter out of their plans, and then the head removes it.
+pub fn Center.drop_from_syllabus(self, chapter: Str) {
+  for teacher in [copy @verma, copy @iyer] { teacher.change(:remove(chapter)) }
+  @head.send(Server.syllabus.remove_chapter(@physics, chapter))
+}
+
+// Adds a batch, and invites a teacher for its subject.
 pub fn new_batch(head: TestClient, name: Str, subject: Str, teacher: Str) -> Teaching {
   batch = head.send(Server.batches.add(name))
   (client, id) = invited(teacher, :teacher)

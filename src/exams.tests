@@ -1,25 +1,20 @@
 import server/scenarios { wait }
 import ../share/calendar { march }
 import ./account { joined }
-import ./center { Center, new_batch, planned_center }
+import ./center { new_batch, planned_center }
 import ./main { play }
+import ./replies { not_qualifying }
 
 with scenarios
-
-// Each chapter that doesn't qualify, with the batches that hold it back.
-fn held(center: Center, exam: Str) -> List<Text> {
-  center.head.send(Server.exams.page(exam)).subjects[0].chapters
-    .filter(chapter => chapter.verdict is not :qualifies)
-    .map(chapter => "{chapter.name}: {chapter.holders.map(it => it.batch).join(", ")}")
-}
 
 test "each chapter that doesn't qualify names the batches that hold it back" {
   play(() => {
     center = planned_center()
-    expect held(center, center.add_exam("Minor 1", 14))
+    expect not_qualifying(center, center.add_exam("Minor 1", 14))
       == ["Vectors: Bhima", "Optics: Arjuna", "Waves: Arjuna, Bhima"]
-    expect held(center, center.add_exam("On the last day of Waves", 20)) == ["Waves: Arjuna, Bhima"]
-    expect held(center, center.add_exam("The day after", 21)).is_empty()
+    expect not_qualifying(center, center.add_exam("On the last day of Waves", 20))
+      == ["Waves: Arjuna, Bhima"]
+    expect not_qualifying(center, center.add_exam("The day after", 21)).is_empty()
   })
 }
 
@@ -28,9 +23,9 @@ test "a new batch holds everything back until it has a plan" {
     center = planned_center()
     exam = center.add_exam("Major 1", 21)
     rao = new_batch(center.head, "Nakula", center.physics, "Rao")
-    expect held(center, exam).size == 4
+    expect not_qualifying(center, exam).size == 4
     rao.plan_in_order([(center.waves, 3), (center.units, 6), (center.vectors, 3)])
-    expect held(center, exam) == ["Optics: Nakula"]
+    expect not_qualifying(center, exam) == ["Optics: Nakula"]
   })
 }
 

@@ -9,10 +9,9 @@ import ./account { joined }
 import ./center { Center, center_with_series, planned_center }
 import ./exams
 import ./main { play }
+import ./replies { expected_days, flagged_chapters }
 import ./screens { open_dates }
-import ./sitting { flags_of }
 import ./people { invited }
-import ./plans
 import ./state { put_plan, sample_state }
 
 with scenarios
@@ -68,12 +67,6 @@ test "a holiday that makes no sense is refused, and so is a teacher's" {
 
 // ## Days that have gone
 
-// The days of March on which Arjuna's chapters are expected to end.
-fn expected_days(center: Center) -> List<Int> {
-  center.head.send(Server.plans.page(center.verma.batch, center.physics)).course.forecast.chapters
-    .map(it => time.days_between(march(0), it.ends))
-}
-
 const four_flags: List<Text> = [
   "Units in Arjuna", "Units in Bhima", "Vectors in Bhima", "Optics in Arjuna",
 ]
@@ -83,7 +76,7 @@ fn reopened_center() -> Center {
   (center, _) = center_with_series()
   center.head.send(Server.holidays.add("Heat wave", march(2), march(8)))
   wait(24h * 5)
-  expect expected_days(center) == [13, 20, 27] and flags_of(center.head) == four_flags
+  expect expected_days(center) == [13, 20, 27] and flagged_chapters(center.head) == four_flags
   center
 }
 
@@ -91,10 +84,10 @@ test "a closure that's recorded afterward brings back its flags and days" {
   play(() => {
     center = reopened_center()
     (head, saved) = (center.head, [center.verma.plan(), center.iyer.plan()])
-    head.send(Server.holidays.remove(head.send(Server.holidays.list())[0].id))
-    expect flags_of(head).is_empty()
+    center.remove_first_holiday()
+    expect flagged_chapters(head).is_empty()
     head.send(Server.holidays.add("Heat wave", march(2), march(5)))
-    expect expected_days(center) == [11, 18, 25] and flags_of(head) == four_flags
+    expect expected_days(center) == [11, 18, 25] and flagged_chapters(head) == four_flags
     expect [center.verma.plan(), center.iyer.plan()] == saved
   })
 }
@@ -108,11 +101,11 @@ test "the head cuts a closure short in one step, and can still remove it" with t
     tab.type("Last day", "2027-03-05")
     tab.click("Save")
     expect tab.texts(css(".holidays li")) == ["Heat wave Tue 2 Mar – Fri 5 Mar"]
-    expect expected_days(center) == [11, 18, 25] and flags_of(center.head) == four_flags
+    expect expected_days(center) == [11, 18, 25] and flagged_chapters(center.head) == four_flags
     expect [center.verma.plan(), center.iyer.plan()] == saved
 
     tab.click("Remove Heat wave")
-    expect flags_of(center.head).is_empty()
+    expect flagged_chapters(center.head).is_empty()
   })
 }
 

@@ -5,20 +5,11 @@ import ../share/calendar { march }
 import ./account { joined }
 import ./center { Center, center_with_series, one_batch_center }
 import ./exams
-import ./holidays
 import ./main { play }
+import ./replies { flagged_chapters }
 import ./screens { dates_ahead, first_screen_flag_lines, nudge, open_dates }
-import ./sitting { flags_of }
 
 with scenarios, test_tabs
-
-fn Center.add_holiday(self, first: Int, last: Int) {
-  @head.send(Server.holidays.add("Floods", march(first), march(last)))
-}
-
-fn Center.remove_holiday(self) {
-  @head.send(Server.holidays.remove(@head.send(Server.holidays.list())[0].id))
-}
 
 fn Center.reasons(self) -> List<Text> { @head.open_tab("/").texts(css(".slips q")) }
 
@@ -40,7 +31,7 @@ test "a chapter that a holiday covers runs on, and no plan or list changes" {
     ]
     expect center.verma.plan() == plan and student.open_tab("/").screen() == board
 
-    center.remove_holiday()
+    center.remove_first_holiday()
     expect first_screen_flag_lines(center.head).is_empty()
   })
 }
@@ -146,7 +137,7 @@ test "saving a chapter's dates untouched changes nothing" {
     tab.click("Save")
     expect tab.count(css("dialog")) == 0
     expect dates_ahead(tab)[1] == "Mon 8 Mar – Sat 13 Mar (expected Sat 20 Mar) · 6 class days"
-    expect flags_of(center.head) == ["Vectors in Bhima", "Optics in Arjuna"]
+    expect flagged_chapters(center.head) == ["Vectors in Bhima", "Optics in Arjuna"]
     expect center.verma.plan() == before
   })
 }
@@ -223,7 +214,7 @@ test "a teacher keeps a chapter's dates and gives up its lost days, which clears
     tab.click("Save")
     expect dates_ahead(tab)[1..]
       == ["Mon 8 Mar – Sat 13 Mar · 4 class days", "Mon 15 Mar – Sat 20 Mar · 6 class days"]
-    expect flags_of(center.head) == ["Vectors in Bhima"]
+    expect flagged_chapters(center.head) == ["Vectors in Bhima"]
   })
 }
 

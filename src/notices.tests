@@ -1,7 +1,7 @@
 // What a student sees.
 import calls { Edit, Seen }
 import test_tabs { css }
-import server/scenarios { TestClient, anonymous, becomes_true, wait }
+import server/scenarios { anonymous, becomes_true, wait }
 import ../share/calendar { march }
 import ./account { joined }
 import ./announcing
@@ -10,16 +10,12 @@ import ./center { phased_major, planned_center, rename_batch }
 import ./home
 import ./main { play }
 import ./old_release { play_upgraded }
+import ./replies { board_for }
 import ./slips
 import ./exams
 import ./syllabus { ChapterDetails }
 
 with scenarios
-
-pub fn board_for(student: TestClient) -> Board {
-  :board(shown) = student.send(Server.home.page()) else panic("that isn't a student")
-  shown
-}
 
 test "a student sees the announced tests in order of date, and no others" with test_tabs {
   play(() => {

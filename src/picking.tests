@@ -4,7 +4,7 @@ import server/scenarios { checkpoint }
 import ./account { joined }
 import ./center { Center, center_with_series, new_batch, Series }
 import ./main { play }
-import ./notices { board_for }
+import ./replies { board_for }
 import ./syllabus
 
 with scenarios, test_tabs

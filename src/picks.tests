@@ -9,8 +9,8 @@ import ./center { phased_major, rename_batch }
 import ./exams
 import ./home
 import ./main { play }
-import ./notices { board_for }
 import ./old_release { play_upgraded }
+import ./replies { board_for }
 
 with scenarios, test_tabs
 

@@ -123,7 +123,7 @@ fn save(
   }
 }
 
-fn as_shown(exam: Exam) -> Moving {
+pub fn as_shown(exam: Exam) -> Moving {
   ExamDetails { name, date, .. } = exam.details
   Moving { id: exam.id, name, date, is_announced: exam.status is :announced }
 }

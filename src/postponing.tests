@@ -1,55 +1,19 @@
-import calls { Edit, ExportCall, Seen }
+import calls { Edit, Seen }
 import tasks
-import server/scenarios { TestClient, kill, start, wait }
+import server/scenarios { kill, start, wait }
 import ../share/calendar { march }
 import ./account { joined }
-import ./announcing { move_draft }
 import ./batches
-import ./center { center_with_series, new_batch, rename_batch }
+import ./center { center_with_series, new_batch, putting_off, rename_batch }
 import ./exams
 import ./holidays
 import ./main { play }
-import ./notices { board_for }
 import ./old_release { play_upgraded }
 import ./people { invited }
-import ./sitting { flags_of }
+import ./replies { board_for, flagged_chapters, moves_read, test_days }
 import ./syllabus
 
 with scenarios
-
-// The call that puts off the tests as they are now, from this day of March, for anyone to send.
-// Unless it's given an `opening`, it's from a form that has just been opened.
-pub fn putting_off(
-  head: TestClient,
-  first: Int,
-  days: Days,
-  reason: Reason = "Heat wave",
-  opening: Int? = none,
-) -> ExportCall<()> {
-  shown = head.send(Server.exams.list()).upcoming
-    .filter(it => it.exam.details.date >= march(first))
-    .map(it => as_shown(it.exam))
-  number = opening else Random.below(1 << 50)
-  Server.postponing.put_off(number, Seen.of(shown), march(first), days, reason)
-}
-
-// Each test's day, counted as a day of March. The coming tests are first.
-pub fn test_days(head: TestClient) -> List<Int> {
-  list = head.send(Server.exams.list())
-  (list.upcoming.map(it => it.exam) + list.past).map(
-    exam => time.days_between(march(0), exam.details.date)
-  )
-}
-
-// Each change that a student reads, other than a cancellation.
-pub fn moves_read(student: TestClient) -> List<Text> {
-  board_for(student).upcoming.flat_map(notice => {
-    notice.updates.filter(it => not it.is_cancellation).map(update => {
-      (from, to) = update.moved else panic("it should have moved")
-      "{notice.name}: {day_text(from, march(1))} to {day_text(to, march(1))}, {update.reason}"
-    })
-  })
-}
 
 test "every test moves but a canceled one, and students read one change on each that they see" {
   play(() => {
@@ -89,10 +53,10 @@ test "putting tests off by a holiday's length clears its flags, and changes no p
     (head, plans) = (center.head, [center.verma.plan(), center.iyer.plan()])
     head.send(Server.holidays.add("Heat wave", march(8), march(13)))
     days_off = head.send(Server.holidays.list())
-    expect flags_of(head) == ["Vectors in Bhima", "Optics in Arjuna"]
+    expect flagged_chapters(head) == ["Vectors in Bhima", "Optics in Arjuna"]
 
     head.send(putting_off(head, 8, 7))
-    expect test_days(head) == [7, 21, 28, 28] and flags_of(head).is_empty()
+    expect test_days(head) == [7, 21, 28, 28] and flagged_chapters(head).is_empty()
     expect [center.verma.plan(), center.iyer.plan()] == plans
     expect head.send(Server.holidays.list()) == days_off
   })
@@ -241,7 +205,7 @@ test "it's refused if the tests or their days aren't those that the head saw" {
     ((center, series), riya) = (center_with_series(), joined("riya"))
     (head, call) = (center.head, putting_off(center.head, 8, 7))
     match each(0..6) {
-      0 => move_draft(center, series.minor_2, 13)
+      0 => center.move_draft(series.minor_2, 13)
       1 => _ = center.add_exam("Another", 40)
       2 => head.send(Server.exams.delete_draft(Seen.of(center.exam(series.minor_2))))
       3 => head.send(Server.announcing.cancel(Seen.of(center.exam(series.major)), "Floods"))
@@ -261,7 +225,7 @@ test "a list that has changed since the head looked is kept, and an earlier test
     (center, series) = center_with_series()
     call = putting_off(center.head, 15, 7)
     center.head.send(center.announcing(series.major, [center.units], reason: "Shorter"))
-    move_draft(center, series.minor_2, 13)
+    center.move_draft(series.minor_2, 13)
     center.head.send(call)
     expect test_days(center.head) == [7, 13, 28, 28]
     expect center.exam(series.major).listed == [center.units]

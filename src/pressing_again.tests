@@ -6,7 +6,7 @@ import server/scenarios { wait }
 import ./account { joined }
 import ./center { center_with_series, planned_center }
 import ./main { play }
-import ./postponing { moves_read, test_days }
+import ./replies { moves_read, test_days }
 import ./screens { filled_put_off_form }
 
 with scenarios, test_tabs

@@ -2,10 +2,9 @@
 import test_tabs { becomes_true, BrowserTab, css }
 import server/scenarios { wait }
 import ./account { joined }
-import ./announcing { move_draft }
 import ./center { center_with_series }
 import ./main { play }
-import ./postponing { moves_read, test_days }
+import ./replies { moves_read, test_days }
 import ./screens { filled_put_off_form }
 
 with scenarios, test_tabs
@@ -92,7 +91,7 @@ test "it's refused if a test has just moved, and a second try whose reply is los
     tab = filled_put_off_form(center)
     is_shown = each(false, true)
     if not is_shown { tab.set_network(:offline) }
-    move_draft(center, series.minor_2, 13)
+    center.move_draft(series.minor_2, 13)
     if is_shown { wait(15s) }
     expect preview(tab)[1].contains("Sat 13 Mar") == is_shown
     tab.set_network(:ok)

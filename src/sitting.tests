@@ -7,27 +7,15 @@ import ../share/calendar { march }
 import ../share/changes { Change }
 import ./announcing
 import ./batches
-import ./center { Center, phased_center, phased_major, rename_batch }
+import ./center { phased_center, phased_major, rename_batch }
 import ./exams
-import ./home
 import ./main { play }
 import ./old_release { play_upgraded }
 import ./plans
+import ./replies { flagged_chapters, not_qualifying }
 import ./snapshot { ExamDetails }
 
 with scenarios
-
-pub fn flags_of(person: TestClient) -> List<Text> {
-  :desk(desk) = person.send(Server.home.page()) else panic("they're one of the faculty")
-  desk.slips.map(slip => "{slip.chapter} in {slip.batch}")
-}
-
-// Each chapter that doesn't qualify, with the batches that hold it back.
-fn Center.held(self, id: Str) -> List<Text> {
-  @head.send(Server.exams.page(id)).subjects[0].chapters
-    .filter(chapter => chapter.verdict is not :qualifies)
-    .map(chapter => "{chapter.name}: {chapter.holders.map(it => it.batch).join(", ")}")
-}
 
 test "a test's verdicts, table and swaps go by the batches that the head picks" with test_tabs {
   play(() => {
@@ -94,14 +82,14 @@ test "the faculty read a batch's present name, or its last announced one once it
 test "a new batch doesn't sit a test that's been announced, but holds back one that hasn't" {
   play(() => {
     (center, _, major) = phased_major()
-    expect flags_of(center.head).is_empty()
+    expect flagged_chapters(center.head).is_empty()
     (second, third) = (center.announced("Second", 21, [center.units]), center.add_exam("Third", 28))
     _ = center.head.send(Server.batches.add("Sahadeva"))
 
-    expect flags_of(center.head).is_empty() and center.held(major).is_empty()
+    expect flagged_chapters(center.head).is_empty() and not_qualifying(center, major).is_empty()
     expect center.head.send(Server.exams.page(second)).batches.map(it => it.name)
       == ["Arjuna", "Bhima", "Nakula"]
-    expect center.held(third)
+    expect not_qualifying(center, third)
       == ["Units: Sahadeva", "Vectors: Sahadeva", "Optics: Nakula, Sahadeva"]
   })
 }
@@ -113,13 +101,13 @@ test "dropping a late batch clears its flag, and it then owes that test nothing"
     late = Change.reschedule(center.vectors, march(15), march(22))
     expect iyer.change(late) fails e and e.message.ends_with("so it needs a reason.")
     iyer.slip(late)
-    expect flags_of(head) == ["Vectors in Bhima"]
+    expect flagged_chapters(head) == ["Vectors in Bhima"]
 
     alone: List<Text> = [center.verma.batch]
     expect head.send(center.announcing(id, chapters, batch_ids: alone)) fails e
       and e.field == "reason"
     head.send(center.announcing(id, chapters, reason: "Bhima will sit it later", batch_ids: alone))
-    expect flags_of(head).is_empty() and flags_of(iyer.client).is_empty()
+    expect flagged_chapters(head).is_empty() and flagged_chapters(iyer.client).is_empty()
     page = iyer.client.send(Server.plans.page(iyer.batch, center.physics))
     expect page.stakes.is_empty() and page.swaps.is_empty()
 
@@ -135,7 +123,7 @@ test "a batch that's added to a test has to be ready for it, and then owes it a 
     (center, rao, id) = phased_major()
     late = Change.reschedule(center.units, march(15), march(22))
     rao.change(late)
-    expect flags_of(center.head).is_empty()
+    expect flagged_chapters(center.head).is_empty()
     rao.change(:reschedule(center.units, march(15), march(20)))
 
     all = center.first_two_batches() + [rao.batch]
@@ -149,8 +137,8 @@ test "a batch that's added to a test has to be ready for it, and then owes it a 
     expect rao.change(late) fails e
       and e.message == "That makes Units late for Major 1, so it needs a reason."
     rao.slip(late)
-    expect flags_of(center.head) == ["Units in Nakula"]
-      and flags_of(rao.client) == ["Units in Nakula"]
+    expect flagged_chapters(center.head) == ["Units in Nakula"]
+      and flagged_chapters(rao.client) == ["Units in Nakula"]
   })
 }
 

@@ -10,13 +10,12 @@ import ../share/plan { Plan, Slot }
 import ./account { joined }
 import ./announcing
 import ./batches
-import ./center { Center, planned_center, Teaching }
+import ./center { Center, planned_center, putting_off, Teaching }
 import ./exams
 import ./holidays
 import ./home
 import ./main { play }
 import ./picks
-import ./postponing { putting_off }
 import ./slips
 import ./state { Reason }
 

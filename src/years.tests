@@ -7,10 +7,9 @@ import ../share/calendar { march }
 import ../share/changes { Addition }
 import ./account { joined }
 import ./batches
-import ./center { Center, center_with_series, new_batch, Teaching, unplanned_center }
+import ./center { Center, center_with_series, new_batch, putting_off, Teaching, unplanned_center }
 import ./holidays
 import ./main { play }
-import ./postponing { putting_off }
 import ./screens { dates_ahead, first_screen_flag_lines, open_dates }
 
 with scenarios, test_tabs
