@@ -59,7 +59,7 @@ That a removed batch leaves no plans or teachers, and that a change of holidays 
 - That an announcement has every batch that the head chose, and every chapter, under its name in the syllabus. The proofs go by ids. src/announcing_form.tests changes things while the form is open, and compares what it shows with what students get.
 - That every swap is found. src/every_swap.tests makes each swap in turn, in drawn centers that have announced chapters, tests for chosen batches, prerequisites, gaps, shared days, and holidays that came or went after the planning.
 - That a chapter gets the right number of class days when it's added, its dates are typed or it gives days up, and that a drag asks first if it delays the chapter under way.
-- That no key in a box that picks batches or chapters sends its form. src/picking.tests presses drawn keys in each.
+- That no key in a box that picks batches or chapters sends its form. src/form_keys.tests presses drawn keys in each.
 - That a day in another year is shown with its year. src/years.tests reads the screens and refusals before and after a new year.
 - Which three tests are on a first screen.
 - That only the head sees email addresses or changes roles, that someone who stops teaching loses their courses, and that a chapter stays in the syllabus while it's in a plan.

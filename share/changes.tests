@@ -162,21 +162,38 @@ test "a day that a holiday took isn't won back by sharing one with the next chap
 
 type Letter = a | b | c | d | e
 type Day = Int where 0 <= it <= 30
-data Step { kind: Int where 0 <= it <= 8, first: Letter, second: Letter, from: Day, to: Day }
+
+type Kind =
+  | add
+  | move
+  | swap
+  | reschedule
+  | finish
+  | finish_overdue
+  | reopen
+  | remove
+  | give_up_days
+
+data Step { kind: Kind, first: Letter, second: Letter, from: Day, to: Day }
 
 fn change_for(step: Step) -> Change {
   (first, second) = (step.first.name, step.second.name)
   match step.kind {
-    0 => :add([Addition { chapter: first, days: 3 }], march(step.from + 15))
-    1 => :move(first, second)
-    2 => :swap(first, second)
-    3 => :reschedule(first, march(step.from), march(step.from + step.to % 8))
-    4 => :finish(first, march(step.to))
-    5 => :finish_overdue
-    6 => :reopen(first)
-    7 => :remove(first)
-    else => :give_up_days(first)
+    :add => :add([Addition { chapter: first, days: 3 }], march(step.from + 15))
+    :move => :move(first, second)
+    :swap => :swap(first, second)
+    :reschedule => :reschedule(first, march(step.from), march(step.from + step.to % 8))
+    :finish => :finish(first, march(step.to))
+    :finish_overdue => :finish_overdue
+    :reopen => :reopen(first)
+    :remove => :remove(first)
+    :give_up_days => :give_up_days(first)
   }
+}
+
+// Whether it may resize, reopen or drop the chapter that it names.
+fn alters_own_chapter(kind: Kind) -> Bool {
+  kind is :reschedule | :finish | :reopen | :remove | :give_up_days
 }
 
 test "no change muddles a plan, rewrites what was taught, or resizes another chapter" (
@@ -190,7 +207,7 @@ test "no change muddles a plan, rewrites what was taught, or resizes another cha
     expect changed.is_in_order()
     expect changed.slots.all(it => not it.is_taught or it.ends <= today)
     for before in plan.slots {
-      if before.chapter == step.first.name and step.kind is 3 | 4 | 6 | 7 | 8 { continue }
+      if before.chapter == step.first.name and alters_own_chapter(step.kind) { continue }
       now = changed.slot_of(before.chapter) else panic("a chapter was lost")
       expect length_of(now, calendar) == length_of(before, calendar)
       expect not before.is_taught or now == before

@@ -1,4 +1,4 @@
-// The boxes in a form that pick batches or chapters.
+// No key sends a form from a box that picks batches or chapters.
 import test_tabs { BrowserTab, css }
 import server/scenarios { checkpoint }
 import ./account { joined }
