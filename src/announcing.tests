@@ -5,10 +5,11 @@ import server/scenarios { becomes_true, wait }
 import ../share/calendar { march }
 import ./account { joined }
 import ./batches
-import ./center { phased_center, phased_major, planned_center }
+import ./center { center_with_series, phased_center, phased_major, planned_center }
 import ./main { play }
 import ./people { invited }
-import ./screens { choose_sitter }
+import ./replies { flagged_chapters }
+import ./screens { choose_sitter, notice_lines }
 import ./slips
 
 with scenarios
@@ -184,6 +185,25 @@ test "a late chapter stops a new announcement until it's unticked or the test is
     expect center.exam(id).listed == [center.vectors, center.optics, center.waves]
     expect tab.is_visible("Moved from Sun 21 Mar to Sun 28 Mar")
     expect tab.is_visible("It used to be called Major 1")
+  })
+}
+
+test "ticking all that qualify takes the flagged chapters off a list" with test_tabs {
+  set_time_limit(2m)
+  play(() => {
+    (center, series) = center_with_series()
+    center.add_holiday(10, 11)
+    expect flagged_chapters(center.head) == ["Vectors in Bhima", "Optics in Arjuna"]
+    tab = center.head.open_tab("/tests/{series.major}")
+    tab.click("Announce a change…")
+    tab.click("Tick all that qualify")
+    expect tab.texts(css(".differences p")) == ["Removing Vectors; Optics"]
+    tab.type("Why it's changing", "Holi")
+    tab.click("Announce 1 chapter")
+
+    expect flagged_chapters(center.head).is_empty()
+    expect notice_lines(joined("riya"), "Major 1")
+      == ["Removed: Vectors (Physics); Optics (Physics)", "Holi", "Units"]
   })
 }
 

@@ -65,6 +65,17 @@ test "a holiday that makes no sense is refused, and so is a teacher's" {
   })
 }
 
+test "a day that two holidays share counts once, and stays a holiday when one is removed" {
+  play(() => {
+    (center, _) = center_with_series()
+    center.add_holiday(8, 10)
+    center.add_holiday(10, 11)
+    expect expected_days(center) == [6, 18, 25]
+    center.remove_first_holiday()
+    expect expected_days(center) == [6, 16, 23]
+  })
+}
+
 // ## Days that have gone
 
 const four_flags: List<Text> = [

@@ -2,12 +2,13 @@
 import test_tabs { css }
 import server/scenarios { wait }
 import ../share/calendar { march }
+import ../share/plan { slot }
 import ./account { joined }
 import ./center { Center, center_with_series, one_batch_center }
 import ./exams
 import ./main { play }
 import ./replies { flagged_chapters }
-import ./screens { dates_ahead, first_screen_flag_lines, nudge, open_dates }
+import ./screens { dates_ahead, first_screen_flag_lines, names_ahead, nudge, open_dates }
 
 with scenarios, test_tabs
 
@@ -214,6 +215,24 @@ test "a teacher keeps a chapter's dates and gives up its lost days, which clears
     tab.click("Save")
     expect dates_ahead(tab)[1..]
       == ["Mon 8 Mar – Sat 13 Mar · 4 class days", "Mon 15 Mar – Sat 20 Mar · 6 class days"]
+    expect flagged_chapters(center.head) == ["Vectors in Bhima"]
+  })
+}
+
+test "a chapter that has given up its lost days doesn't get them back by being moved" {
+  set_time_limit(2m)
+  play(() => {
+    (center, _) = center_with_series()
+    center.add_holiday(10, 11)
+    tab = open_dates(center.verma, "Vectors")
+    tab.click(give_up)
+    tab.click("Save")
+    nudge(tab, "Optics", "up")
+    expect tab.count(css("dialog")) == 0 and names_ahead(tab) == ["Units", "Optics", "Vectors"]
+    expect dates_ahead(tab)[1..]
+      == ["Mon 8 Mar – Tue 16 Mar · 6 class days", "Wed 17 Mar – Sat 20 Mar · 4 class days"]
+    expect center.verma.plan().slots[1..]
+      == [slot(center.optics, 8, 16, days_off: [10, 11]), slot(center.vectors, 17, 20)]
     expect flagged_chapters(center.head) == ["Vectors in Bhima"]
   })
 }

@@ -5,7 +5,9 @@ import ../share/calendar { march }
 import ../share/changes { Addition }
 import ../share/plan { slot }
 import ./account { joined }
-import ./center { Center, one_batch_center, planned_center, unplanned_center }
+import ./center {
+  Center, center_with_series, new_batch, one_batch_center, planned_center, unplanned_center,
+}
 import ./batches
 import ./exams
 import ./holidays
@@ -37,6 +39,25 @@ test "a teacher plans the whole syllabus at once, and another copies that batch"
     other.click("Add")
     expect names_ahead(other) == ["Waves", "Vectors", "Optics", "Units"]
     expect dates_ahead(other)[0] == "Tue 2 Mar · 1 class day"
+  })
+}
+
+test "a copy of a batch's plan starts on a class day, and ends with what that batch hasn't planned" {
+  set_time_limit(2m)
+  play(() => {
+    (center, _) = center_with_series()
+    tab = new_batch(center.head, "Nakula", center.physics, "Rao").open_plan()
+    tab.click("Plan all 4")
+    tab.type("Starting on", "2027-03-07")
+    tab.type("Order and lengths", "As in Bhima")
+    tab.click("Add")
+    expect names_ahead(tab) == ["Units", "Optics", "Vectors", "Waves"]
+    expect dates_ahead(tab) == [
+      "Mon 8 Mar – Sat 13 Mar · 6 class days",
+      "Mon 15 Mar – Sat 20 Mar · 6 class days",
+      "Mon 22 Mar – Sat 27 Mar · 6 class days",
+      "Mon 29 Mar – Wed 31 Mar · 3 class days",
+    ]
   })
 }
 

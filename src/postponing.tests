@@ -1,5 +1,6 @@
 import calls { Edit, Seen }
 import tasks
+import test_tabs
 import server/scenarios { kill, start, wait }
 import ../share/calendar { march }
 import ./account { joined }
@@ -11,7 +12,8 @@ import ./main { play }
 import ./old_release { play_upgraded }
 import ./people { invited }
 import ./replies { board_for, flagged_chapters, moves_read, test_days }
-import ./syllabus
+import ./screens { notice_lines }
+import ./syllabus { ChapterDetails }
 
 with scenarios
 
@@ -181,6 +183,30 @@ test "a move points out new names, as any announcement does" {
     expect update.batches.renamed == [("Bhima", "Bhima East")]
     expect update.renamed_subjects == [("Physics", "PHY")]
     expect update.added.is_empty() and update.removed.is_empty()
+  })
+}
+
+test "a renamed chapter is removed and added on a test that moves, and stays on one that doesn't"
+    with test_tabs {
+  play(() => {
+    ((center, _), riya) = (center_with_series(), joined("riya"))
+    was = ChapterDetails { name: "Units", days: 6 }
+    renaming = Edit.of(was, ChapterDetails { ..was, name: "Units and Errors" })
+    _ = center.head.send(Server.syllabus.edit_chapter(center.physics, center.units, renaming))
+    center.head.send(putting_off(center.head, 8, 7))
+
+    expect moves_read(riya) == ["Major 1: Sun 21 Mar to Sun 28 Mar, Heat wave"]
+    expect notice_lines(riya, "Major 1") == [
+      "Moved from Sun 21 Mar to Sun 28 Mar",
+      "Removed: Units (Physics)",
+      "Added: Units and Errors (Physics)",
+      "Heat wave",
+      "Units and Errors",
+      "Vectors",
+      "Optics",
+    ]
+    expect board_for(riya).upcoming[0].date == march(7)
+    expect notice_lines(riya, "Minor 1") == ["Units"]
   })
 }
 

@@ -1,11 +1,14 @@
 // Putting off tests through the page.
+import calls { Edit }
 import test_tabs { becomes_true, BrowserTab, css }
 import server/scenarios { wait }
 import ./account { joined }
 import ./center { center_with_series }
+import ./exams
 import ./main { play }
 import ./replies { moves_read, test_days }
 import ./screens { filled_put_off_form }
+import ./snapshot { ExamDetails }
 
 with scenarios, test_tabs
 
@@ -107,6 +110,22 @@ test "it's refused if a test has just moved, and a second try whose reply is los
       "Minor 1: Sun 7 Mar to Sun 14 Mar, Heat wave",
       "Major 1: Sun 21 Mar to Sun 28 Mar, Heat wave",
     ]
+  })
+}
+
+test "the first press is refused if a test has been renamed, even once the form shows that" {
+  play(() => {
+    (center, series) = center_with_series()
+    tab = filled_put_off_form(center)
+    was = center.exam(series.minor_2).details
+    renaming = Edit.of(was, ExamDetails { ..was, name: "Weekly 2" })
+    _ = center.head.send(Server.exams.edit_draft(series.minor_2, renaming))
+    expect becomes_true(15s, () => preview(tab)[1].starts_with("Weekly 2 "))
+
+    tab.click("Put off")
+    expect tab.has_text(css("dialog"), "changed") and test_days(center.head) == [7, 14, 21, 28]
+    tab.click("Put off")
+    expect not is_open(tab) and test_days(center.head) == [14, 21, 28, 28]
   })
 }
 

@@ -54,3 +54,13 @@ pub fn filled_put_off_form(center: Center) -> BrowserTab {
   tab.type("Reason", "Heat wave")
   tab
 }
+
+// ## A student's board
+
+// What a student reads of one coming test: each change and its reason, and then its chapters.
+pub fn notice_lines(student: TestClient, name: Str) -> List<Text> {
+  tab = student.open_tab("/")
+  at = tab.texts(css(".notice h2")).find(name) else panic("it isn't on the board")
+  notice: Text = ".notice:nth-of-type({at + 1})"
+  tab.texts(css("{notice} .update p, {notice} .topics li"))
+}
