@@ -4,6 +4,7 @@ import server/scenarios { TestClient, anonymous, checkpoint }
 import server/two_worlds
 import ../share/calendar { march }
 import ../share/changes { Addition }
+import ../share/texts { Name }
 import ./account { address_of, joined, mailed_code, signed_in }
 import ./announcing { Proposal }
 import ./batches
@@ -167,7 +168,7 @@ fn lengthen_a_holiday(head: TestClient) {
 
 // Makes one change of each kind, so that the test has a working request for each.
 fn busy_teacher(head: TestClient, name: Str) -> TestClient {
-  subject = head.send(Server.syllabus.add_subject(state.Name("Subject {name}")))
+  subject = head.send(Server.syllabus.add_subject(Name("Subject {name}")))
   head.send(Server.syllabus.add_chapters(subject, "One\nTwo\nThree", 3))
   chapters =
     (head.send(Server.syllabus.list()).subjects.last() else never).chapters.map(it => it.id)

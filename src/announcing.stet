@@ -4,6 +4,7 @@ import time { Date }
 import server/backend { Now, Staff, Tx }
 import ../share/calendar { today_at }
 import ../share/sitting { is_among }
+import ../share/texts { Reason }
 import ./access { Faculty }
 import ./batches { BatchName }
 import ./courses
@@ -11,9 +12,6 @@ import ./coverage
 import ./exams
 import ./snapshot { Exam, ExamDetails, find_exam, take_snapshot }
 import ./state { Announcement, SavedTopic, Sitter, State }
-
-pub type Name = state.Name
-pub type Reason = state.Reason
 
 // `other_tests` has the others that the chapter is announced for, in order of date.
 pub data Candidate { key id: Text, name: Text, qualifies: Bool, other_tests: List<ExamDetails> }

@@ -2,11 +2,12 @@
 import calls { Edit }
 import server/backend { Now, Staff, Tx, User }
 import ../share/calendar { day_text, today_at }
+import ../share/texts { Name }
 import ./access
 import ./courses { Progress }
 import ./naming
 import ./people
-import ./state { Batch, CourseKey, Name, State }
+import ./state { Batch, CourseKey, State }
 import ./syllabus
 
 pub data BatchName { key id: Text, name: Text }

@@ -10,6 +10,7 @@ import server/scenarios { TestClient }
 import ../share/calendar { march }
 import ../share/changes { Addition, Change }
 import ../share/plan { Plan }
+import ../share/texts { Name, Reason }
 import ./account { signed_in }
 import ./announcing { Proposal }
 import ./batches
@@ -19,7 +20,6 @@ import ./people { invited }
 import ./plans
 import ./postponing { Days }
 import ./snapshot { Exam, ExamDetails }
-import ./state { Name, Reason }
 import ./syllabus
 
 // A teacher, and the batch to which they teach physics.

@@ -2,13 +2,13 @@
 import test_tabs { BrowserTab, css }
 import server/scenarios { becomes_true, wait }
 import ../share/calendar { march }
+import ../share/texts { Name }
 import ./batches
 import ./center { new_batch, phased_center, planned_center }
 import ./main { play }
 import ./old_release { play_upgraded }
 import ./screens { choose_sitter }
 import ./syllabus
-import ./state
 
 with scenarios, test_tabs
 
@@ -156,9 +156,7 @@ test "a listed chapter's verdict is right for each number of batches that are on
   play_upgraded(center => {
     (on_time, late) = (each(0, 1), each(0..4))
     for batch in center.batches[on_time..] { center.head.send(Server.batches.remove(batch)) }
-    for number in 0..late {
-      _ = center.head.send(Server.batches.add(state.Name("B{number}")))
-    }
+    for number in 0..late { _ = center.head.send(Server.batches.add(Name("B{number}"))) }
 
     expect verdicts(center.head.open_tab("/tests/{center.major}")).first()
       == match (on_time, late) {

@@ -6,9 +6,10 @@ import ../share/calendar { Calendar, march }
 import ../share/changes
 import ../share/forecast { Forecast }
 import ../share/plan { Plan, Slot, slot }
+import ../share/texts { Name }
 import ./courses { Course }
 import ./snapshot { Exam, ExamDetails, Snapshot, Status, Strand }
-import ./state { Chapter, Name, Subject }
+import ./state { Chapter, Subject }
 import ./swaps
 
 type Letter = a | b | c | d | e | f

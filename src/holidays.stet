@@ -8,9 +8,10 @@ import server/private_rows { Private }
 import ../share/calendar { Calendar, is_within_two_years, today_at }
 import ../share/forecast { Forecast }
 import ../share/plan { are_in_order }
+import ../share/texts { Name }
 import ./access { Faculty }
 import ./naming
-import ./state { CourseKey, faculty_owner, Holiday, is_carried, Name, SavedPlan, State }
+import ./state { CourseKey, faculty_owner, Holiday, is_carried, SavedPlan, State }
 
 pub data ListedHoliday { key id: Text, name: Text, first: Date, last: Date }
 

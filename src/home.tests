@@ -2,6 +2,7 @@ import test_tabs { css }
 import server/scenarios { TestClient, wait }
 import ../share/calendar { march }
 import ../share/changes { Addition }
+import ../share/texts { Name }
 import ./account { signed_in }
 import ./batches
 import ./center { center_with_series, new_batch, planned_center }
@@ -26,7 +27,7 @@ test "the head is led through setting up, until there's a test" {
 test "a teacher sees their own courses, and the head sees those that are behind" {
   play(() => {
     center = planned_center()
-    for day in [35, 7, 28, 21, 14] { _ = center.add_exam(state.Name("Test {day}"), day) }
+    for day in [35, 7, 28, 21, 14] { _ = center.add_exam(Name("Test {day}"), day) }
     wait(24h * 8)
     center.verma.change(:finish_overdue)
 

@@ -2,7 +2,8 @@
 import calls
 import server/backend { Staff, Tx }
 import ../share/changes { ClassDays }
-import ./state { Chapter, Name, State, Subject }
+import ../share/texts { Name }
+import ./state { Chapter, State, Subject }
 
 export mutation load(_: Staff, edit db: State, edit tx: Tx) {
   if db.subjects.size() > 0 { fail calls.invalid("The syllabus already has subjects.") }

@@ -1,7 +1,7 @@
 // Keeps names tidy, and different enough for people to tell them apart.
 import calls
 import unicode
-import ./state { Name }
+import ../share/texts { Name }
 
 pub fn trimmed(name: Str, field: Str = "name") -> Name {
   Name.of(unicode.trim(name))

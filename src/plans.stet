@@ -7,6 +7,7 @@ import ../share/calendar { today_at }
 import ../share/changes { Change }
 import ../share/plan { are_in_order, Plan }
 import ../share/stakes { Effect, Stake }
+import ../share/texts { Reason }
 import ./access { Faculty }
 import ./courses { Course }
 import ./slips { Slip }
@@ -14,8 +15,6 @@ import ./snapshot { take_snapshot }
 import ./state { CourseKey, Excuse, faculty_owner, SavedPlan, State, Subject }
 import ./swaps { Swap }
 import ./syllabus { ListedSubject }
-
-pub type Reason = state.Reason
 
 // `courses` has the same subject in every batch, including this one.
 pub data PlanPage {

@@ -2,6 +2,7 @@ import test_tabs { css }
 import server/scenarios { TestClient, becomes_true, kill, start, wait }
 import ../share/calendar { march }
 import ../share/plan { slot }
+import ../share/texts { Reason }
 import ./access { fake_head, fake_teacher }
 import ./account { joined }
 import ./batches
@@ -13,7 +14,7 @@ import ./old_release { play_upgraded }
 import ./people { invited }
 import ./screens { flag_lines }
 import ./syllabus
-import ./state { Excuse, Holiday, Reason, put_plan, sample_state, units_on }
+import ./state { Excuse, Holiday, put_plan, sample_state, units_on }
 import ./home
 
 with scenarios

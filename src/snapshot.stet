@@ -7,10 +7,11 @@ import ../share/calendar { Calendar, day_text, today_at }
 import ../share/forecast { is_in_time }
 import ../share/sitting { is_among }
 import ../share/stakes { Stake }
+import ../share/texts { Name }
 import ./access { Faculty }
 import ./batches
 import ./courses { Course }
-import ./state { CourseKey, Name, State, Subject }
+import ./state { CourseKey, State, Subject }
 
 // `batch_ids` says who sits it, and is none for all batches, including any that are added later.
 pub data ExamDetails { name: Name, date: Date, batch_ids: List<Text>? = none }

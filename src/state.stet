@@ -14,16 +14,12 @@ import ../share/changes { ClassDays }
 import ../share/forecast { Forecast, is_in_time, qualifies }
 import ../share/plan { are_in_order, is_planned_in_time, Plan, Slot }
 import ../share/stakes { takes_reason }
+import ../share/texts { Name, Reason }
 import ./roles { Role }
 
-// A form shows the message that follows each `where`.
+// A form shows the message that follows the `where`.
 pub type UserName = Text
   where not it.is_blank() and it.char_count() <= 100, "Enter a name of up to 100 characters."
-
-pub type Name = Text
-  where not it.is_blank() and it.char_count() <= 80, "Enter a name of up to 80 characters."
-
-pub type Reason = Text where it.char_count() <= 300, "Keep the reason to 300 characters."
 
 pub data Batch { name: Name }
 pub data Holiday { name: Name, first: Date, last: Date } where first <= last

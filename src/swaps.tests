@@ -1,9 +1,9 @@
 import test_tabs { BrowserTab, css }
 import server/scenarios { becomes_true, wait }
 import ../share/calendar { march }
+import ../share/texts { Name }
 import ./center { new_batch, planned_center }
 import ./main { play }
-import ./state
 
 with scenarios, test_tabs
 
@@ -126,7 +126,7 @@ test "a swap goes once the head says that one chapter builds on the other" {
 test "a long list of swaps starts with the nearest tests', and opens on request" {
   play(() => {
     center = planned_center()
-    for name in [state.Name("A"), "B"] { _ = center.add_exam(name, 15) }
+    for name in [Name("A"), "B"] { _ = center.add_exam(name, 15) }
     _ = center.add_exam("C", 14)
     tab = center.head.open_tab("/")
     expect tab.texts(css(".swaps b")).map(text => text.cut_last(' ').1) == ["C", "C", "A", "A"]

@@ -3,10 +3,11 @@ import calls { Edit }
 import server/backend { Staff, Tx, User }
 import ../share/calendar { today_at }
 import ../share/changes { ClassDays, max_chapters }
+import ../share/texts { Name }
 import ./access
 import ./naming
 import ./snapshot { Snapshot, take_snapshot }
-import ./state { Chapter, CourseKey, Name, State, Subject }
+import ./state { Chapter, CourseKey, State, Subject }
 
 pub data ChapterDetails { name: Name, days: ClassDays, builds_on: List<Text> = [] }
 pub data ListedChapter { key id: Text, details: ChapterDetails }

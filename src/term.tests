@@ -7,6 +7,7 @@ import server/scenarios { TestClient, kill, start, wait }
 import ../share/calendar { Calendar, march }
 import ../share/changes { Addition, Change }
 import ../share/plan { Plan, Slot }
+import ../share/texts { Reason }
 import ./account { joined }
 import ./announcing
 import ./batches
@@ -17,7 +18,6 @@ import ./home
 import ./main { play }
 import ./picks
 import ./slips
-import ./state { Reason }
 
 with scenarios
 

@@ -5,7 +5,8 @@ import time { Date }
 import widgets/toasts
 import ../../share/calendar { day_text }
 import ../../share/sitting { is_among }
-import ../../src/announcing { Candidate, Choices, Name, Proposal, Reason }
+import ../../share/texts { Name, Reason }
+import ../../src/announcing { Candidate, Choices, Proposal }
 import ../../src/exams
 import ../../src/snapshot { ExamDetails }
 import ./layout { Shell }

@@ -5,7 +5,8 @@ import ../../share/changes { Change }
 import ../../share/forecast { Forecast }
 import ../../share/plan { Plan }
 import ../../share/stakes { Effect, Impact }
-import ../../src/plans { PlanPage, Reason }
+import ../../share/texts { Reason }
+import ../../src/plans { PlanPage }
 import ./parts { Field, FormButtons, TitledDialog }
 import ./words { class_days, dates_text }
 

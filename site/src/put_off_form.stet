@@ -3,8 +3,9 @@ import calls
 import time { Date }
 import widgets/toasts
 import ../../share/calendar { day_and_year_text }
+import ../../share/texts { Reason }
 import ../../src/exams { ExamList }
-import ../../src/postponing { Days, Moving, Outcome, Reason }
+import ../../src/postponing { Days, Moving, Outcome }
 import ./parts { Field, FormButtons, TitledDialog }
 
 pub view PutOffDialog(list: ExamList, on.close) {
