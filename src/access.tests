@@ -4,6 +4,7 @@ import server/scenarios { TestClient, anonymous, checkpoint }
 import server/two_worlds
 import ../share/calendar { march }
 import ../share/changes { Addition }
+import ../share/exam { ExamDetails }
 import ../share/texts { Name }
 import ./account { address_of, joined, mailed_code, signed_in }
 import ./announcing { Proposal }
@@ -16,7 +17,6 @@ import ./main { play }
 import ./people { invited }
 import ./picks
 import ./reset
-import ./snapshot { ExamDetails }
 import ./syllabus
 
 // For tests that build a State by hand.

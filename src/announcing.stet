@@ -3,6 +3,7 @@ import calls { Seen }
 import time { Date }
 import server/backend { Now, Staff, Tx }
 import ../share/calendar { today_at }
+import ../share/exam { Exam, ExamDetails }
 import ../share/sitting { is_among }
 import ../share/texts { Reason }
 import ./access { Faculty }
@@ -10,7 +11,8 @@ import ./batches { BatchName }
 import ./courses
 import ./coverage
 import ./exams
-import ./snapshot { Exam, ExamDetails, find_exam, take_snapshot }
+import ./saved_exams { find_exam }
+import ./snapshot { take_snapshot }
 import ./state { Announcement, SavedTopic, Sitter, State }
 
 // `other_tests` has the others that the chapter is announced for, in order of date.

@@ -9,6 +9,7 @@ import test_tabs { BrowserTab }
 import server/scenarios { TestClient }
 import ../share/calendar { march }
 import ../share/changes { Addition, Change }
+import ../share/exam { Exam, ExamDetails }
 import ../share/plan { Plan }
 import ../share/texts { Name, Reason }
 import ./account { signed_in }
@@ -19,7 +20,6 @@ import ./holidays
 import ./people { invited }
 import ./plans
 import ./postponing { Days }
-import ./snapshot { Exam, ExamDetails }
 import ./syllabus
 
 // A teacher, and the batch to which they teach physics.

@@ -4,11 +4,12 @@
 import time { Date }
 import ../share/calendar { Calendar, march }
 import ../share/changes
+import ../share/exam { Exam, ExamDetails, Status }
 import ../share/forecast { Forecast }
 import ../share/plan { Plan, Slot, slot }
 import ../share/texts { Name }
 import ./courses { Course }
-import ./snapshot { Exam, ExamDetails, Snapshot, Status, Strand }
+import ./snapshot { Snapshot, Strand }
 import ./state { Chapter, Subject }
 import ./swaps
 

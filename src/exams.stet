@@ -4,13 +4,15 @@ import time { Date }
 import server/backend { Now, Staff, Tx, User }
 import server/private_rows { Private }
 import ../share/calendar { is_within_two_years, today_at }
+import ../share/exam { Exam, ExamDetails }
 import ./access { Faculty }
 import ./batches { BatchName }
 import ./coverage { SubjectCoverage }
 import ./naming
 import ./notices { Notice }
+import ./saved_exams { find_exam }
 import ./slips { Slip }
-import ./snapshot { Exam, ExamDetails, find_exam, Snapshot, take_snapshot }
+import ./snapshot { Snapshot, take_snapshot }
 import ./state { CourseKey, faculty_owner, SavedDraft, SavedExam, State }
 import ./swaps { Swap }
 

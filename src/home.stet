@@ -2,12 +2,13 @@
 import time { Date }
 import server/backend { Now, User }
 import ../share/calendar { today_at }
+import ../share/exam { Exam }
 import ./access
 import ./courses { Progress }
 import ./exams { ExamSummary }
 import ./notices { Board }
 import ./slips { Slip }
-import ./snapshot { Exam, take_snapshot }
+import ./snapshot { take_snapshot }
 import ./state { CourseKey, State }
 import ./swaps { Swap }
 

@@ -4,6 +4,7 @@ import calls { Seen }
 import server/scenarios { TestClient }
 import ../share/calendar { march }
 import ../share/changes { Addition }
+import ../share/exam { ExamDetails }
 import ../share/texts { Name, Reason }
 import ./account { signed_in }
 import ./announcing { Proposal }
@@ -13,7 +14,6 @@ import ./exams
 import ./jee
 import ./main { play }
 import ./people { invited }
-import ./snapshot { ExamDetails }
 import ./syllabus { ListedSubject }
 
 pub data Kota { head: TestClient, courses: List<Teaching>, exams: List<Text> }

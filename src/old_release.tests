@@ -5,13 +5,13 @@
 // on Sunday 21 March, and Major 2 is set for the 28th.
 import calls { Seen }
 import server/scenarios { TestClient, anonymous, checkpoint }
+import ../share/exam { ExamDetails }
 import ./account { address_of, mailed_code, signed_in }
 import ./announcing { Proposal }
 import ./batches
 import ./exams
 import ./main { play_on }
 import ./reset
-import ./snapshot { ExamDetails }
 import ./syllabus
 
 const log_0: [u8] = embed "old_release/state.0"

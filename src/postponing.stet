@@ -6,10 +6,11 @@ import time { Date }
 import server/backend { Now, Staff }
 import server/private_rows { Private }
 import ../share/calendar { day_and_year_text, day_text, is_within_two_years, today_at }
+import ../share/exam { Exam, ExamDetails }
 import ../share/texts { Reason }
 import ./access { Faculty }
 import ./announcing { Proposal }
-import ./snapshot { all_exams, Exam, ExamDetails }
+import ./saved_exams { all_exams }
 import ./state { Announcement, faculty_owner, SavedDraft, SavedPutOff, State }
 
 pub type Days = Int where 1 <= it <= 60, "Enter a number of days from 1 to 60."

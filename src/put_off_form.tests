@@ -2,13 +2,13 @@
 import calls { Edit }
 import test_tabs { becomes_true, BrowserTab, css }
 import server/scenarios { wait }
+import ../share/exam { ExamDetails }
 import ./account { joined }
 import ./center { center_with_series }
 import ./exams
 import ./main { play }
 import ./replies { moves_read, test_days }
 import ./screens { filled_put_off_form }
-import ./snapshot { ExamDetails }
 
 with scenarios, test_tabs
 

@@ -5,6 +5,7 @@ import test_tabs { css }
 import server/scenarios { TestClient, wait }
 import ../share/calendar { march }
 import ../share/changes { Change }
+import ../share/exam { ExamDetails }
 import ./announcing
 import ./batches
 import ./center { phased_center, phased_major, rename_batch }
@@ -13,7 +14,6 @@ import ./main { play }
 import ./old_release { play_upgraded }
 import ./plans
 import ./replies { flagged_chapters, not_qualifying }
-import ./snapshot { ExamDetails }
 
 with scenarios
 

@@ -5,12 +5,14 @@ part proofs/slips
 
 import time { Date }
 import server/backend { Now, User }
+import ../share/exam { Exam }
 import ../share/forecast { is_in_time }
 import ./access { Faculty }
 import ./account
 import ./courses { Course }
 import ./coverage { holding_back }
-import ./snapshot { Exam, Snapshot, Strand, take_snapshot }
+import ./saved_exams
+import ./snapshot { Snapshot, Strand, take_snapshot }
 import ./state { Chapter, CourseKey, Excuse, SavedPlan, State, Subject }
 
 // `unmarked` is a chapter that was planned in time, and wasn't marked as taught by the test day.

@@ -4,30 +4,15 @@ import calls
 import time { Date }
 import unicode
 import ../share/calendar { Calendar, day_text, today_at }
+import ../share/exam { Exam, ExamDetails }
 import ../share/forecast { is_in_time }
 import ../share/sitting { is_among }
 import ../share/stakes { Stake }
-import ../share/texts { Name }
 import ./access { Faculty }
 import ./batches
 import ./courses { Course }
+import ./saved_exams { all_exams }
 import ./state { CourseKey, State, Subject }
-
-// `batch_ids` says who sits it, and is none for all batches, including any that are added later.
-pub data ExamDetails { name: Name, date: Date, batch_ids: List<Text>? = none }
-
-pub type Status = draft | announced | canceled
-
-// `listed` has the ids of the chapters that students have been told of, and `version` counts the
-// announcements. `batch_names` has what the batches in `details` are called now.
-pub data Exam {
-  key id: Text,
-  details: ExamDetails,
-  status: Status = :draft,
-  listed: List<Text> = [],
-  version: Int = 0,
-  batch_names: List<Text>? = none,
-}
 
 // One subject, and its course in every batch.
 pub data Strand { id: Text, subject: Subject, courses: List<Course> }
@@ -57,58 +42,6 @@ pub fn take_snapshot(db: State, viewer: Faculty, now: Moment) -> Snapshot {
     exams: all_exams(db, viewer),
   }
 }
-
-// In order of date.
-pub fn all_exams(db: State, viewer: Faculty) -> List<Exam> {
-  claim if succeeds {
-    has_every_exam(result, db) and every exam in result { exam.has_draft_date(db, viewer) }
-  }
-
-  (db.announced_ids() + db.drafts.all().keys())
-    .map(id => find_exam(db, viewer, id))
-    .sorted_by(exam => exam.details.date)
-}
-
-pub fn find_exam(db: State, viewer: Faculty, id: Str) -> Exam {
-  claim if succeeds {
-    result.id == id and result.is_as_saved(db) and result.has_draft_date(db, viewer)
-  }
-
-  if db.latest_announcement(id) is some((version, latest)) {
-    return Exam {
-      id,
-      details: ExamDetails {
-        name: latest.exam.name,
-        date: latest.exam.date,
-        batch_ids: latest.batches.map(named => named.map(it => it.id)),
-      },
-      status: if latest.is_canceled { :canceled } else { :announced },
-      listed: latest.topics.map(topic => topic.chapter_id),
-      version,
-      batch_names: latest.batches.map(
-        named => named.map(it => db.batches.get(it.id)?.name else it.name)
-      ),
-    }
-  }
-
-  draft = viewer.draft(db, id) else fail calls.not_found("That test has been deleted.")
-  picked = draft.batch_ids.map(ids => batches.all_names(db).filter(it => ids.has(it.id)))
-  Exam {
-    id,
-    details: ExamDetails {
-      name: draft.name,
-      date: draft.date,
-      batch_ids: picked.map(all => all.map(it => it.id)),
-    },
-    batch_names: picked.map(all => all.map(it => it.name)),
-  }
-}
-
-pub fn Exam.is_upcoming(self, today: Date) -> Bool {
-  @status is not :canceled and @details.date >= today
-}
-
-pub fn Exam.is_for(self, batch_id: Str) -> Bool { is_among(batch_id, @details.batch_ids) }
 
 // The same subject, with only the courses of these batches.
 pub fn Strand.for_batches(self, batch_ids: List<Text>?) -> Strand {
@@ -187,7 +120,7 @@ pub fn Snapshot.strand(self, subject_id: Str) -> Strand {
 // holidays.
 pub spec fn Snapshot.is_of(self, db: State, viewer: Faculty) -> Bool {
   has_every_subject(@strands, db, viewer, @today)
-    and has_every_exam(@exams, db)
+    and saved_exams.has_every_exam(@exams, db)
     and identical(@calendar, db.calendar())
 }
 
@@ -196,28 +129,6 @@ pub spec fn has_every_subject(strands: [Strand], db: State, viewer: Faculty, tod
     (strand.id, strand.subject) == db.subjects.entries()[at]
       and courses.are_as_saved(strand.courses, db, viewer, strand.id, today)
   }
-}
-
-pub spec fn has_every_exam(exams: [Exam], db: State) -> Bool {
-  (every exam in exams { exam.is_as_saved(db) }) and every id: Text {
-    (db.is_announced(id) or db.drafts.row(id) is not none) == any exam in exams { exam.id == id }
-  }
-}
-
-// An exam that has been announced has the date, the batches and the chapters of its latest
-// announcement.
-pub spec fn Exam.is_as_saved(self, db: State) -> Bool {
-  if @status is :draft { return not db.is_announced(@id) and @listed.is_empty() }
-  latest = db.announcements.row((@id, @version)) else return false
-  db.is_latest(@id, @version)
-    and @details.date == latest.exam.date
-    and (@status is :canceled) == latest.is_canceled
-    and @listed == latest.topics.map(topic => topic.chapter_id)
-    and every batch_id: Text { @is_for(batch_id) == latest.is_for(batch_id) }
-}
-
-pub spec fn Exam.has_draft_date(self, db: State, viewer: Faculty) -> Bool {
-  @status is not :draft or viewer.saved_draft(db, @id)?.date == @details.date
 }
 
 // ## What the stakes have to have
@@ -248,7 +159,7 @@ pub proof fn stakes_have_every_list(
   batch_id: Str,
   db: State,
 ) {
-  require has_every_exam(center.exams, db), db.subjects.row(strand.id) == strand.subject
+  require saved_exams.has_every_exam(center.exams, db), db.subjects.row(strand.id) == strand.subject
   require every exam in center.exams {
     if exam.is_upcoming(center.today) and exam.is_for(batch_id) {
       any stake in stakes { is_stake_in(stake, exam, strand) }

@@ -1,11 +1,12 @@
 import ../share/calendar { march }
+import ../share/texts
 
 // Swaps, previews and refusals all take a test's name from its stake.
 type Title = weekly | shouted | major
 type Day = Int where 0 <= it <= 4
 data Draw { title: Title, day: Day, is_canceled: Bool }
 
-table name_for(title: Title) -> Name {
+table name_for(title: Title) -> texts.Name {
   :weekly  => "Weekly"
   :shouted => "WEEKLY"
   :major   => "Major"

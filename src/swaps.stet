@@ -1,10 +1,11 @@
 // Puts the swaps that swap_search finds into words, for the screens.
 import ../share/changes
+import ../share/exam { Exam }
 import ../share/forecast { Forecast, is_in_time }
 import ../share/plan { are_in_order, Plan }
 import ../share/stakes { is_made_late, Stake }
 import ./courses { Course }
-import ./snapshot { Exam, Snapshot, Strand }
+import ./snapshot { Snapshot, Strand }
 import ./swap_search { is_ahead, is_to_come, Situation, Trial }
 
 pub data Named { id: Text, name: Text }

@@ -4,11 +4,11 @@ import router
 import time { Date }
 import widgets/toasts
 import ../../share/calendar { day_text }
+import ../../share/exam { ExamDetails }
 import ../../share/sitting { is_among }
 import ../../share/texts { Name, Reason }
 import ../../src/announcing { Candidate, Choices, Proposal }
 import ../../src/exams
-import ../../src/snapshot { ExamDetails }
 import ./layout { Shell }
 import ./parts { Field }
 import ./pickers { BatchSelect, keep_form_unsent }

@@ -2,9 +2,9 @@
 import editing { Draft }
 import router
 import time { Date }
+import ../../share/exam { Exam, ExamDetails }
 import ../../src/batches { BatchName }
 import ../../src/exams
-import ../../src/snapshot { Exam, ExamDetails }
 import ../../src/syllabus
 import ./parts { Field, FormButtons, TitledDialog }
 import ./pickers { BatchSelect, keep_form_unsent }

@@ -3,9 +3,9 @@ import calls
 import router
 import widgets/dialog
 import widgets/menus
+import ../../share/exam { Exam }
 import ../../src/announcing
 import ../../src/exams { ExamPage }
-import ../../src/snapshot { Exam }
 import ./coverage_table { Coverage }
 import ./exam_forms { EditExamDialog }
 import ./exams_screen { StatusBadge }
@@ -19,7 +19,7 @@ import ./words { sitters_text, when_text }
 view ExamScreen(id: Text, edit subject: Text = "") at "/tests/{id}" in Shell {
   live page = await Server.exams.page(id)
   live exam = @page.summary.exam
-  live is_upcoming = @exam.status is not :canceled and @exam.details.date >= @page.today
+  live is_upcoming = @exam.is_upcoming(@page.today)
 
   <title>{@exam.details.name}</title>
   <header>

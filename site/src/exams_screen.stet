@@ -1,8 +1,8 @@
 // The list of common tests.
 import time { Date }
+import ../../share/exam { Exam }
 import ../../src/exams { ExamSummary }
 import ../../src/holidays
-import ../../src/snapshot { Exam }
 import ./exam_forms { NewExamDialog }
 import ./holiday_list { HolidayList }
 import ./layout { Shell }

@@ -39,7 +39,7 @@ proof fn founded_is_real(
   viewer: Faculty,
   today: Date,
 ) {
-  require exam.is_as_saved(db), exam.is_upcoming(today), is_founded(slip, exam, strand)
+  require saved_exams.is_as_saved(exam, db), exam.is_upcoming(today), is_founded(slip, exam, strand)
   require db.subjects.row(strand.id) == strand.subject
   require courses.are_as_saved(strand.courses, db, viewer, strand.id, today)
   claim is_real(slip, db, viewer, today)
