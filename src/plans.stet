@@ -9,6 +9,7 @@ import ../share/plan { are_in_order, Plan }
 import ../share/stakes { Effect, Stake }
 import ../share/texts { Reason }
 import ./access { Faculty }
+import ./at_stake
 import ./courses { Course }
 import ./slips { Slip }
 import ./snapshot { take_snapshot }
@@ -43,7 +44,7 @@ export query page(user: User, db: State, now: Now, batch_id: Text, subject_id: T
       else fail calls.not_found("That batch has been removed."),
     courses: strand.courses,
     subject: syllabus.listed(subject_id, strand.subject),
-    stakes: center.stakes(strand, batch_id),
+    stakes: at_stake.for_course(center, strand, batch_id),
     slips: slips.flagged_for(db, viewer, center)
       .filter(slip => slip.batch_id == batch_id and slip.subject_id == subject_id),
     swaps: swaps.find(
@@ -102,9 +103,9 @@ fn after_change(
   }
 
   check_in_syllabus(plan, strand.subject)
-  at_stake = center.stakes(strand, key.0)
-  proof snapshot.stakes_have_every_list(at_stake, center, strand, key.0, db)
-  effects = stakes.of_change(saved.plan, plan, at_stake, center.calendar, center.today)
+  needs = at_stake.for_course(center, strand, key.0)
+  proof at_stake.stakes_have_every_list(needs, center, strand, key.0, db)
+  effects = stakes.of_change(saved.plan, plan, needs, center.calendar, center.today)
   SavedPlan {
     plan,
     excuses: excuses_after(db, saved.excuses, effects, reason, viewer.id, strand.subject),

@@ -4,6 +4,7 @@ import ../share/exam { Exam }
 import ../share/forecast { Forecast, is_in_time }
 import ../share/plan { are_in_order, Plan }
 import ../share/stakes { is_made_late, Stake }
+import ./at_stake
 import ./courses { Course }
 import ./snapshot { Snapshot, Strand }
 import ./swap_search { is_ahead, is_to_come, Situation, Trial }
@@ -61,7 +62,7 @@ fn situation_of(center: Snapshot, strand: Strand, course: Course) -> Situation {
   Situation {
     plan: course.plan,
     forecast: course.forecast,
-    stakes: center.stakes(strand, course.batch_id),
+    stakes: at_stake.for_course(center, strand, course.batch_id),
     prerequisites: strand.subject.chapters.flat_map(
       it => it.builds_on.map(basis => (basis, it.id))
     ),
@@ -99,8 +100,8 @@ fn acceptable_trials(
 
   trials = swap_search.best_swaps(situation, stake)
   prove every exam in center.exams {
-    if snapshot.is_stake_in(stake, exam, strand)
-        and snapshot.has_rest_right(stake, exam, strand, course.batch_id) {
+    if at_stake.is_stake_in(stake, exam, strand)
+        and at_stake.has_rest_right(stake, exam, strand, course.batch_id) {
       (stake.listed.is_empty() or not exam.listed.is_empty()) and every trial in trials {
         helps(exam, strand, course, trial.forecast)
           and costs_nothing(exam, strand, course, trial.forecast)
@@ -194,7 +195,7 @@ spec fn helps(exam: Exam, strand: Strand, course: Course, after: Forecast) -> Bo
     is_in_time(after, it.chapter, day)
       and not is_in_time(course.forecast, it.chapter, day)
       and (exam.listed.has(it.chapter)
-        or strand.is_ready_apart_from(course.batch_id, it.chapter, exam))
+        or at_stake.is_ready_apart_from(strand, course.batch_id, it.chapter, exam))
   }
 }
 
@@ -202,7 +203,8 @@ spec fn helps(exam: Exam, strand: Strand, course: Course, after: Forecast) -> Bo
 spec fn costs_nothing(exam: Exam, strand: Strand, course: Course, after: Forecast) -> Bool {
   day = exam.details.date
   every chapter in strand.subject.chapters {
-    if exam.listed.is_empty() and strand.is_ready_apart_from(course.batch_id, chapter.id, exam) {
+    if exam.listed.is_empty()
+        and at_stake.is_ready_apart_from(strand, course.batch_id, chapter.id, exam) {
       not is_made_late(course.forecast, after, chapter.id, day)
     }
   }
@@ -240,15 +242,15 @@ spec fn is_situation_of(
     and identical(situation.calendar, center.calendar)
     and (every exam in center.exams {
       if exam.is_upcoming(center.today) and exam.is_for(course.batch_id) {
-        any stake in situation.stakes { snapshot.is_stake_in(stake, exam, strand) }
+        any stake in situation.stakes { at_stake.is_stake_in(stake, exam, strand) }
       }
     })
     and (every stake in situation.stakes {
       any exam in center.exams {
         exam.is_upcoming(center.today)
           and exam.is_for(course.batch_id)
-          and snapshot.is_stake_in(stake, exam, strand)
-          and snapshot.has_rest_right(stake, exam, strand, course.batch_id)
+          and at_stake.is_stake_in(stake, exam, strand)
+          and at_stake.has_rest_right(stake, exam, strand, course.batch_id)
       }
     })
     and every chapter in strand.subject.chapters {

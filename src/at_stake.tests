@@ -1,12 +1,13 @@
-import ../share/calendar { march }
-import ../share/texts
+import ../share/calendar { Calendar, march }
+import ../share/texts { Name }
+import ./state { Subject }
 
 // Swaps, previews and refusals all take a test's name from its stake.
 type Title = weekly | shouted | major
 type Day = Int where 0 <= it <= 4
 data Draw { title: Title, day: Day, is_canceled: Bool }
 
-table name_for(title: Title) -> texts.Name {
+table name_for(title: Title) -> Name {
   :weekly  => "Weekly"
   :shouted => "WEEKLY"
   :major   => "Major"
@@ -23,7 +24,7 @@ test "coming tests on different days never read alike, and a name that's alone i
 
   strand = Strand { id: "physics", subject: Subject { name: "Physics" }, courses: [] }
   center = Snapshot { today: march(1), days_off: [], calendar: Calendar([]), strands: [], exams }
-  stakes = center.stakes(strand, "a")
+  stakes = for_course(center, strand, "a")
   name_of = Map.of(exams, exam => (exam.id, Text(exam.details.name)))
   for stake in stakes {
     name = name_of.get(stake.exam_id) else never
