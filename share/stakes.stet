@@ -1,4 +1,6 @@
 // What a change to one plan does to the coming tests.
+part specs/stakes
+
 import time { Date }
 import ./calendar { Calendar }
 import ./forecast { Forecast, is_expected_in_time, is_in_time }
@@ -24,25 +26,6 @@ pub data Effect { exam_id: Text, exam: Text, chapter: Text, impact: Impact }
 
 pub fn Effect.is_harmful(self) -> Bool { @impact is :slips | :planned_late | :lost }
 pub fn Effect.needs_reason(self) -> Bool { @impact is :slips | :planned_late }
-
-pub spec fn is_made_late(before: Forecast, after: Forecast, chapter: Str, test_day: Date) -> Bool {
-  is_in_time(before, chapter, test_day) and not is_in_time(after, chapter, test_day)
-}
-
-// Whether a change makes a chapter late, by either its expected day or its planned one.
-pub spec fn takes_reason(
-  before: Plan,
-  after: Plan,
-  chapter: Str,
-  test_day: Date,
-  calendar: Calendar,
-  today: Date,
-) -> Bool {
-  (is_expected_in_time(before, chapter, test_day, calendar, today)
-      and not is_expected_in_time(after, chapter, test_day, calendar, today))
-    or (is_planned_in_time(before.slots, chapter, test_day, today)
-      and not is_planned_in_time(after.slots, chapter, test_day, today))
-}
 
 // All that a teacher is told before they save a change.
 pub fn of_change(
