@@ -1,4 +1,6 @@
 // Works out which chapters qualify for an exam, and which batches hold the others back.
+part specs/coverage
+
 import time { Date }
 import ../share/calendar { Calendar }
 import ../share/forecast { is_in_time, overdue_chapters, qualifies }
@@ -36,20 +38,6 @@ pub fn verdict_on(courses: [Course], chapter: Str, test_day: Date) -> Verdict {
 
   in_time = courses.count(course => course.forecast.finishes_before(chapter, test_day))
   if in_time == 0 { :not_reached } else if in_time < courses.size { :held_back } else { :qualifies }
-}
-
-// A test's verdict goes by each of its own batches, and no other's plan makes any difference.
-pub proof fn only_sitters_count(
-  strand: Strand,
-  batch_ids: List<Text>?,
-  chapter: Str,
-  test_day: Date,
-) {
-  claim (verdict_on(strand.for_batches(batch_ids).courses, chapter, test_day) is :qualifies)
-    == ((any course in strand.courses { is_among(course.batch_id, batch_ids) })
-      and every course in strand.courses {
-        if is_among(course.batch_id, batch_ids) { is_in_time(course.forecast, chapter, test_day) }
-      })
 }
 
 pub fn of_strand(

@@ -1,5 +1,5 @@
 // Putting off the coming tests in one go, as when a heat wave closes the center.
-part proofs/postponing
+part specs/postponing
 
 import calls { CallError, Seen }
 import time { Date }

@@ -1,7 +1,7 @@
 // Flags each announced chapter that a batch is no longer expected to finish in time. A flag is
 // worked out whenever it's asked for, so it appears whatever the cause, and goes once that's put
 // right.
-part proofs/slips
+part specs/slips
 
 import time { Date }
 import server/backend { Now, User }
@@ -67,44 +67,6 @@ pub fn flagged_for(db: State, viewer: Faculty, center: Snapshot) -> List<Slip> {
     .map(slip => with_reason(db, viewer, slip, center.today))
   proof none_is_missed(shown, center, db, viewer)
   shown
-}
-
-spec fn is_late(exam: Exam, chapter: Chapter, course: Course, today: Date) -> Bool {
-  exam.status is :announced and today <= exam.details.date and misses(exam, chapter, course)
-}
-
-spec fn misses(exam: Exam, chapter: Chapter, course: Course) -> Bool {
-  exam.is_for(course.batch_id)
-    and exam.listed.has(chapter.id)
-    and not is_in_time(course.forecast, chapter.id, exam.details.date)
-}
-
-spec fn is_about(slip: Slip, exam: Exam, chapter: Chapter, course: Course) -> Bool {
-  slip.exam_id == exam.id
-    and slip.chapter_id == chapter.id
-    and slip.batch_id == course.batch_id
-    and slip.subject_id == course.subject_id
-    and slip.is_mine == course.is_mine
-}
-
-// Whether `slips` has one for each chapter of this subject and each batch that's late with it.
-spec fn covers(slips: [Slip], exam: Exam, strand: Strand, today: Date) -> Bool {
-  every chapter in strand.subject.chapters {
-    every course in strand.courses {
-      if is_late(exam, chapter, course, today) {
-        any slip in slips { is_about(slip, exam, chapter, course) }
-      }
-    }
-  }
-}
-
-// Whether this is about one of the subject's chapters, and a batch that's late with it.
-spec fn is_founded(slip: Slip, exam: Exam, strand: Strand) -> Bool {
-  any chapter in strand.subject.chapters {
-    any course in strand.courses {
-      is_about(slip, exam, chapter, course) and misses(exam, chapter, course)
-    }
-  }
 }
 
 fn with_reason(db: State, viewer: Faculty, slip: Slip, today: Date) -> Slip {
@@ -204,73 +166,6 @@ fn cause_of(course: Course, chapter_id: Str, subject: Subject) -> Cause {
     :delayed(delay) => {
       overdue = if delay.by_overdue { course.plan.current() } else { none }
       :delayed(expected.ends, overdue.map(it => subject.name_of(it.chapter)), delay.by_holiday)
-    }
-  }
-}
-
-// ## Which flags there have to be, by the saved rows
-
-// Whether the announcement that stands for a coming test is for this course's batch, and lists a
-// chapter that its saved plan isn't expected to finish in time.
-pub spec fn is_slipping(
-  db: State,
-  viewer: Faculty,
-  today: Date,
-  exam_id: Str,
-  chapter_id: Str,
-  key: CourseKey,
-) -> Bool {
-  db.batches.row(key.0) is not none
-    and db.is_sat_by(exam_id, key.0)
-    and db.has_chapter(key.1, chapter_id)
-    and any day: Date {
-      db.lists(exam_id, chapter_id, day)
-        and today <= day
-        and not (viewer.saved_forecast(db, key, today) is some(forecast)
-          and is_in_time(forecast, chapter_id, day))
-    }
-}
-
-// Whether any reason on this flag was saved for its chapter and its test, has the name of whoever
-// gave it, and is going to the head or to them.
-spec fn keeps_reason_private(slip: Slip, db: State, viewer: Faculty) -> Bool {
-  reason = slip.reason else return slip.reason_by is none
-  any excuse in viewer.saved_excuses(db, (slip.batch_id, slip.subject_id)) {
-    (excuse.exam_id, excuse.chapter_id) == (slip.exam_id, slip.chapter_id)
-      and excuse.reason == reason
-      and slip.reason_by == excuse.author.map(id => account.name_of(db, id))
-      and (viewer.is_head or excuse.author == viewer.id)
-  }
-}
-
-// Whether each flag is for a real slip, in a course that this person answers for, and has no reason
-// that isn't theirs to read.
-pub spec fn are_all_real(slips: [Slip], db: State, viewer: Faculty, today: Date) -> Bool {
-  every slip in slips {
-    is_slipping(db, viewer, today, slip.exam_id, slip.chapter_id, (slip.batch_id, slip.subject_id))
-      and viewer.answers_for(viewer.teaches(db, (slip.batch_id, slip.subject_id)))
-      and keeps_reason_private(slip, db, viewer)
-  }
-}
-
-// Whether each slip in this course, for this test, has a flag if this person answers for it.
-pub spec fn has_each_slip(
-  slips: [Slip],
-  db: State,
-  viewer: Faculty,
-  today: Date,
-  exam_id: Str,
-  key: CourseKey,
-) -> Bool {
-  every chapter_id: Text {
-    if is_slipping(db, viewer, today, exam_id, chapter_id, key)
-        and viewer.answers_for(viewer.teaches(db, key)) {
-      any slip in slips {
-        slip.exam_id == exam_id
-          and slip.chapter_id == chapter_id
-          and slip.batch_id == key.0
-          and slip.subject_id == key.1
-      }
     }
   }
 }

@@ -1,5 +1,7 @@
 // Everything that the faculty's screens are worked out from, as plain values. Which chapters
 // qualify is never saved, so it can't fall out of step with the plans or the date.
+part specs/snapshot
+
 import calls
 import time { Date }
 import ../share/calendar { Calendar, today_at }
@@ -55,21 +57,4 @@ pub fn Snapshot.strands_for(self, batch_ids: List<Text>?) -> List<Strand> {
 pub fn Snapshot.strand(self, subject_id: Str) -> Strand {
   @strands.first_where(strand => strand.id == subject_id)
     else fail calls.not_found("That subject has been removed.")
-}
-
-// ## What a snapshot has to have
-
-// Whether it has just what's saved: every subject, with every batch's plan, every exam and the
-// holidays.
-pub spec fn Snapshot.is_of(self, db: State, viewer: Faculty) -> Bool {
-  has_every_subject(@strands, db, viewer, @today)
-    and saved_exams.has_every_exam(@exams, db)
-    and identical(@calendar, db.calendar())
-}
-
-pub spec fn has_every_subject(strands: [Strand], db: State, viewer: Faculty, today: Date) -> Bool {
-  strands.size == db.subjects.entries().size and every at, strand in strands {
-    (strand.id, strand.subject) == db.subjects.entries()[at]
-      and courses.are_as_saved(strand.courses, db, viewer, strand.id, today)
-  }
 }
