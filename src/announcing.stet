@@ -1,4 +1,6 @@
 // Telling students what's on a test, and of each later change.
+part specs/announcing
+
 import calls { Seen }
 import time { Date }
 import server/backend { Now, Staff, Tx }
@@ -108,21 +110,6 @@ pub fn checked(db: State, viewer: Faculty, proposal: Proposal, now: Moment) -> A
     at: now,
     batches: sitters,
   }
-}
-
-// What the rules ask of an announcement that isn't a cancellation, whatever came before it.
-pub spec fn is_sound(it: Announcement, db: State, viewer: Faculty, today: Date) -> Bool {
-  not it.is_canceled
-    and it.exam.date >= today
-    and it.batches is some(named)
-    and named.size > 0
-    and (every one in named {
-      db.batches.row(one.id) is some(batch) and batch.name == one.name
-    })
-    and every topic in it.topics {
-      db.has_chapter(topic.subject_id, topic.chapter_id)
-        and viewer.is_ready(db, named, topic, it.exam.date, today)
-    }
 }
 
 export mutation cancel(

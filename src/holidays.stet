@@ -1,6 +1,8 @@
 // The days on which the center is closed. Dates that are worked out from then on skip them, but no
 // plan moves by itself, since only its teacher may change it. A chapter that loses days is expected
 // to run on.
+part specs/holidays
+
 import calls { Edit }
 import time { Date }
 import server/backend { Now, Staff, Tx, User }
@@ -110,14 +112,6 @@ fn carry_plans_over(edit db: State, viewer: Faculty, was: Calendar, today: Date)
     carried = carried_over(db, saved, was, today)
     if carried != saved { db.plans.put(key, Private(faculty_owner, carried)) }
   }
-}
-
-spec fn is_kept(db: State, old_db: State, viewer: Faculty, key: CourseKey) -> Bool {
-  identical(db.plans.row(key), old_db.plans.row(key))
-    or (viewer.stored_plan(old_db, key) is some(was)
-      and viewer.stored_plan(db, key) is some(now)
-      and is_carried(now, was)
-      and (not are_in_order(was.plan.slots) or are_in_order(now.plan.slots)))
 }
 
 // A reason is for one slip, so it goes if its chapter is back on time.

@@ -1,4 +1,6 @@
 // Looks through one plan for two chapters whose swap would add a chapter to a test.
+part specs/swap_search
+
 import time { Date }
 import ../share/calendar { Calendar }
 import ../share/changes
@@ -192,39 +194,4 @@ fn try_swap(situation: Situation, first: Size, second: Size) -> Trial {
 fn is_loose(slot: Slot, calendar: Calendar, today: Date) -> Bool {
   days = slot.class_days(calendar)
   not slot.has_begun(today) and (days == 0 or days < calendar.count(slot.starts, slot.ends))
-}
-
-// ## What the claims mean
-
-// Whether `after` is what swapping the two named chapters really gives, and neither has begun.
-pub spec fn Trial.is_swap_in(self, situation: Situation) -> Bool {
-  opaque
-  (plan, today) = (situation.plan, situation.today)
-  changes.apply(plan, :swap(@put_off, @brought_up), situation.calendar, today) returns swapped
-    and identical(swapped, @after)
-    and identical(Forecast.of(swapped, situation.calendar, today), some(@forecast))
-    and (not are_in_order(plan.slots)
-      or (@put_off != @brought_up
-        and is_to_come(plan, @put_off, today)
-        and is_to_come(plan, @brought_up, today)))
-}
-
-pub spec fn is_to_come(plan: Plan, chapter: Str, today: Date) -> Bool {
-  every slot in plan.slots {
-    if slot.chapter == chapter { not slot.is_taught and today < slot.starts }
-  }
-}
-
-pub spec fn keeps_prerequisites(situation: Situation, after: Plan) -> Bool {
-  every (basis, chapter) in situation.prerequisites {
-    if is_ahead(after, chapter, basis) { is_ahead(situation.plan, chapter, basis) }
-  }
-}
-
-pub spec fn is_ahead(plan: Plan, chapter: Str, other: Str) -> Bool {
-  any i, first in plan.slots {
-    any j, second in plan.slots {
-      i <= j and first.chapter == chapter and second.chapter == other
-    }
-  }
 }
