@@ -1,5 +1,7 @@
 // Who may see and do what. An export that takes `Staff` is for the head alone. Every other one gets
 // its rows from these functions, and doesn't test the user itself.
+part specs/access
+
 import calls
 import time { Date }
 import server/backend { Staff, User }
@@ -47,24 +49,6 @@ pub fn Faculty.follows_every_test(self, has_courses: Bool) -> Bool { @is_head or
 
 pub fn Faculty.teaches(self, db: State, key: CourseKey) -> Bool { db.teachers.get(key) == @id }
 
-pub spec fn Faculty.saved_slots(self, db: State, key: CourseKey) -> [Slot] {
-  db.saved_slots(@reader, key)
-}
-
-pub spec fn Faculty.saved_excuses(self, db: State, key: CourseKey) -> [Excuse] {
-  db.saved_plan(@reader, key).excuses
-}
-
-pub spec fn Faculty.saved_forecast(self, db: State, key: CourseKey, today: Date) -> Forecast? {
-  db.saved_forecast(@reader, key, today)
-}
-
-pub spec fn Faculty.reads_as(self, owner: Str) -> Bool { @reader.owner == owner }
-
-pub spec fn Faculty.stored_plan(self, db: State, key: CourseKey) -> SavedPlan? {
-  db.plans.row(key)?.read(@reader)
-}
-
 // Any teacher may read any plan, since they have to fit theirs around the others.
 pub fn Faculty.plan(self, db: State, key: CourseKey) -> SavedPlan {
   claim result.plan.slots == @saved_slots(db, key) and result.excuses == @saved_excuses(db, key)
@@ -97,10 +81,6 @@ pub fn Faculty.is_ready(
 }
 
 // ## Exams that haven't been announced
-
-pub spec fn Faculty.saved_draft(self, db: State, id: Str) -> SavedDraft? {
-  db.drafts.row(id)?.read(@reader)
-}
 
 pub fn Faculty.draft(self, db: State, id: Str) -> SavedDraft? {
   stored = try db.drafts.get(id)

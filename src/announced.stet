@@ -15,17 +15,6 @@ pub fn Announcement.name_of(self, batch_id: Str) -> Text? {
 
 pub fn Announcement.is_for(self, batch_id: Str) -> Bool { @batches is none or @names(batch_id) }
 
-pub spec fn State.is_announced(self, exam_id: Str) -> Bool {
-  any number: Int { @announcements.row((exam_id, number)) is not none }
-}
-
-// Whether this is the announcement that stands for an exam, since none has a higher number.
-pub spec fn State.is_latest(self, exam_id: Str, number: Int) -> Bool {
-  @announcements.row((exam_id, number)) is not none and every later: Int {
-    later <= number or @announcements.row((exam_id, later)) is none
-  }
-}
-
 // Returns the announcement that stands for an exam, and its number.
 pub fn State.latest_announcement(self, exam_id: Str) -> (Int, Announcement)? {
   claim (result is none) == not @is_announced(exam_id)
@@ -92,21 +81,6 @@ pub fn State.coming_lists(self, today: Date) -> List<(Text, Int, Announcement)> 
     .filter(((_, _, latest)) => latest.is_open(today))
 }
 
-spec fn State.are_coming_lists(self, lists: [(Text, Int, Announcement)], today: Date) -> Bool {
-  (every (id, number, latest) in lists {
-    latest.is_open(today) and @is_latest(id, number) and @announcements.row((id, number)) == latest
-  })
-    and every id: Text {
-      every number: Int {
-        if @is_latest(id, number)
-            and @announcements.row((id, number)) is some(latest)
-            and latest.is_open(today) {
-          any it in lists { it.0 == id and it.1 == number and it.2 == latest }
-        }
-      }
-    }
-}
-
 // Returns the soonest of the coming tests whose list has this chapter.
 pub fn State.next_listing(self, chapter_id: Str, today: Date) -> SavedExam? {
   claim (result is none) == every id: Text {
@@ -133,56 +107,4 @@ pub fn State.coming_tests_of(self, batch_id: Str, today: Date) -> List<SavedExam
     .filter(((_, _, latest)) => latest.names(batch_id))
     .map(((_, _, latest)) => latest.exam)
     .sorted_by(exam => exam.date)
-}
-
-// Whether the announcement that stands says that the test is on this day, and has this chapter.
-pub spec fn State.lists(self, exam_id: Str, chapter_id: Str, test_day: Date) -> Bool {
-  any number: Int {
-    @is_latest(exam_id, number)
-      and @announcements.row((exam_id, number)) is some(latest)
-      and not latest.is_canceled
-      and latest.exam.date == test_day
-      and any topic in latest.topics { topic.chapter_id == chapter_id }
-  }
-}
-
-// Whether the announcement that stands for a test is for this batch.
-pub spec fn State.is_sat_by(self, exam_id: Str, batch_id: Str) -> Bool {
-  any number: Int {
-    @is_latest(exam_id, number)
-      and @announcements.row((exam_id, number)) is some(latest)
-      and latest.is_for(batch_id)
-  }
-}
-
-// Whether `changed` has a reason for each chapter that's announced for this course and that it
-// makes late, which was given under the announcement that stands.
-pub spec fn State.explains_slips(
-  self,
-  key: CourseKey,
-  was: Plan,
-  changed: SavedPlan,
-  calendar: Calendar,
-  today: Date,
-) -> Bool {
-  opaque
-  every exam_id: Text {
-    every chapter_id: Text {
-      every day: Date {
-        if @lists(exam_id, chapter_id, day)
-            and today <= day
-            and @is_sat_by(exam_id, key.0)
-            and @has_chapter(key.1, chapter_id)
-            and takes_reason(was, changed.plan, chapter_id, day, calendar, today) {
-          any it in changed.excuses {
-            it.exam_id == exam_id
-              and it.chapter_id == chapter_id
-              and not it.reason.is_blank()
-              and it.version is some(version)
-              and @is_latest(exam_id, version)
-          }
-        }
-      }
-    }
-  }
 }

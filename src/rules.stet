@@ -87,17 +87,6 @@ fn keeps_order(before: State, after: State, reader: Reader) -> Bool {
   })
 }
 
-// What `gives_reasons` is for. However a course's row changes, even by going, each announced
-// chapter that it makes late has a reason.
-spec fn Change.explains_every_slip(self, reader: Reader, calendar: Calendar) -> Bool {
-  every key: CourseKey {
-    (was, changed) = (@before.saved_plan(reader, key).plan, @after.saved_plan(reader, key))
-    if @after.batches.has(key.0) and @after.subjects.has(key.1) and changed.plan != was {
-      @before.explains_slips(key, was, changed, calendar, @today)
-    }
-  }
-}
-
 // This walks the plans, since a proof can't follow a forecast that's made inside `all_changes`.
 fn Change.gives_reasons(self, reader: Reader, calendar: Calendar) -> Bool {
   claim if @explains_every_slip(reader, calendar) { result }

@@ -3,6 +3,7 @@
 // rule tests, and announced.stet reads the announcements.
 part announced
 part rules
+part specs/state
 
 import time { Date }
 import server/members
@@ -58,16 +59,6 @@ pub fn SavedPlan.is_carried_over(self, was: SavedPlan) -> Bool {
   @plan.slots.map(it => Slot { ..it, days: none })
       == was.plan.slots.map(it => Slot { ..it, days: none })
     and @excuses.all(it => was.excuses.has(it))
-}
-
-pub spec fn is_carried(now: SavedPlan, was: SavedPlan) -> Bool {
-  now.plan.slots.size == was.plan.slots.size
-    and (every at, slot in was.plan.slots {
-      it = now.plan.slots[at]
-      (it.chapter, it.starts, it.ends, it.is_taught)
-        == (slot.chapter, slot.starts, slot.ends, slot.is_taught)
-    })
-    and every excuse in now.excuses { was.excuses.has(excuse) }
 }
 
 // The code calls a common test an exam, since `test` is one of Stet's own words.
@@ -226,30 +217,6 @@ pub fn State.calendar(self) -> Calendar { Calendar(@days_off()) }
 fn days_in(holidays: store.Table<Text, Holiday>) -> List<Date> {
   holidays.all().values().flat_map(holiday => holiday.first.through(holiday.last))
 }
-
-// What's saved of a course's plan, for claims. A course that has no plan has no slots.
-pub spec fn State.saved_slots(self, reader: Reader, key: CourseKey) -> [Slot] {
-  stored = @plans.row(key) else return []
-  saved = stored.read(reader) else return []
-  saved.plan.slots
-}
-
-// The same, with its reasons.
-pub spec fn State.saved_plan(self, reader: Reader, key: CourseKey) -> SavedPlan {
-  stored = @plans.row(key) else return SavedPlan { plan: Plan {} }
-  stored.read(reader) else SavedPlan { plan: Plan {} }
-}
-
-// What's expected of it today, given the holidays that are saved.
-pub spec fn State.saved_forecast(self, reader: Reader, key: CourseKey, today: Date) -> Forecast? {
-  Forecast.of(@saved_plan(reader, key).plan, @calendar(), today)
-}
-
-pub spec fn State.has_orderly_plans(self, reader: Reader) -> Bool {
-  every key: CourseKey { are_in_order(@saved_slots(reader, key)) }
-}
-
-pub proof fn new_state_is_valid(reader: Reader) { claim State {}.has_orderly_plans(reader) }
 
 // Whether `batches` has any, and every one is expected to finish this chapter before the test day.
 pub fn State.is_ready(
