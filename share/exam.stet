@@ -20,8 +20,19 @@ pub data Exam {
   batch_names: List<Text>? = none,
 }
 
-pub fn Exam.is_upcoming(self, today: Date) -> Bool {
-  @status is not :canceled and @details.date >= today
+// Whether it's to be held on this day or a later one.
+pub fn Exam.is_held_from(self, day: Date) -> Bool {
+  @status is not :canceled and @details.date >= day
 }
 
+pub fn Exam.is_upcoming(self, today: Date) -> Bool { @is_held_from(today) }
+
 pub fn Exam.is_for(self, batch_id: Str) -> Bool { is_among(batch_id, @details.batch_ids) }
+
+// What the head is shown of a test that would be put off. `date` is the day that it has now.
+pub data Moving { key id: Text, name: Text, date: Date, is_announced: Bool }
+
+// The page sends back what it showed, and the server refuses unless it works out just the same.
+pub fn Exam.as_moving(self) -> Moving {
+  Moving { id: @id, name: @details.name, date: @details.date, is_announced: @status is :announced }
+}

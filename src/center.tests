@@ -194,7 +194,7 @@ pub fn putting_off(
 ) -> ExportCall<()> {
   shown = head.send(Server.exams.list()).upcoming
     .filter(it => it.exam.details.date >= march(first))
-    .map(it => postponing.as_shown(it.exam))
+    .map(it => it.exam.as_moving())
   number = opening else Random.below(1 << 50)
   Server.postponing.put_off(number, Seen.of(shown), march(first), days, reason)
 }

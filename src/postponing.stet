@@ -6,7 +6,7 @@ import time { Date }
 import server/backend { Now, Staff }
 import server/private_rows { Private }
 import ../share/calendar { day_and_year_text, day_text, is_within_two_years, today_at }
-import ../share/exam { Exam, ExamDetails }
+import ../share/exam { Exam, ExamDetails, Moving }
 import ../share/texts { Reason }
 import ./access { Faculty }
 import ./announcing { Proposal }
@@ -14,9 +14,6 @@ import ./saved_exams { all_exams }
 import ./state { Announcement, faculty_owner, SavedDraft, SavedPutOff, State }
 
 pub type Days = Int where 1 <= it <= 60, "Enter a number of days from 1 to 60."
-
-// What the head is shown of a test that would move. `date` is the day that it has now.
-pub data Moving { key id: Text, name: Text, date: Date, is_announced: Bool }
 
 // How many tests were moved, and by how many days.
 pub data Outcome { count: Int, days: Int }
@@ -73,7 +70,7 @@ export mutation put_off(
 
   exams = to_move(db, viewer, first_day)
   seen.check_unchanged(
-    exams.map(as_shown),
+    exams.map(exam => exam.as_moving()),
     message: "The tests have changed, so none was moved. Check them, and try again.",
   )
   check_movable(exams, days, reason, today)
@@ -98,7 +95,7 @@ export mutation put_off(
 fn to_move(db: State, viewer: Faculty, first_day: Date) -> List<Exam> {
   claim if succeeds { are_to_move(result, db, viewer, first_day) }
 
-  all_exams(db, viewer).filter(exam => exam.is_upcoming(first_day))
+  all_exams(db, viewer).filter(exam => exam.is_held_from(first_day))
 }
 
 fn save(
@@ -122,11 +119,6 @@ fn save(
 
     db.drafts.put(id, Private(faculty_owner, draft))
   }
-}
-
-pub fn as_shown(exam: Exam) -> Moving {
-  ExamDetails { name, date, .. } = exam.details
-  Moving { id: exam.id, name, date, is_announced: exam.status is :announced }
 }
 
 fn later(day: Date, days: Days) -> Date {

@@ -3,9 +3,10 @@ import calls
 import time { Date }
 import widgets/toasts
 import ../../share/calendar { day_and_year_text }
+import ../../share/exam { Moving }
 import ../../share/texts { Reason }
 import ../../src/exams { ExamList }
-import ../../src/postponing { Days, Moving, Outcome }
+import ../../src/postponing { Days, Outcome }
 import ./parts { Field, FormButtons, TitledDialog }
 
 pub view PutOffDialog(list: ExamList, on.close) {
@@ -107,12 +108,7 @@ fn outcome_text(outcome: Outcome?) -> Text {
 
 fn moving_from(list: ExamList, first: Date) -> List<Moving> {
   if first < list.today { return [] }
-  list.upcoming.map(it => it.exam).filter(exam => exam.details.date >= first).map(exam => Moving {
-    id: exam.id,
-    name: exam.details.name,
-    date: exam.details.date,
-    is_announced: exam.status is :announced,
-  })
+  list.upcoming.filter(it => it.exam.is_held_from(first)).map(it => it.exam.as_moving())
 }
 
 view MovingList(tests: [Moving], days: Days?) {

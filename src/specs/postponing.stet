@@ -78,7 +78,9 @@ spec fn are_to_move(exams: [Exam], db: State, viewer: Faculty, first_day: Date) 
     if exam.status is :draft {
       is_draft_to_move(db, viewer, exam.id, first_day)
     } else {
-      saved_exams.is_as_saved(exam, db) and exam.is_upcoming(first_day)
+      saved_exams.is_as_saved(exam, db)
+        and exam.status is :announced
+        and exam.details.date >= first_day
     }
   })
     and (every id: Text {
