@@ -3,6 +3,7 @@
 // Class days are numbered in order, so that "six class days later" is a plain addition.
 part specs/calendar
 
+import calls
 import time { Date }
 import zone
 
@@ -25,6 +26,13 @@ fn yearless_text(day: Date) -> Text { zone.format("%a %-d %b", day.start_of_day(
 // Catches a mistyped year.
 pub fn is_within_two_years(day: Date, today: Date) -> Bool {
   time.days_between(today, day).abs() <= 731
+}
+
+// Refuses any other day that's typed. `field` names the form's field that it came from.
+pub fn check_within_two_years(day: Date, today: Date, field: Str? = none) {
+  if not is_within_two_years(day, today) {
+    fail calls.invalid("Choose a day within two years of today.", field: field)
+  }
 }
 
 // Each holiday is kept as its `weekdays_before`, in order.

@@ -4,7 +4,7 @@ part specs/changes
 
 import calls
 import time { Date }
-import ./calendar { Calendar, day_text, is_within_two_years }
+import ./calendar { Calendar, check_within_two_years, day_text }
 import ./plan { are_in_order, has_no_overlap, length_of, Plan, Slot }
 
 pub type ClassDays = Int where 1 <= it <= 90, "Enter from 1 to 90 class days."
@@ -158,7 +158,7 @@ fn Editor.reschedule(edit self, chapter: Str, starts: Date, ends: Date) {
   if (starts, ends) == (@slots[at].starts, @slots[at].ends) { return }
 
   @check_start(at, starts)
-  @check_year(ends)
+  check_within_two_years(ends, @today)
   if ends < starts {
     fail calls.invalid("A chapter can't finish before it starts.")
   }
@@ -187,7 +187,7 @@ fn Editor.finish(edit self, chapter: Str, on: Date) {
 
   at = @untaught(chapter)
   if on > @today { fail calls.invalid("That day hasn't come yet.") }
-  @check_year(on)
+  check_within_two_years(on, @today)
   if at > 0 and not @slots[at - 1].is_taught {
     fail calls.invalid("Mark the earlier chapters as taught first, or move this one up.")
   }
@@ -423,14 +423,8 @@ fn Editor.untaught(self, chapter: Str) -> Size {
 }
 
 fn Editor.check_start(self, at: Size, starts: Date) {
-  @check_year(starts)
+  check_within_two_years(starts, @today)
   if at > 0 and starts < @slots[at - 1].ends {
     fail calls.invalid("The chapter before it runs until {day_text(@slots[at - 1].ends, @today)}.")
-  }
-}
-
-fn Editor.check_year(self, day: Date) {
-  if not is_within_two_years(day, @today) {
-    fail calls.invalid("Choose a day within two years of today.")
   }
 }

@@ -3,7 +3,7 @@ import calls { Edit, Seen }
 import time { Date }
 import server/backend { Now, Staff, Tx, User }
 import server/private_rows { Private }
-import ../share/calendar { is_within_two_years, today_at }
+import ../share/calendar { check_within_two_years, today_at }
 import ../share/exam { Exam, ExamDetails }
 import ./access { Faculty }
 import ./batches { BatchName }
@@ -142,9 +142,7 @@ pub fn checked(details: ExamDetails, today: Date) -> SavedExam {
     fail calls.invalid("That day has already passed.", field: "date")
   }
 
-  if not is_within_two_years(details.date, today) {
-    fail calls.invalid("Choose a day within two years of today.", field: "date")
-  }
+  check_within_two_years(details.date, today, field: "date")
 
   SavedExam { name: naming.trimmed(details.name), date: details.date }
 }

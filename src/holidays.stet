@@ -7,7 +7,7 @@ import calls { Edit }
 import time { Date }
 import server/backend { Now, Staff, Tx, User }
 import server/private_rows { Private }
-import ../share/calendar { Calendar, is_within_two_years, today_at }
+import ../share/calendar { Calendar, check_within_two_years, today_at }
 import ../share/forecast { Forecast }
 import ../share/plan { are_in_order }
 import ../share/texts { Name }
@@ -42,9 +42,7 @@ export mutation add(
   last: Date?,
 ) {
   end = last else first
-  if not is_within_two_years(first, today_at(tx.now)) {
-    fail calls.invalid("Choose a day within two years of today.", field: "first")
-  }
+  check_within_two_years(first, today_at(tx.now), field: "first")
 
   check_days(first, end, today_at(tx.now), field: "last")
   was = db.calendar()
