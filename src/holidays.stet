@@ -45,9 +45,8 @@ export mutation add(
   check_within_two_years(first, today_at(tx.now), field: "first")
 
   check_days(first, end, today_at(tx.now), field: "last")
-  was = db.calendar()
-  db.holidays.insert(tx.new_id(), Holiday { name: naming.trimmed(name), first, last: end })
-  carry_plans_over(edit db, access.head(staff), was, today_at(tx.now))
+  holiday = Holiday { name: naming.trimmed(name), first, last: end }
+  save(edit db, access.head(staff), tx.new_id(), holiday, today_at(tx.now))
 }
 
 export mutation set_last_day(
@@ -63,17 +62,13 @@ export mutation set_last_day(
   if last == holiday.last { return last }
 
   check_days(holiday.first, last, today_at(now))
-  was = db.calendar()
-  db.holidays.put(id, Holiday { ..holiday, last })
-  carry_plans_over(edit db, access.head(staff), was, today_at(now))
+  save(edit db, access.head(staff), id, Holiday { ..holiday, last }, today_at(now))
   last
 }
 
 export mutation remove(staff: Staff, edit db: State, now: Now, id: Text) {
   check_listed(db.holidays.get(id) else return, today_at(now))
-  was = db.calendar()
-  db.holidays.remove(id)
-  carry_plans_over(edit db, access.head(staff), was, today_at(now))
+  save(edit db, access.head(staff), id, none, today_at(now))
 }
 
 fn check_days(first: Date, last: Date, today: Date, field: Str? = none) {
@@ -96,8 +91,22 @@ fn check_listed(holiday: Holiday, today: Date) {
   }
 }
 
-// `was` is the calendar before the holidays changed. A plan that an older release saved has gone by
-// it since the upgrade, so its class days are written down now.
+// Saves a holiday, or removes it if it's none. Every change of holidays goes through here, since
+// the plans have to be carried over with it.
+fn save(edit db: State, viewer: Faculty, id: Str, holiday: Holiday?, today: Date) {
+  proved require viewer.reads_as(faculty_owner)
+
+  was = db.calendar()
+  match holiday {
+    some(it) => db.holidays.put(id, it)
+    none => db.holidays.remove(id)
+  }
+
+  carry_plans_over(edit db, viewer, was, today)
+}
+
+// `was` is the calendar before the holidays changed. A plan from a release that saved no numbers of
+// class days has been counted by it, so those numbers are written down now.
 fn carry_plans_over(edit db: State, viewer: Faculty, was: Calendar, today: Date) {
   proved require viewer.reads_as(faculty_owner)
   claim identical(db, State { ..old db, plans: db.plans })

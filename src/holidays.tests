@@ -202,16 +202,11 @@ fn older_state() -> State {
   db
 }
 
-// Adds or removes the one holiday, as the mutations do.
+// Adds or removes the one holiday.
 fn set_holiday(edit db: State, days: (Int, Int)?) {
-  was = db.calendar()
-  match days {
-    some((first, last)) =>
-      db.holidays.put("h", Holiday { name: "Floods", first: march(first), last: march(last) })
-    none => db.holidays.remove("h")
-  }
-
-  carry_plans_over(edit db, fake_head(), was, march(1))
+  holiday =
+    days.map(((first, last)) => Holiday { name: "Floods", first: march(first), last: march(last) })
+  save(edit db, fake_head(), "h", holiday, march(1))
 }
 
 fn expected_ends(db: State) -> List<Date> {
@@ -219,7 +214,7 @@ fn expected_ends(db: State) -> List<Date> {
     .map(it => it.ends)
 }
 
-test "an older plan runs on past a holiday that's added after the upgrade" {
+test "an older plan runs on past a holiday that's added under today's release" {
   var db = older_state()
   set_holiday(edit db, (8, 13))
   expect expected_ends(db) == [march(6), march(20), march(27)]
@@ -227,7 +222,7 @@ test "an older plan runs on past a holiday that's added after the upgrade" {
   expect expected_ends(db) == [march(6), march(13), march(20)]
 }
 
-test "an older plan has the class days that its dates gave it at the upgrade" {
+test "an older plan has the class days that its dates gave it before any change of holidays" {
   var db = older_state()
   db.holidays.put("h", Holiday { name: "Floods", first: march(8), last: march(9) })
   expect expected_ends(db) == [march(6), march(13), march(20)]
