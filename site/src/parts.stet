@@ -9,6 +9,14 @@ import widgets/menus
 // the div.
 pub view Field(label: Str, ...input) {<div><label>{label} <input .../></label></div>}
 
+// A reason that only some choices call for. It's hidden and not removed, so that it keeps what was
+// typed while the form's other fields are edited.
+pub view ReasonField(label: Str, is_needed: Bool, placeholder: Str? = none) {
+  <div hidden={not is_needed}>
+    <Field label={label} name="reason" placeholder={placeholder} required disabled={not is_needed}/>
+  </div>
+}
+
 pub view TitledDialog(title: Str, on.close, children: view(), ...dialog) {
   <dialog.AlertDialog aria-label={title} on.close={on.close()} ...>
     <h2>{title}</h2>

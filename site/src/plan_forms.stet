@@ -4,9 +4,10 @@ import ../../share/changes { Addition, Change, ClassDays }
 import ../../share/forecast { due_day }
 import ../../share/plan { length_of, Slot }
 import ../../src/plans { PlanPage }
+import ./change_dialog { ChangeDialog }
 import ./parts { Field }
 import ./pickers { keep_form_unsent }
-import ./preview { calendar_of, ChangeDialog, chapter_name }
+import ./plan_page { calendar_of, chapter_name }
 
 // What the teacher has asked to do. A change that needs no more details is only confirmed.
 pub type Request =
@@ -65,10 +66,13 @@ view DatesDialog(page: PlanPage, slot: Slot, on.close) {
     @ends = @saved.ends
   }
 
+  // Only here does a teacher decide how many class days a chapter is to have, so only this preview
+  // has the numbers. Reordering keeps them, and "Finish" just records what happened.
   <ChangeDialog
     page={page}
     title="Dates for {chapter_name(page, slot.chapter)}"
     change={@change}
+    shows_lengths
     on.close={on.close()}
   >
     <div class="pair" data-never-store="" on.input={@has_typed = true}>

@@ -6,7 +6,7 @@ import ../../src/plans { PlanPage }
 import ../../src/swaps { Swap }
 import ./layout { Shell }
 import ./plan_forms { Request, RequestDialog }
-import ./preview { calendar_of, chapter_name }
+import ./plan_page { calendar_of, chapter_name }
 import ./slip_list { SlipList }
 import ./slot_lists { SlotsAhead, SlotsTaught }
 import ./swap_list { SwapList }

@@ -1,29 +1,20 @@
 // Shows a teacher what a change would do to their plan, before it's saved.
-import calls
-import ../../share/calendar { Calendar }
 import ../../share/changes { Change }
-import ../../share/forecast { Forecast }
 import ../../share/plan { Plan }
 import ../../share/stakes { Effect, Impact }
-import ../../share/texts { Reason }
 import ../../src/plans { PlanPage }
-import ./parts { Field, FormButtons, TitledDialog }
+import ./plan_page { calendar_of, chapter_name, forecast_of }
 import ./words { class_days, dates_text }
 
-pub type Outcome = accepted(Plan) | refused(Text)
+// What the server would make of a change: the new plan, or the words of its refusal.
+pub type Attempt = accepted(Plan) | refused(Text)
 
-pub fn Outcome.plan(self) -> Plan? {
+pub fn Attempt.plan(self) -> Plan? {
   :accepted(plan) = self else return none
   plan
 }
 
-pub fn calendar_of(page: PlanPage) -> Calendar { Calendar(page.days_off) }
-
-pub fn forecast_of(page: PlanPage, plan: Plan) -> Forecast {
-  Forecast(plan, calendar_of(page), page.today)
-}
-
-pub fn outcome_of(page: PlanPage, plan: Plan, change: Change) -> Outcome {
+pub fn attempt_of(page: PlanPage, plan: Plan, change: Change) -> Attempt {
   :accepted(changes.apply(plan, change, calendar_of(page), page.today) catch error {
     return :refused(error.message)
   })
@@ -31,90 +22,24 @@ pub fn outcome_of(page: PlanPage, plan: Plan, change: Change) -> Outcome {
 
 // A change that's refused has none.
 pub fn effects_of(page: PlanPage, plan: Plan, change: Change) -> List<Effect> {
-  :accepted(changed) = outcome_of(page, plan, change) else return []
+  :accepted(changed) = attempt_of(page, plan, change) else return []
   stakes.of_change(plan, changed, page.stakes, calendar_of(page), page.today)
 }
 
-pub fn chapter_name(page: PlanPage, id: Str) -> Text {
-  page.subject.chapters.first_where(chapter => chapter.id == id)?.details.name else "A chapter"
-}
-
-// `children` has the fields that `change` is made from. It's none while any of them is blank.
-pub view ChangeDialog(
-  page: PlanPage,
-  title: Str,
-  change: Change?,
-  accept: Str = "Save",
-  on.close,
-  children: view(),
-) {
-  live course = page.course
-  live decision = calls.deciding_on(@course.plan)
-  live outcome = change.map(it => outcome_of(page, @course.plan, it))
-  live effects = change.map(it => effects_of(page, @course.plan, it)) else []
-  live needs_reason = @effects.any(effect => effect.needs_reason())
-  var in_doubt: Plan? = none  // What a save that got no reply would have made of the plan.
-
-  action save(reason: Reason?) {
-    skip if running
-
-    chosen = change else return
-    (seen, shown) = (@decision.seen, @outcome?.plan())
-    await Server.plans.change(
-      @course.batch_id,
-      @course.subject_id,
-      seen,
-      chosen,
-      reason else "",
-      shown,
-    ) catch error {
-      if error.kind is :uncertain { @in_doubt = shown }
-      fail error
+// `attempt` is none until there's a change to try. `shows_lengths` adds each number of class days
+// that it alters.
+pub view Preview(page: PlanPage, attempt: Attempt?, effects: [Effect], shows_lengths: Bool) {
+  <div class="preview" aria-live="polite">
+    match attempt {
+      some(:accepted(plan)) => {
+        <AlteredSlots page={page} plan={plan}/>
+        if shows_lengths { <AlteredLengths page={page} plan={plan}/> }
+      }
+      some(:refused(reason)) => <p class="alert danger">{reason}</p>
+      none => {}
     }
-
-    await on.close()
-  }
-
-  // The form mustn't stay to be pressed again, since that would undo a swap.
-  task close_once_saved {
-    run while @in_doubt == @course.plan
-
-    on.close()
-  }
-
-  <TitledDialog class="change-dialog" title={title} on.close={on.close()}>
-    <form on.submit={save(form)}>
-      children()
-      <div class="preview" aria-live="polite">
-        match @outcome {
-          some(:accepted(plan)) => {
-            <AlteredSlots page={page} plan={plan}/>
-            if change is some(:reschedule(_, _, _) | :give_up_days(_)) {
-              <AlteredLengths page={page} plan={plan}/>
-            }
-          }
-          some(:refused(reason)) => <p class="alert danger">{reason}</p>
-          none => {}
-        }
-        <EffectList page={page} effects={@effects}/>
-      </div>
-
-      // This is hidden and not removed, so that it keeps what was typed while the dates are edited.
-      <div hidden={not @needs_reason}>
-        <Field
-          label="Tell the academic head why"
-          name="reason"
-          required
-          disabled={not @needs_reason}
-        />
-      </div>
-      <FormButtons
-        accept={accept}
-        is_disabled={@outcome is not some(:accepted(_))}
-        on.cancel={on.close()}
-      />
-    </form>
-  </TitledDialog>
+    <EffectList page={page} effects={effects}/>
+  </div>
 }
 
 view AlteredSlots(page: PlanPage, plan: Plan) {

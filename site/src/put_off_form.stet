@@ -7,7 +7,7 @@ import ../../share/exam { Moving }
 import ../../share/texts { Reason }
 import ../../src/exams { ExamList }
 import ../../src/postponing { Days, Outcome }
-import ./parts { Field, FormButtons, TitledDialog }
+import ./parts { Field, FormButtons, ReasonField, TitledDialog }
 
 pub view PutOffDialog(list: ExamList, on.close) {
   // Until a day is typed it's today, even if midnight comes while the form is open.
@@ -80,17 +80,11 @@ pub view PutOffDialog(list: ExamList, on.close) {
           <MovingList tests={@moving} days={@days}/>
         }
       </div>
-
-      // This is hidden and not removed, so that it keeps what was typed while the day is edited.
-      <div hidden={not @needs_reason}>
-        <Field
-          label="Reason"
-          name="reason"
-          placeholder="Students will read this on each announced test"
-          required
-          disabled={not @needs_reason}
-        />
-      </div>
+      <ReasonField
+        label="Reason"
+        placeholder="Students will read this on each announced test"
+        is_needed={@needs_reason}
+      />
       if @is_in_doubt {
         <p class="alert warning" role="alert">
           "No reply came. It's safe to press again, since this form moves the tests once at most."

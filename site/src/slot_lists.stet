@@ -9,7 +9,8 @@ import ../../share/plan { length_of, Plan, Slot }
 import ../../src/plans { PlanPage }
 import ./parts { MoreMenu }
 import ./plan_forms { Request }
-import ./preview { calendar_of, chapter_name, effects_of, forecast_of, outcome_of }
+import ./plan_page { calendar_of, chapter_name, forecast_of }
+import ./preview { attempt_of, effects_of }
 import ./words { class_days, dates_text }
 
 pub view SlotsAhead(page: PlanPage, on.request: Request) {
@@ -23,7 +24,7 @@ pub view SlotsAhead(page: PlanPage, on.request: Request) {
 
   fn move(chapter: Str, before: Text?) {
     change = Change.move(chapter, before)
-    shown = outcome_of(page, @plan, change).plan()
+    shown = attempt_of(page, @plan, change).plan()
 
     // Dragging back wouldn't give the chapter that's under way its old dates again.
     if shown?.delays_begun_chapter(@plan, page.today) == true
@@ -64,7 +65,7 @@ pub view SlotsAhead(page: PlanPage, on.request: Request) {
 fn with_moves(page: PlanPage, pending: [Change]) -> Plan {
   var plan = copy page.course.plan
   for change in pending {
-    if change is :move(_, _) and outcome_of(page, plan, change) is :accepted(moved) { plan = moved }
+    if change is :move(_, _) and attempt_of(page, plan, change) is :accepted(moved) { plan = moved }
   }
 
   plan

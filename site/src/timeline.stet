@@ -5,7 +5,7 @@ import ../../share/calendar { day_text }
 import ../../share/plan { Slot }
 import ../../src/courses { Course }
 import ../../src/plans { PlanPage }
-import ./preview { chapter_name }
+import ./plan_page { chapter_name }
 import ./words { span_text }
 
 // The chart covers a hundred days, so each is 1% of its width.
