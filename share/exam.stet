@@ -1,7 +1,7 @@
 // A common test, as the faculty see it. The code calls it an exam, since `test` is one of Stet's
 // own words.
 import time { Date }
-import ./sitting { is_among }
+import ./sitting { sits }
 import ./texts { Name }
 
 // `batch_ids` says who sits it, and is none for all batches, including any that are added later.
@@ -27,7 +27,7 @@ pub fn Exam.is_held_from(self, day: Date) -> Bool {
 
 pub fn Exam.is_upcoming(self, today: Date) -> Bool { @is_held_from(today) }
 
-pub fn Exam.is_for(self, batch_id: Str) -> Bool { is_among(batch_id, @details.batch_ids) }
+pub fn Exam.is_for(self, batch_id: Str) -> Bool { sits(batch_id, @details.batch_ids) }
 
 // What the head is shown of a test that would be put off. `date` is the day that it has now.
 pub data Moving { key id: Text, name: Text, date: Date, is_announced: Bool }

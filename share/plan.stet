@@ -100,8 +100,9 @@ pub fn Plan.is_in_order(self) -> Bool {
   true
 }
 
-// Goes by the plan's own dates, which only decide whether a change needs a reason. Whether a
-// chapter qualifies is for a Forecast to say.
+// Goes by the plan's own dates, which matter only for reasons: whether a change needs one, and
+// whether one that doesn't name its announcement is still shown (`excuse_for` in src/slips.stet).
+// Whether a chapter qualifies is for a Forecast to say.
 pub fn Plan.is_planned_before(self, chapter: Str, test_day: Date, today: Date) -> Bool {
   claim result == is_planned_in_time(@slots, chapter, test_day, today)
 

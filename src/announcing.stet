@@ -6,7 +6,7 @@ import time { Date }
 import server/backend { Now, Staff, Tx }
 import ../share/calendar { today_at }
 import ../share/exam { Exam, ExamDetails }
-import ../share/sitting { is_among }
+import ../share/sitting { sits }
 import ../share/texts { Reason }
 import ./access { Faculty }
 import ./batches { BatchName }
@@ -174,7 +174,7 @@ fn topics_for(db: State, chapter_ids: [Text]) -> List<SavedTopic> {
 fn sitters_for(db: State, batch_ids: List<Text>?) -> List<Sitter> {
   claim if succeeds {
     result.size > 0 and every it in result {
-      is_among(it.id, batch_ids) and db.batches.row(it.id) is some(batch) and batch.name == it.name
+      sits(it.id, batch_ids) and db.batches.row(it.id) is some(batch) and batch.name == it.name
     }
   }
 
@@ -185,7 +185,7 @@ fn sitters_for(db: State, batch_ids: List<Text>?) -> List<Sitter> {
 
   sitters = db.batches.all()
     .to_list()
-    .filter(((id, _)) => is_among(id, batch_ids))
+    .filter(((id, _)) => sits(id, batch_ids))
     .map(((id, batch)) => Sitter { id, name: batch.name })
   if sitters.is_empty() {
     fail calls.invalid("No chapter qualifies until there are batches.")
@@ -196,7 +196,7 @@ fn sitters_for(db: State, batch_ids: List<Text>?) -> List<Sitter> {
 
 fn why_not(db: State, viewer: Faculty, topic: SavedTopic, exam: ExamDetails, today: Date) -> Text {
   sitting = courses.of_subject(db, viewer, topic.subject_id, today)
-    .filter(it => is_among(it.batch_id, exam.batch_ids))
+    .filter(it => sits(it.batch_id, exam.batch_ids))
   late = coverage.holding_back(sitting, topic.chapter_id, exam.date).map(it => it.batch)
   "{topic.chapter} doesn't qualify. It won't be finished before the test day in {late.join(", ")}."
 }

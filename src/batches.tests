@@ -78,7 +78,7 @@ test "each batch shows who teaches it, and how far they've got" with test_tabs {
   })
 }
 
-test "a test from before the upgrade doesn't stop a batch's removal, and students read no change" {
+test "an older release's test doesn't stop a batch's removal, and students read no change" {
   play_upgraded(center => {
     riya = joined("riya")
     before = board_for(riya)

@@ -4,7 +4,7 @@ part specs/coverage
 import time { Date }
 import ../share/calendar { Calendar }
 import ../share/forecast { is_in_time, overdue_chapters, qualifies }
-import ../share/sitting { is_among }
+import ../share/sitting { sits }
 import ./courses { Course }
 import ./snapshot { Strand }
 

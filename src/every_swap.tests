@@ -133,7 +133,7 @@ fn center_of(world: World, first_day: Int) -> Snapshot {
 // ## The model
 
 // What a swap does for one test. Each of `costs` is a chapter and a test.
-data Outcome { rescues: Set<Text>, adds: Set<Text>, costs: Set<(Text, Text)> }
+data Trade { rescues: Set<Text>, adds: Set<Text>, costs: Set<(Text, Text)> }
 
 fn finished_for(center: Snapshot, exam: Exam, plan: Plan) -> List<Text> {
   Forecast(plan, center.calendar, center.today).chapters
@@ -159,7 +159,7 @@ fn is_upside_down(plan: Plan, chapter: Str, basis: Str) -> Bool {
 }
 
 // Returns none if this swap isn't one to suggest for this test.
-fn outcome_of(center: Snapshot, exam: Exam, first: Slot, second: Slot) -> Outcome? {
+fn trade_of(center: Snapshot, exam: Exam, first: Slot, second: Slot) -> Trade? {
   if [first, second].any(it => it.is_taught or it.starts <= center.today) { return none }
   plan = center.strands[0].courses[0].plan
   after = changes.apply(plan, :swap(first.chapter, second.chapter), center.calendar, center.today)
@@ -183,7 +183,7 @@ fn outcome_of(center: Snapshot, exam: Exam, first: Slot, second: Slot) -> Outcom
   (rescues, adds) =
     (gains.filter(it => exam.listed.has(it)), gains.filter(it => not exam.listed.has(it)))
   if rescues.is_empty() and (adds.is_empty() or costs.any(it => it.1 == exam.id)) { return none }
-  Outcome { rescues: Set.of(rescues), adds: Set.of(adds), costs }
+  Trade { rescues: Set.of(rescues), adds: Set.of(adds), costs }
 }
 
 test "each suggestion does what it says, and together they have every chapter that a swap can win" (
@@ -193,17 +193,17 @@ test "each suggestion does what it says, and together they have every chapter th
   for first_day in 4..=32 {
     center = center_of(world, first_day)
     (exam, slots) = (center.exams[0], center.strands[0].courses[0].plan.slots)
-    var outcomes = Map<(Text, Text), Outcome>()
+    var trades = Map<(Text, Text), Trade>()
     for at, first in slots {
       for second in slots[at + 1..] {
-        outcomes[(first.chapter, second.chapter)] =
-          outcome_of(center, exam, first, second) else continue
+        trades[(first.chapter, second.chapter)] =
+          trade_of(center, exam, first, second) else continue
       }
     }
 
     suggested = swaps.find(center, [exam], course => course.batch_id == "own")
     for swap in suggested {
-      expect outcomes.get((swap.put_off.id, swap.brought_up.id)) == Outcome {
+      expect trades.get((swap.put_off.id, swap.brought_up.id)) == Trade {
         rescues: Set.of(swap.rescues),
         adds: Set.of(swap.adds),
         costs: Set.of(swap.costs),
@@ -211,6 +211,6 @@ test "each suggestion does what it says, and together they have every chapter th
     }
 
     expect Set.of(suggested.flat_map(swap => swap.rescues + swap.adds))
-      == Set.of(outcomes.values().flat_map(it => it.rescues.keys() + it.adds.keys()))
+      == Set.of(trades.values().flat_map(it => it.rescues.keys() + it.adds.keys()))
   }
 }

@@ -210,7 +210,7 @@ test "a renamed chapter is removed and added on a test that moves, and stays on 
   })
 }
 
-test "a test from before the upgrade is then for the present batches, which all have to be ready" {
+test "an older release's test is then for the present batches, which all have to be ready" {
   play_upgraded(center => {
     (head, riya) = (center.head, joined("riya"))
     unplanned = head.send(Server.batches.add("Sahadeva"))

@@ -1,20 +1,20 @@
 // What each rule in `State.rules` tests. Each looks only at the rows that have changed.
 part of state
 
-// One transaction, and who made it.
-type Change { before: read State, after: read State, user_id: Text, rank: Int, today: Date }
+// The rows before and after one mutation, and who made it.
+type Transaction { before: read State, after: read State, user_id: Text, rank: Int, today: Date }
 
-fn Change.is_by_head(self) -> Bool { @rank >= Role.head.rank() }
+fn Transaction.is_by_head(self) -> Bool { @rank >= Role.head.rank() }
 
-fn Change.sets_own_name(self) -> Bool {
+fn Transaction.sets_own_name(self) -> Bool {
   @after.names.all_changes(@before.names, (id, _, _) => id == @user_id or @is_by_head())
 }
 
-fn Change.sets_own_pick(self) -> Bool {
+fn Transaction.sets_own_pick(self) -> Bool {
   @after.picks.all_changes(@before.picks, (id, _, _) => id == @user_id)
 }
 
-fn Change.may_set_up(self) -> Bool {
+fn Transaction.may_set_up(self) -> Bool {
   // Every table is named here, so that a new one won't compile until it has been given a rule.
   State {
     batches,
@@ -35,26 +35,26 @@ fn Change.may_set_up(self) -> Bool {
     and teachers.all_changes(@before.teachers, (_, _, _) => @is_by_head())
 }
 
-fn Change.may_set_exams(self) -> Bool {
+fn Transaction.may_set_exams(self) -> Bool {
   @after.drafts.all_changes(@before.drafts, (_, _, _) => @is_by_head())
     and @after.announcements.all_changes(@before.announcements, (_, _, _) => @is_by_head())
     and @after.put_offs.all_changes(@before.put_offs, (_, _, _) => @is_by_head())
 }
 
 // A plan also goes when its batch or its subject does.
-fn Change.edits_own_plans(self) -> Bool {
+fn Transaction.edits_own_plans(self) -> Bool {
   @after.plans.all_changes(@before.plans, (key, _, new_plan) => {
     (@before.teachers.get(key) == @user_id and @rank >= Role.teacher.rank())
       or (new_plan is none and not (@after.batches.has(key.0) and @after.subjects.has(key.1)))
   })
 }
 
-fn Change.alters_holidays(self) -> Bool {
+fn Transaction.alters_holidays(self) -> Bool {
   not @after.holidays.all_changes(@before.holidays, (_, _, _) => false)
 }
 
 // All that a change of holidays may do to plans, even the head's own, and to lists.
-fn Change.only_carries_over(self, reader: Reader) -> Bool {
+fn Transaction.only_carries_over(self, reader: Reader) -> Bool {
   @after.announcements.all_changes(@before.announcements, (_, _, _) => false)
     and @after.plans.all_changes(@before.plans, (_, old_plan, new_plan) => {
       old_plan?.read(reader) is some(was)
@@ -65,7 +65,7 @@ fn Change.only_carries_over(self, reader: Reader) -> Bool {
 
 // Whether every chapter now has written down the class days that it had by the old calendar. One
 // that didn't would have them counted afresh.
-fn Change.keeps_class_days(self, reader: Reader, calendar: Calendar) -> Bool {
+fn Transaction.keeps_class_days(self, reader: Reader, calendar: Calendar) -> Bool {
   @before.plans.all().keys().all(key => {
     was = @before.plans.get(key)?.read(reader)?.plan
     @after.plans.get(key)?.read(reader)?.plan == was.map(plan => plan.with_class_days(calendar))
@@ -73,7 +73,7 @@ fn Change.keeps_class_days(self, reader: Reader, calendar: Calendar) -> Bool {
 }
 
 // No screen shows what a removed batch leaves behind, so nothing else would notice it.
-fn Change.leaves_no_courses(self) -> Bool {
+fn Transaction.leaves_no_courses(self) -> Bool {
   @after.batches.all_changes(@before.batches, (id, _, new_batch) => {
     new_batch is not none
       or (@after.plans.count_under(id) == 0 and @after.teachers.count_under(id) == 0)
@@ -88,7 +88,7 @@ fn keeps_order(before: State, after: State, reader: Reader) -> Bool {
 }
 
 // This walks the plans, since a proof can't follow a forecast that's made inside `all_changes`.
-fn Change.gives_reasons(self, reader: Reader, calendar: Calendar) -> Bool {
+fn Transaction.gives_reasons(self, reader: Reader, calendar: Calendar) -> Bool {
   claim if @explains_every_slip(reader, calendar) { result }
 
   if @after.plans.all_changes(@before.plans, (_, _, _) => false) { return true }
@@ -139,22 +139,22 @@ fn has_reasons(
   }))
 }
 
-fn Change.keeps_history(self) -> Bool {
+fn Transaction.keeps_history(self) -> Bool {
   @after.announcements.all_old_rows(@before.announcements, _ => false)
 }
 
-fn Change.keeps_put_offs(self) -> Bool {
+fn Transaction.keeps_put_offs(self) -> Bool {
   @after.put_offs.all_old_rows(@before.put_offs, _ => false)
 }
 
-fn Change.says_why(self) -> Bool {
+fn Transaction.says_why(self) -> Bool {
   @after.announcements.all_changes(@before.announcements, ((_, number), _, added) => {
     announcement = added else return true
     number == 1 or not announcement.reason.is_blank()
   })
 }
 
-fn Change.is_in_time(self) -> Bool {
+fn Transaction.announces_only_coming_tests(self) -> Bool {
   @after.announcements.all_changes(@before.announcements, ((id, number), _, added) => {
     announcement = added else return true
     if announcement.exam.date < @today { return false }
@@ -166,7 +166,7 @@ fn Change.is_in_time(self) -> Bool {
 }
 
 // A cancellation keeps the batches that the test had. Any other names some, as they're called now.
-fn Change.names_batches(self) -> Bool {
+fn Transaction.names_batches(self) -> Bool {
   @after.announcements.all_changes(@before.announcements, ((id, number), _, added) => {
     announcement = added else return true
     if announcement.is_canceled {
@@ -180,13 +180,13 @@ fn Change.names_batches(self) -> Bool {
   })
 }
 
-fn Change.keeps_sitters(self) -> Bool {
+fn Transaction.keeps_sitters(self) -> Bool {
   @after.batches.all_changes(@before.batches, (id, _, new_batch) => {
     new_batch is not none or @before.coming_tests_of(id, @today).is_empty()
   })
 }
 
-fn Change.is_fair(self, reader: Reader) -> Bool {
+fn Transaction.is_fair(self, reader: Reader) -> Bool {
   @after.announcements.all_changes(@before.announcements, (_, _, added) => {
     announcement = added else return true
     (batches, day) = (announcement.batches else [], announcement.exam.date)
@@ -194,7 +194,7 @@ fn Change.is_fair(self, reader: Reader) -> Bool {
   })
 }
 
-fn Change.keeps_listed(self) -> Bool {
+fn Transaction.keeps_listed(self) -> Bool {
   are_known = @after.announcements.all_changes(@before.announcements, (_, _, added) => {
     announcement = added else return true
     announcement.topics.all(topic => @after.has_chapter(topic.subject_id, topic.chapter_id))

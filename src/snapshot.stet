@@ -6,7 +6,7 @@ import calls
 import time { Date }
 import ../share/calendar { Calendar, today_at }
 import ../share/exam { Exam }
-import ../share/sitting { is_among }
+import ../share/sitting { sits }
 import ./access { Faculty }
 import ./courses { Course }
 import ./saved_exams { all_exams }
@@ -46,7 +46,7 @@ pub fn Strand.for_batches(self, batch_ids: List<Text>?) -> Strand {
   Strand {
     id: @id,
     subject: @subject,
-    courses: @courses.filter(it => is_among(it.batch_id, batch_ids)),
+    courses: @courses.filter(it => sits(it.batch_id, batch_ids)),
   }
 }
 

@@ -135,41 +135,50 @@ pub State is saved_state.Stored {
   // This runs after every change. If a rule is broken, nothing is saved. Each `proved require` also
   // has `stet prove` show that no mutation can break its rule.
   fn rules(before: State, after: State, edit tx: saved_state.Tx) {
-    change = Change { before, after, user_id: tx.user_id, rank: tx.role, today: today_at(tx.now) }
+    transaction = Transaction {
+      before,
+      after,
+      user_id: tx.user_id,
+      rank: tx.role,
+      today: today_at(tx.now),
+    }
+
     reader = private_rows.read_as(faculty_owner)
     calendar = before.calendar()
 
-    names = tx.keeps_rule("only the head can set someone else's name", change.sets_own_name())
+    names = tx.keeps_rule("only the head can set someone else's name", transaction.sets_own_name())
     proved require names
-    picks = tx.keeps_rule("nobody changes someone else's pick", change.sets_own_pick())
+    picks = tx.keeps_rule("nobody changes someone else's pick", transaction.sets_own_pick())
     proved require picks
-    setup = tx.keeps_rule("only the head changes how the center is set up", change.may_set_up())
+    setup =
+      tx.keeps_rule("only the head changes how the center is set up", transaction.may_set_up())
     proved require setup
-    exams = tx.keeps_rule("only the head sets and announces tests", change.may_set_exams())
+    exams = tx.keeps_rule("only the head sets and announces tests", transaction.may_set_exams())
     proved require exams
 
     // A change of holidays has its own rule for plans, in place of those about teachers and
     // reasons.
-    is_holiday = change.alters_holidays()
+    is_holiday = transaction.alters_holidays()
     holidays = tx.keeps_rule(
       "a holiday changes no plan or list",
-      not is_holiday or change.only_carries_over(reader),
+      not is_holiday or transaction.only_carries_over(reader),
     )
     proved require holidays
     tx.guard_rule(
       "a holiday alters no chapter's class days",
-      not is_holiday or change.keeps_class_days(reader, calendar),
+      not is_holiday or transaction.keeps_class_days(reader, calendar),
     )
-    plans = tx.keeps_rule("only its teacher changes a plan", is_holiday or change.edits_own_plans())
+    plans =
+      tx.keeps_rule("only its teacher changes a plan", is_holiday or transaction.edits_own_plans())
     proved require plans
-    tx.guard_rule("a batch's plans and teachers go when it does", change.leaves_no_courses())
+    tx.guard_rule("a batch's plans and teachers go when it does", transaction.leaves_no_courses())
     if not tx.skips_proof {
-      proved require is_holiday or change.explains_every_slip(reader, calendar)
+      proved require is_holiday or transaction.explains_every_slip(reader, calendar)
     }
 
     excuses = tx.keeps_rule(
       "making an announced chapter late takes a reason",
-      is_holiday or change.gives_reasons(reader, calendar),
+      is_holiday or transaction.gives_reasons(reader, calendar),
     )
     proved require excuses
 
@@ -180,24 +189,32 @@ pub State is saved_state.Stored {
       proved require if before.has_orderly_plans(reader) { order }
     }
 
-    history = tx.keeps_rule("an announcement is never edited or removed", change.keeps_history())
+    history =
+      tx.keeps_rule("an announcement is never edited or removed", transaction.keeps_history())
     proved require history
-    put_offs = tx.keeps_rule("a putting off is never forgotten", change.keeps_put_offs())
+    put_offs = tx.keeps_rule("a putting off is never forgotten", transaction.keeps_put_offs())
     proved require put_offs
-    reasons = tx.keeps_rule("a change to an announcement says why", change.says_why())
+    reasons = tx.keeps_rule("a change to an announcement says why", transaction.says_why())
     proved require reasons
-    timing = tx.keeps_rule("a test that's over or canceled isn't announced", change.is_in_time())
+    timing = tx.keeps_rule(
+      "a test that's over or canceled isn't announced",
+      transaction.announces_only_coming_tests(),
+    )
     proved require timing
-    sitters = tx.keeps_rule("an announcement names its batches", change.names_batches())
+    sitters = tx.keeps_rule("an announcement names its batches", transaction.names_batches())
     proved require sitters
-    sitting = tx.keeps_rule("a batch stays while it sits a coming test", change.keeps_sitters())
+    sitting =
+      tx.keeps_rule("a batch stays while it sits a coming test", transaction.keeps_sitters())
     proved require sitting
-    fairness =
-      tx.keeps_rule("each of its batches finishes what's announced in time", change.is_fair(reader))
+    fairness = tx.keeps_rule(
+      "each of its batches finishes what's announced in time",
+      transaction.is_fair(reader),
+    )
     proved require fairness
 
     // Flags and swaps go through the syllabus, so they'd miss a listed chapter that wasn't in it.
-    listed = tx.keeps_rule("a coming test's chapters are in the syllabus", change.keeps_listed())
+    listed =
+      tx.keeps_rule("a coming test's chapters are in the syllabus", transaction.keeps_listed())
     proved require listed
   }
 

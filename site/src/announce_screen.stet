@@ -5,7 +5,7 @@ import time { Date }
 import widgets/toasts
 import ../../share/calendar { day_text }
 import ../../share/exam { ExamDetails }
-import ../../share/sitting { is_among }
+import ../../share/sitting { sits }
 import ../../share/texts { Name, Reason }
 import ../../src/announcing { Candidate, Choices, Proposal }
 import ../../src/exams
@@ -38,7 +38,7 @@ view ProposalForm(choices: Choices) {
 
   // An announcement names its batches, so one that's added while the form is open isn't among them.
   var picked =
-    choices.batches.map(it => it.id).filter(id => is_among(id, choices.exam.details.batch_ids))
+    choices.batches.map(it => it.id).filter(id => sits(id, choices.exam.details.batch_ids))
   live batch_ids = choices.batches.map(it => it.id).filter(id => @picked.has(id))
 
   // A chapter that stops qualifying stays ticked, so that only the head ever takes one off. One
@@ -135,7 +135,7 @@ fn first_choice(choices: Choices) -> List<Text> {
 // A test that none of these batches sat doesn't count.
 fn last_test_before(chapter: Candidate, day: Date, batch_ids: [Text]) -> ExamDetails? {
   chapter.other_tests.last_where(
-    it => it.date < day and batch_ids.any(id => is_among(id, it.batch_ids))
+    it => it.date < day and batch_ids.any(id => sits(id, it.batch_ids))
   )
 }
 
@@ -187,7 +187,7 @@ view Differences(choices: Choices, chosen: [Text], day: Date?, batch_ids: [Text]
       </p>
     }
     for batch in choices.batches
-        if batch_ids.has(batch.id) != is_among(batch.id, @exam.details.batch_ids) {
+        if batch_ids.has(batch.id) != sits(batch.id, @exam.details.batch_ids) {
       <p>
         <b>
           {if batch_ids.has(batch.id) { "Adding " } else { "Dropping " }}

@@ -57,7 +57,7 @@ view ExamFields(edit details: Draft<ExamDetails>) {
     if @has_picked and @picked.is_empty() {
       <p class="muted">"Nothing qualifies until you pick a batch."</p>
     } else if @details.date.value() is some(day) {
-      <Forecast day={day} batch_ids={if @has_picked { some(@picked) } else { none }}/>
+      <WouldQualify day={day} batch_ids={if @has_picked { some(@picked) } else { none }}/>
     } else {
       <p class="muted">"Students won't see it until you announce it."</p>
     }
@@ -80,7 +80,7 @@ view ExamFields(edit details: Draft<ExamDetails>) {
   }
 }
 
-view Forecast(day: Date, batch_ids: List<Text>?) {
+view WouldQualify(day: Date, batch_ids: List<Text>?) {
   live ids = Server.exams.qualifying(day, batch_ids)
   live syllabus = Server.syllabus.list()
   live chapters = @syllabus?.subjects.flat_map(subject => subject.chapters) else []

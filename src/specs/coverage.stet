@@ -9,8 +9,8 @@ pub proof fn only_sitters_count(
   test_day: Date,
 ) {
   claim (verdict_on(strand.for_batches(batch_ids).courses, chapter, test_day) is :qualifies)
-    == ((any course in strand.courses { is_among(course.batch_id, batch_ids) })
+    == ((any course in strand.courses { sits(course.batch_id, batch_ids) })
       and every course in strand.courses {
-        if is_among(course.batch_id, batch_ids) { is_in_time(course.forecast, chapter, test_day) }
+        if sits(course.batch_id, batch_ids) { is_in_time(course.forecast, chapter, test_day) }
       })
 }

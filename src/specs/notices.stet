@@ -146,13 +146,13 @@ spec fn names_just_renamed(
 
 // Whether `names` has each of the topics that isn't among the others, and nothing else.
 spec fn names_just_new(names: [Text], others: [SavedTopic], topics: [SavedTopic]) -> Bool {
-  (every topic in topics { is_among(topic, others) or names.has(label(topic)) })
+  (every topic in topics { is_on_list(topic, others) or names.has(label(topic)) })
     and every name in names {
-      any topic in topics { not is_among(topic, others) and name == label(topic) }
+      any topic in topics { not is_on_list(topic, others) and name == label(topic) }
     }
 }
 
-spec fn is_among(topic: SavedTopic, others: [SavedTopic]) -> Bool {
+spec fn is_on_list(topic: SavedTopic, others: [SavedTopic]) -> Bool {
   any it in others {
     it.chapter_id == topic.chapter_id and it.chapter == topic.chapter
   }

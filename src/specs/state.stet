@@ -119,7 +119,7 @@ pub spec fn State.explains_slips(
 
 // What `gives_reasons` is for. However a course's row changes, even by going, each announced
 // chapter that it makes late has a reason.
-spec fn Change.explains_every_slip(self, reader: Reader, calendar: Calendar) -> Bool {
+spec fn Transaction.explains_every_slip(self, reader: Reader, calendar: Calendar) -> Bool {
   every key: CourseKey {
     (was, changed) = (@before.saved_plan(reader, key).plan, @after.saved_plan(reader, key))
     if @after.batches.has(key.0) and @after.subjects.has(key.1) and changed.plan != was {
