@@ -334,6 +334,13 @@ fn Editor.lay_out(edit self, order: [Slot]) {
 
 // Whether the next chapter can keep its first day. Two chapters may share a day, but not as a way
 // to win back one that a holiday took.
+//
+// Say that A is on 1-3 March, B on 4-6 and C on 8-10, and then the 2nd becomes a holiday. Swapping
+// A and B gives the first place its three class days again, so `has_grown` is true. B is on 1-4,
+// and A is on 5-8, where that place used to end on the 6th. C can't share the 8th, and gets 9-11.
+//
+// With no holiday, say that A is on 1-3, B on 3-5 and C on 6-9. The same swap puts A on 4-6.
+// Nothing has grown, and the day that was shared has only moved along, so C keeps the 6th.
 fn leaves_clear(new_end: Date, old_end: Date, next_start: Date, has_grown: Bool) -> Bool {
   new_end < next_start or (new_end == next_start and (new_end == old_end or not has_grown))
 }

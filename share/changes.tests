@@ -158,6 +158,12 @@ test "a day that a holiday took isn't won back by sharing one with the next chap
     == [slot("b", 1, 4, days_off: [2]), slot("a", 5, 8), slot("c", 9, 11)] + plan.slots[3..]
 }
 
+test "with no holiday, a day that was shared may move along to the next chapter" {
+  plan = plan_of([slot("a", 1, 3), slot("b", 3, 5), slot("c", 6, 9)])
+  expect changed_on(0, :swap("a", "b"), plan: plan)
+    == [slot("b", 1, 3), slot("a", 4, 6), slot("c", 6, 9)]
+}
+
 // ## Any run of changes
 
 type Letter = a | b | c | d | e
