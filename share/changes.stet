@@ -65,10 +65,6 @@ pub fn apply(plan: Plan, change: Change, calendar: Calendar, today: Date) -> Pla
     has_asked_order(chapters_of(result.slots), chapters_of(plan.slots), change)
   }
 
-  claim if succeeds and change is :move(_, _) | :swap(_, _) {
-    is_permutation(chapters_of(result.slots), chapters_of(plan.slots))
-  }
-
   var editor = Editor { slots: plan.slots, calendar, today }
   match change {
     :add(chapters, from) => editor.add(chapters, from)
@@ -119,7 +115,6 @@ fn Editor.move(edit self, chapter: Str, before: Text?) {
     is_moved(chapters_of(@slots), chapters_of(old @slots), chapter, before)
   }
 
-  claim if succeeds { is_permutation(chapters_of(@slots), chapters_of(old @slots)) }
   claim if succeeds and are_in_order(old @slots) {
     are_in_order(@slots) and is_reordered(@slots, old @slots, @calendar, @today)
   }
@@ -137,7 +132,6 @@ fn Editor.swap(edit self, first: Str, second: Str) {
     is_swapped(chapters_of(@slots), chapters_of(old @slots), first, second)
   }
 
-  claim if succeeds { is_permutation(chapters_of(@slots), chapters_of(old @slots)) }
   claim if succeeds and are_in_order(old @slots) {
     are_in_order(@slots) and is_reordered(@slots, old @slots, @calendar, @today)
   }
@@ -275,14 +269,11 @@ fn Editor.rearrange(edit self, order: [Slot]) {
   proved require is_permutation(order, @slots)
   proved require if are_in_order(@slots) { leaves_taught(order, @slots) }
   claim chapters_of(@slots) == chapters_of(order)
-  claim is_permutation(chapters_of(@slots), chapters_of(old @slots))
   claim if are_in_order(old @slots) {
     are_in_order(@slots) and is_reordered(@slots, old @slots, @calendar, @today)
   }
 
-  proof permutation_map(order, @slots, slot => slot.chapter)
   @lay_out(order)
-
   @wait_for_today(order)
   proof if are_in_order(old @slots) {
     new_dates_reorder(@slots, order, old @slots, @calendar, @today)

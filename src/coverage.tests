@@ -143,14 +143,6 @@ test "the table names two batches that are late, and tells taught from overdue" 
 }
 
 // Of the tests that have been announced, only an older release's gains and loses batches like this.
-test "with every batch removed, a listed chapter says that there are none" {
-  play_upgraded(center => {
-    for batch in center.batches { center.head.send(Server.batches.remove(batch)) }
-    expect verdicts(center.head.open_tab("/tests/{center.major}"))
-      == ["Listed, but there are no batches"]
-  })
-}
-
 test "a listed chapter's verdict is right for each number of batches that are on time and late" {
   set_time_limit(2m)
   play_upgraded(center => {
@@ -158,13 +150,15 @@ test "a listed chapter's verdict is right for each number of batches that are on
     for batch in center.batches[on_time..] { center.head.send(Server.batches.remove(batch)) }
     for number in 0..late { _ = center.head.send(Server.batches.add(Name("B{number}"))) }
 
-    expect verdicts(center.head.open_tab("/tests/{center.major}")).first()
-      == match (on_time, late) {
-        (0, 0) => "Listed, but there are no batches"
-        (_, 0) => "On the list"
-        (_, 1) => "Listed, but late in B0 (no teacher)"
-        (_, 2) => "Listed, but late in B0 and B1"
-        else => "Listed, but late in 3 batches"
-      }
+    // Unless a batch has reached the other two chapters, only the listed one has a row.
+    shown = verdicts(center.head.open_tab("/tests/{center.major}"))
+    expect shown.size == if on_time == 0 { 1 } else { 3 }
+    expect shown[0] == match (on_time, late) {
+      (0, 0) => "Listed, but there are no batches"
+      (_, 0) => "On the list"
+      (_, 1) => "Listed, but late in B0 (no teacher)"
+      (_, 2) => "Listed, but late in B0 and B1"
+      else => "Listed, but late in 3 batches"
+    }
   })
 }
