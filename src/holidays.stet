@@ -7,6 +7,7 @@ import calls { Edit }
 import time { Date }
 import server/backend { Now, Staff, Tx, User }
 import server/private_rows { Private }
+import server/store
 import ../share/calendar { Calendar, check_within_two_years, today_at }
 import ../share/forecast { Forecast }
 import ../share/plan { are_in_order }
@@ -45,8 +46,8 @@ export mutation add(
   check_within_two_years(first, today_at(tx.now), field: "first")
 
   check_days(first, end, today_at(tx.now), field: "last")
-  holiday = Holiday { name: naming.trimmed(name), first, last: end }
-  save(edit db, access.head(staff), tx.new_id(), holiday, today_at(tx.now))
+  (id, holiday) = (tx.new_id(), Holiday { name: naming.trimmed(name), first, last: end })
+  change_holidays(edit db, access.head(staff), today_at(tx.now), it => it.insert(id, holiday))
 }
 
 export mutation set_last_day(
@@ -62,13 +63,14 @@ export mutation set_last_day(
   if last == holiday.last { return last }
 
   check_days(holiday.first, last, today_at(now))
-  save(edit db, access.head(staff), id, Holiday { ..holiday, last }, today_at(now))
+  changed = Holiday { ..holiday, last }
+  change_holidays(edit db, access.head(staff), today_at(now), it => it.put(id, changed))
   last
 }
 
 export mutation remove(staff: Staff, edit db: State, now: Now, id: Text) {
   check_listed(db.holidays.get(id) else return, today_at(now))
-  save(edit db, access.head(staff), id, none, today_at(now))
+  change_holidays(edit db, access.head(staff), today_at(now), it => it.remove(id))
 }
 
 fn check_days(first: Date, last: Date, today: Date, field: Str? = none) {
@@ -91,17 +93,17 @@ fn check_listed(holiday: Holiday, today: Date) {
   }
 }
 
-// Saves a holiday, or removes it if it's none. Every change of holidays goes through here, since
-// the plans have to be carried over with it.
-fn save(edit db: State, viewer: Faculty, id: Str, holiday: Holiday?, today: Date) {
+// Every change of holidays goes through here, since the plans have to be carried over with it.
+fn change_holidays(
+  edit db: State,
+  viewer: Faculty,
+  today: Date,
+  make_edit: fn(edit store.Table<Text, Holiday>),
+) {
   proved require viewer.reads_as(faculty_owner)
 
   was = db.calendar()
-  match holiday {
-    some(it) => db.holidays.put(id, it)
-    none => db.holidays.remove(id)
-  }
-
+  make_edit(edit db.holidays)
   carry_plans_over(edit db, viewer, was, today)
 }
 

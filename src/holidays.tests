@@ -204,9 +204,11 @@ fn older_state() -> State {
 
 // Adds or removes the one holiday.
 fn set_holiday(edit db: State, days: (Int, Int)?) {
-  holiday =
-    days.map(((first, last)) => Holiday { name: "Floods", first: march(first), last: march(last) })
-  save(edit db, fake_head(), "h", holiday, march(1))
+  change_holidays(edit db, fake_head(), march(1), holidays => match days {
+    some((first, last)) =>
+      holidays.put("h", Holiday { name: "Floods", first: march(first), last: march(last) })
+    none => holidays.remove("h")
+  })
 }
 
 fn expected_ends(db: State) -> List<Date> {
