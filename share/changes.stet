@@ -5,7 +5,7 @@ part specs/changes
 import calls
 import time { Date }
 import ./calendar { Calendar, check_within_two_years, day_text }
-import ./plan { are_in_order, has_no_overlap, length_of, Plan, Slot }
+import ./plan { are_in_order, has_no_overlap, has_no_repeats, length_of, Plan, Slot }
 
 pub type ClassDays = Int where 1 <= it <= 90, "Enter from 1 to 90 class days."
 
@@ -191,6 +191,12 @@ fn Editor.finish(edit self, chapter: Str, on: Date) {
   }
 
   @replace(at, Slot { ..@as_typed(chapter, min(@slots[at].starts, on), on), is_taught: true })
+
+  // These let the proof that it's still in order go through without the longer search.
+  prove if are_in_order(old @slots) { has_no_repeats(@slots) }
+  prove if are_in_order(old @slots) {
+    every i, slot in @slots { slot.is_taught == (i <= at) }
+  }
 }
 
 fn Editor.finish_overdue(edit self) {
