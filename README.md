@@ -34,7 +34,7 @@ These hold for every input. They take on trust that Stet's store keeps and finds
 - It can't announce a test without naming at least one of the center's batches, each by its present name. A cancellation keeps the batches that the test had.
 - It can't announce a chapter unless every batch that's named finishes it before the test day. On that day, each has to have marked it as taught.
 - It can't edit or remove an announcement, add a later one without a reason, or announce anything for a test that's over or canceled.
-- It can't announce a chapter that isn't in the syllabus. While a coming test isn't canceled, it can't remove a chapter or a batch that the test's latest announcement names.
+- It can't announce a chapter that isn't in the syllabus. Nor can it remove a chapter from the syllabus, or a batch from the center, while the latest announcement of a coming test names it, unless that test is canceled.
 - It can't change the chapters, dates or marks in a plan that isn't the caller's own, or add a reason to it, except by removing its batch or its subject. The head can make any plan their own.
 - It can't change or remove a plan so that a chapter that's announced for its batch becomes late, by its expected day or its planned one, unless the plan then holds a reason for that chapter, given under that test's latest announcement. Removing a batch needs no reason.
 - It can't leave a plan with a chapter twice, with chapters that overlap, or with one that's marked as taught out of turn. Only this rule is also checked at start, on data that another release saved.
